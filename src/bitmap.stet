@@ -10,7 +10,26 @@ pub fn Bitmap.empty(capacity: Size) -> Bitmap {
   Bitmap { words: List.filled(capacity.ceil_div(32), u32(0)) }
 }
 
+// Returns the set of all the numbers below `capacity`.
+pub fn Bitmap.full(capacity: Size) -> Bitmap {
+  var words = List.filled(capacity / 32, u32.max_value())
+  if capacity % 32 != 0 { words.push((u32(1) << (capacity % 32)) - 1) }
+  Bitmap { words }
+}
+
 pub fn Bitmap.add(edit self, number: Size) { @words[number / 32] |= u32(1) << (number % 32) }
+
+pub simd fn Bitmap.retain_all(edit self, other: Bitmap) {
+  require @words.size == other.words.size
+
+  for i in 0..@words.size { @words[i] &= other.words[i] }
+}
+
+pub simd fn Bitmap.remove_all(edit self, other: Bitmap) {
+  require @words.size == other.words.size
+
+  for i in 0..@words.size { @words[i] &= ~other.words[i] }
+}
 
 // Returns the members in ascending order.
 pub fn Bitmap.list(self) -> List<Size> {

@@ -22,6 +22,10 @@ test "a bitmap holds each number once" (numbers: List<u8>) {
   expect bitmap.count() == distinct.size
 }
 
+test "a full bitmap has nothing past its capacity" (capacity: u8) {
+  expect Bitmap.full(capacity).list() == List.filled_by(capacity, number => number)
+}
+
 test "the vector count matches a count of single bits, around each block's edge" {
   size = each(0, 1, 63, 64, 65, 127, 128, 200, 1023, 1024)
   var rng = random.new(u64(size))
