@@ -1,0 +1,99 @@
+import random
+import ./model { Basket, history_of, plain_reach, random_baskets }
+import ./shelf { Conflict, Product, Shelf }
+
+// Returns the members, in ascending order, of the range chosen when no product is required.
+fn chosen(widths: [Int], shelf: Shelf, baskets: [Basket]) -> List<Size> {
+  products = widths.map(width => Product { name: "", width, is_required: false })
+  choose(history_of(baskets, widths.size), Range.of_required(products, shelf)).members.sorted()
+}
+
+fn times(count: Size, basket: Basket) -> List<Basket> { List.filled(count, basket) }
+
+test "a product with new shoppers beats a better seller with the same ones" {
+  baskets = times(5, [0, 1]) + times(1, [0]) + times(2, [2])
+  expect chosen([1, 1, 1], Shelf { width: 2 }, baskets) == [0, 2]
+}
+
+test "a swap mends the greedy choice" {
+  baskets = times(2, [0, 1]) + times(2, [0, 2]) + times(1, [1]) + times(1, [2])
+  expect chosen([1, 1, 1], Shelf { width: 2 }, baskets) == [1, 2]
+}
+
+test "several narrow products beat one wide one" {
+  baskets = times(4, [0]) + times(2, [1]) + times(2, [2]) + times(2, [3])
+  expect chosen([3, 1, 1, 1], Shelf { width: 3 }, baskets) == [1, 2, 3]
+}
+
+test "one wide product beats several narrow ones" {
+  baskets = times(9, [0]) + times(2, [1]) + times(2, [2])
+  expect chosen([10, 1, 1], Shelf { width: 10 }, baskets) == [0]
+}
+
+test "a product that others make needless is dropped" {
+  baskets = times(2, [0, 1]) + times(2, [0, 2]) + times(1, [1]) + times(1, [2])
+  expect chosen([1, 1, 1], Shelf { width: 3 }, baskets) == [1, 2]
+}
+
+test "a tie goes to the narrower product, and then to the earlier" {
+  expect chosen([3, 2, 2], Shelf { width: 3 }, [[0, 1, 2]]) == [1]
+}
+
+test "there may be no shoppers, products or room" {
+  expect chosen([1], Shelf { width: 1 }, []).is_empty()
+  expect chosen([], Shelf { width: 1 }, []).is_empty()
+  expect chosen([1], Shelf { width: 0 }, [[0]]).is_empty()
+  expect chosen([1], Shelf { width: 1, max_kinds: 0 }, [[0]]).is_empty()
+}
+
+test "the largest widths don't overflow" {
+  most = Int.max_value()
+  baskets = times(3, [0]) + times(2, [1])
+  expect chosen([most, 1 << 55], Shelf { width: 1 << 55 }, baskets) == [1]
+}
+
+fn fits(products: [Product], shelf: Shelf, members: [Size]) -> Bool {
+  members.sum(member => Int(products[member].width)) <= shelf.width
+    and members.size <= (shelf.max_kinds else members.size)
+}
+
+test "the range is allowed and no single change reaches more, or there's a conflict" (seed: u64) {
+  var rng = random.new(seed)
+  products = List.filled_by(1 + rng.below(12), _ => {
+    Product { name: "", width: 1 + rng.below(6), is_required: rng.below(8) == 0 }
+  })
+
+  shelf = Shelf {
+    width: rng.below(25),
+    max_kinds: if rng.below(2) == 0 { rng.below(7) } else { none },
+  }
+
+  shoppers = rng.below(60)
+  baskets = random_baskets(edit rng, shoppers, products.size)
+  all: List<Size> = List.filled_by(products.size, product => product)
+  required = all.filter(product => products[product].is_required)
+  if not fits(products, shelf, required) {
+    expect Range.of_required(products, shelf) fails Conflict { .. }
+    return
+  }
+
+  members = choose(history_of(baskets, products.size), Range.of_required(products, shelf)).members
+  expect fits(products, shelf, members) and Set.of(members).size == members.size
+  expect required.all(product => members.has(product))
+
+  // What's kept of the range is all of it, or all but one optional product.
+  reached = plain_reach(baskets, members)
+  var kept_lists: List<List<Size>> = [members]
+  for removed in members.filter(member => not required.has(member)) {
+    kept = members.filter(member => member != removed)
+    expect plain_reach(baskets, kept) < reached
+    kept_lists.push(kept)
+  }
+
+  for kept in kept_lists {
+    for added in all {
+      changed = kept + [added]
+      if fits(products, shelf, changed) { expect plain_reach(baskets, changed) <= reached }
+    }
+  }
+}
