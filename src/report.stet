@@ -1,0 +1,111 @@
+// Words the results for a merchandiser. Names come from the files, so control characters in them
+// are replaced.
+import printf { replace_control_chars }
+import unicode
+import ./bitmap { Bitmap }
+import ./coverage
+import ./history { History }
+import ./shelf { Conflict, Product, Range }
+
+// A product of the range, with the shoppers who have no other choice in it.
+type Entry { product: Product, buyers: Int, dependents: Bitmap }
+
+// Describes a range. If `lists_shoppers` is true, it also names the shoppers who depend on each
+// product.
+pub fn describe_range(history: History, range: Range, lists_shoppers: Bool) -> Text {
+  entries = ranked_entries(history, range)
+  var text = summary(history, range)
+  if not entries.is_empty() { text.add("\n{product_table(entries)}") }
+
+  if lists_shoppers {
+    for entry in entries { text.add("\n{shopper_list(history, entry)}") }
+  }
+
+  text
+}
+
+// The product that would be missed most comes first, and ties are in the order of the file.
+fn ranked_entries(history: History, range: Range) -> List<Entry> {
+  members = range.members.sorted()
+  var entries = List<Entry>()
+  for slot, dependents in coverage.dependents(history, members) {
+    member = members[slot]
+    buyers = history.buyers[member].count()
+    entries.push(Entry { product: range.products[member], buyers, dependents })
+  }
+
+  entries.sort_by_int(entry => -entry.dependents.count())
+  entries
+}
+
+fn summary(history: History, range: Range) -> Text {
+  reach = coverage.reach(history, range.members)
+  shoppers = history.shoppers.size
+  share = if shoppers > 0 { " ({percentage(reach, shoppers)})" } else { "" }
+  limit = if range.shelf.max_kinds is some(kinds) { " of {kinds}" } else { "" }
+  """
+    Reach: {reach} of {shoppers} shoppers{share}
+    Width: {range.shelf.width - range.spare_width} of {range.shelf.width}
+    Kinds: {range.members.size}{limit}
+
+    """
+}
+
+// Rounds down, so that 100.0% means everyone.
+fn percentage(part: Int, whole: Int) -> Text {
+  tenths = 1000 * part / whole
+  "{tenths / 10}.{tenths % 10}%"
+}
+
+fn product_table(entries: [Entry]) -> Text {
+  var rows: List<List<Text>> = [["Product", "Width", "Buyers", "Only choice of", "Required"]]
+  for entry in entries {
+    product = entry.product
+    var row: List<Text> = [
+      product.name,
+      "{product.width}",
+      "{entry.buyers}",
+      "{entry.dependents.count()}",
+    ]
+    if product.is_required { row.push("yes") }
+    rows.push(row)
+  }
+
+  unicode.format_table(rows, [:left, :right, :right, :right])
+}
+
+fn shopper_list(history: History, entry: Entry) -> Text {
+  product = replace_control_chars(entry.product.name)
+  var names = entry.dependents.list().map(shopper => history.shoppers[shopper][..])
+  if names.is_empty() {
+    return "Without {product}, nobody would lose their only choice.\n"
+  }
+
+  names.sort_by(name => name)
+  count = if names.size == 1 { "1 shopper" } else { "{names.size} shoppers" }
+  var text = "Without {product}, {count} would lose their only choice:\n"
+  for name in names { text.add("  {replace_control_chars(name)}\n") }
+  text
+}
+
+// Says which of the shelf's limits the required products break, and lists them.
+pub fn describe_conflict(conflict: Conflict) -> Text {
+  shelf = conflict.shelf
+  var width = i128(0)
+  for product in conflict.required { width += product.width }
+
+  var text = "the required products don't fit the shelf"
+  if width > shelf.width {
+    text.add("\nThey need a width of {width}, and it has {shelf.width}.")
+  }
+
+  if shelf.max_kinds is some(limit) and conflict.required.size > limit {
+    text.add("\nThey number {conflict.required.size}, and the limit on kinds is {limit}.")
+  }
+
+  for product in conflict.required {
+    text.add("\n  {replace_control_chars(product.name)} (width {product.width})")
+  }
+
+  text
+}
