@@ -38,9 +38,9 @@ pub fn find_column(rows: csv.Reader, name: Str) -> Int {
 }
 
 // Returns a cell of the current row that names a shopper or a product.
-pub fn name_in(rows: csv.Reader, column: Int) -> Str {
+pub fn name_in(rows: csv.Reader, column: Int, heading: Str) -> Str {
   if rows.row[column].is_blank() {
-    fail BadInput { line: rows.line, problem: :blank_cell(rows.names[column]) }
+    fail BadInput { line: rows.line, problem: :blank_cell(heading) }
   }
 
   rows.row[column]

@@ -21,7 +21,7 @@ pub fn parse(text: Str) -> List<Product> {
   var products = List<Product>(), names = Set<Text>()
   while input.next_row(edit rows) {
     line = rows.line
-    name = input.name_in(rows, name_column)
+    name = input.name_in(rows, name_column, "product")
     if not names.add(name) { fail BadInput { line, problem: :repeated_product(name) } }
 
     width = parse_width(rows.row[width_column])

@@ -1,4 +1,4 @@
-import ./input { BadInput }
+import random
 
 const menu: List<Product> = [
   Product { name: "鮭", width: 1, is_required: false },
@@ -42,4 +42,82 @@ test "mistakes are reported with their lines" {
     line: 2,
     problem: :not_csv(:wrong_cell_count),
   }
+}
+
+// The first version of `parse`, which reads a row at a time into one table.
+fn plain_parse(text: Str, products: [Product]) -> Purchases {
+  var rows = input.open(text)
+  shopper_column = input.find_column(rows, "shopper")
+  product_column = input.find_column(rows, "product")
+
+  var positions = Map<Text, Size>()
+  for at, product in products { positions[product.name] = at }
+
+  var shoppers = Map<Text, Bool>(), unlisted = Set<Text>(), bought = List<(Size, Size)>()
+  while input.next_row(edit rows) {
+    shopper = shoppers.position_or_insert(input.name_in(rows, shopper_column, "shopper"), true)
+    name = input.name_in(rows, product_column, "product")
+    if positions.get(name) is some(product) {
+      bought.push((shopper, product))
+    } else {
+      unlisted.add(name)
+    }
+  }
+
+  var buyers = List.filled(products.size, Bitmap.empty(shoppers.size))
+  for (shopper, product) in bought { buyers[product].add(shopper) }
+
+  Purchases { history: History { shoppers: shoppers.keys(), buyers }, unlisted: unlisted.keys() }
+}
+
+// What a reader found, in a form that doesn't depend on how it numbered the shoppers.
+type Outcome =
+  | parsed(shoppers: List<Text>, buyers: List<List<Text>>, unlisted: List<Text>)
+  | refused(BadInput)
+
+fn outcome_of(parser: fn() -> Purchases fails BadInput) -> Outcome {
+  purchases = parser() catch e { return :refused(e) }
+  history = purchases.history
+  buyers = List.filled_by(menu.size, product => buyer_names(history, product))
+  :parsed(history.shoppers.sorted(), buyers, purchases.unlisted)
+}
+
+fn expect_plain_outcome(text: Str, piece_bytes: Size) {
+  expect outcome_of(() => parse(text, menu, piece_bytes))
+    == outcome_of(() => plain_parse(text, menu))
+}
+
+fn pick(edit rng: random.Rng, choices: [Str]) -> Text { choices[rng.below(choices.size)] }
+
+test "a file that's read in pieces gives the same result or error as a plain read" (seed: u64) {
+  var rng = random.new(seed)
+  var text = pick(edit rng, ["", "\u{feff}", "\n\n\n", "\u{feff}\r\n\n"]) + "shopper,product"
+  for _ in 0..rng.below(16) {
+    text += pick(edit rng, ["\n", "\n", "\r\n", "\n\n"])
+    text += pick(edit rng, [
+      "a",
+      "b",
+      "\"a\"",
+      "\u{feff}a",
+      "\"x\ny\"",
+      "\"\"\"\"",
+      "{rng.below(999)}",
+    ])
+    text += pick(edit rng, [",鮭", ",\"鮭\"", ",\"tuna, mayo\"", ",tea", ",\"t\r\nea\""])
+    if rng.below(20) == 0 {
+      text += pick(edit rng, [",", "\"", "\r", "\nc", "\n,鮭", "\nc, ", "\n\"c"])
+    }
+  }
+
+  text += pick(edit rng, ["", "\n"])
+  expect_plain_outcome(text, 1 + rng.below(40))
+}
+
+test "each shard may have many shoppers, whose rows are in many pieces" {
+  var text = "shopper,product\n"
+  for row in 0..3000 {
+    text += "s{row % 1100},{if row % 7 == 0 { "鮭" } else { "tea" }}\n"
+  }
+
+  expect_plain_outcome(text, 4096)
 }

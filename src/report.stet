@@ -1,5 +1,6 @@
 // Words the results for a merchandiser. Names come from the files, so control characters in them
 // are replaced.
+import parallel
 import printf { replace_control_chars }
 import unicode
 import ./bitmap { Bitmap }
@@ -18,7 +19,9 @@ pub fn describe_range(history: History, range: Range, lists_shoppers: Bool) -> T
   if not entries.is_empty() { text.add("\n{product_table(entries)}") }
 
   if lists_shoppers {
-    for entry in entries { text.add("\n{shopper_list(history, entry)}") }
+    for list in parallel.map(entries, entry => shopper_list(history, entry)) {
+      text.add("\n{list}")
+    }
   }
 
   text
