@@ -87,7 +87,26 @@ pub fn Range.width_freed(self, move: Move) -> Int {
   }
 }
 
+// Returns whether the members are allowed, as the spec words it.
+spec fn is_allowed(products: [Product], shelf: Shelf, members: [Size]) -> Bool {
+  (every member in members { member < products.size })
+    and (every i in 0..members.size {
+      every j in 0..i { members[i] != members[j] }
+    })
+    and width_of(products, members) <= shelf.width
+    and (if shelf.max_kinds is some(limit) { members.size <= limit } else { true })
+    and (every at, product in products {
+      if product.is_required { members.has(at) }
+    })
+}
+
 pub fn Range.permits(self, move: Move) -> Bool {
+  // No addition or swap that would leave an allowed range is refused.
+  claim if move is :add(product) and is_allowed(@products, @shelf, @members + [product]) { result }
+  claim if move is :swap(slot, product) and slot < @members.size and product != @members[slot] {
+    if is_allowed(@products, @shelf, @members[..slot] + [product] + @members[slot + 1..]) { result }
+  }
+
   is_possible = match move {
     :add(product) => @can_enter(product) and @shelf.holds_kinds(@members.size + 1)
     :remove(slot) => @can_leave(slot)
@@ -98,7 +117,7 @@ pub fn Range.permits(self, move: Move) -> Bool {
 }
 
 pub fn Range.apply(edit self, move: Move) {
-  require @permits(move)
+  proved require @permits(move)
   claim @products == old @products and @shelf == old @shelf
 
   @spare_width += @width_freed(move)
