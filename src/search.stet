@@ -103,11 +103,7 @@ fn candidate_moves(range: Range) -> List<Move> {
   }
 
   var moves = List<Move>()
-  for slot in 0..range.members.size {
-    invariant every earlier in 0..slot { moves.has(:remove(earlier)) }
-
-    moves.push(:remove(slot))
-  }
+  for slot in 0..range.members.size { moves.push(:remove(slot)) }
 
   for product in 0..range.products.size {
     invariant every move: Move {

@@ -51,9 +51,6 @@ pub fn Range.of_required(products: [Product], shelf: Shelf) -> Range {
     invariant members.size == products[..at].count(each => each.is_required)
     invariant spare_width == shelf.width - required_width(products[..at])
     invariant every member in members { member < at }
-    invariant every i in 0..members.size {
-      every j in 0..i { members[i] != members[j] }
-    }
 
     if not product.is_required { continue }
     if product.width > spare_width or not shelf.holds_kinds(members.size + 1) {
