@@ -12,3 +12,17 @@
 4. A conflict is reported exactly when the required products don't fit, and then no range is proposed.
 5. No single permitted swap, and no product that still fits, would reach more shoppers.
 6. The shoppers listed under a product are exactly those who bought it and nothing else in the range.
+
+## Other rules that a user would notice
+- A product that isn't required is stocked only if it's someone's only choice, so room may be left over.
+- Of two products that reach as many, the narrower is preferred if a swap can bring it in. Other ties go to the one that's earlier in the file. The order of the purchases never changes the report.
+- One purchase makes someone a buyer, and more add no weight.
+- Names of shoppers, products and columns are compared exactly, with their case, spaces and full-width characters. Widths and `required` may have spaces around them, and `required` may be in capitals.
+- A blank shopper or product, or a product that's listed twice, is an error with its line. No row is skipped, apart from empty lines.
+- The `required` column has to be there even if it's empty, so that a misspelled header can't drop the required products.
+- A conflict is reported before the purchases are read.
+- The warning about unlisted products names the first and counts the rest, and the exit code stays 0.
+- The table starts with the product that would be missed most, and shoppers are listed in the byte order of their names.
+- The percentage is rounded down, so 100.0% means everyone.
+- Control characters in names are printed as U+FFFD.
+- `--width` and `--kinds` go from 0 to 2^56.
