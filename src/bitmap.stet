@@ -1,43 +1,68 @@
 // Sets of shoppers, as one bit for each, and the vector code that counts them.
+import cpu/simd
+import cpu/simd512
+
+// A bitmap covers one group of shoppers, and is small enough for the first-level cache.
+pub const capacity = 8192
+const word_count = capacity / 32
 
 // Bit b of word w stands for shopper 32 * w + b. The words are 32 bits wide because AVX2 has no
 // vector bit count for wider ones.
-pub type Bitmap { words: List<u32> }
+pub type Bitmap { words: [u32; word_count] }
 
-// Returns an empty set with room for the numbers below `capacity`. Only bitmaps of one capacity can
-// be combined.
-pub fn Bitmap.empty(capacity: Size) -> Bitmap {
-  Bitmap { words: List.filled(capacity.ceil_div(32), u32(0)) }
+pub fn Bitmap.empty() -> Bitmap { Bitmap { words: [0; word_count] } }
+
+pub simd fn Bitmap.count(self) -> Int {
+  var total: u32 = 0
+  for word in @words { total += u32(word.count_ones()) }
+  total
 }
 
-// Returns the set of all the numbers below `capacity`.
-pub fn Bitmap.full(capacity: Size) -> Bitmap {
-  var words = List.filled(capacity / 32, u32.max_value())
-  if capacity % 32 != 0 { words.push((u32(1) << (capacity % 32)) - 1) }
-  Bitmap { words }
+pub fn Bitmap.add_all(edit self, other: Packed) {
+  for at, word in other.words { @words[other.positions[at]] |= word }
 }
 
-pub fn Bitmap.add(edit self, number: Size) { @words[number / 32] |= u32(1) << (number % 32) }
-
-pub simd fn Bitmap.retain_all(edit self, other: Bitmap) {
-  require @words.size == other.words.size
-
-  for i in 0..@words.size { @words[i] &= other.words[i] }
+// Adds the members that `a` and `b` share.
+pub fn Bitmap.add_shared(edit self, a: Bitmap, b: Packed) {
+  for at, word in b.words {
+    position = b.positions[at]
+    @words[position] |= word & a.words[position]
+  }
 }
 
-pub simd fn Bitmap.remove_all(edit self, other: Bitmap) {
-  require @words.size == other.words.size
+// A bitmap without its empty words, which for most products are most of them. `positions` ascends,
+// and says where each word belongs.
+pub type Packed { positions: [u8], words: [u32] } where positions.size == words.size <= word_count
 
-  for i in 0..@words.size { @words[i] &= ~other.words[i] }
+pub simd fn Packed.count(self) -> Int {
+  simd512.enable()
+
+  var total: u32 = 0
+  for word in @words { total += u32(word.count_ones()) }
+  total
 }
 
-// Returns the members in ascending order.
-pub fn Bitmap.list(self) -> List<Size> {
-  var numbers = List<Size>()
+// Counts the members that aren't in `other`.
+pub simd fn Packed.count_outside(self, other: Bitmap) -> Int {
+  simd512.enable()
+  simd.enable_gathers()
+
+  var total: u32 = 0
   for at, word in @words {
-    var rest = word
+    total += u32((word & ~other.words[@positions[at]]).count_ones())
+  }
+
+  total
+}
+
+// Returns the members that aren't in `other`, in ascending order.
+pub fn Packed.list_outside(self, other: Bitmap) -> List<u16> {
+  var numbers = List<u16>()
+  for at, word in @words {
+    position = @positions[at]
+    var rest = word & ~other.words[position]
     while rest != 0 {
-      numbers.push(32 * at + rest.trailing_zeros())
+      numbers.push(u16(32 * Int(position) + rest.trailing_zeros()))
       rest &= rest - 1
     }
   }
@@ -45,75 +70,86 @@ pub fn Bitmap.list(self) -> List<Size> {
   numbers
 }
 
-pub fn Bitmap.count(self) -> Int {
-  @words.chunks(tile_words).map(tile => count_tile(tile, tile)).sum()
+// Several bitmaps, interleaved so that one vector holds the same word of each.
+pub const band_size = 16
+pub type Band { words: [[u32; band_size]; word_count] }
+pub type Lane = Int where 0 <= it < band_size
+
+pub fn Band.empty() -> Band { Band { words: [[0; band_size]; word_count] } }
+
+// Makes a lane hold everyone who isn't in `other`.
+pub fn Band.set_outside(edit self, lane: Lane, other: Bitmap) {
+  for position, word in other.words { @words[position][lane] = ~word }
 }
 
-// A tile of 4 KB stays in the first-level cache while it's compared with many others.
-const tile_words = 1024
-
-// What `count_tile` has to return, worked out a word at a time.
-fn plain_count_tile(a: [u32], b: [u32]) -> Int {
-  require a.size == b.size, a.size <= tile_words
-
-  var total = 0
-  for i in 0..a.size { total += (a[i] & b[i]).count_ones() }
-  total
+// Makes an empty lane hold the members of `kept` that aren't in `removed`.
+pub fn Band.set_difference(edit self, lane: Lane, kept: Packed, removed: Bitmap) {
+  for at, word in kept.words {
+    position = kept.positions[at]
+    @words[position][lane] = word & ~removed.words[position]
+  }
 }
 
-// Adds three bits in each position, and returns the carries and the sums.
-inline fn full_adder(a: u32, b: u32, c: u32) -> (u32, u32) { ((a & b) | ((a ^ b) & c), a ^ b ^ c) }
+// Packed bitmaps, end to end. Bitmap n has the words from `starts[n]` up to `starts[n + 1]`.
+pub type Bitmaps { starts: List<Size>, positions: List<u8>, words: List<u32> }
 
-// Counts the bits that are set in both tiles, by the Harley-Seal method: adders reduce four vectors
-// to one of carries, and only that one's bits are counted. On AVX2, where a bit count takes several
-// instructions, this is over 1.5 times as fast as counting each vector, and on AVX-512 it's level.
-simd fn count_tile(a: [u32], b: [u32]) -> Int {
-  require a.size == b.size, a.size <= tile_words
-  tested claim same as plain_count_tile
+// Says that the bitmap with this index has this member.
+pub data Membership { bitmap: u32, member: u16 }
 
-  var ones = [u32(0); 16], twos = [u32(0); 16], fours_seen = [u32(0); 16], at = 0
-  while at + 64 <= a.size {
-    for k in 0..16 {
-      i = at + k
-      (first_twos, half) = full_adder(ones[k], a[i] & b[i], a[i + 16] & b[i + 16])
-      (second_twos, new_ones) = full_adder(half, a[i + 32] & b[i + 32], a[i + 48] & b[i + 48])
-      (fours, new_twos) = full_adder(twos[k], first_twos, second_twos)
-      (ones[k], twos[k]) = (new_ones, new_twos)
-      fours_seen[k] += u32(fours.count_ones())
-    }
+// Makes `count` bitmaps. The memberships have to be in order of member, and may repeat.
+pub fn Bitmaps.of(count: Size, memberships: [Membership]) -> Bitmaps {
+  // A membership starts a new word unless its bitmap's previous one was in the same word.
+  var cursors = List.filled(count, Cursor { end: 0, position: -1 })
+  for each in memberships { _ = cursors[each.bitmap].advance(each.member / 32) }
 
-    at += 64
+  var starts: List<Size> = [0], size: Size = 0
+  for edit cursor in cursors {
+    start = size
+    size += cursor.end
+    starts.push(size)
+    cursor = Cursor { end: start, position: -1 }
   }
 
-  var total: u32 = 0
-  for k in 0..16 {
-    total += 4 * fours_seen[k] + u32(2 * twos[k].count_ones() + ones[k].count_ones())
+  var positions = List.filled(size, u8(0)), words = List.filled(size, u32(0))
+  for each in memberships {
+    at = cursors[each.bitmap].advance(each.member / 32)
+    positions[at] = u8(each.member / 32)
+    words[at] |= u32(1) << (each.member % 32)
   }
 
-  for i in at..a.size { total += u32((a[i] & b[i]).count_ones()) }
-
-  total
+  Bitmaps { starts, positions, words }
 }
 
-// Returns how many members each of `rows` shares with each of `columns`, as result[row][column].
-pub fn count_overlaps(rows: [Bitmap], columns: [Bitmap]) -> List<List<Int>> {
-  var counts = List.filled(rows.size, List.filled(columns.size, 0))
+// Where a bitmap's words end so far, and the position of the last one.
+type Cursor { end: Int, position: Int }
 
-  // The rows of a band share each tile of the columns while it's in the cache.
-  counts.parallel_chunks(band_rows, (first_row, edit band) => {
-    word_count = rows[first_row].words.size
-    for start in 0..word_count by tile_words {
-      end = min(start + tile_words, word_count)
-      for column, other in columns {
-        for row in 0..band.size {
-          tile = rows[first_row + row].words[start..end]
-          band[row][column] += count_tile(tile, other.words[start..end])
-        }
+// Returns the index of the word with this position.
+inline fn Cursor.advance(edit self, position: Int) -> Int {
+  @end += Int(position != @position)
+  @position = position
+  @end - 1
+}
+
+pub inline fn Bitmaps.at(self, index: Int) -> Packed {
+  (start, end) = (@starts[index], @starts[index + 1])
+  Packed { positions: @positions[start..end], words: @words[start..end] }
+}
+
+// Adds to `totals[n][lane]` the number of members that bitmap n shares with that lane of the band.
+pub simd fn Bitmaps.count_overlaps(self, band: Band, edit totals: [[Int; band_size]]) {
+  simd512.enable()
+
+  for index in 0..totals.size {
+    bitmap = @at(index)
+    var counts = [u32(0); band_size]
+    for at, word in bitmap.words {
+      position = bitmap.positions[at]
+      for lane in 0..band_size {
+        counts[lane] += u32((word & band.words[position][lane]).count_ones())
       }
     }
-  })
 
-  counts
+    edit total = totals[index]
+    for lane in 0..band_size { total[lane] += counts[lane] }
+  }
 }
-
-const band_rows = 6  // Six tiles and a column's fit in a first-level cache of 32 KB.

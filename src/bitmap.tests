@@ -1,61 +1,67 @@
 import random
 
-fn bitmap_of(capacity: Size, numbers: [Size]) -> Bitmap {
-  var bitmap = Bitmap.empty(capacity)
-  for number in numbers { bitmap.add(number) }
+// Makes a bitmap of each list, whose numbers may repeat and be in any order.
+fn bitmaps_of(lists: [List<u16>]) -> Bitmaps {
+  var memberships = List<Membership>()
+  for bitmap, members in lists {
+    for member in members { memberships.push(Membership { bitmap: u32(bitmap), member }) }
+  }
+
+  memberships.sort_by_int(each => each.member)
+  Bitmaps.of(lists.size, memberships)
+}
+
+fn unpacked(packed: Packed) -> Bitmap {
+  var bitmap = Bitmap.empty()
+  bitmap.add_all(packed)
   bitmap
 }
 
-fn plain_count(a: [u32], b: [u32]) -> Int {
-  var total = 0
-  for i in 0..a.size {
-    for bit in 0..32 { total += Int((a[i] >> bit) & (b[i] >> bit) & 1) }
+fn plain_count(a: [u16], b: [u16]) -> Int { Set.of(a).intersection(Set.of(b)).size }
+
+test "a bitmap holds each number once" (numbers: List<u16>) {
+  members = numbers.map(number => number % capacity)
+  bitmaps = bitmaps_of([[], members + members, [capacity - 1]])
+  distinct = Set.of(members).keys().sorted()
+  expect bitmaps.at(1).list_outside(Bitmap.empty()) == distinct
+  expect bitmaps.at(1).count() == distinct.size and unpacked(bitmaps.at(1)).count() == distinct.size
+  expect bitmaps.at(0).count() == 0 and bitmaps.at(2).count() == 1
+}
+
+test "the vector counts match counts of single members, around each vector's edge" {
+  size = 32 * each(0, 1, 15, 16, 17, 63, 64, 65, 200, word_count)
+  var rng = random.new(u64(size))
+  everyone = List.filled_by(size, member => u16(member))
+  lists = [
+    everyone,
+    everyone.filter(_ => rng.below(2) == 0),
+    everyone.filter(_ => rng.below(2) == 0),
+    everyone.filter(_ => rng.below(99) == 0),
+  ]
+  bitmaps = bitmaps_of(lists)
+
+  var band = Band.empty(), totals = List.filled(lists.size, [1; band_size])
+  for index in 0..lists.size {
+    band.set_difference(5 * index, bitmaps.at(index), Bitmap.empty())
   }
 
-  total
-}
+  bitmaps.count_overlaps(band, edit totals)
 
-test "a bitmap holds each number once" (numbers: List<u8>) {
-  bitmap = bitmap_of(256, numbers.map(number => Int(number)))
-  distinct = Set.of(numbers).keys().sorted()
-  expect bitmap.list() == distinct.map(number => Int(number))
-  expect bitmap.count() == distinct.size
-}
-
-test "a full bitmap has nothing past its capacity" (capacity: u8) {
-  expect Bitmap.full(capacity).list() == List.filled_by(capacity, number => number)
-}
-
-test "the vector count matches a count of single bits, around each block's edge" {
-  size = each(0, 1, 63, 64, 65, 127, 128, 200, 1023, 1024)
-  var rng = random.new(u64(size))
-  a = List.filled_by(size, _ => u32(rng.below(1 << 32)))
-  b = List.filled_by(size, _ => u32(rng.below(1 << 32)))
-  full = List.filled(size, u32.max_value())
-  expect count_tile(a, b) == plain_count(a, b)
-  expect count_tile(a, full) == plain_count(a, full)
-  expect count_tile(full, full) == 32 * size
-}
-
-test "overlaps are counted across tiles and bands" {
-  capacity = 2 * 32 * tile_words + 77
-  multiples_of = List.filled_by(band_rows + 2, k => {
-    bitmap_of(capacity, List.filled_by(capacity.ceil_div(k + 2), i => i * (k + 2)))
-  })
-
-  counts = count_overlaps(multiples_of, multiples_of[..3])
-  for row, bitmap in multiples_of {
-    expect bitmap.count() == capacity.ceil_div(row + 2)
-    for column in 0..3 {
-      common_step = (row + 2) * (column + 2) / (row + 2).gcd(column + 2)
-      expect counts[row][column] == capacity.ceil_div(common_step)
+  for row, members in lists {
+    expect bitmaps.at(row).count() == members.size and totals[row][1] == 1
+    for column, others in lists {
+      shared_count = plain_count(members, others)
+      expect totals[row][5 * column] == 1 + shared_count
+      expect bitmaps.at(row).count_outside(unpacked(bitmaps.at(column)))
+        == members.size - shared_count
     }
   }
 }
 
-test "there may be no shoppers, rows or columns" {
-  nobody = Bitmap.empty(0)
-  expect count_overlaps([nobody], [nobody]) == [[0]]
-  expect count_overlaps([], [nobody]).is_empty()
-  expect count_overlaps([nobody], [])[0].is_empty()
+test "there may be no shoppers or bitmaps" {
+  var totals = [[0; band_size]], band = Band.empty()
+  band.set_outside(0, Bitmap.empty())
+  Bitmaps.of(1, []).count_overlaps(band, edit totals)
+  Bitmaps.of(0, []).count_overlaps(band, edit totals[..0])
+  expect totals == [[0; band_size]]
 }

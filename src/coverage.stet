@@ -1,65 +1,122 @@
 // Measures whom a range reaches, and what each move would do to that.
-import ./bitmap { Bitmap, count_overlaps }
-import ./history { History }
+import parallel
+import ./bitmap { Band, Bitmap, band_size }
+import ./history { Group, History }
 import ./shelf { Move }
 
-// Returns the shoppers who bought none of these products.
-pub fn missed_by(history: History, members: [Size]) -> Bitmap {
-  var missed = Bitmap.full(history.shoppers.size)
-  for member in members { missed.remove_all(history.buyers[member]) }
-  missed
-}
+// The shoppers of one group who bought at least one member of a range, and at least two.
+type Choices { any: Bitmap, several: Bitmap }
 
-// Returns the number of different shoppers who bought any of these products.
-pub fn reach(history: History, members: [Size]) -> Int {
-  history.shoppers.size - missed_by(history, members).count()
-}
-
-// Returns the dependents of each member, who are the shoppers that bought it and no other member.
-pub fn dependents(history: History, members: [Size]) -> List<Bitmap> {
-  var by_slot = members.map(member => history.buyers[member])
-
-  var missed_by_earlier = Bitmap.full(history.shoppers.size)
-  for slot, member in members {
-    by_slot[slot].retain_all(missed_by_earlier)
-    missed_by_earlier.remove_all(history.buyers[member])
+fn Choices.of(group: Group, members: [Size]) -> Choices {
+  var choices = Choices { any: Bitmap.empty(), several: Bitmap.empty() }
+  for member in members {
+    buyers = group.buyers.at(member)
+    choices.several.add_shared(choices.any, buyers)
+    choices.any.add_all(buyers)
   }
 
-  var missed_by_later = Bitmap.full(history.shoppers.size)
-  for slot, member in reverse members {
-    by_slot[slot].retain_all(missed_by_later)
-    missed_by_later.remove_all(history.buyers[member])
+  choices
+}
+
+// Who has a choice in a range, for each group of a history.
+pub type Coverage { by_group: List<Choices> }
+
+pub fn Coverage.of(history: History, members: [Size]) -> Coverage {
+  Coverage { by_group: parallel.map(history.groups, group => Choices.of(group, members)) }
+}
+
+// Returns the number of different shoppers who bought any member.
+pub fn Coverage.reach(self) -> Int { @by_group.sum(choices => choices.any.count()) }
+
+// Returns a member's dependents in one group, who are the shoppers that bought it and no other.
+pub fn Coverage.dependents(self, history: History, member: Size, group: Size) -> List<u16> {
+  history.groups[group].buyers.at(member).list_outside(@by_group[group].several)
+}
+
+pub fn Coverage.count_dependents(self, history: History, member: Size) -> Int {
+  var count = 0
+  for at, group in history.groups {
+    count += group.buyers.at(member).count_outside(@by_group[at].several)
   }
 
-  by_slot
+  count
 }
 
 // Returns how many shoppers each product would add to those that the members reach.
 pub fn count_newcomers(history: History, members: [Size]) -> List<Int> {
-  count_overlaps(history.buyers, [missed_by(history, members)]).map(row => row[0])
+  coverage = Coverage.of(history, members)
+  parallel.filled_by(history.product_count, product => {
+    var count = 0
+    for at, group in history.groups {
+      count += group.buyers.at(product).count_outside(coverage.by_group[at].any)
+    }
+
+    count
+  })
 }
 
-// The counts from which the effect of any move on one range follows.
+// The counts from which the effect of any move on one range follows. For each product, they say how
+// many of its buyers are in each column. Column 0 is the shoppers that the range misses, and column
+// 1 + slot is that slot's dependents.
 pub type Forecast {
-  newcomers: List<Int>,      // by product
-  lost: List<Int>,           // by slot: the number of its dependents
-  rescued: List<List<Int>>,  // by product and then slot: the slot's dependents who buy the product
+  members: List<Size>,
+  bands: List<List<[Int; band_size]>>,  // by band of columns, then product, then lane
 }
+
+const most_parts = 16  // Each part of the work has counts of its own.
 
 pub fn Forecast.of(history: History, members: [Size]) -> Forecast {
-  by_slot = dependents(history, members)
-  Forecast {
-    newcomers: count_newcomers(history, members),
-    lost: by_slot.map(shoppers => shoppers.count()),
-    rescued: count_overlaps(history.buyers, by_slot),
+  coverage = Coverage.of(history, members)
+  band_count = (1 + members.size).ceil_div(band_size)
+  bands = parallel.filled_by(band_count, band => {
+    parallel.fold(
+      history.groups.size,
+      most_parts,
+      List.filled(history.product_count, [0; band_size]),
+      (edit counts, at) => {
+        count_band(history.groups[at], coverage.by_group[at], members, band, edit counts)
+      },
+      (edit counts, take more) => {
+        for product, row in more {
+          for lane in 0..band_size { counts[product][lane] += row[lane] }
+        }
+      },
+    )
+  })
+
+  Forecast { members, bands }
+}
+
+fn count_band(
+  group: Group,
+  choices: Choices,
+  members: [Size],
+  band_number: Int,
+  edit counts: [[Int; band_size]],
+) {
+  var band = Band.empty()
+  for lane in 0..band_size {
+    column = band_number * band_size + lane
+    if column == 0 {
+      band.set_outside(lane, choices.any)
+    } else if members.get(column - 1) is some(member) {
+      band.set_difference(lane, group.buyers.at(member), choices.several)
+    }
   }
+
+  group.buyers.count_overlaps(band, edit counts)
+}
+
+fn Forecast.count(self, product: Size, column: Int) -> Int {
+  @bands[column / band_size][product][column % band_size]
 }
 
 // Returns the change in reach that a move would make.
 pub fn Forecast.gain(self, move: Move) -> Int {
   match move {
-    :add(product) => @newcomers[product]
-    :remove(slot) => -@lost[slot]
-    :swap(slot, product) => @newcomers[product] + @rescued[product][slot] - @lost[slot]
+    :add(product) => @count(product, 0)
+    :remove(slot) => -@count(@members[slot], 1 + slot)
+    :swap(slot, product) =>
+      @count(product, 0) + @count(product, 1 + slot) - @count(@members[slot], 1 + slot)
   }
 }

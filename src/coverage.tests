@@ -1,9 +1,19 @@
 import random
+import ./bitmap { capacity }
 import ./model { history_of, plain_losers, plain_reach, random_baskets }
 
-const product_count = 7
+fn all_dependents(history: History, coverage: Coverage, member: Size) -> List<Size> {
+  var shoppers = List<Size>()
+  for group in 0..history.groups.size {
+    for shopper in coverage.dependents(history, member, group) {
+      shoppers.push(group * capacity + shopper)
+    }
+  }
 
-fn expect_plain_counts(seed: u64, shoppers: Size) {
+  shoppers
+}
+
+fn expect_plain_counts(seed: u64, shoppers: Size, product_count: Size = 7) {
   var rng = random.new(seed)
   baskets = random_baskets(edit rng, shoppers, product_count)
   history = history_of(baskets, product_count)
@@ -13,17 +23,19 @@ fn expect_plain_counts(seed: u64, shoppers: Size) {
   members = copy products[..kinds]
 
   before = plain_reach(baskets, members)
-  expect reach(history, members) == before
+  coverage = Coverage.of(history, members)
+  expect coverage.reach() == before
 
   forecast = Forecast.of(history, members)
   for product in products[kinds..] {
     expect forecast.gain(:add(product)) == plain_reach(baskets, members + [product]) - before
   }
 
-  by_slot = dependents(history, members)
   for slot, member in members {
     others = members.filter(other => other != member)
-    expect by_slot[slot].list() == plain_losers(baskets, members, member)
+    losers = plain_losers(baskets, members, member)
+    expect all_dependents(history, coverage, member) == losers
+    expect coverage.count_dependents(history, member) == losers.size
     expect forecast.gain(:remove(slot)) == plain_reach(baskets, others) - before
     for product in products[kinds..] {
       after = plain_reach(baskets, others + [product])
@@ -38,4 +50,12 @@ test "reach, dependents and the gain of every move match plain counts" (seed: u6
 
 test "they also match with enough shoppers for the vector code" {
   expect_plain_counts(u64(each(0..3)), each(2047, 2048, 4200))
+}
+
+test "they also match across groups of shoppers" {
+  expect_plain_counts(u64(each(1..3)), each(capacity, 2 * capacity + 5))
+}
+
+test "they also match with more members than a band has lanes" (seed: u64) {
+  expect_plain_counts(seed, 40, product_count: 2 * band_size + 5)
 }

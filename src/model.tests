@@ -1,7 +1,7 @@
 // A slow and obvious model of shoppers, written from the spec, for the other tests to compare with.
 import random
-import ./bitmap { Bitmap }
-import ./history { History }
+import ./bitmap { Bitmap, Bitmaps, Membership, capacity }
+import ./history { Group, History }
 
 // The products that one shopper has bought, with repeats.
 pub type Basket = List<Size>
@@ -28,12 +28,34 @@ pub fn random_baskets(edit rng: random.Rng, shoppers: Size, products: Size) -> L
   List.filled_by(shoppers, _ => List.filled_by(1 + rng.below(4), _ => rng.below(products)))
 }
 
-// Builds the input for the code that's under test.
+// Builds the input for the code that's under test. Shopper n has the nth basket.
 pub fn history_of(baskets: [Basket], products: Size) -> History {
-  var buyers = List.filled(products, Bitmap.empty(baskets.size))
-  for shopper, basket in baskets {
-    for product in basket { buyers[product].add(shopper) }
-  }
+  named_history(List.filled_by(baskets.size, shopper => "s{shopper}"), baskets, products)
+}
 
-  History { shoppers: List.filled_by(baskets.size, shopper => "s{shopper}"), buyers }
+pub fn named_history(names: [Text], baskets: [Basket], products: Size) -> History {
+  groups = List.filled_by(baskets.size.ceil_div(capacity), at => {
+    var memberships = List<Membership>()
+    for shopper, basket in baskets.chunk_up_to(at, capacity) {
+      for product in basket {
+        memberships.push(Membership { bitmap: u32(product), member: u16(shopper) })
+      }
+    }
+
+    Group { shoppers: names.chunk_up_to(at, capacity), buyers: Bitmaps.of(products, memberships) }
+  })
+
+  History { product_count: products, groups }
+}
+
+pub fn shopper_names(history: History) -> List<Text> {
+  history.groups.flat_map(group => group.shoppers).sorted()
+}
+
+pub fn buyer_names(history: History, product: Size) -> List<Text> {
+  history.groups
+    .flat_map(group => {
+      group.buyers.at(product).list_outside(Bitmap.empty()).map(shopper => group.shoppers[shopper])
+    })
+    .sorted()
 }

@@ -7,8 +7,8 @@ import csv
 import parallel
 import xxh
 import csv/split
-import ./bitmap { Bitmap }
-import ./history { History }
+import ./bitmap { Bitmaps, Membership, capacity }
+import ./history { Group, History }
 import ./input { BadInput }
 import ./shelf { Product }
 
@@ -38,8 +38,15 @@ pub fn parse(text: Str, products: [Product], piece_bytes: Size = 4 << 20) -> Pur
   var unlisted = Set<Text>()
   for piece in pieces { unlisted.add_all(piece.unlisted) }
 
-  shards = parallel.filled_by(shard_count, shard => number_shoppers(pieces, shard))
-  Purchases { history: join(shards, products.size), unlisted: unlisted.keys() }
+  var groups = List<Group>()
+  for shard in take parallel.filled_by(
+    shard_count,
+    shard => groups_of(pieces, shard, products.size),
+  ) {
+    groups.append(shard)
+  }
+
+  Purchases { history: History { product_count: products.size, groups }, unlisted: unlisted.keys() }
 }
 
 // Divides the text between rows, with the header in the first piece. Each later piece starts at the
@@ -98,32 +105,30 @@ fn parse_piece(text: Str, has_header: Bool, layout: Layout) -> Piece {
   piece
 }
 
-// Each purchase is a position in `shoppers`, and a product.
-type Shard { shoppers: List<Text>, purchases: List<(Size, Size)> }
-
-fn number_shoppers(pieces: [Piece], shard: Int) -> Shard {
-  var numbers = Map<Text, Size>(), purchases = List<(Size, Size)>()
+fn groups_of(pieces: [Piece], shard: Int, product_count: Size) -> List<Group> {
+  var numbers = Map<Text, Size>(), by_group = List<List<Membership>>()
   for piece in pieces {
     bucket = piece.buckets[shard]
     var name_start = 0
     for row in bucket.rows {
       shopper = numbers.get_or_insert(bucket.names[name_start..row.name_end], numbers.size)
-      purchases.push((shopper, row.product))
+      by_group.grow_to(shopper / capacity + 1, [])
+      by_group[shopper / capacity].push(Membership {
+        bitmap: u32(row.product),
+        member: u16(shopper % capacity),
+      })
+
       name_start = row.name_end
     }
   }
 
-  Shard { shoppers: numbers.keys(), purchases }
-}
-
-fn join(take shards: List<Shard>, product_count: Size) -> History {
-  shopper_count = shards.sum(shard => shard.shoppers.size)
-  var shoppers = List<Text>(), buyers = List.filled(product_count + 1, Bitmap.empty(shopper_count))
-  for shard in take shards {
-    for (shopper, product) in shard.purchases { buyers[product].add(shoppers.size + shopper) }
-    shoppers.append(take shard.shoppers)
-  }
-
-  buyers.truncate(product_count)  // The last bitmap was for the unlisted products.
-  History { shoppers, buyers }
+  names = numbers.keys()
+  List.filled_by(by_group.size, at => {
+    by_group[at].sort_by_int(each => each.member)
+    Group {
+      shoppers: names.chunk_up_to(at, capacity),
+      // The last is for the unlisted products.
+      buyers: Bitmaps.of(product_count + 1, by_group[at]),
+    }
+  })
 }

@@ -1,25 +1,22 @@
 import random
+import ./model { Basket, buyer_names, named_history, shopper_names }
 
 const menu: List<Product> = [
   Product { name: "鮭", width: 1, is_required: false },
   Product { name: "tuna, mayo", width: 1, is_required: false },
 ]
 
-fn buyer_names(history: History, product: Size) -> List<Text> {
-  history.buyers[product].list().map(shopper => history.shoppers[shopper]).sorted()
-}
-
 test "a shopper counts once, however often and however quoted" {
   text = "\u{feff}day,product,shopper\r\n1,鮭,a\r\n1,\"tuna, mayo\",b\r\n\r\n2,鮭,\"a\"\r\n2,鮭,A"
   history = parse(text, menu).history
-  expect history.shoppers.sorted() == ["A", "a", "b"]
+  expect shopper_names(history) == ["A", "a", "b"]
   expect buyer_names(history, 0) == ["A", "a"] and buyer_names(history, 1) == ["b"]
 }
 
 test "someone who buys only unlisted products is still a shopper" {
   purchases = parse("shopper,product\na,tea\nb,鮭\nb,coffee\nc,tea\n", menu)
   expect purchases.unlisted == ["tea", "coffee"]
-  expect purchases.history.shoppers.size == 3 and buyer_names(purchases.history, 0) == ["b"]
+  expect purchases.history.shopper_count() == 3 and buyer_names(purchases.history, 0) == ["b"]
 }
 
 test "mistakes are reported with their lines" {
@@ -53,21 +50,15 @@ fn plain_parse(text: Str, products: [Product]) -> Purchases {
   var positions = Map<Text, Size>()
   for at, product in products { positions[product.name] = at }
 
-  var shoppers = Map<Text, Bool>(), unlisted = Set<Text>(), bought = List<(Size, Size)>()
+  var baskets = Map<Text, Basket>(), unlisted = Set<Text>()
   while input.next_row(edit rows) {
-    shopper = shoppers.position_or_insert(input.name_in(rows, shopper_column, "shopper"), true)
+    edit basket = baskets.get_or_insert(input.name_in(rows, shopper_column, "shopper"), [])
     name = input.name_in(rows, product_column, "product")
-    if positions.get(name) is some(product) {
-      bought.push((shopper, product))
-    } else {
-      unlisted.add(name)
-    }
+    if positions.get(name) is some(product) { basket.push(product) } else { unlisted.add(name) }
   }
 
-  var buyers = List.filled(products.size, Bitmap.empty(shoppers.size))
-  for (shopper, product) in bought { buyers[product].add(shopper) }
-
-  Purchases { history: History { shoppers: shoppers.keys(), buyers }, unlisted: unlisted.keys() }
+  history = named_history(baskets.keys(), baskets.values(), products.size)
+  Purchases { history, unlisted: unlisted.keys() }
 }
 
 // What a reader found, in a form that doesn't depend on how it numbered the shoppers.
@@ -79,7 +70,7 @@ fn outcome_of(parser: fn() -> Purchases fails BadInput) -> Outcome {
   purchases = parser() catch e { return :refused(e) }
   history = purchases.history
   buyers = List.filled_by(menu.size, product => buyer_names(history, product))
-  :parsed(history.shoppers.sorted(), buyers, purchases.unlisted)
+  :parsed(shopper_names(history), buyers, purchases.unlisted)
 }
 
 fn expect_plain_outcome(text: Str, piece_bytes: Size) {

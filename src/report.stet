@@ -3,23 +3,23 @@
 import parallel
 import printf { replace_control_chars }
 import unicode
-import ./bitmap { Bitmap }
-import ./coverage
+import ./coverage { Coverage }
 import ./history { History }
 import ./shelf { Conflict, Product, Range }
 
-// A product of the range, with the shoppers who have no other choice in it.
-type Entry { product: Product, buyers: Int, dependents: Bitmap }
+// A product of the range. Its dependents are the shoppers who have no other choice in it.
+type Entry { member: Size, product: Product, buyers: Int, dependents: Int }
 
 // Describes a range. If `lists_shoppers` is true, it also names the shoppers who depend on each
 // product.
 pub fn describe_range(history: History, range: Range, lists_shoppers: Bool) -> Text {
-  entries = ranked_entries(history, range)
-  var text = summary(history, range)
+  coverage = Coverage.of(history, range.members)
+  entries = ranked_entries(history, coverage, range)
+  var text = summary(coverage.reach(), history.shopper_count(), range)
   if not entries.is_empty() { text.add("\n{product_table(entries)}") }
 
   if lists_shoppers {
-    for list in parallel.map(entries, entry => shopper_list(history, entry)) {
+    for list in parallel.map(entries, entry => shopper_list(history, coverage, entry)) {
       text.add("\n{list}")
     }
   }
@@ -28,22 +28,19 @@ pub fn describe_range(history: History, range: Range, lists_shoppers: Bool) -> T
 }
 
 // The product that would be missed most comes first, and ties are in the order of the file.
-fn ranked_entries(history: History, range: Range) -> List<Entry> {
-  members = range.members.sorted()
-  var entries = List<Entry>()
-  for slot, dependents in coverage.dependents(history, members) {
-    member = members[slot]
-    buyers = history.buyers[member].count()
-    entries.push(Entry { product: range.products[member], buyers, dependents })
-  }
+fn ranked_entries(history: History, coverage: Coverage, range: Range) -> List<Entry> {
+  var entries = parallel.map(range.members.sorted(), member => Entry {
+    member,
+    product: range.products[member],
+    buyers: history.buyer_count(member),
+    dependents: coverage.count_dependents(history, member),
+  })
 
-  entries.sort_by_int(entry => -entry.dependents.count())
+  entries.sort_by_int(entry => -entry.dependents)
   entries
 }
 
-fn summary(history: History, range: Range) -> Text {
-  reach = coverage.reach(history, range.members)
-  shoppers = history.shoppers.size
+fn summary(reach: Int, shoppers: Int, range: Range) -> Text {
   share = if shoppers > 0 { " ({percentage(reach, shoppers)})" } else { "" }
   limit = if range.shelf.max_kinds is some(kinds) { " of {kinds}" } else { "" }
   """
@@ -64,12 +61,7 @@ fn product_table(entries: [Entry]) -> Text {
   var rows: List<List<Text>> = [["Product", "Width", "Buyers", "Only choice of", "Required"]]
   for entry in entries {
     product = entry.product
-    var row: List<Text> = [
-      product.name,
-      "{product.width}",
-      "{entry.buyers}",
-      "{entry.dependents.count()}",
-    ]
+    var row: List<Text> = [product.name, "{product.width}", "{entry.buyers}", "{entry.dependents}"]
     if product.is_required { row.push("yes") }
     rows.push(row)
   }
@@ -77,9 +69,15 @@ fn product_table(entries: [Entry]) -> Text {
   unicode.format_table(rows, [:left, :right, :right, :right])
 }
 
-fn shopper_list(history: History, entry: Entry) -> Text {
+fn shopper_list(history: History, coverage: Coverage, entry: Entry) -> Text {
   product = replace_control_chars(entry.product.name)
-  var names = entry.dependents.list().map(shopper => history.shoppers[shopper][..])
+  var names = List<Str>()
+  for at, group in history.groups {
+    for shopper in coverage.dependents(history, entry.member, at) {
+      names.push(group.shoppers[shopper])
+    }
+  }
+
   if names.is_empty() {
     return "Without {product}, nobody would lose their only choice.\n"
   }

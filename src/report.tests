@@ -1,4 +1,4 @@
-import ./model { history_of }
+import ./model { history_of, named_history }
 import ./shelf { Shelf }
 
 fn required(name: Str, width: Int) -> Product { Product { name, width, is_required: true } }
@@ -50,8 +50,7 @@ test "an empty range and no shoppers" {
 }
 
 test "a name can't forge a line or drive the terminal" {
-  var history = history_of([[0]], 1)
-  history.shoppers[0] = "a\n  b"
+  history = named_history(["a\n  b"], [[0]], 1)
   range = Range.of_required([required("\u{1b}[2J", 1)], Shelf { width: 1 })
   text = describe_range(history, range, true)
   expect text.ends_with("\n  a\u{fffd}  b\n") and not text.contains("\u{1b}")

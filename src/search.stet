@@ -1,6 +1,6 @@
 // Looks for a range that reaches many shoppers: fills the shelf greedily, and then makes the best
 // single move until none helps.
-import ./coverage { Forecast, count_newcomers, reach }
+import ./coverage { Coverage, Forecast, count_newcomers }
 import ./history { History }
 import ./shelf { Move, Range }
 
@@ -23,7 +23,7 @@ pub fn choose(history: History, required: Range) -> Range {
 
 // Reach comes first, and spare width breaks a tie.
 fn merit(history: History, range: Range) -> (Int, Int) {
-  (reach(history, range.members), range.spare_width)
+  (Coverage.of(history, range.members).reach(), range.spare_width)
 }
 
 // Adds the best product that fits, again and again, while that reaches someone new.
