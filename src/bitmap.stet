@@ -47,9 +47,19 @@ pub simd fn Packed.count_outside(self, other: Bitmap) -> Int {
   simd512.enable()
   simd.enable_gathers()
 
+  var counts = [u32(0); 16], at = 0
+  while at + 16 <= @words.size {
+    for k in 0..16 {
+      counts[k] += u32((@words[at + k] & ~other.words[@positions[at + k]]).count_ones())
+    }
+
+    at += 16
+  }
+
   var total: u32 = 0
-  for at, word in @words {
-    total += u32((word & ~other.words[@positions[at]]).count_ones())
+  for k in 0..16 { total += counts[k] }
+  for i in at..@words.size {
+    total += u32((@words[i] & ~other.words[@positions[i]]).count_ones())
   }
 
   total

@@ -1,28 +1,33 @@
 // Measures whom a range reaches, and what each move would do to that.
 import parallel
-import ./bitmap { Band, Bitmap, band_size }
+import ./bitmap { Band, Bitmap, Packed, band_size }
 import ./history { Group, History }
 import ./shelf { Move }
+
+const most_parts = 16  // The groups are counted in parts, each of which has totals of its own.
 
 // The shoppers of one group who bought at least one member of a range, and at least two.
 type Choices { any: Bitmap, several: Bitmap }
 
-fn Choices.of(group: Group, members: [Size]) -> Choices {
-  var choices = Choices { any: Bitmap.empty(), several: Bitmap.empty() }
-  for member in members {
-    buyers = group.buyers.at(member)
-    choices.several.add_shared(choices.any, buyers)
-    choices.any.add_all(buyers)
-  }
-
-  choices
+fn Choices.add(edit self, buyers: Packed) {
+  @several.add_shared(@any, buyers)
+  @any.add_all(buyers)
 }
 
 // Who has a choice in a range, for each group of a history.
 pub type Coverage { by_group: List<Choices> }
 
 pub fn Coverage.of(history: History, members: [Size]) -> Coverage {
-  Coverage { by_group: parallel.map(history.groups, group => Choices.of(group, members)) }
+  nobody = Choices { any: Bitmap.empty(), several: Bitmap.empty() }
+  var coverage = Coverage { by_group: List.filled(history.groups.size, nobody) }
+  coverage.add(history, members)
+  coverage
+}
+
+pub fn Coverage.add(edit self, history: History, products: [Size]) {
+  @by_group.parallel_each((at, edit choices) => {
+    for product in products { choices.add(history.groups[at].buyers.at(product)) }
+  })
 }
 
 // Returns the number of different shoppers who bought any member.
@@ -42,17 +47,20 @@ pub fn Coverage.count_dependents(self, history: History, member: Size) -> Int {
   count
 }
 
-// Returns how many shoppers each product would add to those that the members reach.
-pub fn count_newcomers(history: History, members: [Size]) -> List<Int> {
-  coverage = Coverage.of(history, members)
-  parallel.filled_by(history.product_count, product => {
-    var count = 0
-    for at, group in history.groups {
-      count += group.buyers.at(product).count_outside(coverage.by_group[at].any)
-    }
-
-    count
-  })
+// Returns how many shoppers each of these products would add to the reach.
+pub fn Coverage.count_newcomers(self, history: History, products: [Size]) -> List<Int> {
+  parallel.fold(
+    history.groups.size,
+    most_parts,
+    List.filled(products.size, 0),
+    (edit counts, group) => {
+      (buyers, reached) = (history.groups[group].buyers, @by_group[group].any)
+      for at, product in products { counts[at] += buyers.at(product).count_outside(reached) }
+    },
+    (edit counts, take more) => {
+      for at, count in more { counts[at] += count }
+    },
+  )
 }
 
 // The counts from which the effect of any move on one range follows. For each product, they say how
@@ -62,8 +70,6 @@ pub type Forecast {
   members: List<Size>,
   bands: List<List<[Int; band_size]>>,  // by band of columns, then product, then lane
 }
-
-const most_parts = 16  // Each part of the work has counts of its own.
 
 pub fn Forecast.of(history: History, members: [Size]) -> Forecast {
   coverage = Coverage.of(history, members)

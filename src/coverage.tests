@@ -27,9 +27,12 @@ fn expect_plain_counts(seed: u64, shoppers: Size, product_count: Size = 7) {
   expect coverage.reach() == before
 
   forecast = Forecast.of(history, members)
+  newcomers = coverage.count_newcomers(history, products)
   for product in products[kinds..] {
     expect forecast.gain(:add(product)) == plain_reach(baskets, members + [product]) - before
   }
+
+  expect newcomers == products.map(product => forecast.gain(:add(product)))
 
   for slot, member in members {
     others = members.filter(other => other != member)

@@ -1,8 +1,8 @@
 // Looks for a range that reaches many shoppers: fills the shelf greedily, and then makes the best
 // single move until none helps.
-import ./coverage { Coverage, Forecast, count_newcomers }
+import ./coverage { Coverage, Forecast }
 import ./history { History }
-import ./shelf { Move, Range }
+import ./shelf { Move, Product, Range }
 
 // Each way of filling the shelf has a blind spot that swaps can't mend. By shoppers, one wide
 // product can crowd out several better narrow ones. By shoppers per width, one narrow product can
@@ -16,8 +16,10 @@ pub fn choose(history: History, required: Range) -> Range {
     if result.permits(move) { Forecast.of(history, result.members).gain(move) <= 0 }
   }
 
-  first = improved(history, filled(history, required, :shoppers))
-  second = improved(history, filled(history, required, :shoppers_per_width))
+  coverage = Coverage.of(history, required.members)
+  newcomers = coverage.count_newcomers(history, List.filled_by(history.product_count, at => at))
+  first = improved(history, filled(history, required, coverage, newcomers, :shoppers))
+  second = improved(history, filled(history, required, coverage, newcomers, :shoppers_per_width))
   if merit(history, second) > merit(history, first) { second } else { first }
 }
 
@@ -27,14 +29,49 @@ fn merit(history: History, range: Range) -> (Int, Int) {
 }
 
 // Adds the best product that fits, again and again, while that reaches someone new.
-fn filled(history: History, take range: Range, ranking: Ranking) -> Range {
+//
+// A product's newcomers only get fewer as the range grows. So an old count is an upper bound, and
+// only the products that might be the best are counted again.
+fn filled(
+  history: History,
+  take range: Range,
+  take coverage: Coverage,
+  take newcomers: List<Int>,
+  ranking: Ranking,
+) -> Range {
   claim result.products == old range.products and result.shelf == old range.shelf
 
-  while best_addition(range, count_newcomers(history, range.members), ranking) is some(product) {
+  while best_addition(range, newcomers, ranking) is some(product) {
     range.apply(:add(product))
+    coverage.add(history, [product])
+
+    favorite = best_addition(range, newcomers, ranking) else break
+    newcomers[favorite] = coverage.count_newcomers(history, [favorite])[0]
+    rivals = rivals_of(favorite, range, newcomers, ranking)
+    for at, count in coverage.count_newcomers(history, rivals) { newcomers[rivals[at]] = count }
   }
 
   range
+}
+
+fn Ranking.cost(self, product: Product) -> Int {
+  match self {
+    :shoppers => 1
+    :shoppers_per_width => product.width
+  }
+}
+
+// Returns the other products that could be added, and rank at least as high as the favorite.
+fn rivals_of(favorite: Size, range: Range, newcomers: [Int], ranking: Ranking) -> List<Size> {
+  favorite_cost = ranking.cost(range.products[favorite])
+  var rivals = List<Size>()
+  for product, gain in newcomers {
+    cost = ranking.cost(range.products[product])
+    is_rival = gain > 0 and i128(gain) * favorite_cost >= i128(newcomers[favorite]) * cost
+    if is_rival and product != favorite and range.permits(:add(product)) { rivals.push(product) }
+  }
+
+  rivals
 }
 
 // Of products that rank equally, returns the first.
@@ -43,11 +80,7 @@ fn best_addition(range: Range, newcomers: [Int], ranking: Ranking) -> Size? {
 
   var best: Size? = none, best_gain = 0, best_cost = 1
   for product, gain in newcomers {
-    cost = match ranking {
-      :shoppers => 1
-      :shoppers_per_width => range.products[product].width
-    }
-
+    cost = ranking.cost(range.products[product])
     is_better = i128(gain) * best_cost > i128(best_gain) * cost
     if is_better and range.permits(:add(product)) {
       (best, best_gain, best_cost) = (product, gain, cost)

@@ -1,6 +1,6 @@
 import random
 import ./model { Basket, history_of, plain_reach, random_baskets }
-import ./shelf { Conflict, Product, Shelf }
+import ./shelf { Conflict, Shelf }
 
 // Returns the members, in ascending order, of the range chosen when no product is required.
 fn chosen(widths: [Int], shelf: Shelf, baskets: [Basket]) -> List<Size> {
@@ -96,4 +96,35 @@ test "the range is allowed and no single change reaches more, or there's a confl
       if fits(products, shelf, changed) { expect plain_reach(baskets, changed) <= reached }
     }
   }
+}
+
+// The first version of `filled`, which counts every product again in each round.
+fn plain_filled(baskets: [Basket], take range: Range, ranking: Ranking) -> Range {
+  loop {
+    product = best_addition(range, plain_newcomers(baskets, range), ranking) else return range
+    range.apply(:add(product))
+  }
+}
+
+fn plain_newcomers(baskets: [Basket], range: Range) -> List<Int> {
+  reached = plain_reach(baskets, range.members)
+  List.filled_by(range.products.size, at => plain_reach(baskets, range.members + [at]) - reached)
+}
+
+test "counting only the rivals fills the shelf as counting them all does" (
+  seed: u64,
+  ranking: Ranking,
+) {
+  var rng = random.new(seed)
+  products = List.filled_by(1 + rng.below(12), at => {
+    Product { name: "", width: 1 + rng.below(3), is_required: at == 3 }
+  })
+
+  shoppers = rng.below(30)
+  baskets = random_baskets(edit rng, shoppers, products.size)
+  history = history_of(baskets, products.size)
+  start = Range.of_required(products, Shelf { width: 3 + rng.below(15) })
+  coverage = Coverage.of(history, start.members)
+  expect filled(history, start, coverage, plain_newcomers(baskets, start), ranking).members
+    == plain_filled(baskets, start, ranking).members
 }
