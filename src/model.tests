@@ -2,6 +2,7 @@
 import random
 import ./bitmap { Bitmap, Bitmaps, Membership, capacity }
 import ./history { Group, History }
+import ./names { Key, LongNames, Names, long_hash, short_size }
 
 // The products that one shopper has bought, with repeats.
 pub type Basket = List<Size>
@@ -33,7 +34,16 @@ pub fn history_of(baskets: [Basket], products: Size) -> History {
   named_history(List.filled_by(baskets.size, shopper => "s{shopper}"), baskets, products)
 }
 
-pub fn named_history(names: [Text], baskets: [Basket], products: Size) -> History {
+pub fn packed(texts: [Text]) -> Names {
+  var long_names = LongNames.new()
+  keys = texts.map(text => {
+    if text.size <= short_size { Key.of_short(text) } else { long_names.add(text, long_hash(text)) }
+  })
+
+  Names { keys, long_names }
+}
+
+pub fn named_history(texts: [Text], baskets: [Basket], products: Size) -> History {
   groups = List.filled_by(baskets.size.ceil_div(capacity), at => {
     var memberships = List<Membership>()
     for shopper, basket in baskets.chunk_up_to(at, capacity) {
@@ -42,20 +52,27 @@ pub fn named_history(names: [Text], baskets: [Basket], products: Size) -> Histor
       }
     }
 
-    Group { shoppers: names.chunk_up_to(at, capacity), buyers: Bitmaps.of(products, memberships) }
+    Group {
+      shoppers: packed(texts.chunk_up_to(at, capacity)),
+      buyers: Bitmaps.of(products, memberships),
+    }
   })
 
   History { product_count: products, groups }
 }
 
 pub fn shopper_names(history: History) -> List<Text> {
-  history.groups.flat_map(group => group.shoppers).sorted()
+  history.groups
+    .flat_map(group => List.filled_by(group.shoppers.keys.size, at => group.shoppers.text(at)))
+    .sorted()
 }
 
 pub fn buyer_names(history: History, product: Size) -> List<Text> {
   history.groups
     .flat_map(group => {
-      group.buyers.at(product).list_outside(Bitmap.empty()).map(shopper => group.shoppers[shopper])
+      group.buyers.at(product)
+        .list_outside(Bitmap.empty())
+        .map(shopper => group.shoppers.text(shopper))
     })
     .sorted()
 }

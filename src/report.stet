@@ -71,10 +71,10 @@ fn product_table(entries: [Entry]) -> Text {
 
 fn shopper_list(history: History, coverage: Coverage, entry: Entry) -> Text {
   product = replace_control_chars(entry.product.name)
-  var names = List<Str>()
+  var names = List<Text>()
   for at, group in history.groups {
     for shopper in coverage.dependents(history, entry.member, at) {
-      names.push(group.shoppers[shopper])
+      names.push(group.shoppers.text(shopper))
     }
   }
 
@@ -82,7 +82,7 @@ fn shopper_list(history: History, coverage: Coverage, entry: Entry) -> Text {
     return "Without {product}, nobody would lose their only choice.\n"
   }
 
-  names.sort_by(name => name)
+  names.sort_by(name => name[..])
   count = if names.size == 1 { "1 shopper" } else { "{names.size} shoppers" }
   var text = "Without {product}, {count} would lose their only choice:\n"
   for name in names { text.add("  {replace_control_chars(name)}\n") }

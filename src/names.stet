@@ -1,0 +1,85 @@
+// Shoppers' names, packed so that the usual short one takes two words and no memory of its own.
+import xxh
+
+pub const short_size = 16
+
+// A short name's key holds its bytes in little-endian order, each raised by one so that the zeros
+// after them can't be part of it. UTF-8 has no byte above 0xf4, so nothing carries.
+//
+// A long name's key holds its hash in `low`, and in `high` a mark that no short name has, plus
+// where it starts in a LongNames.
+pub data Key { low: u64, high: u64 }
+
+const ones: u64 = 0x0101_0101_0101_0101
+const long_mark: u64 = 0xff << 56
+
+// For each size, a mask of that many bytes.
+const size_masks: List<Key> = List.filled_by(short_size + 1, size => {
+  Key { low: byte_mask(size), high: byte_mask(size - 8) }
+})
+
+fn byte_mask(size: Int) -> u64 {
+  if size >= 8 { u64.max_value() } else { (u64(1) << (8 * max(size, 0))) - 1 }
+}
+
+// Returns the key of the name in the first `size` bytes of these words.
+pub inline fn Key.of_words(low: u64, high: u64, size: Size) -> Key {
+  mask = size_masks[size]
+  Key { low: (low +% ones) & mask.low, high: (high +% ones) & mask.high }
+}
+
+pub fn Key.of_short(name: [u8]) -> Key {
+  require name.size <= short_size
+
+  Key.of_words(name.load_le64_padded(), name[min(8, name.size)..].load_le64_padded(), name.size)
+}
+
+pub inline fn Key.is_long(self) -> Bool { @high >= long_mark }
+
+pub inline fn Key.hash(self) -> u64 {
+  // No short name has a byte 0xff, so neither factor is ever 0.
+  high = if @is_long() { 0 } else { @high }
+  mix(mix(@low ^ 0x9e37_79b9_ff4a_7c15, high ^ 0xc2b2_ffae_27d4_eb4f), 0xd6e8_feb8_6659_fd93)
+}
+
+pub inline fn mix(a: u64, b: u64) -> u64 { a.mul_high(b) ^ (a *% b) }
+
+// Long names, each followed by a byte that UTF-8 never has.
+pub type LongNames { bytes: List<u8> }
+
+const end_mark: u8 = 0xff
+
+pub fn LongNames.new() -> LongNames { LongNames { bytes: [] } }
+
+pub fn long_hash(name: [u8]) -> u64 { xxh.xxh64(name) }
+
+pub fn LongNames.add(edit self, name: [u8], hash: u64) -> Key {
+  key = Key { low: hash, high: long_mark | u64(@bytes.size) }
+  @bytes.extend(name)
+  @bytes.push(end_mark)
+  key
+}
+
+pub fn LongNames.get(self, key: Key) -> [u8] {
+  rest = @bytes[Int(key.high - long_mark)..]
+  rest[..rest.find_or_end(end_mark)]
+}
+
+pub fn LongNames.prefetch(self, key: Key) { @bytes.prefetch(Int(key.high & ~long_mark)) }
+
+pub fn LongNames.clear(edit self) { @bytes.clear() }
+
+pub data Names { keys: List<Key>, long_names: LongNames }
+
+pub fn Names.text(self, at: Int) -> Text {
+  key = @keys[at]
+  bytes = if key.is_long() {
+    copy @long_names.get(key)
+  } else {
+    concat([key.low.le_bytes(), key.high.le_bytes()])
+      .filter(byte => byte != 0)
+      .map(byte => byte - 1)
+  }
+
+  bytes.into_text() else panic("only UTF-8 is packed")
+}
