@@ -10,6 +10,7 @@ pub type Problem =
   | repeated_product(Text)
 
 pub data BadInput { line: Int, problem: Problem }
+pub data NotUtf8 {}
 
 pub fn Problem.message(self) -> Text {
   match self {

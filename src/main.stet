@@ -2,7 +2,7 @@
 import cli
 import io
 import printf { replace_control_chars }
-import ./input { BadInput }
+import ./input { BadInput, NotUtf8 }
 import ./products
 import ./purchases
 import ./report
@@ -31,13 +31,15 @@ Options is cli.Cli {
 // The ways that a run can fail. Each one holds the message for the user.
 type Failure = conflict(Text) | bad_input(Text) | write_failed(Text)
 
-// Reads a file, or standard input if there's no path, and parses it.
-fn load<T: Owned>(path: Path?, parse: fn(Str) -> T fails BadInput) -> T {
+// Runs the reader of a file, or of standard input if there's no path, and words its failure.
+fn load<T: Owned>(path: Path?, reader: fn() -> T fails io.Error | NotUtf8 | BadInput) -> T {
   name = if path is some(file) { "{file}" } else { "standard input" }
-  bytes = io.reader_or_stdin(path).read_all() catch e { fail Failure.bad_input(e.unquoted()) }
-  text = bytes.utf8() else fail Failure.bad_input("{name}: it isn't UTF-8 text")
-  parse(text) catch e {
-    fail Failure.bad_input("{name}: line {e.line}: {e.problem.message()}")
+  reader() catch failure {
+    fail Failure.bad_input(match failure {
+      io.Error(e) => e.unquoted()
+      NotUtf8(_) => "{name}: it isn't UTF-8 text"
+      BadInput(e) => "{name}: line {e.line}: {e.problem.message()}"
+    })
   }
 }
 
@@ -50,7 +52,11 @@ fn warn_of_unlisted(names: [Text]) {
 }
 
 fn run(options: Options) {
-  catalog = load(options.products.path(), text => products.parse(text))
+  catalog = load(options.products.path(), () => {
+    text = io.reader(options.products.path()).read_all().into_text() else fail NotUtf8 {}
+    products.parse(text)
+  })
+
   required = Range.of_required(catalog, Shelf {
     width: options.width,
     max_kinds: options.kinds,
@@ -58,7 +64,7 @@ fn run(options: Options) {
     fail Failure.conflict(report.describe_conflict(conflict))
   }
 
-  bought = load(options.purchases.path(), text => purchases.parse(text, catalog))
+  bought = load(options.purchases.path(), () => purchases.load(options.purchases.path(), catalog))
   warn_of_unlisted(bought.unlisted)
 
   range = search.choose(bought.history, required)

@@ -1,4 +1,5 @@
 // These tests run the real main on a simulated machine.
+import system { FakeDisk }
 import tasks
 import server/scenarios { CommandResult, run_command, start_command, write_file }
 
@@ -99,10 +100,12 @@ fn damaged(file: [u8], position: u16, new_byte: u8?) -> Text {
   bytes.utf8_lossy()
 }
 
-test "damaged input doesn't crash or hang the readers" (position: u16, new_byte: u8?) {
+test "damaged input doesn't crash or hang the readers" (position: u16, new_byte: u8?)
+    with Fs, Disk, FileInfo, FileControl = FakeDisk.new() {
+  Fs.files["purchases.csv"] = damaged(demo_purchases, position, new_byte).bytes
   _ = tasks.isolated(limits: tasks.Limits { cpu: :total(1s), memory: 1 << 28 }, () => {
     catalog = products.parse(damaged(demo_products, position, new_byte)) catch _ { [] }
-    _ = purchases.parse(damaged(demo_purchases, position, new_byte), catalog) catch _ { return 0 }
+    _ = purchases.load("purchases.csv", catalog) catch _ { return 0 }
     1
   })
 }

@@ -1,85 +1,117 @@
 // Reads the file of purchases, which has the columns shopper and product.
 //
-// Most of a run's time goes here, so all cores parse pieces of the file.
+// Most of a run's time goes here, so all cores work on it. Each reads its own spans of a large
+// file, on the guess that every line break ends a row. If a row then seems wrong, or the input is a
+// pipe, the pieces are cut in order, which finds the true ends of rows and the line of a mistake.
 import cores
-import csv
-import csv/split
+import io
 import ./history { History }
-import ./input { BadInput }
+import ./input { BadInput, NotUtf8 }
+import ./pieces { Span }
+import ./rows { Layout, Parser }
 import ./shelf { Product }
-import ./shoppers { Batches, Shards, Table }
+import ./shoppers { Shards, Table }
 
 // `unlisted` names what was bought but isn't among the products, in order of first appearance.
 pub data Purchases { history: History, unlisted: List<Text> }
 
-const line_breaks = ascii_set("\r\n")
+// A block stays in the second-level cache while it's parsed. Tests use smaller ones.
+const usual_block_bytes = 128 << 10
+const blocks_per_span = 32
+const blocks_per_piece = 8
 
-pub fn parse(text: Str, products: [Product], piece_bytes: Size = 4 << 20) -> Purchases {
-  require piece_bytes > 0
+// A file seldom has more shoppers than one for each this many bytes. The table grows if it does.
+const bytes_per_shopper = 256
 
-  header = input.open(text)
-  layout = Layout {
-    column_count: header.names.size,
-    shopper_column: input.find_column(header, "shopper"),
-    product_column: input.find_column(header, "product"),
-    product_names: Map.of(List.filled_by(products.size, at => at), at => (products[at].name, at)),
+// Reads a file, or standard input if there's no path.
+pub fn load(path: Path?, products: [Product], block_bytes: Size = usual_block_bytes) -> Purchases {
+  require block_bytes > 0
+
+  file = if path is some(named) { some(io.open(named)) } else { io.open_stdin() }
+  var reader = if file is some(opened) { opened.reader() } else { io.stdin() }
+  header = pieces.take_header(edit reader).into_text() else fail NotUtf8 {}
+  layout = Layout.of(header, products) catch mistake {
+    // The wrong encoding is reported before any other mistake, wherever it shows.
+    while pieces.take_rows(edit reader, block_bytes) is some(rows) {
+      if rows.utf8() is none { fail NotUtf8 {} }
+    }
+
+    fail mistake
   }
 
-  var table = Table.new(products.size, text.size / 256)
-  unlisted_by_piece = with Shards = edit table.shards {
-    cores.map(piece_bounds(text, piece_bytes), ((start, end)) => {
-      parse_piece(text[start..end], start == 0, layout) catch e {
-        fail BadInput { ..e, line: text[..start].count("\n") + e.line }
-      }
-    })
+  size = reader.size() else 0
+  if file is some(opened) and size > header.size + blocks_per_piece * block_bytes {
+    rows = Span { start: header.size - 1, end: size }
+    if read_by_spans(opened, rows, layout, products.size, block_bytes) is some(purchases) {
+      return purchases
+    }
   }
 
-  var unlisted = Set<Text>()
-  for names in unlisted_by_piece { unlisted.add_all(names) }
+  var table = Table.new(products.size, size / bytes_per_shopper)
+  unlisted = with Shards = edit table.shards {
+    read_in_order(reader, layout, blocks_per_piece * block_bytes)
+  }
+
   Purchases { history: table.into_history(), unlisted: unlisted.keys() }
 }
 
-// Divides the text between rows, with the header in the first piece. Each later piece starts at the
-// line break before its first row, or the CSV reader would drop a U+FEFF from that row's first
-// cell.
-fn piece_bounds(text: Str, piece_bytes: Size) -> List<(Int, Int)> {
-  require piece_bytes > 0
-
-  header_start = text.size - text.trim_prefix("\u{feff}").trim_start_chars(line_breaks).size
-  var bounds = List<(Int, Int)>(), start = 0
-  for end in split.split_offsets(text.bytes, piece_bytes) {
-    if end <= header_start { continue }
-    bounds.push((start, end))
-    start = end - 1
+// `rows` starts at the header's LF. Returns none if a row seems wrong.
+fn read_by_spans(
+  file: io.File,
+  rows: Span,
+  layout: Layout,
+  product_count: Size,
+  block_bytes: Size,
+) -> Purchases? {
+  span_bytes = blocks_per_span * block_bytes
+  var spans = List<Span>()
+  for start in rows.start..rows.end by span_bytes {
+    spans.push(Span { start, end: min(start + span_bytes, rows.end) })
   }
 
-  bounds.push((start, text.size))
-  bounds
-}
-
-type Layout {
-  column_count: Int,
-  shopper_column: Int,
-  product_column: Int,
-  product_names: Map<Text, Int>,
-}
-
-// Returns the unlisted products. A failure's line is counted from the start of the piece.
-fn parse_piece(text: Str, has_header: Bool, layout: Layout) -> Set<Text> {
-  var batches = Batches.new(), unlisted = Set<Text>()
-  var rows = if has_header { input.open(text) } else { csv.reader(text, ',') }
-  while input.next_row(edit rows) {
-    if rows.row.size != layout.column_count {
-      fail BadInput { line: rows.line, problem: :not_csv(:wrong_cell_count) }
+  var table = Table.new(product_count, rows.end / bytes_per_shopper), unlisted = Set<Text>()
+  with Shards = edit table.shards {
+    unlisted_by_span = cores.map(spans, span => {
+      var parser = Parser.new()
+      pieces.each_block(file, rows.end, span, block_bytes, block => parser.add_block(layout, block))
+      parser.finish()
+    }) catch BadInput(_) {
+      return none
     }
 
-    shopper = input.name_in(rows, layout.shopper_column, "shopper")
-    name = input.name_in(rows, layout.product_column, "product")
-    product = layout.product_names.get(name) else layout.product_names.size
-    if product == layout.product_names.size { unlisted.add(name) }
-    batches.add(shopper, u32(product + 1))
+    for names in unlisted_by_span { unlisted.add_all(names) }
   }
 
-  batches.flush()
-  unlisted
+  Purchases { history: table.into_history(), unlisted: unlisted.keys() }
+}
+
+// What some rows held. A mistake's line is counted as if they came straight after the header.
+type Findings { lines: Int = 0, unlisted: Set<Text> = Set(), mistake: BadInput? = none }
+
+fn Findings.append(edit self, take later: Findings) {
+  if @mistake is none and later.mistake is some(mistake) {
+    @mistake = BadInput { ..mistake, line: @lines + mistake.line }
+  }
+
+  @lines += later.lines
+  @unlisted.add_all(later.unlisted)
+}
+
+// Returns the unlisted products. It reads on after a mistake, in case the encoding is wrong too.
+fn read_in_order(take reader: io.Reader, layout: Layout, piece_bytes: Size) -> Set<Text> {
+  (findings, _) = cores.fold_stream(
+    reader,
+    (edit source) => pieces.take_rows(edit source, piece_bytes),
+    :in_order,
+    Findings {},
+    piece => {
+      var parser = Parser.new()
+      parser.add_block(layout, piece) catch BadInput(mistake) { return Findings { mistake } }
+      Findings { lines: piece.count(byte => byte == '\n'), unlisted: parser.finish() }
+    },
+    Findings.append,
+  )
+
+  if findings.mistake is some(mistake) { fail mistake }
+  findings.unlisted
 }

@@ -1,5 +1,13 @@
 import random
+import system { FakeDisk }
 import ./model { Basket, buyer_names, named_history, shopper_names }
+
+with Fs, Disk, FileInfo, FileControl = FakeDisk.new()
+
+fn parse(text: [u8], products: [Product], block_bytes: Size = usual_block_bytes) -> Purchases {
+  Fs.files["purchases.csv"] = text
+  load("purchases.csv", products, block_bytes) catch io.Error(e) { panic("{e}") }
+}
 
 const menu: List<Product> = [
   Product { name: "鮭", width: 1, is_required: false },
@@ -42,7 +50,8 @@ test "mistakes are reported with their lines" {
 }
 
 // The first version of `parse`, which reads a row at a time into one table.
-fn plain_parse(text: Str, products: [Product]) -> Purchases {
+fn plain_parse(bytes: [u8], products: [Product]) -> Purchases {
+  text = bytes.utf8() else fail NotUtf8 {}
   var rows = input.open(text)
   shopper_column = input.find_column(rows, "shopper")
   product_column = input.find_column(rows, "product")
@@ -65,16 +74,23 @@ fn plain_parse(text: Str, products: [Product]) -> Purchases {
 type Outcome =
   | parsed(shoppers: List<Text>, buyers: List<List<Text>>, unlisted: List<Text>)
   | refused(BadInput)
+  | not_utf8
 
-fn outcome_of(parser: fn() -> Purchases fails BadInput) -> Outcome {
-  purchases = parser() catch e { return :refused(e) }
+fn outcome_of(parser: fn() -> Purchases fails BadInput | NotUtf8) -> Outcome {
+  purchases = parser() catch failure {
+    return match failure {
+      BadInput(e) => :refused(e)
+      NotUtf8(_) => :not_utf8
+    }
+  }
+
   history = purchases.history
   buyers = List.filled_by(menu.size, product => buyer_names(history, product))
   :parsed(shopper_names(history), buyers, purchases.unlisted)
 }
 
-fn expect_plain_outcome(text: Str, piece_bytes: Size) {
-  expect outcome_of(() => parse(text, menu, piece_bytes))
+fn expect_plain_outcome(text: [u8], block_bytes: Size) {
+  expect outcome_of(() => parse(text, menu, block_bytes))
     == outcome_of(() => plain_parse(text, menu))
 }
 
@@ -102,6 +118,7 @@ test "a file that's read in pieces gives the same result or error as a plain rea
 
   text += pick(edit rng, ["", "\n"])
   expect_plain_outcome(text, 1 + rng.below(40))
+  expect_plain_outcome(text, 1)
 }
 
 test "each shard may have many shoppers, whose rows are in many pieces" {
@@ -110,5 +127,34 @@ test "each shard may have many shoppers, whose rows are in many pieces" {
     text += "s{row % 1100},{if row % 7 == 0 { "鮭" } else { "tea" }}\n"
   }
 
-  expect_plain_outcome(text, 4096)
+  expect_plain_outcome(text, each(64, 4096))
+}
+
+test "the wrong encoding is reported before any other mistake" {
+  start =
+    each("shopper,product\n", "customer,product\n", "shopper,product\n,x\n", "shopper,product\n\"")
+  expect parse(
+    concat([start, "a,tea\n".repeat(40), [0x8d, 0xf8]]),
+    menu,
+    each(1, 4096),
+  ) fails NotUtf8 {}
+}
+
+test "a file with no line break in a cell is read by spans, without starting again" {
+  text = "shopper,product\n" + "a,鮭\r\n\n\"b\",\"tuna, mayo\"\n".repeat(20) + "c,鮭"
+  Fs.files["purchases.csv"] = text.bytes
+  layout = Layout.of("shopper,product\n", menu)
+  rows = Span { start: 15, end: text.size }
+  purchases = read_by_spans(io.open("purchases.csv"), rows, layout, menu.size, each(1..6))
+  expect purchases is some(found) and shopper_names(found.history) == ["a", "b", "c"]
+}
+
+test "a file that gets shorter while it's read is refused" {
+  Fs.files["purchases.csv"] = "shopper,product\na,鮭\n".bytes
+  layout = Layout.of("shopper,product\n", menu)
+  rows = Span { start: 15, end: 99 }
+  expect read_by_spans(io.open("purchases.csv"), rows, layout, menu.size, 1) fails io.Error {
+    reason: :busy,
+    ..,
+  }
 }
