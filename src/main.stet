@@ -1,5 +1,6 @@
 // The command: reads the two files, runs the search and prints the report.
 import cli
+import cores
 import io
 import printf { replace_control_chars }
 import ./input { BadInput, NotUtf8 }
@@ -75,6 +76,7 @@ fn run(options: Options) {
 }
 
 fn main() -> u8 {
+  cores.use_huge_pages()
   options = cli.read<Options>(program) catch e { return cli.report(e) }
   run(options) catch failure {
     (exit_code, message) = match failure {

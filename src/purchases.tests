@@ -12,6 +12,11 @@ fn parse(text: [u8], products: [Product], block_bytes: Size = usual_block_bytes)
 const menu: List<Product> = [
   Product { name: "鮭", width: 1, is_required: false },
   Product { name: "tuna, mayo", width: 1, is_required: false },
+  Product { name: "鮭\u{0}", width: 1, is_required: false },
+  Product { name: "x\ry", width: 1, is_required: false },
+  Product { name: "鮭".repeat(21) + "a", width: 1, is_required: false },
+  Product { name: "鮭".repeat(21) + "b", width: 1, is_required: false },
+  Product { name: "鮭".repeat(21) + "bc", width: 1, is_required: false },
 ]
 
 test "a shopper counts once, however often and however quoted" {
@@ -119,6 +124,65 @@ test "a file that's read in pieces gives the same result or error as a plain rea
   text += pick(edit rng, ["", "\n"])
   expect_plain_outcome(text, 1 + rng.below(40))
   expect_plain_outcome(text, 1)
+}
+
+fn any_cell(edit rng: random.Rng, column: Str) -> Text {
+  match column {
+    "shopper" =>
+      pick(edit rng, ["", "", "", " ", "客", "a".repeat(15), "a".repeat(16)]) + "{rng.below(12)}"
+    "product" =>
+      pick(edit rng, ["鮭", "鮭", "tea", menu[2].name, menu[4].name, menu[5].name, menu[6].name])
+    "store" => pick(edit rng, ["新宿", "a\tb"])
+    else => "x".repeat(rng.below(30))
+  }
+}
+
+test "a file without quotes, which vector code reads, gives the plain result or error" (seed: u64) {
+  var rng = random.new(seed)
+  var columns: List<Text> = ["shopper", "product"]
+  columns.extend(["date", "note", "store"].map(name => "{name}").first_items(rng.below(4)))
+  rng.shuffle(edit columns)
+
+  ending = pick(edit rng, ["\n", "\r\n"])
+  var bytes = copy (columns.join(",") + ending).bytes
+  for _ in 0..rng.below(if rng.below(4) == 0 { 200 } else { 12 }) {
+    bytes.extend(columns.map(column => any_cell(edit rng, column)).join(",") + ending)
+  }
+
+  expect_plain_outcome(bytes, usual_block_bytes)
+  for _ in 0..1 + rng.below(2) {
+    at = rng.below(bytes.size)
+    damage: List<u8> = ['\n', '\r', ',', '"', ' ', 0x80, 0xff]
+    match rng.below(3) {
+      0 => _ = bytes.remove(at)
+      1 => bytes[at] = damage[rng.below(damage.size)]
+      else => bytes.insert(at, damage[rng.below(damage.size)])
+    }
+  }
+
+  expect_plain_outcome(
+    bytes,
+    if rng.below(2) == 0 { usual_block_bytes } else { 1 + rng.below(200) },
+  )
+}
+
+test "odd rows among simple ones give the plain result or error" {
+  row = each(
+    "",
+    "\n",
+    "\n\n\n",
+    "\r\n\r\n\r",
+    "a\nb,鮭",
+    "a,b,x\ry",
+    "a,\u{3000},鮭",
+    "a,b,",
+    "a,b,鮭\r\r",
+    "\r,b,鮭",
+    "a,\"b\",鮭",
+    ",,,,,,,,,,,",
+  )
+  simple = "day,0123456789abcdef,鮭\n".repeat(5)
+  expect_plain_outcome("date,shopper,product\n{simple}{row}\n{simple}", usual_block_bytes)
 }
 
 test "each shard may have many shoppers, whose rows are in many pieces" {
