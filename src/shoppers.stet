@@ -4,13 +4,12 @@
 // into batches, one for each shard of the table. A batch takes its shard's lock once, and asks for
 // each row's memory well before it's needed.
 import masks
-import parallel
 import cpu/simd512
 import ./bitmap { Bitmaps, Membership, capacity }
 import ./history { Group, History }
 import ./names { Key, LongNames, Names, long_hash, short_size }
 
-const shard_count = 32
+const shard_count = 16
 
 // A product's position, plus one so that it's never 0. All unlisted products share the code after
 // the last listed one's.
@@ -41,9 +40,10 @@ type Entry { key: Key, basket: u64 }
 // A shopper whose basket is full gets a new one, and the old one is set aside.
 type Spill { shopper: u16, basket: u64 }
 
-// The shoppers who will make up one group. Pages never move, however the table grows.
-type Page { entries: List<Entry>, spills: List<Spill>, long_names: LongNames }
+// What doesn't fit in the entries of the shoppers who will make up one group.
+type Annex { spills: List<Spill> = [], long_names: LongNames = LongNames.new() }
 
+// The hash is odd, so that it never matches an empty slot.
 type Row { key: Key, hash: u32, code: Code }
 
 pub type Batch {
@@ -53,32 +53,23 @@ pub type Batch {
 }
 
 // One cache line of slots, which are filled in order. A slot is 0, or else holds a shopper's number
-// in its low bits and a tag from their hash in the rest.
+// in its high bits, and in the rest a tag, which is the low bits of their hash.
 type Bucket = [u32; 16]
 
 // Finds a shopper's number. If their bucket was full, they're in the next one that wasn't.
-type Index { buckets: List<Bucket>, number_bits: Int where 0 <= it < 32, room: Size }
+type Index { buckets: List<Bucket>, tag_bits: Int where 1 <= it < 32, room: Size }
 
 fn Index.new(room: Size) -> Index {
-  buckets = List.filled(room / 13 + 1, [u32(0); 16])
-  Index { buckets, number_bits: room.bit_width(), room }
+  buckets = List.filled(room / 12 + 1, [u32(0); 16])
+  Index { buckets, tag_bits: 32 - (room | 1).bit_width(), room }
 }
 
-inline fn Index.home(self, hash: u32) -> Int { Int((u64(hash) *% u64(@buckets.size)) >> 32) }
+inline fn home(buckets: [Bucket], hash: u32) -> Int { Int((u64(hash) *% u64(buckets.size)) >> 32) }
 
-inline fn Index.tag(self, hash: u32) -> u32 { (hash <<% @number_bits) | (1 << 31) }
+inline fn Index.tag_mask(self) -> u32 { (u32(1) << @tag_bits) - 1 }
 
-inline fn Index.number_mask(self) -> u32 { (u32(1) << @number_bits) - 1 }
-
-inline fn matches(bucket: Bucket, tag: u32, number_mask: u32) -> u16 {
-  masks.bitmask_x16(k => (bucket[k] & ~number_mask) == tag)
-}
-
-// Returns the number that a known shopper with this hash nearly always has, or else another or 0.
-inline fn Index.guess(self, hash: u32) -> Int {
-  bucket = @buckets[@home(hash)]
-  lane = (matches(bucket, @tag(hash), @number_mask()) | 0x8000).trailing_zeros()
-  Int(bucket[lane] & @number_mask())
+inline fn matches(bucket: Bucket, hash: u32, tag_mask: u32) -> u64 {
+  masks.bitmask_x16(k => ((bucket[k] ^ hash) & tag_mask) == 0)
 }
 
 // Returns the number that `is_wanted` accepts. If there's none, it adds and returns `new_number`.
@@ -88,20 +79,20 @@ inline fn Index.find_or_add(
   new_number: Int,
   is_wanted: fn(Int) -> Bool,
 ) -> Int {
-  (tag, number_mask) = (@tag(hash), @number_mask())
-  var at = @home(hash)
+  (tag_bits, tag_mask) = (@tag_bits, @tag_mask())
+  var at = home(@buckets, hash)
   loop {
     edit bucket = @buckets[at]
-    var candidates = matches(bucket, tag, number_mask)
+    var candidates = matches(bucket, hash, tag_mask)
     while candidates != 0 {
-      number = Int(bucket[candidates.trailing_zeros()] & number_mask)
+      number = Int(bucket[candidates.trailing_zeros()] >> tag_bits)
       if is_wanted(number) { return number }
       candidates &= candidates - 1
     }
 
     free = masks.bitmask_x16(k => bucket[k] == 0)
     if free != 0 {
-      bucket[free.trailing_zeros()] = tag | u32(new_number)
+      bucket[free.trailing_zeros()] = (u32.wrap(new_number) <<% tag_bits) | (hash & tag_mask)
       return new_number
     }
 
@@ -109,121 +100,140 @@ inline fn Index.find_or_add(
   }
 }
 
-type Shard { packing: Packing, index: Index, pages: List<Page> = [], size: Size = 0 }
+const lead = 24  // How many rows ahead to ask for memory.
+const most_rows = 1024
 
-// Makes room in the index for this many more shoppers.
+// A row, and the number that its shopper nearly always has.
+type Guess { row: u32, number: u32 }
+
+// The rows of a batch, divided by whether their home bucket has their tag.
+type Guesses {
+  found: [Guess; most_rows + lead] = [Guess { row: 0, number: 0 }; most_rows + lead],
+  found_count: Size = 0,
+  others: [u16; most_rows] = [0; most_rows],
+  other_count: Size = 0,
+}
+
+// Which list a row joins can't be predicted, so it's written to both.
+simd fn Index.guess(self, rows: [Row], edit guesses: Guesses) {
+  require rows.size <= most_rows
+
+  simd512.enable()
+
+  (buckets, tag_bits, tag_mask) = (@buckets[..], @tag_bits, @tag_mask())
+  for row in rows.first_items(lead) { buckets.prefetch(home(buckets, row.hash)) }
+
+  var found_count = 0
+  for at, row in rows {
+    if at + lead < rows.size { buckets.prefetch(home(buckets, rows[at + lead].hash)) }
+    bucket = buckets[home(buckets, row.hash)]
+    lanes = matches(bucket, row.hash, tag_mask)
+    number = bucket[lanes.trailing_zeros() % 16] >> tag_bits
+    guesses.found[found_count] = Guess { row: u32(at), number }
+    guesses.others[at - found_count] = u16(at)
+    found_count += Int(lanes != 0)
+  }
+
+  (guesses.found_count, guesses.other_count) = (found_count, rows.size - found_count)
+}
+
+// A shopper's number is their position in `entries`.
+type Shard { packing: Packing, index: Index, entries: List<Entry>, annexes: List<Annex> = [] }
+
+// Makes room for this many more shoppers.
 simd fn Shard.reserve(edit self, more: Size) {
   simd512.enable()
 
-  if @size + more <= @index.room { return }
-  @index = Index.new(2 * (@size + more))
-  for at, page in @pages {
-    for shopper, entry in page.entries {
-      _ = @index.find_or_add(u32.wrap(entry.key.hash()), at * capacity + shopper, _ => false)
-    }
+  needed = @entries.size + more
+  @annexes.grow_to(needed.ceil_div(capacity), Annex {})
+  if needed <= @index.room { return }
+
+  @index = Index.new(2 * needed)
+  for number, entry in @entries {
+    _ = @index.find_or_add(slot_hash(entry.key.hash()), number, _ => false)
   }
 }
 
-// Adds any purchase. If the shopper is new, `new_key` returns their key in their page.
+// Adds any purchase. If the shopper is new, `new_key` returns their key in their annex.
 inline fn Shard.add_row(
   edit self,
   row: Row,
-  is_wanted: fn(Key, LongNames) -> Bool,
+  is_wanted: fn(Key, Annex) -> Bool,
   new_key: fn(edit LongNames) -> Key,
 ) {
-  number = @index.find_or_add(row.hash, @size, candidate => {
-    page = @pages[candidate / capacity]
-    is_wanted(page.entries[candidate % capacity].key, page.long_names)
+  number = @index.find_or_add(row.hash, @entries.size, candidate => {
+    is_wanted(@entries[candidate].key, @annexes[candidate / capacity])
   })
 
-  if number == @pages.size * capacity { @add_page() }
-  edit page = @pages[number / capacity]
-  if number == @size {
-    page.entries.push(Entry { key: new_key(edit page.long_names), basket: row.code })
-    @size += 1
+  if number == @entries.size {
+    @entries.push(Entry {
+      key: new_key(edit @annexes[number / capacity].long_names),
+      basket: row.code,
+    })
+
     return
   }
 
-  edit basket = page.entries[number % capacity].basket
+  edit basket = @entries[number].basket
   if @packing.has(basket, row.code) { return }
   if basket >= @packing.full_from {
-    page.spills.push(Spill { shopper: u16(number % capacity), basket })
+    @annexes[number / capacity].spills.push(Spill { shopper: u16(number % capacity), basket })
     basket = 0
   }
 
   basket = (basket << @packing.bits) | row.code
 }
 
-fn Shard.add_page(edit self) {
-  var entries = List<Entry>()
-  if not @pages.is_empty() { entries.reserve_exact(capacity) }
-  @pages.push(Page { entries, spills: [], long_names: LongNames.new() })
-}
+// Adds the rows whose guess is right and whose basket has room, and moves the rest to `others`.
+simd fn add_guessed(edit entries: [Entry], packing: Packing, rows: [Row], edit guesses: Guesses) {
+  for guess in guesses.found[..lead] { entries.prefetch(guess.number) }
 
-const lead = 16  // How many rows ahead to ask for memory.
-const most_rows = 1024
-
-// Adds the rows of known shoppers with no branch that depends on them, and the others afterward.
-simd fn Shard.add_short(edit self, rows: [Row]) {
-  require rows.size <= most_rows
-
-  simd512.enable()
-
-  packing = @packing
-  var guesses = [u32(0); 2 * lead], others = [u16(0); most_rows + 1], other_count = 0
-  for step in 0..rows.size + 2 * lead {
-    if step < rows.size { @index.buckets.prefetch(@index.home(rows[step].hash)) }
-
-    if lead <= step < rows.size + lead {
-      guess = @index.guess(rows[step - lead].hash)
-      guesses[(step - lead) % (2 * lead)] = u32(guess)
-      if @pages.get(guess / capacity) is some(page) { page.entries.prefetch(guess % capacity) }
-    }
-
-    if step < 2 * lead { continue }
-    at = step - 2 * lead
-    row = rows[at]
-    others[other_count] = u16(at)
-    guess = Int(guesses[at % (2 * lead)])
-    if edit @pages.get(guess / capacity) is some(page) {
-      edit entry = page.entries[guess % capacity]
-      basket = entry.basket
-      is_same = ((entry.key.low ^ row.key.low) | (entry.key.high ^ row.key.high)) == 0
-      is_done = is_same & (basket < packing.full_from)
-      is_new = is_done & (not packing.has(basket, row.code))
-      changes = basket ^ ((basket <<% packing.bits) | row.code)
-      entry.basket = basket ^ (changes & (0 -% u64(is_new)))
-      other_count += Int(not is_done)
+  for at in 0..min(guesses.found_count, most_rows) {
+    entries.prefetch(guesses.found[at + lead].number)
+    guess = guesses.found[at]
+    row = rows[guess.row]
+    edit entry = entries[guess.number]
+    basket = entry.basket
+    if entry.key == row.key and basket < packing.full_from {
+      // Whether the product is new can't be predicted either.
+      if_new = 0 -% u64(not packing.has(basket, row.code))
+      entry.basket = (basket <<% Int(u64(packing.bits) & if_new)) | (row.code & if_new)
     } else {
-      other_count += 1
+      guesses.others[guesses.other_count] = u16(guess.row)
+      guesses.other_count += 1
     }
   }
+}
 
-  for at in others[..other_count] {
+simd fn Shard.add_short(edit self, rows: [Row], edit guesses: Guesses) {
+  simd512.enable()
+
+  @index.guess(rows, edit guesses)
+  add_guessed(edit @entries, @packing, rows, edit guesses)
+  for at in guesses.others[..guesses.other_count] {
     row = rows[at]
     @add_row(row, (key, _) => key == row.key, (edit _) => row.key)
   }
 }
 
-simd fn Shard.add_long(edit self, rows: [Row], long_names: LongNames) {
+simd fn Shard.add_long(edit self, rows: [Row], long_names: LongNames, edit guesses: Guesses) {
   simd512.enable()
 
-  // These loops only ask for memory: the buckets, then the entries, and then the names.
-  if @size > 0 {
-    for row in rows { @index.buckets.prefetch(@index.home(row.hash)) }
-    guesses = rows.map(row => @index.guess(row.hash))
-    for guess in guesses { @pages[guess / capacity].entries.prefetch(guess % capacity) }
-    for guess in guesses {
-      page = @pages[guess / capacity]
-      page.long_names.prefetch(page.entries[guess % capacity].key)
-    }
+  // The guesses are only used to ask for memory: first the entries, and then the names.
+  @index.guess(rows, edit guesses)
+  found = guesses.found[..guesses.found_count]
+  for guess in found { @entries.prefetch(guess.number) }
+  for guess in found {
+    @annexes[guess.number / capacity].long_names.prefetch(@entries[guess.number].key)
   }
 
   for row in rows {
     name = long_names.get(row.key)
     @add_row(
       row,
-      (key, known) => key.low == row.key.low and key.is_long() and known.get(key) == name,
+      (key, annex) => key.low == row.key.low
+        and key.is_long()
+        and annex.long_names.get(key) == name,
       (edit known) => known.add(name, row.key.low),
     )
   }
@@ -239,8 +249,11 @@ pub locked type LockedShard { shard: Shard }
 pub LockedShard is Shards {
   fn add(edit self, _shard: Int, batch: Batch) {
     @shard.reserve(batch.rows.size + batch.long_rows.size)
-    for rows in batch.rows.chunks(most_rows) { @shard.add_short(rows) }
-    for rows in batch.long_rows.chunks(128) { @shard.add_long(rows, batch.long_names) }
+    var guesses = Guesses {}
+    for rows in batch.rows.chunks(most_rows) { @shard.add_short(rows, edit guesses) }
+    for rows in batch.long_rows.chunks(128) {
+      @shard.add_long(rows, batch.long_names, edit guesses)
+    }
   }
 }
 
@@ -249,11 +262,13 @@ pub type Batches { by_shard: [Batch; shard_count] }
 
 pub fn Batches.new() -> Batches { Batches { by_shard: [Batch {}; shard_count] } }
 
+inline fn slot_hash(hash: u64) -> u32 { u32.wrap(hash) | 1 }
+
 inline fn shard_of(hash: u64) -> Int { Int((hash >> 32) % shard_count) }
 
 pub inline fn Batches.add_short(edit self, key: Key, code: Code) {
   hash = key.hash()
-  @by_shard[shard_of(hash)].rows.push(Row { key, hash: u32.wrap(hash), code })
+  @by_shard[shard_of(hash)].rows.push(Row { key, hash: slot_hash(hash), code })
 }
 
 pub fn Batches.add(edit self, shopper: [u8], code: Code) {
@@ -263,7 +278,7 @@ pub fn Batches.add(edit self, shopper: [u8], code: Code) {
   hash = Key { low: name_hash, high: 0 }.hash()
   edit batch = @by_shard[shard_of(hash)]
   key = batch.long_names.add(shopper, name_hash)
-  batch.long_rows.push(Row { key, hash: u32.wrap(hash), code })
+  batch.long_rows.push(Row { key, hash: slot_hash(hash), code })
 }
 
 // Adds each batch that has at least this many rows to the table.
@@ -282,42 +297,53 @@ pub type Table { product_count: Size, pub shards: List<LockedShard> }
 
 // The table starts with room for `expected` shoppers, and grows if there are more.
 pub fn Table.new(product_count: Size, expected: Size) -> Table {
-  shards = List.filled_by(shard_count, _ => LockedShard {
-    shard: Shard { packing: Packing.of(product_count), index: Index.new(expected / shard_count) },
+  shards = List.filled_by(shard_count, _ => {
+    var entries = List<Entry>()
+    entries.reserve_exact(expected / shard_count)
+    LockedShard {
+      shard: Shard {
+        packing: Packing.of(product_count),
+        index: Index.new(expected / shard_count),
+        entries,
+      },
+    }
   })
 
   Table { product_count, shards }
 }
 
 pub fn Table.into_history(take self) -> History {
-  var pages = List<Page>()
-  for edit each in @shards { pages.append(each.shard.pages.take()) }
+  var parts = List<Part>()
+  for edit each in @shards {
+    parts.push(Part { entries: each.shard.entries.take(), annexes: each.shard.annexes.take() })
+  }
+
   @shards.clear()
+  product_count = @product_count
+  parts.parallel_each((_, edit part) => part.make_groups(product_count))
 
-  // Each page is freed as its group is made, so that the two aren't both in memory.
-  (product_count, packing) = (@product_count, Packing.of(@product_count))
-  var groups = List.filled_by(pages.size, _ => List<Group>())
-  parallel.each_index(pages.size, at => {
-    groups[at].push(
-      group_of(
-        replace(edit pages[at], Page { entries: [], spills: [], long_names: LongNames.new() }),
-        packing,
-        product_count,
-      )
-    )
-  })
-
-  var all = List<Group>()
-  for each in take groups { all.append(each) }
-  History { product_count, groups: all }
+  var groups = List<Group>()
+  for edit part in parts { groups.append(part.groups.take()) }
+  History { product_count, groups }
 }
 
-fn group_of(take page: Page, packing: Packing, product_count: Size) -> Group {
-  page.spills.sort_by_int(spill => spill.shopper)
+// A shard on its way to becoming groups.
+type Part { entries: List<Entry>, annexes: List<Annex>, groups: List<Group> = [] }
+
+fn Part.make_groups(edit self, product_count: Size) {
+  entries = @entries.take()
+  for at, chunk in entries.chunks(capacity).list() {
+    @groups.push(group_of(chunk, replace(edit @annexes[at], Annex {}), product_count))
+  }
+}
+
+fn group_of(entries: [Entry], take annex: Annex, product_count: Size) -> Group {
+  packing = Packing.of(product_count)
+  annex.spills.sort_by_int(spill => spill.shopper)
   var memberships = List<Membership>(), next_spill = 0
-  for shopper, entry in page.entries {
+  for shopper, entry in entries {
     packing.unpack(entry.basket, u16(shopper), edit memberships)
-    while page.spills.get(next_spill) is some(spill) and spill.shopper == shopper {
+    while annex.spills.get(next_spill) is some(spill) and spill.shopper == shopper {
       packing.unpack(spill.basket, spill.shopper, edit memberships)
       next_spill += 1
     }
@@ -325,10 +351,7 @@ fn group_of(take page: Page, packing: Packing, product_count: Size) -> Group {
 
   Group {
     buyers: Bitmaps.of(product_count + 1, memberships),  // The last is for the unlisted products.
-    shoppers: Names {
-      keys: page.entries.map(entry => entry.key),
-      long_names: take page.long_names,
-    },
+    shoppers: Names { keys: entries.map(entry => entry.key), long_names: take annex.long_names },
   }
 }
 

@@ -56,7 +56,7 @@ test "cores that add the same shoppers at the same time count each once" {
   simulate(() => expect_plain_history(filled_history(purchases, 3, 10), purchases))
 }
 
-test "a shard may outgrow its index, its buckets and its first page" {
+test "a shard may outgrow its index, its buckets and its first group" {
   set_time_limit(120s)
   purchases = random_purchases(2, 30_000, 12_000, 2)
   var table = Table.new(2, 0)
