@@ -6,67 +6,35 @@ import ./shoppers { Code }
 
 // A name up to this size is hashed and compared as one vector.
 pub const vector_size = 64
-
-pub type Listing {
-  name: [u8; vector_size],
-  size: Int,
-  pub readonly code: Code,
-  pub readonly odd_bytes: u32,  // how many of the name's bytes `is_odd`
-}
+pub type VectorSize = Int where 0 <= it <= vector_size
 
 // Says whether a byte is part of a line break or of a multi-byte character. It also takes in the
 // lowest control characters, which lets one signed comparison test for all of them.
 pub inline fn is_odd(byte: u8) -> Bool { i8.wrap(byte) <= 13 }
 
-pub type Catalog {
-  codes: Map<Text, Code>,
-  pub readonly unlisted_code: Code,
-  listings: List<Listing>,  // the first is a placeholder that matches nothing
-  slots: List<u32>,         // a hash table of positions in `listings`, with linear probing
-}
+// A name, with each byte's bits flipped where a comma's are set, and then zeros. A cell without
+// quotes has no comma, so the zeros can't be part of it.
+type Pattern = [u32; 16]
 
-pub fn Catalog.of(products: [Product]) -> Catalog {
-  // A sparse table makes nearly every name the first that's tried.
-  slot_count = 1 + 2 * products.size + min(32 * products.size, 1 << 16)
-  var catalog = Catalog {
-    codes: Map(),
-    unlisted_code: u32(products.size + 1),
-    listings: [Listing { name: [0; vector_size], size: -1, code: 0, odd_bytes: 0 }],
-    slots: List.filled(slot_count, u32(0)),
-  }
-
-  for at, product in products {
-    catalog.codes[product.name] = u32(at + 1)
-
-    // A CR outside quotes is a mistake, which a listing would let through.
-    if product.name.size <= vector_size and not product.name.has('\r') {
-      catalog.add_listing(product.name, u32(at + 1))
-    }
-  }
-
-  catalog
-}
-
-fn Catalog.add_listing(edit self, name: [u8], code: Code) {
-  var padded = [u8(0); vector_size]
-  padded[..name.size].copy_from(name)
-  var slot = @home(padded, name.size)
-  while @slots[slot] != 0 { slot = (slot + 1) % @slots.size }
-  @slots[slot] = u32(@listings.size)
-  @listings.push(Listing {
-    name: padded,
-    size: name.size,
-    code,
-    odd_bytes: u32(name.count(is_odd)),
-  })
-}
-
+const commas: u32 = 0x2c2c_2c2c
 const leading_ones: [u8; 2 * vector_size] = leading_ones_table()
 
 fn leading_ones_table() -> [u8; 2 * vector_size] {
   var bytes = [u8(0); 2 * vector_size]
   bytes[..vector_size].fill(0xff)
   bytes
+}
+
+inline fn pattern_of(bytes: [u8], size: VectorSize) -> Pattern {
+  require bytes.size == vector_size
+
+  var pattern = [u32(0); 16]
+  for k in 0..16 {
+    pattern[k] =
+      (bytes.load_le32(4 * k) ^ commas) & leading_ones.load_le32(vector_size - size + 4 * k)
+  }
+
+  pattern
 }
 
 const factors: [u32; 16] = odd_factors()
@@ -80,32 +48,66 @@ fn odd_factors() -> [u32; 16] {
   numbers
 }
 
-// Hashes the first `size` bytes to a slot.
-inline fn Catalog.home(self, bytes: [u8], size: Int) -> Int {
-  require bytes.size == vector_size, 0 <= size <= vector_size
+// A sparse table makes nearly every name the first that's tried.
+const slot_count = 1 << 14
 
-  var terms = [u32(0); 16], hash: u32 = 0
-  for k in 0..16 {
-    word = bytes.load_le32(4 * k) & leading_ones.load_le32(vector_size - size + 4 * k)
-    terms[k] = word *% factors[k]
-  }
-
-  for k in 0..16 { hash +%= terms[k] }
-  Int((u64(hash) *% u64(@slots.size)) >> 32)
+inline fn home(pattern: Pattern) -> Int {
+  var hash: u32 = 0
+  for k in 0..16 { hash +%= pattern[k] *% factors[k] }
+  Int(hash >> 18)
 }
 
-// Looks up the name in the first `size` bytes.
-pub inline fn Catalog.find_prefix(self, bytes: [u8], size: Int) -> read Listing? {
-  require bytes.size == vector_size, 0 <= size <= vector_size
+pub type Catalog {
+  codes: Map<Text, Code>,
+  pub readonly unlisted_code: Code,
+  pub readonly odd_bytes: List<u8>,  // by code: how many of the name's bytes are odd
+  patterns: List<Pattern>,           // by code
+  slots: Box<[Code; slot_count]>,    // a hash table of codes, or 0, with linear probing
+}
 
-  var slot = @home(bytes, size)
+pub fn Catalog.of(products: [Product]) -> Catalog {
+  var catalog = Catalog {
+    codes: Map(),
+    unlisted_code: u32(products.size + 1),
+    odd_bytes: List.filled(products.size + 1, u8(0)),
+    patterns: List.filled(products.size + 1, [u32(0); 16]),
+    slots: Box.of([u32(0); slot_count]),
+  }
+
+  for at, product in products {
+    catalog.codes[product.name] = u32(at + 1)
+    needs_quotes = product.name.has(',') or product.name.has('\r')
+    if product.name.size <= vector_size and not needs_quotes and at < slot_count / 2 {
+      catalog.add_pattern(product.name, u32(at + 1))
+    }
+  }
+
+  catalog
+}
+
+fn Catalog.add_pattern(edit self, name: [u8], code: Code) {
+  var padded = [u8(0); vector_size]
+  padded[..name.size].copy_from(name)
+  @odd_bytes[code] = u8(name.count(is_odd))
+  @patterns[code] = pattern_of(padded, name.size)
+
+  var slot = home(@patterns[code])
+  while @slots[slot] != 0 { slot = (slot + 1) % slot_count }
+  @slots[slot] = code
+}
+
+// Returns the code of the name in the first `size` bytes, which have no comma. It's 0 if the name
+// is unlisted, or is one that only `find` knows.
+pub inline fn Catalog.find_quickly(self, bytes: [u8], size: VectorSize) -> Code {
+  require bytes.size == vector_size
+
+  pattern = pattern_of(bytes, size)
+  var slot = home(pattern)
   loop {
-    position = @slots[slot]
-    listing = @listings[position]
-    first_difference = masks.bitmask_x64(k => bytes[k] != listing.name[k]).trailing_zeros()
-    if listing.size == size and first_difference >= size { return listing }
-    if position == 0 { return none }
-    slot = if slot + 1 < @slots.size { slot + 1 } else { 0 }
+    code = @slots[slot]
+    known = @patterns[code]
+    if masks.bitmask_x16(k => pattern[k] != known[k]) == 0 or code == 0 { return code }
+    slot = (slot + 1) % slot_count
   }
 }
 

@@ -14,9 +14,16 @@ const ones: u64 = 0x0101_0101_0101_0101
 const long_mark: u64 = 0xff << 56
 
 // For each size, a mask of that many bytes.
-const size_masks: List<Key> = List.filled_by(short_size + 1, size => {
-  Key { low: byte_mask(size), high: byte_mask(size - 8) }
-})
+const size_masks: [Key; short_size + 1] = size_mask_table()
+
+fn size_mask_table() -> [Key; short_size + 1] {
+  var table = [Key { low: 0, high: 0 }; short_size + 1]
+  for size in 0..=short_size {
+    table[size] = Key { low: byte_mask(size), high: byte_mask(size - 8) }
+  }
+
+  table
+}
 
 fn byte_mask(size: Int) -> u64 {
   if size >= 8 { u64.max_value() } else { (u64(1) << (8 * max(size, 0))) - 1 }
@@ -37,9 +44,12 @@ pub fn Key.of_short(name: [u8]) -> Key {
 pub inline fn Key.is_long(self) -> Bool { @high >= long_mark }
 
 pub inline fn Key.hash(self) -> u64 {
-  // No short name has a byte 0xff, so neither factor is ever 0.
-  high = if @is_long() { 0 } else { @high }
-  mix(mix(@low ^ 0x9e37_79b9_ff4a_7c15, high ^ 0xc2b2_ffae_27d4_eb4f), 0xd6e8_feb8_6659_fd93)
+  if @is_long() { @low } else { @short_hash() }
+}
+
+// No short name has a byte 0xff, so neither factor is ever 0.
+pub inline fn Key.short_hash(self) -> u64 {
+  mix(@low ^ 0x9e37_79b9_ff4a_7c15, @high ^ 0xc2b2_ffae_27d4_eb4f)
 }
 
 pub inline fn mix(a: u64, b: u64) -> u64 { a.mul_high(b) ^ (a *% b) }

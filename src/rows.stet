@@ -74,18 +74,29 @@ const window_size = 4096
 // Returns false if it gave up. Then either the rows that it added are right, or the block is wrong.
 fn Parser.add_simple_block(edit self, layout: Layout, block: [u8]) -> Bool {
   if block.last() != '\n' or block.size > u32.max_value() { return false }
+  ending_size = if block.ends_with("\r\n") { 2 } else { 1 }
+  columns = layout.column_count
 
   // `starts` holds where each cell starts, for the rows that haven't been added yet.
-  var starts = List.filled(layout.column_count + window_size + 64, u32(0)), start_count = 1
-  var tally = Tally {}, odd_bytes = 0
+  var starts = List.filled(columns + window_size + 64, u32(0)), start_count = 1
+  var codes = [u32(0); window_size / 2 + 1]
+  var ending_bytes = 0, odd_bytes = 0, odd_product_bytes = 0
   for at in 0..block.size by window_size {
     window = block[at..min(at + window_size, block.size)]
     found = find_cells(window, u32(at), edit starts[start_count..]) else return false
     start_count += found.cells
     odd_bytes += found.odd_bytes
 
-    used = (start_count - 1).round_down(layout.column_count)
-    if not @add_rows(layout, block, starts[..used + 1], edit tally) { return false }
+    row_count = (start_count - 1) / columns
+    used = row_count * columns
+    if not have_endings(block, starts[..used + 1], columns, ending_size) { return false }
+    shoppers = Column.of(starts[..used + 1], layout.shopper_column, columns, ending_size)
+    products = Column.of(starts[..used + 1], layout.product_column, columns, ending_size)
+    odd_product_bytes += @find_codes(layout.catalog, block, products, edit codes[..row_count])
+      else return false
+    if not add_purchases(edit @batches, block, shoppers, codes[..row_count]) { return false }
+
+    ending_bytes += row_count * ending_size
     starts.copy_items(used, 0, start_count - used)
     start_count -= used
   }
@@ -93,12 +104,9 @@ fn Parser.add_simple_block(edit self, layout: Layout, block: [u8]) -> Bool {
   // Usually the only odd bytes are the ends of rows and the names of products, which are UTF-8. The
   // block then has no other line break, and the rest of it is ASCII.
   start_count == 1
-    and (odd_bytes == tally.ending_bytes + tally.odd_product_bytes
-      or (count_line_break_bytes(block) == tally.ending_bytes and block.utf8() is not none))
+    and (odd_bytes == ending_bytes + odd_product_bytes
+      or (count_line_break_bytes(block) == ending_bytes and block.utf8() is not none))
 }
-
-// What the rows that have been added account for.
-type Tally { ending_bytes: Int = 0, odd_product_bytes: Int = 0 }
 
 simd fn count_line_break_bytes(bytes: [u8]) -> Int {
   var count: u32 = 0
@@ -150,71 +158,99 @@ simd fn find_cells(window: [u8], offset: u32, edit starts: [u32]) -> Found? {
   if quotes == 0 { found } else { none }
 }
 
-// Adds the rows whose cells have these starts. The last start is that of the row after them.
-simd fn Parser.add_rows(
-  edit self,
-  layout: Layout,
-  block: [u8],
-  starts: [u32],
-  edit tally: Tally,
-) -> Bool {
-  simd512.enable()
-
-  (columns, shopper_column, product_column) =
-    (layout.column_count, layout.shopper_column, layout.product_column)
-  var ending_bytes = 0, odd_product_bytes = 0, first = 0
-  while first + columns < starts.size {
-    line_feed = Int(starts[first + columns]) - 1
-    if block[line_feed] != '\n' { return false }
-    row_end = line_feed - Int(block[line_feed - 1] == '\r')
-    ending_bytes += line_feed + 1 - row_end
-
-    shopper_start = Int(starts[first + shopper_column])
-    shopper_size = min(Int(starts[first + shopper_column + 1]) - 1, row_end) - shopper_start
-    product_start = Int(starts[first + product_column])
-    product_size = min(Int(starts[first + product_column + 1]) - 1, row_end) - product_start
-    first += columns
-
-    if 0 < shopper_size <= short_size
-        and 0 <= product_size <= vector_size
-        and shopper_start + short_size <= block.size
-        and product_start + vector_size <= block.size
-        and block[shopper_start] is '!'..='~'
-        and layout.catalog.find_prefix(
-          block[product_start..product_start + vector_size],
-          product_size,
-        ) is some(listing) {
-      key = Key.of_words(
-        block.load_le64(shopper_start),
-        block.load_le64(shopper_start + 8),
-        shopper_size,
-      )
-      @batches.add_short(key, listing.code)
-      odd_product_bytes += listing.odd_bytes
-    } else {
-      product = block[product_start..product_start + product_size]
-      if not @add_unusual_row(
-        layout.catalog,
-        block[shopper_start..shopper_start + shopper_size],
-        product,
-      ) {
-        return false
-      }
-
-      odd_product_bytes += product.count(is_odd)
-    }
+// Says whether each row ends in CR LF, if `ending_size` is 2, or else in an LF with no CR before
+// it.
+fn have_endings(block: [u8], starts: [u32], columns: Size, ending_size: Int) -> Bool {
+  (least, spread) = if ending_size == 2 { (u16(0), u16(0)) } else { (u16(1), u16(254)) }
+  var next_row = columns
+  while next_row < starts.size {
+    if (block.load_le16(Int(starts[next_row]) - 2) ^ 0x0a0d) -% least > spread { return false }
+    next_row += columns
   }
 
-  tally.ending_bytes += ending_bytes
-  tally.odd_product_bytes += odd_product_bytes
   true
 }
 
-fn Parser.add_unusual_row(edit self, catalog: Catalog, shopper: [u8], product: [u8]) -> Bool {
+// The cells of one column. That of row n starts at `starts[n * stride]`, and ends `gap` bytes
+// before the next of the starts.
+type Column { starts: [u32], stride: u32, gap: u8 }
+
+fn Column.of(starts: [u32], column: Size, columns: Size, ending_size: Int) -> Column {
+  Column {
+    starts: starts[min(column, starts.size)..],
+    stride: u32(columns),
+    gap: if column == columns - 1 { u8(ending_size) } else { 1 },
+  }
+}
+
+// Returns the start and the size of a row's cell.
+inline fn Column.cell(self, row: Int) -> (Int, Int) {
+  pair = @starts[row * @stride..row * @stride + 2]
+  (Int(pair[0]), Int(pair[1]) - Int(pair[0]) - @gap)
+}
+
+// Sets each row's code, and returns how many odd bytes the names have, or none if one is wrong.
+simd fn Parser.find_codes(
+  edit self,
+  catalog: Catalog,
+  block: [u8],
+  products: Column,
+  edit codes: [Code],
+) -> Int? {
+  require codes.size <= window_size
+
+  simd512.enable()
+
+  var odd_bytes = 0
+  for row in 0..codes.size {
+    (start, size) = products.cell(row)
+    code = if 0 <= size <= vector_size and start <= block.size - vector_size {
+      catalog.find_quickly(block[start..start + vector_size], size)
+    } else {
+      0
+    }
+
+    codes[row] = code
+    odd_bytes +%= catalog.odd_bytes[code]
+  }
+
+  if not codes.has(0) { return odd_bytes }
+  for row, edit code in codes {
+    if code != 0 { continue }
+    (start, size) = products.cell(row)
+    name = try block[start..start + size].utf8()
+    if name.is_blank() or name.has('\r') { return none }
+    code = @code_of(catalog, name)
+    odd_bytes += name.bytes.count(is_odd)
+  }
+
+  odd_bytes
+}
+
+// Returns false if a shopper is blank or isn't UTF-8.
+simd fn add_purchases(edit batches: Batches, block: [u8], shoppers: Column, codes: [Code]) -> Bool {
+  require codes.size <= window_size
+
+  for row, code in codes {
+    (start, size) = shoppers.cell(row)
+    if 0 < size <= short_size and start <= block.size - short_size and i8.wrap(block[start]) > ' ' {
+      batches.add_short(
+        Key.of_words(block.load_le64(start), block.load_le64(start + 8), size),
+        code,
+      )
+    } else if not add_unusual(edit batches, block[start..start + size], code) {
+      return false
+    }
+  }
+
+  true
+}
+
+fn add_unusual(edit batches: Batches, shopper: [u8], code: Code) -> Bool {
   hint.no_inline()
 
-  (some(shopper_name), some(product_name)) = (shopper.utf8(), product.utf8()) else return false
-  if shopper_name.is_blank() or product_name.is_blank() or product.has('\r') { return false }
-  @batches.add(shopper, @code_of(catalog, product_name))
+  name = shopper.utf8() else return false
+  if name.is_blank() { return false }
+  batches.add(shopper, code)
   true
 }

@@ -267,17 +267,16 @@ inline fn slot_hash(hash: u64) -> u32 { u32.wrap(hash) | 1 }
 inline fn shard_of(hash: u64) -> Int { Int((hash >> 32) % shard_count) }
 
 pub inline fn Batches.add_short(edit self, key: Key, code: Code) {
-  hash = key.hash()
+  hash = key.short_hash()
   @by_shard[shard_of(hash)].rows.push(Row { key, hash: slot_hash(hash), code })
 }
 
 pub fn Batches.add(edit self, shopper: [u8], code: Code) {
   if shopper.size <= short_size { return @add_short(Key.of_short(shopper), code) }
 
-  name_hash = long_hash(shopper)
-  hash = Key { low: name_hash, high: 0 }.hash()
+  hash = long_hash(shopper)
   edit batch = @by_shard[shard_of(hash)]
-  key = batch.long_names.add(shopper, name_hash)
+  key = batch.long_names.add(shopper, hash)
   batch.long_rows.push(Row { key, hash: slot_hash(hash), code })
 }
 
