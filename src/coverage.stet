@@ -33,9 +33,11 @@ pub fn Coverage.add(edit self, history: History, products: [Size]) {
 // Returns the number of different shoppers who bought any member.
 pub fn Coverage.reach(self) -> Int { @by_group.sum(choices => choices.any.count()) }
 
-// Returns a member's dependents in one group, who are the shoppers that bought it and no other.
-pub fn Coverage.dependents(self, history: History, member: Size, group: Size) -> List<u16> {
-  history.groups[group].buyers.at(member).list_outside(@by_group[group].several)
+// Returns a member's dependents in each group, who are the shoppers that bought it and no other.
+pub fn Coverage.dependents(self, history: History, member: Size) -> List<List<u16>> {
+  parallel.filled_by(history.groups.size, at => {
+    history.groups[at].buyers.at(member).list_outside(@by_group[at].several)
+  })
 }
 
 pub fn Coverage.count_dependents(self, history: History, member: Size) -> Int {

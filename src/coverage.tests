@@ -4,10 +4,8 @@ import ./model { history_of, plain_losers, plain_reach, random_baskets }
 
 fn all_dependents(history: History, coverage: Coverage, member: Size) -> List<Size> {
   var shoppers = List<Size>()
-  for group in 0..history.groups.size {
-    for shopper in coverage.dependents(history, member, group) {
-      shoppers.push(group * capacity + shopper)
-    }
+  for group, dependents in coverage.dependents(history, member) {
+    for shopper in dependents { shoppers.push(group * capacity + shopper) }
   }
 
   shoppers

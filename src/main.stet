@@ -69,8 +69,9 @@ fn run(options: Options) {
   warn_of_unlisted(bought.unlisted)
 
   range = search.choose(bought.history, required)
-  output = report.describe_range(bought.history, range, not options.summary)
-  io.with_stdout(print => print(output)) catch e {
+  io.with_stdout(
+    print => report.print_range(bought.history, range, not options.summary, print)
+  ) catch e {
     fail Failure.write_failed("the output is incomplete: {e.text()}")
   }
 }

@@ -83,13 +83,54 @@ pub data Names { keys: List<Key>, long_names: LongNames }
 
 pub fn Names.text(self, at: Int) -> Text {
   key = @keys[at]
-  bytes = if key.is_long() {
-    copy @long_names.get(key)
-  } else {
-    concat([key.low.le_bytes(), key.high.le_bytes()])
-      .filter(byte => byte != 0)
-      .map(byte => byte - 1)
-  }
+  if key.is_long() { @long_names.text(key) } else { text_of(key.short_rank()) }
+}
 
+fn LongNames.text(self, key: Key) -> Text { @get(key).utf8() else panic("only UTF-8 is packed") }
+
+// The bytes of a short name's key as one number, the first byte highest, so that ranks are in the
+// order of their names. A long name has the rank of its first bytes.
+pub type Rank = i128
+
+const sign_bit: u64 = 1 << 63
+
+pub inline fn Key.short_rank(self) -> Rank {
+  (i128(Int.wrap(@low.swap_bytes() ^ sign_bit)) << 64) | i128(@high.swap_bytes())
+}
+
+inline fn key_of(rank: Rank) -> Key {
+  Key { low: (u64.wrap(rank >> 64) ^ sign_bit).swap_bytes(), high: u64.wrap(rank).swap_bytes() }
+}
+
+pub fn Names.rank(self, at: Int) -> Rank {
+  key = @keys[at]
+  (if key.is_long() { Key.of_short(@long_names.get(key)[..short_size]) } else { key }).short_rank()
+}
+
+// Returns the short name that has this rank.
+pub fn text_of(rank: Rank) -> Text {
+  key = key_of(rank)
+  var bytes = concat([key.low.le_bytes(), key.high.le_bytes()])
+  bytes.retain(byte => byte != 0)
+  for edit byte in bytes { byte -= 1 }
   bytes.into_text() else panic("only UTF-8 is packed")
+}
+
+// Stores a short name and returns its size, or returns none if it isn't all printable ASCII. Either
+// way, it may overwrite all of `into`.
+pub inline fn store_if_printable(rank: Rank, edit into: [u8]) -> Int? {
+  require into.size == short_size
+
+  key = key_of(rank)
+  size = short_size
+    - (if key.high == 0 { 8 + key.low.leading_zeros() / 8 } else { key.high.leading_zeros() / 8 })
+  into.store_le64(0, key.low -% ones)
+  into.store_le64(8, key.high -% ones)
+
+  // Printable ASCII is 0x21 to 0x7f in a key. Adding 0x5f to just those sets a high bit that was
+  // clear.
+  mask = size_masks[size]
+  unprintable = ((key.low | ~(key.low +% 0x5f * ones)) & mask.low)
+    | ((key.high | ~(key.high +% 0x5f * ones)) & mask.high)
+  if (unprintable & (0x80 * ones)) == 0 { size } else { none }
 }

@@ -5,26 +5,33 @@ import printf { replace_control_chars }
 import unicode
 import ./coverage { Coverage }
 import ./history { History }
+import ./roster { Roster }
 import ./shelf { Conflict, Product, Range }
 
 // A product of the range. Its dependents are the shoppers who have no other choice in it.
 type Entry { member: Size, product: Product, buyers: Int, dependents: Int }
 
-// Describes a range. If `lists_shoppers` is true, it also names the shoppers who depend on each
+// Prints a range. If `lists_shoppers` is true, it also names the shoppers who depend on each
 // product.
-pub fn describe_range(history: History, range: Range, lists_shoppers: Bool) -> Text {
+pub fn print_range<E>(
+  history: History,
+  range: Range,
+  lists_shoppers: Bool,
+  print: fn([u8]) fails E,
+) {
   coverage = Coverage.of(history, range.members)
   entries = ranked_entries(history, coverage, range)
-  var text = summary(coverage.reach(), history.shopper_count(), range)
-  if not entries.is_empty() { text.add("\n{product_table(entries)}") }
+  print(summary(coverage.reach(), history.shopper_count(), range))
+  if not entries.is_empty() { print("\n{product_table(entries)}") }
+  if not lists_shoppers { return }
 
-  if lists_shoppers {
-    for list in parallel.map(entries, entry => shopper_list(history, coverage, entry)) {
-      text.add("\n{list}")
+  for entry in entries {
+    print("\n{list_heading(entry)}")
+    roster = Roster.of(history, coverage.dependents(history, entry.member))
+    for lines in parallel.filled_by(roster.section_count, section => roster.lines(section)) {
+      print(lines)
     }
   }
-
-  text
 }
 
 // The product that would be missed most comes first, and ties are in the order of the file.
@@ -69,24 +76,13 @@ fn product_table(entries: [Entry]) -> Text {
   unicode.format_table(rows, [:left, :right, :right, :right])
 }
 
-fn shopper_list(history: History, coverage: Coverage, entry: Entry) -> Text {
+fn list_heading(entry: Entry) -> Text {
   product = replace_control_chars(entry.product.name)
-  var names = List<Text>()
-  for at, group in history.groups {
-    for shopper in coverage.dependents(history, entry.member, at) {
-      names.push(group.shoppers.text(shopper))
-    }
+  match entry.dependents {
+    0 => "Without {product}, nobody would lose their only choice.\n"
+    1 => "Without {product}, 1 shopper would lose their only choice:\n"
+    else => "Without {product}, {entry.dependents} shoppers would lose their only choice:\n"
   }
-
-  if names.is_empty() {
-    return "Without {product}, nobody would lose their only choice.\n"
-  }
-
-  names.sort_by(name => name[..])
-  count = if names.size == 1 { "1 shopper" } else { "{names.size} shoppers" }
-  var text = "Without {product}, {count} would lose their only choice:\n"
-  for name in names { text.add("  {replace_control_chars(name)}\n") }
-  text
 }
 
 // Says which of the shelf's limits the required products break, and lists them.

@@ -3,6 +3,12 @@ import ./shelf { Shelf }
 
 fn required(name: Str, width: Int) -> Product { Product { name, width, is_required: true } }
 
+fn describe_range(history: History, range: Range, lists_shoppers: Bool) -> Text {
+  var printed = List<u8>()
+  print_range(history, range, lists_shoppers, bytes => printed.extend(bytes))
+  printed.into_text() else panic("the report isn't UTF-8")
+}
+
 test "a range is shown with the shoppers who depend on each product" {
   products = [
     required("plum", 70),
