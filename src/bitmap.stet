@@ -1,4 +1,5 @@
 // Sets of shoppers, as one bit for each, and the vector code that counts them.
+import masks
 import cpu/simd
 import cpu/simd512
 
@@ -103,41 +104,51 @@ pub fn Band.set_difference(edit self, lane: Lane, kept: Packed, removed: Bitmap)
 // Packed bitmaps, end to end. Bitmap n has the words from `starts[n]` up to `starts[n + 1]`.
 pub type Bitmaps { starts: List<Size>, positions: List<u8>, words: List<u32> }
 
-// Says that the bitmap with this index has this member.
-pub data Membership { bitmap: u32, member: u16 }
+// Whole bitmaps, to add members to in any order before they're packed.
+pub type Builder { bitmaps: List<Bitmap> }
 
-// Makes `count` bitmaps. The memberships have to be in order of member, and may repeat.
-pub fn Bitmaps.of(count: Size, memberships: [Membership]) -> Bitmaps {
-  // A membership starts a new word unless its bitmap's previous one was in the same word.
-  var cursors = List.filled(count, Cursor { end: 0, position: -1 })
-  for each in memberships { _ = cursors[each.bitmap].advance(each.member / 32) }
+pub type Member = Int where 0 <= it < capacity
 
-  var starts: List<Size> = [0], size: Size = 0
-  for edit cursor in cursors {
-    start = size
-    size += cursor.end
+pub fn Builder.new(count: Size) -> Builder {
+  Builder { bitmaps: List.filled(count, Bitmap.empty()) }
+}
+
+pub inline fn Builder.add(edit self, bitmap: Int, member: Member) {
+  @bitmaps[bitmap].words[member / 32] |= u32(1) << (member % 32)
+}
+
+// Packs the bitmaps from `first` up to `end`, and leaves them empty.
+pub simd fn Builder.take_packed(edit self, first: Size, end: Size) -> Bitmaps {
+  simd512.enable()
+
+  // Each mask says which of 64 words aren't empty.
+  masks_per_bitmap = word_count / 64
+  var occupied = List<u64>(), starts: List<Size> = [0], size: Size = 0
+  occupied.reserve_exact((end - first) * masks_per_bitmap)
+  starts.reserve_exact(end - first)
+  for bitmap in @bitmaps[first..end] {
+    for block in 0..masks_per_bitmap {
+      mask = masks.bitmask_x64(k => bitmap.words[64 * block + k] != 0)
+      occupied.push(mask)
+      size += mask.count_ones()
+    }
+
     starts.push(size)
-    cursor = Cursor { end: start, position: -1 }
   }
 
-  var positions = List.filled(size, u8(0)), words = List.filled(size, u32(0))
-  for each in memberships {
-    at = cursors[each.bitmap].advance(each.member / 32)
-    positions[at] = u8(each.member / 32)
-    words[at] |= u32(1) << (each.member % 32)
+  var positions = List.filled(size, u8(0)), words = List.filled(size, u32(0)), next = 0
+  for at, mask in occupied {
+    edit bitmap = @bitmaps[first + at / masks_per_bitmap]
+    var rest = mask
+    while rest != 0 {
+      position = u8.wrap(64 * at + rest.trailing_zeros())
+      (positions[next], words[next]) = (position, replace(edit bitmap.words[position], 0))
+      next += 1
+      rest &= rest - 1
+    }
   }
 
   Bitmaps { starts, positions, words }
-}
-
-// Where a bitmap's words end so far, and the position of the last one.
-type Cursor { end: Int, position: Int }
-
-// Returns the index of the word with this position.
-inline fn Cursor.advance(edit self, position: Int) -> Int {
-  @end += Int(position != @position)
-  @position = position
-  @end - 1
 }
 
 pub inline fn Bitmaps.at(self, index: Int) -> Packed {

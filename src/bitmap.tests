@@ -2,13 +2,14 @@ import random
 
 // Makes a bitmap of each list, whose numbers may repeat and be in any order.
 fn bitmaps_of(lists: [List<u16>]) -> Bitmaps {
-  var memberships = List<Membership>()
+  var builder = Builder.new(lists.size)
   for bitmap, members in lists {
-    for member in members { memberships.push(Membership { bitmap: u32(bitmap), member }) }
+    for member in members { builder.add(bitmap, member) }
   }
 
-  memberships.sort_by_int(each => each.member)
-  Bitmaps.of(lists.size, memberships)
+  bitmaps = builder.take_packed(0, lists.size)
+  expect builder.take_packed(0, lists.size).words.is_empty()
+  bitmaps
 }
 
 fn unpacked(packed: Packed) -> Bitmap {
@@ -61,7 +62,7 @@ test "the vector counts match counts of single members, around each vector's edg
 test "there may be no shoppers or bitmaps" {
   var totals = [[0; band_size]], band = Band.empty()
   band.set_outside(0, Bitmap.empty())
-  Bitmaps.of(1, []).count_overlaps(band, edit totals)
-  Bitmaps.of(0, []).count_overlaps(band, edit totals[..0])
+  bitmaps_of([[]]).count_overlaps(band, edit totals)
+  bitmaps_of([]).count_overlaps(band, edit totals[..0])
   expect totals == [[0; band_size]]
 }

@@ -1,6 +1,6 @@
 // A slow and obvious model of shoppers, written from the spec, for the other tests to compare with.
 import random
-import ./bitmap { Bitmap, Bitmaps, Membership, capacity }
+import ./bitmap { Bitmap, Builder, capacity }
 import ./history { Group, History }
 import ./names { Key, LongNames, Names, long_hash, short_size }
 
@@ -45,16 +45,14 @@ pub fn packed(texts: [Text]) -> Names {
 
 pub fn named_history(texts: [Text], baskets: [Basket], products: Size) -> History {
   groups = List.filled_by(baskets.size.ceil_div(capacity), at => {
-    var memberships = List<Membership>()
+    var buyers = Builder.new(products)
     for shopper, basket in baskets.chunk_up_to(at, capacity) {
-      for product in basket {
-        memberships.push(Membership { bitmap: u32(product), member: u16(shopper) })
-      }
+      for product in basket { buyers.add(product, shopper) }
     }
 
     Group {
       shoppers: packed(texts.chunk_up_to(at, capacity)),
-      buyers: Bitmaps.of(products, memberships),
+      buyers: buyers.take_packed(0, products),
     }
   })
 

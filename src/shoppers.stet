@@ -5,7 +5,7 @@
 // each row's memory well before it's needed.
 import masks
 import cpu/simd512
-import ./bitmap { Bitmaps, Membership, capacity }
+import ./bitmap { Builder, Member, capacity }
 import ./history { Group, History }
 import ./names { Key, LongNames, Names, long_hash, short_size }
 
@@ -331,37 +331,41 @@ type Part { entries: List<Entry>, annexes: List<Annex>, groups: List<Group> = []
 
 fn Part.make_groups(edit self, product_count: Size) {
   entries = @entries.take()
-  for at, chunk in entries.chunks(capacity).list() {
-    @groups.push(group_of(chunk, replace(edit @annexes[at], Annex {}), product_count))
-  }
-}
+  if entries.is_empty() { return }
 
-fn group_of(entries: [Entry], take annex: Annex, product_count: Size) -> Group {
+  // It has a bitmap for each code. Those of 0 and of the unlisted products are never packed.
+  var buyers = Builder.new(product_count + 2)
   packing = Packing.of(product_count)
-  annex.spills.sort_by_int(spill => spill.shopper)
-  var memberships = List<Membership>(), next_spill = 0
-  for shopper, entry in entries {
-    packing.unpack(entry.basket, u16(shopper), edit memberships)
-    while annex.spills.get(next_spill) is some(spill) and spill.shopper == shopper {
-      packing.unpack(spill.basket, spill.shopper, edit memberships)
-      next_spill += 1
-    }
-  }
-
-  Group {
-    buyers: Bitmaps.of(product_count + 1, memberships),  // The last is for the unlisted products.
-    shoppers: Names { keys: entries.map(entry => entry.key), long_names: take annex.long_names },
+  for at, chunk in entries.chunks(capacity).list() {
+    annex = replace(edit @annexes[at], Annex {})
+    keys = add_baskets(edit buyers, packing, chunk)
+    for spill in annex.spills { packing.unpack(spill.basket, spill.shopper, edit buyers) }
+    @groups.push(Group {
+      buyers: buyers.take_packed(1, product_count + 1),
+      shoppers: Names { keys, long_names: take annex.long_names },
+    })
   }
 }
 
-fn Packing.unpack(self, basket: u64, shopper: u16, edit memberships: List<Membership>) {
-  var rest = basket
-  while rest != 0 {
-    memberships.push(Membership {
-      bitmap: u32(rest & ((u64(1) << @bits) - 1)) - 1,
-      member: shopper,
-    })
+// Returns the entries' keys.
+simd fn add_baskets(edit buyers: Builder, packing: Packing, entries: [Entry]) -> List<Key> {
+  require entries.size <= capacity
 
-    rest >>= @bits
+  List.filled_by(entries.size, shopper => {
+    packing.unpack(entries[shopper].basket, shopper, edit buyers)
+    entries[shopper].key
+  })
+}
+
+// Takes several fields at a time, even if some are empty, since their number can't be predicted.
+inline fn Packing.unpack(self, basket: u64, shopper: Member, edit buyers: Builder) {
+  var rest = basket
+  loop {
+    for _ in 0..4 {
+      buyers.add(Int(rest & ((u64(1) << @bits) - 1)), shopper)
+      rest >>= @bits
+    }
+
+    if rest == 0 { return }
   }
 }
