@@ -1,114 +1,141 @@
-// Finds a product's code by its name, once for each purchase.
-import masks
-import ./names { mix }
+// Finds products' codes by their names, for a vector of purchases at a time.
+import cpu/simd
+import ./names { byte_mask, mix }
 import ./shelf { Product }
 import ./shoppers { Code }
 
-// A name up to this size is hashed and compared as one vector.
-pub const vector_size = 64
-pub type VectorSize = Int where 0 <= it <= vector_size
+pub const lanes = 32
+pub type Lanes = [u32; lanes]
+
+// Vector code only knows names up to this size, and reads this many bytes from the start of each.
+pub const longest_name = 64
+const most_words = longest_name / 8
 
 // Says whether a byte is part of a line break or of a multi-byte character. It also takes in the
 // lowest control characters, which lets one signed comparison test for all of them.
 pub inline fn is_odd(byte: u8) -> Bool { i8.wrap(byte) <= 13 }
 
-// A name, with each byte's bits flipped where a comma's are set, and then zeros. A cell without
-// quotes has no comma, so the zeros can't be part of it.
-type Pattern = [u32; 16]
+// A name's bytes, each with a comma's bits flipped, and then zeros. A cell without quotes has no
+// comma, so the zeros can't be part of it.
+type Pattern = [u64; most_words]
 
-const commas: u32 = 0x2c2c_2c2c
-const leading_ones: [u8; 2 * vector_size] = leading_ones_table()
-
-fn leading_ones_table() -> [u8; 2 * vector_size] {
-  var bytes = [u8(0); 2 * vector_size]
-  bytes[..vector_size].fill(0xff)
-  bytes
+inline fn pattern_word(bytes: u64, bytes_left: Int) -> u64 {
+  (bytes ^ 0x2c2c_2c2c_2c2c_2c2c) & byte_mask(bytes_left)
 }
 
-inline fn pattern_of(bytes: [u8], size: VectorSize) -> Pattern {
-  require bytes.size == vector_size
-
-  var pattern = [u32(0); 16]
-  for k in 0..16 {
-    pattern[k] =
-      (bytes.load_le32(4 * k) ^ commas) & leading_ones.load_le32(vector_size - size + 4 * k)
+fn pattern_of(name: [u8]) -> Pattern {
+  var pattern = [u64(0); most_words]
+  for at in 0..name.size by 8 {
+    pattern[at / 8] = pattern_word(name[at..].load_le64_padded(), name.size - at)
   }
 
   pattern
 }
 
-const factors: [u32; 16] = odd_factors()
+// A hash table with no probing. A slot holds a code, and above that how many of the name's bytes
+// are odd, or else it's 0. A name that loses its slot to another is left to `Catalog.find`.
+type Slots { factors: Pattern, items: List<u32>, losers: Size }
 
-fn odd_factors() -> [u32; 16] {
-  var numbers = [u32(0); 16]
-  for k in 0..16 {
-    numbers[k] = u32.wrap(mix(u64(k + 1) *% 0x9e37_79b9_7f4a_7c15, 0xd6e8_feb8_6659_fd93)) | 1
+const code_bits = 24
+
+// `hash` is the sum of a pattern's words, each times its factor.
+inline fn slot_of(hash: u64, slot_count: u32) -> u32 { u32(((hash >> 32) *% slot_count) >> 32) }
+
+fn Slots.of(patterns: [Pattern], items: [u32], seed: u64) -> Slots {
+  var slots = Slots {
+    factors: [0; most_words],
+    items: List.filled(min(1 + 64 * items.size, 1 << 18), u32(0)),
+    losers: 0,
   }
 
-  numbers
-}
+  for word in 0..most_words {
+    slots.factors[word] =
+      mix((seed * most_words + u64(word + 1)) *% 0x9e37_79b9_7f4a_7c15, 0xd6e8_feb8_6659_fd93) | 1
+  }
 
-// A sparse table makes nearly every name the first that's tried.
-const slot_count = 1 << 14
+  for item in items {
+    var hash: u64 = 0
+    for word, bytes in patterns[item % (1 << code_bits)] { hash +%= bytes *% slots.factors[word] }
+    edit slot = slots.items[slot_of(hash, u32(slots.items.size))]
+    if slot == 0 { slot = item } else { slots.losers += 1 }
+  }
 
-inline fn home(pattern: Pattern) -> Int {
-  var hash: u32 = 0
-  for k in 0..16 { hash +%= pattern[k] *% factors[k] }
-  Int(hash >> 18)
+  slots
 }
 
 pub type Catalog {
   codes: Map<Text, Code>,
   pub readonly unlisted_code: Code,
-  pub readonly odd_bytes: List<u8>,  // by code: how many of the name's bytes are odd
-  patterns: List<Pattern>,           // by code
-  slots: Box<[Code; slot_count]>,    // a hash table of codes, or 0, with linear probing
+  word_count: Int where 0 <= it <= most_words,  // how many words the longest pattern uses
+  patterns: List<Pattern> where 1 <= it.size <= 1 << code_bits,  // by code
+  slots: Slots where 1 <= it.items.size <= 1 << 18,
 }
 
 pub fn Catalog.of(products: [Product]) -> Catalog {
-  var catalog = Catalog {
-    codes: Map(),
-    unlisted_code: u32(products.size + 1),
-    odd_bytes: List.filled(products.size + 1, u8(0)),
-    patterns: List.filled(products.size + 1, [u32(0); 16]),
-    slots: Box.of([u32(0); slot_count]),
-  }
-
+  var codes = Map<Text, Code>(), items = List<u32>(), word_count = 0
+  var patterns = List.filled(min(products.size + 1, 1 << code_bits), [u64(0); most_words])
   for at, product in products {
-    catalog.codes[product.name] = u32(at + 1)
-    needs_quotes = product.name.has(',') or product.name.has('\r')
-    if product.name.size <= vector_size and not needs_quotes and at < slot_count / 2 {
-      catalog.add_pattern(product.name, u32(at + 1))
-    }
+    (name, code) = (product.name, u32(at + 1))
+    codes[name] = code
+    needs_quotes = name.has(',') or name.has('\r')
+    if name.size > longest_name or needs_quotes or code >= patterns.size { continue }
+
+    patterns[code] = pattern_of(name)
+    items.push(code | (u32(name.bytes.count(is_odd)) << code_bits))
+    word_count = max(word_count, name.size.ceil_div(8))
   }
 
-  catalog
-}
-
-fn Catalog.add_pattern(edit self, name: [u8], code: Code) {
-  var padded = [u8(0); vector_size]
-  padded[..name.size].copy_from(name)
-  @odd_bytes[code] = u8(name.count(is_odd))
-  @patterns[code] = pattern_of(padded, name.size)
-
-  var slot = home(@patterns[code])
-  while @slots[slot] != 0 { slot = (slot + 1) % slot_count }
-  @slots[slot] = code
-}
-
-// Returns the code of the name in the first `size` bytes, which have no comma. It's 0 if the name
-// is unlisted, or is one that only `find` knows.
-pub inline fn Catalog.find_quickly(self, bytes: [u8], size: VectorSize) -> Code {
-  require bytes.size == vector_size
-
-  pattern = pattern_of(bytes, size)
-  var slot = home(pattern)
-  loop {
-    code = @slots[slot]
-    known = @patterns[code]
-    if masks.bitmask_x16(k => pattern[k] != known[k]) == 0 or code == 0 { return code }
-    slot = (slot + 1) % slot_count
+  // For a few hundred products, one of these seeds nearly always gives each a slot of its own.
+  var slots = Slots.of(patterns, items, 0)
+  for seed in 1..u64(32) {
+    if slots.losers == 0 { break }
+    other = Slots.of(patterns, items, seed)
+    if other.losers < slots.losers { slots = other }
   }
+
+  Catalog { codes, unlisted_code: u32(products.size + 1), word_count, patterns, slots }
 }
 
 pub fn Catalog.find(self, name: Str) -> Code? { @codes.get(name) }
+
+// For each name, returns its code and how many of its bytes are odd. Both are 0 if it's unlisted,
+// if only `find` knows it, or if it's near the end of the block. The names can't have commas.
+pub inline fn Catalog.find_all(self, block: [u8], starts: Lanes, sizes: Lanes) -> (Lanes, Lanes) {
+  require longest_name <= block.size <= 1 << 30
+
+  simd.enable_gathers()
+
+  last_start = u32(block.size - longest_name)
+  var words = [[u64(0); lanes]; most_words], hashes = [u64(0); lanes]
+  for word in 0..@word_count {
+    rest = block[8 * word..]
+    for k in 0..lanes {
+      words[word][k] =
+        pattern_word(rest.load_le64(min(starts[k], last_start)), Int(sizes[k]) - 8 * word)
+      hashes[k] +%= words[word][k] *% @slots.factors[word]
+    }
+  }
+
+  (slot_count, last_code) = (u32(@slots.items.size), u32(@patterns.size - 1))
+  var items = [u32(0); lanes], differences = [u64(0); lanes]
+  for k in 0..lanes {
+    items[k] = @slots.items[min(slot_of(hashes[k], slot_count), slot_count - 1)]
+  }
+
+  for word in 0..@word_count {
+    for k in 0..lanes {
+      differences[k] |= words[word][k]
+        ^ @patterns[min(items[k] % (1 << code_bits), last_code)][word]
+    }
+  }
+
+  var codes = [u32(0); lanes], odd_bytes = [u32(0); lanes]
+  for k in 0..lanes {
+    is_match =
+      (differences[k] == 0) & (sizes[k] <= u32(8 * @word_count)) & (starts[k] <= last_start)
+    item = if is_match { items[k] } else { 0 }
+    (codes[k], odd_bytes[k]) = (item % (1 << code_bits), item >> code_bits)
+  }
+
+  (codes, odd_bytes)
+}

@@ -13,26 +13,14 @@ pub data Key { low: u64, high: u64 }
 const ones: u64 = 0x0101_0101_0101_0101
 const long_mark: u64 = 0xff << 56
 
-// For each size, a mask of that many bytes.
-const size_masks: [Key; short_size + 1] = size_mask_table()
-
-fn size_mask_table() -> [Key; short_size + 1] {
-  var table = [Key { low: 0, high: 0 }; short_size + 1]
-  for size in 0..=short_size {
-    table[size] = Key { low: byte_mask(size), high: byte_mask(size - 8) }
-  }
-
-  table
-}
-
-fn byte_mask(size: Int) -> u64 {
-  if size >= 8 { u64.max_value() } else { (u64(1) << (8 * max(size, 0))) - 1 }
+// Returns a mask of a word's lowest bytes. `count` may be below 0 or above 8.
+pub inline fn byte_mask(count: Int) -> u64 {
+  if count >= 8 { u64.max_value() } else { (u64(1) << (8 * count.clamp(0, 7))) - 1 }
 }
 
 // Returns the key of the name in the first `size` bytes of these words.
 pub inline fn Key.of_words(low: u64, high: u64, size: Size) -> Key {
-  mask = size_masks[size]
-  Key { low: (low +% ones) & mask.low, high: (high +% ones) & mask.high }
+  Key { low: (low +% ones) & byte_mask(size), high: (high +% ones) & byte_mask(size - 8) }
 }
 
 pub fn Key.of_short(name: [u8]) -> Key {
@@ -129,8 +117,7 @@ pub inline fn store_if_printable(rank: Rank, edit into: [u8]) -> Int? {
 
   // Printable ASCII is 0x21 to 0x7f in a key. Adding 0x5f to just those sets a high bit that was
   // clear.
-  mask = size_masks[size]
-  unprintable = ((key.low | ~(key.low +% 0x5f * ones)) & mask.low)
-    | ((key.high | ~(key.high +% 0x5f * ones)) & mask.high)
+  unprintable = ((key.low | ~(key.low +% 0x5f * ones)) & byte_mask(size))
+    | ((key.high | ~(key.high +% 0x5f * ones)) & byte_mask(size - 8))
   if (unprintable & (0x80 * ones)) == 0 { size } else { none }
 }

@@ -4,8 +4,9 @@
 // and the CSV library reads that one from its start. A purchase that's added twice counts once.
 import hint
 import masks
+import cpu/simd
 import cpu/simd512
-import ./catalog { Catalog, is_odd, vector_size }
+import ./catalog { Catalog, Lanes, is_odd, lanes, longest_name }
 import ./input { BadInput, NotUtf8 }
 import ./names { Key, short_size }
 import ./shelf { Product }
@@ -71,30 +72,29 @@ pub fn Parser.finish(take self) -> Set<Text> {
 // they're used.
 const window_size = 4096
 
+const longest_block = 1 << 30
+
 // Returns false if it gave up. Then either the rows that it added are right, or the block is wrong.
 fn Parser.add_simple_block(edit self, layout: Layout, block: [u8]) -> Bool {
-  if block.last() != '\n' or block.size > u32.max_value() { return false }
+  if block.last() != '\n' or not (longest_name <= block.size <= longest_block) { return false }
   ending_size = if block.ends_with("\r\n") { 2 } else { 1 }
   columns = layout.column_count
+  if columns > window_size { return false }
 
   // `starts` holds where each cell starts, for the rows that haven't been added yet.
-  var starts = List.filled(columns + window_size + 64, u32(0)), start_count = 1
-  var codes = [u32(0); window_size / 2 + 1]
+  var starts = List.filled(lanes * columns + window_size + 8, u32(0)), start_count = 1
   var ending_bytes = 0, odd_bytes = 0, odd_product_bytes = 0
   for at in 0..block.size by window_size {
-    window = block[at..min(at + window_size, block.size)]
-    found = find_cells(window, u32(at), edit starts[start_count..]) else return false
+    end = min(at + window_size, block.size)
+    found = find_cells(block[at..end], u32(at), edit starts[start_count..]) else return false
     start_count += found.cells
     odd_bytes += found.odd_bytes
 
-    row_count = (start_count - 1) / columns
+    whole_rows = (start_count - 1) / columns
+    row_count = if end == block.size { whole_rows } else { whole_rows.round_down(lanes) }
     used = row_count * columns
-    if not have_endings(block, starts[..used + 1], columns, ending_size) { return false }
-    shoppers = Column.of(starts[..used + 1], layout.shopper_column, columns, ending_size)
-    products = Column.of(starts[..used + 1], layout.product_column, columns, ending_size)
-    odd_product_bytes += @find_codes(layout.catalog, block, products, edit codes[..row_count])
+    odd_product_bytes += @add_rows(layout, block, starts[..used + 1], row_count, u32(ending_size))
       else return false
-    if not add_purchases(edit @batches, block, shoppers, codes[..row_count]) { return false }
 
     ending_bytes += row_count * ending_size
     starts.copy_items(used, 0, start_count - used)
@@ -119,138 +119,235 @@ type Found { cells: Int, odd_bytes: Int }
 // Writes the offset after each comma and LF to `starts`, and may overwrite items after those.
 // Returns none if there's a quote.
 simd fn find_cells(window: [u8], offset: u32, edit starts: [u32]) -> Found? {
-  require window.size <= window_size, starts.size >= window_size + 64
+  require window.size <= window_size, starts.size >= window_size + 8
 
   simd512.enable()
 
-  var found = Found { cells: 0, odd_bytes: 0 }, quotes: u64 = 0, at = 0
-  while at + 64 <= window.size {
-    quotes |= masks.bitmask_x64(k => window[at + k] == '"')
-    found.odd_bytes += masks.bitmask_x64(k => is_odd(window[at + k])).count_ones()
-    var ends = masks.bitmask_x64(k => (window[at + k] == ',') | (window[at + k] == '\n'))
-    count = ends.count_ones()
+  // Each mask stands for 64 bytes.
+  mask_count = window.size / 64
+  var ends = [u64(0); window_size / 64], quotes: u64 = 0, odd_bytes = 0
+  for at in 0..mask_count {
+    bytes = window[64 * at..64 * at + 64]
+    quotes |= masks.bitmask_x64(k => bytes[k] == '"')
+    odd_bytes += masks.bitmask_x64(k => is_odd(bytes[k])).count_ones()
+    ends[at] = masks.bitmask_x64(k => (bytes[k] == ',') | (bytes[k] == '\n'))
+  }
 
-    // Writing a fixed number, whatever the count, saves a branch that would be hard to predict.
-    first = offset +% u32(at + 1)
-    var next = found.cells
-    loop {
-      edit some_starts = starts[next..next + 7]
-      for k in 0..7 {
-        some_starts[k] = first +% u32(ends.trailing_zeros())
-        ends &= ends -% 1
-      }
+  firsts = first_set_bits(ends)
+  var cells = 0
+  for at in 0..mask_count {
+    // Writing eight, however many there are, saves a branch that would be hard to predict.
+    base = offset +% u32(64 * at + 1)
+    edit eight = starts[cells..cells + 8]
+    for k in 0..8 { eight[k] = base +% firsts[8 * at + k] }
 
-      if ends == 0 { break }
-      next += 7
+    count = ends[at].count_ones()
+    if count > 8 {
+      list_set_bits(ends[at], base, edit starts[cells..cells + count])
     }
 
-    found.cells += count
-    at += 64
+    cells += count
   }
 
-  for i in at..window.size {
-    quotes |= u64(window[i] == '"')
-    found.odd_bytes += Int(is_odd(window[i]))
-    starts[found.cells] = offset +% u32(i + 1)
-    found.cells += Int((window[i] == ',') | (window[i] == '\n'))
+  for at in 64 * mask_count..window.size {
+    quotes |= u64(window[at] == '"')
+    odd_bytes += Int(is_odd(window[at]))
+    starts[cells] = offset +% u32(at + 1)
+    cells += Int((window[at] == ',') | (window[at] == '\n'))
   }
 
-  if quotes == 0 { found } else { none }
+  if quotes == 0 { Found { cells, odd_bytes } } else { none }
 }
 
-// Says whether each row ends in CR LF, if `ending_size` is 2, or else in an LF with no CR before
-// it.
-fn have_endings(block: [u8], starts: [u32], columns: Size, ending_size: Int) -> Bool {
-  (least, spread) = if ending_size == 2 { (u16(0), u16(0)) } else { (u16(1), u16(254)) }
-  var next_row = columns
-  while next_row < starts.size {
-    if (block.load_le16(Int(starts[next_row]) - 2) ^ 0x0a0d) -% least > spread { return false }
-    next_row += columns
+type WindowMasks = [u64; window_size / 64]
+
+// Returns the positions of the first eight set bits of each mask, with 64 for any that it lacks.
+inline fn plain_first_set_bits(all_masks: WindowMasks) -> [u8; window_size / 8] {
+  var positions = [u8(0); window_size / 8]
+  for at, mask in all_masks {
+    var rest = mask
+    for k in 0..8 {
+      positions[8 * at + k] = u8(rest.trailing_zeros())
+      rest &= rest -% 1
+    }
   }
 
-  true
+  positions
 }
 
-// The cells of one column. That of row n starts at `starts[n * stride]`, and ends `gap` bytes
-// before the next of the starts.
-type Column { starts: [u32], stride: u32, gap: u8 }
+// Works on eight masks at once, which only pays with AVX-512's bit count.
+simd fn first_set_bits(all_masks: WindowMasks) -> [u8; window_size / 8] {
+  tested claim same as plain_first_set_bits
 
-fn Column.of(starts: [u32], column: Size, columns: Size, ending_size: Int) -> Column {
-  Column {
-    starts: starts[min(column, starts.size)..],
-    stride: u32(columns),
-    gap: if column == columns - 1 { u8(ending_size) } else { 1 },
+  if not has_avx512() { return plain_first_set_bits(all_masks) }
+
+  var positions = [u8(0); window_size / 8]
+  for at in 0..all_masks.size by 8 {
+    var rest = [u64(0); 8], found = [u64(0); 8]
+    for k in 0..8 { rest[k] = all_masks[at + k] }
+    for step in 0..8 {
+      for k in 0..8 {
+        found[k] |= u64((~rest[k] & (rest[k] -% 1)).count_ones()) <<% (8 * step)
+        rest[k] &= rest[k] -% 1
+      }
+    }
+
+    for k in 0..8 { positions.store_le64(8 * (at + k), found[k]) }
+  }
+
+  positions
+}
+
+inline fn list_set_bits(mask: u64, base: u32, edit positions: [u32]) {
+  var rest = mask
+  for edit position in positions {
+    position = base +% u32(rest.trailing_zeros())
+    rest &= rest -% 1
   }
 }
 
-// Returns the start and the size of a row's cell.
-inline fn Column.cell(self, row: Int) -> (Int, Int) {
-  pair = @starts[row * @stride..row * @stride + 2]
-  (Int(pair[0]), Int(pair[1]) - Int(pair[0]) - @gap)
+// Returns where a column's cell starts in each of a vector of rows. Lanes past the last row repeat
+// the last start.
+inline fn starts_in(starts: [u32], first_cell: u32, columns: u32) -> Lanes {
+  require 1 <= starts.size <= longest_block
+
+  simd.enable_gathers()
+
+  var found = [u32(0); lanes]
+  for k in 0..lanes {
+    found[k] = starts[min(first_cell +% u32(k) *% columns, u32(starts.size - 1))]
+  }
+
+  found
 }
 
-// Sets each row's code, and returns how many odd bytes the names have, or none if one is wrong.
-simd fn Parser.find_codes(
+// Returns the starts and the sizes of a column's cells.
+inline fn cells_in(
+  starts: [u32],
+  first_cell: u32,
+  columns: u32,
+  separator_size: u32,
+) -> (Lanes, Lanes) {
+  require 1 <= starts.size <= longest_block
+
+  cell_starts = starts_in(starts, first_cell, columns)
+  var sizes = starts_in(starts, first_cell +% 1, columns)
+  for k in 0..lanes { sizes[k] -%= cell_starts[k] +% separator_size }
+  (cell_starts, sizes)
+}
+
+// Says whether the rows before these starts end in CR LF, if `ending_size` is 2, or else in an LF
+// with no CR before it.
+inline fn have_endings(block: [u8], row_starts: Lanes, ending_size: u32) -> Bool {
+  require 4 <= block.size <= longest_block
+
+  simd.enable_gathers()
+
+  var endings = [u32(0); lanes]
+  for k in 0..lanes {
+    endings[k] = block.load_le32(min(row_starts[k] -% 4, u32(block.size - 4))) >> 16
+  }
+
+  masks.bitmask_x32(k => {
+    (row_starts[k] < 4)
+      | (endings[k] >> 8 != '\n')
+      | ((endings[k] % 256 == '\r') != (ending_size == 2))
+  }) == 0
+}
+
+// Adds the rows whose cells have these starts, which end with that of the next row. Returns how
+// many odd bytes the products' names have, or none if a row is wrong.
+simd fn Parser.add_rows(
   edit self,
-  catalog: Catalog,
+  layout: Layout,
   block: [u8],
-  products: Column,
-  edit codes: [Code],
+  starts: [u32],
+  row_count: Size,
+  ending_size: u32,
 ) -> Int? {
-  require codes.size <= window_size
+  require longest_name <= block.size <= longest_block,
+    1 <= starts.size <= longest_block,
+    row_count <= longest_block
 
   simd512.enable()
+  simd.enable_gathers()
+
+  (columns, shopper_column, product_column) =
+    (u32(layout.column_count), u32(layout.shopper_column), u32(layout.product_column))
+  after_shopper = if shopper_column + 1 == columns { ending_size } else { 1 }
+  after_product = if product_column + 1 == columns { ending_size } else { 1 }
+  last_start = u32(block.size - short_size)
 
   var odd_bytes = 0
-  for row in 0..codes.size {
-    (start, size) = products.cell(row)
-    code = if 0 <= size <= vector_size and start <= block.size - vector_size {
-      catalog.find_quickly(block[start..start + vector_size], size)
-    } else {
-      0
+  for first_row in 0..row_count by lanes {
+    first_cell = u32(first_row) *% columns
+    if not have_endings(block, starts_in(starts, first_cell +% columns, columns), ending_size) {
+      return none
     }
 
-    codes[row] = code
-    odd_bytes +%= catalog.odd_bytes[code]
-  }
+    (product_starts, product_sizes) =
+      cells_in(starts, first_cell +% product_column, columns, after_product)
+    (codes, odd_counts) = layout.catalog.find_all(block, product_starts, product_sizes)
+    var odd_total: u32 = 0
+    for k in 0..lanes { odd_total +%= odd_counts[k] }
+    odd_bytes +%= odd_total
 
-  if not codes.has(0) { return odd_bytes }
-  for row, edit code in codes {
-    if code != 0 { continue }
-    (start, size) = products.cell(row)
-    name = try block[start..start + size].utf8()
-    if name.is_blank() or name.has('\r') { return none }
-    code = @code_of(catalog, name)
-    odd_bytes += name.bytes.count(is_odd)
+    (shopper_starts, shopper_sizes) =
+      cells_in(starts, first_cell +% shopper_column, columns, after_shopper)
+    var lows = [u64(0); lanes], highs = [u64(0); lanes]
+    for k in 0..lanes {
+      start = min(shopper_starts[k], last_start)
+      key = Key.of_words(block.load_le64(start), block[8..].load_le64(start), shopper_sizes[k])
+      (lows[k], highs[k]) = (key.low, key.high)
+    }
+
+    // A name that starts with a visible ASCII character isn't blank.
+    usual = masks.bitmask_x32(k => {
+      (codes[k] != 0) & (shopper_sizes[k] <= short_size) & (shopper_starts[k] <= last_start)
+    }) & masks.bitmask_x32(k => (lows[k] % 256) -% ('!' + 1) <= '~' - '!')
+
+    if usual == 0xffff_ffff {
+      for k in 0..lanes {
+        @batches.add_short(Key { low: lows[k], high: highs[k] }, codes[k])
+      }
+
+      continue
+    }
+
+    for k in 0..min(row_count - first_row, lanes) {
+      if (usual >> k) % 2 == 1 {
+        @batches.add_short(Key { low: lows[k], high: highs[k] }, codes[k])
+        continue
+      }
+
+      shopper = block[shopper_starts[k]..][..shopper_sizes[k]]
+      product = block[product_starts[k]..][..product_sizes[k]]
+      if not @add_unusual(layout.catalog, shopper, product, codes[k]) { return none }
+      if codes[k] == 0 { odd_bytes += product.count(is_odd) }
+    }
   }
 
   odd_bytes
 }
 
-// Returns false if a shopper is blank or isn't UTF-8.
-simd fn add_purchases(edit batches: Batches, block: [u8], shoppers: Column, codes: [Code]) -> Bool {
-  require codes.size <= window_size
-
-  for row, code in codes {
-    (start, size) = shoppers.cell(row)
-    if 0 < size <= short_size and start <= block.size - short_size and i8.wrap(block[start]) > ' ' {
-      batches.add_short(
-        Key.of_words(block.load_le64(start), block.load_le64(start + 8), size),
-        code,
-      )
-    } else if not add_unusual(edit batches, block[start..start + size], code) {
-      return false
-    }
-  }
-
-  true
-}
-
-fn add_unusual(edit batches: Batches, shopper: [u8], code: Code) -> Bool {
+// Returns false if the row is wrong. `known_code` is 0 if the product hasn't been found yet.
+fn Parser.add_unusual(
+  edit self,
+  catalog: Catalog,
+  shopper: [u8],
+  product: [u8],
+  known_code: Code,
+) -> Bool {
   hint.no_inline()
 
-  name = shopper.utf8() else return false
-  if name.is_blank() { return false }
-  batches.add(shopper, code)
+  if (shopper.utf8() else "").is_blank() { return false }
+  if known_code != 0 {
+    @batches.add(shopper, known_code)
+    return true
+  }
+
+  name = product.utf8() else return false
+  if name.is_blank() or name.has('\r') { return false }
+  @batches.add(shopper, @code_of(catalog, name))
   true
 }
