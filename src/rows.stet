@@ -33,7 +33,7 @@ pub fn Layout.of(header: Str, products: [Product]) -> Layout {
 }
 
 // One core's work on a piece of the file.
-pub type Parser { batches: Batches, unlisted: Set<Text> }
+pub type Parser { batches: Batches, unlisted: Set<Text>, starts: List<u32> = [] }
 
 pub fn Parser.new() -> Parser { Parser { batches: Batches.new(), unlisted: Set() } }
 
@@ -82,7 +82,9 @@ fn Parser.add_simple_block(edit self, layout: Layout, block: [u8]) -> Bool {
   if columns > window_size { return false }
 
   // `starts` holds where each cell starts, for the rows that haven't been added yet.
-  var starts = List.filled(lanes * columns + window_size + 8, u32(0)), start_count = 1
+  var starts = @starts.take(), start_count = 1
+  starts.grow_to(lanes * columns + window_size + 8, 0)
+  starts[0] = 0
   var ending_bytes = 0, odd_bytes = 0, odd_product_bytes = 0
   for at in 0..block.size by window_size {
     end = min(at + window_size, block.size)
@@ -100,6 +102,8 @@ fn Parser.add_simple_block(edit self, layout: Layout, block: [u8]) -> Bool {
     starts.copy_items(used, 0, start_count - used)
     start_count -= used
   }
+
+  @starts = starts  // The next block uses it again.
 
   // Usually the only odd bytes are the ends of rows and the names of products, which are UTF-8. The
   // block then has no other line break, and the rest of it is ASCII.

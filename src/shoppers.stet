@@ -4,6 +4,7 @@
 // into batches, one for each shard of the table. A batch takes its shard's lock once, and asks for
 // each row's memory well before it's needed.
 import masks
+import parallel
 import cpu/simd512
 import ./bitmap { Builder, Member, capacity }
 import ./history { Group, History }
@@ -40,8 +41,13 @@ type Entry { key: Key, basket: u64 }
 // A shopper whose basket is full gets a new one, and the old one is set aside.
 type Spill { shopper: u16, basket: u64 }
 
-// What doesn't fit in the entries of the shoppers who will make up one group.
-type Annex { spills: List<Spill> = [], long_names: LongNames = LongNames.new() }
+// The shoppers who will make up one group. The table grows a page at a time, so it takes little
+// more memory than it needs, and nothing is ever moved.
+type Page {
+  entries: List<Entry> = [],
+  spills: List<Spill> = [],
+  long_names: LongNames = LongNames.new(),
+}
 
 // The hash is odd, so that it never matches an empty slot.
 type Row { key: Key, hash: u32, code: Code }
@@ -100,14 +106,14 @@ inline fn Index.find_or_add(
   }
 }
 
-const lead = 24  // How many rows ahead to ask for memory.
+const lead = 40  // How many rows ahead to ask for memory.
 const most_rows = 1024
 
 // A row, and the number that its shopper nearly always has.
 type Guess { row: u32, number: u32 }
 
 // The rows of a batch, divided by whether their home bucket has their tag.
-type Guesses {
+pub type Guesses {
   found: [Guess; most_rows + lead] = [Guess { row: 0, number: 0 }; most_rows + lead],
   found_count: Size = 0,
   others: [u16; most_rows] = [0; most_rows],
@@ -137,62 +143,72 @@ simd fn Index.guess(self, rows: [Row], edit guesses: Guesses) {
   (guesses.found_count, guesses.other_count) = (found_count, rows.size - found_count)
 }
 
-// A shopper's number is their position in `entries`.
-type Shard { packing: Packing, index: Index, entries: List<Entry>, annexes: List<Annex> = [] }
+// Shopper n is entry n % capacity of page n / capacity.
+type Shard { packing: Packing, index: Index, pages: List<Page> = [], size: Size = 0 }
 
-// Makes room for this many more shoppers.
+// Makes room in the index for this many more shoppers.
 simd fn Shard.reserve(edit self, more: Size) {
   simd512.enable()
 
-  needed = @entries.size + more
-  @annexes.grow_to(needed.ceil_div(capacity), Annex {})
-  if needed <= @index.room { return }
-
-  @index = Index.new(2 * needed)
-  for number, entry in @entries {
-    _ = @index.find_or_add(slot_hash(entry.key.hash()), number, _ => false)
+  if @size + more <= @index.room { return }
+  @index = Index.new(2 * (@size + more))
+  for at, page in @pages {
+    for shopper, entry in page.entries {
+      _ = @index.find_or_add(slot_hash(entry.key.hash()), at * capacity + shopper, _ => false)
+    }
   }
 }
 
-// Adds any purchase. If the shopper is new, `new_key` returns their key in their annex.
+// Adds any purchase. If the shopper is new, `new_key` returns their key in their page.
 inline fn Shard.add_row(
   edit self,
   row: Row,
-  is_wanted: fn(Key, Annex) -> Bool,
+  is_wanted: fn(Key, LongNames) -> Bool,
   new_key: fn(edit LongNames) -> Key,
 ) {
-  number = @index.find_or_add(row.hash, @entries.size, candidate => {
-    is_wanted(@entries[candidate].key, @annexes[candidate / capacity])
+  number = @index.find_or_add(row.hash, @size, candidate => {
+    page = @pages[candidate / capacity]
+    is_wanted(page.entries[candidate % capacity].key, page.long_names)
   })
 
-  if number == @entries.size {
-    @entries.push(Entry {
-      key: new_key(edit @annexes[number / capacity].long_names),
-      basket: row.code,
-    })
-
+  if number == @pages.size * capacity { @add_page() }
+  edit page = @pages[number / capacity]
+  if number == @size {
+    page.entries.prefetch(page.entries.size + lead)
+    page.entries.push(Entry { key: new_key(edit page.long_names), basket: row.code })
+    @size += 1
     return
   }
 
-  edit basket = @entries[number].basket
+  edit basket = page.entries[number % capacity].basket
   if @packing.has(basket, row.code) { return }
   if basket >= @packing.full_from {
-    @annexes[number / capacity].spills.push(Spill { shopper: u16(number % capacity), basket })
+    page.spills.push(Spill { shopper: u16(number % capacity), basket })
     basket = 0
   }
 
   basket = (basket << @packing.bits) | row.code
 }
 
+fn Shard.add_page(edit self) {
+  var page = Page {}
+  if not @pages.is_empty() { page.entries.reserve_exact(capacity) }
+  @pages.push(page)
+}
+
+inline fn prefetch_entry(pages: [Page], number: u32) {
+  if pages.get(number / capacity) is some(page) { page.entries.prefetch(number % capacity) }
+}
+
 // Adds the rows whose guess is right and whose basket has room, and moves the rest to `others`.
-simd fn add_guessed(edit entries: [Entry], packing: Packing, rows: [Row], edit guesses: Guesses) {
-  for guess in guesses.found[..lead] { entries.prefetch(guess.number) }
+simd fn add_guessed(edit pages: [Page], packing: Packing, rows: [Row], edit guesses: Guesses) {
+  for guess in guesses.found[..lead] { prefetch_entry(pages, guess.number) }
 
   for at in 0..min(guesses.found_count, most_rows) {
-    entries.prefetch(guesses.found[at + lead].number)
+    prefetch_entry(pages, guesses.found[at + lead].number)
     guess = guesses.found[at]
     row = rows[guess.row]
-    edit entry = entries[guess.number]
+    edit entry = pages[guess.number / capacity].entries[guess.number % capacity]
     basket = entry.basket
     if entry.key == row.key and basket < packing.full_from {
       // Whether the product is new can't be predicted either.
@@ -209,7 +225,7 @@ simd fn Shard.add_short(edit self, rows: [Row], edit guesses: Guesses) {
   simd512.enable()
 
   @index.guess(rows, edit guesses)
-  add_guessed(edit @entries, @packing, rows, edit guesses)
+  add_guessed(edit @pages, @packing, rows, edit guesses)
   for at in guesses.others[..guesses.other_count] {
     row = rows[at]
     @add_row(row, (key, _) => key == row.key, (edit _) => row.key)
@@ -222,18 +238,17 @@ simd fn Shard.add_long(edit self, rows: [Row], long_names: LongNames, edit guess
   // The guesses are only used to ask for memory: first the entries, and then the names.
   @index.guess(rows, edit guesses)
   found = guesses.found[..guesses.found_count]
-  for guess in found { @entries.prefetch(guess.number) }
+  for guess in found { prefetch_entry(@pages, guess.number) }
   for guess in found {
-    @annexes[guess.number / capacity].long_names.prefetch(@entries[guess.number].key)
+    page = @pages[guess.number / capacity]
+    page.long_names.prefetch(page.entries[guess.number % capacity].key)
   }
 
   for row in rows {
     name = long_names.get(row.key)
     @add_row(
       row,
-      (key, annex) => key.low == row.key.low
-        and key.is_long()
-        and annex.long_names.get(key) == name,
+      (key, known) => key.low == row.key.low and key.is_long() and known.get(key) == name,
       (edit known) => known.add(name, row.key.low),
     )
   }
@@ -241,24 +256,23 @@ simd fn Shard.add_long(edit self, rows: [Row], long_names: LongNames, edit guess
 
 // The first argument picks a shard.
 pub port Shards {
-  add(shard: Int, batch: Batch)
+  add(shard: Int, batch: Batch, edit scratch: Guesses)
 }
 
 pub locked type LockedShard { shard: Shard }
 
 pub LockedShard is Shards {
-  fn add(edit self, _shard: Int, batch: Batch) {
+  fn add(edit self, _shard: Int, batch: Batch, edit scratch: Guesses) {
     @shard.reserve(batch.rows.size + batch.long_rows.size)
-    var guesses = Guesses {}
-    for rows in batch.rows.chunks(most_rows) { @shard.add_short(rows, edit guesses) }
+    for rows in batch.rows.chunks(most_rows) { @shard.add_short(rows, edit scratch) }
     for rows in batch.long_rows.chunks(128) {
-      @shard.add_long(rows, batch.long_names, edit guesses)
+      @shard.add_long(rows, batch.long_names, edit scratch)
     }
   }
 }
 
 // Purchases that one core hasn't yet added to the table. Shoppers' names have to be UTF-8.
-pub type Batches { by_shard: [Batch; shard_count] }
+pub type Batches { by_shard: [Batch; shard_count], scratch: Guesses = Guesses {} }
 
 pub fn Batches.new() -> Batches { Batches { by_shard: [Batch {}; shard_count] } }
 
@@ -285,7 +299,7 @@ pub fn Batches.flush(edit self, least_rows: Size = 1) {
   for shard in 0..shard_count {
     edit batch = @by_shard[shard]
     if batch.rows.size + batch.long_rows.size < least_rows { continue }
-    Shards.add(shard, batch)
+    Shards.add(shard, batch, edit @scratch)
     batch.rows.clear()
     batch.long_rows.clear()
     batch.long_names.clear()
@@ -296,55 +310,51 @@ pub type Table { product_count: Size, pub shards: List<LockedShard> }
 
 // The table starts with room for `expected` shoppers, and grows if there are more.
 pub fn Table.new(product_count: Size, expected: Size) -> Table {
-  shards = List.filled_by(shard_count, _ => {
-    var entries = List<Entry>()
-    entries.reserve_exact(expected / shard_count)
-    LockedShard {
-      shard: Shard {
-        packing: Packing.of(product_count),
-        index: Index.new(expected / shard_count),
-        entries,
-      },
-    }
+  shards = List.filled_by(shard_count, _ => LockedShard {
+    shard: Shard { packing: Packing.of(product_count), index: Index.new(expected / shard_count) },
   })
 
   Table { product_count, shards }
 }
 
 pub fn Table.into_history(take self) -> History {
-  var parts = List<Part>()
-  for edit each in @shards {
-    parts.push(Part { entries: each.shard.entries.take(), annexes: each.shard.annexes.take() })
+  var pages = List<Page>()
+  for edit each in @shards { pages.append(each.shard.pages.take()) }
+  @shards.clear()
+
+  product_count = @product_count
+  bounds = List.filled_by(
+    pages.size.ceil_div(pages_per_part) + 1,
+    part => min(part * pages_per_part, pages.size),
+  )
+  var groups = List<Group>()
+  for part in take parallel.map_parts(
+    edit pages,
+    bounds,
+    (_, edit part) => take_groups(edit part, product_count),
+  ) {
+    groups.append(part)
   }
 
-  @shards.clear()
-  product_count = @product_count
-  parts.parallel_each((_, edit part) => part.make_groups(product_count))
-
-  var groups = List<Group>()
-  for edit part in parts { groups.append(part.groups.take()) }
   History { product_count, groups }
 }
 
-// A shard on its way to becoming groups.
-type Part { entries: List<Entry>, annexes: List<Annex>, groups: List<Group> = [] }
+const pages_per_part = 16
 
-fn Part.make_groups(edit self, product_count: Size) {
-  entries = @entries.take()
-  if entries.is_empty() { return }
-
+// Frees each page as its group is made, so that the two aren't both in memory.
+fn take_groups(edit pages: [Page], product_count: Size) -> List<Group> {
   // It has a bitmap for each code. Those of 0 and of the unlisted products are never packed.
   var buyers = Builder.new(product_count + 2)
   packing = Packing.of(product_count)
-  for at, chunk in entries.chunks(capacity).list() {
-    annex = replace(edit @annexes[at], Annex {})
-    keys = add_baskets(edit buyers, packing, chunk)
-    for spill in annex.spills { packing.unpack(spill.basket, spill.shopper, edit buyers) }
-    @groups.push(Group {
+  List.filled_by(pages.size, at => {
+    page = replace(edit pages[at], Page {})
+    keys = add_baskets(edit buyers, packing, page.entries)
+    for spill in page.spills { packing.unpack(spill.basket, spill.shopper, edit buyers) }
+    Group {
       buyers: buyers.take_packed(1, product_count + 1),
-      shoppers: Names { keys, long_names: take annex.long_names },
-    })
-  }
+      shoppers: Names { keys, long_names: take page.long_names },
+    }
+  })
 }
 
 // Returns the entries' keys.

@@ -59,12 +59,12 @@ test "cores that add the same shoppers at the same time count each once" {
 test "a shard may outgrow its index, its buckets and its first group" {
   set_time_limit(120s)
   purchases = random_purchases(2, 30_000, 12_000, 2)
-  var table = Table.new(2, 0)
+  var table = Table.new(2, 0), scratch = Guesses {}
   with Shards = edit table.shards {
     for part in purchases.chunks(3000) {
       var batches = Batches.new()
       for (shopper, product) in part { batches.add(shopper, u32(product + 1)) }
-      for batch in batches.by_shard { Shards.add(0, batch) }
+      for batch in batches.by_shard { Shards.add(0, batch, edit scratch) }
     }
   }
 
@@ -74,7 +74,7 @@ test "a shard may outgrow its index, its buckets and its first group" {
 }
 
 test "shoppers whose hashes are the same stay apart" {
-  var batch = Batch {}, table = Table.new(1, 0)
+  var batch = Batch {}, table = Table.new(1, 0), scratch = Guesses {}
   purchases: List<(Text, Size)> = List.filled_by(120, number => (name_of(number), number % 2))
   for (name, product) in purchases {
     (hash, code) = (u32.max_value(), u32(product + 1))
@@ -86,7 +86,7 @@ test "shoppers whose hashes are the same stay apart" {
   }
 
   with Shards = edit table.shards {
-    for _ in 0..2 { Shards.add(0, batch) }
+    for _ in 0..2 { Shards.add(0, batch, edit scratch) }
   }
 
   expect_plain_history(table.into_history(), purchases)
