@@ -19,15 +19,22 @@ pub simd fn Bitmap.count(self) -> Int {
   total
 }
 
-pub fn Bitmap.add_all(edit self, other: Packed) {
-  for at, word in other.words { @words[other.positions[at]] |= word }
-}
+// Adds the members of `other`, and adds those that it already had to `repeats`.
+pub simd fn Bitmap.add_all(edit self, other: Packed, edit repeats: Bitmap) {
+  // The best sellers have no empty word, which makes this a vector loop.
+  if other.words.size == word_count {
+    for position, word in other.words {
+      repeats.words[position] |= word & @words[position]
+      @words[position] |= word
+    }
 
-// Adds the members that `a` and `b` share.
-pub fn Bitmap.add_shared(edit self, a: Bitmap, b: Packed) {
-  for at, word in b.words {
-    position = b.positions[at]
-    @words[position] |= word & a.words[position]
+    return
+  }
+
+  for at, word in other.words {
+    position = other.positions[at]
+    repeats.words[position] |= word & @words[position]
+    @words[position] |= word
   }
 }
 
@@ -67,17 +74,26 @@ pub simd fn Packed.count_outside(self, other: Bitmap) -> Int {
 }
 
 // Returns the members that aren't in `other`, in ascending order.
-pub fn Packed.list_outside(self, other: Bitmap) -> List<u16> {
-  var numbers = List<u16>()
+pub simd fn Packed.list_outside(self, other: Bitmap) -> List<u16> {
+  var numbers = List.filled(@count_outside(other) + 4, u16(0)), size = 0
   for at, word in @words {
     position = @positions[at]
     var rest = word & ~other.words[position]
-    while rest != 0 {
-      numbers.push(u16(32 * Int(position) + rest.trailing_zeros()))
-      rest &= rest - 1
+
+    // Writing four, however many there are, saves a branch that would be hard to predict.
+    loop {
+      edit four = numbers[size..size + 4]
+      size += min(rest.count_ones(), 4)
+      for k in 0..4 {
+        four[k] = u16(32 * Int(position) + rest.trailing_zeros())
+        rest &= rest -% 1
+      }
+
+      if rest == 0 { break }
     }
   }
 
+  numbers.truncate(size)
   numbers
 }
 

@@ -13,8 +13,9 @@ fn bitmaps_of(lists: [List<u16>]) -> Bitmaps {
 }
 
 fn unpacked(packed: Packed) -> Bitmap {
-  var bitmap = Bitmap.empty()
-  bitmap.add_all(packed)
+  var bitmap = Bitmap.empty(), repeats = Bitmap.empty()
+  bitmap.add_all(packed, edit repeats)
+  expect repeats.count() == 0
   bitmap
 }
 

@@ -1,6 +1,6 @@
 // Measures whom a range reaches, and what each move would do to that.
 import parallel
-import ./bitmap { Band, Bitmap, Packed, band_size }
+import ./bitmap { Band, Bitmap, band_size }
 import ./history { Group, History }
 import ./shelf { Move }
 
@@ -8,11 +8,6 @@ const most_parts = 16  // The groups are counted in parts, each of which has tot
 
 // The shoppers of one group who bought at least one member of a range, and at least two.
 type Choices { any: Bitmap, several: Bitmap }
-
-fn Choices.add(edit self, buyers: Packed) {
-  @several.add_shared(@any, buyers)
-  @any.add_all(buyers)
-}
 
 // Who has a choice in a range, for each group of a history.
 pub type Coverage { by_group: List<Choices> }
@@ -26,7 +21,9 @@ pub fn Coverage.of(history: History, members: [Size]) -> Coverage {
 
 pub fn Coverage.add(edit self, history: History, products: [Size]) {
   @by_group.parallel_each((at, edit choices) => {
-    for product in products { choices.add(history.groups[at].buyers.at(product)) }
+    for product in products {
+      choices.any.add_all(history.groups[at].buyers.at(product), edit choices.several)
+    }
   })
 }
 

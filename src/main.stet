@@ -69,9 +69,12 @@ fn run(options: Options) {
   warn_of_unlisted(bought.unlisted)
 
   range = search.choose(bought.history, required)
-  io.with_stdout(
-    print => report.print_range(bought.history, range, not options.summary, print)
-  ) catch e {
+
+  // The report prints beside parallel work, where the function that `with_stdout` passes can't be
+  // called. It still fails if any of this output is lost.
+  io.with_stdout(_ => {
+    report.print_range(bought.history, range, not options.summary, bytes => Stdout.write(bytes))
+  }) catch e {
     fail Failure.write_failed("the output is incomplete: {e.text()}")
   }
 }

@@ -13,11 +13,11 @@ type Entry { member: Size, product: Product, buyers: Int, dependents: Int }
 
 // Prints a range. If `lists_shoppers` is true, it also names the shoppers who depend on each
 // product.
-pub fn print_range<E>(
+pub fn print_range(
   history: History,
   range: Range,
   lists_shoppers: Bool,
-  print: fn([u8]) fails E,
+  print: nonblocking fn([u8]),
 ) {
   coverage = Coverage.of(history, range.members)
   entries = ranked_entries(history, coverage, range)
@@ -25,13 +25,33 @@ pub fn print_range<E>(
   if not entries.is_empty() { print("\n{product_table(entries)}") }
   if not lists_shoppers { return }
 
+  // The lists are long, so each stretch is printed while the next is prepared.
+  var ready = List<List<u8>>()
   for entry in entries {
-    print("\n{list_heading(entry)}")
-    roster = Roster.of(history, coverage.dependents(history, entry.member))
-    for lines in parallel.filled_by(roster.section_count, section => roster.lines(section)) {
-      print(lines)
+    (_, roster) = parallel.both_complete(
+      () => print_all(ready.take(), print),
+      () => Roster.of(history, coverage.dependents(history, entry.member)),
+    )
+
+    ready.push("\n{list_heading(entry)}".bytes)
+    for first in 0..roster.section_count by sections_per_stretch {
+      count = min(roster.section_count - first, sections_per_stretch)
+      (_, next) = parallel.both_complete(
+        () => print_all(ready.take(), print),
+        () => parallel.filled_by(count, offset => roster.lines(first + offset)),
+      )
+
+      ready = next
     }
   }
+
+  print_all(ready, print)
+}
+
+const sections_per_stretch = 64
+
+fn print_all(texts: [List<u8>], print: nonblocking fn([u8])) {
+  for text in texts { print(text) }
 }
 
 // The product that would be missed most comes first, and ties are in the order of the file.

@@ -12,6 +12,7 @@ const usual_section_size = 4096
 const most_levels = 8  // A section's number fits in a byte.
 const samples_per_section = 8
 const groups_per_part = 24
+const lead = 48  // How many names ahead to ask for memory.
 
 // The names that divide the sections, as a complete binary tree whose root is at 1.
 type Dividers { levels: Int where 0 <= it <= most_levels, tree: [Rank; 1 << most_levels] }
@@ -65,8 +66,9 @@ fn Part.of(history: History, picks: [List<u16>], first_group: Int, dividers: Div
   ranks.reserve_exact(picks.sum(shoppers => shoppers.size))
   for offset, shoppers in picks {
     known = history.groups[first_group + offset].shoppers
+    for shopper in shoppers.first_items(lead) { known.keys.prefetch(shopper) }
     for at, shopper in shoppers {
-      if at + 16 < shoppers.size { known.keys.prefetch(shoppers[at + 16]) }
+      if at + lead < shoppers.size { known.keys.prefetch(shoppers[at + lead]) }
       key = known.keys[shopper]
       if key.is_long() {
         long_names[dividers.sections_of([known.rank(shopper)])[0]].push(known.text(shopper))
