@@ -63,7 +63,18 @@ pub fn LongNames.get(self, key: Key) -> [u8] {
   rest[..rest.find_or_end(end_mark)]
 }
 
-pub fn LongNames.prefetch(self, key: Key) { @bytes.prefetch(Int(key.high & ~long_mark)) }
+// Says whether this is the key's name, without reading past it as `get` would.
+pub fn LongNames.is_named(self, key: Key, name: [u8]) -> Bool {
+  rest = @bytes[Int(key.high - long_mark)..]
+  rest.starts_with(name) and rest[name.size] == end_mark
+}
+
+// Asks for the memory of a name of about this size.
+pub fn LongNames.prefetch(self, key: Key, size: Size) {
+  start = Int(key.high & ~long_mark)
+  @bytes.prefetch(start)
+  @bytes.prefetch(start + size)
+}
 
 pub fn LongNames.clear(edit self) { @bytes.clear() }
 

@@ -20,8 +20,11 @@ const usual_block_bytes = 128 << 10
 const blocks_per_span = 32
 const blocks_per_piece = 8
 
-// A file seldom has more shoppers than one for each this many bytes. The table grows if it does.
-const bytes_per_shopper = 256
+// Guesses how many shoppers a file has, from the length of its first rows. Few histories have less
+// than four rows for each, and the table grows if there are more.
+fn expected_shoppers(file_size: Size, sample: [u8]) -> Size {
+  file_size / (4 * max(sample.size / (1 + sample.count(byte => byte == '\n')), 4))
+}
 
 // Reads a file, or standard input if there's no path.
 pub fn load(path: Path?, products: [Product], block_bytes: Size = usual_block_bytes) -> Purchases {
@@ -39,20 +42,30 @@ pub fn load(path: Path?, products: [Product], block_bytes: Size = usual_block_by
     fail mistake
   }
 
+  piece_bytes = blocks_per_piece * block_bytes
+  is_short = reader.fill(block_bytes) < block_bytes
   size = reader.size() else 0
-  if file is some(opened) and size > header.size + blocks_per_piece * block_bytes {
+  expected = expected_shoppers(size, reader.buffered())
+  if file is some(opened) and size > header.size + piece_bytes {
     rows = Span { start: header.size - 1, end: size }
-    if read_by_spans(opened, rows, layout, products.size, block_bytes) is some(purchases) {
+    if read_by_spans(opened, rows, layout, Table.new(products.size, expected), block_bytes)
+        is some(purchases) {
       return purchases
     }
   }
 
-  var table = Table.new(products.size, size / bytes_per_shopper)
-  unlisted = with Shards = edit table.shards {
-    read_in_order(reader, layout, blocks_per_piece * block_bytes)
+  var table = Table.new(products.size, expected)
+  findings = with Shards = edit table.shards {
+    // Starting the other cores would take longer than reading one block.
+    if is_short {
+      findings_in(reader.buffered(), layout)
+    } else {
+      read_in_order(reader, layout, piece_bytes)
+    }
   }
 
-  Purchases { history: table.into_history(), unlisted: unlisted.keys() }
+  if findings.mistake is some(mistake) { fail mistake }
+  Purchases { history: table.into_history(), unlisted: findings.unlisted.keys() }
 }
 
 // `rows` starts at the header's LF. Returns none if a row seems wrong.
@@ -60,7 +73,7 @@ fn read_by_spans(
   file: io.File,
   rows: Span,
   layout: Layout,
-  product_count: Size,
+  take table: Table,
   block_bytes: Size,
 ) -> Purchases? {
   span_bytes = blocks_per_span * block_bytes
@@ -69,7 +82,7 @@ fn read_by_spans(
     spans.push(Span { start, end: min(start + span_bytes, rows.end) })
   }
 
-  var table = Table.new(product_count, rows.end / bytes_per_shopper), unlisted = Set<Text>()
+  var unlisted = Set<Text>()
   with Shards = edit table.shards {
     unlisted_by_span = cores.map(spans, span => {
       var parser = Parser.new()
@@ -97,21 +110,22 @@ fn Findings.append(edit self, take later: Findings) {
   @unlisted.add_all(later.unlisted)
 }
 
-// Returns the unlisted products. It reads on after a mistake, in case the encoding is wrong too.
-fn read_in_order(take reader: io.Reader, layout: Layout, piece_bytes: Size) -> Set<Text> {
+fn findings_in(rows: [u8], layout: Layout) -> Findings {
+  var parser = Parser.new()
+  parser.add_block(layout, rows) catch BadInput(mistake) { return Findings { mistake } }
+  Findings { lines: rows.count(byte => byte == '\n'), unlisted: parser.finish() }
+}
+
+// It reads on after a mistake, in case the encoding is wrong too.
+fn read_in_order(take reader: io.Reader, layout: Layout, piece_bytes: Size) -> Findings {
   (findings, _) = cores.fold_stream(
     reader,
     (edit source) => pieces.take_rows(edit source, piece_bytes),
     :in_order,
     Findings {},
-    piece => {
-      var parser = Parser.new()
-      parser.add_block(layout, piece) catch BadInput(mistake) { return Findings { mistake } }
-      Findings { lines: piece.count(byte => byte == '\n'), unlisted: parser.finish() }
-    },
+    piece => findings_in(piece, layout),
     Findings.append,
   )
 
-  if findings.mistake is some(mistake) { fail mistake }
-  findings.unlisted
+  findings
 }

@@ -209,7 +209,8 @@ test "a file with no line break in a cell is read by spans, without starting aga
   Fs.files["purchases.csv"] = text.bytes
   layout = Layout.of("shopper,product\n", menu)
   rows = Span { start: 15, end: text.size }
-  purchases = read_by_spans(io.open("purchases.csv"), rows, layout, menu.size, each(1..6))
+  purchases =
+    read_by_spans(io.open("purchases.csv"), rows, layout, Table.new(menu.size, 0), each(1..6))
   expect purchases is some(found) and shopper_names(found.history) == ["a", "b", "c"]
 }
 
@@ -217,8 +218,11 @@ test "a file that gets shorter while it's read is refused" {
   Fs.files["purchases.csv"] = "shopper,product\na,鮭\n".bytes
   layout = Layout.of("shopper,product\n", menu)
   rows = Span { start: 15, end: 99 }
-  expect read_by_spans(io.open("purchases.csv"), rows, layout, menu.size, 1) fails io.Error {
-    reason: :busy,
-    ..,
-  }
+  expect read_by_spans(
+    io.open("purchases.csv"),
+    rows,
+    layout,
+    Table.new(menu.size, 0),
+    1,
+  ) fails io.Error { reason: :busy, .. }
 }

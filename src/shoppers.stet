@@ -66,7 +66,7 @@ type Bucket = [u32; 16]
 type Index { buckets: List<Bucket>, tag_bits: Int where 1 <= it < 32, room: Size }
 
 fn Index.new(room: Size) -> Index {
-  buckets = List.filled(room / 12 + 1, [u32(0); 16])
+  buckets = List.filled(room / 13 + 1, [u32(0); 16])
   Index { buckets, tag_bits: 32 - (room | 1).bit_width(), room }
 }
 
@@ -104,6 +104,12 @@ inline fn Index.find_or_add(
 
     at = if at + 1 < @buckets.size { at + 1 } else { 0 }
   }
+}
+
+// Asks for the bucket after this hash's home, if that's full.
+inline fn Index.prefetch_overflow(self, hash: u32) {
+  at = home(@buckets, hash)
+  if @buckets[at][15] != 0 { @buckets.prefetch(at + 1) }
 }
 
 const lead = 40  // How many rows ahead to ask for memory.
@@ -225,6 +231,7 @@ simd fn Shard.add_short(edit self, rows: [Row], edit guesses: Guesses) {
   simd512.enable()
 
   @index.guess(rows, edit guesses)
+  for at in guesses.others[..guesses.other_count] { @index.prefetch_overflow(rows[at].hash) }
   add_guessed(edit @pages, @packing, rows, edit guesses)
   for at in guesses.others[..guesses.other_count] {
     row = rows[at]
@@ -238,17 +245,18 @@ simd fn Shard.add_long(edit self, rows: [Row], long_names: LongNames, edit guess
   // The guesses are only used to ask for memory: first the entries, and then the names.
   @index.guess(rows, edit guesses)
   found = guesses.found[..guesses.found_count]
+  usual_size = long_names.get(rows[0].key).size
   for guess in found { prefetch_entry(@pages, guess.number) }
   for guess in found {
     page = @pages[guess.number / capacity]
-    page.long_names.prefetch(page.entries[guess.number % capacity].key)
+    page.long_names.prefetch(page.entries[guess.number % capacity].key, usual_size)
   }
 
   for row in rows {
     name = long_names.get(row.key)
     @add_row(
       row,
-      (key, known) => key.low == row.key.low and key.is_long() and known.get(key) == name,
+      (key, known) => key.low == row.key.low and key.is_long() and known.is_named(key, name),
       (edit known) => known.add(name, row.key.low),
     )
   }
