@@ -39,7 +39,7 @@ type Slots { factors: Pattern, items: List<u32>, losers: Size }
 const code_bits = 24
 
 // `hash` is the sum of a pattern's words, each times its factor.
-inline fn slot_of(hash: u64, slot_count: u32) -> u32 { u32(((hash >> 32) *% slot_count) >> 32) }
+inline fn slot_of(hash: u64, slot_count: u32) -> u32 { u32(((hash >> 32) * slot_count) >> 32) }
 
 fn Slots.of(patterns: [Pattern], items: [u32], seed: u64) -> Slots {
   var slots = Slots {

@@ -50,7 +50,7 @@ fn Dividers.sections_of(self, ranks: [Rank]) -> List<u8> {
   for level in 0..@levels {
     nodes = @tree[1 << level..]
     for at, rank in ranks {
-      sections[at] = 2 *% sections[at] +% u8(rank >= nodes[sections[at]])
+      sections[at] = 2 * sections[at] + u8(rank >= nodes[sections[at]])
     }
   }
 

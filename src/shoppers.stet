@@ -70,7 +70,7 @@ fn Index.new(room: Size) -> Index {
   Index { buckets, tag_bits: 32 - (room | 1).bit_width(), room }
 }
 
-inline fn home(buckets: [Bucket], hash: u32) -> Int { Int((u64(hash) *% u64(buckets.size)) >> 32) }
+inline fn home(buckets: [Bucket], hash: u32) -> Int { Int((u64(hash) * u32(buckets.size)) >> 32) }
 
 inline fn Index.tag_mask(self) -> u32 { (u32(1) << @tag_bits) - 1 }
 
@@ -98,7 +98,7 @@ inline fn Index.find_or_add(
 
     free = masks.bitmask_x16(k => bucket[k] == 0)
     if free != 0 {
-      bucket[free.trailing_zeros()] = (u32.wrap(new_number) <<% tag_bits) | (hash & tag_mask)
+      bucket[free.trailing_zeros()] = (u32(new_number) << tag_bits) | (hash & tag_mask)
       return new_number
     }
 

@@ -1,0 +1,21 @@
+test "cells are found as a loop over the bytes finds them" (bytes: List<u8>, offset: u16) {
+  window = bytes.repeat(5)
+    .first_items(window_size)
+    .map(byte => if byte == '"' or byte % 3 == 0 { u8(',') } else { byte })
+  var expected = List<u32>(), starts = List.filled(window_size + 64, u32(0))
+  for at, byte in window {
+    if byte is ',' | '\n' { expected.push(u32(at + 1) + offset) }
+  }
+
+  found = find_cells(window, offset, edit starts) else panic("there's no quote")
+  expect starts[..found.cells] == expected and found.odd_bytes == window.count(is_odd)
+}
+
+test "the first set bits are found in dense and in sparse masks" (a: u64, b: u64, c: u64) {
+  var all_masks = [u64(0); window_size / 64]
+  for at in 0..all_masks.size {
+    all_masks[at] = (a.rotate_left(at) & b & (c >> at)) | u64(at % 2)
+  }
+
+  expect first_set_bits(all_masks) == plain_first_set_bits(all_masks)
+}
