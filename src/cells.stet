@@ -69,40 +69,31 @@ pub simd fn find_cells(window: [u8], offset: Offset, edit starts: [u32]) -> Foun
 
 type WindowMasks = [u64; window_size / 64]
 
-// Returns the positions of the first eight set bits of each mask, with 64 for any that it lacks.
-inline fn plain_first_set_bits(all_masks: WindowMasks) -> [u8; window_size / 8] {
-  var positions = [u8(0); window_size / 8]
-  for at, mask in all_masks {
-    var rest = mask
-    for k in 0..8 {
-      positions[8 * at + k] = u8(rest.trailing_zeros())
-      rest &= rest -% 1
-    }
-  }
+// AVX-512 has a vector bit count, but no vector count of trailing zeros.
+inline fn first_set_bit(mask: u64) -> Int {
+  claim result == mask.trailing_zeros() by bits
+  claim never panics
 
-  positions
+  if has_avx512() { (~mask & (mask -% 1)).count_ones() } else { mask.trailing_zeros() }
 }
 
-// Works on eight masks at once, which only pays with AVX-512's bit count.
+// Returns the positions of the first eight set bits of each mask, with 64 for any that it lacks.
 simd fn first_set_bits(all_masks: WindowMasks) -> [u8; window_size / 8] {
-  tested claim same as plain_first_set_bits
+  simd512.enable()
 
-  if not has_avx512() { return plain_first_set_bits(all_masks) }
-
-  var positions = [u8(0); window_size / 8]
-  for at in 0..all_masks.size by 8 {
-    var rest = [u64(0); 8], found = [u64(0); 8]
-    for k in 0..8 { rest[k] = all_masks[at + k] }
-    for step in 0..8 {
-      for k in 0..8 {
-        found[k] |= u64((~rest[k] & (rest[k] -% 1)).count_ones()) <<% (8 * step)
-        rest[k] &= rest[k] -% 1
-      }
+  var packed = [u64(0); window_size / 64]
+  for at, mask in all_masks {
+    var rest = mask, found: u64 = 0
+    for k in 0..8 {
+      found |= u64(first_set_bit(rest)) << (8 * k)
+      rest &= rest -% 1
     }
 
-    for k in 0..8 { positions.store_le64(8 * (at + k), found[k]) }
+    packed[at] = found
   }
 
+  var positions = [u8(0); window_size / 8]
+  for at, found in packed { positions.store_le64(8 * at, found) }
   positions
 }
 

@@ -185,6 +185,11 @@ test "odd rows among simple ones give the plain result or error" {
   expect_plain_outcome("date,shopper,product\n{simple}{row}\n{simple}", usual_block_bytes)
 }
 
+test "a row with two mistakes gets the plain message, however far into the file" {
+  text = "shopper,product\n" + "a,tea\n".repeat(each(0, 100)) + "a,tea,\"x\n"
+  expect_plain_outcome(text, each(1, usual_block_bytes))
+}
+
 test "each shard may have many shoppers, whose rows are in many pieces" {
   var text = "shopper,product\n"
   for row in 0..3000 {
