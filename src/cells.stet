@@ -73,6 +73,7 @@ type WindowMasks = [u64; window_size / 64]
 inline fn first_set_bit(mask: u64) -> Int {
   claim result == mask.trailing_zeros() by bits
   claim never panics
+  claim terminates
 
   if has_avx512() { (~mask & (mask -% 1)).count_ones() } else { mask.trailing_zeros() }
 }

@@ -47,6 +47,11 @@ output = subprocess.check_output(
 )
 print(f"{PURCHASES} purchases took {time.monotonic() - start:.2f} s")
 
+# A pipe is cut into pieces in order, where a file is read by all cores at once.
+with open("purchases.csv", "rb") as file:
+    command = [os.environ["PROGRAM"], "products.csv", "-", *options]
+    assert subprocess.check_output(command, input=file.read()).decode() == output
+
 summary, table, *lists = output.split("\n\n")
 rows = [line.split() for line in table.splitlines()[1:]]
 chosen = {row[0] for row in rows}
