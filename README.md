@@ -51,14 +51,21 @@ It exits with 0 if it proposed a range, 1 if the required products don't fit, 2 
 
 ## How it chooses
 
-Each product has a bitmap of its buyers, and vector bit counts measure how they overlap. Starting from the required products, the search fills the shelf greedily, and then adds, swaps or drops one product at a time until no such move helps. It does that twice, filling by new shoppers and by new shoppers per width, and keeps the better range. That isn't always the best of all ranges, since changing several products at once may reach more.
+Each product has a bitmap of its buyers, kept without its empty words, and vector bit counts measure how they overlap. Starting from the required products, the search fills the shelf greedily, and then adds, swaps or drops one product at a time until no such move helps. It does that twice, filling by new shoppers and by new shoppers per width, and keeps the better range. That isn't always the best of all ranges, since changing several products at once may reach more.
+
+## Speed
 
 | Purchases | Shoppers | Products | Kinds chosen | Time on four cores with AVX-512 | Memory |
 |-:|-:|-:|-:|-:|-:|
-| 10 million | 2 million | 300 | 12 | 1 s | 0.9 GB |
-| 50 million | 10 million | 300 | 12 | 4 s | 4.4 GB |
-| 5 million | 1 million | 2,000 | 190 | 5 s | 0.5 GB |
-| 5 million | 1 million | 2,000 | 1,959 | 110 s | 0.8 GB |
+| 10 million | 2 million | 300 | 12 | 0.2 s | 80 MB |
+| 30 million | 6 million | 300 | 9 | 0.6 s | 210 MB |
+| 50 million | 10 million | 300 | 12 | 0.9 s | 340 MB |
+| 5 million | 1 million | 2,000 | 210 | 0.3 s | 70 MB |
+| 5 million | 1 million | 2,000 | 2,000 | 3.5 s | 150 MB |
+
+These are for a file that's in the system's cache, with the lists of shoppers printed. The purchases are read a block at a time, so memory follows the number of shoppers more than the file's size. A run takes about 1.3 times as long without AVX-512, and two to three times as long for a pipe, for cells in quotes, or for shoppers' names of over 16 bytes.
+
+To time and check the second row, run slow/quarter.py in an empty folder, with the built program's path in `PROGRAM`. It takes a few minutes, and writes 1.8 GB.
 
 ## What's proved and what's tested
 
@@ -68,6 +75,6 @@ Proved, for any products and shelf once they've been read:
 - When the search ends, it has counted no gain in reach for any single swap or addition that would keep those rules. That its counts are right, and that it ends, are only tested.
 
 Only tested:
-- The reach, the gain of each move and the shoppers who would lose their only choice equal plain counts. The vector count is also compared with a count of single bits.
-- Reading the files. The parallel reader of purchases is compared with a plain one, on valid and damaged files.
-- What's printed, and the exit codes. test/large.py runs the built program on two million purchases, and checks its report, and every swap, with Python's sets.
+- The reach, the gain of each move and the shoppers who would lose their only choice equal plain counts. The vector counts are compared with counts of sets, and the greedy filling with one that counts every product in every round.
+- Reading the files. The parallel reader of purchases is compared with a plain one, on valid and damaged files, and the table of shoppers with a Map, also while several cores fill it.
+- What's printed, and the exit codes. The lists of shoppers are compared with a plain sort. test/large.py runs the built program on two million purchases, from a file and from a pipe, and checks its report, and every swap, with Python's sets.
