@@ -2,7 +2,6 @@
 //
 // Vector code reads blocks that have no quotes, empty lines or mistakes. It gives up on any other,
 // and the CSV library reads that one from its start. A purchase that's added twice counts once.
-import hint
 import masks
 import cpu/simd
 import cpu/simd512
@@ -193,8 +192,6 @@ fn Parser.add_unusual(
   product: [u8],
   known_code: Code,
 ) -> Bool {
-  hint.no_inline()
-
   if (shopper.utf8() else "").is_blank() { return false }
   if known_code != 0 {
     @batches.add(shopper, known_code)
