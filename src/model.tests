@@ -43,15 +43,21 @@ pub fn packed(texts: [Text]) -> Names {
   Names { keys, long_names }
 }
 
-pub fn named_history(texts: [Text], baskets: [Basket], products: Size) -> History {
-  groups = List.filled_by(baskets.size.ceil_div(capacity), at => {
+// With small groups, a few shoppers reach the code that shares many groups among the cores.
+pub fn named_history(
+  texts: [Text],
+  baskets: [Basket],
+  products: Size,
+  group_size: Size = capacity,
+) -> History {
+  groups = List.filled_by(baskets.size.ceil_div(group_size), at => {
     var buyers = Builder.new(products)
-    for shopper, basket in baskets.chunk_up_to(at, capacity) {
+    for shopper, basket in baskets.chunk_up_to(at, group_size) {
       for product in basket { buyers.add(product, shopper) }
     }
 
     Group {
-      shoppers: packed(texts.chunk_up_to(at, capacity)),
+      shoppers: packed(texts.chunk_up_to(at, group_size)),
       buyers: buyers.take_packed(0, products),
     }
   })

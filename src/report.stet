@@ -5,19 +5,20 @@ import printf { replace_control_chars }
 import unicode
 import ./coverage { Coverage }
 import ./history { History }
-import ./roster { Roster }
+import ./roster { Roster, usual_section_size }
 import ./shelf { Conflict, Product, Range }
 
 // A product of the range. Its dependents are the shoppers who have no other choice in it.
 type Entry { member: Size, product: Product, buyers: Int, dependents: Int }
 
 // Prints a range. If `lists_shoppers` is true, it also names the shoppers who depend on each
-// product.
+// product. Tests use smaller sections, so that a short list takes several stretches.
 pub fn print_range(
   history: History,
   range: Range,
   lists_shoppers: Bool,
   print: nonblocking fn([u8]),
+  section_size: Size = usual_section_size,
 ) {
   coverage = Coverage.of(history, range.members)
   entries = ranked_entries(history, coverage, range)
@@ -30,7 +31,7 @@ pub fn print_range(
   for entry in entries {
     (_, roster) = parallel.both_complete(
       () => print_all(ready.take(), print),
-      () => Roster.of(history, coverage.dependents(history, entry.member)),
+      () => Roster.of(history, coverage.dependents(history, entry.member), section_size),
     )
 
     ready.push("\n{list_heading(entry)}".bytes)

@@ -1,11 +1,17 @@
-import ./model { history_of, named_history }
+import random
+import ./model { Basket, history_of, named_history, plain_losers, plain_reach, random_baskets }
 import ./shelf { Shelf }
 
 fn required(name: Str, width: Int) -> Product { Product { name, width, is_required: true } }
 
-fn describe_range(history: History, range: Range, lists_shoppers: Bool) -> Text {
+fn describe_range(
+  history: History,
+  range: Range,
+  lists_shoppers: Bool,
+  section_size: Size = usual_section_size,
+) -> Text {
   var printed = List<u8>()
-  print_range(history, range, lists_shoppers, bytes => printed.extend(bytes))
+  print_range(history, range, lists_shoppers, bytes => printed.extend(bytes), section_size)
   printed.into_text() else panic("the report isn't UTF-8")
 }
 
@@ -47,6 +53,57 @@ test "a range is shown with the shoppers who depend on each product" {
     Without kelp, nobody would lose their only choice.
 
     """
+}
+
+// The lists that end a report, for a range of all the products, each of which is named by its
+// number.
+fn plain_lists(texts: [Text], baskets: [Basket], members: [Size]) -> Text {
+  lists = members.map(member => {
+    (member, plain_losers(baskets, members, member).map(shopper => texts[shopper]).sorted())
+  })
+
+  var text = ""
+  for (member, losers) in lists.sorted_by(list => -list.1.size) {
+    text.add(match losers.size {
+      0 => "\nWithout {member}, nobody would lose their only choice.\n"
+      1 => "\nWithout {member}, 1 shopper would lose their only choice:\n"
+      else => "\nWithout {member}, {losers.size} shoppers would lose their only choice:\n"
+    })
+
+    for name in losers { text.add("  {name}\n") }
+  }
+
+  text
+}
+
+fn expect_plain_report(
+  seed: u64,
+  shoppers: Size,
+  kinds: Size,
+  group_size: Size,
+  section_size: Size,
+) {
+  var rng = random.new(seed)
+  baskets = random_baskets(edit rng, shoppers, kinds + 1)
+  var texts =
+    List.filled_by(shoppers, at => "{at}".pad_start(if at % 9 == 0 { 20 } else { 0 }, '0'))
+  rng.shuffle(edit texts)
+
+  range =
+    Range.of_required(List.filled_by(kinds, at => required("{at}", 1)), Shelf { width: kinds })
+  history = named_history(texts, baskets, kinds + 1, group_size)
+  text = describe_range(history, range, true, section_size)
+  expect text.starts_with("Reach: {plain_reach(baskets, range.members)} of {shoppers} shoppers")
+  expect text == describe_range(history, range, false) + plain_lists(texts, baskets, range.members)
+}
+
+test "the lists are the plain ones, however they're divided into groups and sections" (seed: u64) {
+  var rng = random.new(seed)
+  expect_plain_report(seed, rng.below(60), rng.below(5), 1 + rng.below(9), 1 + rng.below(9))
+}
+
+test "long lists take several stretches, and come from several parts" {
+  expect_plain_report(1, 900, 2, group_size: 15, section_size: each(1, 2, 3))
 }
 
 test "an empty range and no shoppers" {

@@ -8,7 +8,7 @@ import sorted/numbers
 import ./history { History }
 import ./names { Rank }
 
-const usual_section_size = 4096
+pub const usual_section_size = 4096
 const most_levels = 8  // A section's number fits in a byte.
 const samples_per_section = 8
 const groups_per_part = 24
@@ -97,11 +97,7 @@ fn Part.of(history: History, picks: [List<u16>], first_group: Int, dividers: Div
 pub type Roster { pub readonly section_count: Size, parts: List<Part> }
 
 // `picks` has the positions of the shoppers in each group.
-pub fn Roster.of(
-  history: History,
-  picks: [List<u16>],
-  section_size: Size = usual_section_size,
-) -> Roster {
+pub fn Roster.of(history: History, picks: [List<u16>], section_size: Size) -> Roster {
   dividers = Dividers.of(history, picks, section_size)
   parts = parallel.filled_by(picks.size.ceil_div(groups_per_part), part => {
     Part.of(history, picks.chunk_up_to(part, groups_per_part), part * groups_per_part, dividers)
