@@ -1,4 +1,6 @@
 // Sets of shoppers, as one bit for each, and the vector code that counts them.
+part proofs/bitmap
+
 import masks
 import cpu/simd
 import cpu/simd512
@@ -7,15 +9,35 @@ import cpu/simd512
 pub const capacity = 8192
 const word_count = capacity / 32
 
+// Every number that a bitmap could hold. A plain count tries each of them in turn.
+pub spec fn numbers() -> List<Int> { range_list(0, capacity) }
+
 // Bit b of word w stands for shopper 32 * w + b. The words are 32 bits wide because AVX2 has no
 // vector bit count for wider ones.
 pub type Bitmap { words: [u32; word_count] }
 
-pub fn Bitmap.empty() -> Bitmap { Bitmap { words: [0; word_count] } }
+pub spec fn Bitmap.has(self, number: Int) -> Bool {
+  0 <= number < capacity and has_bit32(@words[number / 32], number % 32)
+}
+
+pub fn Bitmap.empty() -> Bitmap {
+  claim every number in 0..capacity { not result.has(number) }
+
+  Bitmap { words: [0; word_count] }
+}
 
 pub simd fn Bitmap.count(self) -> Int {
+  claim result == numbers().count(number => @has(number))
+
+  proof count_by_words(@words, number => @has(number))
+
   var total: u32 = 0
-  for word in @words { total += u32(word.count_ones()) }
+  for at, word in @words {
+    invariant total == ones_in(@words[..at])
+
+    total += u32(word.count_ones())
+  }
+
   total
 }
 
@@ -41,9 +63,42 @@ pub simd fn Bitmap.add_all(edit self, other: Packed, edit repeats: Bitmap) {
 // A bitmap without its empty words, which for most products are most of them. `positions` ascends,
 // and says where each word belongs.
 pub type Packed { positions: [u8], words: [u32] } where positions.size == words.size <= word_count
+  claim ascends(@positions)
+
+spec fn ascends(positions: [u8]) -> Bool {
+  every j in 0..positions.size {
+    every i in 0..j { positions[i] < positions[j] }
+  }
+}
+
+spec fn word_at(positions: [u8], words: [u32], position: Int) -> u32 {
+  opaque
+
+  require positions.size == words.size
+  claim if ascends(positions) {
+    every at in 0..positions.size {
+      if positions[at] == position { result == words[at] }
+    }
+  }
+
+  claim result == 0 or any at in 0..positions.size { positions[at] == position }
+
+  if positions.find_where(each => each == position) is some(at) { words[at] } else { 0 }
+}
+
+spec fn is_packed_in(positions: [u8], words: [u32], number: Int) -> Bool {
+  require positions.size == words.size
+
+  0 <= number < capacity and has_bit32(word_at(positions, words, number / 32), number % 32)
+}
+
+pub spec fn Packed.has(self, number: Int) -> Bool { is_packed_in(@positions, @words, number) }
 
 pub simd fn Packed.count(self) -> Int {
+  claim result == numbers().count(number => @has(number))
+
   simd512.enable()
+  proof count_by_packed_words(self, @words, number => @has(number))
 
   var total: u32 = 0
   for word in @words { total += u32(word.count_ones()) }
@@ -52,12 +107,21 @@ pub simd fn Packed.count(self) -> Int {
 
 // Counts the members that aren't in `other`.
 pub simd fn Packed.count_outside(self, other: Bitmap) -> Int {
+  claim result == numbers().count(number => @has(number) and not other.has(number))
+
   simd512.enable()
   simd.enable_gathers()
 
+  spec kept = @words_outside(other)
+  proof count_by_packed_words(self, kept, number => @has(number) and not other.has(number))
+
   var counts = [u32(0); 16], at = 0
   while at + 16 <= @words.size {
+    invariant at <= @words.size and counts.sum() == ones_in(kept[..at])
+
     for k in 0..16 {
+      invariant counts.sum() == ones_in(kept[..at + k])
+
       counts[k] += u32((@words[at + k] & ~other.words[@positions[at + k]]).count_ones())
     }
 
@@ -67,6 +131,8 @@ pub simd fn Packed.count_outside(self, other: Bitmap) -> Int {
   var total: u32 = 0
   for k in 0..16 { total += counts[k] }
   for i in at..@words.size {
+    invariant total == ones_in(kept[..i])
+
     total += u32((@words[i] & ~other.words[@positions[i]]).count_ones())
   }
 
@@ -119,55 +185,187 @@ pub fn Band.set_difference(edit self, lane: Lane, kept: Packed, removed: Bitmap)
 
 // Packed bitmaps, end to end. Bitmap n has the words from `starts[n]` up to `starts[n + 1]`.
 pub type Bitmaps { starts: List<Size>, positions: List<u8>, words: List<u32> }
+  claim @positions.size == @words.size
+  claim every index in 0..@starts.size - 1 {
+    @starts[index] <= @starts[index + 1] <= @words.size
+      and ascends(@positions[@starts[index]..@starts[index + 1]])
+  }
+
+pub spec fn Bitmaps.size(self) -> Int { @starts.size - 1 }
+
+pub spec fn Bitmaps.has(self, index: Int, number: Int) -> Bool {
+  opaque
+  0 <= index < @size()
+    and is_packed_in(
+      @positions[@starts[index]..@starts[index + 1]],
+      @words[@starts[index]..@starts[index + 1]],
+      number,
+    )
+}
 
 // Whole bitmaps, to add members to in any order before they're packed.
 pub type Builder { bitmaps: List<Bitmap> }
 
 pub type Member = Int where 0 <= it < capacity
 
+pub spec fn Builder.size(self) -> Int { @bitmaps.size }
+
+pub spec fn Builder.has(self, index: Int, number: Int) -> Bool {
+  0 <= index < @bitmaps.size and @bitmaps[index].has(number)
+}
+
 pub fn Builder.new(count: Size) -> Builder {
+  claim result.size() == count
+  claim every index in 0..count {
+    every number in 0..capacity { not result.has(index, number) }
+  }
+
   Builder { bitmaps: List.filled(count, Bitmap.empty()) }
 }
 
 pub inline fn Builder.add(edit self, bitmap: Int, member: Member) {
+  claim @size() == (old self).size()
+  claim every index in 0..@size() {
+    every number in 0..capacity {
+      @has(index, number)
+        == ((old self).has(index, number) or (index == bitmap and number == member))
+    }
+  }
+
   @bitmaps[bitmap].words[member / 32] |= u32(1) << (member % 32)
 }
 
 // Packs the bitmaps from `first` up to `end`, and leaves them empty.
 pub simd fn Builder.take_packed(edit self, first: Size, end: Size) -> Bitmaps {
-  simd512.enable()
-
-  // Each mask says which of 64 words aren't empty.
-  masks_per_bitmap = word_count / 64
-  var occupied = List<u64>(), starts: List<Size> = [0], size: Size = 0
-  occupied.reserve_exact((end - first) * masks_per_bitmap)
-  starts.reserve_exact(end - first)
-  for bitmap in @bitmaps[first..end] {
-    for block in 0..masks_per_bitmap {
-      mask = masks.bitmask_x64(k => bitmap.words[64 * block + k] != 0)
-      occupied.push(mask)
-      size += mask.count_ones()
+  require first <= end <= @bitmaps.size
+  claim result.size() == end - first and @size() == (old self).size()
+  claim every index in 0..end - first {
+    every number in 0..capacity {
+      result.has(index, number) == (old self).has(first + index, number)
     }
-
-    starts.push(size)
   }
 
-  var positions = List.filled(size, u8(0)), words = List.filled(size, u32(0)), next = 0
-  for at, mask in occupied {
-    edit bitmap = @bitmaps[first + at / masks_per_bitmap]
-    var rest = mask
-    while rest != 0 {
-      position = u8.wrap(64 * at + rest.trailing_zeros())
-      (positions[next], words[next]) = (position, replace(edit bitmap.words[position], 0))
-      next += 1
-      rest &= rest - 1
+  claim every index in first..end {
+    every number in 0..capacity { not @has(index, number) }
+  }
+
+  simd512.enable()
+
+  var occupied = List<Occupied>(), size: Size = 0
+  occupied.reserve_exact(end - first)
+  for index in 0..end - first {
+    invariant occupied.size == index
+    invariant every n in 0..index { marks_words(occupied[n], @bitmaps[first + n]) }
+
+    marks = @bitmaps[first + index].occupied()
+    occupied.push(marks)
+    for mask in marks { size += mask.count_ones() }
+  }
+
+  var positions = List.filled(size, u8(0)), words = List.filled(size, u32(0))
+  var starts: List<Size> = [0], next: Size = 0
+  starts.reserve_exact(end - first)
+  for index, marks in occupied {
+    invariant starts.size == index + 1 and starts[index] == next and next <= size
+    invariant positions.size == size and words.size == size and @bitmaps.size == old @bitmaps.size
+    invariant every n in first + index..end { @bitmaps[n] == (old @bitmaps)[n] }
+    invariant every n in first..first + index { @bitmaps[n].is_zero() }
+    invariant every n in 0..index {
+      starts[n] <= starts[n + 1] <= next
+        and packs(
+          positions[starts[n]..starts[n + 1]],
+          words[starts[n]..starts[n + 1]],
+          (old @bitmaps)[first + n],
+        )
     }
+
+    spec (positions_before, words_before) = (positions, words)
+    count = @bitmaps[first + index].move_words(marks, edit positions[next..], edit words[next..])
+    prove every n in 0..index {
+      positions[starts[n]..starts[n + 1]] == positions_before[starts[n]..starts[n + 1]]
+        and words[starts[n]..starts[n + 1]] == words_before[starts[n]..starts[n + 1]]
+    }
+
+    prove packs(
+      positions[next..next + count],
+      words[next..next + count],
+      (old @bitmaps)[first + index],
+    )
+    next += count
+    starts.push(next)
   }
 
   Bitmaps { starts, positions, words }
 }
 
+// Each mask says which of 64 words of a bitmap aren't empty.
+type Occupied = [u64; word_count / 64]
+
+inline fn Bitmap.occupied(self) -> Occupied {
+  claim marks_words(result, self)
+
+  var marks = [u64(0); word_count / 64]
+  for block in 0..marks.size {
+    invariant every position in 0..64 * block {
+      has_bit(marks[position / 64], position % 64) == (@words[position] != 0)
+    }
+
+    marks[block] = masks.bitmask_x64(k => @words[64 * block + k] != 0)
+  }
+
+  marks
+}
+
+// Moves the words that aren't empty to the start of `words`, and returns how many there are.
+inline fn Bitmap.move_words(
+  edit self,
+  marks: Occupied,
+  edit positions: [u8],
+  edit words: [u32],
+) -> Size {
+  proved require marks_words(marks, self)
+  claim result <= positions.size and result <= words.size
+  claim packs(positions[..result], words[..result], old self) and @is_zero()
+
+  var next: Size = 0
+  for block, mask in marks {
+    invariant next <= positions.size and next <= words.size
+    invariant has_moved(old self, self, positions[..next], words[..next], 64 * block)
+
+    var rest = mask
+    spec var from = 0
+    while rest != 0 {
+      invariant 0 <= from <= 64 and next <= positions.size and next <= words.size
+      invariant every k in 0..64 {
+        has_bit(rest, k) == (k >= from and (old self).words[64 * block + k] != 0)
+      }
+
+      invariant has_moved(old self, self, positions[..next], words[..next], 64 * block + from)
+
+      position = u8(64 * block + masks.first_set_bit(rest))
+      prove every skipped in 64 * block + from..position { (old self).words[skipped] == 0 } by {
+        prove not has_bit(rest, skipped - 64 * block)
+      }
+
+      (positions[next], words[next]) = (position, replace(edit @words[position], 0))
+      next += 1
+      spec from = masks.first_set_bit(rest) + 1
+      rest = masks.clear_first_set_bit(rest)
+    }
+
+    prove every skipped in 64 * block + from..64 * block + 64 {
+      (old self).words[skipped] == 0
+    } by {
+      prove not has_bit(rest, skipped - 64 * block)
+    }
+  }
+
+  next
+}
+
 pub inline fn Bitmaps.at(self, index: Int) -> Packed {
+  claim every number in 0..capacity { result.has(number) == @has(index, number) }
+
   (start, end) = (@starts[index], @starts[index + 1])
   Packed { positions: @positions[start..end], words: @words[start..end] }
 }

@@ -1,0 +1,127 @@
+// Why counting the bits of words gives a plain count of members.
+part of bitmap
+
+spec fn ones_in(words: [u32]) -> Int { words.sum(word => word.count_ones()) }
+
+spec fn Packed.words_outside(self, other: Bitmap) -> List<u32> {
+  claim result.size == @words.size
+  claim every at in 0..@words.size { result[at] == @words[at] & ~other.words[@positions[at]] }
+
+  range_list(0, @words.size).map(at => @words[at] & ~other.words[@positions[at]])
+}
+
+proof fn count_in_word(word: u32, first: Int, size: Int, is_member: fn(Int) -> Bool) {
+  require 0 <= size <= 32
+  require every number in first..first + 32 { is_member(number) == has_bit32(word, number - first) }
+  claim range_list(first, first + size).count(is_member) + (u64(word) >> size).count_ones()
+    == word.count_ones()
+
+  if size > 0 {
+    count_in_word(word, first, size - 1, is_member)
+    prove (u64(word) >> (size - 1)).count_ones()
+      == Int(has_bit32(word, size - 1)) + (u64(word) >> size).count_ones() by bits
+  }
+}
+
+proof fn count_by_words(words: [u32], is_member: fn(Int) -> Bool) {
+  require every number in 0..32 * words.size {
+    is_member(number) == has_bit32(words[number / 32], number % 32)
+  }
+
+  claim range_list(0, 32 * words.size).count(is_member) == ones_in(words)
+  decreases words.size
+
+  if words.size > 0 {
+    last = words.size - 1
+    count_by_words(words[..last], is_member)
+    count_in_word(words[last], 32 * last, 32, is_member)
+    range_list_join(0, 32 * last, 32 * words.size)
+  }
+}
+
+// The words at `positions`, with zeros between them, up to `size`.
+proof fn ones_without_gaps(whole: [u32], positions: [u8], words: [u32]) {
+  require positions.size == words.size, ascends(positions)
+  require every at in 0..positions.size {
+    positions[at] < whole.size and whole[positions[at]] == words[at]
+  }
+
+  require every position in 0..whole.size {
+    whole[position] == 0 or any at in 0..positions.size { positions[at] == position }
+  }
+
+  claim ones_in(whole) == ones_in(words)
+  decreases whole.size
+
+  if whole.size > 0 {
+    last = whole.size - 1
+    if positions.size > 0 and positions[positions.size - 1] == last {
+      ones_without_gaps(whole[..last], positions[..positions.size - 1], words[..words.size - 1])
+    } else {
+      ones_without_gaps(whole[..last], positions, words)
+    }
+  }
+}
+
+// `kept` has, for each word of a packed bitmap, the bits of it that pass the test.
+proof fn count_by_packed_words(packed: Packed, kept: [u32], is_member: fn(Int) -> Bool) {
+  require kept.size == packed.words.size
+  require every number in 0..capacity {
+    if is_member(number) { packed.has(number) }
+  }
+
+  require every at in 0..kept.size {
+    every number in 0..capacity {
+      if number / 32 == packed.positions[at] {
+        is_member(number) == has_bit32(kept[at], number % 32)
+      }
+    }
+  }
+
+  claim numbers().count(is_member) == ones_in(kept)
+
+  whole = range_list(0, word_count)
+    .map(position => if packed.positions.find_where(each => each == position) is some(at) {
+      kept[at]
+    } else {
+      u32(0)
+    })
+
+  count_by_words(whole, is_member)
+  ones_without_gaps(whole, packed.positions, kept)
+}
+
+spec fn Bitmap.is_zero(self) -> Bool {
+  every position in 0..word_count { @words[position] == 0 }
+}
+
+spec fn marks_words(marks: Occupied, bitmap: Bitmap) -> Bool {
+  every position in 0..word_count {
+    has_bit(marks[position / 64], position % 64) == (bitmap.words[position] != 0)
+  }
+}
+
+// These are a bitmap's words, packed.
+spec fn packs(positions: [u8], words: [u32], bitmap: Bitmap) -> Bool {
+  positions.size == words.size and ascends(positions) and every position in 0..word_count {
+    word_at(positions, words, position) == bitmap.words[position]
+  }
+}
+
+// The words before `end` have been packed and cleared, and the rest are as they were.
+spec fn has_moved(before: Bitmap, now: Bitmap, positions: [u8], words: [u32], end: Int) -> Bool {
+  positions.size == words.size
+    and ascends(positions)
+    and (every at in 0..positions.size {
+      positions[at] < end and words[at] == before.words[positions[at]]
+    })
+    and (every position in 0..word_count {
+      if position < end {
+        now.words[position] == 0
+          and (before.words[position] == 0
+            or any at in 0..positions.size { positions[at] == position })
+      } else {
+        now.words[position] == before.words[position]
+      }
+    })
+}
