@@ -43,21 +43,41 @@ pub simd fn Bitmap.count(self) -> Int {
 
 // Adds the members of `other`, and adds those that it already had to `repeats`.
 pub simd fn Bitmap.add_all(edit self, other: Packed, edit repeats: Bitmap) {
+  claim every number in 0..capacity {
+    @has(number) == ((old self).has(number) or other.has(number))
+  }
+
+  claim every number in 0..capacity {
+    repeats.has(number)
+      == ((old repeats).has(number) or ((old self).has(number) and other.has(number)))
+  }
+
   // The best sellers have no empty word, which makes this a vector loop.
   if other.words.size == word_count {
+    proof full_positions(other.positions)
     for position, word in other.words {
+      invariant has_added(other, position, old self, self, old repeats, repeats)
+
+      prove other.positions[position] == position
       repeats.words[position] |= word & @words[position]
       @words[position] |= word
     }
 
+    proof added_all(other, old self, self, old repeats, repeats)
     return
   }
 
   for at, word in other.words {
+    invariant has_added(other, other.start_of(at), old self, self, old repeats, repeats)
+
     position = other.positions[at]
+    proof gap_is_empty(other, at)
     repeats.words[position] |= word & @words[position]
     @words[position] |= word
   }
+
+  proof gap_is_empty(other, other.words.size)
+  proof added_all(other, old self, self, old repeats, repeats)
 }
 
 // A bitmap without its empty words, which for most products are most of them. `positions` ascends,
@@ -168,19 +188,67 @@ pub const band_size = 16
 pub type Band { words: [[u32; band_size]; word_count] }
 pub type Lane = Int where 0 <= it < band_size
 
-pub fn Band.empty() -> Band { Band { words: [[0; band_size]; word_count] } }
+pub spec fn Band.has(self, lane: Int, number: Int) -> Bool {
+  0 <= lane < band_size
+    and 0 <= number < capacity
+    and has_bit32(@words[number / 32][lane], number % 32)
+}
+
+// A lane's words are all 0.
+pub spec fn Band.is_unused(self, lane: Lane) -> Bool {
+  every position in 0..word_count { @words[position][lane] == 0 }
+}
+
+// The two bands differ only in this lane.
+pub spec fn Band.is_same_except(self, other: Band, lane: Lane) -> Bool {
+  every position in 0..word_count {
+    every each in 0..band_size {
+      each == lane or @words[position][each] == other.words[position][each]
+    }
+  }
+}
+
+pub fn Band.empty() -> Band {
+  claim every lane in 0..band_size { result.is_unused(lane) }
+
+  Band { words: [[0; band_size]; word_count] }
+}
 
 // Makes a lane hold everyone who isn't in `other`.
 pub fn Band.set_outside(edit self, lane: Lane, other: Bitmap) {
-  for position, word in other.words { @words[position][lane] = ~word }
+  claim every number in 0..capacity { @has(lane, number) == not other.has(number) }
+  claim @is_same_except(old self, lane)
+
+  for position, word in other.words {
+    invariant @is_same_except(old self, lane)
+    invariant every done in 0..position { @words[done][lane] == ~other.words[done] }
+
+    @words[position][lane] = ~word
+  }
 }
 
 // Makes an empty lane hold the members of `kept` that aren't in `removed`.
 pub fn Band.set_difference(edit self, lane: Lane, kept: Packed, removed: Bitmap) {
+  proved require @is_unused(lane)
+  claim every number in 0..capacity {
+    @has(lane, number) == (kept.has(number) and not removed.has(number))
+  }
+
+  claim @is_same_except(old self, lane)
+
   for at, word in kept.words {
+    invariant @is_same_except(old self, lane)
+    invariant every each in 0..word_count {
+      @words[each][lane]
+        == if each < kept.start_of(at) { kept.word(each) & ~removed.words[each] } else { 0 }
+    }
+
     position = kept.positions[at]
+    proof gap_is_empty(kept, at)
     @words[position][lane] = word & ~removed.words[position]
   }
+
+  proof gap_is_empty(kept, kept.words.size)
 }
 
 // Packed bitmaps, end to end. Bitmap n has the words from `starts[n]` up to `starts[n + 1]`.
@@ -372,19 +440,59 @@ pub inline fn Bitmaps.at(self, index: Int) -> Packed {
 
 // Adds to `totals[n][lane]` the number of members that bitmap n shares with that lane of the band.
 pub simd fn Bitmaps.count_overlaps(self, band: Band, edit totals: [[Int; band_size]]) {
+  claim every index in 0..totals.size {
+    every lane in 0..band_size {
+      totals[index][lane] == (old totals)[index][lane] + @overlap(index, band, lane)
+    }
+  }
+
   simd512.enable()
 
   for index in 0..totals.size {
-    bitmap = @at(index)
-    var counts = [u32(0); band_size]
-    for at, word in bitmap.words {
-      position = bitmap.positions[at]
-      for lane in 0..band_size {
-        counts[lane] += u32((word & band.words[position][lane]).count_ones())
+    invariant every n in index..totals.size { totals[n] == (old totals)[n] }
+    invariant every n in 0..index {
+      every lane in 0..band_size {
+        totals[n][lane] == (old totals)[n][lane] + @overlap(n, band, lane)
       }
     }
 
+    counts = @at(index).count_in_lanes(band)
+    prove every lane in 0..band_size { counts[lane] == @overlap(index, band, lane) }
     edit total = totals[index]
     for lane in 0..band_size { total[lane] += counts[lane] }
   }
+}
+
+pub spec fn Bitmaps.overlap(self, index: Int, band: Band, lane: Int) -> Int {
+  numbers().count(number => @has(index, number) and band.has(lane, number))
+}
+
+inline fn Packed.count_in_lanes(self, band: Band) -> [u32; band_size] {
+  claim every lane in 0..band_size {
+    result[lane] == numbers().count(number => @has(number) and band.has(lane, number))
+  } by {
+    count_by_packed_words(
+      self,
+      @words_in_lane(band, lane),
+      number => @has(number) and band.has(lane, number),
+    )
+  }
+
+  var counts = [u32(0); band_size]
+  for at, word in @words {
+    invariant every lane in 0..band_size {
+      counts[lane] == ones_in(@words_in_lane(band, lane)[..at])
+    }
+
+    position = @positions[at]
+    for lane in 0..band_size {
+      invariant every each in 0..band_size {
+        counts[each] == ones_in(@words_in_lane(band, each)[..if each < lane { at + 1 } else { at }])
+      }
+
+      counts[lane] += u32((word & band.words[position][lane]).count_ones())
+    }
+  }
+
+  counts
 }

@@ -125,3 +125,84 @@ spec fn has_moved(before: Bitmap, now: Bitmap, positions: [u8], words: [u32], en
       }
     })
 }
+
+spec fn Packed.words_in_lane(self, band: Band, lane: Int) -> List<u32> {
+  opaque
+
+  require 0 <= lane < band_size
+  claim result.size == @words.size
+  claim every at in 0..@words.size { result[at] == @words[at] & band.words[@positions[at]][lane] }
+
+  range_list(0, @words.size).map(at => @words[at] & band.words[@positions[at]][lane])
+}
+
+spec fn Packed.word(self, position: Int) -> u32 { word_at(@positions, @words, position) }
+
+// The position after the first `count` words that aren't empty.
+spec fn Packed.start_of(self, count: Int) -> Int {
+  if 0 < count <= @positions.size { @positions[count - 1] + 1 } else { 0 }
+}
+
+// The words are empty from the one before `at` up to that one, or to the end.
+proof fn gap_is_empty(packed: Packed, at: Int) {
+  require 0 <= at <= packed.words.size
+  claim every position in packed.start_of(at)..if at < packed.words.size {
+    Int(packed.positions[at])
+  } else {
+    word_count
+  } {
+    packed.word(position) == 0
+  }
+}
+
+proof fn room_between(positions: [u8], i: Int, j: Int) {
+  require ascends(positions), 0 <= i <= j < positions.size
+  claim positions[j] - positions[i] >= j - i
+  decreases j
+
+  if i < j { room_between(positions, i, j - 1) }
+}
+
+proof fn full_positions(positions: [u8]) {
+  require ascends(positions), positions.size == word_count
+  claim every at in 0..word_count { positions[at] == at } by {
+    room_between(positions, 0, at)
+    room_between(positions, at, word_count - 1)
+  }
+}
+
+// `add_all` has done the words before `end`, and no others.
+spec fn has_added(
+  other: Packed,
+  end: Int,
+  before: Bitmap,
+  now: Bitmap,
+  repeats_before: Bitmap,
+  repeats: Bitmap,
+) -> Bool {
+  every position in 0..word_count {
+    if position < end {
+      now.words[position] == before.words[position] | other.word(position)
+        and repeats.words[position]
+          == repeats_before.words[position] | (other.word(position) & before.words[position])
+    } else {
+      now.words[position] == before.words[position]
+        and repeats.words[position] == repeats_before.words[position]
+    }
+  }
+}
+
+proof fn added_all(
+  other: Packed,
+  before: Bitmap,
+  now: Bitmap,
+  repeats_before: Bitmap,
+  repeats: Bitmap,
+) {
+  require has_added(other, word_count, before, now, repeats_before, repeats)
+  claim every number in 0..capacity { now.has(number) == (before.has(number) or other.has(number)) }
+  claim every number in 0..capacity {
+    repeats.has(number)
+      == (repeats_before.has(number) or (before.has(number) and other.has(number)))
+  }
+}
