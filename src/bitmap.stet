@@ -161,26 +161,65 @@ pub simd fn Packed.count_outside(self, other: Bitmap) -> Int {
 
 // Returns the members that aren't in `other`, in ascending order.
 pub simd fn Packed.list_outside(self, other: Bitmap) -> List<u16> {
-  var numbers = List.filled(@count_outside(other) + 4, u16(0)), size = 0
+  claim widened(result) == numbers().filter(number => @has(number) and not other.has(number))
+
+  var listed = List.filled(@count_outside(other) + 4, u16(0)), size: Size = 0
   for at, word in @words {
+    invariant size <= listed.size
+      and widened(listed[..size]) == @outside_below(other, 32 * @start_of(at))
+
     position = @positions[at]
-    var rest = word & ~other.words[position]
-
-    // Writing four, however many there are, saves a branch that would be hard to predict.
-    loop {
-      edit four = numbers[size..size + 4]
-      size += min(rest.count_ones(), 4)
-      for k in 0..4 {
-        four[k] = u16(32 * Int(position) + rest.trailing_zeros())
-        rest &= rest -% 1
-      }
-
-      if rest == 0 { break }
-    }
+    spec before = listed[..size]
+    count = list_bits(word & ~other.words[position], position, edit listed[size..])
+    prove listed[..size + count] == before + listed[size..size + count]
+    proof list_one_word(self, other, at)
+    size += count
   }
 
-  numbers.truncate(size)
-  numbers
+  proof skip_gap(self, other, @words.size, word_count)
+  listed.truncate(size)
+  listed
+}
+
+pub spec fn widened(members: [u16]) -> List<Int> { members.map(member => Int(member)) }
+
+// Writes the members that one word stands for, and returns how many there are. It may overwrite
+// four items after them.
+inline fn list_bits(word: u32, position: u8, edit listed: [u16]) -> Size {
+  claim result <= listed.size and widened(listed[..result]) == set_bits(word, 32 * position)
+
+  var rest = word, size: Size = 0
+
+  // Writing four, however many there are, saves a branch that would be hard to predict.
+  loop {
+    invariant size <= listed.size
+    invariant widened(listed[..size]) + set_bits(rest, 32 * position)
+      == set_bits(word, 32 * position)
+
+    spec before = listed[..size]
+    count = take_four_bits(edit rest, position, edit listed[size..size + 4])
+    prove widened(listed[..size + count]) == widened(before) + widened(listed[size..size + count])
+    size += count
+    if rest == 0 { return size }
+  }
+}
+
+inline fn take_four_bits(edit rest: u32, position: u8, edit four: [u16]) -> Size {
+  require four.size == 4
+  claim result <= 4
+    and widened(four[..result]) + set_bits(rest, 32 * position) == set_bits(old rest, 32 * position)
+
+  count = min(rest.count_ones(), 4)
+  spec all = set_bits(rest, 32 * position)
+  for k in 0..4 {
+    invariant set_bits(rest, 32 * position) == all[min(k, count)..]
+    invariant every done in 0..min(k, count) { four[done] == all[done] }
+
+    four[k] = u16(32 * Int(position) + rest.trailing_zeros())
+    rest &= rest -% 1
+  }
+
+  count
 }
 
 // Several bitmaps, interleaved so that one vector holds the same word of each.

@@ -206,3 +206,79 @@ proof fn added_all(
       == (repeats_before.has(number) or (before.has(number) and other.has(number)))
   }
 }
+
+// The members that a word stands for, in the order that its bits are taken.
+spec fn set_bits(word: u32, first: Int) -> List<Int> {
+  decreases word
+  claim result.size == word.count_ones()
+
+  if word == 0 {
+    []
+  } else {
+    [first + word.trailing_zeros()] + set_bits(word & (word -% 1), first)
+  }
+}
+
+proof fn none_pass(from: Int, to: Int, is_member: fn(Int) -> Bool) {
+  require every number in from..to { not is_member(number) }
+  claim range_list(from, to).filter(is_member).is_empty()
+}
+
+proof fn set_bits_are_members(word: u32, first: Int, from: Int, is_member: fn(Int) -> Bool) {
+  require 0 <= from <= word.trailing_zeros()
+  require every number in first + from..first + 32 {
+    is_member(number) == has_bit32(word, number - first)
+  }
+
+  claim set_bits(word, first) == range_list(first + from, first + 32).filter(is_member)
+  decreases word
+
+  lowest = word.trailing_zeros()
+  prove every k in 0..32 { k >= lowest or not has_bit32(word, k) } by bits
+  none_pass(first + from, first + lowest, is_member)
+  if word != 0 {
+    rest = word & (word -% 1)
+    prove has_bit32(word, lowest) and lowest < rest.trailing_zeros() by bits
+    prove every k in 0..32 { k <= lowest or has_bit32(rest, k) == has_bit32(word, k) } by bits
+    set_bits_are_members(rest, first, lowest + 1, is_member)
+    range_list_join(first + from, first + lowest, first + lowest + 1)
+    range_list_join(first + from, first + lowest + 1, first + 32)
+  }
+}
+
+spec fn Packed.outside_below(self, other: Bitmap, end: Int) -> List<Int> {
+  range_list(0, end).filter(number => @has(number) and not other.has(number))
+}
+
+proof fn skip_gap(packed: Packed, other: Bitmap, at: Int, end: Int) {
+  require 0 <= at <= packed.words.size
+  require end == if at < packed.words.size { Int(packed.positions[at]) } else { word_count }
+  claim packed.outside_below(other, 32 * end)
+    == packed.outside_below(other, 32 * packed.start_of(at))
+
+  gap_is_empty(packed, at)
+  none_pass(
+    32 * packed.start_of(at),
+    32 * end,
+    number => packed.has(number) and not other.has(number),
+  )
+  range_list_join(0, 32 * packed.start_of(at), 32 * end)
+}
+
+proof fn list_one_word(packed: Packed, other: Bitmap, at: Int) {
+  require 0 <= at < packed.words.size
+
+  spec position = packed.positions[at]
+  spec word = packed.words[at] & ~other.words[position]
+  claim packed.outside_below(other, 32 * packed.start_of(at + 1))
+    == packed.outside_below(other, 32 * packed.start_of(at)) + set_bits(word, 32 * position)
+
+  skip_gap(packed, other, at, position)
+  set_bits_are_members(
+    word,
+    32 * position,
+    0,
+    number => packed.has(number) and not other.has(number),
+  )
+  range_list_join(0, 32 * position, 32 * position + 32)
+}
