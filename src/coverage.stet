@@ -1,6 +1,8 @@
 // Measures whom a range reaches, and what each move would do to that.
+part proofs/coverage
+
 import parallel
-import ./bitmap { Band, Bitmap, band_size }
+import ./bitmap { Band, Bitmap, band_size, capacity, numbers, widened }
 import ./history { Group, History }
 import ./shelf { Move }
 
@@ -9,37 +11,105 @@ const most_parts = 16  // The groups are counted in parts, each of which has tot
 // The shoppers of one group who bought at least one member of a range, and at least two.
 type Choices { any: Bitmap, several: Bitmap }
 
+spec fn Choices.are_of(self, group: Group, members: [Size]) -> Bool {
+  every shopper in 0..capacity {
+    spec bought = members.count(member => group.buyers.has(member, shopper))
+    @any.has(shopper) == (bought >= 1) and @several.has(shopper) == (bought >= 2)
+  }
+}
+
+fn Choices.add(edit self, group: Group, product: Size) {
+  claim every members: List<Size> {
+    if (old self).are_of(group, members) { @are_of(group, members + [product]) }
+  }
+
+  @any.add_all(group.buyers.at(product), edit @several)
+}
+
 // Who has a choice in a range, for each group of a history.
-pub type Coverage { by_group: List<Choices> }
+pub type Coverage {
+  pub readonly history: read History,
+  pub readonly members: List<Size>,
+  by_group: List<Choices>,
+}
+  claim @by_group.size == @history.groups.size
+  claim every at, choices in @by_group { choices.are_of(@history.groups[at], @members) }
 
 pub fn Coverage.of(history: History, members: [Size]) -> Coverage {
+  claim identical(result.history, history) and result.members == members
+
   nobody = Choices { any: Bitmap.empty(), several: Bitmap.empty() }
-  var coverage = Coverage { by_group: List.filled(history.groups.size, nobody) }
-  coverage.add(history, members)
+  var coverage = Coverage {
+    history,
+    members: [],
+    by_group: List.filled(history.groups.size, nobody),
+  }
+
+  coverage.add(members)
   coverage
 }
 
-pub fn Coverage.add(edit self, history: History, products: [Size]) {
+pub fn Coverage.add(edit self, products: [Size]) {
+  claim identical(@history, old @history) and @members == old @members + products
+
+  (groups, members) = (@history.groups, @members)
   @by_group.parallel_each((at, edit choices) => {
-    for product in products {
-      choices.any.add_all(history.groups[at].buyers.at(product), edit choices.several)
+    invariant every done in 0..at { @by_group[done].are_of(groups[done], members + products) }
+    invariant every later in at..groups.size { @by_group[later].are_of(groups[later], members) }
+
+    for added, product in products {
+      invariant choices.are_of(groups[at], members + products[..added])
+
+      choices.add(groups[at], product)
     }
   })
+
+  @members.extend(products)
 }
 
 // Returns the number of different shoppers who bought any member.
-pub fn Coverage.reach(self) -> Int { @by_group.sum(choices => choices.any.count()) }
+pub fn Coverage.reach(self) -> Int {
+  claim result == @history.plain_reach(@members)
+
+  var reach = 0
+  for at, choices in @by_group {
+    invariant reach == @history.groups[..at].sum(
+      group => numbers().count(shopper => group.has_choice(shopper, @members))
+    )
+
+    proof reached_are(choices, @history.groups[at], @members)
+    reach += choices.any.count()
+  }
+
+  reach
+}
 
 // Returns a member's dependents in each group, who are the shoppers that bought it and no other.
-pub fn Coverage.dependents(self, history: History, member: Size) -> List<List<u16>> {
-  parallel.filled_by(history.groups.size, at => {
-    history.groups[at].buyers.at(member).list_outside(@by_group[at].several)
+pub fn Coverage.dependents(self, member: Size) -> List<List<u16>> {
+  proved require @members.count_of(member) == 1
+  claim result.size == @history.groups.size
+  claim every at, group in @history.groups {
+    widened(result[at]) == numbers().filter(shopper => group.depends_on(shopper, member, @members))
+  } by {
+    dependents_are(@by_group[at], group, @members, member)
+  }
+
+  parallel.filled_by(@by_group.size, at => {
+    @history.groups[at].buyers.at(member).list_outside(@by_group[at].several)
   })
 }
 
-pub fn Coverage.count_dependents(self, history: History, member: Size) -> Int {
+pub fn Coverage.count_dependents(self, member: Size) -> Int {
+  proved require @members.count_of(member) == 1
+  claim result == @history.plain_dependents(member, @members)
+
   var count = 0
-  for at, group in history.groups {
+  for at, group in @history.groups {
+    invariant count == @history.groups[..at].sum(
+      each => numbers().count(shopper => each.depends_on(shopper, member, @members))
+    )
+
+    proof dependents_are(@by_group[at], group, @members, member)
     count += group.buyers.at(member).count_outside(@by_group[at].several)
   }
 
@@ -47,13 +117,13 @@ pub fn Coverage.count_dependents(self, history: History, member: Size) -> Int {
 }
 
 // Returns how many shoppers each of these products would add to the reach.
-pub fn Coverage.count_newcomers(self, history: History, products: [Size]) -> List<Int> {
+pub fn Coverage.count_newcomers(self, products: [Size]) -> List<Int> {
   parallel.fold(
-    history.groups.size,
+    @by_group.size,
     most_parts,
     List.filled(products.size, 0),
     (edit counts, group) => {
-      (buyers, reached) = (history.groups[group].buyers, @by_group[group].any)
+      (buyers, reached) = (@history.groups[group].buyers, @by_group[group].any)
       for at, product in products { counts[at] += buyers.at(product).count_outside(reached) }
     },
     (edit counts, take more) => {

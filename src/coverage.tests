@@ -2,9 +2,9 @@ import random
 import ./bitmap { capacity }
 import ./model { history_of, plain_losers, plain_reach, random_baskets }
 
-fn all_dependents(history: History, coverage: Coverage, member: Size) -> List<Size> {
+fn all_dependents(coverage: Coverage, member: Size) -> List<Size> {
   var shoppers = List<Size>()
-  for group, dependents in coverage.dependents(history, member) {
+  for group, dependents in coverage.dependents(member) {
     for shopper in dependents { shoppers.push(group * capacity + shopper) }
   }
 
@@ -25,7 +25,7 @@ fn expect_plain_counts(seed: u64, shoppers: Size, product_count: Size = 7) {
   expect coverage.reach() == before
 
   forecast = Forecast.of(history, members)
-  newcomers = coverage.count_newcomers(history, products)
+  newcomers = coverage.count_newcomers(products)
   for product in products[kinds..] {
     expect forecast.gain(:add(product)) == plain_reach(baskets, members + [product]) - before
   }
@@ -35,8 +35,8 @@ fn expect_plain_counts(seed: u64, shoppers: Size, product_count: Size = 7) {
   for slot, member in members {
     others = members.filter(other => other != member)
     losers = plain_losers(baskets, members, member)
-    expect all_dependents(history, coverage, member) == losers
-    expect coverage.count_dependents(history, member) == losers.size
+    expect all_dependents(coverage, member) == losers
+    expect coverage.count_dependents(member) == losers.size
     expect forecast.gain(:remove(slot)) == plain_reach(baskets, others) - before
     for product in products[kinds..] {
       after = plain_reach(baskets, others + [product])

@@ -1,5 +1,5 @@
 // Who has bought what.
-import ./bitmap { Bitmaps }
+import ./bitmap { Bitmaps, numbers }
 import ./names { Names }
 
 // As many shoppers as a bitmap holds, or fewer. `buyers` has a bitmap for each product, whose
@@ -12,5 +12,41 @@ pub data History { product_count: Size, groups: List<Group> }
 pub fn History.shopper_count(self) -> Int { @groups.sum(group => group.shoppers.keys.size) }
 
 pub fn History.buyer_count(self, product: Size) -> Int {
-  @groups.sum(group => group.buyers.at(product).count())
+  claim result == @plain_count((group, shopper) => group.buyers.has(product, shopper))
+
+  var count = 0
+  for at, group in @groups {
+    invariant count
+      == @groups[..at].sum(each => numbers().count(shopper => each.buyers.has(product, shopper)))
+
+    count += group.buyers.at(product).count()
+  }
+
+  count
+}
+
+// The rest says in the spec's words what the fast code has to work out.
+
+// Counts the shoppers who pass a test, by trying each one once.
+pub spec fn History.plain_count(self, passes: fn(Group, Int) -> Bool) -> Int {
+  @groups.sum(group => numbers().count(shopper => passes(group, shopper)))
+}
+
+// The number of different shoppers who bought something in the range.
+pub spec fn History.plain_reach(self, members: [Size]) -> Int {
+  @plain_count((group, shopper) => group.has_choice(shopper, members))
+}
+
+pub spec fn Group.has_choice(self, shopper: Int, members: [Size]) -> Bool {
+  any member in members { @buyers.has(member, shopper) }
+}
+
+// The shopper bought this product, and nothing else in the range.
+pub spec fn Group.depends_on(self, shopper: Int, product: Size, members: [Size]) -> Bool {
+  @buyers.has(product, shopper)
+    and every member in members { member == product or not @buyers.has(member, shopper) }
+}
+
+pub spec fn History.plain_dependents(self, product: Size, members: [Size]) -> Int {
+  @plain_count((group, shopper) => group.depends_on(shopper, product, members))
 }

@@ -31,7 +31,7 @@ pub fn print_range(
   for entry in entries {
     (_, roster) = parallel.both_complete(
       () => print_all(ready.take(), print),
-      () => Roster.of(history, coverage.dependents(history, entry.member), section_size),
+      () => Roster.of(history, coverage.dependents(entry.member), section_size),
     )
 
     ready.push("\n{list_heading(entry)}".bytes)
@@ -57,11 +57,14 @@ fn print_all(texts: [List<u8>], print: nonblocking fn([u8])) {
 
 // The product that would be missed most comes first, and ties are in the order of the file.
 fn ranked_entries(history: History, coverage: Coverage, range: Range) -> List<Entry> {
+  proved require coverage.members == range.members
+  claim every entry in result { range.members.count_of(entry.member) == 1 }
+
   var entries = parallel.map(range.members.sorted(), member => Entry {
     member,
     product: range.products[member],
     buyers: history.buyer_count(member),
-    dependents: coverage.count_dependents(history, member),
+    dependents: coverage.count_dependents(member),
   })
 
   entries.sort_by_int(entry => -entry.dependents)

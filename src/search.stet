@@ -17,9 +17,9 @@ pub fn choose(history: History, required: Range) -> Range {
   }
 
   coverage = Coverage.of(history, required.members)
-  newcomers = coverage.count_newcomers(history, List.filled_by(history.product_count, at => at))
-  first = improved(history, filled(history, required, coverage, newcomers, :shoppers))
-  second = improved(history, filled(history, required, coverage, newcomers, :shoppers_per_width))
+  newcomers = coverage.count_newcomers(List.filled_by(history.product_count, at => at))
+  first = improved(history, filled(required, coverage, newcomers, :shoppers))
+  second = improved(history, filled(required, coverage, newcomers, :shoppers_per_width))
   if merit(history, second) > merit(history, first) { second } else { first }
 }
 
@@ -33,7 +33,6 @@ fn merit(history: History, range: Range) -> (Int, Int) {
 // A product's newcomers only get fewer as the range grows. So an old count is an upper bound, and
 // only the products that might be the best are counted again.
 fn filled(
-  history: History,
   take range: Range,
   take coverage: Coverage,
   take newcomers: List<Int>,
@@ -43,12 +42,12 @@ fn filled(
 
   while best_addition(range, newcomers, ranking) is some(product) {
     range.apply(:add(product))
-    coverage.add(history, [product])
+    coverage.add([product])
 
     favorite = best_addition(range, newcomers, ranking) else break
-    newcomers[favorite] = coverage.count_newcomers(history, [favorite])[0]
+    newcomers[favorite] = coverage.count_newcomers([favorite])[0]
     rivals = rivals_of(favorite, range, newcomers, ranking)
-    for at, count in coverage.count_newcomers(history, rivals) { newcomers[rivals[at]] = count }
+    for at, count in coverage.count_newcomers(rivals) { newcomers[rivals[at]] = count }
   }
 
   range

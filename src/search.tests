@@ -125,6 +125,6 @@ test "counting only the rivals fills the shelf as counting them all does" (
   history = history_of(baskets, products.size)
   start = Range.of_required(products, Shelf { width: 3 + rng.below(15) })
   coverage = Coverage.of(history, start.members)
-  expect filled(history, start, coverage, plain_newcomers(baskets, start), ranking).members
+  expect filled(start, coverage, plain_newcomers(baskets, start), ranking).members
     == plain_filled(baskets, start, ranking).members
 }
