@@ -4,7 +4,7 @@ part proofs/coverage
 import parallel
 import ./bitmap { Band, Bitmap, band_size, capacity, numbers, widened }
 import ./history { Group, History }
-import ./shelf { Move }
+import ./shelf { Move, has_no_repeats, moved }
 
 const most_parts = 16  // The groups are counted in parts, each of which has totals of its own.
 
@@ -136,58 +136,166 @@ pub fn Coverage.count_newcomers(self, products: [Size]) -> List<Int> {
 // many of its buyers are in each column. Column 0 is the shoppers that the range misses, and column
 // 1 + slot is that slot's dependents.
 pub type Forecast {
-  members: List<Size>,
-  bands: List<List<[Int; band_size]>>,  // by band of columns, then product, then lane
+  pub readonly history: read History,
+  pub readonly members: List<Size>,
+  bands: List<BandCounts>,
+}
+  claim has_no_repeats(@members)
+  claim every band, counts in @bands { are_counts_of(counts, @history.groups, @members, band) }
+
+// The counts for one band of columns, by product and then by lane.
+type BandCounts = List<[Int; band_size]>
+
+spec fn is_in_column(group: Group, shopper: Int, members: [Size], column: Int) -> Bool {
+  if column == 0 {
+    not group.has_choice(shopper, members)
+  } else {
+    1 <= column <= members.size and group.depends_on(shopper, members[column - 1], members)
+  }
+}
+
+spec fn buyers_in_column(group: Group, product: Int, members: [Size], column: Int) -> Int {
+  opaque
+  numbers().count(
+    shopper => group.buyers.has(product, shopper) and is_in_column(group, shopper, members, column)
+  )
+}
+
+spec fn are_counts_of(counts: BandCounts, groups: [Group], members: [Size], band: Int) -> Bool {
+  every product in 0..counts.size {
+    every lane in 0..band_size {
+      counts[product][lane]
+        == groups.sum(group => buyers_in_column(group, product, members, band * band_size + lane))
+    }
+  }
 }
 
 pub fn Forecast.of(history: History, members: [Size]) -> Forecast {
+  proved require has_no_repeats(members)
+  claim identical(result.history, history) and result.members == members
+
   coverage = Coverage.of(history, members)
   band_count = (1 + members.size).ceil_div(band_size)
-  bands = parallel.filled_by(band_count, band => {
-    parallel.fold(
-      history.groups.size,
-      most_parts,
-      List.filled(history.product_count, [0; band_size]),
-      (edit counts, at) => {
-        count_band(history.groups[at], coverage.by_group[at], members, band, edit counts)
-      },
-      (edit counts, take more) => {
-        for product, row in more {
-          for lane in 0..band_size { counts[product][lane] += row[lane] }
-        }
-      },
-    )
-  })
-
-  Forecast { members, bands }
+  Forecast {
+    history,
+    members,
+    bands: parallel.filled_by(band_count, band => coverage.count_band(band)),
+  }
 }
 
-fn count_band(
+fn Coverage.count_band(self, band: Size) -> BandCounts {
+  proved require has_no_repeats(@members)
+  claim are_counts_of(result, @history.groups, @members, band)
+
+  groups = @history.groups
+  part_size = max(groups.size.ceil_div(most_parts), 1)
+  parts = parallel.filled_by(groups.size.ceil_div(part_size), part => {
+    @count_part(band, part * part_size, min((part + 1) * part_size, groups.size))
+  })
+
+  var counts = List.filled(@history.product_count, [0; band_size])
+  for part, more in parts {
+    invariant counts.size == @history.product_count
+    invariant are_counts_of(counts, groups[..min(part * part_size, groups.size)], @members, band)
+
+    spec (first, end) = (part * part_size, min((part + 1) * part_size, groups.size))
+    prove first < groups.size
+      and more.size == counts.size
+      and are_counts_of(more, groups[first..end], @members, band)
+    prove groups[..end] == groups[..first] + groups[first..end]
+    add_counts(edit counts, more)
+  }
+
+  counts
+}
+
+fn add_counts(edit counts: [[Int; band_size]], more: [[Int; band_size]]) {
+  claim every product in 0..min(counts.size, more.size) {
+    every lane in 0..band_size {
+      counts[product][lane] == (old counts)[product][lane] + more[product][lane]
+    }
+  }
+
+  for product, row in more {
+    for lane in 0..band_size { counts[product][lane] += row[lane] }
+  }
+}
+
+// Counts the groups from `first` up to `end`.
+fn Coverage.count_part(self, band: Size, first: Size, end: Size) -> BandCounts {
+  require first <= end <= @by_group.size
+  proved require has_no_repeats(@members)
+  claim result.size == @history.product_count
+  claim are_counts_of(result, @history.groups[first..end], @members, band)
+
+  var counts = List.filled(@history.product_count, [0; band_size])
+  for at in first..end {
+    invariant counts.size == @history.product_count
+    invariant are_counts_of(counts, @history.groups[first..at], @members, band)
+
+    count_group(@history.groups[at], @by_group[at], @members, band, edit counts)
+  }
+
+  counts
+}
+
+fn count_group(
   group: Group,
   choices: Choices,
   members: [Size],
-  band_number: Int,
+  band_number: Size,
   edit counts: [[Int; band_size]],
 ) {
+  proved require choices.are_of(group, members) and has_no_repeats(members)
+  claim every product in 0..counts.size {
+    every lane in 0..band_size {
+      counts[product][lane]
+        == (old counts)[product][lane]
+          + buyers_in_column(group, product, members, band_number * band_size + lane)
+    }
+  }
+
   var band = Band.empty()
   for lane in 0..band_size {
+    invariant every later in lane..band_size { band.is_unused(later) }
+    invariant every done in 0..lane {
+      every shopper in 0..capacity {
+        band.has(done, shopper)
+          == is_in_column(group, shopper, members, band_number * band_size + done)
+      }
+    }
+
     column = band_number * band_size + lane
     if column == 0 {
+      proof reached_are(choices, group, members)
       band.set_outside(lane, choices.any)
     } else if members.get(column - 1) is some(member) {
+      proof dependents_are(choices, group, members, member)
       band.set_difference(lane, group.buyers.at(member), choices.several)
+    }
+  }
+
+  prove every product in 0..counts.size {
+    every lane in 0..band_size {
+      group.buyers.overlap(product, band, lane)
+        == buyers_in_column(group, product, members, band_number * band_size + lane)
     }
   }
 
   group.buyers.count_overlaps(band, edit counts)
 }
 
-fn Forecast.count(self, product: Size, column: Int) -> Int {
+fn Forecast.count(self, product: Size, column: Size) -> Int {
+  claim result == @history.groups.sum(group => buyers_in_column(group, product, @members, column))
+
   @bands[column / band_size][product][column % band_size]
 }
 
 // Returns the change in reach that a move would make.
 pub fn Forecast.gain(self, move: Move) -> Int {
+  claim result == @history.plain_reach(moved(@members, move)) - @history.plain_reach(@members)
+
+  proof gain_in_history(@history, @members, move)
   match move {
     :add(product) => @count(product, 0)
     :remove(slot) => -@count(@members[slot], 1 + slot)

@@ -67,6 +67,25 @@ pub fn Range.of_required(products: [Product], shelf: Shelf) -> Range {
 // A slot is a position in a range's `members`.
 pub type Move = add(product: Size) | remove(slot: Size) | swap(slot: Size, product: Size)
 
+// The members after a move.
+pub spec fn moved(members: [Size], move: Move) -> List<Size> {
+  match move {
+    :add(product) => members + [product]
+    :remove(slot) => if slot < members.size { members.without(slot) } else { members }
+    :swap(slot, product) => if slot < members.size {
+      members.with_item_at(slot, product)
+    } else {
+      members
+    }
+  }
+}
+
+pub spec fn has_no_repeats(members: [Size]) -> Bool {
+  every i in 0..members.size {
+    every j in 0..i { members[i] != members[j] }
+  }
+}
+
 fn Range.can_enter(self, product: Size) -> Bool {
   product < @products.size and not @members.has(product)
 }
