@@ -27,6 +27,7 @@ pub fn Bitmap.empty() -> Bitmap {
 }
 
 pub simd fn Bitmap.count(self) -> Int {
+  claim never panics
   claim result == numbers().count(number => @has(number))
 
   proof count_by_words(@words, number => @has(number))
@@ -43,6 +44,7 @@ pub simd fn Bitmap.count(self) -> Int {
 
 // Adds the members of `other`, and adds those that it already had to `repeats`.
 pub simd fn Bitmap.add_all(edit self, other: Packed, edit repeats: Bitmap) {
+  claim never panics
   claim every number in 0..capacity {
     @has(number) == ((old self).has(number) or other.has(number))
   }
@@ -127,6 +129,7 @@ pub simd fn Packed.count(self) -> Int {
 
 // Counts the members that aren't in `other`.
 pub simd fn Packed.count_outside(self, other: Bitmap) -> Int {
+  claim never panics
   claim result == numbers().count(number => @has(number) and not other.has(number))
 
   simd512.enable()
@@ -295,10 +298,11 @@ pub type Bitmaps { starts: List<Size>, positions: List<u8>, words: List<u32> }
   claim @positions.size == @words.size
   claim every index in 0..@starts.size - 1 {
     @starts[index] <= @starts[index + 1] <= @words.size
+      and @starts[index + 1] - @starts[index] <= word_count
       and ascends(@positions[@starts[index]..@starts[index + 1]])
   }
 
-pub spec fn Bitmaps.size(self) -> Int { @starts.size - 1 }
+pub inline fn Bitmaps.size(self) -> Int { @starts.size - 1 }
 
 pub spec fn Bitmaps.has(self, index: Int, number: Int) -> Bool {
   opaque
@@ -479,6 +483,8 @@ pub inline fn Bitmaps.at(self, index: Int) -> Packed {
 
 // Adds to `totals[n][lane]` the number of members that bitmap n shares with that lane of the band.
 pub simd fn Bitmaps.count_overlaps(self, band: Band, edit totals: [[Int; band_size]]) {
+  proved require totals.size <= @size() and are_small(totals)
+  claim never panics
   claim every index in 0..totals.size {
     every lane in 0..band_size {
       totals[index][lane] == (old totals)[index][lane] + @overlap(index, band, lane)
@@ -502,11 +508,19 @@ pub simd fn Bitmaps.count_overlaps(self, band: Band, edit totals: [[Int; band_si
   }
 }
 
+// Adding two such totals can't overflow.
+pub spec fn are_small(totals: [[Int; band_size]]) -> Bool {
+  every index in 0..totals.size {
+    every lane in 0..band_size { 0 <= totals[index][lane] <= 1 << 61 }
+  }
+}
+
 pub spec fn Bitmaps.overlap(self, index: Int, band: Band, lane: Int) -> Int {
   numbers().count(number => @has(index, number) and band.has(lane, number))
 }
 
 inline fn Packed.count_in_lanes(self, band: Band) -> [u32; band_size] {
+  claim never panics
   claim every lane in 0..band_size {
     result[lane] == numbers().count(number => @has(number) and band.has(lane, number))
   } by {

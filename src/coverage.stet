@@ -2,11 +2,11 @@
 part proofs/coverage
 
 import parallel
-import ./bitmap { Band, Bitmap, band_size, capacity, numbers, widened }
+import ./bitmap { Band, Bitmap, are_small, band_size, capacity, numbers, widened }
 import ./history { Group, History }
 import ./shelf { Move, has_no_repeats, moved }
 
-const most_parts = 16  // The groups are counted in parts, each of which has totals of its own.
+const most_parts = 16
 
 // The shoppers of one group who bought at least one member of a range, and at least two.
 type Choices { any: Bitmap, several: Bitmap }
@@ -19,6 +19,8 @@ spec fn Choices.are_of(self, group: Group, members: [Size]) -> Bool {
 }
 
 fn Choices.add(edit self, group: Group, product: Size) {
+  proved require product < group.buyers.size()
+  claim never panics
   claim every members: List<Size> {
     if (old self).are_of(group, members) { @are_of(group, members + [product]) }
   }
@@ -32,10 +34,12 @@ pub type Coverage {
   pub readonly members: List<Size>,
   by_group: List<Choices>,
 }
-  claim @by_group.size == @history.groups.size
+  claim @by_group.size == @history.groups.size and @history.has_products(@members)
   claim every at, choices in @by_group { choices.are_of(@history.groups[at], @members) }
 
 pub fn Coverage.of(history: History, members: [Size]) -> Coverage {
+  proved require history.has_products(members)
+  claim never panics
   claim identical(result.history, history) and result.members == members
 
   nobody = Choices { any: Bitmap.empty(), several: Bitmap.empty() }
@@ -50,6 +54,8 @@ pub fn Coverage.of(history: History, members: [Size]) -> Coverage {
 }
 
 pub fn Coverage.add(edit self, products: [Size]) {
+  proved require @history.has_products(products)
+  claim never panics
   claim identical(@history, old @history) and @members == old @members + products
 
   (groups, members) = (@history.groups, @members)
@@ -118,18 +124,81 @@ pub fn Coverage.count_dependents(self, member: Size) -> Int {
 
 // Returns how many shoppers each of these products would add to the reach.
 pub fn Coverage.count_newcomers(self, products: [Size]) -> List<Int> {
-  parallel.fold(
-    @by_group.size,
-    most_parts,
-    List.filled(products.size, 0),
-    (edit counts, group) => {
-      (buyers, reached) = (@history.groups[group].buyers, @by_group[group].any)
-      for at, product in products { counts[at] += buyers.at(product).count_outside(reached) }
-    },
-    (edit counts, take more) => {
-      for at, count in more { counts[at] += count }
-    },
+  proved require @history.has_products(products)
+  claim never panics
+  claim are_newcomers(result, @history.groups, @members, products)
+
+  parts = parallel.filled_by(@part_count(), part => @count_newcomers_in(part, products))
+  var counts = List.filled(products.size, 0)
+  for part, more in parts {
+    invariant are_newcomers(counts, @history.groups[..@part_start(part)], @members, products)
+
+    spec (first, end) = (@part_start(part), @part_start(part + 1))
+    prove are_newcomers(more, @history.groups[first..end], @members, products)
+    prove @history.groups[..end] == @history.groups[..first] + @history.groups[first..end]
+    spec before = counts
+    for at, count in more {
+      invariant counts.size == products.size
+      invariant every n in 0..products.size {
+        counts[n] == before[n] + if n < at { more[n] } else { 0 }
+      }
+
+      counts[at] += count
+    }
+  }
+
+  counts
+}
+
+spec fn are_newcomers(counts: [Int], groups: [Group], members: [Size], products: [Size]) -> Bool {
+  counts.size == products.size
+    and every at, product in products { counts[at] == column_total(groups, product, members, 0) }
+}
+
+fn Coverage.count_newcomers_in(self, part: Size, products: [Size]) -> List<Int> {
+  proved require part < @part_count() and @history.has_products(products)
+  claim never panics
+  claim are_newcomers(
+    result,
+    @history.groups[@part_start(part)..@part_start(part + 1)],
+    @members,
+    products,
   )
+
+  var counts = List.filled(products.size, 0)
+  first = @part_start(part)
+  for group in first..@part_start(part + 1) {
+    invariant are_newcomers(counts, @history.groups[first..group], @members, products)
+
+    (buyers, reached) = (@history.groups[group].buyers, @by_group[group].any)
+    proof reached_are(@by_group[group], @history.groups[group], @members)
+    for at, product in products {
+      invariant counts.size == products.size
+      invariant every n in 0..products.size {
+        counts[n] == column_total(
+          @history.groups[first..if n < at { group + 1 } else { group }],
+          products[n],
+          @members,
+          0,
+        )
+      }
+
+      count = buyers.at(product).count_outside(reached)
+      prove count == buyers_in_column(@history.groups[group], product, @members, 0)
+      counts[at] += count
+    }
+  }
+
+  counts
+}
+
+// The groups are counted in parts, each of which has totals of its own.
+fn Coverage.part_count(self) -> Size { min(@history.groups.size, most_parts) }
+
+fn Coverage.part_start(self, part: Size) -> Size {
+  require part <= @part_count()
+
+  part * @history.groups.size / max(@part_count(), 1)
 }
 
 // The counts from which the effect of any move on one range follows. For each product, they say how
@@ -140,8 +209,11 @@ pub type Forecast {
   pub readonly members: List<Size>,
   bands: List<BandCounts>,
 }
-  claim has_no_repeats(@members)
-  claim every band, counts in @bands { are_counts_of(counts, @history.groups, @members, band) }
+  claim has_no_repeats(@members) and @history.has_products(@members)
+  claim @bands.size * band_size > @members.size
+  claim every band, counts in @bands {
+    counts.size == @history.product_count and are_counts_of(counts, @history.groups, @members, band)
+  }
 
 // The counts for one band of columns, by product and then by lane.
 type BandCounts = List<[Int; band_size]>
@@ -156,22 +228,31 @@ spec fn is_in_column(group: Group, shopper: Int, members: [Size], column: Int) -
 
 spec fn buyers_in_column(group: Group, product: Int, members: [Size], column: Int) -> Int {
   opaque
+
+  claim 0 <= result <= capacity
+
   numbers().count(
     shopper => group.buyers.has(product, shopper) and is_in_column(group, shopper, members, column)
   )
 }
 
+spec fn column_total(groups: [Group], product: Int, members: [Size], column: Int) -> Int {
+  claim 0 <= result <= groups.size * capacity
+
+  groups.sum(group => buyers_in_column(group, product, members, column))
+}
+
 spec fn are_counts_of(counts: BandCounts, groups: [Group], members: [Size], band: Int) -> Bool {
   every product in 0..counts.size {
     every lane in 0..band_size {
-      counts[product][lane]
-        == groups.sum(group => buyers_in_column(group, product, members, band * band_size + lane))
+      counts[product][lane] == column_total(groups, product, members, band * band_size + lane)
     }
   }
 }
 
 pub fn Forecast.of(history: History, members: [Size]) -> Forecast {
-  proved require has_no_repeats(members)
+  proved require has_no_repeats(members) and history.has_products(members)
+  claim never panics
   claim identical(result.history, history) and result.members == members
 
   coverage = Coverage.of(history, members)
@@ -185,24 +266,20 @@ pub fn Forecast.of(history: History, members: [Size]) -> Forecast {
 
 fn Coverage.count_band(self, band: Size) -> BandCounts {
   proved require has_no_repeats(@members)
-  claim are_counts_of(result, @history.groups, @members, band)
+  claim never panics
+  claim result.size == @history.product_count
+    and are_counts_of(result, @history.groups, @members, band)
 
-  groups = @history.groups
-  part_size = max(groups.size.ceil_div(most_parts), 1)
-  parts = parallel.filled_by(groups.size.ceil_div(part_size), part => {
-    @count_part(band, part * part_size, min((part + 1) * part_size, groups.size))
-  })
-
+  parts = parallel.filled_by(@part_count(), part => @count_band_in(part, band))
   var counts = List.filled(@history.product_count, [0; band_size])
   for part, more in parts {
     invariant counts.size == @history.product_count
-    invariant are_counts_of(counts, groups[..min(part * part_size, groups.size)], @members, band)
+    invariant are_counts_of(counts, @history.groups[..@part_start(part)], @members, band)
 
-    spec (first, end) = (part * part_size, min((part + 1) * part_size, groups.size))
-    prove first < groups.size
-      and more.size == counts.size
-      and are_counts_of(more, groups[first..end], @members, band)
-    prove groups[..end] == groups[..first] + groups[first..end]
+    spec (first, end) = (@part_start(part), @part_start(part + 1))
+    prove more.size == counts.size
+      and are_counts_of(more, @history.groups[first..end], @members, band)
+    prove @history.groups[..end] == @history.groups[..first] + @history.groups[first..end]
     add_counts(edit counts, more)
   }
 
@@ -210,7 +287,9 @@ fn Coverage.count_band(self, band: Size) -> BandCounts {
 }
 
 fn add_counts(edit counts: [[Int; band_size]], more: [[Int; band_size]]) {
-  claim every product in 0..min(counts.size, more.size) {
+  proved require counts.size == more.size and are_small(counts) and are_small(more)
+  claim never panics
+  claim every product in 0..counts.size {
     every lane in 0..band_size {
       counts[product][lane] == (old counts)[product][lane] + more[product][lane]
     }
@@ -221,15 +300,20 @@ fn add_counts(edit counts: [[Int; band_size]], more: [[Int; band_size]]) {
   }
 }
 
-// Counts the groups from `first` up to `end`.
-fn Coverage.count_part(self, band: Size, first: Size, end: Size) -> BandCounts {
-  require first <= end <= @by_group.size
-  proved require has_no_repeats(@members)
+fn Coverage.count_band_in(self, part: Size, band: Size) -> BandCounts {
+  proved require part < @part_count() and has_no_repeats(@members)
+  claim never panics
   claim result.size == @history.product_count
-  claim are_counts_of(result, @history.groups[first..end], @members, band)
+  claim are_counts_of(
+    result,
+    @history.groups[@part_start(part)..@part_start(part + 1)],
+    @members,
+    band,
+  )
 
   var counts = List.filled(@history.product_count, [0; band_size])
-  for at in first..end {
+  first = @part_start(part)
+  for at in first..@part_start(part + 1) {
     invariant counts.size == @history.product_count
     invariant are_counts_of(counts, @history.groups[first..at], @members, band)
 
@@ -247,6 +331,9 @@ fn count_group(
   edit counts: [[Int; band_size]],
 ) {
   proved require choices.are_of(group, members) and has_no_repeats(members)
+  proved require counts.size == group.buyers.size() and are_small(counts)
+  proved require every member in members { member < counts.size }
+  claim never panics
   claim every product in 0..counts.size {
     every lane in 0..band_size {
       counts[product][lane]
@@ -286,7 +373,7 @@ fn count_group(
 }
 
 fn Forecast.count(self, product: Size, column: Size) -> Int {
-  claim result == @history.groups.sum(group => buyers_in_column(group, product, @members, column))
+  claim result == column_total(@history.groups, product, @members, column)
 
   @bands[column / band_size][product][column % band_size]
 }

@@ -1,5 +1,5 @@
 // Who has bought what.
-import ./bitmap { Bitmaps, numbers }
+import ./bitmap { Bitmaps, capacity, numbers }
 import ./names { Names }
 
 // As many shoppers as a bitmap holds, or fewer. `buyers` has a bitmap for each product, whose
@@ -8,6 +8,11 @@ pub data Group { shoppers: Names, buyers: Bitmaps }
 
 // Each shopper is in one group, so groups can be counted separately, on all cores.
 pub data History { product_count: Size, groups: List<Group> }
+  where every at in 0..groups.size { groups[at].buyers.size() == product_count }
+
+pub spec fn History.has_products(self, products: [Size]) -> Bool {
+  every product in products { product < @product_count }
+}
 
 pub fn History.shopper_count(self) -> Int { @groups.sum(group => group.shoppers.keys.size) }
 
@@ -34,6 +39,8 @@ pub spec fn History.plain_count(self, passes: fn(Group, Int) -> Bool) -> Int {
 
 // The number of different shoppers who bought something in the range.
 pub spec fn History.plain_reach(self, members: [Size]) -> Int {
+  claim 0 <= result <= @groups.size * capacity
+
   @plain_count((group, shopper) => group.has_choice(shopper, members))
 }
 

@@ -1,8 +1,9 @@
 // Looks for a range that reaches many shoppers: fills the shelf greedily, and then makes the best
 // single move until none helps.
+import ./bitmap { capacity, numbers }
 import ./coverage { Coverage, Forecast }
 import ./history { History }
-import ./shelf { Move, Product, Range }
+import ./shelf { Move, Product, Range, is_allowed, moved }
 
 // Each way of filling the shelf has a blind spot that swaps can't mend. By shoppers, one wide
 // product can crowd out several better narrow ones. By shoppers per width, one narrow product can
@@ -11,9 +12,37 @@ type Ranking = shoppers | shoppers_per_width
 
 // Returns the best range found, starting from `required`.
 pub fn choose(history: History, required: Range) -> Range {
+  proved require required.products.size == history.product_count
+  claim never panics
   claim result.products == required.products and result.shelf == required.shelf
-  claim every move: Move {
-    if result.permits(move) { Forecast.of(history, result.members).gain(move) <= 0 }
+  claim terminates
+
+  // No single swap or addition that keeps the shelf's rules would reach more shoppers.
+  spec reach = history.plain_reach(result.members)
+  claim every slot in 0..result.members.size {
+    every product: Size {
+      spec swapped = result.members.with_item_at(slot, product)
+      if is_allowed(required.products, required.shelf, swapped) {
+        history.plain_reach(swapped) <= reach
+      }
+    }
+  } by {
+    no_swap_helps(history, result, slot, product)
+  }
+
+  claim every product: Size {
+    spec added = result.members + [product]
+    if is_allowed(required.products, required.shelf, added) { history.plain_reach(added) <= reach }
+  } by {
+    no_addition_helps(history, result, product)
+  }
+
+  // No room goes to a product that isn't required, and that nobody would miss.
+  claim every slot, member in result.members {
+    required.products[member].is_required
+      or history.plain_reach(result.members.without(slot)) < reach
+  } by {
+    no_removal_helps(history, result, slot)
   }
 
   coverage = Coverage.of(history, required.members)
@@ -25,6 +54,9 @@ pub fn choose(history: History, required: Range) -> Range {
 
 // Reach comes first, and spare width breaks a tie.
 fn merit(history: History, range: Range) -> (Int, Int) {
+  proved require range.products.size == history.product_count
+  claim never panics
+
   (Coverage.of(history, range.members).reach(), range.spare_width)
 }
 
@@ -38,9 +70,14 @@ fn filled(
   take newcomers: List<Int>,
   ranking: Ranking,
 ) -> Range {
+  proved require newcomers.size == range.products.size == coverage.history.product_count
+  claim never panics
   claim result.products == old range.products and result.shelf == old range.shelf
+  claim terminates
 
   while best_addition(range, newcomers, ranking) is some(product) {
+    decreases range.spare_width
+
     range.apply(:add(product))
     coverage.add([product])
 
@@ -62,6 +99,8 @@ fn Ranking.cost(self, product: Product) -> Int {
 
 // Returns the other products that could be added, and rank at least as high as the favorite.
 fn rivals_of(favorite: Size, range: Range, newcomers: [Int], ranking: Ranking) -> List<Size> {
+  claim every rival in result { rival < newcomers.size }
+
   favorite_cost = ranking.cost(range.products[favorite])
   var rivals = List<Size>()
   for product, gain in newcomers {
@@ -89,14 +128,63 @@ fn best_addition(range: Range, newcomers: [Int], ranking: Ranking) -> Size? {
   best
 }
 
-// This ends, because each move raises the range's merit.
-fn improved(history: History, take range: Range) -> Range {
-  claim result.products == old range.products and result.shelf == old range.shelf
-  claim every move: Move {
-    if result.permits(move) { Forecast.of(history, result.members).gain(move) <= 0 }
+// A move helps if it reaches more shoppers, or as many with less width.
+spec fn helps(history: History, range: Range, move: Move) -> Bool {
+  spec gain = history.plain_reach(moved(range.members, move)) - history.plain_reach(range.members)
+  range.permits(move) and (gain > 0 or (gain == 0 and range.width_freed(move) > 0))
+}
+
+spec fn is_settled(history: History, range: Range) -> Bool {
+  every move: Move { not helps(history, range, move) }
+}
+
+proof fn no_swap_helps(history: History, range: Range, slot: Size, product: Size) {
+  require is_settled(history, range), slot < range.members.size
+
+  spec swapped = range.members.with_item_at(slot, product)
+  claim if is_allowed(range.products, range.shelf, swapped) {
+    history.plain_reach(swapped) <= history.plain_reach(range.members)
   }
 
-  while best_move(range, Forecast.of(history, range.members)) is some(move) { range.apply(move) }
+  prove not helps(history, range, :swap(slot, product))
+  prove swapped == range.members[..slot] + [product] + range.members[slot + 1..]
+  prove if product == range.members[slot] { swapped == range.members }
+}
+
+proof fn no_addition_helps(history: History, range: Range, product: Size) {
+  require is_settled(history, range)
+
+  spec added = range.members + [product]
+  claim if is_allowed(range.products, range.shelf, added) {
+    history.plain_reach(added) <= history.plain_reach(range.members)
+  }
+
+  prove not helps(history, range, :add(product))
+}
+
+proof fn no_removal_helps(history: History, range: Range, slot: Size) {
+  require is_settled(history, range), slot < range.members.size
+  claim range.products[range.members[slot]].is_required
+    or history.plain_reach(range.members.without(slot)) < history.plain_reach(range.members)
+
+  prove not helps(history, range, :remove(slot))
+}
+
+fn improved(history: History, take range: Range) -> Range {
+  proved require range.products.size == history.product_count
+  claim never panics
+  claim result.products == old range.products and result.shelf == old range.shelf
+  claim is_settled(history, result)
+  claim terminates
+
+  while best_move(range, Forecast.of(history, range.members)) is some(move) {
+    decreases (
+      history.groups.size * capacity - history.plain_reach(range.members),
+      range.shelf.width - range.spare_width,
+    )
+
+    range.apply(move)
+  }
 
   range
 }
@@ -104,21 +192,17 @@ fn improved(history: History, take range: Range) -> Range {
 // Returns the permitted move that raises the range's merit most, if any raises it. A move that only
 // frees width counts, since the width may then hold something that reaches more shoppers.
 fn best_move(range: Range, forecast: Forecast) -> Move? {
-  claim if result is some(move) { range.permits(move) }
-  claim if result is none {
-    every move: Move {
-      if range.permits(move) { forecast.gain(move) <= 0 }
-    }
-  }
+  proved require forecast.members == range.members
+  claim if result is some(move) { helps(forecast.history, range, move) }
+  claim if result is none { is_settled(forecast.history, range) }
 
   var best: Move? = none, best_change = (0, 0)
   moves = candidate_moves(range)
   for at, move in moves {
-    invariant if best is none { best_change == (0, 0) }
+    invariant best_change >= (0, 0) and (best is none) == (best_change == (0, 0))
+    invariant if best is some(found) { helps(forecast.history, range, found) }
     invariant if best is none {
-      every seen in moves[..at] {
-        if range.permits(seen) { forecast.gain(seen) <= 0 }
-      }
+      every seen in moves[..at] { not helps(forecast.history, range, seen) }
     }
 
     if not range.permits(move) { continue }

@@ -104,7 +104,7 @@ pub fn Range.width_freed(self, move: Move) -> Int {
 }
 
 // Returns whether the members are allowed, as the spec words it.
-spec fn is_allowed(products: [Product], shelf: Shelf, members: [Size]) -> Bool {
+pub spec fn is_allowed(products: [Product], shelf: Shelf, members: [Size]) -> Bool {
   (every member in members { member < products.size })
     and (every i in 0..members.size {
       every j in 0..i { members[i] != members[j] }
@@ -117,7 +117,13 @@ spec fn is_allowed(products: [Product], shelf: Shelf, members: [Size]) -> Bool {
 }
 
 pub fn Range.permits(self, move: Move) -> Bool {
-  // No addition or swap that would leave an allowed range is refused.
+  // No move that would leave an allowed range is refused.
+  claim if move is :remove(slot)
+      and slot < @members.size
+      and not @products[@members[slot]].is_required {
+    result
+  }
+
   claim if move is :add(product) and is_allowed(@products, @shelf, @members + [product]) { result }
   claim if move is :swap(slot, product) and slot < @members.size and product != @members[slot] {
     if is_allowed(@products, @shelf, @members[..slot] + [product] + @members[slot + 1..]) { result }
@@ -135,6 +141,8 @@ pub fn Range.permits(self, move: Move) -> Bool {
 pub fn Range.apply(edit self, move: Move) {
   proved require @permits(move)
   claim @products == old @products and @shelf == old @shelf
+  claim @members == moved(old @members, move)
+  claim @spare_width == old @spare_width + (old self).width_freed(move)
 
   @spare_width += @width_freed(move)
   match move {

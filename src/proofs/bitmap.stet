@@ -103,14 +103,16 @@ spec fn marks_words(marks: Occupied, bitmap: Bitmap) -> Bool {
 
 // These are a bitmap's words, packed.
 spec fn packs(positions: [u8], words: [u32], bitmap: Bitmap) -> Bool {
-  positions.size == words.size and ascends(positions) and every position in 0..word_count {
-    word_at(positions, words, position) == bitmap.words[position]
-  }
+  positions.size == words.size <= word_count
+    and ascends(positions)
+    and every position in 0..word_count {
+      word_at(positions, words, position) == bitmap.words[position]
+    }
 }
 
 // The words before `end` have been packed and cleared, and the rest are as they were.
 spec fn has_moved(before: Bitmap, now: Bitmap, positions: [u8], words: [u32], end: Int) -> Bool {
-  positions.size == words.size
+  positions.size == words.size <= end
     and ascends(positions)
     and (every at in 0..positions.size {
       positions[at] < end and words[at] == before.words[positions[at]]
