@@ -2,7 +2,7 @@
 part proofs/coverage
 
 import parallel
-import ./bitmap { Band, Bitmap, are_small, band_size, capacity, numbers, widened }
+import ./bitmap { Band, Bitmap, are_small, band_size, capacity, numbers }
 import ./history { Group, History }
 import ./shelf { Move, has_no_repeats, moved }
 
@@ -93,9 +93,12 @@ pub fn Coverage.reach(self) -> Int {
 // Returns a member's dependents in each group, who are the shoppers that bought it and no other.
 pub fn Coverage.dependents(self, member: Size) -> List<List<u16>> {
   proved require @members.count_of(member) == 1
-  claim result.size == @history.groups.size
-  claim every at, group in @history.groups {
-    widened(result[at]) == numbers().filter(shopper => group.depends_on(shopper, member, @members))
+  claim @history.are_dependents(result, member, @members)
+
+  prove every at, group in @history.groups {
+    numbers().filter(
+      shopper => group.buyers.has(member, shopper) and not @by_group[at].several.has(shopper)
+    ) == numbers().filter(shopper => group.depends_on(shopper, member, @members))
   } by {
     dependents_are(@by_group[at], group, @members, member)
   }

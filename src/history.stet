@@ -1,5 +1,5 @@
 // Who has bought what.
-import ./bitmap { Bitmaps, capacity, numbers }
+import ./bitmap { Bitmaps, capacity, numbers, widened }
 import ./names { Names }
 
 // As many shoppers as a bitmap holds, or fewer. `buyers` has a bitmap for each product, whose
@@ -14,7 +14,11 @@ pub spec fn History.has_products(self, products: [Size]) -> Bool {
   every product in products { product < @product_count }
 }
 
-pub fn History.shopper_count(self) -> Int { @groups.sum(group => group.shoppers.keys.size) }
+pub fn History.shopper_count(self) -> Int {
+  claim result == @plain_shopper_count()
+
+  @groups.sum(group => group.shoppers.keys.size)
+}
 
 pub fn History.buyer_count(self, product: Size) -> Int {
   claim result == @plain_count((group, shopper) => group.buyers.has(product, shopper))
@@ -37,6 +41,10 @@ pub spec fn History.plain_count(self, passes: fn(Group, Int) -> Bool) -> Int {
   @groups.sum(group => numbers().count(shopper => passes(group, shopper)))
 }
 
+pub spec fn History.plain_shopper_count(self) -> Int {
+  @groups.sum(group => group.shoppers.keys.size)
+}
+
 // The number of different shoppers who bought something in the range.
 pub spec fn History.plain_reach(self, members: [Size]) -> Int {
   claim 0 <= result <= @groups.size * capacity
@@ -56,4 +64,16 @@ pub spec fn Group.depends_on(self, shopper: Int, product: Size, members: [Size])
 
 pub spec fn History.plain_dependents(self, product: Size, members: [Size]) -> Int {
   @plain_count((group, shopper) => group.depends_on(shopper, product, members))
+}
+
+// For each group, `picks` has the shoppers who depend on the product, once each and in order.
+pub spec fn History.are_dependents(
+  self,
+  picks: [List<u16>],
+  product: Size,
+  members: [Size],
+) -> Bool {
+  picks.size == @groups.size and every at, group in @groups {
+    widened(picks[at]) == numbers().filter(shopper => group.depends_on(shopper, product, members))
+  }
 }

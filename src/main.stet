@@ -53,6 +53,22 @@ fn warn_of_unlisted(names: [Text]) {
 }
 
 fn run(options: Options) {
+  // The range that's printed is the search's, for the shelf and the files that were given.
+  claim before report.print_range(history, range, _, _, _) {
+    range.shelf == Shelf { width: options.width, max_kinds: options.kinds }
+      and any products.parse(_) returned listed { range.products == listed }
+      and any purchases.load(_, listed, _) returned bought {
+        listed == range.products and identical(history, bought.history)
+      }
+      and any search.choose(searched, _) returned chosen {
+        identical(searched, history) and chosen == range
+      }
+  }
+
+  // After a conflict, nothing is proposed, and the purchases aren't read.
+  claim before purchases.load(_, _, _) { Range.of_required returned _ }
+  claim if succeeds { report.print_range called }
+
   catalog = load(options.products.path(), () => {
     text = io.reader(options.products.path()).read_all().into_text() else fail NotUtf8 {}
     products.parse(text)

@@ -29,6 +29,7 @@ fn expected_shoppers(file_size: Size, sample: [u8]) -> Size {
 // Reads a file, or standard input if there's no path.
 pub fn load(path: Path?, products: [Product], block_bytes: Size = usual_block_bytes) -> Purchases {
   require block_bytes > 0
+  claim if succeeds { result.history.product_count == products.size }
 
   file = if path is some(named) { some(io.open(named)) } else { io.open_stdin() }
   var reader = if file is some(opened) { opened.reader() } else { io.stdin() }
@@ -76,6 +77,8 @@ fn read_by_spans(
   take table: Table,
   block_bytes: Size,
 ) -> Purchases? {
+  claim if succeeds and result is some(found) { found.history.product_count == table.product_count }
+
   span_bytes = blocks_per_span * block_bytes
   var spans = List<Span>()
   for start in rows.start..rows.end by span_bytes {

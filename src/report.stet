@@ -11,6 +11,22 @@ import ./shelf { Conflict, Product, Range }
 // A product of the range. Its dependents are the shoppers who have no other choice in it.
 type Entry { member: Size, product: Product, buyers: Int, dependents: Int }
 
+spec fn Entry.is_of(self, history: History, range: Range) -> Bool {
+  range.members.count_of(@member) == 1
+    and range.products.get(@member) == @product
+    and @buyers == history.plain_count((group, shopper) => group.buyers.has(@member, shopper))
+    and @dependents == history.plain_dependents(@member, range.members)
+}
+
+// There's an entry for each member, and no other.
+spec fn are_entries_of(entries: [Entry], history: History, range: Range) -> Bool {
+  entries.size == range.members.size
+    and (every member in range.members {
+      any entry in entries { entry.member == member }
+    })
+    and every entry in entries { entry.is_of(history, range) }
+}
+
 // Prints a range. If `lists_shoppers` is true, it also names the shoppers who depend on each
 // product. Tests use smaller sections, so that a short list takes several stretches.
 pub fn print_range(
@@ -20,8 +36,21 @@ pub fn print_range(
   print: nonblocking fn([u8]),
   section_size: Size = usual_section_size,
 ) {
+  proved require range.products.size == history.product_count
+
+  // The numbers that get worded are the plain counts.
+  claim summary called
+  claim before summary(reach, shoppers, shown) {
+    reach == history.plain_reach(range.members)
+      and shoppers == history.plain_shopper_count()
+      and shown == range
+  }
+
+  claim before product_table(entries) { are_entries_of(entries, history, range) }
+  claim before list_heading(entry) { entry.is_of(history, range) }
+
   coverage = Coverage.of(history, range.members)
-  entries = ranked_entries(history, coverage, range)
+  entries = ranked_entries(coverage, range)
   print(summary(coverage.reach(), history.shopper_count(), range))
   if not entries.is_empty() { print("\n{product_table(entries)}") }
   if not lists_shoppers { return }
@@ -31,7 +60,7 @@ pub fn print_range(
   for entry in entries {
     (_, roster) = parallel.both_complete(
       () => print_all(ready.take(), print),
-      () => Roster.of(history, coverage.dependents(entry.member), section_size),
+      () => roster_of(coverage, entry.member, section_size),
     )
 
     ready.push("\n{list_heading(entry)}".bytes)
@@ -49,6 +78,17 @@ pub fn print_range(
   print_all(ready, print)
 }
 
+fn roster_of(coverage: Coverage, member: Size, section_size: Size) -> Roster {
+  proved require coverage.members.count_of(member) == 1
+
+  // The shoppers who get sorted for a product's list are those who depend on it.
+  claim before Roster.of(history, picks, _) {
+    identical(history, coverage.history) and history.are_dependents(picks, member, coverage.members)
+  }
+
+  Roster.of(coverage.history, coverage.dependents(member), section_size)
+}
+
 const sections_per_stretch = 64
 
 fn print_all(texts: [List<u8>], print: nonblocking fn([u8])) {
@@ -56,19 +96,31 @@ fn print_all(texts: [List<u8>], print: nonblocking fn([u8])) {
 }
 
 // The product that would be missed most comes first, and ties are in the order of the file.
-fn ranked_entries(history: History, coverage: Coverage, range: Range) -> List<Entry> {
+fn ranked_entries(coverage: Coverage, range: Range) -> List<Entry> {
   proved require coverage.members == range.members
-  claim every entry in result { range.members.count_of(entry.member) == 1 }
+  claim are_entries_of(result, coverage.history, range)
 
-  var entries = parallel.map(range.members.sorted(), member => Entry {
-    member,
-    product: range.products[member],
-    buyers: history.buyer_count(member),
-    dependents: coverage.count_dependents(member),
-  })
+  members = range.members.sorted()
+  var entries = parallel.map(members, member => entry_for(coverage, range, member))
+  prove every at in 0..members.size {
+    entries[at].member == members[at] and entries[at].is_of(coverage.history, range)
+  }
 
+  prove are_entries_of(entries, coverage.history, range)
   entries.sort_by_int(entry => -entry.dependents)
   entries
+}
+
+fn entry_for(coverage: Coverage, range: Range, member: Size) -> Entry {
+  proved require coverage.members == range.members and range.members.has(member)
+  claim result.member == member and result.is_of(coverage.history, range)
+
+  Entry {
+    member,
+    product: range.products[member],
+    buyers: coverage.history.buyer_count(member),
+    dependents: coverage.count_dependents(member),
+  }
 }
 
 fn summary(reach: Int, shoppers: Int, range: Range) -> Text {

@@ -314,7 +314,7 @@ pub fn Batches.flush(edit self, least_rows: Size = 1) {
   }
 }
 
-pub type Table { product_count: Size, pub shards: List<LockedShard> }
+pub type Table { pub readonly product_count: Size, pub shards: List<LockedShard> }
 
 // The table starts with room for `expected` shoppers, and grows if there are more.
 pub fn Table.new(product_count: Size, expected: Size) -> Table {
