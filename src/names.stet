@@ -1,4 +1,6 @@
 // Shoppers' names, packed so that the usual short one takes two words and no memory of its own.
+part proofs/names
+
 import xxh
 
 pub const short_size = 16
@@ -18,15 +20,69 @@ pub inline fn byte_mask(count: Int) -> u64 {
   if count >= 8 { u64.max_value() } else { (u64(1) << (8 * count.clamp(0, 7))) - 1 }
 }
 
-// Returns the key of the name in the first `size` bytes of these words.
-pub inline fn Key.of_words(low: u64, high: u64, size: Size) -> Key {
-  Key { low: (low +% ones) & byte_mask(size), high: (high +% ones) & byte_mask(size - 8) }
+// Every name that's UTF-8 is packable.
+pub spec fn is_packable(name: [u8]) -> Bool {
+  every byte in name { byte <= 0xf4 }
+}
+
+spec fn raised(name: [u8], at: Int) -> Int {
+  if 0 <= at < name.size { name[at] + 1 } else { 0 }
+}
+
+// This is the key of a short name.
+pub spec fn Key.spells(self, name: [u8]) -> Bool {
+  opaque
+  name.size <= short_size and is_packable(name) and every at in 0..8 {
+    byte_of(@low, at) == raised(name, at) and byte_of(@high, at) == raised(name, 8 + at)
+  }
+}
+
+// Two short names have the same key only if they're the same, and no short name has a long key.
+pub proof fn short_keys_are_distinct(a: Str, b: Str) {
+  require a.size <= short_size, b.size <= short_size
+  claim (Key.of_short(a) == Key.of_short(b)) == (a == b)
+  claim not Key.of_short(a).is_long()
+
+  text_is_packable(a)
+  text_is_packable(b)
+  same_key_same_name(Key.of_short(a), a, Key.of_short(b), b)
+  is_short(Key.of_short(a), a)
+}
+
+// Raises a word's lowest bytes by one, and clears the rest.
+inline fn raise(word: u64, count: Int) -> u64 {
+  claim if every at in 0..8 { at >= count or byte_of(word, at) < 0xff } {
+    every at in 0..8 {
+      byte_of(result, at) == if at < count { byte_of(word, at) + 1 } else { 0 }
+    }
+  } by bits
+
+  (word +% ones) & byte_mask(count)
 }
 
 pub fn Key.of_short(name: [u8]) -> Key {
   require name.size <= short_size
+  claim if is_packable(name) { result.spells(name) }
 
-  Key.of_words(name.load_le64_padded(), name[min(8, name.size)..].load_le64_padded(), name.size)
+  Key {
+    low: raise(name.load_le64_padded(), name.size),
+    high: raise(name[min(8, name.size)..].load_le64_padded(), name.size - 8),
+  }
+}
+
+// Returns the key of a name that has at least `short_size` bytes of the block from its start.
+pub inline fn Key.in_block(block: [u8], start: Size, size: Size) -> Key {
+  require start + short_size <= block.size
+  claim if size <= short_size and is_packable(block[start..start + size]) {
+    result.spells(block[start..start + size])
+  }
+
+  proof loaded_word_has_bytes(block, start)
+  proof loaded_word_has_bytes(block[8..], start)
+  Key {
+    low: raise(block.load_le64(start), size),
+    high: raise(block[8..].load_le64(start), size - 8),
+  }
 }
 
 pub inline fn Key.is_long(self) -> Bool { @high >= long_mark }
@@ -51,7 +107,27 @@ pub fn LongNames.new() -> LongNames { LongNames { bytes: [] } }
 
 pub fn long_hash(name: [u8]) -> u64 { xxh.xxh64(name) }
 
+// This is the key of a long name that's kept here.
+pub spec fn LongNames.spells(self, key: Key, name: [u8]) -> Bool {
+  spec start = key.high - long_mark
+  is_packable(name)
+    and 0 <= start
+    and start + name.size < @bytes.size
+    and @bytes[start..start + name.size] == name
+    and @bytes[start + name.size] == end_mark
+}
+
 pub fn LongNames.add(edit self, name: [u8], hash: u64) -> Key {
+  claim result.is_long() and result.low == hash
+  claim if is_packable(name) { @spells(result, name) }
+
+  // The names that it had are left alone.
+  claim every key: Key {
+    every earlier: List<u8> {
+      if (old self).spells(key, earlier) { @spells(key, earlier) }
+    }
+  }
+
   key = Key { low: hash, high: long_mark | u64(@bytes.size) }
   @bytes.extend(name)
   @bytes.push(end_mark)
@@ -59,12 +135,20 @@ pub fn LongNames.add(edit self, name: [u8], hash: u64) -> Key {
 }
 
 pub fn LongNames.get(self, key: Key) -> [u8] {
+  claim every name: List<u8> {
+    if @spells(key, name) { result == name }
+  }
+
   rest = @bytes[Int(key.high - long_mark)..]
   rest[..rest.find_or_end(end_mark)]
 }
 
 // Says whether this is the key's name, without reading past it as `get` would.
 pub fn LongNames.is_named(self, key: Key, name: [u8]) -> Bool {
+  claim every own: List<u8> {
+    if @spells(key, own) and is_packable(name) { result == (name == own) }
+  }
+
   rest = @bytes[Int(key.high - long_mark)..]
   rest.starts_with(name) and rest[name.size] == end_mark
 }
@@ -81,6 +165,15 @@ pub fn LongNames.clear(edit self) { @bytes.clear() }
 pub data Names { keys: List<Key>, long_names: LongNames }
 
 pub fn Names.text(self, at: Int) -> Text {
+  // A name comes back as it was packed.
+  claim every name: List<u8> {
+    if 0 <= at < @keys.size and (@keys[at].spells(name) or @long_names.spells(@keys[at], name)) {
+      result.bytes == name
+    }
+  } by {
+    if 0 <= at < @keys.size and @keys[at].spells(name) { is_short(@keys[at], name) }
+  }
+
   key = @keys[at]
   if key.is_long() { @long_names.text(key) } else { text_of(key.short_rank()) }
 }
@@ -93,7 +186,17 @@ pub type Rank = i128
 
 const sign_bit: u64 = 1 << 63
 
+// Sorting short names by rank puts them in byte order.
+pub proof fn ranks_are_in_order(a: Key, a_name: [u8], b: Key, b_name: [u8]) {
+  require a.spells(a_name), b.spells(b_name)
+  claim (a.short_rank() < b.short_rank()) == a_name.less(b_name)
+
+  ranks_from(a, a_name, b, b_name, 0)
+}
+
 pub inline fn Key.short_rank(self) -> Rank {
+  claim key_of(result) == self by bits
+
   (i128(Int.wrap(@low.swap_bytes() ^ sign_bit)) << 64) | i128(@high.swap_bytes())
 }
 
@@ -108,11 +211,32 @@ pub fn Names.rank(self, at: Int) -> Rank {
 
 // Returns the short name that has this rank.
 pub fn text_of(rank: Rank) -> Text {
+  claim every name: List<u8> {
+    if key_of(rank).spells(name) { result.bytes == name }
+  }
+
   key = key_of(rank)
-  var bytes = concat([key.low.le_bytes(), key.high.le_bytes()])
-  bytes.retain(byte => byte != 0)
-  for edit byte in bytes { byte -= 1 }
+  var bytes = List<u8>()
+  for at in 0..short_size {
+    invariant every name: List<u8> {
+      if key.spells(name) { bytes == name[..min(at, name.size)] }
+    }
+
+    byte = key.byte(at)
+    prove every name: List<u8> {
+      if key.spells(name) { byte == raised(name, at) }
+    }
+
+    if byte != 0 { bytes.push(byte - 1) }
+  }
+
   bytes.into_text() else panic("only UTF-8 is packed")
+}
+
+inline fn Key.byte(self, at: Int) -> u8 {
+  require 0 <= at < short_size
+
+  u8.wrap(if at < 8 { @low >> (8 * at) } else { @high >> (8 * (at - 8)) })
 }
 
 // Stores a short name and returns its size, or returns none if it isn't all printable ASCII. Either

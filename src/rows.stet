@@ -150,7 +150,7 @@ simd fn Parser.add_rows(
     var lows = [u64(0); lanes], highs = [u64(0); lanes]
     for k in 0..lanes {
       start = min(shopper_starts[k], last_start)
-      key = Key.of_words(block.load_le64(start), block[8..].load_le64(start), shopper_sizes[k])
+      key = Key.in_block(block, start, shopper_sizes[k])
       (lows[k], highs[k]) = (key.low, key.high)
     }
 
