@@ -1,8 +1,8 @@
 // Finds products' codes by their names, for a vector of purchases at a time.
 import cpu/simd
+import ./baskets { Code }
 import ./names { byte_mask, mix }
 import ./shelf { Product }
-import ./shoppers { Code }
 
 pub const lanes = 32
 pub type Lanes = [u32; lanes]

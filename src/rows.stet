@@ -5,6 +5,7 @@
 import masks
 import cpu/simd
 import cpu/simd512
+import ./baskets { Code }
 import ./catalog { Catalog, is_odd, lanes, longest_name }
 import ./cells {
   cells_in, count_line_break_bytes, find_cells, have_endings, longest_block, starts_in, window_size,
@@ -12,7 +13,7 @@ import ./cells {
 import ./input { BadInput, NotUtf8 }
 import ./names { Key, short_size }
 import ./shelf { Product }
-import ./shoppers { Batches, Code }
+import ./shoppers { Batches }
 
 // What the header and the list of products say about every row.
 pub type Layout {

@@ -6,35 +6,12 @@
 import masks
 import parallel
 import cpu/simd512
-import ./bitmap { Builder, Member, capacity }
+import ./baskets { Code, Packing }
+import ./bitmap { Builder, capacity }
 import ./history { Group, History }
 import ./names { Key, LongNames, Names, long_hash, short_size }
 
 const shard_count = 16
-
-// A product's position, plus one so that it's never 0. All unlisted products share the code after
-// the last listed one's.
-pub type Code = u32
-
-// How a basket, which is a u64, holds as many codes as fit. The latest is in the lowest field.
-type Packing {
-  bits: Int where 1 <= it <= 32,
-  ones: u64,       // the lowest bit of each field
-  highs: u64,      // the highest bit of each field
-  full_from: u64,  // the least basket that has no free field
-}
-
-fn Packing.of(product_count: Size) -> Packing {
-  bits = (product_count + 1).bit_width()
-  var ones: u64 = 0
-  for field in 0..64 / bits { ones |= u64(1) << (field * bits) }
-  Packing { bits, ones, highs: ones << (bits - 1), full_from: u64(1) << ((64 / bits - 1) * bits) }
-}
-
-inline fn Packing.has(self, basket: u64, code: Code) -> Bool {
-  differences = basket ^ (@ones *% code)
-  ((differences -% @ones) & ~differences & @highs) != 0
-}
 
 type Entry { key: Key, basket: u64 }
 
@@ -188,12 +165,12 @@ inline fn Shard.add_row(
 
   edit basket = page.entries[number % capacity].basket
   if @packing.has(basket, row.code) { return }
-  if basket >= @packing.full_from {
+  if not @packing.has_room(basket) {
     page.spills.push(Spill { shopper: u16(number % capacity), basket })
     basket = 0
   }
 
-  basket = (basket << @packing.bits) | row.code
+  basket = @packing.with_code(basket, row.code)
 }
 
 fn Shard.add_page(edit self) {
@@ -216,10 +193,8 @@ simd fn add_guessed(edit pages: [Page], packing: Packing, rows: [Row], edit gues
     row = rows[guess.row]
     edit entry = pages[guess.number / capacity].entries[guess.number % capacity]
     basket = entry.basket
-    if entry.key == row.key and basket < packing.full_from {
-      // Whether the product is new can't be predicted either.
-      if_new = 0 -% u64(not packing.has(basket, row.code))
-      entry.basket = (basket <<% Int(u64(packing.bits) & if_new)) | (row.code & if_new)
+    if entry.key == row.key and packing.has_room(basket) {
+      entry.basket = packing.with_code(basket, row.code)
     } else {
       guesses.others[guesses.other_count] = u16(guess.row)
       guesses.other_count += 1
@@ -373,17 +348,4 @@ simd fn add_baskets(edit buyers: Builder, packing: Packing, entries: [Entry]) ->
     packing.unpack(entries[shopper].basket, shopper, edit buyers)
     entries[shopper].key
   })
-}
-
-// Takes several fields at a time, even if some are empty, since their number can't be predicted.
-inline fn Packing.unpack(self, basket: u64, shopper: Member, edit buyers: Builder) {
-  var rest = basket
-  loop {
-    for _ in 0..4 {
-      buyers.add(Int(rest & ((u64(1) << @bits) - 1)), shopper)
-      rest >>= @bits
-    }
-
-    if rest == 0 { return }
-  }
 }
