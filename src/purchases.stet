@@ -7,10 +7,11 @@ import cores
 import io
 import ./history { History }
 import ./input { BadInput, NotUtf8 }
-import ./pieces { Span }
+import ./pieces
 import ./rows { Layout, Parser }
 import ./shelf { Product }
 import ./shoppers { Shards, Table }
+import ./spans { Blocks, Span }
 
 // `unlisted` names what was bought but isn't among the products, in order of first appearance.
 pub data Purchases { history: History, unlisted: List<Text> }
@@ -79,17 +80,12 @@ fn read_by_spans(
 ) -> Purchases? {
   claim if succeeds and result is some(found) { found.history.product_count == table.product_count }
 
-  span_bytes = blocks_per_span * block_bytes
-  var spans = List<Span>()
-  for start in rows.start..rows.end by span_bytes {
-    spans.push(Span { start, end: min(start + span_bytes, rows.end) })
-  }
-
+  parts = rows.split(blocks_per_span * block_bytes)
   var unlisted = Set<Text>()
   with Shards = edit table.shards {
-    unlisted_by_span = cores.map(spans, span => {
-      var parser = Parser.new()
-      pieces.each_block(file, rows.end, span, block_bytes, block => parser.add_block(layout, block))
+    unlisted_by_span = cores.map(parts, span => {
+      var parser = Parser.new(), blocks = Blocks.of(file, rows.end, span, block_bytes)
+      while blocks.next(file) { parser.add_block(layout, blocks.current()) }
       parser.finish()
     }) catch BadInput(_) {
       return none
