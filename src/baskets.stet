@@ -49,6 +49,17 @@ pub inline fn Packing.has(self, basket: u64, code: Code) -> Bool {
   ((differences -% @ones) & ~differences & @highs) != 0
 }
 
+// Returns the basket that has just this code.
+pub inline fn Packing.only(self, code: Code) -> u64 {
+  claim if @is_code(code) {
+    @is_basket(result)
+      and every other: Code { other == 0 or @holds(result, other) == (other == code) }
+  }
+
+  proof shifts_in(self, 0, code)
+  code
+}
+
 pub inline fn Packing.has_room(self, basket: u64) -> Bool { basket < @full_from }
 
 // Returns the basket with this code in it, as well as those that it had.

@@ -306,6 +306,9 @@ pub inline fn Bitmaps.size(self) -> Int { @starts.size - 1 }
 
 pub spec fn Bitmaps.has(self, index: Int, number: Int) -> Bool {
   opaque
+
+  claim if result { 0 <= index < @size() and 0 <= number < capacity }
+
   0 <= index < @size()
     and is_packed_in(
       @positions[@starts[index]..@starts[index + 1]],

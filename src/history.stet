@@ -4,7 +4,21 @@ import ./names { Names }
 
 // As many shoppers as a bitmap holds, or fewer. `buyers` has a bitmap for each product, whose
 // members are positions in `shoppers`.
-pub data Group { shoppers: Names, buyers: Bitmaps }
+pub type Group { pub readonly shoppers: Names, pub readonly buyers: Bitmaps }
+  claim are_shoppers(@buyers, @shoppers)
+
+// Everyone who's counted as a buyer has a name.
+pub spec fn are_shoppers(buyers: Bitmaps, shoppers: Names) -> Bool {
+  every product in 0..buyers.size() {
+    every number in shoppers.keys.size..capacity { not buyers.has(product, number) }
+  }
+}
+
+pub fn Group.new(take shoppers: Names, take buyers: Bitmaps) -> Group {
+  proved require are_shoppers(buyers, shoppers)
+
+  Group { shoppers, buyers }
+}
 
 // Each shopper is in one group, so groups can be counted separately, on all cores.
 pub data History { product_count: Size, groups: List<Group> }
@@ -50,6 +64,19 @@ pub spec fn History.plain_reach(self, members: [Size]) -> Int {
   claim 0 <= result <= @groups.size * capacity
 
   @plain_count((group, shopper) => group.has_choice(shopper, members))
+}
+
+// The report never says that more shoppers are reached than there are.
+pub proof fn reach_is_at_most_everyone(history: History, members: [Size]) {
+  claim history.plain_reach(members) <= history.plain_shopper_count()
+
+  prove every group in history.groups {
+    numbers().count(shopper => group.has_choice(shopper, members)) <= group.shoppers.keys.size
+  } by {
+    size = min(group.shoppers.keys.size, capacity)
+    range_list_join(0, size, capacity)
+    count_range(range_list(size, capacity), shopper => group.has_choice(shopper, members))
+  }
 }
 
 pub spec fn Group.has_choice(self, shopper: Int, members: [Size]) -> Bool {

@@ -56,10 +56,7 @@ pub fn named_history(
       for product in basket { buyers.add(product, shopper) }
     }
 
-    Group {
-      shoppers: packed(texts.chunk_up_to(at, group_size)),
-      buyers: buyers.take_packed(0, products),
-    }
+    Group.new(packed(texts.chunk_up_to(at, group_size)), buyers.take_packed(0, products))
   })
 
   History { product_count: products, groups }

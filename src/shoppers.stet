@@ -7,24 +7,12 @@ import masks
 import parallel
 import cpu/simd512
 import ./baskets { Code, Packing }
-import ./bitmap { Builder, capacity }
+import ./bitmap { capacity }
 import ./history { Group, History }
-import ./names { Key, LongNames, Names, long_hash, short_size }
+import ./names { Key, LongNames, long_hash, short_size }
+import ./shopper_page { Page, take_groups }
 
 const shard_count = 16
-
-type Entry { key: Key, basket: u64 }
-
-// A shopper whose basket is full gets a new one, and the old one is set aside.
-type Spill { shopper: u16, basket: u64 }
-
-// The shoppers who will make up one group. The table grows a page at a time, so it takes little
-// more memory than it needs, and nothing is ever moved.
-type Page {
-  entries: List<Entry> = [],
-  spills: List<Spill> = [],
-  long_names: LongNames = LongNames.new(),
-}
 
 // The hash is odd, so that it never matches an empty slot.
 type Row { key: Key, hash: u32, code: Code }
@@ -142,41 +130,21 @@ simd fn Shard.reserve(edit self, more: Size) {
   }
 }
 
-// Adds any purchase. If the shopper is new, `new_key` returns their key in their page.
-inline fn Shard.add_row(
-  edit self,
-  row: Row,
-  is_wanted: fn(Key, LongNames) -> Bool,
-  new_key: fn(edit LongNames) -> Key,
-) {
+// Adds any purchase. `long_name` is none if the row's key holds the shopper's name.
+inline fn Shard.add_row(edit self, row: Row, long_name: [u8]?) {
   number = @index.find_or_add(row.hash, @size, candidate => {
-    page = @pages[candidate / capacity]
-    is_wanted(page.entries[candidate % capacity].key, page.long_names)
+    @pages[candidate / capacity].is_named(candidate % capacity, row.key, long_name)
   })
 
-  if number == @pages.size * capacity { @add_page() }
+  if number == @pages.size * capacity { @pages.push(Page.new(is_first: number == 0)) }
   edit page = @pages[number / capacity]
   if number == @size {
     page.entries.prefetch(page.entries.size + lead)
-    page.entries.push(Entry { key: new_key(edit page.long_names), basket: row.code })
+    page.add_shopper(@packing, row.key, long_name, row.code)
     @size += 1
-    return
+  } else {
+    page.add_code(@packing, number % capacity, row.code)
   }
-
-  edit basket = page.entries[number % capacity].basket
-  if @packing.has(basket, row.code) { return }
-  if not @packing.has_room(basket) {
-    page.spills.push(Spill { shopper: u16(number % capacity), basket })
-    basket = 0
-  }
-
-  basket = @packing.with_code(basket, row.code)
-}
-
-fn Shard.add_page(edit self) {
-  var page = Page {}
-  if not @pages.is_empty() { page.entries.reserve_exact(capacity) }
-  @pages.push(page)
 }
 
 inline fn prefetch_entry(pages: [Page], number: u32) {
@@ -191,11 +159,9 @@ simd fn add_guessed(edit pages: [Page], packing: Packing, rows: [Row], edit gues
     prefetch_entry(pages, guesses.found[at + lead].number)
     guess = guesses.found[at]
     row = rows[guess.row]
-    edit entry = pages[guess.number / capacity].entries[guess.number % capacity]
-    basket = entry.basket
-    if entry.key == row.key and packing.has_room(basket) {
-      entry.basket = packing.with_code(basket, row.code)
-    } else {
+    edit page = pages[guess.number / capacity]
+    shopper = guess.number % capacity
+    if not (page.entries[shopper].key == row.key and page.add_if_room(packing, shopper, row.code)) {
       guesses.others[guesses.other_count] = u16(guess.row)
       guesses.other_count += 1
     }
@@ -208,10 +174,7 @@ simd fn Shard.add_short(edit self, rows: [Row], edit guesses: Guesses) {
   @index.guess(rows, edit guesses)
   for at in guesses.others[..guesses.other_count] { @index.prefetch_overflow(rows[at].hash) }
   add_guessed(edit @pages, @packing, rows, edit guesses)
-  for at in guesses.others[..guesses.other_count] {
-    row = rows[at]
-    @add_row(row, (key, _) => key == row.key, (edit _) => row.key)
-  }
+  for at in guesses.others[..guesses.other_count] { @add_row(rows[at], none) }
 }
 
 simd fn Shard.add_long(edit self, rows: [Row], long_names: LongNames, edit guesses: Guesses) {
@@ -227,14 +190,7 @@ simd fn Shard.add_long(edit self, rows: [Row], long_names: LongNames, edit guess
     page.long_names.prefetch(page.entries[guess.number % capacity].key, usual_size)
   }
 
-  for row in rows {
-    name = long_names.get(row.key)
-    @add_row(
-      row,
-      (key, known) => key.low == row.key.low and key.is_long() and known.is_named(key, name),
-      (edit known) => known.add(name, row.key.low),
-    )
-  }
+  for row in rows { @add_row(row, long_names.get(row.key)) }
 }
 
 // The first argument picks a shard.
@@ -323,29 +279,3 @@ pub fn Table.into_history(take self) -> History {
 }
 
 const pages_per_part = 16
-
-// Frees each page as its group is made, so that the two aren't both in memory.
-fn take_groups(edit pages: [Page], product_count: Size) -> List<Group> {
-  // It has a bitmap for each code. Those of 0 and of the unlisted products are never packed.
-  var buyers = Builder.new(product_count + 2)
-  packing = Packing.of(product_count)
-  List.filled_by(pages.size, at => {
-    page = replace(edit pages[at], Page {})
-    keys = add_baskets(edit buyers, packing, page.entries)
-    for spill in page.spills { packing.unpack(spill.basket, spill.shopper, edit buyers) }
-    Group {
-      buyers: buyers.take_packed(1, product_count + 1),
-      shoppers: Names { keys, long_names: take page.long_names },
-    }
-  })
-}
-
-// Returns the entries' keys.
-simd fn add_baskets(edit buyers: Builder, packing: Packing, entries: [Entry]) -> List<Key> {
-  require entries.size <= capacity
-
-  List.filled_by(entries.size, shopper => {
-    packing.unpack(entries[shopper].basket, shopper, edit buyers)
-    entries[shopper].key
-  })
-}
