@@ -3,6 +3,8 @@
 // It's far larger than the cache, so waiting for memory is most of its cost. Purchases are dealt
 // into batches, one for each shard of the table. A batch takes its shard's lock once, and asks for
 // each row's memory well before it's needed.
+part proofs/shoppers
+
 import masks
 import parallel
 import cpu/simd512
@@ -28,7 +30,8 @@ pub type Batch {
 type Bucket = [u32; 16]
 
 // Finds a shopper's number. If their bucket was full, they're in the next one that wasn't.
-type Index { buckets: List<Bucket>, tag_bits: Int where 1 <= it < 32, room: Size }
+type Index { buckets: List<Bucket>, tag_bits: TagBits, room: Size }
+type TagBits = Int where 1 <= it < 32
 
 fn Index.new(room: Size) -> Index {
   buckets = List.filled(room / 13 + 1, [u32(0); 16])
@@ -40,6 +43,10 @@ inline fn home(buckets: [Bucket], hash: u32) -> Int { Int((u64(hash) * u32(bucke
 inline fn Index.tag_mask(self) -> u32 { (u32(1) << @tag_bits) - 1 }
 
 inline fn matches(bucket: Bucket, hash: u32, tag_mask: u32) -> u64 {
+  claim every k in 0..64 {
+    has_bit(result, k) == (k < 16 and ((bucket[k] ^ hash) & tag_mask) == 0)
+  }
+
   masks.bitmask_x16(k => ((bucket[k] ^ hash) & tag_mask) == 0)
 }
 
@@ -47,28 +54,86 @@ inline fn matches(bucket: Bucket, hash: u32, tag_mask: u32) -> u64 {
 inline fn Index.find_or_add(
   edit self,
   hash: u32,
-  new_number: Int,
-  is_wanted: fn(Int) -> Bool,
-) -> Int {
-  (tag_bits, tag_mask) = (@tag_bits, @tag_mask())
-  var at = home(@buckets, hash)
+  new_number: Size,
+  is_wanted: fn(Size) -> Bool,
+) -> Size {
+  claim every other: u32 {
+    every number: Size {
+      if (old self).finds(other, number) { @finds(other, number) }
+    }
+  }
+
+  claim (self == old self and is_wanted(result))
+    or (result == new_number
+      and (hash % 2 == 0 or @finds(hash, new_number))
+      and every number: Size {
+        if (old self).finds(hash, number) { not is_wanted(number) }
+      })
+
+  first = home(@buckets, hash)
+  var at = first
   loop {
-    edit bucket = @buckets[at]
-    var candidates = matches(bucket, hash, tag_mask)
-    while candidates != 0 {
-      number = Int(bucket[candidates.trailing_zeros()] >> tag_bits)
-      if is_wanted(number) { return number }
-      candidates &= candidates - 1
+    invariant self == old self and 0 <= at
+    invariant every passed in 0..@buckets.size {
+      if is_between(first, passed, at) {
+        is_full(@buckets[passed]) and every number: Size {
+          if lists(@buckets[passed], @tag_bits, hash, number) { not is_wanted(number) }
+        }
+      }
     }
 
-    free = masks.bitmask_x16(k => bucket[k] == 0)
-    if free != 0 {
-      bucket[free.trailing_zeros()] = (u32(new_number) << tag_bits) | (hash & tag_mask)
+    if @find_in(at, hash, is_wanted) is some(number) { return number }
+    if @add_to(at, hash, new_number) {
+      proof keeps_finding(old self, self)
       return new_number
     }
 
     at = if at + 1 < @buckets.size { at + 1 } else { 0 }
   }
+}
+
+inline fn Index.find_in(self, at: Size, hash: u32, is_wanted: fn(Size) -> Bool) -> Size? {
+  claim at < @buckets.size
+  claim if result is some(number) { is_wanted(number) }
+  claim if result is none {
+    every number: Size {
+      if lists(@buckets[at], @tag_bits, hash, number) { not is_wanted(number) }
+    }
+  }
+
+  bucket = @buckets[at]
+  var candidates = matches(bucket, hash, @tag_mask())
+  while candidates != 0 {
+    invariant every k in 0..16 {
+      if ((bucket[k] ^ hash) & @tag_mask()) == 0 {
+        has_bit(candidates, k) or not is_wanted(bucket[k] >> @tag_bits)
+      }
+    }
+
+    number = Size(bucket[masks.first_set_bit(candidates)] >> @tag_bits)
+    if is_wanted(number) { return number }
+    candidates = masks.clear_first_set_bit(candidates)
+  }
+
+  none
+}
+
+// Returns false if the bucket is full.
+inline fn Index.add_to(edit self, at: Size, hash: u32, number: Size) -> Bool {
+  claim at < @buckets.size and @keeps_slots_of(old self)
+  claim result == not is_full((old @buckets)[at])
+  claim if result {
+    hash % 2 == 0 or lists(@buckets[at], @tag_bits, hash, number)
+  } else {
+    self == old self
+  }
+
+  free = u64(masks.bitmask_x16(k => @buckets[at][k] == 0))
+  if free == 0 { return false }
+  slot = (u32(number) << @tag_bits) | (hash & @tag_mask())
+  proof slot_holds(u32(number), hash, @tag_bits)
+  @buckets[at][masks.first_set_bit(free)] = slot
+  true
 }
 
 // Asks for the bucket after this hash's home, if that's full.
