@@ -37,6 +37,30 @@ pub spec fn Key.spells(self, name: [u8]) -> Bool {
   }
 }
 
+// The name that a short key spells.
+pub spec fn Key.short_name(self) -> List<u8> {
+  opaque
+
+  claim result.size <= short_size
+  claim every name: List<u8> {
+    if @spells(name) { result == name }
+  } by {
+    if @spells(name) { bytes_spell(self, name) }
+  }
+
+  spec bytes = @low.le_bytes() + @high.le_bytes()
+  bytes[..bytes.find_or_end(0)].map(byte => byte -% 1)
+}
+
+// The key spells this name, or for a long one, has its hash.
+pub spec fn Key.suits(self, name: [u8]) -> Bool {
+  if @is_long() {
+    short_size < name.size <= 1 << 48 and is_packable(name) and @low == long_hash(name)
+  } else {
+    @spells(name)
+  }
+}
+
 // Two short names have the same key only if they're the same, and no short name has a long key.
 pub proof fn short_keys_are_distinct(a: Str, b: Str) {
   require a.size <= short_size, b.size <= short_size
@@ -105,7 +129,12 @@ const end_mark: u8 = 0xff
 
 pub fn LongNames.new() -> LongNames { LongNames { bytes: [] } }
 
-pub fn long_hash(name: [u8]) -> u64 { xxh.xxh64(name) }
+pub fn long_hash(name: [u8]) -> u64 {
+  claim never panics
+  claim terminates
+
+  xxh.xxh64(name)
+}
 
 // This is the key of a long name that's kept here.
 pub spec fn LongNames.spells(self, key: Key, name: [u8]) -> Bool {
@@ -115,6 +144,26 @@ pub spec fn LongNames.spells(self, key: Key, name: [u8]) -> Bool {
     and start + name.size < @bytes.size
     and @bytes[start..start + name.size] == name
     and @bytes[start + name.size] == end_mark
+}
+
+// The name that any key stands for.
+pub spec fn LongNames.name(self, key: Key) -> List<u8> {
+  opaque
+
+  claim result.size <= 1 << 48
+  claim if not key.is_long() { result == key.short_name() }
+  claim every name: List<u8> {
+    if @spells(key, name) { result == name }
+  }
+
+  if not key.is_long() { return key.short_name() }
+  spec rest = @bytes[min(key.high - long_mark, @bytes.size)..]
+  rest[..rest.find_or_end(end_mark)]
+}
+
+// The key was made from a name, which is kept here if it's long.
+pub spec fn LongNames.knows(self, key: Key) -> Bool {
+  key.suits(@name(key)) and (not key.is_long() or @spells(key, @name(key)))
 }
 
 pub fn LongNames.add(edit self, name: [u8], hash: u64) -> Key {

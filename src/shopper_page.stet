@@ -3,7 +3,7 @@
 import ./baskets { Code, Packing }
 import ./bitmap { Builder, Member, capacity }
 import ./history { Group }
-import ./names { Key, LongNames, Names }
+import ./names { Key, LongNames, Names, same_key_same_name }
 
 pub data Entry { key: Key, basket: u64 }
 
@@ -56,6 +56,23 @@ pub spec fn Page.suits(self, packing: Packing) -> Bool {
   every shopper in 0..@entries.size { packing.is_basket(@entries[shopper].basket) }
 }
 
+pub spec fn Page.name(self, shopper: Int) -> List<u8> {
+  require 0 <= shopper < @entries.size
+
+  @long_names.name(@entries[shopper].key)
+}
+
+pub spec fn Page.knows_names(self) -> Bool {
+  every shopper in 0..@entries.size { @long_names.knows(@entries[shopper].key) }
+}
+
+// A row gives a shopper's name by a key, and by `long_name` if that's too long for the key.
+pub spec fn given_name(key: Key, long_name: [u8]?) -> [u8] { long_name else key.short_name() }
+
+pub spec fn gives_name(key: Key, long_name: [u8]?) -> Bool {
+  key.is_long() == (long_name is not none) and key.suits(given_name(key, long_name))
+}
+
 pub spec fn Page.has_same_names(self, other: Page) -> Bool {
   @long_names == other.long_names
     and @entries.size == other.entries.size
@@ -71,9 +88,20 @@ pub fn Page.new(is_first: Bool) -> Page {
   page
 }
 
-// `long_name` is none if the key holds the name.
 pub inline fn Page.is_named(self, shopper: Member, key: Key, long_name: [u8]?) -> Bool {
+  claim shopper < @entries.size
+  claim if @knows_names() and gives_name(key, long_name) {
+    result == (@name(shopper) == given_name(key, long_name))
+  }
+
   own = @entries[shopper].key
+  proof if @knows_names()
+      and gives_name(key, long_name)
+      and not own.is_long()
+      and not key.is_long() {
+    same_key_same_name(own, @name(shopper), key, given_name(key, long_name))
+  }
+
   name = long_name else return own == key
   own.low == key.low and own.is_long() and @long_names.is_named(own, name)
 }
@@ -86,6 +114,17 @@ pub inline fn Page.add_shopper(
   code: Code,
 ) {
   claim @entries.size == old @entries.size + 1
+  claim every shopper in 0..old @entries.size {
+    @entries[shopper].key == (old @entries)[shopper].key
+  }
+
+  claim if (old self).knows_names() and gives_name(key, long_name) {
+    @knows_names()
+      and @name(old @entries.size) == given_name(key, long_name)
+      and @entries[old @entries.size].key.hash() == key.hash()
+      and every shopper in 0..old @entries.size { @name(shopper) == (old self).name(shopper) }
+  }
+
   claim if packing.is_code(code) and (old self).suits(packing) {
     @suits(packing) and @has_gained(old self, packing, old @entries.size, code)
   }

@@ -11,8 +11,8 @@ import cpu/simd512
 import ./baskets { Code, Packing }
 import ./bitmap { capacity }
 import ./history { Group, History }
-import ./names { Key, LongNames, long_hash, short_size }
-import ./shopper_page { Page, take_groups }
+import ./names { Key, LongNames, is_packable, is_short, long_hash, same_name_same_hash, short_size }
+import ./shopper_page { Page, given_name, gives_name, take_groups }
 
 const shard_count = 16
 
@@ -23,6 +23,15 @@ pub type Batch {
   rows: List<Row> = [],
   long_rows: List<Row> = [],
   long_names: LongNames = LongNames.new(),
+}
+
+// Each row has a product's code, and a key and a hash that were made from a name.
+spec fn Batch.is_valid(self, packing: Packing) -> Bool {
+  are_short_rows(@rows, packing) and are_long_rows(@long_rows, @long_names, packing)
+}
+
+spec fn Batch.has(self, name: [u8], code: Code) -> Bool {
+  has_short_row(@rows, name, code) or has_long_row(@long_rows, @long_names, name, code)
 }
 
 // One cache line of slots, which are filled in order. A slot is 0, or else holds a shopper's number
@@ -50,72 +59,26 @@ inline fn matches(bucket: Bucket, hash: u32, tag_mask: u32) -> u64 {
   masks.bitmask_x16(k => ((bucket[k] ^ hash) & tag_mask) == 0)
 }
 
-// Returns the number that `is_wanted` accepts. If there's none, it adds and returns `new_number`.
-inline fn Index.find_or_add(
-  edit self,
-  hash: u32,
-  new_number: Size,
-  is_wanted: fn(Size) -> Bool,
-) -> Size {
-  claim every other: u32 {
-    every number: Size {
-      if (old self).finds(other, number) { @finds(other, number) }
-    }
-  }
-
-  claim (self == old self and is_wanted(result))
-    or (result == new_number
-      and (hash % 2 == 0 or @finds(hash, new_number))
-      and every number: Size {
-        if (old self).finds(hash, number) { not is_wanted(number) }
-      })
-
-  first = home(@buckets, hash)
-  var at = first
-  loop {
-    invariant self == old self and 0 <= at
-    invariant every passed in 0..@buckets.size {
-      if is_between(first, passed, at) {
-        is_full(@buckets[passed]) and every number: Size {
-          if lists(@buckets[passed], @tag_bits, hash, number) { not is_wanted(number) }
-        }
-      }
-    }
-
-    if @find_in(at, hash, is_wanted) is some(number) { return number }
-    if @add_to(at, hash, new_number) {
-      proof keeps_finding(old self, self)
-      return new_number
-    }
-
-    at = if at + 1 < @buckets.size { at + 1 } else { 0 }
-  }
+inline fn Index.next_bucket(self, at: Size) -> Size {
+  if at + 1 < @buckets.size { at + 1 } else { 0 }
 }
 
-inline fn Index.find_in(self, at: Size, hash: u32, is_wanted: fn(Size) -> Bool) -> Size? {
-  claim at < @buckets.size
-  claim if result is some(number) { is_wanted(number) }
-  claim if result is none {
-    every number: Size {
-      if lists(@buckets[at], @tag_bits, hash, number) { not is_wanted(number) }
-    }
-  }
+// Adds a number that it doesn't have.
+inline fn Index.add(edit self, hash: u32, number: Size) {
+  claim @finds_all_of(old self) and (hash % 2 == 0 or @finds(hash, number))
 
-  bucket = @buckets[at]
-  var candidates = matches(bucket, hash, @tag_mask())
-  while candidates != 0 {
-    invariant every k in 0..16 {
-      if ((bucket[k] ^ hash) & @tag_mask()) == 0 {
-        has_bit(candidates, k) or not is_wanted(bucket[k] >> @tag_bits)
-      }
+  spec first = home(@buckets, hash)
+  var at: Size = home(@buckets, hash)
+  while not @add_to(at, hash, number) {
+    invariant self == old self
+    invariant every passed in 0..@buckets.size {
+      if is_between(first, passed, at) { is_full(@buckets[passed]) }
     }
 
-    number = Size(bucket[masks.first_set_bit(candidates)] >> @tag_bits)
-    if is_wanted(number) { return number }
-    candidates = masks.clear_first_set_bit(candidates)
+    at = @next_bucket(at)
   }
 
-  none
+  proof keeps_finding(old self, self)
 }
 
 // Returns false if the bucket is full.
@@ -144,6 +107,7 @@ inline fn Index.prefetch_overflow(self, hash: u32) {
 
 const lead = 40  // How many rows ahead to ask for memory.
 const most_rows = 1024
+const most_long_rows = 128
 
 // A row, and the number that its shopper nearly always has.
 type Guess { row: u32, number: u32 }
@@ -159,6 +123,10 @@ pub type Guesses {
 // Which list a row joins can't be predicted, so it's written to both.
 simd fn Index.guess(self, rows: [Row], edit guesses: Guesses) {
   require rows.size <= most_rows
+  claim guesses.found_count + guesses.other_count == rows.size
+  claim every row in 0..rows.size {
+    is_found(guesses, guesses.found_count, row) or is_other(guesses, guesses.other_count, row)
+  }
 
   simd512.enable()
 
@@ -167,6 +135,11 @@ simd fn Index.guess(self, rows: [Row], edit guesses: Guesses) {
 
   var found_count = 0
   for at, row in rows {
+    invariant 0 <= found_count <= at
+    invariant every done in 0..at {
+      is_found(guesses, found_count, done) or is_other(guesses, at - found_count, done)
+    }
+
     if at + lead < rows.size { buckets.prefetch(home(buckets, rows[at + lead].hash)) }
     bucket = buckets[home(buckets, row.hash)]
     lanes = matches(bucket, row.hash, tag_mask)
@@ -182,34 +155,199 @@ simd fn Index.guess(self, rows: [Row], edit guesses: Guesses) {
 // Shopper n is entry n % capacity of page n / capacity.
 type Shard { packing: Packing, index: Index, pages: List<Page> = [], size: Size = 0 }
 
+// No shopper is in the shard twice, and the index finds each one.
+spec fn Shard.is_valid(self) -> Bool {
+  are_filled_in_order(@pages, @size)
+    and are_sound(@pages, @packing)
+    and are_distinct(@pages)
+    and are_indexed(@pages, @index)
+}
+
+// The shopper who has this name has bought the product that has this code. For 0, which is no
+// product's code, it says only that the shopper is there.
+spec fn has_purchase(pages: [Page], packing: Packing, name: [u8], code: Code) -> Bool {
+  opaque
+  any at in 0..pages.size {
+    any shopper in 0..pages[at].entries.size {
+      pages[at].name(shopper) == name and (code == 0 or pages[at].has(packing, shopper, code))
+    }
+  }
+}
+
+spec fn Shard.has(self, name: [u8], code: Code) -> Bool {
+  has_purchase(@pages, @packing, name, code)
+}
+
+fn Shard.new(product_count: Size, room: Size) -> Shard {
+  claim result.is_valid() and result.pages.is_empty()
+
+  Shard { packing: Packing.of(product_count), index: Index.new(room) }
+}
+
+fn Shard.add(edit self, batch: Batch, edit scratch: Guesses) {
+  spec is_given = (old self).is_valid() and batch.is_valid(old @packing)
+  claim @packing == old @packing
+
+  // It still has nobody twice, and has gained the batch's shoppers and purchases, and no others.
+  claim if is_given {
+    @is_valid() and every name: List<u8> {
+      every code: Code {
+        @has(name, code) == ((old self).has(name, code) or batch.has(name, code))
+      }
+    }
+  }
+
+  @reserve(batch.rows.size + batch.long_rows.size)
+  var short_count: Size = 0, long_count: Size = 0
+  while short_count < batch.rows.size {
+    invariant short_count <= batch.rows.size and @packing == old @packing
+    invariant if is_given {
+      @is_valid() and has_taken(old self, self, batch, short_count, 0)
+    }
+
+    end = min(short_count + most_rows, batch.rows.size)
+    proof rows_join(batch.rows, batch.long_names, short_count, end)
+    @add_short(batch.rows[short_count..end], edit scratch)
+    short_count = end
+  }
+
+  while long_count < batch.long_rows.size {
+    invariant long_count <= batch.long_rows.size and @packing == old @packing
+    invariant if is_given {
+      @is_valid() and has_taken(old self, self, batch, batch.rows.size, long_count)
+    }
+
+    end = min(long_count + most_long_rows, batch.long_rows.size)
+    proof rows_join(batch.long_rows, batch.long_names, long_count, end)
+    @add_long(batch.long_rows[long_count..end], batch.long_names, edit scratch)
+    long_count = end
+  }
+}
+
 // Makes room in the index for this many more shoppers.
 simd fn Shard.reserve(edit self, more: Size) {
+  claim @pages == old @pages and @packing == old @packing
+  claim if (old self).is_valid() { @is_valid() }
+
   simd512.enable()
 
   if @size + more <= @index.room { return }
   @index = Index.new(2 * (@size + more))
   for at, page in @pages {
+    invariant are_indexed(@pages[..at], @index)
+
     for shopper, entry in page.entries {
-      _ = @index.find_or_add(slot_hash(entry.key.hash()), at * capacity + shopper, _ => false)
+      invariant are_indexed(@pages[..at], @index)
+      invariant every done in 0..shopper { is_indexed(page, at, done, @index) }
+
+      @index.add(slot_hash(entry.key.hash()), at * capacity + shopper)
     }
   }
 }
 
 // Adds any purchase. `long_name` is none if the row's key holds the shopper's name.
 inline fn Shard.add_row(edit self, row: Row, long_name: [u8]?) {
-  number = @index.find_or_add(row.hash, @size, candidate => {
-    @pages[candidate / capacity].is_named(candidate % capacity, row.key, long_name)
-  })
+  spec name = given_name(row.key, long_name)
+  spec is_given =
+    (old self).is_valid() and row.suits(old @packing) and gives_name(row.key, long_name)
+  claim @packing == old @packing
+  claim if is_given {
+    @is_valid() and gains(old @pages, @pages, @packing, name, row.code)
+  }
 
-  if number == @pages.size * capacity { @pages.push(Page.new(is_first: number == 0)) }
-  edit page = @pages[number / capacity]
+  number = @number_of(row, long_name)
   if number == @size {
+    if number % capacity == 0 {
+      @pages.push(Page.new(is_first: number == 0))
+      proof if is_given { empty_page_changes_nothing(old @pages, @pages, @packing) }
+    }
+
+    spec before = @pages
+    edit page = @pages[number / capacity]
     page.entries.prefetch(page.entries.size + lead)
     page.add_shopper(@packing, row.key, long_name, row.code)
     @size += 1
+    proof if is_given {
+      shopper_was_added(before, @pages, @packing, number / capacity, name, row.code)
+    }
   } else {
-    page.add_code(@packing, number % capacity, row.code)
+    @pages[number / capacity].add_code(@packing, number % capacity, row.code)
+    proof if is_given {
+      code_was_added(old @pages, @pages, @packing, number / capacity, number % capacity, row.code)
+      same_names_stay_valid(old self, self)
+    }
   }
+}
+
+// Returns the number of a row's shopper. If they're new, that's the next one, which it adds to the
+// index.
+inline fn Shard.number_of(edit self, row: Row, long_name: [u8]?) -> Size {
+  spec name = given_name(row.key, long_name)
+  spec is_given =
+    (old self).is_valid() and row.suits(old @packing) and gives_name(row.key, long_name)
+  claim @pages == old @pages and @packing == old @packing and @size == old @size
+  claim if is_given {
+    are_indexed(@pages, @index)
+      and if result == @size {
+        @index.finds(row.hash, result) and is_absent(@pages, name)
+      } else {
+        result < @size and is_name_of(@pages, result, name)
+      }
+  }
+
+  spec first = home(@index.buckets, row.hash)
+  var at: Size = home(@index.buckets, row.hash)
+  loop {
+    invariant self == old self
+    invariant if is_given {
+      every passed in 0..@index.buckets.size {
+        if is_between(first, passed, at) {
+          is_full(@index.buckets[passed]) and @lacks(passed, row.hash, name)
+        }
+      }
+    }
+
+    if @find_in(at, row, long_name) is some(number) { return number }
+    if @index.add_to(at, row.hash, @size) {
+      proof keeps_finding(old @index, @index)
+      proof if is_given { was_not_found(old self, row.key, name, at) }
+      return @size
+    }
+
+    at = @index.next_bucket(at)
+  }
+}
+
+// Looks for a row's shopper in one bucket.
+inline fn Shard.find_in(self, at: Size, row: Row, long_name: [u8]?) -> Size? {
+  spec name = given_name(row.key, long_name)
+  spec is_given = are_sound(@pages, @packing) and gives_name(row.key, long_name)
+  claim at < @index.buckets.size
+  claim if is_given {
+    if result is some(number) {
+      is_name_of(@pages, number, name)
+    } else {
+      @lacks(at, row.hash, name)
+    }
+  }
+
+  (bucket, tag_bits, tag_mask) = (@index.buckets[at], @index.tag_bits, @index.tag_mask())
+  var candidates = matches(bucket, row.hash, tag_mask)
+  while candidates != 0 {
+    invariant if is_given {
+      every k in 0..16 {
+        if ((bucket[k] ^ row.hash) & tag_mask) == 0 {
+          has_bit(candidates, k) or not is_name_of(@pages, bucket[k] >> tag_bits, name)
+        }
+      }
+    }
+
+    number = Size(bucket[masks.first_set_bit(candidates)] >> tag_bits)
+    if @pages[number / capacity].is_named(number % capacity, row.key, long_name) { return number }
+    candidates = masks.clear_first_set_bit(candidates)
+  }
+
+  none
 }
 
 inline fn prefetch_entry(pages: [Page], number: u32) {
@@ -218,31 +356,122 @@ inline fn prefetch_entry(pages: [Page], number: u32) {
 
 // Adds the rows whose guess is right and whose basket has room, and moves the rest to `others`.
 simd fn add_guessed(edit pages: [Page], packing: Packing, rows: [Row], edit guesses: Guesses) {
+  spec is_given = are_sound(old pages, packing) and are_short_rows(rows, packing)
+  claim have_same_names(pages, old pages)
+  claim if is_given {
+    are_sound(pages, packing) and gains_only(old pages, pages, packing, rows)
+  }
+
+  claim if is_given {
+    every at, row in rows {
+      if is_found(old guesses, old guesses.found_count, at)
+          or is_other(old guesses, old guesses.other_count, at) {
+        has_row(pages, packing, row) or is_other(guesses, guesses.other_count, at)
+      }
+    }
+  }
+
   for guess in guesses.found[..lead] { prefetch_entry(pages, guess.number) }
 
   for at in 0..min(guesses.found_count, most_rows) {
+    invariant guesses.found == old guesses.found and have_same_names(pages, old pages)
+    invariant if is_given {
+      are_sound(pages, packing) and gains_only(old pages, pages, packing, rows)
+    }
+
+    invariant if is_given {
+      every done, row in rows {
+        if is_found(old guesses, at, done) or is_other(old guesses, old guesses.other_count, done) {
+          has_row(pages, packing, row) or is_other(guesses, guesses.other_count, done)
+        }
+      }
+    }
+
     prefetch_entry(pages, guesses.found[at + lead].number)
     guess = guesses.found[at]
-    row = rows[guess.row]
-    edit page = pages[guess.number / capacity]
-    shopper = guess.number % capacity
-    if not (page.entries[shopper].key == row.key and page.add_if_room(packing, shopper, row.code)) {
+    spec before = pages
+    if add_at(edit pages, packing, guess.number, rows[guess.row]) {
+      proof if is_given {
+        row_was_added(old pages, before, pages, packing, rows, guess.row)
+      }
+    } else {
       guesses.others[guesses.other_count] = u16(guess.row)
       guesses.other_count += 1
     }
   }
 }
 
+// Returns false, and changes nothing, if that's another shopper's number or their basket is full.
+inline fn add_at(edit pages: [Page], packing: Packing, number: u32, row: Row) -> Bool {
+  spec is_given = are_sound(old pages, packing) and row.suits(packing) and gives_name(row.key, none)
+  claim have_same_names(pages, old pages) and (result or pages == old pages)
+  claim if result and is_given {
+    are_sound(pages, packing) and gains(old pages, pages, packing, row.key.short_name(), row.code)
+  }
+
+  shopper = number % capacity
+  edit page = pages[number / capacity]
+  if page.entries[shopper].key != row.key or not page.add_if_room(packing, shopper, row.code) {
+    return false
+  }
+
+  proof if is_given {
+    code_was_added(old pages, pages, packing, number / capacity, shopper, row.code)
+  }
+
+  true
+}
+
 simd fn Shard.add_short(edit self, rows: [Row], edit guesses: Guesses) {
+  spec is_given = (old self).is_valid() and are_short_rows(rows, old @packing)
+  claim @packing == old @packing
+  claim if is_given {
+    @is_valid() and every name: List<u8> {
+      every code: Code {
+        @has(name, code) == ((old self).has(name, code) or has_short_row(rows, name, code))
+      }
+    }
+  }
+
   simd512.enable()
 
   @index.guess(rows, edit guesses)
   for at in guesses.others[..guesses.other_count] { @index.prefetch_overflow(rows[at].hash) }
   add_guessed(edit @pages, @packing, rows, edit guesses)
-  for at in guesses.others[..guesses.other_count] { @add_row(rows[at], none) }
+  proof if is_given { same_names_stay_valid(old self, self) }
+  for done, at in guesses.others[..guesses.other_count] {
+    invariant @packing == old @packing
+    invariant if is_given {
+      @is_valid() and gains_only(old @pages, @pages, @packing, rows)
+    }
+
+    invariant if is_given {
+      every each, row in rows {
+        has_row(@pages, @packing, row)
+          or any later in done..guesses.other_count { guesses.others[later] == each }
+      }
+    }
+
+    spec before = @pages
+    @add_row(rows[at], none)
+    proof if is_given {
+      row_was_added(old @pages, before, @pages, @packing, rows, at)
+    }
+  }
 }
 
 simd fn Shard.add_long(edit self, rows: [Row], long_names: LongNames, edit guesses: Guesses) {
+  spec is_given = (old self).is_valid() and are_long_rows(rows, long_names, old @packing)
+  claim @packing == old @packing
+  claim if is_given {
+    @is_valid() and every name: List<u8> {
+      every code: Code {
+        @has(name, code)
+          == ((old self).has(name, code) or has_long_row(rows, long_names, name, code))
+      }
+    }
+  }
+
   simd512.enable()
 
   // The guesses are only used to ask for memory: first the entries, and then the names.
@@ -255,7 +484,19 @@ simd fn Shard.add_long(edit self, rows: [Row], long_names: LongNames, edit guess
     page.long_names.prefetch(page.entries[guess.number % capacity].key, usual_size)
   }
 
-  for row in rows { @add_row(row, long_names.get(row.key)) }
+  for at, row in rows {
+    invariant @packing == old @packing
+    invariant if is_given {
+      @is_valid() and every name: List<u8> {
+        every code: Code {
+          @has(name, code)
+            == ((old self).has(name, code) or has_long_row(rows[..at], long_names, name, code))
+        }
+      }
+    }
+
+    @add_row(row, long_names.get(row.key))
+  }
 }
 
 // The first argument picks a shard.
@@ -267,11 +508,7 @@ pub locked type LockedShard { shard: Shard }
 
 pub LockedShard is Shards {
   fn add(edit self, _shard: Int, batch: Batch, edit scratch: Guesses) {
-    @shard.reserve(batch.rows.size + batch.long_rows.size)
-    for rows in batch.rows.chunks(most_rows) { @shard.add_short(rows, edit scratch) }
-    for rows in batch.long_rows.chunks(128) {
-      @shard.add_long(rows, batch.long_names, edit scratch)
-    }
+    @shard.add(batch, edit scratch)
   }
 }
 
@@ -284,18 +521,55 @@ inline fn slot_hash(hash: u64) -> u32 { u32.wrap(hash) | 1 }
 
 inline fn shard_of(hash: u64) -> Int { Int((hash >> 32) % shard_count) }
 
+// A name's shard depends on nothing else, so no two shards have the same shopper.
+spec fn shard_for(name: [u8]) -> Int {
+  shard_of(if name.size <= short_size { Key.of_short(name).short_hash() } else { long_hash(name) })
+}
+
 pub inline fn Batches.add_short(edit self, key: Key, code: Code) {
   hash = key.short_hash()
   @by_shard[shard_of(hash)].rows.push(Row { key, hash: slot_hash(hash), code })
 }
 
 pub fn Batches.add(edit self, shopper: [u8], code: Code) {
-  if shopper.size <= short_size { return @add_short(Key.of_short(shopper), code) }
+  spec shard = shard_for(shopper)
+  claim every other in 0..shard_count {
+    other == shard or @by_shard[other] == (old @by_shard)[other]
+  }
+
+  claim every packing: Packing {
+    if (old @by_shard)[shard].is_valid(packing) and packing.is_code(code) and is_packable(shopper) {
+      @by_shard[shard].is_valid(packing)
+        and batch_gains((old @by_shard)[shard], @by_shard[shard], shopper, code)
+    }
+  }
+
+  if shopper.size <= short_size {
+    proof if is_packable(shopper) { is_short(Key.of_short(shopper), shopper) }
+    return @add_short(Key.of_short(shopper), code)
+  }
 
   hash = long_hash(shopper)
-  edit batch = @by_shard[shard_of(hash)]
-  key = batch.long_names.add(shopper, hash)
-  batch.long_rows.push(Row { key, hash: slot_hash(hash), code })
+  @by_shard[shard_of(hash)].add_long(shopper, hash, code)
+}
+
+inline fn Batch.add_long(edit self, shopper: [u8], hash: u64, code: Code) {
+  proved require hash == long_hash(shopper) and shopper.size > short_size
+  claim every packing: Packing {
+    if (old self).is_valid(packing) and packing.is_code(code) and is_packable(shopper) {
+      @is_valid(packing) and batch_gains(old self, self, shopper, code)
+    }
+  }
+
+  key = @long_names.add(shopper, hash)
+  prove if is_packable(shopper) { @long_names.name(key) == shopper and @long_names.knows(key) }
+  prove every row in @long_rows {
+    if (old @long_names).knows(row.key) {
+      @long_names.name(row.key) == (old @long_names).name(row.key) and @long_names.knows(row.key)
+    }
+  }
+
+  @long_rows.push(Row { key, hash: slot_hash(hash), code })
 }
 
 // Adds each batch that has at least this many rows to the table.
@@ -315,7 +589,7 @@ pub type Table { pub readonly product_count: Size, pub shards: List<LockedShard>
 // The table starts with room for `expected` shoppers, and grows if there are more.
 pub fn Table.new(product_count: Size, expected: Size) -> Table {
   shards = List.filled_by(shard_count, _ => LockedShard {
-    shard: Shard { packing: Packing.of(product_count), index: Index.new(expected / shard_count) },
+    shard: Shard.new(product_count, expected / shard_count),
   })
 
   Table { product_count, shards }

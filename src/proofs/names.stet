@@ -12,7 +12,7 @@ pub proof fn text_is_packable(name: [u8]) {
   }
 }
 
-proof fn is_short(key: Key, name: [u8]) {
+pub proof fn is_short(key: Key, name: [u8]) {
   require key.spells(name)
   claim not key.is_long()
 
@@ -104,4 +104,22 @@ proof fn ranks_from(a: Key, a_name: [u8], b: Key, b_name: [u8], at: Int) {
   } else {
     same_key_same_name(a, a_name, b, b_name)
   }
+}
+
+pub proof fn same_name_same_hash(a: Key, b: Key, name: [u8]) {
+  require a.suits(name), b.suits(name)
+  claim a.hash() == b.hash()
+
+  if not a.is_long() and not b.is_long() { same_key_same_name(a, name, b, name) }
+}
+
+proof fn bytes_spell(key: Key, name: [u8]) {
+  require key.spells(name)
+
+  spec bytes = key.low.le_bytes() + key.high.le_bytes()
+  claim bytes[..bytes.find_or_end(0)].map(byte => byte -% 1) == name
+
+  has_bytes(key, name)
+  prove every at in 0..short_size { bytes[at] == key.byte(at) } by { cases at }
+  prove bytes.find_or_end(0) == name.size
 }
