@@ -1,4 +1,5 @@
 // These tests run the real main on a simulated machine.
+import random
 import system { FakeDisk }
 import tasks
 import server/scenarios { CommandResult, run_command, start_command, write_file }
@@ -63,12 +64,34 @@ test "a conflict exits with 1 and proposes nothing" with scenarios {
   })
 }
 
+test "a conflict is reported before the purchases are read" with scenarios {
+  with_demo(() => {
+    result = run_command("products.csv missing.csv -w 240 -k 0")
+    expect result.exit_code == 1 and result.stdout == ""
+    expect result.stderr.contains("They number 1, and the limit on kinds is 0.")
+  })
+}
+
+test "the order and the repeats of the purchases don't change the report" (seed: u64)
+    with scenarios {
+  var rng = random.new(seed)
+  lines = demo_purchases.utf8_lossy().lines().map(line => "{line}\n")
+  var rows = lines[1..] + lines[1..].filter(_ => rng.below(3) == 0)
+  rng.shuffle(edit rows)
+  with_demo(() => {
+    expect run_command("products.csv - -w 240 -k 12", input: lines[0] + rows.join(""))
+      == CommandResult { stdout: demo_summary + demo_lists }
+  })
+}
+
 test "unlisted products get a warning, and their buyers count as shoppers" with scenarios {
   with_demo(() => {
     result = run_command("products.csv - -w 75", input: "shopper,product\na,plum\nb,Plum\nb,tea\n")
     expect result.exit_code == 0 and result.stdout.starts_with("Reach: 1 of 2 shoppers (50.0%)\n")
     expect result.stderr
       == "shelf-range: warning: \"Plum\" was bought, but isn't a listed product and can't be chosen (and 1 more like it)\n"
+    expect run_command("products.csv - -w 75", input: "shopper,product\na,t\u{1b}ea\n").stderr
+      == "shelf-range: warning: \"t\u{fffd}ea\" was bought, but isn't a listed product and can't be chosen\n"
   })
 }
 
@@ -90,6 +113,29 @@ test "bad input exits with 2, and says where" with scenarios {
       result = run_command("products.csv purchases.csv {options}")
       expect result.exit_code == 2 and result.stdout == ""
     }
+  })
+}
+
+test "each mistake in the products is put in words" with scenarios {
+  with_demo(() => {
+    mistakes: List<(Text, Text)> = [
+      ("product,width\n", "line 1: the header has no column named \"required\""),
+      (
+        "product,width,required\na,0,\n",
+        "line 2: the width \"0\" isn't a whole number from 1 to 9223372036854775807",
+      ),
+      (
+        "product,width,required\na,1,\u{1b}\n",
+        "line 2: required is \"\u{fffd}\", but has to be yes, no or empty",
+      ),
+    ]
+    for (text, message) in mistakes {
+      write_file("bad.csv", text)
+      expect run_command("bad.csv purchases.csv -w 1") == refusal("bad.csv: {message}")
+    }
+
+    write_file("bad.csv", concat(["product,width\n", [0x8d, 0xf8]]))
+    expect run_command("bad.csv purchases.csv -w 1") == refusal("bad.csv: it isn't UTF-8 text")
   })
 }
 

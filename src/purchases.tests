@@ -185,6 +185,34 @@ test "odd rows among simple ones give the plain result or error" {
   expect_plain_outcome("date,shopper,product\n{simple}{row}\n{simple}", usual_block_bytes)
 }
 
+// The vector code takes 32 rows at a time, from windows of 4,096 bytes, and a window's last few
+// bytes one at a time.
+test "an odd row is noticed in any lane or window, and at the very end" {
+  row = each("a, ,鮭", "a,\t,鮭", "a,b, ", "a,b\n鮭,a,b,鮭", "a,\"b\",鮭", "a,b,\"鮭\"", "a,b,鮭\r")
+  (before, after) = each((0, 5), (31, 40), (32, 5), (70, 5), (163, 5), (200, 0))
+  simple = "day,0123456789abcdef,鮭\n"
+  expect_plain_outcome(
+    "date,shopper,product\n{simple.repeat(before)}{row}\n{simple.repeat(after)}",
+    usual_block_bytes,
+  )
+}
+
+test "a window may end anywhere in the row that fills a vector" {
+  var text = "shopper,product,note\nfirst,鮭,{"x".repeat(3496 + each(0..20))}\n"
+  for row in 0..40 { text += "shopper{100 + row},鮭,abc\n" }
+  expect_plain_outcome(text, usual_block_bytes)
+}
+
+test "a row may have more cells than a window has bytes" {
+  columns = each(4094, 4095, 40_000)
+  headings = List.filled_by(columns, at => "{at},").join("")
+  blanks = ",".repeat(columns)
+  expect_plain_outcome(
+    "{headings}shopper,product\n{blanks}a,鮭\n{blanks}b,tea\n",
+    usual_block_bytes,
+  )
+}
+
 test "a row with two mistakes gets the plain message, however far into the file" {
   text = "shopper,product\n" + "a,tea\n".repeat(each(0, 100)) + "a,tea,\"x\n"
   expect_plain_outcome(text, each(1, usual_block_bytes))

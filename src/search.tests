@@ -39,6 +39,11 @@ test "a tie goes to the narrower product, and then to the earlier" {
   expect chosen([3, 2, 2], Shelf { width: 3 }, [[0, 1, 2]]) == [1]
 }
 
+test "if the two ways of filling the shelf do as well, the first is kept" {
+  baskets = times(2, [0]) + times(1, [1]) + times(1, [2])
+  expect chosen([4, 1, 3], Shelf { width: 4 }, baskets) == [0]
+}
+
 test "there may be no shoppers, products or room" {
   expect chosen([1], Shelf { width: 1 }, []).is_empty()
   expect chosen([], Shelf { width: 1 }, []).is_empty()

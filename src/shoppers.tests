@@ -51,6 +51,22 @@ test "the table holds what a Map would, however full the baskets" (seed: u64, sh
   expect_plain_history(filled_history(purchases, products, 50), purchases)
 }
 
+test "a core's batches are used again after they're flushed" {
+  purchases = random_purchases(3, 600, 200, 5)
+  var table = Table.new(5, 0), batches = Batches.new()
+  with Shards = edit table.shards {
+    for (shopper, product) in purchases {
+      batches.add(shopper, u32(product + 1))
+      batches.flush(least_rows: 3)
+    }
+
+    batches.flush()
+  }
+
+  expect batches.by_shard.all(batch => batch == Batch {})
+  expect_plain_history(table.into_history(), purchases)
+}
+
 test "cores that add the same shoppers at the same time count each once" {
   purchases = random_purchases(1, 40, 6, 3)
   simulate(() => expect_plain_history(filled_history(purchases, 3, 10), purchases))
