@@ -69,6 +69,13 @@ fn run(options: Options) {
   claim before purchases.load(_, _, _) { Range.of_required returned _ }
   claim if succeeds { report.print_range called }
 
+  // A conflict is reported exactly when the required products don't fit.
+  claim (fails Failure.conflict(_)) == (Range.of_required failed _)
+  claim before Range.of_required(catalog, shelf) {
+    shelf == Shelf { width: options.width, max_kinds: options.kinds }
+      and any products.parse(_) returned listed { catalog == listed }
+  }
+
   catalog = load(options.products.path(), () => {
     text = io.reader(options.products.path()).read_all().into_text() else fail NotUtf8 {}
     products.parse(text)

@@ -11,6 +11,13 @@ table parse_required(word: Str) -> Bool? {
 }
 
 pub fn parse(text: Str) -> List<Product> {
+  // A range has no position twice, so this is why it has no name twice.
+  claim if succeeds {
+    every i in 0..result.size {
+      every j in 0..i { result[i].name != result[j].name }
+    }
+  }
+
   var rows = input.open(text)
   name_column = input.find_column(rows, "product")
   width_column = input.find_column(rows, "width")
@@ -20,6 +27,11 @@ pub fn parse(text: Str) -> List<Product> {
 
   var products = List<Product>(), names = Set<Text>()
   while input.next_row(edit rows) {
+    invariant every product in products { names.has(product.name) }
+    invariant every i in 0..products.size {
+      every j in 0..i { products[i].name != products[j].name }
+    }
+
     line = rows.line
     name = input.name_in(rows, name_column, "product")
     if not names.add(name) { fail BadInput { line, problem: :repeated_product(name) } }

@@ -1,6 +1,8 @@
 // Looks for a range that reaches many shoppers: fills the shelf greedily, and then makes the best
 // single move until none helps.
-import ./bitmap { capacity, numbers }
+part proofs/search
+
+import ./bitmap { capacity }
 import ./coverage { Coverage, Forecast }
 import ./history { History }
 import ./shelf { Move, Product, Range, is_allowed, moved }
@@ -35,6 +37,19 @@ pub fn choose(history: History, required: Range) -> Range {
     if is_allowed(required.products, required.shelf, added) { history.plain_reach(added) <= reach }
   } by {
     no_addition_helps(history, result, product)
+  }
+
+  // If one would reach as many, its product isn't narrower.
+  claim every slot, member in result.members {
+    every product in 0..required.products.size {
+      spec swapped = result.members.with_item_at(slot, product)
+      if is_allowed(required.products, required.shelf, swapped)
+          and history.plain_reach(swapped) == reach {
+        required.products[product].width >= required.products[member].width
+      }
+    }
+  } by {
+    no_swap_helps(history, result, slot, product)
   }
 
   // No room goes to a product that isn't required, and that nobody would miss.
@@ -138,38 +153,7 @@ spec fn is_settled(history: History, range: Range) -> Bool {
   every move: Move { not helps(history, range, move) }
 }
 
-proof fn no_swap_helps(history: History, range: Range, slot: Size, product: Size) {
-  require is_settled(history, range), slot < range.members.size
-
-  spec swapped = range.members.with_item_at(slot, product)
-  claim if is_allowed(range.products, range.shelf, swapped) {
-    history.plain_reach(swapped) <= history.plain_reach(range.members)
-  }
-
-  prove not helps(history, range, :swap(slot, product))
-  prove swapped == range.members[..slot] + [product] + range.members[slot + 1..]
-  prove if product == range.members[slot] { swapped == range.members }
-}
-
-proof fn no_addition_helps(history: History, range: Range, product: Size) {
-  require is_settled(history, range)
-
-  spec added = range.members + [product]
-  claim if is_allowed(range.products, range.shelf, added) {
-    history.plain_reach(added) <= history.plain_reach(range.members)
-  }
-
-  prove not helps(history, range, :add(product))
-}
-
-proof fn no_removal_helps(history: History, range: Range, slot: Size) {
-  require is_settled(history, range), slot < range.members.size
-  claim range.products[range.members[slot]].is_required
-    or history.plain_reach(range.members.without(slot)) < history.plain_reach(range.members)
-
-  prove not helps(history, range, :remove(slot))
-}
-
+// This ends, because each move raises the range's merit.
 fn improved(history: History, take range: Range) -> Range {
   proved require range.products.size == history.product_count
   claim never panics
