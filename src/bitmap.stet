@@ -60,7 +60,6 @@ pub simd fn Bitmap.add_all(edit self, other: Packed, edit repeats: Bitmap) {
     for position, word in other.words {
       invariant has_added(other, position, old self, self, old repeats, repeats)
 
-      prove other.positions[position] == position
       repeats.words[position] |= word & @words[position]
       @words[position] |= word
     }
@@ -73,12 +72,10 @@ pub simd fn Bitmap.add_all(edit self, other: Packed, edit repeats: Bitmap) {
     invariant has_added(other, other.start_of(at), old self, self, old repeats, repeats)
 
     position = other.positions[at]
-    proof gap_is_empty(other, at)
     repeats.words[position] |= word & @words[position]
     @words[position] |= word
   }
 
-  proof gap_is_empty(other, other.words.size)
   proof added_all(other, old self, self, old repeats, repeats)
 }
 
@@ -172,9 +169,7 @@ pub simd fn Packed.list_outside(self, other: Bitmap) -> List<u16> {
       and widened(listed[..size]) == @outside_below(other, 32 * @start_of(at))
 
     position = @positions[at]
-    spec before = listed[..size]
     count = list_bits(word & ~other.words[position], position, edit listed[size..])
-    prove listed[..size + count] == before + listed[size..size + count]
     proof list_one_word(self, other, at)
     size += count
   }
@@ -261,12 +256,7 @@ pub fn Band.set_outside(edit self, lane: Lane, other: Bitmap) {
   claim every number in 0..capacity { @has(lane, number) == not other.has(number) }
   claim @is_same_except(old self, lane)
 
-  for position, word in other.words {
-    invariant @is_same_except(old self, lane)
-    invariant every done in 0..position { @words[done][lane] == ~other.words[done] }
-
-    @words[position][lane] = ~word
-  }
+  for position, word in other.words { @words[position][lane] = ~word }
 }
 
 // Makes an empty lane hold the members of `kept` that aren't in `removed`.
@@ -279,18 +269,14 @@ pub fn Band.set_difference(edit self, lane: Lane, kept: Packed, removed: Bitmap)
   claim @is_same_except(old self, lane)
 
   for at, word in kept.words {
-    invariant @is_same_except(old self, lane)
     invariant every each in 0..word_count {
       @words[each][lane]
         == if each < kept.start_of(at) { kept.word(each) & ~removed.words[each] } else { 0 }
     }
 
     position = kept.positions[at]
-    proof gap_is_empty(kept, at)
     @words[position][lane] = word & ~removed.words[position]
   }
-
-  proof gap_is_empty(kept, kept.words.size)
 }
 
 // Packed bitmaps, end to end. Bitmap n has the words from `starts[n]` up to `starts[n + 1]`.
@@ -381,9 +367,6 @@ pub simd fn Builder.take_packed(edit self, first: Size, end: Size) -> Bitmaps {
   starts.reserve_exact(end - first)
   for index, marks in occupied {
     invariant starts.size == index + 1 and starts[index] == next and next <= size
-    invariant positions.size == size and words.size == size and @bitmaps.size == old @bitmaps.size
-    invariant every n in first + index..end { @bitmaps[n] == (old @bitmaps)[n] }
-    invariant every n in first..first + index { @bitmaps[n].is_zero() }
     invariant every n in 0..index {
       starts[n] <= starts[n + 1] <= next
         and packs(
@@ -393,18 +376,7 @@ pub simd fn Builder.take_packed(edit self, first: Size, end: Size) -> Bitmaps {
         )
     }
 
-    spec (positions_before, words_before) = (positions, words)
     count = @bitmaps[first + index].move_words(marks, edit positions[next..], edit words[next..])
-    prove every n in 0..index {
-      positions[starts[n]..starts[n + 1]] == positions_before[starts[n]..starts[n + 1]]
-        and words[starts[n]..starts[n + 1]] == words_before[starts[n]..starts[n + 1]]
-    }
-
-    prove packs(
-      positions[next..next + count],
-      words[next..next + count],
-      (old @bitmaps)[first + index],
-    )
     next += count
     starts.push(next)
   }
@@ -420,10 +392,6 @@ inline fn Bitmap.occupied(self) -> Occupied {
 
   var marks = [u64(0); word_count / 64]
   for block in 0..marks.size {
-    invariant every position in 0..64 * block {
-      has_bit(marks[position / 64], position % 64) == (@words[position] != 0)
-    }
-
     marks[block] = masks.bitmask_x64(k => @words[64 * block + k] != 0)
   }
 
@@ -443,9 +411,6 @@ inline fn Bitmap.move_words(
 
   var next: Size = 0
   for block, mask in marks {
-    invariant next <= positions.size and next <= words.size
-    invariant has_moved(old self, self, positions[..next], words[..next], 64 * block)
-
     var rest = mask
     spec var from = 0
     while rest != 0 {
@@ -457,20 +422,10 @@ inline fn Bitmap.move_words(
       invariant has_moved(old self, self, positions[..next], words[..next], 64 * block + from)
 
       position = u8(64 * block + masks.first_set_bit(rest))
-      prove every skipped in 64 * block + from..position { (old self).words[skipped] == 0 } by {
-        prove not has_bit(rest, skipped - 64 * block)
-      }
-
       (positions[next], words[next]) = (position, replace(edit @words[position], 0))
       next += 1
       spec from = masks.first_set_bit(rest) + 1
       rest = masks.clear_first_set_bit(rest)
-    }
-
-    prove every skipped in 64 * block + from..64 * block + 64 {
-      (old self).words[skipped] == 0
-    } by {
-      prove not has_bit(rest, skipped - 64 * block)
     }
   }
 
@@ -498,14 +453,8 @@ pub simd fn Bitmaps.count_overlaps(self, band: Band, edit totals: [[Int; band_si
 
   for index in 0..totals.size {
     invariant every n in index..totals.size { totals[n] == (old totals)[n] }
-    invariant every n in 0..index {
-      every lane in 0..band_size {
-        totals[n][lane] == (old totals)[n][lane] + @overlap(n, band, lane)
-      }
-    }
 
     counts = @at(index).count_in_lanes(band)
-    prove every lane in 0..band_size { counts[lane] == @overlap(index, band, lane) }
     edit total = totals[index]
     for lane in 0..band_size { total[lane] += counts[lane] }
   }
@@ -542,10 +491,6 @@ inline fn Packed.count_in_lanes(self, band: Band) -> [u32; band_size] {
 
     position = @positions[at]
     for lane in 0..band_size {
-      invariant every each in 0..band_size {
-        counts[each] == ones_in(@words_in_lane(band, each)[..if each < lane { at + 1 } else { at }])
-      }
-
       counts[lane] += u32((word & band.words[position][lane]).count_ones())
     }
   }

@@ -61,7 +61,6 @@ pub fn Coverage.add(edit self, products: [Size]) {
   (groups, members) = (@history.groups, @members)
   @by_group.parallel_each((at, edit choices) => {
     invariant every done in 0..at { @by_group[done].are_of(groups[done], members + products) }
-    invariant every later in at..groups.size { @by_group[later].are_of(groups[later], members) }
 
     for added, product in products {
       invariant choices.are_of(groups[at], members + products[..added])
@@ -79,10 +78,6 @@ pub fn Coverage.reach(self) -> Int {
 
   var reach = 0
   for at, choices in @by_group {
-    invariant reach == @history.groups[..at].sum(
-      group => numbers().count(shopper => group.has_choice(shopper, @members))
-    )
-
     proof reached_are(choices, @history.groups[at], @members)
     reach += choices.any.count()
   }
@@ -138,10 +133,8 @@ pub fn Coverage.count_newcomers(self, products: [Size]) -> List<Int> {
 
     spec (first, end) = (@part_start(part), @part_start(part + 1))
     prove are_newcomers(more, @history.groups[first..end], @members, products)
-    prove @history.groups[..end] == @history.groups[..first] + @history.groups[first..end]
     spec before = counts
     for at, count in more {
-      invariant counts.size == products.size
       invariant every n in 0..products.size {
         counts[n] == before[n] + if n < at { more[n] } else { 0 }
       }
@@ -176,7 +169,6 @@ fn Coverage.count_newcomers_in(self, part: Size, products: [Size]) -> List<Int> 
     (buyers, reached) = (@history.groups[group].buyers, @by_group[group].any)
     proof reached_are(@by_group[group], @history.groups[group], @members)
     for at, product in products {
-      invariant counts.size == products.size
       invariant every n in 0..products.size {
         counts[n] == column_total(
           @history.groups[first..if n < at { group + 1 } else { group }],
@@ -276,13 +268,11 @@ fn Coverage.count_band(self, band: Size) -> BandCounts {
   parts = parallel.filled_by(@part_count(), part => @count_band_in(part, band))
   var counts = List.filled(@history.product_count, [0; band_size])
   for part, more in parts {
-    invariant counts.size == @history.product_count
     invariant are_counts_of(counts, @history.groups[..@part_start(part)], @members, band)
 
     spec (first, end) = (@part_start(part), @part_start(part + 1))
     prove more.size == counts.size
       and are_counts_of(more, @history.groups[first..end], @members, band)
-    prove @history.groups[..end] == @history.groups[..first] + @history.groups[first..end]
     add_counts(edit counts, more)
   }
 
@@ -317,7 +307,6 @@ fn Coverage.count_band_in(self, part: Size, band: Size) -> BandCounts {
   var counts = List.filled(@history.product_count, [0; band_size])
   first = @part_start(part)
   for at in first..@part_start(part + 1) {
-    invariant counts.size == @history.product_count
     invariant are_counts_of(counts, @history.groups[first..at], @members, band)
 
     count_group(@history.groups[at], @by_group[at], @members, band, edit counts)

@@ -38,13 +38,7 @@ pub fn History.buyer_count(self, product: Size) -> Int {
   claim result == @plain_count((group, shopper) => group.buyers.has(product, shopper))
 
   var count = 0
-  for at, group in @groups {
-    invariant count
-      == @groups[..at].sum(each => numbers().count(shopper => each.buyers.has(product, shopper)))
-
-    count += group.buyers.at(product).count()
-  }
-
+  for group in @groups { count += group.buyers.at(product).count() }
   count
 }
 
@@ -75,7 +69,6 @@ pub proof fn reach_is_at_most_everyone(history: History, members: [Size]) {
   } by {
     size = min(group.shoppers.keys.size, capacity)
     range_list_join(0, size, capacity)
-    count_range(range_list(size, capacity), shopper => group.has_choice(shopper, members))
   }
 }
 

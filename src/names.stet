@@ -68,9 +68,7 @@ pub proof fn short_keys_are_distinct(a: Str, b: Str) {
   claim not Key.of_short(a).is_long()
 
   text_is_packable(a)
-  text_is_packable(b)
   same_key_same_name(Key.of_short(a), a, Key.of_short(b), b)
-  is_short(Key.of_short(a), a)
 }
 
 // Raises a word's lowest bytes by one, and clears the rest.
@@ -101,8 +99,6 @@ pub inline fn Key.in_block(block: [u8], start: Size, size: Size) -> Key {
     result.spells(block[start..start + size])
   }
 
-  proof loaded_word_has_bytes(block, start)
-  proof loaded_word_has_bytes(block[8..], start)
   Key {
     low: raise(block.load_le64(start), size),
     high: raise(block[8..].load_le64(start), size - 8),
@@ -219,8 +215,6 @@ pub fn Names.text(self, at: Int) -> Text {
     if 0 <= at < @keys.size and (@keys[at].spells(name) or @long_names.spells(@keys[at], name)) {
       result.bytes == name
     }
-  } by {
-    if 0 <= at < @keys.size and @keys[at].spells(name) { is_short(@keys[at], name) }
   }
 
   key = @keys[at]

@@ -28,9 +28,6 @@ pub fn parse(text: Str) -> List<Product> {
   var products = List<Product>(), names = Set<Text>()
   while input.next_row(edit rows) {
     invariant every product in products { names.has(product.name) }
-    invariant every i in 0..products.size {
-      every j in 0..i { products[i].name != products[j].name }
-    }
 
     line = rows.line
     name = input.name_in(rows, name_column, "product")

@@ -100,13 +100,7 @@ fn ranked_entries(coverage: Coverage, range: Range) -> List<Entry> {
   proved require coverage.members == range.members
   claim are_entries_of(result, coverage.history, range)
 
-  members = range.members.sorted()
-  var entries = parallel.map(members, member => entry_for(coverage, range, member))
-  prove every at in 0..members.size {
-    entries[at].member == members[at] and entries[at].is_of(coverage.history, range)
-  }
-
-  prove are_entries_of(entries, coverage.history, range)
+  var entries = parallel.map(range.members.sorted(), member => entry_for(coverage, range, member))
   entries.sort_by_int(entry => -entry.dependents)
   entries
 }

@@ -95,12 +95,6 @@ pub inline fn Page.is_named(self, shopper: Member, key: Key, long_name: [u8]?) -
   }
 
   own = @entries[shopper].key
-  proof if @knows_names()
-      and gives_name(key, long_name)
-      and not own.is_long()
-      and not key.is_long() {
-    same_key_same_name(own, @name(shopper), key, given_name(key, long_name))
-  }
 
   name = long_name else return own == key
   own.low == key.low and own.is_long() and @long_names.is_named(own, name)
@@ -187,12 +181,6 @@ pub fn take_groups(edit pages: [Page], product_count: Size) -> List<Group> {
   var buyers = Builder.new(product_count + 2), groups = List<Group>()
   packing = Packing.of(product_count)
   for at in 0..pages.size {
-    invariant is_clear(buyers, product_count) and groups.size == at
-    invariant every later in at..pages.size { identical(pages[later], (old pages)[later]) }
-    invariant every done, group in groups {
-      is_group_of(group, (old pages)[done], packing, product_count)
-    }
-
     groups.push(replace(edit pages[at], Page {}).into_group(packing, product_count, edit buyers))
   }
 
@@ -239,10 +227,6 @@ simd fn add_baskets(edit buyers: Builder, packing: Packing, entries: [Entry]) ->
   var keys = List<Key>()
   keys.reserve_exact(entries.size)
   for shopper, entry in entries {
-    invariant keys == entries[..shopper].map(each => each.key)
-      and buyers.size() == (old buyers).size()
-    invariant has_added(buyers, old buyers, packing, entries[..shopper])
-
     packing.unpack(entry.basket, shopper, edit buyers)
     keys.push(entry.key)
   }

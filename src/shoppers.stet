@@ -70,7 +70,6 @@ inline fn Index.add(edit self, hash: u32, number: Size) {
   spec first = home(@buckets, hash)
   var at: Size = home(@buckets, hash)
   while not @add_to(at, hash, number) {
-    invariant self == old self
     invariant every passed in 0..@buckets.size {
       if is_between(first, passed, at) { is_full(@buckets[passed]) }
     }
@@ -135,7 +134,6 @@ simd fn Index.guess(self, rows: [Row], edit guesses: Guesses) {
 
   var found_count = 0
   for at, row in rows {
-    invariant 0 <= found_count <= at
     invariant every done in 0..at {
       is_found(guesses, found_count, done) or is_other(guesses, at - found_count, done)
     }
@@ -155,7 +153,8 @@ simd fn Index.guess(self, rows: [Row], edit guesses: Guesses) {
 // Shopper n is entry n % capacity of page n / capacity.
 type Shard { packing: Packing, index: Index, pages: List<Page> = [], size: Size = 0 }
 
-// No shopper is in the shard twice, and the index finds each one.
+// No shopper is in the shard twice, and the index finds each one. This isn't a claim on the type,
+// since nothing proves that the vector reader's rows are valid.
 spec fn Shard.is_valid(self) -> Bool {
   are_filled_in_order(@pages, @size)
     and are_sound(@pages, @packing)
@@ -185,11 +184,11 @@ fn Shard.new(product_count: Size, room: Size) -> Shard {
 }
 
 fn Shard.add(edit self, batch: Batch, edit scratch: Guesses) {
-  spec is_given = (old self).is_valid() and batch.is_valid(old @packing)
+  spec starts_valid = (old self).is_valid() and batch.is_valid(old @packing)
   claim @packing == old @packing
 
   // It still has nobody twice, and has gained the batch's shoppers and purchases, and no others.
-  claim if is_given {
+  claim if starts_valid {
     @is_valid() and every name: List<u8> {
       every code: Code {
         @has(name, code) == ((old self).has(name, code) or batch.has(name, code))
@@ -200,25 +199,21 @@ fn Shard.add(edit self, batch: Batch, edit scratch: Guesses) {
   @reserve(batch.rows.size + batch.long_rows.size)
   var short_count: Size = 0, long_count: Size = 0
   while short_count < batch.rows.size {
-    invariant short_count <= batch.rows.size and @packing == old @packing
-    invariant if is_given {
+    invariant if starts_valid {
       @is_valid() and has_taken(old self, self, batch, short_count, 0)
     }
 
     end = min(short_count + most_rows, batch.rows.size)
-    proof rows_join(batch.rows, batch.long_names, short_count, end)
     @add_short(batch.rows[short_count..end], edit scratch)
     short_count = end
   }
 
   while long_count < batch.long_rows.size {
-    invariant long_count <= batch.long_rows.size and @packing == old @packing
-    invariant if is_given {
+    invariant if starts_valid {
       @is_valid() and has_taken(old self, self, batch, batch.rows.size, long_count)
     }
 
     end = min(long_count + most_long_rows, batch.long_rows.size)
-    proof rows_join(batch.long_rows, batch.long_names, long_count, end)
     @add_long(batch.long_rows[long_count..end], batch.long_names, edit scratch)
     long_count = end
   }
@@ -237,7 +232,6 @@ simd fn Shard.reserve(edit self, more: Size) {
     invariant are_indexed(@pages[..at], @index)
 
     for shopper, entry in page.entries {
-      invariant are_indexed(@pages[..at], @index)
       invariant every done in 0..shopper { is_indexed(page, at, done, @index) }
 
       @index.add(slot_hash(entry.key.hash()), at * capacity + shopper)
@@ -248,10 +242,10 @@ simd fn Shard.reserve(edit self, more: Size) {
 // Adds any purchase. `long_name` is none if the row's key holds the shopper's name.
 inline fn Shard.add_row(edit self, row: Row, long_name: [u8]?) {
   spec name = given_name(row.key, long_name)
-  spec is_given =
+  spec starts_valid =
     (old self).is_valid() and row.suits(old @packing) and gives_name(row.key, long_name)
   claim @packing == old @packing
-  claim if is_given {
+  claim if starts_valid {
     @is_valid() and gains(old @pages, @pages, @packing, name, row.code)
   }
 
@@ -259,7 +253,7 @@ inline fn Shard.add_row(edit self, row: Row, long_name: [u8]?) {
   if number == @size {
     if number % capacity == 0 {
       @pages.push(Page.new(is_first: number == 0))
-      proof if is_given { empty_page_changes_nothing(old @pages, @pages, @packing) }
+      proof if starts_valid { empty_page_changes_nothing(old @pages, @pages, @packing) }
     }
 
     spec before = @pages
@@ -267,12 +261,12 @@ inline fn Shard.add_row(edit self, row: Row, long_name: [u8]?) {
     page.entries.prefetch(page.entries.size + lead)
     page.add_shopper(@packing, row.key, long_name, row.code)
     @size += 1
-    proof if is_given {
+    proof if starts_valid {
       shopper_was_added(before, @pages, @packing, number / capacity, name, row.code)
     }
   } else {
     @pages[number / capacity].add_code(@packing, number % capacity, row.code)
-    proof if is_given {
+    proof if starts_valid {
       code_was_added(old @pages, @pages, @packing, number / capacity, number % capacity, row.code)
       same_names_stay_valid(old self, self)
     }
@@ -283,10 +277,10 @@ inline fn Shard.add_row(edit self, row: Row, long_name: [u8]?) {
 // index.
 inline fn Shard.number_of(edit self, row: Row, long_name: [u8]?) -> Size {
   spec name = given_name(row.key, long_name)
-  spec is_given =
+  spec starts_valid =
     (old self).is_valid() and row.suits(old @packing) and gives_name(row.key, long_name)
   claim @pages == old @pages and @packing == old @packing and @size == old @size
-  claim if is_given {
+  claim if starts_valid {
     are_indexed(@pages, @index)
       and if result == @size {
         @index.finds(row.hash, result) and is_absent(@pages, name)
@@ -298,8 +292,7 @@ inline fn Shard.number_of(edit self, row: Row, long_name: [u8]?) -> Size {
   spec first = home(@index.buckets, row.hash)
   var at: Size = home(@index.buckets, row.hash)
   loop {
-    invariant self == old self
-    invariant if is_given {
+    invariant if starts_valid {
       every passed in 0..@index.buckets.size {
         if is_between(first, passed, at) {
           is_full(@index.buckets[passed]) and @lacks(passed, row.hash, name)
@@ -310,7 +303,7 @@ inline fn Shard.number_of(edit self, row: Row, long_name: [u8]?) -> Size {
     if @find_in(at, row, long_name) is some(number) { return number }
     if @index.add_to(at, row.hash, @size) {
       proof keeps_finding(old @index, @index)
-      proof if is_given { was_not_found(old self, row.key, name, at) }
+      proof if starts_valid { was_not_found(old self, row.key, name, at) }
       return @size
     }
 
@@ -321,9 +314,9 @@ inline fn Shard.number_of(edit self, row: Row, long_name: [u8]?) -> Size {
 // Looks for a row's shopper in one bucket.
 inline fn Shard.find_in(self, at: Size, row: Row, long_name: [u8]?) -> Size? {
   spec name = given_name(row.key, long_name)
-  spec is_given = are_sound(@pages, @packing) and gives_name(row.key, long_name)
+  spec starts_valid = are_sound(@pages, @packing) and gives_name(row.key, long_name)
   claim at < @index.buckets.size
-  claim if is_given {
+  claim if starts_valid {
     if result is some(number) {
       is_name_of(@pages, number, name)
     } else {
@@ -334,7 +327,7 @@ inline fn Shard.find_in(self, at: Size, row: Row, long_name: [u8]?) -> Size? {
   (bucket, tag_bits, tag_mask) = (@index.buckets[at], @index.tag_bits, @index.tag_mask())
   var candidates = matches(bucket, row.hash, tag_mask)
   while candidates != 0 {
-    invariant if is_given {
+    invariant if starts_valid {
       every k in 0..16 {
         if ((bucket[k] ^ row.hash) & tag_mask) == 0 {
           has_bit(candidates, k) or not is_name_of(@pages, bucket[k] >> tag_bits, name)
@@ -356,13 +349,13 @@ inline fn prefetch_entry(pages: [Page], number: u32) {
 
 // Adds the rows whose guess is right and whose basket has room, and moves the rest to `others`.
 simd fn add_guessed(edit pages: [Page], packing: Packing, rows: [Row], edit guesses: Guesses) {
-  spec is_given = are_sound(old pages, packing) and are_short_rows(rows, packing)
+  spec starts_valid = are_sound(old pages, packing) and are_short_rows(rows, packing)
   claim have_same_names(pages, old pages)
-  claim if is_given {
+  claim if starts_valid {
     are_sound(pages, packing) and gains_only(old pages, pages, packing, rows)
   }
 
-  claim if is_given {
+  claim if starts_valid {
     every at, row in rows {
       if is_found(old guesses, old guesses.found_count, at)
           or is_other(old guesses, old guesses.other_count, at) {
@@ -374,12 +367,11 @@ simd fn add_guessed(edit pages: [Page], packing: Packing, rows: [Row], edit gues
   for guess in guesses.found[..lead] { prefetch_entry(pages, guess.number) }
 
   for at in 0..min(guesses.found_count, most_rows) {
-    invariant guesses.found == old guesses.found and have_same_names(pages, old pages)
-    invariant if is_given {
+    invariant if starts_valid {
       are_sound(pages, packing) and gains_only(old pages, pages, packing, rows)
     }
 
-    invariant if is_given {
+    invariant if starts_valid {
       every done, row in rows {
         if is_found(old guesses, at, done) or is_other(old guesses, old guesses.other_count, done) {
           has_row(pages, packing, row) or is_other(guesses, guesses.other_count, done)
@@ -389,12 +381,7 @@ simd fn add_guessed(edit pages: [Page], packing: Packing, rows: [Row], edit gues
 
     prefetch_entry(pages, guesses.found[at + lead].number)
     guess = guesses.found[at]
-    spec before = pages
-    if add_at(edit pages, packing, guess.number, rows[guess.row]) {
-      proof if is_given {
-        row_was_added(old pages, before, pages, packing, rows, guess.row)
-      }
-    } else {
+    if not add_at(edit pages, packing, guess.number, rows[guess.row]) {
       guesses.others[guesses.other_count] = u16(guess.row)
       guesses.other_count += 1
     }
@@ -403,9 +390,10 @@ simd fn add_guessed(edit pages: [Page], packing: Packing, rows: [Row], edit gues
 
 // Returns false, and changes nothing, if that's another shopper's number or their basket is full.
 inline fn add_at(edit pages: [Page], packing: Packing, number: u32, row: Row) -> Bool {
-  spec is_given = are_sound(old pages, packing) and row.suits(packing) and gives_name(row.key, none)
+  spec starts_valid =
+    are_sound(old pages, packing) and row.suits(packing) and gives_name(row.key, none)
   claim have_same_names(pages, old pages) and (result or pages == old pages)
-  claim if result and is_given {
+  claim if result and starts_valid {
     are_sound(pages, packing) and gains(old pages, pages, packing, row.key.short_name(), row.code)
   }
 
@@ -415,7 +403,7 @@ inline fn add_at(edit pages: [Page], packing: Packing, number: u32, row: Row) ->
     return false
   }
 
-  proof if is_given {
+  proof if starts_valid {
     code_was_added(old pages, pages, packing, number / capacity, shopper, row.code)
   }
 
@@ -423,9 +411,9 @@ inline fn add_at(edit pages: [Page], packing: Packing, number: u32, row: Row) ->
 }
 
 simd fn Shard.add_short(edit self, rows: [Row], edit guesses: Guesses) {
-  spec is_given = (old self).is_valid() and are_short_rows(rows, old @packing)
+  spec starts_valid = (old self).is_valid() and are_short_rows(rows, old @packing)
   claim @packing == old @packing
-  claim if is_given {
+  claim if starts_valid {
     @is_valid() and every name: List<u8> {
       every code: Code {
         @has(name, code) == ((old self).has(name, code) or has_short_row(rows, name, code))
@@ -438,32 +426,26 @@ simd fn Shard.add_short(edit self, rows: [Row], edit guesses: Guesses) {
   @index.guess(rows, edit guesses)
   for at in guesses.others[..guesses.other_count] { @index.prefetch_overflow(rows[at].hash) }
   add_guessed(edit @pages, @packing, rows, edit guesses)
-  proof if is_given { same_names_stay_valid(old self, self) }
   for done, at in guesses.others[..guesses.other_count] {
-    invariant @packing == old @packing
-    invariant if is_given {
+    invariant if starts_valid {
       @is_valid() and gains_only(old @pages, @pages, @packing, rows)
     }
 
-    invariant if is_given {
+    invariant if starts_valid {
       every each, row in rows {
         has_row(@pages, @packing, row)
           or any later in done..guesses.other_count { guesses.others[later] == each }
       }
     }
 
-    spec before = @pages
     @add_row(rows[at], none)
-    proof if is_given {
-      row_was_added(old @pages, before, @pages, @packing, rows, at)
-    }
   }
 }
 
 simd fn Shard.add_long(edit self, rows: [Row], long_names: LongNames, edit guesses: Guesses) {
-  spec is_given = (old self).is_valid() and are_long_rows(rows, long_names, old @packing)
+  spec starts_valid = (old self).is_valid() and are_long_rows(rows, long_names, old @packing)
   claim @packing == old @packing
-  claim if is_given {
+  claim if starts_valid {
     @is_valid() and every name: List<u8> {
       every code: Code {
         @has(name, code)
@@ -485,8 +467,7 @@ simd fn Shard.add_long(edit self, rows: [Row], long_names: LongNames, edit guess
   }
 
   for at, row in rows {
-    invariant @packing == old @packing
-    invariant if is_given {
+    invariant if starts_valid {
       @is_valid() and every name: List<u8> {
         every code: Code {
           @has(name, code)

@@ -48,7 +48,6 @@ pub fn Span.split(self, most_bytes: Size) -> List<Span> {
 
   var spans = List<Span>(), start = @start
   while start < @end {
-    invariant @start <= start <= @end and every span in spans { span.start < span.end <= @end }
     invariant every contents: List<u8> {
       if @end == contents.size {
         spans.flat_map(span => lines_of(contents, span))
@@ -113,8 +112,6 @@ pub fn Blocks.next(edit self, file: io.File) -> Bool {
   }
 
   while @at < @end {
-    invariant @at == old @at and @end == old @end and @block_size <= @buffer.size
-
     edit block = @buffer.first_items(@end - @at)
     read_fully(file, @at, edit block)
     size = if @at + block.size == @end { block.size } else { (block.find_last('\n') else -1) + 1 }
@@ -145,7 +142,6 @@ fn find_line_start(file: io.File, span: Span) -> Size? {
 
   var buffer = [u8(0); 1024], at = span.start
   while at < span.end {
-    invariant span.start <= at
     invariant every contents: List<u8> {
       if io.holds(file.name, contents) and span.end <= contents.size {
         every offset in span.start..min(at, span.end) { contents[offset] != '\n' }

@@ -57,9 +57,7 @@ proof fn repeated_is_multiple(value: Int, bits: Bits, fields: Int) {
 
   if fields > 0 {
     repeated_is_multiple(value, bits, fields - 1)
-    prove 1 << (fields * bits) == (1 << ((fields - 1) * bits)) * (1 << bits) by {
-      shift_of_sum((fields - 1) * bits, bits)
-    }
+    prove 1 << (fields * bits) == (1 << ((fields - 1) * bits)) * (1 << bits)
   }
 }
 
@@ -106,7 +104,6 @@ proof fn finds_field(
 
   if fields > 0 {
     size = fields * bits
-    prove bits <= size and (fields - 1) * bits == size - bits
     drop_field(copies, code, bits, fields)
     drop_field(ones, 1, bits, fields)
     drop_field(highs, u64(1) << (bits - 1), bits, fields)
@@ -139,12 +136,11 @@ proof fn masks_repeat(packing: Packing, basket: u64, code: Code) {
   claim packing.ones *% code == repeated(code, bits, 64 / bits)
   claim packing.ones == repeated(1, bits, 64 / bits)
   claim packing.highs == repeated(1 << (bits - 1), bits, 64 / bits)
-  claim basket == low_bits(basket, size) by { cases bits }
+  claim basket == low_bits(basket, size)
 
   repeated_is_multiple(code, bits, 64 / bits)
   repeated_is_multiple(1 << (bits - 1), bits, 64 / bits)
-  prove packing.ones == repeated(1, bits, 64 / bits) by { cases bits }
-  prove packing.ones *% code == packing.ones * code by { cases bits }
+  prove packing.ones == repeated(1, bits, 64 / bits)
 }
 
 proof fn has_is_right(packing: Packing, basket: u64, code: Code) {

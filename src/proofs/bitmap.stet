@@ -35,7 +35,6 @@ proof fn count_by_words(words: [u32], is_member: fn(Int) -> Bool) {
     last = words.size - 1
     count_by_words(words[..last], is_member)
     count_in_word(words[last], 32 * last, 32, is_member)
-    range_list_join(0, 32 * last, 32 * words.size)
   }
 }
 
@@ -145,18 +144,6 @@ spec fn Packed.start_of(self, count: Int) -> Int {
   if 0 < count <= @positions.size { @positions[count - 1] + 1 } else { 0 }
 }
 
-// The words are empty from the one before `at` up to that one, or to the end.
-proof fn gap_is_empty(packed: Packed, at: Int) {
-  require 0 <= at <= packed.words.size
-  claim every position in packed.start_of(at)..if at < packed.words.size {
-    Int(packed.positions[at])
-  } else {
-    word_count
-  } {
-    packed.word(position) == 0
-  }
-}
-
 proof fn room_between(positions: [u8], i: Int, j: Int) {
   require ascends(positions), 0 <= i <= j < positions.size
   claim positions[j] - positions[i] >= j - i
@@ -167,10 +154,7 @@ proof fn room_between(positions: [u8], i: Int, j: Int) {
 
 proof fn full_positions(positions: [u8]) {
   require ascends(positions), positions.size == word_count
-  claim every at in 0..word_count { positions[at] == at } by {
-    room_between(positions, 0, at)
-    room_between(positions, at, word_count - 1)
-  }
+  claim every at in 0..word_count { positions[at] == at } by { room_between(positions, 0, at) }
 }
 
 // `add_all` has done the words before `end`, and no others.
@@ -258,7 +242,6 @@ proof fn skip_gap(packed: Packed, other: Bitmap, at: Int, end: Int) {
   claim packed.outside_below(other, 32 * end)
     == packed.outside_below(other, 32 * packed.start_of(at))
 
-  gap_is_empty(packed, at)
   none_pass(
     32 * packed.start_of(at),
     32 * end,

@@ -5,20 +5,6 @@ proof fn reached_are(choices: Choices, group: Group, members: [Size]) {
   require choices.are_of(group, members)
   claim every shopper in 0..capacity {
     choices.any.has(shopper) == group.has_choice(shopper, members)
-  } by {
-    count_range(members, member => group.buyers.has(member, shopper))
-  }
-}
-
-proof fn only_choice(group: Group, shopper: Int, product: Size, members: [Size]) {
-  require group.buyers.has(product, shopper)
-  claim members.count(member => group.buyers.has(member, shopper)) >= members.count_of(product)
-  claim (members.count(member => group.buyers.has(member, shopper)) == members.count_of(product))
-    == group.depends_on(shopper, product, members)
-  decreases members.size
-
-  if members.size > 0 {
-    only_choice(group, shopper, product, members[..members.size - 1])
   }
 }
 
@@ -27,8 +13,6 @@ proof fn dependents_are(choices: Choices, group: Group, members: [Size], member:
   claim every shopper in 0..capacity {
     (group.buyers.has(member, shopper) and not choices.several.has(shopper))
       == group.depends_on(shopper, member, members)
-  } by {
-    if group.buyers.has(member, shopper) { only_choice(group, shopper, member, members) }
   }
 }
 
@@ -44,21 +28,6 @@ proof fn gain_of_adding(group: Group, members: [Size], product: Size, shoppers: 
     )
 }
 
-proof fn choice_without(group: Group, members: [Size], slot: Size, shopper: Int) {
-  require has_no_repeats(members), slot < members.size
-  claim group.has_choice(shopper, members.without(slot))
-    == (group.has_choice(shopper, members)
-      and not group.depends_on(shopper, members[slot], members))
-}
-
-proof fn choice_after_swap(group: Group, members: [Size], slot: Size, product: Size, shopper: Int) {
-  require has_no_repeats(members), slot < members.size
-  claim group.has_choice(shopper, members.with_item_at(slot, product))
-    == (group.buyers.has(product, shopper)
-      or (group.has_choice(shopper, members)
-        and not group.depends_on(shopper, members[slot], members)))
-}
-
 // Removing one loses its dependents.
 proof fn loss_of_removing(group: Group, members: [Size], slot: Size, shoppers: [Int]) {
   require has_no_repeats(members), slot < members.size
@@ -71,7 +40,6 @@ proof fn loss_of_removing(group: Group, members: [Size], slot: Size, shoppers: [
 
   if shoppers.size > 0 {
     loss_of_removing(group, members, slot, shoppers[..shoppers.size - 1])
-    choice_without(group, members, slot, shoppers[shoppers.size - 1])
   }
 }
 
@@ -101,7 +69,6 @@ proof fn gain_of_swapping(
 
   if shoppers.size > 0 {
     gain_of_swapping(group, members, slot, product, shoppers[..shoppers.size - 1])
-    choice_after_swap(group, members, slot, product, shoppers[shoppers.size - 1])
   }
 }
 

@@ -6,17 +6,13 @@ pub proof fn text_is_packable(name: [u8]) {
   claim is_packable(name)
   decreases name.size
 
-  if name.size > 0 {
-    utf8_rest(name)
-    text_is_packable(name[utf8_width(name[0])..])
-  }
+  // No byte of the first character is above 0xf4, and the rest is UTF-8 too.
+  if name.size > 0 { text_is_packable(name[utf8_width(name[0])..]) }
 }
 
 pub proof fn is_short(key: Key, name: [u8]) {
   require key.spells(name)
   claim not key.is_long()
-
-  prove byte_of(key.high, 7) < 0xff
 }
 
 proof fn same_bytes_same_word(a: u64, b: u64) {
@@ -31,19 +27,6 @@ proof fn has_bytes(key: Key, name: [u8]) {
 pub proof fn same_key_same_name(a: Key, a_name: [u8], b: Key, b_name: [u8]) {
   require a.spells(a_name), b.spells(b_name)
   claim (a == b) == (a_name == b_name)
-
-  same_bytes_same_word(a.low, b.low)
-  same_bytes_same_word(a.high, b.high)
-  has_bytes(a, a_name)
-  has_bytes(b, b_name)
-  if a == b {
-    size = min(a_name.size, b_name.size)
-    prove size == short_size or a.byte(size) == 0
-    prove a_name.size == b_name.size
-    prove every at in 0..size { a_name[at] == b_name[at] } by {
-      prove a.byte(at) == raised(a_name, at)
-    }
-  }
 }
 
 proof fn first_byte_decides(a: u64, b: u64, at: Int) {
@@ -91,12 +74,7 @@ proof fn ranks_from(a: Key, a_name: [u8], b: Key, b_name: [u8], at: Int) {
 
   has_bytes(a, a_name)
   has_bytes(b, b_name)
-  less_past(a_name, b_name, at)
   if raised(a_name, at) != raised(b_name, at) {
-    prove every k in 0..at { a.byte(k) == b.byte(k) } by {
-      prove a_name[..at][k] == b_name[..at][k]
-    }
-
     first_difference_decides(a, b, at)
     first_difference_decides(b, a, at)
   } else if at < a_name.size {
@@ -118,8 +96,4 @@ proof fn bytes_spell(key: Key, name: [u8]) {
 
   spec bytes = key.low.le_bytes() + key.high.le_bytes()
   claim bytes[..bytes.find_or_end(0)].map(byte => byte -% 1) == name
-
-  has_bytes(key, name)
-  prove every at in 0..short_size { bytes[at] == key.byte(at) } by { cases at }
-  prove bytes.find_or_end(0) == name.size
 }

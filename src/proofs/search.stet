@@ -16,8 +16,6 @@ proof fn no_swap_helps(history: History, range: Range, slot: Size, product: Size
   }
 
   prove not helps(history, range, :swap(slot, product))
-  prove swapped == range.members[..slot] + [product] + range.members[slot + 1..]
-  prove if product == range.members[slot] { swapped == range.members }
 }
 
 proof fn no_addition_helps(history: History, range: Range, product: Size) {

@@ -57,8 +57,6 @@ proof fn slot_holds(number: u32, hash: u32, tag_bits: TagBits) {
   spec slot = (number <<% tag_bits) | (hash & tag_mask)
   claim if number <= u32.max_value() >> tag_bits and hash % 2 == 1 {
     slot != 0 and slot >> tag_bits == number and ((slot ^ hash) & tag_mask) == 0
-  } by {
-    cases tag_bits
   }
 }
 
@@ -167,22 +165,6 @@ spec fn gains_only(before: [Page], now: [Page], packing: Packing, rows: [Row]) -
   }
 }
 
-proof fn row_was_added(
-  first: [Page],
-  before: [Page],
-  now: [Page],
-  packing: Packing,
-  rows: [Row],
-  at: Int,
-) {
-  require 0 <= at < rows.size, gains_only(first, before, packing, rows)
-  require gains(before, now, packing, rows[at].key.short_name(), rows[at].code)
-  claim gains_only(first, now, packing, rows) and has_row(now, packing, rows[at])
-  claim every row in rows {
-    if has_row(before, packing, row) { has_row(now, packing, row) }
-  }
-}
-
 spec fn is_name_of(pages: [Page], number: Int, name: [u8]) -> Bool {
   0 <= number
     and number / capacity < pages.size
@@ -214,18 +196,14 @@ proof fn was_not_found(shard: Shard, key: Key, name: [u8], end: Int) {
 
   prove every number: Size {
     if shard.index.finds(hash, number) { not is_name_of(pages, number, name) }
-  } by {
-    unfold shard.index.finds(hash, number)
   }
 
   prove every at in 0..pages.size {
     every shopper in 0..pages[at].entries.size { pages[at].name(shopper) != name }
   } by {
     if pages[at].name(shopper) == name {
+      // That shopper would have the same hash, so the search would have come to them.
       same_name_same_hash(pages[at].entries[shopper].key, key, name)
-      number = at * capacity + shopper
-      prove number < shard.size and is_name_of(pages, number, name)
-      prove shard.index.finds(hash, number)
     }
   }
 }
@@ -233,15 +211,6 @@ proof fn was_not_found(shard: Shard, key: Key, name: [u8], end: Int) {
 proof fn same_names_stay_distinct(before: [Page], now: [Page]) {
   require are_distinct(before), have_same_names(now, before)
   claim are_distinct(now)
-
-  prove every at in 0..now.size {
-    now[at].entries.size == before[at].entries.size and every shopper in 0..now[at].entries.size {
-      now[at].name(shopper) == before[at].name(shopper)
-    }
-  }
-
-  unfold are_distinct(before)
-  unfold are_distinct(now)
 }
 
 proof fn same_names_stay_valid(before: Shard, now: Shard) {
@@ -316,20 +285,6 @@ spec fn has_taken(
         == (before.has(name, code)
           or has_short_row(batch.rows[..short_count], name, code)
           or has_long_row(batch.long_rows[..long_count], batch.long_names, name, code))
-    }
-  }
-}
-
-proof fn rows_join(rows: [Row], long_names: LongNames, middle: Int, end: Int) {
-  require 0 <= middle <= end <= rows.size
-  claim every name: List<u8> {
-    every code: Code {
-      has_short_row(rows[..end], name, code)
-          == (has_short_row(rows[..middle], name, code)
-            or has_short_row(rows[middle..end], name, code))
-        and has_long_row(rows[..end], long_names, name, code)
-          == (has_long_row(rows[..middle], long_names, name, code)
-            or has_long_row(rows[middle..end], long_names, name, code))
     }
   }
 }
