@@ -15,7 +15,8 @@
 
 ## Other rules that a user would notice
 - A product that isn't required is stocked only if it's someone's only choice, so room may be left over.
-- Of two products that reach as many, the narrower is preferred if a swap can bring it in. Other ties go to the one that's earlier in the file. The order of the purchases never changes the report.
+- Of two products that reach as many, the narrower is preferred if a swap can bring it in. At each step of the search, other ties go to the one that's earlier in the file. If both ways of filling the shelf end with the same reach and width, the one that goes by shoppers is kept.
+- The order of the purchases never changes the report.
 - One purchase makes someone a buyer, and more add no weight.
 - Names of shoppers, products and columns are compared exactly, with their case, spaces and full-width characters. Widths and `required` may have spaces around them, and `required` may be in capitals.
 - A blank shopper or product, or a product that's listed twice, is an error with its line. No row is skipped, apart from empty lines.

@@ -69,12 +69,27 @@ To time and check the second row, run slow/quarter.py in an empty folder, with t
 
 ## What's proved and what's tested
 
-Proved, for any products and shelf once they've been read:
-- The range fits the shelf's width and its limit on kinds, has every required product, and has no product twice.
-- There's a conflict exactly when the required products alone don't fit.
-- When the search ends, it has counted no gain in reach for any single swap or addition that would keep those rules. That its counts are right, and that it ends, are only tested.
+The proofs are about runs that finish. Only the search is proved to end and never to crash.
+
+Proved of the range, for any products and shelf:
+- It fits the shelf's width and its limit on kinds, has every required product, and has no product twice.
+- The run ends in a conflict exactly when the required products alone don't fit, and then no range is printed.
+
+Proved of the counts, for any bitmaps of buyers once they've been built:
+- The reach, each product's buyers and the number who would lose their only choice equal plain counts, which try each shopper once. That covers the vector code. The reach is never more than the number of shoppers.
+- No single swap or addition that keeps the shelf's rules would raise that plain reach, and no swap for a narrower product would match it. Dropping any product that isn't required would lower it.
+- Those counts, for the range that the search chose, are the ones passed to the code that words the report. The shoppers passed to the code that sorts a product's list are exactly those who bought it and nothing else in the range. The proof stops there, before the sorting and the wording.
+
+Proved of the steps that build those bitmaps, each by itself:
+- If a file doesn't change while it's read, its spans share no line and miss none, and a span's blocks are exactly its lines, in order.
+- Two names of up to 16 bytes have the same key only if they're the same. Longer ones are told apart by their bytes, whatever their hashes. A name comes back as it was packed.
+- A basket gives back just the products that were put in it.
+- Given rows whose keys were made from names, a shard of the table holds each shopper once, with just the purchases in those rows. A group's bitmaps have just the purchases in its page of the table.
 
 Only tested:
-- The reach, the gain of each move and the shoppers who would lose their only choice equal plain counts. The vector counts are compared with counts of sets, and the greedy filling with one that counts every product in every round.
-- Reading the files. The parallel reader of purchases is compared with a plain one, on valid and damaged files, and the table of shoppers with a Map, also while several cores fill it.
-- What's printed, and the exit codes. The lists of shoppers are compared with a plain sort. test/large.py runs the built program on two million purchases, from a file and from a pipe, and checks its report, and every swap, with Python's sets.
+- Parsing the files, and joining those steps: handing each block to the parser, passing rows to the right shard while several cores fill the table, and gathering the shards' pages. So it's tested, and not proved, that the bitmaps hold what the file says. The parallel reader is compared with a plain one, on valid and damaged files, and the table with a Map.
+- Sorting the lists, putting each under its heading, the wording and the exit codes. Reports are compared with plain ones, also for lists that are printed in several stretches.
+- Which range is chosen, of those that no single change improves. The greedy filling is compared with one that counts every product in every round.
+- The built program. test/large.py runs it on two million purchases, from a file and from a pipe, and checks its report, and every swap, with Python's sets. test/long_list.py checks each line of a list of over a million shoppers.
+
+Outside the search, an index or a sum that isn't proved safe is checked as the program runs, and a failed check ends it with exit code 101.
