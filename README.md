@@ -69,7 +69,7 @@ To time and check the second row, run slow/quarter.py in an empty folder, with t
 
 ## What's proved and what's tested
 
-The proofs are about runs that finish. Only the search is proved to end and never to crash.
+The proofs are about runs that finish. Only the search is proved to end, and never to crash unless memory runs out.
 
 Proved of the range, for any products and shelf:
 - It fits the shelf's width and its limit on kinds, has every required product, and has no product twice.
