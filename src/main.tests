@@ -1,5 +1,6 @@
 // These tests run the real main on a simulated machine.
 import random
+import sim
 import system { FakeDisk }
 import tasks
 import server/scenarios { CommandResult, run_command, start_command, write_file }
@@ -161,5 +162,21 @@ test "a reader that goes away ends the tool with 141" with scenarios {
     process = start_command("products.csv purchases.csv -w 240")
     process.close_output()
     expect process.wait_for_exit(1m) == 141
+  })
+}
+
+test "purchases that are exported again during a run aren't mixed with the old ones"
+    with scenarios {
+  with_demo(() => {
+    export = "shopper,product\n" + "old,plum\n".repeat(1000)
+    write_file("purchases.csv", export)
+    (result, _) = sim.pause_at_file_operation(
+      each(1..=20),
+      1m,
+      () => run_command("products.csv purchases.csv -w 75"),
+      _ => write_file("purchases.csv", export.replace("old", "new")),
+    )
+
+    expect result.exit_code == 2 or result.stdout.starts_with("Reach: 1 of 1 shoppers")
   })
 }
