@@ -22,7 +22,8 @@
 - A blank shopper or product, or a product that's listed twice, is an error with its line. No row is skipped, apart from empty lines.
 - The `required` column has to be there even if it's empty, so that a misspelled header can't drop the required products.
 - A conflict is reported before the purchases are read.
-- Input that isn't UTF-8 is reported before any other mistake in that file. Otherwise the first mistake is reported, in the same words wherever in the file it is.
+- A file whose size or modification time changes while it's read is an error, even if it only grew. That's reported in place of any mistake in it.
+- Input that isn't UTF-8 is reported before any other mistake in that file's text. Otherwise the first mistake is reported, in the same words wherever in the file it is.
 - The warning about unlisted products names the first and counts the rest, and the exit code stays 0.
 - The table starts with the product that would be missed most, and shoppers are listed in the byte order of their names.
 - The percentage is rounded down, so 100.0% means everyone.

@@ -9,6 +9,7 @@ import ./purchases
 import ./report
 import ./search
 import ./shelf { Range, Shelf }
+import ./source { Source }
 
 const program = "shelf-range"
 
@@ -33,9 +34,9 @@ Options is cli.Cli {
 type Failure = conflict(Text) | bad_input(Text) | write_failed(Text)
 
 // Runs the reader of a file, or of standard input if there's no path, and words its failure.
-fn load<T: Owned>(path: Path?, reader: fn() -> T fails io.Error | NotUtf8 | BadInput) -> T {
+fn load<T: Owned>(path: Path?, reader: fn(Source) -> T fails io.Error | NotUtf8 | BadInput) -> T {
   name = if path is some(file) { "{file}" } else { "standard input" }
-  reader() catch failure {
+  source.read_unchanged(path, reader) catch failure {
     fail Failure.bad_input(match failure {
       io.Error(e) => e.unquoted()
       NotUtf8(_) => "{name}: it isn't UTF-8 text"
@@ -76,8 +77,8 @@ fn run(options: Options) {
       and any products.parse(_) returned listed { catalog == listed }
   }
 
-  catalog = load(options.products.path(), () => {
-    text = io.reader(options.products.path()).read_all().into_text() else fail NotUtf8 {}
+  catalog = load(options.products.path(), file => {
+    text = file.reader().read_all().into_text() else fail NotUtf8 {}
     products.parse(text)
   })
 
@@ -88,7 +89,7 @@ fn run(options: Options) {
     fail Failure.conflict(report.describe_conflict(conflict))
   }
 
-  bought = load(options.purchases.path(), () => purchases.load(options.purchases.path(), catalog))
+  bought = load(options.purchases.path(), file => purchases.load(file, catalog))
   warn_of_unlisted(bought.unlisted)
 
   range = search.choose(bought.history, required)

@@ -11,6 +11,7 @@ import ./pieces
 import ./rows { Layout, Parser }
 import ./shelf { Product }
 import ./shoppers { Shards, Table }
+import ./source { Source }
 import ./spans { Blocks, Span }
 
 // `unlisted` names what was bought but isn't among the products, in order of first appearance.
@@ -27,13 +28,15 @@ fn expected_shoppers(file_size: Size, sample: [u8]) -> Size {
   file_size / (4 * max(sample.size / (1 + sample.count(byte => byte == '\n')), 4))
 }
 
-// Reads a file, or standard input if there's no path.
-pub fn load(path: Path?, products: [Product], block_bytes: Size = usual_block_bytes) -> Purchases {
+pub fn load(
+  source: Source,
+  products: [Product],
+  block_bytes: Size = usual_block_bytes,
+) -> Purchases {
   require block_bytes > 0
   claim if succeeds { result.history.product_count == products.size }
 
-  file = if path is some(named) { some(io.open(named)) } else { io.open_stdin() }
-  var reader = if file is some(opened) { opened.reader() } else { io.stdin() }
+  var reader = source.reader()
   header = pieces.take_header(edit reader).into_text() else fail NotUtf8 {}
   layout = Layout.of(header, products) catch mistake {
     // The wrong encoding is reported before any other mistake, wherever it shows.
@@ -48,9 +51,9 @@ pub fn load(path: Path?, products: [Product], block_bytes: Size = usual_block_by
   is_short = reader.fill(block_bytes) < block_bytes
   size = reader.size() else 0
   expected = expected_shoppers(size, reader.buffered())
-  if file is some(opened) and size > header.size + piece_bytes {
+  if source.file is some(file) and size > header.size + piece_bytes {
     rows = Span { start: header.size - 1, end: size }
-    if read_by_spans(opened, rows, layout, Table.new(products.size, expected), block_bytes)
+    if read_by_spans(file, rows, layout, Table.new(products.size, expected), block_bytes)
         is some(purchases) {
       return purchases
     }

@@ -6,7 +6,12 @@ with Fs, Disk, FileInfo, FileControl = FakeDisk.new()
 
 fn parse(text: [u8], products: [Product], block_bytes: Size = usual_block_bytes) -> Purchases {
   Fs.files["purchases.csv"] = text
-  load("purchases.csv", products, block_bytes) catch io.Error(e) { panic("{e}") }
+  source.read_unchanged(
+    "purchases.csv",
+    file => load(file, products, block_bytes),
+  ) catch io.Error(e) {
+    panic("{e}")
+  }
 }
 
 const menu: List<Product> = [
