@@ -1,14 +1,16 @@
+import csv
+import random
 import system { FakeDisk }
 
 with Fs, Disk, FileInfo, FileControl = FakeDisk.new()
 
-// Returns the most bytes of a file that are taken at once.
-fn longest_piece(text: [u8], least: Size) -> Size {
+// Returns each part of a file that's taken at once.
+fn pieces_of(text: [u8], least: Size) -> List<List<u8>> {
   Fs.files["purchases.csv"] = text
   var reader = io.reader("purchases.csv")
-  var longest: Size = take_header(edit reader).size
-  while take_rows(edit reader, least) is some(rows) { longest = max(longest, rows.size) }
-  longest
+  var pieces: List<List<u8>> = [take_header(edit reader)]
+  while take_rows(edit reader, least) is some(rows) { pieces.push(rows) }
+  pieces
 }
 
 test "a stray quote or the wrong line ending doesn't make the rest of the file one piece" {
@@ -16,5 +18,20 @@ test "a stray quote or the wrong line ending doesn't make the rest of the file o
     "shopper,product\nc1,5\" roll\n" + "c2,鮭\n".repeat(2000),
     "shopper,product\r" + "c2,鮭\r".repeat(2000),
   )
-  expect longest_piece(text, 64) < 1000
+  expect pieces_of(text, 64).all(piece => piece.size < 1000)
+}
+
+// Until the file ends, nothing tells a quote that's never closed from a long cell.
+test "however a file of short rows is damaged, only an unclosed quote makes a long piece" (
+  seed: u64,
+) {
+  var rng = random.new(seed)
+  marks = ["a", "鮭", ",", "\"", "\n", "\r"]
+  start = List.filled_by(rng.below(12), _ => marks[rng.below(marks.size)]).join("")
+  row = ["c1,鮭", "\"c1\",\"鮭\""][rng.below(2)] + ["\n", "\r\n", "\r"][rng.below(3)]
+  for piece in pieces_of(start + row.repeat(200), 1 + rng.below(40)) {
+    if piece.size > 400 {
+      expect csv.rows(piece.utf8_lossy(), ',') fails csv.ParseError { kind: :unclosed_quote, .. }
+    }
+  }
 }
