@@ -21,6 +21,10 @@ test "a stray quote or the wrong line ending doesn't make the rest of the file o
   expect pieces_of(text, 64).all(piece => piece.size < 1000)
 }
 
+test "a line of stray CRs isn't an empty line before the header" {
+  expect pieces_of("\n\r\r\n\"shopper", 64)[0] == "\n\r\r\n".bytes
+}
+
 // Until the file ends, nothing tells a quote that's never closed from a long cell.
 test "however a file of short rows is damaged, only an unclosed quote makes a long piece" (
   seed: u64,
@@ -34,4 +38,20 @@ test "however a file of short rows is damaged, only an unclosed quote makes a lo
       expect csv.rows(piece.utf8_lossy(), ',') fails csv.ParseError { kind: :unclosed_quote, .. }
     }
   }
+}
+
+fn skip_all(bytes: [u8]) {
+  Fs.files["purchases.csv"] = bytes
+  var reader = io.reader("purchases.csv")
+  skip_rest(edit reader)
+  expect reader.fill(1) == 0
+}
+
+test "what's skipped has to be UTF-8, wherever its characters are cut" {
+  var bytes = copy ("x".repeat(each(0..3)) + "鮭".repeat(skipped_at_once)).bytes
+  skip_all(bytes)
+  expect skip_all(bytes[..bytes.size - 1]) fails NotUtf8 {}
+
+  bytes[each(5, skipped_at_once - 1, skipped_at_once, bytes.size - 1)] = 0xff
+  expect skip_all(bytes) fails NotUtf8 {}
 }

@@ -39,11 +39,7 @@ pub fn load(
   var reader = source.reader()
   header = pieces.take_header(edit reader).into_text() else fail NotUtf8 {}
   layout = Layout.of(header, products) catch mistake {
-    // The wrong encoding is reported before any other mistake, wherever it shows.
-    while pieces.take_rows(edit reader, block_bytes) is some(rows) {
-      if rows.utf8() is none { fail NotUtf8 {} }
-    }
-
+    pieces.skip_rest(edit reader)
     fail mistake
   }
 

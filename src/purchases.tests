@@ -223,6 +223,16 @@ test "a row with two mistakes gets the plain message, however far into the file"
   expect_plain_outcome(text, each(1, usual_block_bytes))
 }
 
+test "a piece that's cut off after a mistake gets the plain message" (seed: u64) {
+  var rng = random.new(seed)
+  var text = pick(edit rng, ["", "shopper,product", "shopper,product\n", "shopper,product\na,鮭\n"])
+  for _ in 0..rng.below(24) {
+    text += pick(edit rng, ["a", "a", "鮭", "\u{feff}", ",", ",", "\"", "\n", "\r", "\r\n"])
+  }
+
+  expect_plain_outcome(text, 1)
+}
+
 test "each shard may have many shoppers, whose rows are in many pieces" {
   var text = "shopper,product\n"
   for row in 0..3000 {
