@@ -1,5 +1,7 @@
+import csv
 import random
 import system { FakeDisk }
+import tasks
 import ./model { Basket, buyer_names, named_history, shopper_names }
 
 with Fs, Disk, FileInfo, FileControl = FakeDisk.new()
@@ -273,4 +275,30 @@ test "a file that gets shorter while it's read is refused" {
     Table.new(menu.size, 0),
     1,
   ) fails io.Error { reason: :busy, .. }
+}
+
+const memory_limit = 1 << 20
+
+// Returns the number of shoppers in a file, which has to be read in less memory than its size.
+fn count_in_little_memory(text: [u8]) -> Int {
+  require text.size > memory_limit
+
+  Fs.files["purchases.csv"] = text
+  tasks.isolated(limits: tasks.Limits { memory: memory_limit }, () => {
+    source.read_unchanged("purchases.csv", file => load(file, menu, 1024)).history.shopper_count()
+  })
+}
+
+test "a mistake is reported without holding the file, whichever reader meets it" {
+  good_rows = each(0, 10_000)
+  (bad_rows, kind) = each(
+    ("c1,鮭\r".repeat(200_000), csv.ErrorKind.bare_cr),
+    ("c1,5\" roll\n" + "c1,鮭\n".repeat(200_000), csv.ErrorKind.bare_quote),
+    ("\"c1\",\"鮭\" ".repeat(200_000), csv.ErrorKind.text_after_quote),
+  )
+  text = "shopper,product\n" + "c1,鮭\n".repeat(good_rows) + bad_rows
+  expect count_in_little_memory(text) fails BadInput {
+    line: good_rows + 2,
+    problem: :not_csv(kind),
+  }
 }
