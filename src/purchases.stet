@@ -69,7 +69,10 @@ pub fn load(
   Purchases { history: table.into_history(), unlisted: findings.unlisted.keys() }
 }
 
-// `rows` starts at the header's LF. Returns none if a row seems wrong.
+// A line that's longer than a span may be all the rest of the file, as when rows end in CR.
+type LongLine {}
+
+// `rows` starts at the header's LF. Returns none if a row seems wrong, or is very long.
 fn read_by_spans(
   file: io.File,
   rows: Span,
@@ -79,14 +82,16 @@ fn read_by_spans(
 ) -> Purchases? {
   claim if succeeds and result is some(found) { found.history.product_count == table.product_count }
 
-  parts = rows.split(blocks_per_span * block_bytes)
+  span_bytes = blocks_per_span * block_bytes
+  parts = rows.split(span_bytes)
   var unlisted = Set<Text>()
   with Shards = edit table.shards {
     unlisted_by_span = cores.map(parts, span => {
       var parser = Parser.new(), blocks = Blocks.of(file, rows.end, span, block_bytes)
+      if blocks.bytes_left() > 2 * span_bytes { fail LongLine {} }
       while blocks.next(file) { parser.add_block(layout, blocks.current()) }
       parser.finish()
-    }) catch BadInput(_) {
+    }) catch BadInput(_) | LongLine(_) {
       return none
     }
 

@@ -70,6 +70,8 @@ pub type Blocks { at: Size, end: Size, buffer: List<u8>, block_size: Size = 0 }
 // Returns the lines that `next` last read.
 pub fn Blocks.current(self) -> [u8] { @buffer[..@block_size] }
 
+pub fn Blocks.bytes_left(self) -> Size { @end - @at }
+
 spec fn Blocks.rest(self, contents: [u8]) -> [u8] {
   if @end <= contents.size { contents[@at..@end] } else { [] }
 }
