@@ -302,3 +302,8 @@ test "a mistake is reported without holding the file, whichever reader meets it"
     problem: :not_csv(kind),
   }
 }
+
+test "a whole store's purchases name the same unlisted products again and again" {
+  rows = List.filled_by(500, at => "c1,unlisted product {at}\n").join("")
+  expect count_in_little_memory("shopper,product\n" + rows.repeat(200)) == 1
+}
