@@ -307,3 +307,11 @@ test "a whole store's purchases name the same unlisted products again and again"
   rows = List.filled_by(500, at => "c1,unlisted product {at}\n").join("")
   expect count_in_little_memory("shopper,product\n" + rows.repeat(200)) == 1
 }
+
+test "repeating the same rows takes no more memory, whatever is in them" {
+  shopper = each("c#", "a customer with a long name #", "\"c\n#\"")
+  product = each("鮭", "\"tuna, mayo\"", "unlisted product #")
+  rows = List.filled_by(500, at => "{shopper},{product}\n".replace("#", "{at}")).join("")
+  text = "shopper,product\n" + rows.repeat((2 * memory_limit).ceil_div(rows.size))
+  expect count_in_little_memory(text) == 500
+}
