@@ -84,18 +84,21 @@ fn read_by_spans(
 
   span_bytes = blocks_per_span * block_bytes
   parts = rows.split(span_bytes)
-  var unlisted = Set<Text>()
-  with Shards = edit table.shards {
-    unlisted_by_span = cores.map(parts, span => {
-      var parser = Parser.new(), blocks = Blocks.of(file, rows.end, span, block_bytes)
-      if blocks.bytes_left() > 2 * span_bytes { fail LongLine {} }
-      while blocks.next(file) { parser.add_block(layout, blocks.current()) }
-      parser.finish()
-    }) catch BadInput(_) | LongLine(_) {
+  unlisted = with Shards = edit table.shards {
+    cores.fold(
+      parts,
+      :in_order,
+      Set<Text>(),
+      span => {
+        var parser = Parser.new(), blocks = Blocks.of(file, rows.end, span, block_bytes)
+        if blocks.bytes_left() > 2 * span_bytes { fail LongLine {} }
+        while blocks.next(file) { parser.add_block(layout, blocks.current()) }
+        parser.finish()
+      },
+      (edit all, take names) => all.add_all(names),
+    ) catch BadInput(_) | LongLine(_) {
       return none
     }
-
-    for names in unlisted_by_span { unlisted.add_all(names) }
   }
 
   Purchases { history: table.into_history(), unlisted: unlisted.keys() }
