@@ -39,6 +39,11 @@ test "someone who buys only unlisted products is still a shopper" {
   expect purchases.history.shopper_count() == 3 and buyer_names(purchases.history, 0) == ["b"]
 }
 
+test "columns that are ignored may have the same name, as after a join" {
+  history = parse("id,shopper,id,product\n1,a,7,鮭\n", menu).history
+  expect buyer_names(history, 0) == ["a"]
+}
+
 test "mistakes are reported with their lines" {
   expect parse("customer,product\n", menu) fails BadInput {
     line: 1,
