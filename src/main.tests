@@ -85,6 +85,31 @@ test "the order and the repeats of the purchases don't change the report" (seed:
   })
 }
 
+// Adds a few columns, anywhere, to a file that has no quotes.
+fn with_other_columns(file: [u8], edit rng: random.Rng) -> Text {
+  headings = ["", "id", "note", "Product"]
+  var rows = file.utf8_lossy().lines().map(line => line.split(',').map(cell => "{cell}"))
+  for _ in 0..rng.below(5) {
+    (column, heading) = (rng.below(rows[0].size + 1), headings[rng.below(headings.size)])
+    for at, edit row in rows {
+      row.insert(column, if at == 0 { heading } else { "plum" })
+    }
+  }
+
+  rows.map(row => row.join(",") + "\n").join("")
+}
+
+test "other columns don't change the report, whatever they're called" (seed: u64) with scenarios {
+  var rng = random.new(seed)
+  products_file = with_other_columns(demo_products, edit rng)
+  purchases_file = with_other_columns(demo_purchases, edit rng)
+  with_demo(() => {
+    write_file("products.csv", products_file)
+    expect run_command("products.csv - -w 240 -k 12", input: purchases_file)
+      == CommandResult { stdout: demo_summary + demo_lists }
+  })
+}
+
 test "unlisted products get a warning, and their buyers count as shoppers" with scenarios {
   with_demo(() => {
     result = run_command("products.csv - -w 75", input: "shopper,product\na,plum\nb,Plum\nb,tea\n")
