@@ -21,6 +21,7 @@
 - Names of shoppers, products and columns are compared exactly, with their case, spaces and full-width characters. Widths and `required` may have spaces around them, and `required` may be in capitals.
 - A blank shopper or product, or a product that's listed twice, is an error with its line. No row is skipped, apart from empty lines.
 - The `required` column has to be there even if it's empty, so that a misspelled header can't drop the required products.
+- A header that repeats a column that's used is an error. Other columns may share a name.
 - A conflict is reported before the purchases are read.
 - A file whose size or modification time changes while it's read is an error, even if it only grew. That's reported in place of any mistake in it.
 - Input that isn't UTF-8 is reported before any other mistake in that file's text. Otherwise the first mistake is reported, in the same words wherever in the file it is.

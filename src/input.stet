@@ -4,6 +4,7 @@ import csv
 pub type Problem =
   | not_csv(csv.ErrorKind)
   | missing_column(Text)
+  | repeated_column(Text)
   | blank_cell(column: Text)
   | bad_width(Text)
   | bad_required(Text)
@@ -16,6 +17,7 @@ pub fn Problem.message(self) -> Text {
   match self {
     :not_csv(kind) => "{kind.message()}"
     :missing_column(name) => "the header has no column named \"{name}\""
+    :repeated_column(name) => "the header has more than one column named \"{name}\""
     :blank_cell(column) => "the {column} is blank"
     :bad_width(cell) => "the width \"{cell}\" isn't a whole number from 1 to {Int.max_value()}"
     :bad_required(cell) => "required is \"{cell}\", but has to be yes, no or empty"
@@ -23,26 +25,46 @@ pub fn Problem.message(self) -> Text {
   }
 }
 
-// Reads the header, and returns a reader of the rows below it.
-pub fn open(text: Str) -> csv.Reader {
-  csv.named_reader(text, ',') catch e { fail BadInput { line: e.line, problem: :not_csv(e.kind) } }
+// The rows below a header. The CSV library's own reader of headers would refuse any name that's
+// repeated, even that of a column which isn't used.
+pub type Rows { pub readonly headings: List<Text>, reader: csv.Reader }
+
+// Reads the header.
+pub fn Rows.of(text: Str) -> Rows {
+  var reader = csv.reader(text, ',')
+  headings: List<Text> = if read_row(edit reader) { reader.row } else { [] }
+  reader.max_cells = headings.size
+  Rows { headings, reader }
+}
+
+fn read_row(edit reader: csv.Reader) -> Bool {
+  reader.next() catch e {
+    kind = if e.kind is :too_many_cells { csv.ErrorKind.wrong_cell_count } else { e.kind }
+    fail BadInput { line: e.line, problem: :not_csv(kind) }
+  }
 }
 
 // Moves on to the next row, or returns false if there's none.
-pub fn next_row(edit rows: csv.Reader) -> Bool {
-  rows.next() catch e { fail BadInput { line: e.line, problem: :not_csv(e.kind) } }
+pub fn Rows.next(edit self) -> Bool {
+  if not read_row(edit @reader) { return false }
+  if @reader.row.size != @headings.size { fail @mistake(:not_csv(:wrong_cell_count)) }
+  true
 }
 
-pub fn find_column(rows: csv.Reader, name: Str) -> Int {
-  rows.names.find_where(each => each == name)
-    else fail BadInput { line: rows.line, problem: :missing_column(name) }
+// Returns the failure for a problem in the current row, or at first in the header.
+pub fn Rows.mistake(self, take problem: Problem) -> BadInput {
+  BadInput { line: @reader.line, problem }
 }
+
+pub fn Rows.find_column(self, name: Str) -> Int {
+  if @headings.count(heading => heading == name) > 1 { fail @mistake(:repeated_column(name)) }
+  @headings.find_where(heading => heading == name) else fail @mistake(:missing_column(name))
+}
+
+pub fn Rows.cell(self, column: Int) -> Str { @reader.row[column] }
 
 // Returns a cell of the current row that names a shopper or a product.
-pub fn name_in(rows: csv.Reader, column: Int, heading: Str) -> Str {
-  if rows.row[column].is_blank() {
-    fail BadInput { line: rows.line, problem: :blank_cell(heading) }
-  }
-
-  rows.row[column]
+pub fn Rows.name_in(self, column: Int) -> Str {
+  if @cell(column).is_blank() { fail @mistake(:blank_cell(@headings[column])) }
+  @cell(column)
 }

@@ -147,6 +147,10 @@ test "each mistake in the products is put in words" with scenarios {
     mistakes: List<(Text, Text)> = [
       ("product,width\n", "line 1: the header has no column named \"required\""),
       (
+        "product,width,required,width\n",
+        "line 1: the header has more than one column named \"width\"",
+      ),
+      (
         "product,width,required\na,0,\n",
         "line 2: the width \"0\" isn't a whole number from 1 to 9223372036854775807",
       ),

@@ -18,25 +18,24 @@ pub fn parse(text: Str) -> List<Product> {
     }
   }
 
-  var rows = input.open(text)
-  name_column = input.find_column(rows, "product")
-  width_column = input.find_column(rows, "width")
+  var rows = input.Rows.of(text)
+  name_column = rows.find_column("product")
+  width_column = rows.find_column("width")
 
   // This column can't be left out, or a misspelled header would make every product optional.
-  required_column = input.find_column(rows, "required")
+  required_column = rows.find_column("required")
 
   var products = List<Product>(), names = Set<Text>()
-  while input.next_row(edit rows) {
+  while rows.next() {
     invariant every product in products { names.has(product.name) }
 
-    line = rows.line
-    name = input.name_in(rows, name_column, "product")
-    if not names.add(name) { fail BadInput { line, problem: :repeated_product(name) } }
+    name = rows.name_in(name_column)
+    if not names.add(name) { fail rows.mistake(:repeated_product(name)) }
 
-    width = parse_width(rows.row[width_column])
-      else fail BadInput { line, problem: :bad_width(rows.row[width_column]) }
-    is_required = parse_required(rows.row[required_column].trim().lower_ascii())
-      else fail BadInput { line, problem: :bad_required(rows.row[required_column]) }
+    width = parse_width(rows.cell(width_column))
+      else fail rows.mistake(:bad_width(rows.cell(width_column)))
+    is_required = parse_required(rows.cell(required_column).trim().lower_ascii())
+      else fail rows.mistake(:bad_required(rows.cell(required_column)))
     products.push(Product { name, width, is_required })
   }
 

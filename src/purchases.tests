@@ -50,6 +50,11 @@ test "mistakes are reported with their lines" {
     problem: :missing_column("shopper"),
   }
 
+  expect parse("shopper,product,shopper\n", menu) fails BadInput {
+    line: 1,
+    problem: :repeated_column("shopper"),
+  }
+
   expect parse("shopper,product\na,鮭\n,鮭\n", menu) fails BadInput {
     line: 3,
     problem: :blank_cell("shopper"),
@@ -69,17 +74,17 @@ test "mistakes are reported with their lines" {
 // The first version of `parse`, which reads a row at a time into one table.
 fn plain_parse(bytes: [u8], products: [Product]) -> Purchases {
   text = bytes.utf8() else fail NotUtf8 {}
-  var rows = input.open(text)
-  shopper_column = input.find_column(rows, "shopper")
-  product_column = input.find_column(rows, "product")
+  var rows = input.Rows.of(text)
+  shopper_column = rows.find_column("shopper")
+  product_column = rows.find_column("product")
 
   var positions = Map<Text, Size>()
   for at, product in products { positions[product.name] = at }
 
   var baskets = Map<Text, Basket>(), unlisted = Set<Text>()
-  while input.next_row(edit rows) {
-    edit basket = baskets.get_or_insert(input.name_in(rows, shopper_column, "shopper"), [])
-    name = input.name_in(rows, product_column, "product")
+  while rows.next() {
+    edit basket = baskets.get_or_insert(rows.name_in(shopper_column), [])
+    name = rows.name_in(product_column)
     if positions.get(name) is some(product) { basket.push(product) } else { unlisted.add(name) }
   }
 

@@ -25,12 +25,12 @@ pub type Layout {
 }
 
 pub fn Layout.of(header: Str, products: [Product]) -> Layout {
-  reader = input.open(header)
+  reader = input.Rows.of(header)
   Layout {
     header,
-    column_count: reader.names.size,
-    shopper_column: input.find_column(reader, "shopper"),
-    product_column: input.find_column(reader, "product"),
+    column_count: reader.headings.size,
+    shopper_column: reader.find_column("shopper"),
+    product_column: reader.find_column("product"),
     catalog: Catalog.of(products),
   }
 }
@@ -51,10 +51,10 @@ pub fn Parser.add_block(edit self, layout: Layout, block: [u8]) {
 
 fn Parser.add_any_block(edit self, layout: Layout, block: [u8]) {
   with_header = layout.header + (block.utf8() else fail NotUtf8 {})
-  var rows = input.open(with_header)
-  while input.next_row(edit rows) {
-    shopper = input.name_in(rows, layout.shopper_column, "shopper")
-    product = input.name_in(rows, layout.product_column, "product")
+  var rows = input.Rows.of(with_header)
+  while rows.next() {
+    shopper = rows.name_in(layout.shopper_column)
+    product = rows.name_in(layout.product_column)
     @batches.add(shopper, @code_of(layout.catalog, product))
   }
 }
