@@ -226,6 +226,7 @@ fn version(path: Str, name: Str, note_bytes: Size) -> Text {
 
 test "whenever a file is rewritten, the result is for one version, or the run is refused"
     with scenarios {
+  set_time_limit(120s)
   (path, note_bytes) =
     each(("products.csv", 3000), ("purchases.csv", 3000), ("purchases.csv", 270_000))
   (before, after) =
