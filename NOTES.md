@@ -4,6 +4,11 @@
 - **What limits a shelf?** The spec speaks of both "a dozen kinds" and "shelf widths". Here each product has a width and the shelf has one, and a limit on kinds is optional. A product takes one facing.
 - **What is a "permitted swap"?** Here it exchanges one product of the range that isn't required for one outside it, such that the range still fits.
 - **What about purchases of a product that has no width,** such as one that's discontinued? Here it can't be chosen, its buyers still count as shoppers, and a warning names it.
+- **Should a file that's still being added to be read?** Here it's refused if it grows during the read, since its last row may be cut short. The other choice is to report on the rows so far. A file or a pipe whose writer has paused or died can't be told from a finished one, and its report is for the rows that are there.
+- **Should a repeated header be skipped,** as when two months' files are joined by `cat`? Here it's a row: it adds a shopper named "shopper" to the total, who bought the unlisted "product". The reach and the range don't change.
+- **How long may a row be?** Here there's no limit. So after a quote that opens a cell and is never closed, the file is held up to the next quote, in about three times its size, before the mistake is reported. A limit such as 1 MB would prevent that, and refuse any longer row.
+- **Is a range that no single change improves good enough?** The spec asks no more. In 600 small random cases, 16 fell short of the best possible reach, the worst by 11%.
+- **How large may a shelf be?** The spec's holds a dozen kinds. Here there's no limit, but every swap counts all the products again, so choosing over a thousand kinds can take minutes.
 
 ## Rules that always hold
 1. The reach is the number of different shoppers who bought something in the range. Nobody is counted twice or left out.

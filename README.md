@@ -47,7 +47,7 @@ Both files are UTF-8 CSV with a header row. Columns may be in any order, and oth
 | `-k`, `--kinds N` | The most kinds of product to stock. Without it, only the width limits the range. |
 | `-s`, `--summary` | Leaves out the lists of shoppers. |
 
-It exits with 0 if it proposed a range, 1 if the required products don't fit, 2 for a mistake in an option or a file, and 3 if the output couldn't be written.
+It exits with 0 if it proposed a range, 1 if the required products don't fit, 2 for a mistake in an option or a file, or a file that changed while it was read, and 3 if the output couldn't be written. A pipe that's closed early, as by `head`, ends it with 141.
 
 ## How it chooses
 
@@ -63,7 +63,11 @@ Each product has a bitmap of its buyers, kept without its empty words, and vecto
 | 5 million | 1 million | 2,000 | 210 | 0.3 s | 70 MB |
 | 5 million | 1 million | 2,000 | 2,000 | 3.5 s | 150 MB |
 
-These are for a file that's in the system's cache, with the lists of shoppers printed. The purchases are read a block at a time, so memory follows the number of shoppers more than the file's size. A run takes about 1.3 times as long without AVX-512, and two to three times as long for a pipe, for cells in quotes, or for shoppers' names of over 16 bytes.
+These are for a file that's in the system's cache, with the lists of shoppers printed. A run takes about 1.3 times as long without AVX-512, and two to three times as long for a pipe, for cells in quotes, or for shoppers' names of over 16 bytes.
+
+In the last row every product fits, so nothing is swapped. Swaps are slow on so large a shelf: choosing 1,000 of 2,000 products takes about 10 s, and 1,450 of them about 45 s.
+
+The purchases are read a block at a time, so memory mostly follows the number of shoppers. Shoppers who each buy many different products add about 3 bytes a purchase.
 
 To time and check the second row, run slow/quarter.py in an empty folder, with the built program's path in `PROGRAM`. It takes a few minutes, and writes 1.8 GB.
 
@@ -88,6 +92,8 @@ Proved of the steps that build those bitmaps, each by itself:
 
 Only tested:
 - Parsing the files, and joining those steps: handing each block to the parser, passing rows to the right shard while several cores fill the table, and gathering the shards' pages. So it's tested, and not proved, that the bitmaps hold what the file says. The parallel reader is compared with a plain one, on valid and damaged files, and the table with a Map.
+- Refusing a file that changes while it's read, which is noticed by its size and time. Each file is rewritten before each step of a run.
+- Memory. Files with repeated rows, or with a mistake other than an unclosed quote, are read in less memory than their size.
 - Sorting the lists, putting each under its heading, the wording and the exit codes. Reports are compared with plain ones, also for lists that are printed in several stretches.
 - Which range is chosen, of those that no single change improves. The greedy filling is compared with one that counts every product in every round.
 - The built program. test/large.py runs it on two million purchases, from a file and from a pipe, and checks its report, and every swap, with Python's sets. test/long_list.py checks each line of a list of over a million shoppers.
