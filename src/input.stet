@@ -1,4 +1,4 @@
-// What the two CSV files have in common: a header that names the columns, and errors with a line.
+// What the CSV files have in common: a header that names the columns, and errors with a line.
 import csv
 
 pub type Problem =
@@ -9,6 +9,8 @@ pub type Problem =
   | bad_width(Text)
   | bad_required(Text)
   | repeated_product(Text)
+  | bad_size(column: Text, cell: Text)
+  | repeated_store(Text)
 
 pub data BadInput { line: Int, problem: Problem }
 pub data NotUtf8 {}
@@ -22,6 +24,9 @@ pub fn Problem.message(self) -> Text {
     :bad_width(cell) => "the width \"{cell}\" isn't a whole number from 1 to {Int.max_value()}"
     :bad_required(cell) => "required is \"{cell}\", but has to be yes, no or empty"
     :repeated_product(name) => "the product \"{name}\" is listed twice"
+    :bad_size(column, cell) =>
+      "{column} is \"{cell}\", but has to be a whole number from 0 to {Size.largest()}"
+    :repeated_store(name) => "the store \"{name}\" is listed twice"
   }
 }
 
@@ -63,7 +68,7 @@ pub fn Rows.find_column(self, name: Str) -> Int {
 
 pub fn Rows.cell(self, column: Int) -> Str { @reader.row[column] }
 
-// Returns a cell of the current row that names a shopper or a product.
+// Returns a cell of the current row that names a shopper, a product or a store.
 pub fn Rows.name_in(self, column: Int) -> Str {
   if @cell(column).is_blank() { fail @mistake(:blank_cell(@headings[column])) }
   @cell(column)
