@@ -1,6 +1,7 @@
 // A slow and obvious model of shoppers, written from the spec, for the other tests to compare with.
 import random
 import ./bitmap { Bitmap, Builder, capacity }
+import ./chain { Chain, Purchase }
 import ./history { Group, History }
 import ./names { Key, LongNames, Names, long_hash, short_size }
 
@@ -76,4 +77,33 @@ pub fn buyer_names(history: History, product: Size) -> List<Text> {
         .map(shopper => group.shoppers.text(shopper))
     })
     .sorted()
+}
+
+// A row of a chain's purchases. The product after the last stands for unlisted ones.
+pub data Sale { store: Size, shopper: Text, product: Size }
+
+// A third of the shoppers have long names.
+pub fn random_sales(
+  edit rng: random.Rng,
+  count: Size,
+  stores: Size,
+  shoppers: Size,
+  products: Size,
+) -> List<Sale> {
+  List.filled_by(count, _ => {
+    number = rng.below(shoppers)
+    shopper = "{number}".pad_start(if number % 3 == 0 { 20 } else { 0 }, '0')
+    Sale { store: rng.below(stores), shopper, product: rng.below(products + 1) }
+  })
+}
+
+pub fn chain_of(sales: [Sale], stores: Size, products: Size) -> Chain {
+  var numbers = Map<Text, u32>(), by_store = List.filled(stores, List<Purchase>())
+  for sale in sales {
+    next = u32(numbers.size)
+    shopper = numbers.get_or_insert(sale.shopper, next)
+    by_store[sale.store].push(Purchase { shopper, product: u32(sale.product) })
+  }
+
+  Chain { product_count: products, shoppers: packed(numbers.keys()), by_store }
 }

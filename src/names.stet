@@ -209,6 +209,13 @@ pub fn LongNames.clear(edit self) { @bytes.clear() }
 
 pub data Names { keys: List<Key>, long_names: LongNames }
 
+pub fn Names.new() -> Names { Names { keys: [], long_names: LongNames.new() } }
+
+// Adds the name that has this key. If it's long, it's copied from `source`.
+pub fn Names.push(edit self, key: Key, source: LongNames) {
+  @keys.push(if key.is_long() { @long_names.add(source.get(key), key.low) } else { key })
+}
+
 pub fn Names.text(self, at: Int) -> Text {
   // A name comes back as it was packed.
   claim every name: List<u8> {
