@@ -36,6 +36,14 @@ pub fn load(
   require block_bytes > 0
   claim if succeeds { result.history.product_count == products.size }
 
+  (table, unlisted) = fill_table(source, products, block_bytes)
+  Purchases { history: table.into_history(), unlisted: unlisted.keys() }
+}
+
+fn fill_table(source: Source, products: [Product], block_bytes: Size) -> (Table, Set<Text>) {
+  require block_bytes > 0
+  claim if succeeds { result.0.product_count == products.size }
+
   var reader = source.reader()
   header = pieces.take_header(edit reader).into_text() else fail NotUtf8 {}
   layout = Layout.of(header, products) catch mistake {
@@ -50,8 +58,8 @@ pub fn load(
   if source.file is some(file) and size > header.size + piece_bytes {
     rows = Span { start: header.size - 1, end: size }
     if read_by_spans(file, rows, layout, Table.new(products.size, expected), block_bytes)
-        is some(purchases) {
-      return purchases
+        is some(filled) {
+      return filled
     }
   }
 
@@ -66,7 +74,7 @@ pub fn load(
   }
 
   if findings.mistake is some(mistake) { fail mistake }
-  Purchases { history: table.into_history(), unlisted: findings.unlisted.keys() }
+  (table, take findings.unlisted)
 }
 
 // A line that's longer than a span may be all the rest of the file, as when rows end in CR.
@@ -79,8 +87,8 @@ fn read_by_spans(
   layout: Layout,
   take table: Table,
   block_bytes: Size,
-) -> Purchases? {
-  claim if succeeds and result is some(found) { found.history.product_count == table.product_count }
+) -> (Table, Set<Text>)? {
+  claim if succeeds and result is some(filled) { filled.0.product_count == table.product_count }
 
   span_bytes = blocks_per_span * block_bytes
   parts = rows.split(span_bytes)
@@ -101,7 +109,7 @@ fn read_by_spans(
     }
   }
 
-  Purchases { history: table.into_history(), unlisted: unlisted.keys() }
+  (table, unlisted)
 }
 
 // What some rows held. A mistake's line is counted as if they came straight after the header.

@@ -269,9 +269,14 @@ test "a file with no line break in a cell is read by spans, without starting aga
   Fs.files["purchases.csv"] = text.bytes
   layout = Layout.of("shopper,product\n", menu)
   rows = Span { start: 15, end: text.size }
-  purchases =
-    read_by_spans(io.open("purchases.csv"), rows, layout, Table.new(menu.size, 0), each(1..6))
-  expect purchases is some(found) and shopper_names(found.history) == ["a", "b", "c"]
+  (table, _) = read_by_spans(
+    io.open("purchases.csv"),
+    rows,
+    layout,
+    Table.new(menu.size, 0),
+    each(1..6),
+  ) else panic("it gave up")
+  expect shopper_names(table.into_history()) == ["a", "b", "c"]
 }
 
 test "a file that gets shorter while it's read is refused" {

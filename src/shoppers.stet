@@ -576,12 +576,16 @@ pub fn Table.new(product_count: Size, expected: Size) -> Table {
   Table { product_count, shards }
 }
 
-pub fn Table.into_history(take self) -> History {
+// Each shopper is in one of the pages.
+pub fn Table.into_pages(take self) -> List<Page> {
   var pages = List<Page>()
   for edit each in @shards { pages.append(each.shard.pages.take()) }
-  @shards.clear()
+  pages
+}
 
+pub fn Table.into_history(take self) -> History {
   product_count = @product_count
+  var pages = @into_pages()
   bounds = List.filled_by(
     pages.size.ceil_div(pages_per_part) + 1,
     part => min(part * pages_per_part, pages.size),
