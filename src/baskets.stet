@@ -79,6 +79,15 @@ pub inline fn Packing.with_code(self, basket: u64, code: Code) -> u64 {
   (basket <<% Int(u64(@bits) & if_new)) | (code & if_new)
 }
 
+// Adds the shopper to the list with each code in the basket.
+pub fn Packing.list(self, basket: u64, shopper: Size, edit purchases: List<(Size, Code)>) {
+  var rest = basket
+  while rest != 0 {
+    purchases.push((shopper, u32(rest & ((u64(1) << @bits) - 1))))
+    rest >>= @bits
+  }
+}
+
 // Adds the shopper to the bitmap of each code in the basket, and perhaps to bitmap 0. It takes
 // several fields at a time, even if some are empty, since their number can't be predicted.
 pub inline fn Packing.unpack(self, basket: u64, shopper: Member, edit buyers: Builder) {

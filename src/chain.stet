@@ -1,7 +1,9 @@
 // Who has bought what, in which of a chain's stores.
+import ./baskets { Code, Packing }
 import ./bitmap { Builder, capacity }
 import ./history { Group, History }
 import ./names { Names }
+import ./shopper_page { Page }
 
 // `shopper` is a position in the chain's shoppers, and `product` one in the list of products. All
 // unlisted products share the position after the last.
@@ -9,6 +11,39 @@ pub data Purchase { shopper: u32, product: u32 }
 
 // A shopper is in `shoppers` once, however many stores they use. A store may have a purchase twice.
 pub data Chain { product_count: Size, shoppers: Names, by_store: List<List<Purchase>> }
+
+// One table of shoppers serves the whole chain, so that nobody is in it twice. To that table, the
+// same product in two stores is two products. This is how many it then has, counting the unlisted
+// ones as one in each store.
+pub fn code_count(store_count: Size, product_count: Size) -> Size {
+  store_count * (product_count + 1)
+}
+
+// Returns the table's code for a product in a store.
+pub fn code_in_store(store: Size, product_code: Code, product_count: Size) -> Code {
+  u32(store * (product_count + 1) + product_code)
+}
+
+// Returns the positions of the store and the product that a code stands for.
+fn store_and_product(code: Code, product_count: Size) -> (Int, Int) {
+  ((Int(code) - 1) / (product_count + 1), (Int(code) - 1) % (product_count + 1))
+}
+
+// Frees each page once it's used, so that the two aren't both in memory.
+pub fn Chain.of(take pages: List<Page>, store_count: Size, product_count: Size) -> Chain {
+  packing = Packing.of(code_count(store_count, product_count))
+  var shoppers = Names.new(), by_store = List.filled(store_count, List<Purchase>())
+  for page in take pages {
+    first = shoppers.keys.size
+    for entry in page.entries { shoppers.push(entry.key, page.long_names) }
+    for (shopper, code) in page.purchases(packing) {
+      (store, product) = store_and_product(code, product_count)
+      by_store[store].push(Purchase { shopper: u32(first + shopper), product: u32(product) })
+    }
+  }
+
+  Chain { product_count, shoppers, by_store }
+}
 
 // Returns the history that a file of just this store's rows would give.
 pub fn Chain.history_of(self, store: Size) -> History {

@@ -1,21 +1,25 @@
-// Reads the file of purchases, which has the columns shopper and product.
+// Reads the file of purchases, which has the columns shopper and product, and for a chain, store.
 //
 // Most of a run's time goes here, so all cores work on it. Each reads its own spans of a large
 // file, on the guess that every line break ends a row. If a row then seems wrong, or the input is a
 // pipe, the pieces are cut in order, which finds the true ends of rows and the line of a mistake.
 import cores
 import io
+import ./chain { Chain }
 import ./history { History }
 import ./input { BadInput, NotUtf8 }
 import ./pieces
-import ./rows { Layout, Parser }
+import ./rows { Layout, Parser, Unlisted }
 import ./shelf { Product }
 import ./shoppers { Shards, Table }
 import ./source { Source }
 import ./spans { Blocks, Span }
+import ./stores { Store }
 
 // `unlisted` names what was bought but isn't among the products, in order of first appearance.
 pub data Purchases { history: History, unlisted: List<Text> }
+
+pub data ChainPurchases { chain: Chain, unlisted: Unlisted }
 
 // A block stays in the second-level cache while it's parsed. Tests use smaller ones.
 const usual_block_bytes = 128 << 10
@@ -36,19 +40,42 @@ pub fn load(
   require block_bytes > 0
   claim if succeeds { result.history.product_count == products.size }
 
-  (table, unlisted) = fill_table(source, products, block_bytes)
-  Purchases { history: table.into_history(), unlisted: unlisted.keys() }
+  (table, unlisted) = fill_table(source, products, none, block_bytes)
+  Purchases { history: table.into_history(), unlisted: unlisted.products.keys() }
 }
 
-fn fill_table(source: Source, products: [Product], block_bytes: Size) -> (Table, Set<Text>) {
+pub fn load_chain(
+  source: Source,
+  products: [Product],
+  stores: [Store],
+  block_bytes: Size = usual_block_bytes,
+) -> ChainPurchases {
   require block_bytes > 0
-  claim if succeeds { result.0.product_count == products.size }
+
+  (table, unlisted) = fill_table(source, products, stores, block_bytes)
+  ChainPurchases { chain: Chain.of(table.into_pages(), stores.size, products.size), unlisted }
+}
+
+fn fill_table(
+  source: Source,
+  products: [Product],
+  stores: [Store]?,
+  block_bytes: Size,
+) -> (Table, Unlisted) {
+  require block_bytes > 0
+  claim if succeeds and stores is none { result.0.product_count == products.size }
 
   var reader = source.reader()
   header = pieces.take_header(edit reader).into_text() else fail NotUtf8 {}
-  layout = Layout.of(header, products) catch mistake {
+  layout = Layout.of(header, products, stores) catch mistake {
     pieces.skip_rest(edit reader)
     fail mistake
+  }
+
+  code_count = if stores is some(listed) {
+    chain.code_count(listed.size, products.size)
+  } else {
+    products.size
   }
 
   piece_bytes = blocks_per_piece * block_bytes
@@ -57,13 +84,13 @@ fn fill_table(source: Source, products: [Product], block_bytes: Size) -> (Table,
   expected = expected_shoppers(size, reader.buffered())
   if source.file is some(file) and size > header.size + piece_bytes {
     rows = Span { start: header.size - 1, end: size }
-    if read_by_spans(file, rows, layout, Table.new(products.size, expected), block_bytes)
+    if read_by_spans(file, rows, layout, Table.new(code_count, expected), block_bytes)
         is some(filled) {
       return filled
     }
   }
 
-  var table = Table.new(products.size, expected)
+  var table = Table.new(code_count, expected)
   findings = with Shards = edit table.shards {
     // Starting the other cores would take longer than reading one block.
     if is_short {
@@ -87,24 +114,18 @@ fn read_by_spans(
   layout: Layout,
   take table: Table,
   block_bytes: Size,
-) -> (Table, Set<Text>)? {
+) -> (Table, Unlisted)? {
   claim if succeeds and result is some(filled) { filled.0.product_count == table.product_count }
 
   span_bytes = blocks_per_span * block_bytes
   parts = rows.split(span_bytes)
   unlisted = with Shards = edit table.shards {
-    cores.fold(
-      parts,
-      :in_order,
-      Set<Text>(),
-      span => {
-        var parser = Parser.new(), blocks = Blocks.of(file, rows.end, span, block_bytes)
-        if blocks.bytes_left() > 2 * span_bytes { fail LongLine {} }
-        while blocks.next(file) { parser.add_block(layout, blocks.current()) }
-        parser.finish()
-      },
-      (edit all, take names) => all.add_all(names),
-    ) catch BadInput(_) | LongLine(_) {
+    cores.fold(parts, :in_order, Unlisted {}, span => {
+      var parser = Parser.new(), blocks = Blocks.of(file, rows.end, span, block_bytes)
+      if blocks.bytes_left() > 2 * span_bytes { fail LongLine {} }
+      while blocks.next(file) { parser.add_block(layout, blocks.current()) }
+      parser.finish()
+    }, Unlisted.append) catch BadInput(_) | LongLine(_) {
       return none
     }
   }
@@ -113,7 +134,7 @@ fn read_by_spans(
 }
 
 // What some rows held. A mistake's line is counted as if they came straight after the header.
-type Findings { lines: Int = 0, unlisted: Set<Text> = Set(), mistake: BadInput? = none }
+type Findings { lines: Int = 0, unlisted: Unlisted = Unlisted {}, mistake: BadInput? = none }
 
 fn Findings.append(edit self, take later: Findings) {
   if @mistake is none and later.mistake is some(mistake) {
@@ -121,7 +142,7 @@ fn Findings.append(edit self, take later: Findings) {
   }
 
   @lines += later.lines
-  @unlisted.add_all(later.unlisted)
+  @unlisted.append(later.unlisted)
 }
 
 fn findings_in(rows: [u8], layout: Layout) -> Findings {

@@ -2,7 +2,9 @@ import csv
 import random
 import system { FakeDisk }
 import tasks
+import ./input { Problem }
 import ./model { Basket, buyer_names, named_history, shopper_names }
+import ./shelf { Shelf }
 
 with Fs, Disk, FileInfo, FileControl = FakeDisk.new()
 
@@ -329,4 +331,80 @@ test "repeating the same rows takes no more memory, whatever is in them" {
   rows = List.filled_by(500, at => "{shopper},{product}\n".replace("#", "{at}")).join("")
   text = "shopper,product\n" + rows.repeat((2 * memory_limit).ceil_div(rows.size))
   expect count_in_little_memory(text) == 500
+}
+
+const branches: List<Store> = [
+  Store { name: "新宿", shelf: Shelf { width: 1 } },
+  Store { name: "Ueno, east", shelf: Shelf { width: 1 } },
+  Store { name: "new", shelf: Shelf { width: 1 } },
+  Store { name: "K", shelf: Shelf { width: 1 } },
+]
+
+fn parse_chain(text: [u8], block_bytes: Size = usual_block_bytes) -> ChainPurchases {
+  Fs.files["purchases.csv"] = text
+  source.read_unchanged(
+    "purchases.csv",
+    file => load_chain(file, menu, branches, block_bytes),
+  ) catch io.Error(e) {
+    panic("{e}")
+  }
+}
+
+test "a chain's rows go to their own stores, and those of unlisted stores count nowhere" (
+  seed: u64,
+) {
+  var rng = random.new(seed)
+  var rows = List<(Text, Text, Text)>(), text = "shopper,store,product\n"
+  for _ in 0..rng.below(if rng.below(4) == 0 { 150 } else { 12 }) {
+    store = pick(edit rng, ["新宿", "新宿", "Ueno, east", "K", "k", "x\ny"])
+    shopper = pick(edit rng, ["", "a".repeat(16)]) + "{rng.below(4)}"
+    product = if rng.below(4) == 0 { "tea {rng.below(9)}" } else { menu[rng.below(menu.size)].name }
+    rows.push((store, shopper, product))
+    text += "{shopper},\"{store}\",\"{product}\"\n"
+  }
+
+  bought = parse_chain(text, if rng.below(2) == 0 { usual_block_bytes } else { 1 + rng.below(99) })
+  listed = rows.filter(row => branches.any(store => store.name == row.0))
+  others = rows.filter(row => not listed.has(row))
+  expect bought.unlisted.stores.keys() == Set.of(others.map(row => row.0)).keys()
+  expect bought.unlisted.products.keys()
+    == Set.of(listed.map(row => row.2).filter(name => name.starts_with("tea"))).keys()
+  expect bought.chain.shoppers.keys.size == Set.of(listed.map(row => row.1)).size
+
+  for at, store in branches {
+    own = rows.filter(row => row.0 == store.name).map(row => "{row.1},\"{row.2}\"\n")
+    expect outcome_of(() => Purchases { history: bought.chain.history_of(at), unlisted: [] })
+      == outcome_of(() => Purchases {
+        ..plain_parse("shopper,product\n" + own.join(""), menu),
+        unlisted: [],
+      })
+  }
+}
+
+test "a chain's mistakes are reported with their lines, even in an unlisted store's rows" {
+  expect parse_chain("shopper,product\n") fails BadInput {
+    line: 1,
+    problem: :missing_column("store"),
+  }
+
+  expect parse_chain("store,shopper,product,store\n") fails BadInput {
+    line: 1,
+    problem: :repeated_column("store"),
+  }
+
+  (row, problem) = each(
+    (" ,a,鮭", Problem.blank_cell("store")),
+    ("closed,,鮭", Problem.blank_cell("shopper")),
+    ("closed,a,", Problem.blank_cell("product")),
+    ("closed,a", Problem.not_csv(:wrong_cell_count)),
+  )
+  text = "store,shopper,product\n" + "K,a,鮭\n".repeat(50) + "{row}\nK,a,鮭\n"
+  expect parse_chain(text, each(1, usual_block_bytes)) fails BadInput { line: 52, problem: problem }
+}
+
+test "without a list of stores, the store column is ignored" {
+  expect_plain_outcome(
+    "store,shopper,product,store\n" + ",a,鮭,\nK,b,鮭,x\n".repeat(9),
+    usual_block_bytes,
+  )
 }

@@ -2,6 +2,7 @@
 //
 // Vector code reads blocks that have no quotes, empty lines or mistakes. It gives up on any other,
 // and the CSV library reads that one from its start. A purchase that's added twice counts once.
+// The library also reads all of a chain's rows, which is fast enough beside the stores' searches.
 import masks
 import cpu/simd
 import cpu/simd512
@@ -10,10 +11,12 @@ import ./catalog { Catalog, is_odd, lanes, longest_name }
 import ./cells {
   cells_in, count_line_break_bytes, find_cells, have_endings, longest_block, starts_in, window_size,
 }
+import ./chain { code_in_store }
 import ./input { BadInput, NotUtf8 }
 import ./names { Key, short_size }
 import ./shelf { Product }
 import ./shoppers { Batches }
+import ./stores { Store }
 
 // What the header and the list of products say about every row.
 pub type Layout {
@@ -22,9 +25,12 @@ pub type Layout {
   shopper_column: Size,
   product_column: Size,
   catalog: Catalog,
+  stores: StoreColumn?,  // none unless the run is for a chain
 }
 
-pub fn Layout.of(header: Str, products: [Product]) -> Layout {
+type StoreColumn { column: Size, positions: Map<Text, Size>, product_count: Size }
+
+pub fn Layout.of(header: Str, products: [Product], stores: [Store]? = none) -> Layout {
   reader = input.Rows.of(header)
   Layout {
     header,
@@ -32,20 +38,42 @@ pub fn Layout.of(header: Str, products: [Product]) -> Layout {
     shopper_column: reader.find_column("shopper"),
     product_column: reader.find_column("product"),
     catalog: Catalog.of(products),
+    stores: if stores is some(listed) {
+      StoreColumn.of(reader, listed, products.size)
+    } else {
+      none
+    },
   }
 }
 
-// One core's work on a piece of the file.
-pub type Parser { batches: Batches, unlisted: Set<Text>, starts: List<u32> = [] }
+fn StoreColumn.of(reader: input.Rows, stores: [Store], product_count: Size) -> StoreColumn {
+  var positions = Map<Text, Size>()
+  for at, store in stores { positions[store.name] = at }
+  StoreColumn { column: reader.find_column("store"), positions, product_count }
+}
 
-pub fn Parser.new() -> Parser { Parser { batches: Batches.new(), unlisted: Set() } }
+// The names that rows had but the other files don't list, in order of first appearance.
+pub data Unlisted { products: Set<Text> = Set(), stores: Set<Text> = Set() }
+
+pub fn Unlisted.append(edit self, take later: Unlisted) {
+  @products.add_all(later.products)
+  @stores.add_all(later.stores)
+}
+
+// One core's work on a piece of the file.
+pub type Parser { batches: Batches, unlisted: Unlisted, starts: List<u32> = [] }
+
+pub fn Parser.new() -> Parser { Parser { batches: Batches.new(), unlisted: Unlisted {} } }
 
 // A smaller batch spends too much of its time on the lock, and on waiting for its first rows.
 const least_batch_rows = 256
 
 // Reads whole rows. A failure's line is counted as if they came straight after the header.
 pub fn Parser.add_block(edit self, layout: Layout, block: [u8]) {
-  if not @add_simple_block(layout, block) { @add_any_block(layout, block) }
+  if layout.stores is not none or not @add_simple_block(layout, block) {
+    @add_any_block(layout, block)
+  }
+
   @batches.flush(least_batch_rows)
 }
 
@@ -55,18 +83,31 @@ fn Parser.add_any_block(edit self, layout: Layout, block: [u8]) {
   while rows.next() {
     shopper = rows.name_in(layout.shopper_column)
     product = rows.name_in(layout.product_column)
-    @batches.add(shopper, @code_of(layout.catalog, product))
+    if layout.stores is some(stores) {
+      store = @position_of(stores, rows.name_in(stores.column)) else continue
+      @batches.add(
+        shopper,
+        code_in_store(store, @code_of(layout.catalog, product), stores.product_count),
+      )
+    } else {
+      @batches.add(shopper, @code_of(layout.catalog, product))
+    }
   }
 }
 
 fn Parser.code_of(edit self, catalog: Catalog, product: Str) -> Code {
   if catalog.find(product) is some(code) { return code }
-  @unlisted.add(product)
+  @unlisted.products.add(product)
   catalog.unlisted_code
 }
 
-// Returns the unlisted products, in order of first appearance.
-pub fn Parser.finish(take self) -> Set<Text> {
+fn Parser.position_of(edit self, stores: StoreColumn, store: Str) -> Size? {
+  if stores.positions.get(store) is some(position) { return position }
+  @unlisted.stores.add(store)
+  none
+}
+
+pub fn Parser.finish(take self) -> Unlisted {
   @batches.flush()
   take @unlisted
 }

@@ -153,6 +153,14 @@ pub inline fn Page.add_code(edit self, packing: Packing, shopper: Member, code: 
   @entries[shopper].basket = packing.only(code)
 }
 
+// Returns the shopper's position and the code for each purchase. Some may be there twice.
+pub fn Page.purchases(self, packing: Packing) -> List<(Size, Code)> {
+  var purchases = List<(Size, Code)>()
+  for shopper, entry in @entries { packing.list(entry.basket, shopper, edit purchases) }
+  for spill in @spills { packing.list(spill.basket, spill.shopper, edit purchases) }
+  purchases
+}
+
 // The group has the page's shoppers, and each is a buyer of just what the page says.
 spec fn is_group_of(group: Group, page: Page, packing: Packing, product_count: Int) -> Bool {
   group.shoppers.keys == page.entries.map(entry => entry.key)
