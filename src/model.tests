@@ -107,3 +107,9 @@ pub fn chain_of(sales: [Sale], stores: Size, products: Size) -> Chain {
 
   Chain { product_count: products, shoppers: packed(numbers.keys()), by_store }
 }
+
+// A shopper is reached if, in at least one store, they bought there something in that store's
+// range.
+pub fn plain_chain_reach(sales: [Sale], ranges: [List<Size>]) -> Int {
+  Set.of(sales.filter(sale => ranges[sale.store].has(sale.product)).map(sale => sale.shopper)).size
+}
