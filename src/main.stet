@@ -1,32 +1,40 @@
-// The command: reads the two files, runs the search and prints the report.
+// The command: reads the files, runs the search and prints the report.
 import cli
 import cores
 import io
 import printf { replace_control_chars }
+import ./chain_report
 import ./input { BadInput, NotUtf8 }
+import ./plans { Plan }
 import ./products
 import ./purchases
 import ./report
 import ./search
 import ./shelf { Range, Shelf }
 import ./source { Source }
+import ./stores
 
 const program = "shelf-range"
 
 // Picks products for a shelf, so that many different shoppers find something they buy.
 data Options {
-  products: cli.File,         // a CSV file with the columns product, width and required
+  products: cli.File,  // a CSV file with the columns product, width and required
   purchases: cli.FileOrDash,  // a CSV file with the columns shopper and product, or - for stdin
-  width: Size,                // the shelf's width, in the same unit as the products' widths
-  kinds: Size?,               // the most kinds of product to stock
-  summary: Bool,              // count the shoppers who depend on each product, but don't list them
+  width: Size?,  // the shelf's width, in the same unit as the products' widths
+  kinds: Size?,  // the most kinds of product to stock
+  stores: cli.File?,  // a CSV file with the columns store, width and kinds, to choose for each
+  summary: Bool,  // count the shoppers who depend on each product, but don't list them
 }
+  where width is not none or stores is not none, "--width is needed, or else --stores",
+    width is none or stores is none, "--width can't be given with --stores",
+    kinds is none or stores is none, "--kinds can't be given with --stores"
 
 Options is cli.Cli {
   products as "PRODUCTS",
   purchases as "PURCHASES",
   width as "-w --width",
   kinds as "-k --kinds",
+  stores as "--stores FILE",
   summary as "-s --summary"
 }
 
@@ -45,18 +53,30 @@ fn load<T: Owned>(path: Path?, reader: fn(Source) -> T fails io.Error | NotUtf8 
   }
 }
 
-fn warn_of_unlisted(names: [Text]) {
+fn read_text(file: Source) -> Text { file.reader().read_all().into_text() else fail NotUtf8 {} }
+
+const unlisted_product = "was bought, but isn't a listed product and can't be chosen"
+const unlisted_store = "isn't a listed store, so its purchases aren't counted"
+
+fn warn_of_unlisted(names: [Text], problem: Str) {
   first = names.first() else return
   others = if names.size > 1 { " (and {names.size - 1} more like it)" } else { "" }
-  io.print_error(
-    "{program}: warning: \"{replace_control_chars(first)}\" was bought, but isn't a listed product and can't be chosen{others}"
-  )
+  io.print_error("{program}: warning: \"{replace_control_chars(first)}\" {problem}{others}")
 }
 
-fn run(options: Options) {
+// A report prints beside parallel work, where the function that `with_stdout` passes can't be
+// called. That still fails if any of what `print` writes is lost.
+inline fn with_output(print: fn()) {
+  io.with_stdout(_ => print()) catch e {
+    fail Failure.write_failed("the output is incomplete: {e.text()}")
+  }
+}
+
+fn run_shelf(options: Options) {
   // The range that's printed is the search's, for the shelf and the files that were given.
   claim before report.print_range(history, range, _, _, _) {
-    range.shelf == Shelf { width: options.width, max_kinds: options.kinds }
+    options.width == range.shelf.width
+      and options.kinds == range.shelf.max_kinds
       and any products.parse(_) returned listed { range.products == listed }
       and any purchases.load(_, listed, _) returned bought {
         listed == range.products and identical(history, bought.history)
@@ -73,34 +93,62 @@ fn run(options: Options) {
   // A conflict is reported exactly when the required products don't fit.
   claim (fails Failure.conflict(_)) == (Range.of_required failed _)
   claim before Range.of_required(catalog, shelf) {
-    shelf == Shelf { width: options.width, max_kinds: options.kinds }
+    options.width == shelf.width
+      and options.kinds == shelf.max_kinds
       and any products.parse(_) returned listed { catalog == listed }
   }
 
-  catalog = load(options.products.path(), file => {
-    text = file.reader().read_all().into_text() else fail NotUtf8 {}
-    products.parse(text)
-  })
-
+  catalog = load(options.products.path(), file => products.parse(read_text(file)))
   required = Range.of_required(catalog, Shelf {
-    width: options.width,
+    width: options.width else panic("without --stores, there's a --width"),
     max_kinds: options.kinds,
   }) catch conflict {
     fail Failure.conflict(report.describe_conflict(conflict))
   }
 
   bought = load(options.purchases.path(), file => purchases.load(file, catalog))
-  warn_of_unlisted(bought.unlisted)
+  warn_of_unlisted(bought.unlisted, unlisted_product)
 
   range = search.choose(bought.history, required)
-
-  // The report prints beside parallel work, where the function that `with_stdout` passes can't be
-  // called. It still fails if any of this output is lost.
-  io.with_stdout(_ => {
+  with_output(() => {
     report.print_range(bought.history, range, not options.summary, bytes => Stdout.write(bytes))
-  }) catch e {
-    fail Failure.write_failed("the output is incomplete: {e.text()}")
+  })
+}
+
+// Returns the exit code.
+fn run_chain(options: Options, stores_path: Path) -> u8 {
+  catalog = load(options.products.path(), file => products.parse(read_text(file)))
+  listed = load(stores_path, file => stores.parse(read_text(file)))
+  bought = load(options.purchases.path(), file => purchases.load_chain(file, catalog, listed))
+  warn_of_unlisted(bought.unlisted.stores.keys(), unlisted_store)
+  warn_of_unlisted(bought.unlisted.products.keys(), unlisted_product)
+
+  chosen = plans.choose(bought.chain, catalog, listed)
+  for at, plan in chosen {
+    :conflict(conflict) = plan else continue
+    name = replace_control_chars(listed[at].name)
+    io.print_error("{program}: store \"{name}\": {report.describe_conflict(conflict)}")
   }
+
+  with_output(() => {
+    chain_report.print_chain(
+      bought.chain,
+      catalog,
+      listed,
+      chosen,
+      not options.summary,
+      bytes => Stdout.write(bytes),
+    )
+  })
+
+  if chosen.all(Plan.has_range) { 0 } else { 1 }
+}
+
+// Returns the exit code.
+fn run(options: Options) -> u8 {
+  if options.stores is some(file) { return run_chain(options, file.path()) }
+  run_shelf(options)
+  0
 }
 
 fn main() -> u8 {
@@ -114,8 +162,6 @@ fn main() -> u8 {
     }
 
     io.print_error("{program}: {message}")
-    return exit_code
+    exit_code
   }
-
-  0
 }

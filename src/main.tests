@@ -251,3 +251,321 @@ test "whenever a file is rewritten, the result is for one version, or the run is
     expect [of_before, of_after, refusal("{path}: it has changed since it was read")].has(result)
   })
 }
+
+const rice_balls = "product,width,required\nsalmon,80,\ntuna,80,\nplum,75,yes\nkelp,75,\n"
+const chain_command = "products.csv purchases.csv --stores stores.csv"
+
+fn with_chain(products_file: Str, stores_file: Str, purchases_file: Str, scene: fn()) {
+  files = [
+    ("products.csv", products_file.bytes),
+    ("stores.csv", stores_file.bytes),
+    ("purchases.csv", purchases_file.bytes),
+  ]
+  scenarios.run(main, autostart: false, files: files, scene)
+}
+
+test "a chain's report is followed by each store's" with scenarios {
+  purchases = """
+    store,shopper,product
+    Kanda,c1,tuna
+    Ueno,c1,salmon
+    Ueno,c2,salmon
+    Ueno,c3,salmon
+    Ueno,c4,kelp
+    Ueno,c5,kelp
+    Ueno,c6,tuna
+    Kanda,c7,tuna
+    Kanda,c7,tuna
+    Kanda,c8,salmon
+    Kanda,c9,plum
+    Ueno,c9,plum
+
+    """
+  stdout = """
+    Chain reach: 7 of 9 shoppers (77.7%)
+    Stores with a range: 2 of 2
+
+    Product  Stores  Only choice of
+    salmon        1               2
+    kelp          1               2
+    tuna          1               1
+    plum          2               1
+
+    Store: Ueno
+    Reach: 6 of 7 shoppers (85.7%)
+    Width: 230 of 240
+    Kinds: 3
+
+    Product  Width  Buyers  Only choice of  Required
+    salmon      80       3               3
+    kelp        75       2               2
+    plum        75       1               1  yes
+
+    Without salmon, 3 shoppers would lose their only choice:
+      c1
+      c2
+      c3
+
+    Without kelp, 2 shoppers would lose their only choice:
+      c4
+      c5
+
+    Without plum, 1 shopper would lose their only choice:
+      c9
+
+    Store: Kanda
+    Reach: 3 of 4 shoppers (75.0%)
+    Width: 155 of 240
+    Kinds: 2 of 2
+
+    Product  Width  Buyers  Only choice of  Required
+    tuna        80       2               2
+    plum        75       1               1  yes
+
+    Without tuna, 2 shoppers would lose their only choice:
+      c1
+      c7
+
+    Without plum, 1 shopper would lose their only choice:
+      c9
+
+    """
+  with_chain(rice_balls, "store,width,kinds\nUeno,240,\nKanda,240,2\n", purchases, () => {
+    expect run_command("products.csv purchases.csv --stores stores.csv") == CommandResult { stdout }
+  })
+}
+
+test "a shopper who uses several stores counts once, and --summary leaves out the lists"
+    with scenarios {
+  purchases = """
+    store,shopper,product
+    North,a,salmon
+    East,a,salmon
+    North,b,salmon
+    North,c,kelp
+    South,d,kelp
+    South,b,kelp
+    South,e,salmon
+    East,f,salmon
+    East,c,kelp
+
+    """
+  stdout = """
+    Chain reach: 4 of 6 shoppers (66.6%)
+    Stores with a range: 3 of 3
+
+    Product  Stores  Only choice of
+    salmon        2               2
+    kelp          1               1
+
+    Store: North
+    Reach: 2 of 3 shoppers (66.6%)
+    Width: 80 of 100
+    Kinds: 1 of 1
+
+    Product  Width  Buyers  Only choice of  Required
+    salmon      80       2               2
+
+    Store: South
+    Reach: 2 of 3 shoppers (66.6%)
+    Width: 75 of 100
+    Kinds: 1 of 1
+
+    Product  Width  Buyers  Only choice of  Required
+    kelp        75       2               2
+
+    Store: East
+    Reach: 2 of 3 shoppers (66.6%)
+    Width: 80 of 80
+    Kinds: 1
+
+    Product  Width  Buyers  Only choice of  Required
+    salmon      80       2               2
+
+    """
+  with_chain(
+    "product,width,required\nkelp,75,\nsalmon,80,\n",
+    "kinds,store,width,region\n1,North,100,x\n1,South,100,x\n,East,80,y\n",
+    purchases,
+    () => {
+      expect run_command("products.csv purchases.csv --stores stores.csv --summary")
+        == CommandResult { stdout }
+    },
+  )
+}
+
+test "a store's conflict exits with 1, and the other stores still get their ranges" with scenarios {
+  purchases = """
+    store,shopper,product
+    Kiosk,c1,plum
+    Kiosk,c2,salmon
+    Ueno,c2,salmon
+    Ueno,c3,salmon
+    Ueno,c4,kelp
+    Cart,c5,salmon
+
+    """
+  stdout = """
+    Chain reach: 2 of 5 shoppers (40.0%)
+    Stores with a range: 1 of 3
+
+    Product  Stores  Only choice of
+    salmon        1               2
+    plum          1               0
+
+    Store: Kiosk
+    No range: the required products don't fit.
+
+    Store: Ueno
+    Reach: 2 of 3 shoppers (66.6%)
+    Width: 155 of 160
+    Kinds: 2 of 12
+
+    Product  Width  Buyers  Only choice of  Required
+    salmon      80       2               2
+    plum        75       0               0  yes
+
+    Without salmon, 2 shoppers would lose their only choice:
+      c2
+      c3
+
+    Without plum, nobody would lose their only choice.
+
+    Store: Cart
+    No range: the required products don't fit.
+
+    """
+  stderr = """
+    shelf-range: store "Kiosk": the required products don't fit the shelf
+    They need a width of 75, and it has 70.
+      plum (width 75)
+    shelf-range: store "Cart": the required products don't fit the shelf
+    They number 1, and the limit on kinds is 0.
+      plum (width 75)
+
+    """
+  with_chain(
+    rice_balls,
+    "store,width,kinds\nKiosk,70,\nUeno,160,12\nCart,500,0\n",
+    purchases,
+    () => {
+      expect run_command("products.csv purchases.csv --stores stores.csv")
+        == CommandResult { exit_code: 1, stdout, stderr }
+    },
+  )
+}
+
+test "an unlisted store counts nowhere, and a store with no rows still gets a report"
+    with scenarios {
+  purchases = """
+    store,shopper,product
+    Closed,c1,tuna
+    新宿,c2,kelp
+    Closed,c2,tuna
+    新宿,c3,gone
+    Closed,c4,tuna
+
+    """
+  stdout = """
+    Chain reach: 1 of 2 shoppers (50.0%)
+    Stores with a range: 2 of 2
+
+    Product  Stores  Only choice of
+    kelp          1               1
+    plum          2               0
+
+    Store: 新宿
+    Reach: 1 of 2 shoppers (50.0%)
+    Width: 150 of 160
+    Kinds: 2
+
+    Product  Width  Buyers  Only choice of  Required
+    kelp        75       1               1
+    plum        75       0               0  yes
+
+    Store: New
+    Reach: 0 of 0 shoppers
+    Width: 75 of 240
+    Kinds: 1 of 3
+
+    Product  Width  Buyers  Only choice of  Required
+    plum        75       0               0  yes
+
+    """
+  stderr = """
+    shelf-range: warning: "Closed" isn't a listed store, so its purchases aren't counted
+    shelf-range: warning: "gone" was bought, but isn't a listed product and can't be chosen
+
+    """
+  with_chain(rice_balls, "store,width,kinds\n新宿,160,\nNew,240,3\n", "", () => {
+    expect run_command("products.csv - --stores stores.csv --summary", input: purchases)
+      == CommandResult { stdout, stderr }
+  })
+}
+
+test "if nothing is stocked, the chain has no table" with scenarios {
+  purchases = """
+    store,shopper,product
+    Ueno,c1,salmon
+
+    """
+  stdout = """
+    Chain reach: 0 of 1 shoppers (0.0%)
+    Stores with a range: 1 of 1
+
+    Store: Ueno
+    Reach: 0 of 1 shoppers (0.0%)
+    Width: 0 of 79
+    Kinds: 0
+
+    """
+  with_chain(
+    "product,width,required\nsalmon,80,\n",
+    "store,width,kinds\nUeno,79,\n",
+    purchases,
+    () => {
+      expect run_command("products.csv purchases.csv --stores stores.csv")
+        == CommandResult { stdout }
+    },
+  )
+}
+
+test "a mistake in a chain's files exits with 2, and outranks a conflict" with scenarios {
+  with_chain(
+    rice_balls,
+    "store,width,kinds\nKiosk,70,\nUeno,240,\n",
+    "store,shopper,product\nUeno,c1,salmon\n,c2,kelp\n",
+    () => {
+      expect run_command(chain_command) == refusal("purchases.csv: line 3: the store is blank")
+
+      write_file("purchases.csv", "store,shopper,product\nUeno,c1,salmon\n")
+      write_file("stores.csv", "store,width,kinds\nUeno,240,\nKanda,160,2\nUeno,200,3\n")
+      expect run_command(chain_command)
+        == refusal("stores.csv: line 4: the store \"Ueno\" is listed twice")
+      write_file("stores.csv", "store,width,kinds\nKiosk,70,\nUeno,240,-1\n")
+      expect run_command(chain_command) == refusal(
+        "stores.csv: line 3: kinds is \"-1\", but has to be a whole number from 0 to 72057594037927936"
+      )
+      write_file("stores.csv", concat(["store,width\n", [0x8d, 0xf8]]))
+      expect run_command(chain_command) == refusal("stores.csv: it isn't UTF-8 text")
+      expect run_command("products.csv purchases.csv --stores x")
+        == refusal("x: no such file or folder")
+    },
+  )
+}
+
+test "the shelves come from either --stores or the other options" with scenarios {
+  with_chain(
+    rice_balls,
+    "store,width,kinds\nUeno,240,\n",
+    "store,shopper,product\nUeno,c1,salmon\n",
+    () => {
+      expect run_command("{chain_command} --kinds 12")
+        == refusal("--kinds can't be given with --stores (see --help)")
+      expect run_command("{chain_command} --width 240")
+        == refusal("--width can't be given with --stores (see --help)")
+      expect run_command("products.csv purchases.csv --kinds 12")
+        == refusal("--width is needed, or else --stores (see --help)")
+    },
+  )
+}

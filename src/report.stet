@@ -118,14 +118,18 @@ fn entry_for(coverage: Coverage, range: Range, member: Size) -> Entry {
 }
 
 fn summary(reach: Int, shoppers: Int, range: Range) -> Text {
-  share = if shoppers > 0 { " ({percentage(reach, shoppers)})" } else { "" }
   limit = if range.shelf.max_kinds is some(kinds) { " of {kinds}" } else { "" }
   """
-    Reach: {reach} of {shoppers} shoppers{share}
+    Reach: {describe_reach(reach, shoppers)}
     Width: {range.shelf.width - range.spare_width} of {range.shelf.width}
     Kinds: {range.members.size}{limit}
 
     """
+}
+
+pub fn describe_reach(reach: Int, shoppers: Int) -> Text {
+  share = if shoppers > 0 { " ({percentage(reach, shoppers)})" } else { "" }
+  "{reach} of {shoppers} shoppers{share}"
 }
 
 // Rounds down, so that 100.0% means everyone.

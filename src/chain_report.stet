@@ -1,0 +1,85 @@
+// Words the results for a chain: its own numbers, and then each store's report.
+import parallel
+import printf { replace_control_chars }
+import unicode
+import ./chain { Chain }
+import ./plans { Plan }
+import ./report { describe_reach, print_range }
+import ./shelf { Product }
+import ./stores { Store }
+import ./totals { Totals }
+
+const stores_per_stretch = 256
+
+pub fn print_chain(
+  chain: Chain,
+  products: [Product],
+  stores: [Store],
+  plans: [Plan],
+  lists_shoppers: Bool,
+  print: nonblocking fn([u8]),
+) {
+  totals = Totals.of(chain, plans)
+  print(summary(totals.reach, chain.shoppers.keys.size, plans.count(Plan.has_range), stores.size))
+  entries = ranked_entries(products, plans, totals)
+  if not entries.is_empty() { print("\n{product_table(entries)}") }
+
+  for first in 0..stores.size by stores_per_stretch {
+    count = min(stores.size - first, stores_per_stretch)
+    reports = parallel.filled_by(count, offset => {
+      store_report(chain, first + offset, plans[first + offset], lists_shoppers)
+    })
+
+    for offset, text in reports {
+      print("\nStore: {replace_control_chars(stores[first + offset].name)}\n")
+      print(text)
+    }
+  }
+}
+
+fn summary(reach: Int, shoppers: Int, with_range: Int, stores: Int) -> Text {
+  """
+    Chain reach: {describe_reach(reach, shoppers)}
+    Stores with a range: {with_range} of {stores}
+
+    """
+}
+
+// A product that's in some range.
+type Entry { name: Text, stores: Int, dependents: Int }
+
+// The product that would be missed most comes first, and ties are in the order of the file.
+fn ranked_entries(products: [Product], plans: [Plan], totals: Totals) -> List<Entry> {
+  var entries = List<Entry>()
+  for at, product in products {
+    stores = plans.count(plan => plan.stocks(at))
+    if stores > 0 {
+      entries.push(Entry { name: product.name, stores, dependents: totals.dependents[at] })
+    }
+  }
+
+  entries.sort_by_int(entry => -entry.dependents)
+  entries
+}
+
+fn product_table(entries: [Entry]) -> Text {
+  var rows: List<List<Text>> = [["Product", "Stores", "Only choice of"]]
+  for entry in entries {
+    rows.push([entry.name, "{entry.stores}", "{entry.dependents}"])
+  }
+
+  unicode.format_table(rows, [:left, :right, :right])
+}
+
+// The store's history is built again, since keeping them all would hold each name once for every
+// store that the shopper uses.
+fn store_report(chain: Chain, store: Size, plan: Plan, lists_shoppers: Bool) -> List<u8> {
+  var text = List<u8>()
+  match plan {
+    :range(range) =>
+      print_range(chain.history_of(store), range, lists_shoppers, bytes => text.extend(bytes))
+    :conflict(_) => text.extend("No range: the required products don't fit.\n")
+  }
+
+  text
+}
