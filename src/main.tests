@@ -4,6 +4,7 @@ import sim
 import system { FakeDisk }
 import tasks
 import server/scenarios { CommandResult, run_command, start_command, write_file }
+import ./model { Sale, random_sales }
 
 const demo_products: [u8] = embed "../demo/products.csv"
 const demo_purchases: [u8] = embed "../demo/purchases.csv"
@@ -566,6 +567,85 @@ test "the shelves come from either --stores or the other options" with scenarios
         == refusal("--width can't be given with --stores (see --help)")
       expect run_command("products.csv purchases.csv --kinds 12")
         == refusal("--width is needed, or else --stores (see --help)")
+    },
+  )
+}
+
+fn purchases_of(sales: [Sale]) -> Text {
+  "store,shopper,product\n"
+    + sales.map(sale => "s{sale.store},{sale.shopper},p{sale.product}\n").join("")
+}
+
+test "each store's report is that of a run on its rows alone" (seed: u64) with scenarios {
+  var rng = random.new(seed)
+  products_file = "product,width,required\n"
+    + List
+      .filled_by(4, at => "p{at},{1 + rng.below(3)},{if rng.below(4) == 0 { "yes" } else { "" }}\n")
+      .join("")
+  shelves =
+    List.filled_by(3, _ => (rng.below(8), if rng.below(2) == 0 { "" } else { "{rng.below(4)}" }))
+  stores_file = "store,width,kinds\n"
+    + List.filled_by(3, at => "s{at},{shelves[at].0},{shelves[at].1}\n").join("")
+  count = rng.below(40)
+  sales = random_sales(edit rng, count, 4, 9, 4)  // The last store and product aren't listed.
+
+  with_chain(products_file, stores_file, purchases_of(sales), () => {
+    chain = run_command(chain_command)
+    var reports = "", conflicts = 0
+    for store, (width, kinds) in shelves {
+      limit = if kinds == "" { "" } else { " -k {kinds}" }
+      own = purchases_of(sales.filter(sale => sale.store == store))
+      alone = run_command("products.csv - -w {width}{limit}", input: own)
+      reports += "\nStore: s{store}\n{alone.stdout}"
+      if alone.exit_code == 1 {
+        conflicts += 1
+        reports += "No range: the required products don't fit.\n"
+        expect chain.stderr.contains(alone.stderr.replace("range: ", "range: store \"s{store}\": "))
+      }
+    }
+
+    expect chain.stdout.ends_with(reports) and chain.stdout.count("\nStore: ") == 3
+    expect chain.stdout.contains("\nStores with a range: {3 - conflicts} of 3\n")
+    expect chain.exit_code == min(conflicts, 1) and chain.stderr.count("don't fit") == conflicts
+  })
+}
+
+test "each warning comes once, and that of products is only for the listed stores" with scenarios {
+  rows = "X,a,coffee\nKiosk,a,tea\nY,b,plum\nUeno,b,tea\nX,c,plum\nUeno,b,milk\nZ,c,plum\n"
+  with_chain(
+    rice_balls,
+    "store,width,kinds\nKiosk,75,\nUeno,75,\n",
+    "store,shopper,product\n{rows}",
+    () => {
+      result = run_command(chain_command)
+      expect result.exit_code == 0
+        and result.stdout.starts_with("Chain reach: 0 of 2 shoppers (0.0%)\n")
+      expect result.stderr == """
+        shelf-range: warning: "X" isn't a listed store, so its purchases aren't counted (and 2 more like it)
+        shelf-range: warning: "tea" was bought, but isn't a listed product and can't be chosen (and 1 more like it)
+
+        """
+    },
+  )
+}
+
+test "a chain may have no stores" with scenarios {
+  with_chain(rice_balls, "store,width,kinds\n", "store,shopper,product\nUeno,a,plum\n", () => {
+    result = run_command(chain_command)
+    expect result.exit_code == 0
+      and result.stdout == "Chain reach: 0 of 0 shoppers\nStores with a range: 0 of 0\n"
+  })
+}
+
+test "a store's name can't forge a line or drive the terminal" with scenarios {
+  with_chain(
+    rice_balls,
+    "store,width,kinds\n\"a\n\u{1b}[1m\",0,\n",
+    "store,shopper,product\n",
+    () => {
+      result = run_command(chain_command)
+      expect result.stdout.contains("\nStore: a\u{fffd}\u{fffd}[1m\n")
+      expect result.stderr.starts_with("shelf-range: store \"a\u{fffd}\u{fffd}[1m\": the required")
     },
   )
 }

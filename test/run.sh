@@ -35,8 +35,18 @@ expect_text err 'They need a width of 75, and it has 70.'
 expect_exit 2 "$PROGRAM" products.csv missing --width 160
 expect_text err 'no such file or folder'
 
+printf 'store,width,kinds\nUeno,160,\nKiosk,70,\n' > stores.csv
+printf 'store,shopper,product\nUeno,a,salmon\nKiosk,b,plum\n' > chain.csv
+expect_exit 1 "$PROGRAM" products.csv chain.csv --stores stores.csv
+expect_text out 'Chain reach: 1 of 2 shoppers (50.0%)'
+expect_text err 'store "Kiosk": the required products'
+
 if [ -w /dev/full ]; then
   expect_exit 3 sh -c '"$PROGRAM" products.csv purchases.csv --width 160 > /dev/full'
+
+  # Lost output outranks a conflict, which is still explained.
+  expect_exit 3 sh -c '"$PROGRAM" products.csv chain.csv --stores stores.csv > /dev/full'
+  expect_text err 'store "Kiosk": the required products'
 fi
 
 expect_exit 0 "$PROGRAM" --help
