@@ -176,44 +176,82 @@ fn improved(history: History, take range: Range) -> Range {
 // Returns the permitted move that raises the range's merit most, if any raises it. A move that only
 // frees width counts, since the width may then hold something that reaches more shoppers.
 fn best_move(range: Range, forecast: Forecast) -> Move? {
-  proved require forecast.members == range.members
+  proved require is_forecast_of(forecast, range)
   claim if result is some(move) { helps(forecast.history, range, move) }
   claim if result is none { is_settled(forecast.history, range) }
 
-  var best: Move? = none, best_change = (0, 0)
-  moves = candidate_moves(range)
-  for at, move in moves {
-    invariant best_change >= (0, 0) and (best is none) == (best_change == (0, 0))
-    invariant if best is some(found) { helps(forecast.history, range, found) }
-    invariant if best is none {
-      every seen in moves[..at] { not helps(forecast.history, range, seen) }
-    }
+  slot_count = range.members.size
+  var best = Best {}
+  for slot in 0..slot_count {
+    invariant best.is_sound(forecast.history, range)
+    invariant best.move is not none
+      or every seen in 0..slot { not helps(forecast.history, range, :remove(seen)) }
 
-    if not range.permits(move) { continue }
-    change = (forecast.gain(move), range.width_freed(move))
-    if change > best_change { (best, best_change) = (move, change) }
+    best.consider(range, forecast, :remove(slot))
   }
-
-  best
-}
-
-fn candidate_moves(range: Range) -> List<Move> {
-  claim every move: Move {
-    if range.permits(move) { result.has(move) }
-  }
-
-  var moves = List<Move>()
-  for slot in 0..range.members.size { moves.push(:remove(slot)) }
 
   for product in 0..range.products.size {
-    invariant every move: Move {
-      if is_before(move, range.members.size, product) { moves.has(move) }
+    invariant best.is_sound(forecast.history, range)
+    invariant best.move is not none or every move: Move {
+      if is_before(move, slot_count, product) { not helps(forecast.history, range, move) }
     }
 
-    moves.append(moves_that_stock(product, range.members.size))
+    if not range.members.has(product) { best.consider_stocking(range, forecast, product) }
   }
 
-  moves
+  best.move
+}
+
+spec fn is_forecast_of(forecast: Forecast, range: Range) -> Bool {
+  forecast.members == range.members and forecast.history.product_count == range.products.size
+}
+
+// The first of the best moves so far, with the shoppers that it gains and the width that it frees.
+type Best { move: Move? = none, change: (Int, Int) = (0, 0) }
+
+spec fn Best.is_sound(self, history: History, range: Range) -> Bool {
+  @change >= (0, 0)
+    and if @move is some(move) { helps(history, range, move) } else { @change == (0, 0) }
+}
+
+inline fn Best.consider(edit self, range: Range, forecast: Forecast, move: Move) {
+  proved require is_forecast_of(forecast, range) and @is_sound(forecast.history, range)
+  proved require is_before(move, range.members.size, range.products.size)
+  claim never panics
+  claim @is_sound(forecast.history, range)
+  claim if @move is none {
+    old @move is none and not helps(forecast.history, range, move)
+  }
+
+  // `permits` looks through the members, so it's only asked about a move that would be the best.
+  change = (forecast.gain(move), range.width_freed(move))
+  if change > @change and range.permits(move) { self = Best { move, change } }
+}
+
+fn Best.consider_stocking(edit self, range: Range, forecast: Forecast, product: Size) {
+  proved require is_forecast_of(forecast, range) and @is_sound(forecast.history, range)
+  proved require product < range.products.size
+  claim never panics
+  claim @is_sound(forecast.history, range)
+  claim if @move is none {
+    old @move is none
+      and not helps(forecast.history, range, :add(product))
+      and every slot in 0..range.members.size {
+        not helps(forecast.history, range, :swap(slot, product))
+      }
+  }
+
+  @consider(range, forecast, :add(product))
+  for slot in 0..range.members.size {
+    invariant @is_sound(forecast.history, range)
+    invariant if @move is none {
+      old @move is none
+        and not helps(forecast.history, range, :add(product))
+        and every seen in 0..slot { not helps(forecast.history, range, :swap(seen, product)) }
+    }
+
+    @consider(range, forecast, :swap(slot, product))
+  }
 }
 
 // Returns whether a move uses only these first slots and products.
@@ -223,13 +261,4 @@ spec fn is_before(move: Move, slot_count: Int, product_count: Int) -> Bool {
     :remove(slot) => slot < slot_count
     :swap(slot, product) => slot < slot_count and product < product_count
   }
-}
-
-fn moves_that_stock(product: Size, slot_count: Size) -> List<Move> {
-  claim result.has(:add(product))
-  claim every slot in 0..slot_count { result.has(:swap(slot, product)) }
-
-  var moves: List<Move> = [:add(product)]
-  for slot in 0..slot_count { moves.push(:swap(slot, product)) }
-  moves
 }
