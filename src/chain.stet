@@ -60,6 +60,11 @@ pub fn Chain.history_of(self, store: Size) -> History {
 fn Chain.group_of(self, baskets: [[Purchase]]) -> Group {
   var shoppers = Names.new(), buyers = Builder.new(@product_count + 1)
   for number, basket in baskets {
+    invariant shoppers.keys.size == number and buyers.size() == @product_count + 1
+    invariant every product in 0..@product_count {
+      every later in number..capacity { not buyers.has(product, later) }
+    }
+
     shoppers.push(@shoppers.keys[basket[0].shopper], @shoppers.long_names)
     for purchase in basket { buyers.add(purchase.product, number) }
   }

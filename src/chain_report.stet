@@ -19,6 +19,8 @@ pub fn print_chain(
   lists_shoppers: Bool,
   print: nonblocking fn([u8]),
 ) {
+  proved require every plan in plans { plan.has_products(chain.product_count) }
+
   totals = Totals.of(chain, plans)
   print(summary(totals.reach, chain.shoppers.keys.size, plans.count(Plan.has_range), stores.size))
   entries = ranked_entries(products, plans, totals)
@@ -74,6 +76,8 @@ fn product_table(entries: [Entry]) -> Text {
 // The store's history is built again, since keeping them all would hold each name once for every
 // store that the shopper uses.
 fn store_report(chain: Chain, store: Size, plan: Plan, lists_shoppers: Bool) -> List<u8> {
+  proved require plan.has_products(chain.product_count)
+
   var text = List<u8>()
   match plan {
     :range(range) =>

@@ -51,6 +51,7 @@ pub fn load_chain(
   block_bytes: Size = usual_block_bytes,
 ) -> ChainPurchases {
   require block_bytes > 0
+  claim if succeeds { result.chain.product_count == products.size }
 
   (table, unlisted) = fill_table(source, products, stores, block_bytes)
   ChainPurchases { chain: Chain.of(table.into_pages(), stores.size, products.size), unlisted }
