@@ -52,4 +52,5 @@ With `--stores`:
 - A store with a conflict reaches nobody, but its shoppers count in the chain's total, and its rows in the warning about unlisted products.
 - The warnings and the conflicts are printed before the report. Lost output exits with 3, even after a conflict.
 - Ties in the chain's table go in the products' order. If nothing is stocked, the table is left out.
+- The number of stores, times one more than the number of products, has to be under 2^32 - 1, or the run exits with 2. That's over 700 times the chain's size.
 - A file that lists no stores gives a report of 0 of 0 stores, and exits with 0.

@@ -19,6 +19,11 @@ pub fn code_count(store_count: Size, product_count: Size) -> Size {
   store_count * (product_count + 1)
 }
 
+// A code has 32 bits, and the table keeps one spare. That allows 20,000 stores of 200,000 products.
+pub fn has_codes_for(store_count: Size, product_count: Size) -> Bool {
+  i128(store_count) * (product_count + 1) < u32.max_value()
+}
+
 // Returns the table's code for a product in a store.
 pub fn code_in_store(store: Size, product_code: Code, product_count: Size) -> Code {
   u32(store * (product_count + 1) + product_code)

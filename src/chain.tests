@@ -1,5 +1,6 @@
 import random
 import ./model { Basket, Sale, buyer_names, chain_of, named_history, random_sales, shopper_names }
+import ./names { Key }
 
 fn expect_plain_history(sales: [Sale], stores: Size, products: Size) {
   chain = chain_of(sales, stores, products)
@@ -30,4 +31,21 @@ test "a store may have more shoppers than a group holds" {
   sales = random_sales(edit rng, 16_000, 1, 12_000, 2)
   expect chain_of(sales, 1, 2).history_of(0).groups.size == 2
   expect_plain_history(sales, 1, 2)
+}
+
+test "the largest codes come back from a page as their store and product" {
+  (stores, products) = each((20_000, 300), (2, (1 << 31) - 2))
+  expect has_codes_for(stores, products) and not has_codes_for(65_537, 65_534)
+
+  packing = Packing.of(code_count(stores, products))
+  var page = Page.new(is_first: true)
+  page.add_shopper(packing, Key.of_short("a"), none, code_in_store(0, 1, products))
+  for product in products - 2..=products {
+    page.add_code(packing, 0, code_in_store(stores - 1, u32(product + 1), products))
+  }
+
+  chain = Chain.of([page], stores, products)
+  expect chain.by_store[0] == [Purchase { shopper: 0, product: 0 }]
+  expect chain.by_store[stores - 1].map(purchase => Int(purchase.product)).sorted()
+    == [products - 2, products - 1, products]
 }

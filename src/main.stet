@@ -3,6 +3,7 @@ import cli
 import cores
 import io
 import printf { replace_control_chars }
+import ./chain
 import ./chain_report
 import ./input { BadInput, NotUtf8 }
 import ./plans { Plan }
@@ -119,6 +120,12 @@ fn run_shelf(options: Options) {
 fn run_chain(options: Options, stores_path: Path) -> u8 {
   catalog = load(options.products.path(), file => products.parse(read_text(file)))
   listed = load(stores_path, file => stores.parse(read_text(file)))
+  if not chain.has_codes_for(listed.size, catalog.size) {
+    fail Failure.bad_input(
+      "{stores_path}: {listed.size} stores of {catalog.size} products are too many for one run"
+    )
+  }
+
   bought = load(options.purchases.path(), file => purchases.load_chain(file, catalog, listed))
   warn_of_unlisted(bought.unlisted.stores.keys(), unlisted_store)
   warn_of_unlisted(bought.unlisted.products.keys(), unlisted_product)

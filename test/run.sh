@@ -41,6 +41,11 @@ expect_exit 1 "$PROGRAM" products.csv chain.csv --stores stores.csv
 expect_text out 'Chain reach: 1 of 2 shoppers (50.0%)'
 expect_text err 'store "Kiosk": the required products'
 
+{ echo product,width,required; seq -f '%g,1,' 65535; } > many_products.csv
+{ echo store,width,kinds; seq -f '%g,1,' 65536; } > many_stores.csv
+expect_exit 2 "$PROGRAM" many_products.csv chain.csv --stores many_stores.csv
+expect_text err '65536 stores of 65535 products are too many for one run'
+
 if [ -w /dev/full ]; then
   expect_exit 3 sh -c '"$PROGRAM" products.csv purchases.csv --width 160 > /dev/full'
 
