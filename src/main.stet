@@ -11,7 +11,7 @@ import ./products
 import ./purchases
 import ./report
 import ./search
-import ./shelf { Range, Shelf }
+import ./shelf { Product, Range, Shelf, required_fit }
 import ./source { Source }
 import ./stores
 
@@ -56,6 +56,10 @@ fn load<T: Owned>(path: Path?, reader: fn(Source) -> T fails io.Error | NotUtf8 
 
 fn read_text(file: Source) -> Text { file.reader().read_all().into_text() else fail NotUtf8 {} }
 
+fn load_products(path: Path) -> List<Product> {
+  load(path, file => products.parse(read_text(file)))
+}
+
 const unlisted_product = "was bought, but isn't a listed product and can't be chosen"
 const unlisted_store = "isn't a listed store, so its purchases aren't counted"
 
@@ -99,7 +103,7 @@ fn run_shelf(options: Options) {
       and any products.parse(_) returned listed { catalog == listed }
   }
 
-  catalog = load(options.products.path(), file => products.parse(read_text(file)))
+  catalog = load_products(options.products.path())
   required = Range.of_required(catalog, Shelf {
     width: options.width else panic("without --stores, there's a --width"),
     max_kinds: options.kinds,
@@ -118,7 +122,29 @@ fn run_shelf(options: Options) {
 
 // Returns the exit code.
 fn run_chain(options: Options, stores_path: Path) -> u8 {
-  catalog = load(options.products.path(), file => products.parse(read_text(file)))
+  // The plans that are printed are those chosen for the files that were given.
+  claim before chain_report.print_chain(shown, catalog, listed, chosen, _, _) {
+    (any load_products(_) returned parsed { parsed == catalog })
+      and (any stores.parse(_) returned parsed { parsed == listed })
+      and (any purchases.load_chain(_, for_products, for_stores, _) returned bought {
+        for_products == catalog and for_stores == listed and identical(bought.chain, shown)
+      })
+      and any plans.choose(searched, for_products, for_stores) returned planned {
+        identical(searched, shown)
+          and for_products == catalog
+          and for_stores == listed
+          and planned == chosen
+      }
+  }
+
+  // Whatever the conflicts, there's a report, and 0 means that there were none.
+  claim if succeeds {
+    any chain_report.print_chain(_, catalog, listed, _, _, _) returned _ {
+      result == if listed.all(store => required_fit(catalog, store.shelf)) { 0 } else { 1 }
+    }
+  }
+
+  catalog = load_products(options.products.path())
   listed = load(stores_path, file => stores.parse(read_text(file)))
   if not chain.has_codes_for(listed.size, catalog.size) {
     fail Failure.bad_input(

@@ -20,6 +20,16 @@ spec fn required_width(products: [Product]) -> Int {
   products.sum(product => if product.is_required { Int(product.width) } else { 0 })
 }
 
+// The required products, by themselves, keep the shelf's limits.
+pub spec fn required_fit(products: [Product], shelf: Shelf) -> Bool {
+  required_width(products) <= shelf.width
+    and if shelf.max_kinds is some(limit) {
+      products.count(product => product.is_required) <= limit
+    } else {
+      true
+    }
+}
+
 // A choice of products for a shelf. Only this module can make or change one, so that these claims
 // hold whatever the search does.
 pub type Range {
