@@ -7,7 +7,7 @@ import ./plans { Plan }
 import ./report { describe_reach, print_range }
 import ./shelf { Product }
 import ./stores { Store }
-import ./totals { Totals }
+import ./totals { Totals, plain_dependents, plain_reach }
 
 const stores_per_stretch = 256
 
@@ -20,6 +20,23 @@ pub fn print_chain(
   print: nonblocking fn([u8]),
 ) {
   proved require every plan in plans { plan.has_products(chain.product_count) }
+
+  // The numbers that get worded are the plain counts.
+  claim summary called
+  claim before summary(reach, shoppers, with_range, store_count) {
+    reach == plain_reach(chain, plans)
+      and shoppers == chain.shoppers.keys.size
+      and with_range == plans.count(plan => plan is :range(_))
+      and store_count == stores.size
+  }
+
+  claim before product_table(entries) {
+    every entry in entries {
+      entry.dependents == plain_dependents(chain, plans, entry.product)
+    }
+  }
+
+  claim before product_table(entries) { are_entries_of(entries, products, plans) }
 
   totals = Totals.of(chain, plans)
   print(summary(totals.reach, chain.shoppers.keys.size, plans.count(Plan.has_range), stores.size))
@@ -48,15 +65,43 @@ fn summary(reach: Int, shoppers: Int, with_range: Int, stores: Int) -> Text {
 }
 
 // A product that's in some range.
-type Entry { name: Text, stores: Int, dependents: Int }
+type Entry { product: Size, name: Text, stores: Int, dependents: Int }
+
+spec fn stores_with(plans: [Plan], product: Size) -> Int {
+  plans.count(plan => plan is :range(range) and range.members.has(product))
+}
+
+spec fn Entry.is_of(self, products: [Product], plans: [Plan]) -> Bool {
+  @product < products.size
+    and @name == products[@product].name
+    and @stores == stores_with(plans, @product)
+    and @stores > 0
+}
+
+// There's an entry for each product that's stocked, and no other.
+spec fn are_entries_of(entries: [Entry], products: [Product], plans: [Plan]) -> Bool {
+  (every entry in entries { entry.is_of(products, plans) }) and every product in 0..products.size {
+    stores_with(plans, product) == 0 or any entry in entries { entry.product == product }
+  }
+}
 
 // The product that would be missed most comes first, and ties are in the order of the file.
 fn ranked_entries(products: [Product], plans: [Plan], totals: Totals) -> List<Entry> {
+  claim are_entries_of(result, products, plans)
+  claim every entry in result { totals.dependents.get(entry.product) == entry.dependents }
+
   var entries = List<Entry>()
   for at, product in products {
+    invariant are_entries_of(entries, products[..at], plans)
+
     stores = plans.count(plan => plan.stocks(at))
     if stores > 0 {
-      entries.push(Entry { name: product.name, stores, dependents: totals.dependents[at] })
+      entries.push(Entry {
+        product: at,
+        name: product.name,
+        stores,
+        dependents: totals.dependents[at],
+      })
     }
   }
 
