@@ -26,6 +26,11 @@ pub fn has_codes_for(store_count: Size, product_count: Size) -> Bool {
 
 // Returns the table's code for a product in a store.
 pub fn code_in_store(store: Size, product_code: Code, product_count: Size) -> Code {
+  // No other store or product has it.
+  claim if 1 <= product_code <= product_count + 1 {
+    store_and_product(result, product_count) == (store, product_code - 1)
+  }
+
   u32(store * (product_count + 1) + product_code)
 }
 
@@ -52,27 +57,117 @@ pub fn Chain.of(take pages: List<Page>, store_count: Size, product_count: Size) 
 
 // Returns the history that a file of just this store's rows would give.
 pub fn Chain.history_of(self, store: Size) -> History {
+  claim result.product_count == @product_count
+
+  // It's made from that store's purchases and no others, with one basket for each shopper.
+  claim store < @by_store.size and any split_by_shopper(_) returned baskets {
+    are_baskets_of(baskets, @by_store[store])
+      and result.groups.size == baskets.size.ceil_div(capacity)
+      and every at, group in result.groups {
+        @is_group_of(group, baskets[at * capacity..min((at + 1) * capacity, baskets.size)])
+      }
+  }
+
   var purchases = copy @by_store[store]
   purchases.sort_by_int(purchase => purchase.shopper)
-  baskets = purchases.chunks_by(purchase => purchase.shopper)
-  History {
-    product_count: @product_count,
-    groups: baskets.chunks(capacity).map(part => @group_of(part)),
-  }
+  baskets = split_by_shopper(purchases)
+  prove are_baskets_of(baskets, @by_store[store])
+
+  groups = List.filled_by(
+    baskets.size.ceil_div(capacity),
+    at => @group_of(baskets.chunk_up_to(at, capacity)),
+  )
+  History { product_count: @product_count, groups }
 }
 
-// Each basket has all that one shopper bought in the store.
+// Each shopper has one basket, which has all of their purchases and nobody else's.
+spec fn are_baskets_of(baskets: [[Purchase]], purchases: [Purchase]) -> Bool {
+  (every basket in baskets {
+    basket.size > 0 and every purchase in basket {
+      purchase.shopper == basket[0].shopper and purchases.has(purchase)
+    }
+  })
+    and (every j in 0..baskets.size {
+      every i in 0..j { baskets[i][0].shopper < baskets[j][0].shopper }
+    })
+    and every purchase in purchases {
+      any basket in baskets { basket.has(purchase) }
+    }
+}
+
+fn split_by_shopper(purchases: [Purchase]) -> List<[Purchase]> {
+  proved require every j in 0..purchases.size {
+    every i in 0..j { purchases[i].shopper <= purchases[j].shopper }
+  }
+
+  claim are_baskets_of(result, purchases)
+
+  var baskets = List<[Purchase]>(), start = 0
+  while start < purchases.size {
+    invariant 0 <= start <= purchases.size and are_baskets_of(baskets, purchases[..start])
+    invariant start == purchases.size
+      or every basket in baskets { basket[0].shopper < purchases[start].shopper }
+
+    var end = start + 1
+    while end < purchases.size and purchases[end].shopper == purchases[start].shopper { end += 1 }
+    baskets.push(purchases[start..end])
+    start = end
+  }
+
+  baskets
+}
+
 fn Chain.group_of(self, baskets: [[Purchase]]) -> Group {
+  claim @is_group_of(result, baskets)
+
   var shoppers = Names.new(), buyers = Builder.new(@product_count + 1)
   for number, basket in baskets {
-    invariant shoppers.keys.size == number and buyers.size() == @product_count + 1
+    invariant @are_names_of(shoppers, baskets[..number]) and buyers.size() == @product_count + 1
     invariant every product in 0..@product_count {
-      every later in number..capacity { not buyers.has(product, later) }
+      every each in 0..capacity {
+        buyers.has(product, each) == is_in_basket(baskets[..number], each, product)
+      }
     }
 
     shoppers.push(@shoppers.keys[basket[0].shopper], @shoppers.long_names)
-    for purchase in basket { buyers.add(purchase.product, number) }
+    for done, purchase in basket {
+      invariant every product in 0..@product_count {
+        every each in 0..capacity {
+          buyers.has(product, each)
+            == (is_in_basket(baskets[..number], each, product)
+              or (each == number and any seen in basket[..done] { seen.product == product }))
+        }
+      }
+
+      buyers.add(purchase.product, number)
+    }
   }
 
   Group.new(shoppers, buyers.take_packed(0, @product_count))
+}
+
+// The group has each basket's shopper, who is a buyer of just what's in it.
+spec fn Chain.is_group_of(self, group: Group, baskets: [[Purchase]]) -> Bool {
+  @are_names_of(group.shoppers, baskets) and every product in 0..@product_count {
+    every number in 0..capacity {
+      group.buyers.has(product, number) == is_in_basket(baskets, number, product)
+    }
+  }
+}
+
+spec fn is_in_basket(baskets: [[Purchase]], number: Int, product: Int) -> Bool {
+  0 <= number < baskets.size and any purchase in baskets[number] { purchase.product == product }
+}
+
+spec fn Chain.are_names_of(self, names: Names, baskets: [[Purchase]]) -> Bool {
+  names.keys.size == baskets.size
+    and if @shoppers.are_known() {
+      names.are_known() and every number, basket in baskets {
+        basket.size > 0
+          and basket[0].shopper < @shoppers.keys.size
+          and names.name(number) == @shoppers.name(basket[0].shopper)
+      }
+    } else {
+      true
+    }
 }

@@ -46,7 +46,7 @@ pub fn print_chain(
   for first in 0..stores.size by stores_per_stretch {
     count = min(stores.size - first, stores_per_stretch)
     reports = parallel.filled_by(count, offset => {
-      store_report(chain, first + offset, plans[first + offset], lists_shoppers)
+      store_report(chain, first + offset, plans, lists_shoppers)
     })
 
     for offset, text in reports {
@@ -120,11 +120,20 @@ fn product_table(entries: [Entry]) -> Text {
 
 // The store's history is built again, since keeping them all would hold each name once for every
 // store that the shopper uses.
-fn store_report(chain: Chain, store: Size, plan: Plan, lists_shoppers: Bool) -> List<u8> {
-  proved require plan.has_products(chain.product_count)
+fn store_report(chain: Chain, store: Size, plans: [Plan], lists_shoppers: Bool) -> List<u8> {
+  require store < plans.size
+  proved require every plan in plans { plan.has_products(chain.product_count) }
+
+  // It's worded by the code that a run for one shelf uses, from this store's history and range.
+  claim (print_range called) == (plans[store] is :range(_))
+  claim before print_range(history, range, lists, _, _) {
+    plans[store] == :range(range)
+      and lists == lists_shoppers
+      and identical(history, chain.history_of(store))
+  }
 
   var text = List<u8>()
-  match plan {
+  match plans[store] {
     :range(range) =>
       print_range(chain.history_of(store), range, lists_shoppers, bytes => text.extend(bytes))
     :conflict(_) => text.extend("No range: the required products don't fit.\n")

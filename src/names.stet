@@ -209,10 +209,28 @@ pub fn LongNames.clear(edit self) { @bytes.clear() }
 
 pub data Names { keys: List<Key>, long_names: LongNames }
 
+pub spec fn Names.name(self, at: Int) -> List<u8> {
+  require 0 <= at < @keys.size
+
+  @long_names.name(@keys[at])
+}
+
+// Each key was made from a name.
+pub spec fn Names.are_known(self) -> Bool {
+  every at in 0..@keys.size { @long_names.knows(@keys[at]) }
+}
+
 pub fn Names.new() -> Names { Names { keys: [], long_names: LongNames.new() } }
 
 // Adds the name that has this key. If it's long, it's copied from `source`.
 pub fn Names.push(edit self, key: Key, source: LongNames) {
+  claim @keys.size == old @keys.size + 1
+  claim if (old self).are_known() and source.knows(key) {
+    @are_known()
+      and @name(old @keys.size) == source.name(key)
+      and every at in 0..old @keys.size { @name(at) == (old self).name(at) }
+  }
+
   @keys.push(if key.is_long() { @long_names.add(source.get(key), key.low) } else { key })
 }
 
