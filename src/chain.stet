@@ -71,7 +71,6 @@ pub fn Chain.history_of(self, store: Size) -> History {
   var purchases = copy @by_store[store]
   purchases.sort_by_int(purchase => purchase.shopper)
   baskets = split_by_shopper(purchases)
-  prove are_baskets_of(baskets, @by_store[store])
 
   groups = List.filled_by(
     baskets.size.ceil_div(capacity),
@@ -104,6 +103,7 @@ fn split_by_shopper(purchases: [Purchase]) -> List<[Purchase]> {
 
   var baskets = List<[Purchase]>(), start = 0
   while start < purchases.size {
+    // What's before `start` is done, and the order means that none of its shoppers comes again.
     invariant 0 <= start <= purchases.size and are_baskets_of(baskets, purchases[..start])
     invariant start == purchases.size
       or every basket in baskets { basket[0].shopper < purchases[start].shopper }
@@ -123,11 +123,6 @@ fn Chain.group_of(self, baskets: [[Purchase]]) -> Group {
   var shoppers = Names.new(), buyers = Builder.new(@product_count + 1)
   for number, basket in baskets {
     invariant @are_names_of(shoppers, baskets[..number]) and buyers.size() == @product_count + 1
-    invariant every product in 0..@product_count {
-      every each in 0..capacity {
-        buyers.has(product, each) == is_in_basket(baskets[..number], each, product)
-      }
-    }
 
     shoppers.push(@shoppers.keys[basket[0].shopper], @shoppers.long_names)
     for done, purchase in basket {

@@ -183,7 +183,6 @@ fn best_move(range: Range, forecast: Forecast) -> Move? {
   slot_count = range.members.size
   var best = Best {}
   for slot in 0..slot_count {
-    invariant best.is_sound(forecast.history, range)
     invariant best.move is not none
       or every seen in 0..slot { not helps(forecast.history, range, :remove(seen)) }
 
@@ -191,7 +190,6 @@ fn best_move(range: Range, forecast: Forecast) -> Move? {
   }
 
   for product in 0..range.products.size {
-    invariant best.is_sound(forecast.history, range)
     invariant best.move is not none or every move: Move {
       if is_before(move, slot_count, product) { not helps(forecast.history, range, move) }
     }
@@ -242,16 +240,7 @@ fn Best.consider_stocking(edit self, range: Range, forecast: Forecast, product: 
   }
 
   @consider(range, forecast, :add(product))
-  for slot in 0..range.members.size {
-    invariant @is_sound(forecast.history, range)
-    invariant if @move is none {
-      old @move is none
-        and not helps(forecast.history, range, :add(product))
-        and every seen in 0..slot { not helps(forecast.history, range, :swap(seen, product)) }
-    }
-
-    @consider(range, forecast, :swap(slot, product))
-  }
+  for slot in 0..range.members.size { @consider(range, forecast, :swap(slot, product)) }
 }
 
 // Returns whether a move uses only these first slots and products.

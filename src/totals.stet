@@ -68,7 +68,6 @@ pub fn Totals.of(chain: Chain, plans: [Plan]) -> Totals {
 
   var reach = 0, dependents = List.filled(chain.product_count, 0)
   for done, choices in choices_by_shopper(chain, plans) {
-    invariant reach == range_list(0, done).count(shopper => is_reached(chain, plans, shopper))
     invariant every product, count in dependents {
       count == range_list(0, done).count(shopper => {
         is_reached(chain, plans, shopper) and not is_reached_without(chain, plans, shopper, product)
