@@ -35,19 +35,60 @@ Without plum, 1 shopper would lose their only choice:
 
 Tuna mayo has the most buyers, but is left out, because all but one of them also buy salmon or kelp.
 
+## A chain of stores
+
+With `--stores`, one run chooses a range for every store, from that store's own purchases and shelf.
+
+    tmp/shelf-range demo/products.csv demo/chain.csv --stores demo/stores.csv --summary
+
+```text
+Chain reach: 5 of 6 shoppers (83.3%)
+Stores with a range: 2 of 2
+
+Product    Stores  Only choice of
+tuna mayo       1               1
+salmon          1               1
+plum            2               1
+kelp            1               1
+
+Store: Ueno
+Reach: 4 of 4 shoppers (100.0%)
+Width: 230 of 240
+Kinds: 3
+
+Product  Width  Buyers  Only choice of  Required
+salmon      80       2               2
+plum        75       1               1  yes
+kelp        75       1               1
+
+Store: Kanda
+Reach: 3 of 4 shoppers (75.0%)
+Width: 155 of 160
+Kinds: 2 of 2
+
+Product    Width  Buyers  Only choice of  Required
+tuna mayo     80       2               2
+plum          75       1               1  yes
+```
+
+The chain's numbers count each shopper once, however many stores they use. A shopper is reached if, in at least one store, they bought there something in that store's range. So c06, who bought salmon in Kanda, isn't reached by Ueno's. "Only choice of" counts those who would no longer be reached if every store removed the product.
+
+Where the required products don't fit a store, its report says so, standard error says why, and the other stores still get their ranges.
+
 ## Input
 
-Both files are UTF-8 CSV with a header row. Columns may be in any order, and others are ignored.
+The files are UTF-8 CSV with a header row. Columns may be in any order, and others are ignored.
 
 | Argument | Meaning |
 |-|-|
 | `PRODUCTS` | The columns `product`, `width` and `required`. A width is a whole number in any unit, such as millimeters. `required` is `yes`, `no` or empty. |
-| `PURCHASES` | The columns `shopper` and `product`, with a row for each purchase. `-` reads standard input. |
+| `PURCHASES` | The columns `shopper` and `product`, with a row for each purchase, and `store` as well with `--stores`. `-` reads standard input. |
 | `-w`, `--width N` | The shelf's width, in the same unit. |
 | `-k`, `--kinds N` | The most kinds of product to stock. Without it, only the width limits the range. |
+| `--stores FILE` | In place of `--width` and `--kinds`, a file with the columns `store`, `width` and `kinds`. An empty `kinds` means no limit. |
 | `-s`, `--summary` | Leaves out the lists of shoppers. |
 
-It exits with 0 if it proposed a range, 1 if the required products don't fit, 2 for a mistake in an option or a file, or a file that changed while it was read, and 3 if the output couldn't be written. A pipe that's closed early, as by `head`, ends it with 141.
+It exits with 0 if it proposed a range for every shelf, 1 if the required products don't fit one, 2 for a mistake in an option or a file, or a file that changed while it was read, and 3 if the output couldn't be written. A pipe that's closed early, as by `head`, ends it with 141.
 
 ## How it chooses
 
@@ -65,11 +106,13 @@ Each product has a bitmap of its buyers, kept without its empty words, and vecto
 
 These are for a file that's in the system's cache, with the lists of shoppers printed. A run takes about 1.3 times as long without AVX-512, and two to three times as long for a pipe, for cells in quotes, or for shoppers' names of over 16 bytes.
 
-In the last row every product fits, so nothing is swapped. Swaps are slow on so large a shelf: choosing 1,000 of 2,000 products takes about 10 s, and 1,450 of them about 45 s.
+In the last row every product fits, so nothing is swapped. Swaps are slow on so large a shelf: it depends on the purchases, but choosing 1,000 of 2,000 products has taken 50 s, and 1,450 of them 75 s.
 
 The purchases are read a block at a time, so memory mostly follows the number of shoppers. Shoppers who each buy many different products add about 3 bytes a purchase.
 
 To time and check the second row, run slow/quarter.py in an empty folder, with the built program's path in `PROGRAM`. It takes a few minutes, and writes 1.8 GB.
+
+A chain of 20,000 stores and 300 products, with 30 million purchases from 6 million shoppers, takes about 7 s and 830 MB, from a file or a pipe. That's for shelves of about a dozen kinds. With a hundred kinds in every store it takes 25 s, and with shoppers' names of 64 bytes, 1.9 GB. A chain's purchases are all held, so its memory also grows with the rows, even repeated ones. slow/chain_quarter.sh times and checks such a run.
 
 ## What's proved and what's tested
 
@@ -77,25 +120,32 @@ The proofs are about runs that finish. Only the search is proved to end, and nev
 
 Proved of the range, for any products and shelf:
 - It fits the shelf's width and its limit on kinds, has every required product, and has no product twice.
-- The run ends in a conflict exactly when the required products alone don't fit, and then no range is printed.
+- A run for one shelf ends in a conflict exactly when the required products alone don't fit, and then no range is printed.
 
 Proved of the counts, for any bitmaps of buyers once they've been built:
 - The reach, each product's buyers and the number who would lose their only choice equal plain counts, which try each shopper once. That covers the vector code. The reach is never more than the number of shoppers.
 - No single swap or addition that keeps the shelf's rules would raise that plain reach, and no swap for a narrower product would match it. Dropping any product that isn't required would lower it.
 - Those counts, for the range that the search chose, are the ones passed to the code that words the report. The shoppers passed to the code that sorts a product's list are exactly those who bought it and nothing else in the range. The proof stops there, before the sorting and the wording.
 
+Proved of a chain, for any purchases once they've been gathered by store:
+- Each store gets a conflict exactly when the required products don't fit its own shelf. Otherwise it gets the range that the search above gives for its shelf and its bitmaps. A run that finishes its report exits with 0 if no store has a conflict, and otherwise with 1.
+- A store's bitmaps have each of its shoppers once, with just what they bought in that store. Its report is made from those and its range, by the same code as for one shelf.
+- The chain's reach, and each product's stores and "only choice of", equal plain counts, which try each of the chain's shoppers once and match a purchase only with its own store's range. Those are the numbers passed to the code that words them.
+
 Proved of the steps that build those bitmaps, each by itself:
 - If a file doesn't change while it's read, its spans share no line and miss none, and a span's blocks are exactly its lines, in order.
 - Two names of up to 16 bytes have the same key only if they're the same. Longer ones are told apart by their bytes, whatever their hashes. A name comes back as it was packed.
-- A basket gives back just the products that were put in it.
+- A basket gives the bitmaps just the products that were put in it.
+- The code for a product in a store gives back that store and that product.
 - Given rows whose keys were made from names, a shard of the table holds each shopper once, with just the purchases in those rows. A group's bitmaps have just the purchases in its page of the table.
 
 Only tested:
 - Parsing the files, and joining those steps: handing each block to the parser, passing rows to the right shard while several cores fill the table, and gathering the shards' pages. So it's tested, and not proved, that the bitmaps hold what the file says. The parallel reader is compared with a plain one, on valid and damaged files, and the table with a Map.
-- Refusing a file that changes while it's read, which is noticed by its size and time. Each file is rewritten before each step of a run.
-- Memory. Files with repeated rows, or with a mistake other than an unclosed quote, are read in less memory than their size.
-- Sorting the lists, putting each under its heading, the wording and the exit codes. Reports are compared with plain ones, also for lists that are printed in several stretches.
+- Gathering a chain's purchases by store, from that table's baskets, and leaving out unlisted stores. So it's tested, and not proved, that the chain has each shopper once, and each store just its own rows. Each store's shoppers are compared with a plain read of its rows, and its report with a run on those rows alone.
+- Refusing a file that changes while it's read, which is noticed by its size and time. The products and the purchases are rewritten before each step of a run for one shelf, and a chain's files are read through the same check.
+- Memory. Without `--stores`, files with repeated rows, or with a mistake other than an unclosed quote, are read in less memory than their size.
+- Sorting the lists, putting each list and each store's report under its heading, the order of the chain's table, the wording, the messages and the other exit codes. Reports are compared with plain ones, also for lists that are printed in several stretches.
 - Which range is chosen, of those that no single change improves. The greedy filling is compared with one that counts every product in every round.
-- The built program. test/large.py runs it on two million purchases, from a file and from a pipe, and checks its report, and every swap, with Python's sets. test/long_list.py checks each line of a list of over a million shoppers.
+- The built program. test/large.py runs it on two million purchases, from a file and from a pipe, and checks its report, and every swap, with Python's sets. test/long_list.py checks each line of a list of over a million shoppers. test/chain.py counts the reach of a chain of 20,000 stores, and of each store, again.
 
 Outside the search, an index or a sum that isn't proved safe is checked as the program runs, and a failed check ends it with exit code 101.

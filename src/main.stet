@@ -19,12 +19,12 @@ const program = "shelf-range"
 
 // Picks products for a shelf, so that many different shoppers find something they buy.
 data Options {
-  products: cli.File,  // a CSV file with the columns product, width and required
+  products: cli.File,         // a CSV file with the columns product, width and required
   purchases: cli.FileOrDash,  // a CSV file with the columns shopper and product, or - for stdin
-  width: Size?,  // the shelf's width, in the same unit as the products' widths
-  kinds: Size?,  // the most kinds of product to stock
-  stores: cli.File?,  // a CSV file with the columns store, width and kinds, to choose for each
-  summary: Bool,  // count the shoppers who depend on each product, but don't list them
+  width: Size?,               // the shelf's width, in the same unit as the products' widths
+  kinds: Size?,               // the most kinds of product to stock
+  stores: cli.File?,          // a CSV file with the columns store, width and kinds, for a chain
+  summary: Bool,              // count the shoppers who depend on each product, but don't list them
 }
   where width is not none or stores is not none, "--width is needed, or else --stores",
     width is none or stores is none, "--width can't be given with --stores",

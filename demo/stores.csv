@@ -1,0 +1,3 @@
+store,width,kinds
+Ueno,240,
+Kanda,160,2
