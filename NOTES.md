@@ -1,7 +1,7 @@
 # Notes
 
 ## Open questions about the spec
-None.
+- What should `--without` do with a required product? Its ticket asks for the report that deleting the row gives, but that range would lack a required product, against SPEC.md and rule 3. So the run is refused as a mistake in an option: it exits with 2, names the product and prints no report. It isn't a conflict, since rule 4 keeps those for products that don't fit. To go without such a product, set its `required` to `no`. If `--without` should override `required`, rules 3, 4 and 9 have to change.
 
 ## Rules that always hold
 The first six are about one shelf, so with `--stores` they hold for each store.
@@ -10,16 +10,18 @@ The first six are about one shelf, so with `--stores` they hold for each store.
 2. The range fits the shelf, in width and in number of kinds, and has no product twice.
 3. The range has every required product.
 4. A conflict is reported exactly when the required products don't fit, and then no range is proposed.
-5. No single permitted swap, and no product that still fits, would reach more shoppers.
+5. No single permitted swap, and no product that still fits and isn't ruled out, would reach more shoppers.
 6. The shoppers listed under a product are exactly those who bought it and nothing else in the range.
 7. Each store's range and report are those of a run on its rows alone, whatever the other stores sell or stock.
 8. The chain's numbers equal plain counts of different shoppers. Nobody counts twice, and nobody is reached through a purchase in one store and a range in another.
 9. Every store gets either a range that fits its own shelf and has every required product, or a reported conflict. The exit code is 0 only if all have a range.
+10. A product that's ruled out by `--without` is in no range that's proposed, in any store.
+11. Ruling a product out never changes the total number of shoppers.
 
 ## Other rules that a user would notice
 The range:
 - A shelf has a width, and may have a limit on kinds. A product takes one facing.
-- A permitted swap exchanges one product of the range that isn't required for one outside it, such that the range still fits.
+- A permitted swap exchanges one product of the range that isn't required for one outside it that isn't ruled out, such that the range still fits.
 - A range that no single change improves is good enough, though it may not be the best. In 600 small random cases, 16 fell short of the best possible reach, the worst by 11%.
 - A shelf may be of any size, but every swap counts all the products again, so choosing over a thousand kinds can take minutes.
 - A product that isn't required is stocked only if it's someone's only choice, so room may be left over.
@@ -45,6 +47,11 @@ The report:
 - The percentage is rounded down, so 100.0% means everyone.
 - Control characters in names are printed as U+FFFD.
 
+With `--without`:
+- Its names are checked once the whole products file has been read without a mistake, and before any other file. So a wrong name is reported in place of a conflict.
+- The first name that isn't listed is reported, in the order of the command line. Only if all are listed is a required one reported.
+- The argument after `--without` is the name, even if it starts with a dash.
+
 With `--stores`:
 - The products are read first, then the stores, and then the purchases. A mistake in any of them exits with 2, and no conflict or warning is printed.
 - A blank store is an error with its line, in either file, and so is a store that's listed twice.
@@ -52,5 +59,5 @@ With `--stores`:
 - A store with a conflict reaches nobody, but its shoppers count in the chain's total, and its rows in the warning about unlisted products.
 - The warnings and the conflicts are printed before the report. Lost output exits with 3, even after a conflict.
 - Ties in the chain's table go in the products' order. If nothing is stocked, the table is left out.
-- The number of stores, times one more than the number of products, has to be under 2^32 - 1, or the run exits with 2. That's over 700 times the chain's size.
+- The number of stores, times one more than the number of products that aren't ruled out, has to be under 2^32 - 1, or the run exits with 2. That's over 700 times the chain's size.
 - A file that lists no stores gives a report of 0 of 0 stores, and exits with 0.
