@@ -41,3 +41,28 @@ pub fn parse(text: Str) -> List<Product> {
 
   products
 }
+
+// Why a name can't be ruled out.
+pub type Refusal = not_listed(Text) | required(Text)
+
+pub fn Refusal.message(self) -> Text {
+  match self {
+    :not_listed(name) => "\"{name}\" isn't a listed product"
+    :required(name) => "\"{name}\" is required, so it can't be ruled out"
+  }
+}
+
+// Returns the products that a file without the named ones' rows would give. A required product is
+// refused, since no range may lack one.
+pub fn without(listed: [Product], names: [Text]) -> List<Product> {
+  known = Set.of(listed.map(product => product.name))
+  if names.first_where(name => not known.has(name)) is some(name) { fail Refusal.not_listed(name) }
+
+  ruled_out = Set.of(names)
+  if listed.first_where(product => product.is_required and ruled_out.has(product.name))
+      is some(product) {
+    fail Refusal.required(product.name)
+  }
+
+  listed.filter(product => not ruled_out.has(product.name))
+}

@@ -27,3 +27,20 @@ test "other mistakes are reported with their lines" {
   expect parse("{header}a,1,\n\na,2,\n") fails BadInput { line: 4, problem: :repeated_product("a") }
   expect parse("{header}a,1\n") fails BadInput { line: 2, problem: :not_csv(:wrong_cell_count) }
 }
+
+const rice_balls = "{header}salmon,80,\ntuna,80,\nplum,75,yes\nkelp,75,\n"
+
+test "ruling products out is like deleting their rows, however often they're named" {
+  listed = parse(rice_balls)
+  expect without(listed, []) == listed
+  expect without(listed, ["kelp", "salmon", "kelp"]) == parse("{header}tuna,80,\nplum,75,yes\n")
+}
+
+test "the first name that isn't exactly a listed one is refused, even after a required one" {
+  name: Text = each("Salmon", "salmon ", "salmo", "ｓalmon", "salmon,tuna", "")
+  expect without(parse(rice_balls), ["kelp", "plum", name, "eel"]) fails Refusal.not_listed(name)
+}
+
+test "a required product can't be ruled out" {
+  expect without(parse(rice_balls), ["kelp", "plum"]) fails Refusal.required("plum")
+}
