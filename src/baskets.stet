@@ -3,8 +3,8 @@ part proofs/baskets
 
 import ./bitmap { Builder, Member, capacity }
 
-// A product's position, plus one so that it's never 0. All unlisted products share the code after
-// the last listed one's.
+// A product's position, plus one so that it's never 0. All products that are unlisted or ruled out
+// share the code after the last of the others.
 pub type Code = u32
 
 type Bits = Int where 1 <= it <= 32

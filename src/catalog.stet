@@ -32,11 +32,11 @@ fn pattern_of(name: [u8]) -> Pattern {
   pattern
 }
 
-// A hash table with no probing. A slot holds a code, and above that how many of the name's bytes
+// A hash table with no probing. A slot holds a name's number, and above that how many of its bytes
 // are odd, or else it's 0. A name that loses its slot to another is left to `Catalog.find`.
 type Slots { factors: Pattern, items: List<u32>, losers: Size }
 
-const code_bits = 24
+const number_bits = 24
 
 // `hash` is the sum of a pattern's words, each times its factor.
 inline fn slot_of(hash: u64, slot_count: u32) -> u32 { u32(((hash >> 32) * slot_count) >> 32) }
@@ -55,7 +55,7 @@ fn Slots.of(patterns: [Pattern], items: [u32], seed: u64) -> Slots {
 
   for item in items {
     var hash: u64 = 0
-    for word, bytes in patterns[item % (1 << code_bits)] { hash +%= bytes *% slots.factors[word] }
+    for word, bytes in patterns[item % (1 << number_bits)] { hash +%= bytes *% slots.factors[word] }
     edit slot = slots.items[slot_of(hash, u32(slots.items.size))]
     if slot == 0 { slot = item } else { slots.losers += 1 }
   }
@@ -67,21 +67,26 @@ pub type Catalog {
   codes: Map<Text, Code>,
   pub readonly unlisted_code: Code,
   word_count: Int where 0 <= it <= most_words,  // how many words the longest pattern uses
-  patterns: List<Pattern> where 1 <= it.size <= 1 << code_bits,  // by code
+  patterns: List<Pattern> where 1 <= it.size <= 1 << number_bits,  // by number
   slots: Slots where 1 <= it.items.size <= 1 << 18,
 }
 
-pub fn Catalog.of(products: [Product]) -> Catalog {
+// A name that's ruled out has the unlisted products' code. It's still found, so that its rows are
+// read as fast as others and get no warning. Names are numbered from 1 with the products first, so
+// a product's number is its code.
+pub fn Catalog.of(products: [Product], ruled_out: [Text] = []) -> Catalog {
+  known = products.map(product => product.name) + Set.of(ruled_out).keys()
+  unlisted_code = u32(products.size + 1)
   var codes = Map<Text, Code>(), items = List<u32>(), word_count = 0
-  var patterns = List.filled(min(products.size + 1, 1 << code_bits), [u64(0); most_words])
-  for at, product in products {
-    (name, code) = (product.name, u32(at + 1))
-    codes[name] = code
+  var patterns = List.filled(min(known.size + 1, 1 << number_bits), [u64(0); most_words])
+  for at, name in known {
+    number = u32(at + 1)
+    codes[name] = min(number, unlisted_code)
     needs_quotes = name.has(',') or name.has('\r')
-    if name.size > longest_name or needs_quotes or code >= patterns.size { continue }
+    if name.size > longest_name or needs_quotes or number >= patterns.size { continue }
 
-    patterns[code] = pattern_of(name)
-    items.push(code | (u32(name.bytes.count(is_odd)) << code_bits))
+    patterns[number] = pattern_of(name)
+    items.push(number | (u32(name.bytes.count(is_odd)) << number_bits))
     word_count = max(word_count, name.size.ceil_div(8))
   }
 
@@ -93,7 +98,7 @@ pub fn Catalog.of(products: [Product]) -> Catalog {
     if other.losers < slots.losers { slots = other }
   }
 
-  Catalog { codes, unlisted_code: u32(products.size + 1), word_count, patterns, slots }
+  Catalog { codes, unlisted_code, word_count, patterns, slots }
 }
 
 pub fn Catalog.find(self, name: Str) -> Code? { @codes.get(name) }
@@ -116,7 +121,7 @@ pub inline fn Catalog.find_all(self, block: [u8], starts: Lanes, sizes: Lanes) -
     }
   }
 
-  (slot_count, last_code) = (u32(@slots.items.size), u32(@patterns.size - 1))
+  (slot_count, last_number) = (u32(@slots.items.size), u32(@patterns.size - 1))
   var items = [u32(0); lanes], differences = [u64(0); lanes]
   for k in 0..lanes {
     items[k] = @slots.items[min(slot_of(hashes[k], slot_count), slot_count - 1)]
@@ -125,7 +130,7 @@ pub inline fn Catalog.find_all(self, block: [u8], starts: Lanes, sizes: Lanes) -
   for word in 0..@word_count {
     for k in 0..lanes {
       differences[k] |= words[word][k]
-        ^ @patterns[min(items[k] % (1 << code_bits), last_code)][word]
+        ^ @patterns[min(items[k] % (1 << number_bits), last_number)][word]
     }
   }
 
@@ -134,7 +139,7 @@ pub inline fn Catalog.find_all(self, block: [u8], starts: Lanes, sizes: Lanes) -
     is_match =
       (differences[k] == 0) & (sizes[k] <= u32(8 * @word_count)) & (starts[k] <= last_start)
     item = if is_match { items[k] } else { 0 }
-    (codes[k], odd_bytes[k]) = (item % (1 << code_bits), item >> code_bits)
+    (codes[k], odd_bytes[k]) = (min(item % (1 << number_bits), @unlisted_code), item >> number_bits)
   }
 
   (codes, odd_bytes)

@@ -1,5 +1,5 @@
-fn catalog_of(texts: [Text]) -> Catalog {
-  Catalog.of(texts.map(name => Product { name, width: 1, is_required: false }))
+fn catalog_of(texts: [Text], ruled_out: [Text] = []) -> Catalog {
+  Catalog.of(texts.map(name => Product { name, width: 1, is_required: false }), ruled_out)
 }
 
 // Looks one name up with the vector code, in a block where other bytes follow it.
@@ -13,6 +13,16 @@ test "the vector code finds every one of a few hundred products" {
   texts = List.filled_by(300, at => "手巻おにぎり {at} (大盛り)")
   catalog = catalog_of(texts)
   for at, name in texts { expect find_one(catalog, name) == (u32(at + 1), 27) }
+}
+
+test "the vector code finds the names that are ruled out, and gives them the unlisted code" {
+  catalog = catalog_of(["a", "b"], ["c", "鮭", "c", "longer than any product"])
+  expect find_one(catalog, "b") == (2, 0) and catalog.unlisted_code == 3
+  for name in ["c", "鮭", "longer than any product"] {
+    expect find_one(catalog, name) == (3, u32(name.bytes.count(is_odd))) and catalog.find(name) == 3
+  }
+
+  expect find_one(catalog, "d").0 == 0 and catalog.find("d") is none
 }
 
 test "where products share a slot, it finds the right one or none" {

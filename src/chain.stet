@@ -6,7 +6,7 @@ import ./names { Names }
 import ./shopper_page { Page }
 
 // `shopper` is a position in the chain's shoppers, and `product` one in the list of products. All
-// unlisted products share the position after the last.
+// products that are unlisted or ruled out share the position after the last.
 pub data Purchase { shopper: u32, product: u32 }
 
 // A shopper is in `shoppers` once, however many stores they use. A store may have a purchase twice.

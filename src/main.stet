@@ -83,7 +83,7 @@ fn run_shelf(options: Options) {
     options.width == range.shelf.width
       and options.kinds == range.shelf.max_kinds
       and any products.parse(_) returned listed { range.products == listed }
-      and any purchases.load(_, listed, _) returned bought {
+      and any purchases.load(_, listed, _, _) returned bought {
         listed == range.products and identical(history, bought.history)
       }
       and any search.choose(searched, _) returned chosen {
@@ -92,7 +92,7 @@ fn run_shelf(options: Options) {
   }
 
   // After a conflict, nothing is proposed, and the purchases aren't read.
-  claim before purchases.load(_, _, _) { Range.of_required returned _ }
+  claim before purchases.load(_, _, _, _) { Range.of_required returned _ }
   claim if succeeds { report.print_range called }
 
   // A conflict is reported exactly when the required products don't fit.
@@ -111,7 +111,7 @@ fn run_shelf(options: Options) {
     fail Failure.conflict(report.describe_conflict(conflict))
   }
 
-  bought = load(options.purchases.path(), file => purchases.load(file, catalog))
+  bought = load(options.purchases.path(), file => purchases.load(file, catalog, []))
   warn_of_unlisted(bought.unlisted, unlisted_product)
 
   range = search.choose(bought.history, required)
@@ -126,7 +126,7 @@ fn run_chain(options: Options, stores_path: Path) -> u8 {
   claim before chain_report.print_chain(shown, catalog, listed, chosen, _, _) {
     (any load_products(_) returned parsed { parsed == catalog })
       and (any stores.parse(_) returned parsed { parsed == listed })
-      and (any purchases.load_chain(_, for_products, for_stores, _) returned bought {
+      and (any purchases.load_chain(_, for_products, _, for_stores, _) returned bought {
         for_products == catalog and for_stores == listed and identical(bought.chain, shown)
       })
       and any plans.choose(searched, for_products, for_stores) returned planned {
@@ -152,7 +152,7 @@ fn run_chain(options: Options, stores_path: Path) -> u8 {
     )
   }
 
-  bought = load(options.purchases.path(), file => purchases.load_chain(file, catalog, listed))
+  bought = load(options.purchases.path(), file => purchases.load_chain(file, catalog, [], listed))
   warn_of_unlisted(bought.unlisted.stores.keys(), unlisted_store)
   warn_of_unlisted(bought.unlisted.products.keys(), unlisted_product)
 

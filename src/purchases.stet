@@ -16,7 +16,8 @@ import ./source { Source }
 import ./spans { Blocks, Span }
 import ./stores { Store }
 
-// `unlisted` names what was bought but isn't among the products, in order of first appearance.
+// `unlisted` names what was bought but is neither among the products nor ruled out, in order of
+// first appearance.
 pub data Purchases { history: History, unlisted: List<Text> }
 
 pub data ChainPurchases { chain: Chain, unlisted: Unlisted }
@@ -35,31 +36,34 @@ fn expected_shoppers(file_size: Size, sample: [u8]) -> Size {
 pub fn load(
   source: Source,
   products: [Product],
+  ruled_out: [Text],
   block_bytes: Size = usual_block_bytes,
 ) -> Purchases {
   require block_bytes > 0
   claim if succeeds { result.history.product_count == products.size }
 
-  (table, unlisted) = fill_table(source, products, none, block_bytes)
+  (table, unlisted) = fill_table(source, products, ruled_out, none, block_bytes)
   Purchases { history: table.into_history(), unlisted: unlisted.products.keys() }
 }
 
 pub fn load_chain(
   source: Source,
   products: [Product],
+  ruled_out: [Text],
   stores: [Store],
   block_bytes: Size = usual_block_bytes,
 ) -> ChainPurchases {
   require block_bytes > 0
   claim if succeeds { result.chain.product_count == products.size }
 
-  (table, unlisted) = fill_table(source, products, stores, block_bytes)
+  (table, unlisted) = fill_table(source, products, ruled_out, stores, block_bytes)
   ChainPurchases { chain: Chain.of(table.into_pages(), stores.size, products.size), unlisted }
 }
 
 fn fill_table(
   source: Source,
   products: [Product],
+  ruled_out: [Text],
   stores: [Store]?,
   block_bytes: Size,
 ) -> (Table, Unlisted) {
@@ -68,7 +72,7 @@ fn fill_table(
 
   var reader = source.reader()
   header = pieces.take_header(edit reader).into_text() else fail NotUtf8 {}
-  layout = Layout.of(header, products, stores) catch mistake {
+  layout = Layout.of(header, products, ruled_out, stores) catch mistake {
     pieces.skip_rest(edit reader)
     fail mistake
   }

@@ -8,11 +8,16 @@ import ./shelf { Shelf }
 
 with Fs, Disk, FileInfo, FileControl = FakeDisk.new()
 
-fn parse(text: [u8], products: [Product], block_bytes: Size = usual_block_bytes) -> Purchases {
+fn parse(
+  text: [u8],
+  products: [Product],
+  block_bytes: Size = usual_block_bytes,
+  ruled_out: [Text] = [],
+) -> Purchases {
   Fs.files["purchases.csv"] = text
   source.read_unchanged(
     "purchases.csv",
-    file => load(file, products, block_bytes),
+    file => load(file, products, ruled_out, block_bytes),
   ) catch io.Error(e) {
     panic("{e}")
   }
@@ -109,7 +114,7 @@ fn outcome_of(parser: fn() -> Purchases fails BadInput | NotUtf8) -> Outcome {
   }
 
   history = purchases.history
-  buyers = List.filled_by(menu.size, product => buyer_names(history, product))
+  buyers = List.filled_by(history.product_count, product => buyer_names(history, product))
   :parsed(shopper_names(history), buyers, purchases.unlisted)
 }
 
@@ -183,6 +188,23 @@ test "a file without quotes, which vector code reads, gives the plain result or 
     bytes,
     if rng.below(2) == 0 { usual_block_bytes } else { 1 + rng.below(200) },
   )
+}
+
+test "what's ruled out is read as if it were unlisted, but isn't named with those" (seed: u64) {
+  var rng = random.new(seed)
+  ruled_out = List.filled_by(rng.below(6), _ => menu[rng.below(menu.size)].name)
+  others = menu.filter(product => not ruled_out.has(product.name))
+  var text = "shopper,product\n"
+  for _ in 0..rng.below(80) {
+    text += "{any_cell(edit rng, "shopper")},{any_cell(edit rng, "product")}\n"
+  }
+
+  text += pick(edit rng, ["", "", "a,\"tuna, mayo\"\n", "a,x\ry\n", " ,鮭\n"])
+  block_bytes = if rng.below(2) == 0 { usual_block_bytes } else { 1 + rng.below(200) }
+  expect outcome_of(() => parse(text, others, block_bytes, ruled_out)) == outcome_of(() => {
+    plain = plain_parse(text, others)
+    Purchases { ..plain, unlisted: plain.unlisted.filter(name => not ruled_out.has(name)) }
+  })
 }
 
 test "odd rows among simple ones give the plain result or error" {
@@ -302,7 +324,9 @@ fn count_in_little_memory(text: [u8]) -> Int {
 
   Fs.files["purchases.csv"] = text
   tasks.isolated(limits: tasks.Limits { memory: memory_limit }, () => {
-    source.read_unchanged("purchases.csv", file => load(file, menu, 1024)).history.shopper_count()
+    source
+      .read_unchanged("purchases.csv", file => load(file, menu, [], 1024)).history
+      .shopper_count()
   })
 }
 
@@ -344,7 +368,7 @@ fn parse_chain(text: [u8], block_bytes: Size = usual_block_bytes) -> ChainPurcha
   Fs.files["purchases.csv"] = text
   source.read_unchanged(
     "purchases.csv",
-    file => load_chain(file, menu, branches, block_bytes),
+    file => load_chain(file, menu, [], branches, block_bytes),
   ) catch io.Error(e) {
     panic("{e}")
   }

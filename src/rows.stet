@@ -30,14 +30,19 @@ pub type Layout {
 
 type StoreColumn { column: Size, positions: Map<Text, Size>, product_count: Size }
 
-pub fn Layout.of(header: Str, products: [Product], stores: [Store]? = none) -> Layout {
+pub fn Layout.of(
+  header: Str,
+  products: [Product],
+  ruled_out: [Text] = [],
+  stores: [Store]? = none,
+) -> Layout {
   reader = input.Rows.of(header)
   Layout {
     header,
     column_count: reader.headings.size,
     shopper_column: reader.find_column("shopper"),
     product_column: reader.find_column("product"),
-    catalog: Catalog.of(products),
+    catalog: Catalog.of(products, ruled_out),
     stores: if stores is some(listed) {
       StoreColumn.of(reader, listed, products.size)
     } else {
