@@ -19,12 +19,13 @@ const program = "shelf-range"
 
 // Picks products for a shelf, so that many different shoppers find something they buy.
 data Options {
-  products: cli.File,         // a CSV file with the columns product, width and required
-  purchases: cli.FileOrDash,  // a CSV file with the columns shopper and product, or - for stdin
-  width: Size?,               // the shelf's width, in the same unit as the products' widths
-  kinds: Size?,               // the most kinds of product to stock
-  stores: cli.File?,          // a CSV file with the columns store, width and kinds, for a chain
-  summary: Bool,              // count the shoppers who depend on each product, but don't list them
+  products: cli.File,          // a CSV file with the columns product, width and required
+  purchases: cli.FileOrDash,   // a CSV file with the columns shopper and product, or - for stdin
+  width: Size?,                // the shelf's width, in the same unit as the products' widths
+  kinds: Size?,                // the most kinds of product to stock
+  stores: cli.File?,           // a CSV file with the columns store, width and kinds, for a chain
+  without: List<cli.AnyText>,  // rule out a product that isn't required; give it once for each
+  summary: Bool,               // count the shoppers who depend on each product, but don't list them
 }
   where width is not none or stores is not none, "--width is needed, or else --stores",
     width is none or stores is none, "--width can't be given with --stores",
@@ -36,8 +37,11 @@ Options is cli.Cli {
   width as "-w --width",
   kinds as "-k --kinds",
   stores as "--stores FILE",
+  without as "--without PRODUCT",
   summary as "-s --summary"
 }
+
+fn Options.ruled_out(self) -> List<Text> { @without.map(name => name.text()) }
 
 // The ways that a run can fail. Each one holds the message for the user.
 type Failure = conflict(Text) | bad_input(Text) | write_failed(Text)
@@ -56,8 +60,12 @@ fn load<T: Owned>(path: Path?, reader: fn(Source) -> T fails io.Error | NotUtf8 
 
 fn read_text(file: Source) -> Text { file.reader().read_all().into_text() else fail NotUtf8 {} }
 
-fn load_products(path: Path) -> List<Product> {
-  load(path, file => products.parse(read_text(file)))
+// Returns the products that a range may be chosen from.
+fn load_products(path: Path, ruled_out: [Text]) -> List<Product> {
+  listed = load(path, file => products.parse(read_text(file)))
+  products.without(listed, ruled_out) catch refusal {
+    fail Failure.bad_input("--without: {refusal.message()}")
+  }
 }
 
 const unlisted_product = "was bought, but isn't a listed product and can't be chosen"
@@ -103,7 +111,8 @@ fn run_shelf(options: Options) {
       and any products.parse(_) returned listed { catalog == listed }
   }
 
-  catalog = load_products(options.products.path())
+  ruled_out = options.ruled_out()
+  catalog = load_products(options.products.path(), ruled_out)
   required = Range.of_required(catalog, Shelf {
     width: options.width else panic("without --stores, there's a --width"),
     max_kinds: options.kinds,
@@ -111,7 +120,7 @@ fn run_shelf(options: Options) {
     fail Failure.conflict(report.describe_conflict(conflict))
   }
 
-  bought = load(options.purchases.path(), file => purchases.load(file, catalog, []))
+  bought = load(options.purchases.path(), file => purchases.load(file, catalog, ruled_out))
   warn_of_unlisted(bought.unlisted, unlisted_product)
 
   range = search.choose(bought.history, required)
@@ -124,7 +133,7 @@ fn run_shelf(options: Options) {
 fn run_chain(options: Options, stores_path: Path) -> u8 {
   // The plans that are printed are those chosen for the files that were given.
   claim before chain_report.print_chain(shown, catalog, listed, chosen, _, _) {
-    (any load_products(_) returned parsed { parsed == catalog })
+    (any load_products(_, _) returned parsed { parsed == catalog })
       and (any stores.parse(_) returned parsed { parsed == listed })
       and (any purchases.load_chain(_, for_products, _, for_stores, _) returned bought {
         for_products == catalog and for_stores == listed and identical(bought.chain, shown)
@@ -144,7 +153,8 @@ fn run_chain(options: Options, stores_path: Path) -> u8 {
     }
   }
 
-  catalog = load_products(options.products.path())
+  ruled_out = options.ruled_out()
+  catalog = load_products(options.products.path(), ruled_out)
   listed = load(stores_path, file => stores.parse(read_text(file)))
   if not chain.has_codes_for(listed.size, catalog.size) {
     fail Failure.bad_input(
@@ -152,7 +162,8 @@ fn run_chain(options: Options, stores_path: Path) -> u8 {
     )
   }
 
-  bought = load(options.purchases.path(), file => purchases.load_chain(file, catalog, [], listed))
+  bought =
+    load(options.purchases.path(), file => purchases.load_chain(file, catalog, ruled_out, listed))
   warn_of_unlisted(bought.unlisted.stores.keys(), unlisted_store)
   warn_of_unlisted(bought.unlisted.products.keys(), unlisted_product)
 

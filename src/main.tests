@@ -649,3 +649,266 @@ test "a store's name can't forge a line or drive the terminal" with scenarios {
     },
   )
 }
+
+const five_rice_balls = "{rice_balls}roe,80,\n"
+
+const nine_shoppers = """
+  shopper,product
+  c1,salmon
+  c1,tuna
+  c2,salmon
+  c2,tuna
+  c3,salmon
+  c4,salmon
+  c4,kelp
+  c5,kelp
+  c6,kelp
+  c7,plum
+  c8,roe
+  c9,salmon
+
+  """
+
+fn with_nine_shoppers(scene: fn()) {
+  files = [("products.csv", five_rice_balls.bytes), ("purchases.csv", nine_shoppers.bytes)]
+  scenarios.run(main, autostart: false, files: files, scene)
+}
+
+test "a ruled-out product's buyers still count as shoppers, and it gets no warning" with scenarios {
+  stdout = """
+    Reach: 6 of 9 shoppers (66.6%)
+    Width: 230 of 240
+    Kinds: 3
+
+    Product  Width  Buyers  Only choice of  Required
+    kelp        75       3               3
+    tuna        80       2               2
+    plum        75       1               1  yes
+
+    Without kelp, 3 shoppers would lose their only choice:
+      c4
+      c5
+      c6
+
+    Without tuna, 2 shoppers would lose their only choice:
+      c1
+      c2
+
+    Without plum, 1 shopper would lose their only choice:
+      c7
+
+    """
+  with_nine_shoppers(() => {
+    expect run_command("products.csv purchases.csv --width 240 --without salmon")
+      == CommandResult { stdout }
+  })
+}
+
+test "several products may be ruled out, and one may be named twice" with scenarios {
+  stdout = """
+    Reach: 4 of 9 shoppers (44.4%)
+    Width: 235 of 240
+    Kinds: 3
+
+    Product  Width  Buyers  Only choice of  Required
+    tuna        80       2               2
+    plum        75       1               1  yes
+    roe         80       1               1
+
+    """
+  with_nine_shoppers(() => {
+    expect run_command(
+      "products.csv purchases.csv --without kelp --width 240 --without salmon --without kelp --summary"
+    ) == CommandResult { stdout }
+  })
+}
+
+test "ruling out a product that wouldn't be chosen leaves the range as it was" with scenarios {
+  stdout = """
+    Reach: 6 of 9 shoppers (66.6%)
+    Width: 155 of 160
+    Kinds: 2 of 2
+
+    Product  Width  Buyers  Only choice of  Required
+    salmon      80       5               5
+    plum        75       1               1  yes
+
+    """
+  with_nine_shoppers(() => {
+    expect run_command("products.csv purchases.csv --width 160 --kinds 2 --without roe --summary")
+      == CommandResult { stdout }
+  })
+}
+
+test "every product may be ruled out" with scenarios {
+  with_nine_shoppers(() => {
+    write_file("products.csv", "product,width,required\nsalmon,80,\ntuna,80,no\n")
+    write_file("purchases.csv", "shopper,product\na,salmon\nb,tuna\nb,salmon\n")
+    expect run_command("products.csv purchases.csv --width 200 --without salmon --without tuna")
+      == CommandResult { stdout: "Reach: 0 of 2 shoppers (0.0%)\nWidth: 0 of 200\nKinds: 0\n" }
+  })
+}
+
+test "a comma is part of a ruled-out name, and the warning is only of the unlisted" with scenarios {
+  purchases = """
+    shopper,product
+    a,"tuna, mayo"
+    b,"tuna, mayo"
+    c,"tuna, mayo"
+    c,tuna
+    d,tuna
+    e,mayo
+    f,wasabi
+
+    """
+  stdout = """
+    Reach: 2 of 6 shoppers (33.3%)
+    Width: 80 of 80
+    Kinds: 1
+
+    Product  Width  Buyers  Only choice of  Required
+    tuna        80       2               2
+
+    Without tuna, 2 shoppers would lose their only choice:
+      c
+      d
+
+    """
+  stderr =
+    "shelf-range: warning: \"wasabi\" was bought, but isn't a listed product and can't be chosen\n"
+  with_nine_shoppers(() => {
+    write_file("products.csv", "product,width,required\n\"tuna, mayo\",80,\ntuna,80,\nmayo,80,\n")
+    expect run_command("products.csv - --width 80 --without 'tuna, mayo'", input: purchases)
+      == CommandResult { stdout, stderr }
+  })
+}
+
+test "a product is ruled out in every store" with scenarios {
+  purchases = """
+    store,shopper,product
+    Ueno,c1,salmon
+    Ueno,c2,salmon
+    Ueno,c3,salmon
+    Ueno,c3,tuna
+    Ueno,c4,kelp
+    Ueno,c5,kelp
+    Kanda,c1,roe
+    Kanda,c6,roe
+    Kanda,c6,salmon
+    Kanda,c7,salmon
+    Kanda,c8,salmon
+    Kanda,c9,plum
+    Kanda,c2,tuna
+
+    """
+  stdout = """
+    Chain reach: 6 of 9 shoppers (66.6%)
+    Stores with a range: 2 of 2
+
+    Product  Stores  Only choice of
+    kelp          1               2
+    roe           1               2
+    tuna          1               1
+    plum          2               1
+
+    Store: Ueno
+    Reach: 3 of 5 shoppers (60.0%)
+    Width: 230 of 240
+    Kinds: 3
+
+    Product  Width  Buyers  Only choice of  Required
+    kelp        75       2               2
+    tuna        80       1               1
+    plum        75       0               0  yes
+
+    Store: Kanda
+    Reach: 3 of 6 shoppers (50.0%)
+    Width: 155 of 160
+    Kinds: 2 of 2
+
+    Product  Width  Buyers  Only choice of  Required
+    roe         80       2               2
+    plum        75       1               1  yes
+
+    """
+  with_chain(five_rice_balls, "store,width,kinds\nUeno,240,\nKanda,160,2\n", purchases, () => {
+    expect run_command("{chain_command} --without salmon --summary") == CommandResult { stdout }
+  })
+}
+
+test "a name that's unlisted or required is refused, even where there's a conflict" with scenarios {
+  shelves = each("--width 240", "--width 74", "--stores stores.csv")
+  command = "products.csv purchases.csv {shelves} --without kelp"
+  with_nine_shoppers(() => {
+    write_file("stores.csv", "store,width,kinds\nUeno,240,\nKiosk,70,\n")
+    expect run_command("{command} --without Salmon")
+      == refusal("--without: \"Salmon\" isn't a listed product")
+    expect run_command("{command} --without plum --without 'e\u{1b}l' --without cod")
+      == refusal("--without: \"e\u{fffd}l\" isn't a listed product")
+    expect run_command("{command} --without plum")
+      == refusal("--without: \"plum\" is required, so it can't be ruled out")
+  })
+}
+
+test "a ruled-out product's row is still checked" with scenarios {
+  with_nine_shoppers(() => {
+    command = "products.csv purchases.csv --width 240 --without tuna"
+    write_file("purchases.csv", "shopper,product\na,salmon\n")
+    write_file("products.csv", "product,width,required\nsalmon,80,\ntuna,wide,\n")
+    expect run_command(command) == refusal(
+      "products.csv: line 3: the width \"wide\" isn't a whole number from 1 to 9223372036854775807"
+    )
+    write_file("products.csv", "product,width,required\ntuna,80,\ntuna,80,\n")
+    expect run_command(command)
+      == refusal("products.csv: line 3: the product \"tuna\" is listed twice")
+  })
+}
+
+test "a ruled-out name is taken whole, whatever it looks like" with scenarios {
+  name = each("-x", "--summary", " 鮭 ", "a=b")
+  with_nine_shoppers(() => {
+    write_file("products.csv", "product,width,required\n{name},1,\n")
+    expect run_command(
+      "products.csv - -w 1 --without '{name}'",
+      input: "shopper,product\na,{name}\n",
+    ) == CommandResult { stdout: "Reach: 0 of 1 shoppers (0.0%)\nWidth: 0 of 1\nKinds: 0\n" }
+  })
+}
+
+// The totals of shoppers in a report: the chain's, if any, and then each range's.
+fn shopper_totals(report: Str) -> List<Text> {
+  report.lines()
+    .filter(line => line.starts_with("Reach: ") or line.starts_with("Chain reach: "))
+    .map(line => "{line.cut_text(" shoppers").0.cut_last(' ').1 else panic("no total")}")
+}
+
+test "ruling products out is like deleting their rows, and keeps every shopper" (seed: u64)
+    with scenarios {
+  var rng = random.new(seed)
+  var all_rows = "product,width,required\n", other_rows = "product,width,required\n", options = ""
+  var ruled_out = List<Size>()
+  for at in 0..5 {
+    is_required = rng.below(5) == 0
+    row = "p{at},{1 + rng.below(3)},{if is_required { "yes" } else { "" }}\n"
+    all_rows += row
+    if is_required or rng.below(2) == 0 { other_rows += row } else { ruled_out.push(at) }
+  }
+
+  rng.shuffle(edit ruled_out)
+  for at in ruled_out { options += " --without p{at}".repeat(1 + rng.below(2)) }
+  stores_file = "store,width,kinds\ns0,{rng.below(8)},\ns1,{rng.below(8)},{rng.below(4)}\n"
+  shelves = if rng.below(2) == 0 { "--stores stores.csv" } else { "--width {rng.below(8)}" }
+  count = rng.below(40)
+  sales = random_sales(edit rng, count, 3, 9, 5)  // The last store and product aren't listed.
+
+  with_chain(all_rows, stores_file, purchases_of(sales), () => {
+    write_file("others.csv", other_rows)
+    result = run_command("products.csv purchases.csv {shelves}{options}")
+    deleted = run_command("others.csv purchases.csv {shelves}")
+    usual = run_command("products.csv purchases.csv {shelves}")
+
+    expect result == CommandResult { ..deleted, stderr: usual.stderr }
+    expect ruled_out.all(at => not result.stdout.contains("p{at}"))
+    expect shopper_totals(result.stdout) == shopper_totals(usual.stdout)
+  })
+}

@@ -56,3 +56,4 @@ fi
 
 expect_exit 0 "$PROGRAM" --help
 expect_text out usage
+expect_text out '--without PRODUCT'
