@@ -24,7 +24,7 @@ data Options {
   width: Size?,                // the shelf's width, in the same unit as the products' widths
   kinds: Size?,                // the most kinds of product to stock
   stores: cli.File?,           // a CSV file with the columns store, width and kinds, for a chain
-  without: List<cli.AnyText>,  // rule out a product that isn't required; give it once for each
+  without: List<cli.AnyText>,  // rule out this product, which can't be a required one
   summary: Bool,               // count the shoppers who depend on each product, but don't list them
 }
   where width is not none or stores is not none, "--width is needed, or else --stores",
@@ -43,6 +43,26 @@ Options is cli.Cli {
 
 fn Options.ruled_out(self) -> List<Text> { @without.map(name => name.text()) }
 
+spec fn Options.rules_out(self, product: Product) -> Bool {
+  any name in @without { name.text() == product.name }
+}
+
+// `catalog` is the listed products that aren't ruled out, in order. It has all the required ones,
+// and every name that was given is a listed one.
+spec fn Options.leaves(self, listed: [Product], catalog: [Product]) -> Bool {
+  catalog == listed.filter(product => not @rules_out(product))
+    and (every product in listed {
+      if product.is_required { catalog.has(product) }
+    })
+    and every name in @without {
+      any product in listed { product.name == name.text() }
+    }
+}
+
+spec fn Options.rules_out_none_of(self, range: Range) -> Bool {
+  every member in range.members { not @rules_out(range.products[member]) }
+}
+
 // The ways that a run can fail. Each one holds the message for the user.
 type Failure = conflict(Text) | bad_input(Text) | write_failed(Text)
 
@@ -60,10 +80,13 @@ fn load<T: Owned>(path: Path?, reader: fn(Source) -> T fails io.Error | NotUtf8 
 
 fn read_text(file: Source) -> Text { file.reader().read_all().into_text() else fail NotUtf8 {} }
 
+fn load_products(path: Path) -> List<Product> {
+  load(path, file => products.parse(read_text(file)))
+}
+
 // Returns the products that a range may be chosen from.
-fn load_products(path: Path, ruled_out: [Text]) -> List<Product> {
-  listed = load(path, file => products.parse(read_text(file)))
-  products.without(listed, ruled_out) catch refusal {
+fn rule_out(listed: [Product], names: [Text]) -> List<Product> {
+  products.without(listed, names) catch refusal {
     fail Failure.bad_input("--without: {refusal.message()}")
   }
 }
@@ -90,7 +113,7 @@ fn run_shelf(options: Options) {
   claim before report.print_range(history, range, _, _, _) {
     options.width == range.shelf.width
       and options.kinds == range.shelf.max_kinds
-      and any products.parse(_) returned listed { range.products == listed }
+      and any products.parse(_) returned listed { options.leaves(listed, range.products) }
       and any purchases.load(_, listed, _, _) returned bought {
         listed == range.products and identical(history, bought.history)
       }
@@ -98,6 +121,9 @@ fn run_shelf(options: Options) {
         identical(searched, history) and chosen == range
       }
   }
+
+  // Nothing that's ruled out is proposed.
+  claim before report.print_range(_, range, _, _, _) { options.rules_out_none_of(range) }
 
   // After a conflict, nothing is proposed, and the purchases aren't read.
   claim before purchases.load(_, _, _, _) { Range.of_required returned _ }
@@ -108,11 +134,11 @@ fn run_shelf(options: Options) {
   claim before Range.of_required(catalog, shelf) {
     options.width == shelf.width
       and options.kinds == shelf.max_kinds
-      and any products.parse(_) returned listed { catalog == listed }
+      and any products.parse(_) returned listed { options.leaves(listed, catalog) }
   }
 
   ruled_out = options.ruled_out()
-  catalog = load_products(options.products.path(), ruled_out)
+  catalog = rule_out(load_products(options.products.path()), ruled_out)
   required = Range.of_required(catalog, Shelf {
     width: options.width else panic("without --stores, there's a --width"),
     max_kinds: options.kinds,
@@ -133,7 +159,7 @@ fn run_shelf(options: Options) {
 fn run_chain(options: Options, stores_path: Path) -> u8 {
   // The plans that are printed are those chosen for the files that were given.
   claim before chain_report.print_chain(shown, catalog, listed, chosen, _, _) {
-    (any load_products(_, _) returned parsed { parsed == catalog })
+    (any load_products(_) returned parsed { options.leaves(parsed, catalog) })
       and (any stores.parse(_) returned parsed { parsed == listed })
       and (any purchases.load_chain(_, for_products, _, for_stores, _) returned bought {
         for_products == catalog and for_stores == listed and identical(bought.chain, shown)
@@ -146,6 +172,13 @@ fn run_chain(options: Options, stores_path: Path) -> u8 {
       }
   }
 
+  // Nothing that's ruled out is proposed for any store.
+  claim before chain_report.print_chain(_, _, _, chosen, _, _) {
+    every plan in chosen {
+      if plan is :range(range) { options.rules_out_none_of(range) }
+    }
+  }
+
   // Whatever the conflicts, there's a report, and 0 means that there were none.
   claim if succeeds {
     any chain_report.print_chain(_, catalog, listed, _, _, _) returned _ {
@@ -154,7 +187,7 @@ fn run_chain(options: Options, stores_path: Path) -> u8 {
   }
 
   ruled_out = options.ruled_out()
-  catalog = load_products(options.products.path(), ruled_out)
+  catalog = rule_out(load_products(options.products.path()), ruled_out)
   listed = load(stores_path, file => stores.parse(read_text(file)))
   if not chain.has_codes_for(listed.size, catalog.size) {
     fail Failure.bad_input(

@@ -55,6 +55,20 @@ pub fn Refusal.message(self) -> Text {
 // Returns the products that a file without the named ones' rows would give. A required product is
 // refused, since no range may lack one.
 pub fn without(listed: [Product], names: [Text]) -> List<Product> {
+  claim fails
+    == (names.any(name => listed.all(product => product.name != name))
+      or listed.any(product => product.is_required and names.has(product.name)))
+  claim if succeeds {
+    result == listed.filter(product => not names.has(product.name))
+  }
+
+  // Nothing that's ruled out is left, and nothing that's required is lost.
+  claim if succeeds {
+    (every product in result { not names.has(product.name) }) and every product in listed {
+      if product.is_required { result.has(product) }
+    }
+  }
+
   known = Set.of(listed.map(product => product.name))
   if names.first_where(name => not known.has(name)) is some(name) { fail Refusal.not_listed(name) }
 
