@@ -114,3 +114,19 @@ for store, rows in own_rows.items():
     limit = ["--kinds", kinds] if kinds else []
     alone = run("-", "--width", str(width), *limit, input="".join(rows).encode())
     assert reports[store] == (NO_RANGE if alone.returncode == 1 else alone.stdout.decode()), store
+
+# Ruling out the products that are stocked most is like deleting their rows, in every store.
+ruled_out = {name for name, _ in stocked.most_common(12)} - {products[7], products[250]}
+without = [word for name in sorted(ruled_out) for word in ("--without", name)]
+start = time.monotonic()
+fewer = run("purchases.csv", "--stores", "stores.csv", *without)
+print(f"Without {len(ruled_out)} products, they took {time.monotonic() - start:.2f} s")
+assert (fewer.returncode, fewer.stderr) == (result.returncode, result.stderr)
+assert not ruled_out & set(fewer.stdout.decode().split())
+assert re.findall(rb"each: \d+ of (\d+)", fewer.stdout) == re.findall(rb"each: \d+ of (\d+)", result.stdout)
+
+with open("products.csv", encoding="utf-8") as file:
+    other_rows = [line for line in file if line.split(",")[0] not in ruled_out]
+with open("products.csv", "w", encoding="utf-8") as file:
+    file.writelines(other_rows)
+assert run("purchases.csv", "--stores", "stores.csv").stdout == fewer.stdout

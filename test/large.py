@@ -84,3 +84,17 @@ for (name, width, buyer_count, loser_count, *_), listing in zip(rows, lists):
 for other in names:
     if fits(chosen | {other}):
         assert buyers[other] <= reached, f"add {other}"
+
+# Ruling out the whole range, apart from what's required, is like deleting those rows.
+ruled_out = chosen - required
+with open("products.csv", encoding="utf-8") as file, open("others.csv", "w", encoding="utf-8") as others:
+    others.writelines(line for line in file if line.split(",")[0] not in ruled_out)
+
+without = [word for name in sorted(ruled_out) for word in ("--without", name)]
+result, deleted = (
+    subprocess.run([os.environ["PROGRAM"], *arguments, *options], capture_output=True, encoding="utf-8", check=True)
+    for arguments in (["products.csv", "purchases.csv", *without], ["others.csv", "purchases.csv"])
+)
+assert result.stdout == deleted.stdout and result.stderr == ""
+assert not ruled_out & set(result.stdout.split())
+assert re.match(r"Reach: \d+ of (\d+) ", result.stdout)[1] == str(len(reached_by(names)))
