@@ -35,6 +35,27 @@ Without plum, 1 shopper would lose their only choice:
 
 Tuna mayo has the most buyers, but is left out, because all but one of them also buy salmon or kelp.
 
+## Ruling a product out
+
+When a supplier can't deliver a product, `--without` chooses the range from the others.
+
+    tmp/shelf-range demo/products.csv demo/purchases.csv --width 240 --without salmon --summary
+
+```text
+Reach: 9 of 12 shoppers (75.0%)
+Width: 225 of 240
+Kinds: 3
+
+Product        Width  Buyers  Only choice of  Required
+tuna mayo         80       6               6
+plum              75       2               2  yes
+red bean rice     70       1               1
+```
+
+The report is the one that deleting the product's row would give, so its buyers still count as shoppers. But the product is still a listed one: its row is checked for mistakes, and the warning about unlisted products leaves it out.
+
+The name has to be exactly one in the products file, and can't be that of a required product. Otherwise the run exits with 2 and prints no report. To go without a required product, first set its `required` to `no`.
+
 ## A chain of stores
 
 With `--stores`, one run chooses a range for every store, from that store's own purchases and shelf.
@@ -86,6 +107,7 @@ The files are UTF-8 CSV with a header row. Columns may be in any order, and othe
 | `-w`, `--width N` | The shelf's width, in the same unit. |
 | `-k`, `--kinds N` | The most kinds of product to stock. Without it, only the width limits the range. |
 | `--stores FILE` | In place of `--width` and `--kinds`, a file with the columns `store`, `width` and `kinds`. An empty `kinds` means no limit. |
+| `--without PRODUCT` | Rules a product out for this run, in every store. Give it once for each product, since a comma is part of the name. |
 | `-s`, `--summary` | Leaves out the lists of shoppers. |
 
 It exits with 0 if it proposed a range for every shelf, 1 if the required products don't fit one, 2 for a mistake in an option or a file, or a file that changed while it was read, and 3 if the output couldn't be written. A pipe that's closed early, as by `head`, ends it with 141.
@@ -104,7 +126,7 @@ Each product has a bitmap of its buyers, kept without its empty words, and vecto
 | 5 million | 1 million | 2,000 | 210 | 0.3 s | 70 MB |
 | 5 million | 1 million | 2,000 | 2,000 | 3.5 s | 150 MB |
 
-These are for a file that's in the system's cache, with the lists of shoppers printed. A run takes about 1.3 times as long without AVX-512, and two to three times as long for a pipe, for cells in quotes, or for shoppers' names of over 16 bytes.
+These are for a file that's in the system's cache, with the lists of shoppers printed. A run takes about 1.3 times as long without AVX-512, and two to three times as long for a pipe, for cells in quotes, or for shoppers' names of over 16 bytes. `--without` adds no time to speak of, even for the best sellers.
 
 In the last row every product fits, so nothing is swapped. Swaps are slow on so large a shelf: it depends on the purchases, but choosing 1,000 of 2,000 products has taken 50 s, and 1,450 of them 75 s.
 
@@ -121,6 +143,11 @@ The proofs are about runs that finish. Only the search is proved to end, and nev
 Proved of the range, for any products and shelf:
 - It fits the shelf's width and its limit on kinds, has every required product, and has no product twice.
 - A run for one shelf ends in a conflict exactly when the required products alone don't fit, and then no range is printed.
+
+Proved of `--without`, once the products file has been parsed:
+- No range that's passed to the report, for one shelf or for any store, has a product that's ruled out.
+- The range is chosen from just the other listed products, in their order, and those include every required one. The swaps and additions below are of those products.
+- A run gets as far as a range only if every name is a listed product that isn't required. The check of the names refuses nothing else.
 
 Proved of the counts, for any bitmaps of buyers once they've been built:
 - The reach, each product's buyers and the number who would lose their only choice equal plain counts, which try each shopper once. That covers the vector code. The reach is never more than the number of shoppers.
@@ -142,10 +169,11 @@ Proved of the steps that build those bitmaps, each by itself:
 Only tested:
 - Parsing the files, and joining those steps: handing each block to the parser, passing rows to the right shard while several cores fill the table, and gathering the shards' pages. So it's tested, and not proved, that the bitmaps hold what the file says. The parallel reader is compared with a plain one, on valid and damaged files, and the table with a Map.
 - Gathering a chain's purchases by store, from that table's baskets, and leaving out unlisted stores. So it's tested, and not proved, that the chain has each shopper once, and each store just its own rows. Each store's shoppers are compared with a plain read of its rows, and its report with a run on those rows alone.
+- Reading the purchases of a ruled-out product. So it's tested, and not proved, that `--without` keeps the total number of shoppers, gives the report that deleting the rows would, and leaves the product out of the warning. So is which wrong name gets reported.
 - Refusing a file that changes while it's read, which is noticed by its size and time. The products and the purchases are rewritten before each step of a run for one shelf, and a chain's files are read through the same check.
 - Memory. Without `--stores`, files with repeated rows, or with a mistake other than an unclosed quote, are read in less memory than their size.
 - Sorting the lists, putting each list and each store's report under its heading, the order of the chain's table, the wording, the messages and the other exit codes. Reports are compared with plain ones, also for lists that are printed in several stretches.
 - Which range is chosen, of those that no single change improves. The greedy filling is compared with one that counts every product in every round.
-- The built program. test/large.py runs it on two million purchases, from a file and from a pipe, and checks its report, and every swap, with Python's sets. test/long_list.py checks each line of a list of over a million shoppers. test/chain.py counts the reach of a chain of 20,000 stores, and of each store, again.
+- The built program. test/large.py runs it on two million purchases, from a file and from a pipe, and checks its report, and every swap, with Python's sets. test/long_list.py checks each line of a list of over a million shoppers. test/chain.py counts the reach of a chain of 20,000 stores, and of each store, again. It and test/large.py also compare a run with `--without` to one with those rows deleted.
 
 Outside the search, an index or a sum that isn't proved safe is checked as the program runs, and a failed check ends it with exit code 101.
