@@ -138,42 +138,35 @@ A chain of 20,000 stores and 300 products, with 30 million purchases from 6 mill
 
 ## What's proved and what's tested
 
-The proofs are about runs that finish. Only the search is proved to end, and never to crash unless memory runs out.
+The proofs cover the middle of a run: choosing a range and counting its shoppers. They take the options, products, stores and purchases as they were read, and stop before anything is printed. So it's only tested that what was read matches the files, with each shopper once, and that what's printed matches what was worked out.
 
-Proved of the range, for any products and shelf:
+Proved of every range, for one shelf or for any store:
 - It fits the shelf's width and its limit on kinds, has every required product, and has no product twice.
-- A run for one shelf ends in a conflict exactly when the required products alone don't fit, and then no range is printed.
+- There's a conflict in place of a range exactly when the required products alone don't fit.
+- No single swap or addition that keeps those rules would reach more shoppers, and no swap for a narrower product would reach as many. Dropping any product that isn't required would reach fewer.
+- The reach, and each product's "Buyers" and "Only choice of", equal plain counts that go through the shoppers one by one. That covers the vector code. The reach is never more than the number of shoppers.
 
-Proved of `--without`, once the products file has been parsed:
-- No range that's passed to the report, for one shelf or for any store, has a product that's ruled out.
-- The range is chosen from just the other listed products, in their order, and those include every required one. The swaps and additions below are of those products.
-- A run gets as far as a range only if every name is a listed product that isn't required. The check of the names refuses nothing else.
+Proved of `--without`:
+- No range, for one shelf or for any store, has a product that's ruled out.
+- The range is chosen from all the other listed products, and the swaps and additions above are of those.
+- There's a range only if every name is a listed product that isn't required, and no such name is refused.
 
-Proved of the counts, for any bitmaps of buyers once they've been built:
-- The reach, each product's buyers and the number who would lose their only choice equal plain counts, which try each shopper once. That covers the vector code. The reach is never more than the number of shoppers.
-- No single swap or addition that keeps the shelf's rules would raise that plain reach, and no swap for a narrower product would match it. Dropping any product that isn't required would lower it.
-- Those counts, for the range that the search chose, are the ones passed to the code that words the report. The shoppers passed to the code that sorts a product's list are exactly those who bought it and nothing else in the range. The proof stops there, before the sorting and the wording.
+Proved of a chain:
+- Each store's range and counts come from its own shelf and purchases alone, by the same code as for one shelf.
+- The chain's reach, and each product's "Stores" and "Only choice of", equal plain counts. A shopper counts once, and a purchase counts only if the store where it was made stocks the product.
 
-Proved of a chain, for any purchases once they've been gathered by store:
-- Each store gets a conflict exactly when the required products don't fit its own shelf. Otherwise it gets the range that the search above gives for its shelf and its bitmaps. A run that finishes its report exits with 0 if no store has a conflict, and otherwise with 1.
-- A store's bitmaps have each of its shoppers once, with just what they bought in that store. Its report is made from those and its range, by the same code as for one shelf.
-- The chain's reach, and each product's stores and "only choice of", equal plain counts, which try each of the chain's shoppers once and match a purchase only with its own store's range. Those are the numbers passed to the code that words them.
-
-Proved of the steps that build those bitmaps, each by itself:
-- If a file doesn't change while it's read, its spans share no line and miss none, and a span's blocks are exactly its lines, in order.
-- Two names of up to 16 bytes have the same key only if they're the same. Longer ones are told apart by their bytes, whatever their hashes. A name comes back as it was packed.
-- A basket gives the bitmaps just the products that were put in it.
-- The code for a product in a store gives back that store and that product.
-- Given rows whose keys were made from names, a shard of the table holds each shopper once, with just the purchases in those rows. A group's bitmaps have just the purchases in its page of the table.
+Partly proved, and tested as a whole:
+- The shoppers listed under a product are those who bought it and nothing else in the range. Finding them, for any range, is proved. It's only tested that each list is made for the proposed range, sorted, and printed in full under its product.
+- A chain's run exits with 1 if a store has a conflict, and with 0 if none has. Choosing that code is proved. Exiting with it is only tested, as are all the other exit codes.
+- Reading the purchases loses no row and mixes up no shoppers. Some steps are proved, each by itself: dividing a file among the cores skips and repeats no line, different names are never taken for one, and storing a purchase keeps its shopper, product and store. Parsing the rows, joining those steps, and sorting a chain's purchases into stores are only tested, against a plain reader, on valid and damaged files.
 
 Only tested:
-- Parsing the files, and joining those steps: handing each block to the parser, passing rows to the right shard while several cores fill the table, and gathering the shards' pages. So it's tested, and not proved, that the bitmaps hold what the file says. The parallel reader is compared with a plain one, on valid and damaged files, and the table with a Map.
-- Gathering a chain's purchases by store, from that table's baskets, and leaving out unlisted stores. So it's tested, and not proved, that the chain has each shopper once, and each store just its own rows. Each store's shoppers are compared with a plain read of its rows, and its report with a run on those rows alone.
-- Reading the purchases of a ruled-out product. So it's tested, and not proved, that `--without` keeps the total number of shoppers, gives the report that deleting the rows would, and leaves the product out of the warning. So is which wrong name gets reported.
-- Refusing a file that changes while it's read, which is noticed by its size and time. The products and the purchases are rewritten before each step of a run for one shelf, and a chain's files are read through the same check.
-- Memory. Without `--stores`, files with repeated rows, or with a mistake other than an unclosed quote, are read in less memory than their size.
-- Sorting the lists, putting each list and each store's report under its heading, the order of the chain's table, the wording, the messages and the other exit codes. Reports are compared with plain ones, also for lists that are printed in several stretches.
-- Which range is chosen, of those that no single change improves. The greedy filling is compared with one that counts every product in every round.
-- The built program. test/large.py runs it on two million purchases, from a file and from a pipe, and checks its report, and every swap, with Python's sets. test/long_list.py checks each line of a list of over a million shoppers. test/chain.py counts the reach of a chain of 20,000 stores, and of each store, again. It and test/large.py also compare a run with `--without` to one with those rows deleted.
+- `--without` keeps the total number of shoppers, gives the report that deleting the product's row would, and leaves the product out of the warning.
+- Every store's report is printed, under its own name, and is that of a run on its rows alone. Rows of unlisted stores count nowhere.
+- The wording, the percentages, the order of the tables, the warnings and the error messages.
+- Which range is chosen, of those that no single change improves.
+- A file is refused if its size or time changes while it's read. That's tested for one shelf, and a chain's files go through the same check.
+- Without `--stores`, a file with repeated rows, or with a mistake other than an unclosed quote, is read in less memory than its size.
+- The built program, on large input. test/large.py checks the report, and every swap, for two million purchases from a file and from a pipe. test/long_list.py checks each line of a list of over a million shoppers. test/chain.py recounts the reach of a chain of 20,000 stores, and of each store. It and test/large.py also compare a run with `--without` to one with those rows deleted.
 
-Outside the search, an index or a sum that isn't proved safe is checked as the program runs, and a failed check ends it with exit code 101.
+Only the search for a range is proved to end, and never to crash unless memory runs out. Elsewhere, an index or a sum that isn't proved safe is checked as the program runs, and a failed check ends it with exit code 101.
