@@ -46,3 +46,50 @@ In a scratch copy, each of these slips left the claims of the code around it pro
 - Listing all of a product's buyers under it, and not just those with no other choice.
 - Exiting with 0 after a store's conflict.
 - Printing only the first 256 stores' reports.
+
+## 2027-01-07, of d2506d5
+
+A second review of the same code, which looked where the first didn't. One new bug, in a chain's time. No wrong report was seen for files that are whole and right. The bug in a chain's memory, above, is still there.
+
+### What was tried
+- About 26,000 random runs, most with one of the three files damaged, so products, stores and a chain's purchases too. A separate parser said which had to be refused. For the rest, plain sets checked the reach, the lists and every swap. They had byte-order marks, headers of up to 260 KB and cells of up to 3 MB with line breaks. All agreed.
+- The code for processors without AVX-512, under valgrind: 300 more such runs, and 5 million rows.
+- A writer, a reader and a named pipe that each paused for 330 s. Also sockets, pipes that don't block, signals while reading and printing, standard input that was partly read, and low limits on the stack, open files and the output's size.
+- A chain's purchases appended to, cut or replaced during the run.
+- Odd numbers, repeated and misspelled options, files in the wrong order, and file names that aren't UTF-8.
+- Time and memory for ten shapes of shopper's name, 9 million unlisted names, 16,384 columns, 200 required products, 500,000 stores, and long lists of products with large shelves.
+
+### Bugs
+**1. A chain takes minutes over products that nobody bought.**
+
+    python3 - > purchases.csv <<'END'
+    import random
+    random.seed(1)
+    print('store,shopper,product')
+    for p in random.choices(range(1, 301), k=3000000):
+        c = random.randrange(600000)
+        print(f's{c % 2000 + 1},c{c},p{p}')
+    END
+    (echo store,width,kinds; seq -f 's%g,8000,' 2000) > stores.csv
+    (echo product,width,required; seq 30000 | awk '{print "p" $1 "," 60 + $1 * 7 % 40 ","}') > products.csv
+    tmp/main products.csv purchases.csv --stores stores.csv --summary
+
+That's a tenth of README.md's chain, with about 75 kinds in each store. The products file is the chain's whole list of goods, and only its first 300 were bought.
+
+The right answer is the report in seconds, since a product that nobody bought, and that isn't required, can't be chosen. NOTES.md warns of minutes only for over a thousand kinds, and README.md gives 25 s for ten times the stores and rows, with a hundred kinds each.
+
+It took two and a half minutes on four cores. Shorter lists gave the same report, byte for byte:
+
+| Products listed | 300 | 3,000 | 30,000 |
+|-|-:|-:|-:|
+| Time | 1.8 s | 14 s | 148 s |
+
+With purchases spread over all 30,000 products, it took 117 s. Check this apart from the bug in memory: with a limit of 12 kinds, the run takes the same 4 GB, but 14 s.
+
+### More gaps, for the owner to decide
+None of these breaks a rule, but each could hurt a user.
+
+- **Two ditto marks hide the rows between them, even a required product's.** In a `memo` column, `kelp,75,,"` followed by `plum,75,yes,"` is valid CSV for one row. With the demo's purchases and `--width 240`, plum is left out, and the exit code is 0. It only adds to the count in the warning about unlisted products. Purchases that are lost this way get no warning.
+- **A stretch of zero bytes, as a crash can leave, becomes part of a name.** With two whole rows out of four zeroed, the report is "2 of 2 shoppers (100.0%)", with no warning and exit code 0. Should a zero byte be refused?
+- **A second `--stores` replaces the first,** though `--without` adds up. With Ueno in one file and Kanda in another, only Kanda gets a range, and the exit code is 0. The only sign is the warning that Ueno isn't listed.
+- **A full-width space beside a width, or in `required`, is refused,** though NOTES.md allows "spaces" there. It's easy to type in Japanese, and hard to see in the message, though that gives the line.
