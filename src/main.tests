@@ -912,3 +912,49 @@ test "ruling products out is like deleting their rows, and keeps every shopper" 
     expect shopper_totals(result.stdout) == shopper_totals(usual.stdout)
   })
 }
+
+const three_rice_balls = "product,width,required\nsalmon,80,\nplum,75,yes\nkelp,75,\n"
+const two_stores = "store,width,kinds\nUeno,155,\nKanda,240,2\n"
+
+test "a repeated header is skipped, but a listed product's row is a purchase" with scenarios {
+  purchases = "\u{feff}shopper,product,date\r\na,kelp,1\r\n"
+    + "\u{feff}shopper,product,day\r\nb,salmon,2\r\nc,salmon,2\r\nshopper,salmon,product\r\n"
+  stdout = """
+    Reach: 3 of 4 shoppers (75.0%)
+    Width: 155 of 155
+    Kinds: 2
+
+    Product  Width  Buyers  Only choice of  Required
+    salmon      80       3               3
+    plum        75       0               0  yes
+
+    Without salmon, 3 shoppers would lose their only choice:
+      b
+      c
+      shopper
+
+    Without plum, nobody would lose their only choice.
+
+    """
+  with_chain(three_rice_balls, "", "", () => {
+    expect run_command("products.csv - --width 155", input: purchases) == CommandResult { stdout }
+  })
+}
+
+test "a repeated header whose columns have moved is a mistake" with scenarios {
+  months = "shopper,product\na,kelp\nproduct,shopper\nsalmon,b\nsalmon,c\nsalmon,d\n"
+  with_chain(three_rice_balls, two_stores, months, () => {
+    expect run_command("products.csv purchases.csv --width 155") == refusal(
+      "purchases.csv: line 3: the header is repeated, but \"shopper\" isn't in the same column"
+    )
+
+    write_file(
+      "purchases.csv",
+      "store,shopper,product\nUeno,a,kelp\nstore,shopper,product\nKanda,a,kelp\n"
+        + "shopper,store,product\nb,Ueno,salmon\n",
+    )
+    expect run_command("{chain_command} --summary") == refusal(
+      "purchases.csv: line 5: the header is repeated, but \"shopper\" isn't in the same column"
+    )
+  })
+}
