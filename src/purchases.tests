@@ -432,3 +432,76 @@ test "without a list of stores, the store column is ignored" {
     usual_block_bytes,
   )
 }
+
+fn lines_in(text: Str) -> Int { text.count("\n") }
+
+// Some months' files joined by `cat`, and the same purchases under a single header. `moved_at` is
+// the line of the first header that has a used column in another place.
+type Months { joined: Text = "", merged: Text = "", moved_at: Int? = none }
+
+fn random_months(edit rng: random.Rng, used: [Str]) -> Months {
+  var columns: List<Text> = ["shopper", "product", "store", "date"]
+  rng.shuffle(edit columns)
+  first = copy columns
+  ending = pick(edit rng, ["\n", "\r\n"])
+
+  var months = Months { merged: first.join(",") + ending }
+  for month in 0..2 + rng.below(4) {
+    if month > 0 and rng.below(4) == 0 { columns.swap(rng.below(4), rng.below(4)) }
+    if months.moved_at is none and used.any(name => columns.find(name) != first.find(name)) {
+      months.moved_at = lines_in(months.joined) + 1
+    }
+
+    headings = columns.map(name => if name == "date" { "day{rng.below(2)}" } else { name })
+    months.joined += match rng.below(4) {
+      0 => "\"{headings.join("\",\"")}\"{ending}"
+      1 => "\u{feff}{headings.join(",")}{ending}"
+      else => headings.join(",") + ending
+    }
+
+    for _ in 0..rng.below(if rng.below(4) == 0 { 70 } else { 4 }) {
+      row = columns.map(column => any_cell(edit rng, column)).join(",") + ending
+      months.joined += row
+      months.merged += row
+    }
+  }
+
+  months
+}
+
+fn any_block_size(edit rng: random.Rng) -> Size {
+  if rng.below(2) == 0 { usual_block_bytes } else { 1 + rng.below(200) }
+}
+
+test "joined months are read as one file would be, or refused where a column moves" (seed: u64) {
+  var rng = random.new(seed)
+  months = random_months(edit rng, ["shopper", "product"])
+  outcome = outcome_of(() => parse(months.joined, menu, any_block_size(edit rng)))
+  if months.moved_at is some(line) {
+    expect outcome is :refused(mistake) and mistake.line == line
+  } else {
+    expect outcome == outcome_of(() => plain_parse(months.merged, menu))
+  }
+}
+
+// What a chain's reader found: each store's purchases, all the shoppers, and the warnings.
+fn chain_outcome(bought: ChainPurchases) -> (List<Outcome>, Int, List<Text>) {
+  by_store = List.filled_by(branches.size, store => {
+    history = bought.chain.history_of(store)
+    outcome_of(() => Purchases { history, unlisted: bought.unlisted.products.keys() })
+  })
+
+  (by_store, bought.chain.shoppers.keys.size, bought.unlisted.stores.keys())
+}
+
+test "a chain's joined months are too" (seed: u64) {
+  var rng = random.new(seed)
+  months = random_months(edit rng, ["shopper", "product", "store"])
+  block_bytes = any_block_size(edit rng)
+  if months.moved_at is some(line) {
+    expect parse_chain(months.joined, block_bytes) fails BadInput { line: line, .. }
+  } else {
+    expect chain_outcome(parse_chain(months.joined, block_bytes))
+      == chain_outcome(parse_chain(months.merged))
+  }
+}
