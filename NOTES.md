@@ -2,6 +2,7 @@
 
 ## Open questions about the spec
 - What should `--without` do with a required product? Its ticket asks for the report that deleting the row gives, but that range would lack a required product, against SPEC.md and rule 3. So the run is refused as a mistake in an option: it exits with 2, names the product and prints no report. It isn't a conflict, since rule 4 keeps those for products that don't fit. To go without such a product, set its `required` to `no`. If `--without` should override `required`, rules 3, 4 and 9 have to change.
+- Should a repeated header be skipped if it has more or fewer cells than the first, with the used columns in place? It's refused at its own line, like any such row, since the rows below it would be refused anyway. That only costs a report if its month has no purchases.
 
 ## Rules that always hold
 The first six are about one shelf, so with `--stores` they hold for each store.
@@ -17,6 +18,7 @@ The first six are about one shelf, so with `--stores` they hold for each store.
 9. Every store gets either a range that fits its own shelf and has every required product, or a reported conflict. The exit code is 0 only if all have a range.
 10. A product that's ruled out by `--without` is in no range that's proposed, in any store.
 11. Ruling a product out never changes the total number of shoppers.
+12. A repeated header is never counted as a shopper, a purchase or a store.
 
 ## Other rules that a user would notice
 The range:
@@ -32,10 +34,11 @@ The input:
 - One purchase makes someone a buyer, and more add no weight.
 - A product that's bought but isn't listed, such as one that's discontinued, can't be chosen, and its buyers still count as shoppers. One warning names the first such product and counts the rest, and doesn't change the exit code.
 - Names of shoppers, products, stores and columns are compared exactly, with their case, spaces and full-width characters. Widths, `kinds` and `required` may have spaces around them, and `required` may be in capitals.
-- A blank shopper or product, or a product that's listed twice, is an error with its line. No row is skipped, apart from empty lines.
+- A blank shopper or product, or a product that's listed twice, is an error with its line. No row is skipped, apart from empty lines and repeated headers.
 - The `required` column has to be there even if it's empty, so that a misspelled header can't drop the required products. So has the stores' `kinds` column.
 - A header that repeats a column that's used is an error. Other columns may share a name.
-- A repeated header, as when two months' files are joined by `cat`, is a row. It adds a shopper named "shopper" to the total, who bought the unlisted "product", and the reach and the range don't change. With `--stores`, it's a row of the unlisted "store", and counts nowhere.
+- In telling a repeated header from a purchase, a product that's ruled out is still a listed one. So is one that's named `product`, and then a header's row is a purchase of it.
+- A repeated header has to be valid CSV, like any row. So a byte-order mark followed by a quote is a mistake anywhere but at the start of the file.
 - A row may be of any length. So after a quote that opens a cell and is never closed, the file is held up to the next quote, in about three times its size, before the mistake is reported.
 - A file whose size or modification time changes while it's read is an error, even if it only grew, since its last row may be cut short. That's reported in place of any mistake in it. A file or a pipe whose writer has paused or died can't be told from a finished one, and its report is for the rows that are there.
 - Input that isn't UTF-8 is reported before any other mistake in that file's text. Otherwise the first mistake is reported, in the same words wherever in the file it is.

@@ -110,6 +110,8 @@ The files are UTF-8 CSV with a header row. Columns may be in any order, and othe
 | `--without PRODUCT` | Rules a product out for this run, in every store. Give it once for each product, since a comma is part of the name. |
 | `-s`, `--summary` | Leaves out the lists of shoppers. |
 
+Files of purchases may be joined, as by `cat`. A row is a repeated header if its product isn't listed and its cells include both `shopper` and `product`, ignoring a byte-order mark that begins an unquoted first cell. If it has every column that's used where the first header has it, it's skipped without a warning. Otherwise it's a mistake.
+
 It exits with 0 if it proposed a range for every shelf, 1 if the required products don't fit one, 2 for a mistake in an option or a file, or a file that changed while it was read, and 3 if the output couldn't be written. A pipe that's closed early, as by `head`, ends it with 141.
 
 ## How it chooses
@@ -163,6 +165,7 @@ Partly proved, and tested as a whole:
 Only tested:
 - `--without` keeps the total number of shoppers, gives the report that deleting the product's row would, and leaves the product out of the warning.
 - Every store's report is printed, under its own name, and is that of a run on its rows alone. Rows of unlisted stores count nowhere.
+- A repeated header counts nowhere, and one whose columns have moved is refused.
 - The wording, the percentages, the order of the tables, the warnings and the error messages.
 - Which range is chosen, of those that no single change improves.
 - A file is refused if its size or time changes while it's read. That's tested for one shelf, and a chain's files go through the same check.

@@ -11,9 +11,12 @@ pub type Problem =
   | repeated_product(Text)
   | bad_size(column: Text, cell: Text)
   | repeated_store(Text)
+  | moved_column(Text)
 
 pub data BadInput { line: Int, problem: Problem }
 pub data NotUtf8 {}
+
+pub const byte_order_mark = "\u{feff}"
 
 pub fn Problem.message(self) -> Text {
   match self {
@@ -27,19 +30,30 @@ pub fn Problem.message(self) -> Text {
     :bad_size(column, cell) =>
       "{column} is \"{cell}\", but has to be a whole number from 0 to {Size.largest()}"
     :repeated_store(name) => "the store \"{name}\" is listed twice"
+    :moved_column(name) => "the header is repeated, but \"{name}\" isn't in the same column"
   }
 }
 
 // The rows below a header. The CSV library's own reader of headers would refuse any name that's
 // repeated, even that of a column which isn't used.
-pub type Rows { pub readonly headings: List<Text>, reader: csv.Reader }
+pub type Rows { pub readonly headings: List<Text>, reader: csv.Reader, written: Lines }
+
+// A text from the start of one of its lines.
+type Lines { rest: [u8], line: Int = 1 }
+
+fn Lines.skip_to(edit self, line: Int) {
+  while @line < line {
+    @rest = @rest.cut('\n').1 else panic("a row starts on that line")
+    @line += 1
+  }
+}
 
 // Reads the header.
 pub fn Rows.of(text: Str) -> Rows {
   var reader = csv.reader(text, ',')
   headings: List<Text> = if read_row(edit reader) { reader.row } else { [] }
   reader.max_cells = headings.size
-  Rows { headings, reader }
+  Rows { headings, reader, written: Lines { rest: text } }
 }
 
 fn read_row(edit reader: csv.Reader) -> Bool {
@@ -67,6 +81,13 @@ pub fn Rows.find_column(self, name: Str) -> Int {
 }
 
 pub fn Rows.cell(self, column: Int) -> Str { @reader.row[column] }
+
+// Says whether the current row has a byte-order mark before it, and not just inside its quotes.
+pub fn Rows.starts_with_mark(edit self) -> Bool {
+  if not @cell(0).starts_with(byte_order_mark) { return false }
+  @written.skip_to(@reader.line)
+  @written.rest.starts_with(byte_order_mark)
+}
 
 // Returns a cell of the current row that names a shopper, a product or a store.
 pub fn Rows.name_in(self, column: Int) -> Str {

@@ -2,7 +2,7 @@
 import csv
 import io
 import csv/split
-import ./input { NotUtf8 }
+import ./input { NotUtf8, byte_order_mark }
 
 const skipped_at_once = 64 << 10
 
@@ -62,7 +62,7 @@ pub fn skip_rest(edit reader: io.Reader) {
 pub fn take_header(edit reader: io.Reader) -> List<u8> {
   var header = List<u8>()
   while take_rows(edit reader, 1) is some(rows) {
-    content = if header.is_empty() { rows.strip_prefix("\u{feff}") else rows } else { rows }
+    content = if header.is_empty() { rows.strip_prefix(byte_order_mark) else rows } else { rows }
     is_blank = content.replace("\r\n", "\n").all(byte => byte == '\n')
     header.extend(rows)
     if not is_blank { break }

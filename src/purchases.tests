@@ -505,3 +505,51 @@ test "a chain's joined months are too" (seed: u64) {
       == chain_outcome(parse_chain(months.merged))
   }
 }
+
+// Among these rows the vector code is used, unless the odd one has a quote.
+fn among_purchases(row: Str) -> Text {
+  simple = "a,鮭,day\n".repeat(20)
+  "shopper,product,note\n{simple}{row}\n{simple}"
+}
+
+test "a row that's only like a header is a purchase" {
+  row = each(
+    "shopper,鮭,product",
+    "shopper,tea,day",
+    "b,product,day",
+    "Shopper,product,day",
+    "shopper,product ,day",
+    "shopper,\u{feff}product,day",
+    "\u{feff}\u{feff}shopper,product,day",
+    "\"\u{feff}shopper\",product,day",
+  )
+  text = among_purchases("\u{feff}shopper,product,\n{row}\n\u{feff}shopper,product,")
+  expect parse(text, menu, each(1, usual_block_bytes)).history.shopper_count() == 2
+}
+
+test "a product that's ruled out is still listed, so its row isn't a header" {
+  bought = parse(among_purchases("shopper,tea,product"), menu, each(1, usual_block_bytes), ["tea"])
+  expect bought.history.shopper_count() == 2 and bought.unlisted.is_empty()
+}
+
+test "a header that can't be skipped is refused for what's wrong with it" {
+  (row, problem) = each(
+    (",shopper,product", Problem.moved_column("shopper")),
+    ("shopper,,product", Problem.moved_column("product")),
+    ("shopper,product", Problem.not_csv(:wrong_cell_count)),
+    ("shopper,product,note,day", Problem.not_csv(:wrong_cell_count)),
+    ("\u{feff}\"shopper\",product,note", Problem.not_csv(:bare_quote)),
+  )
+  expect parse(among_purchases(row), menu, each(1, usual_block_bytes)) fails BadInput {
+    line: 22,
+    problem: problem,
+  }
+}
+
+test "a chain's header has to keep the store's column, even if a listed store is there" {
+  store = each("K", "closed", "", "Store")
+  expect parse_chain("store,shopper,product\nK,a,鮭\n{store},shopper,product\n") fails BadInput {
+    line: 3,
+    problem: :moved_column("store"),
+  }
+}

@@ -12,7 +12,7 @@ import ./cells {
   cells_in, count_line_break_bytes, find_cells, have_endings, longest_block, starts_in, window_size,
 }
 import ./chain { code_in_store }
-import ./input { BadInput, NotUtf8 }
+import ./input { BadInput, NotUtf8, byte_order_mark }
 import ./names { Key, short_size }
 import ./shelf { Product }
 import ./shoppers { Batches }
@@ -57,6 +57,32 @@ fn StoreColumn.of(reader: input.Rows, stores: [Store], product_count: Size) -> S
   StoreColumn { column: reader.find_column("store"), positions, product_count }
 }
 
+// Where files were joined, each one's header is a row. The rows after it can only be read if it has
+// every column that's used where the first header has it.
+type RowKind = purchase | same_header | moved_header(column: Text)
+
+// `heading` returns the row's cell in a column, without any byte-order mark that's before the row.
+inline fn Layout.kind_of_row(self, product: [u8], heading: fn(Size) -> [u8]) -> RowKind {
+  var has_shopper = false, has_product = false
+  for column in 0..@column_count {
+    cell = heading(column)
+    if cell == "shopper".bytes { has_shopper = true }
+    if cell == "product".bytes { has_product = true }
+  }
+
+  if not (has_shopper and has_product) or @catalog.find(product.utf8_lossy()) is not none {
+    :purchase
+  } else if heading(@shopper_column) != "shopper".bytes {
+    :moved_header("shopper")
+  } else if heading(@product_column) != "product".bytes {
+    :moved_header("product")
+  } else if @stores is some(stores) and heading(stores.column) != "store".bytes {
+    :moved_header("store")
+  } else {
+    :same_header
+  }
+}
+
 // The names that rows had but the other files don't list, in order of first appearance.
 pub data Unlisted { products: Set<Text> = Set(), stores: Set<Text> = Set() }
 
@@ -86,6 +112,17 @@ fn Parser.add_any_block(edit self, layout: Layout, block: [u8]) {
   with_header = layout.header + (block.utf8() else fail NotUtf8 {})
   var rows = input.Rows.of(with_header)
   while rows.next() {
+    mark_size = if rows.starts_with_mark() { byte_order_mark.size } else { 0 }
+    kind = layout.kind_of_row(rows.cell(layout.product_column), column => {
+      rows.cell(column).bytes[if column == 0 { mark_size } else { 0 }..]
+    })
+
+    match kind {
+      :purchase => {}
+      :same_header => continue
+      :moved_header(column) => fail rows.mistake(:moved_column(column))
+    }
+
     shopper = rows.name_in(layout.shopper_column)
     product = rows.name_in(layout.product_column)
     if layout.stores is some(stores) {
@@ -223,12 +260,36 @@ simd fn Parser.add_rows(
 
       shopper = block[shopper_starts[k]..][..shopper_sizes[k]]
       product = block[product_starts[k]..][..product_sizes[k]]
+      if codes[k] == 0 {
+        odd_bytes += product.count(is_odd)
+        row_starts = starts[(first_row + k) * layout.column_count..]
+        match layout.kind_of_simple_row(block, row_starts, product, ending_size) {
+          :purchase => {}
+          :same_header => continue
+          :moved_header(_) => return none
+        }
+      }
+
       if not @add_unusual(layout.catalog, shopper, product, codes[k]) { return none }
-      if codes[k] == 0 { odd_bytes += product.count(is_odd) }
     }
   }
 
   odd_bytes
+}
+
+// `starts` begins with those of the row's cells, and then that of the next row.
+fn Layout.kind_of_simple_row(
+  self,
+  block: [u8],
+  starts: [u32],
+  product: [u8],
+  ending_size: u32,
+) -> RowKind {
+  @kind_of_row(product, column => {
+    separator_size = if column + 1 == @column_count { ending_size } else { 1 }
+    cell = block[starts[column]..starts[column + 1] - separator_size]
+    if column == 0 { cell.strip_prefix(byte_order_mark) else cell } else { cell }
+  })
 }
 
 // Returns false if the row is wrong. `known_code` is 0 if the product hasn't been found yet.

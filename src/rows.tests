@@ -7,6 +7,7 @@ test "the vector code reads ordinary rows itself" {
     "2026-10-01,新宿,0123456789abcdef,鮭\r\n",
     ",,a,tea\n",
     "2026-10-01,S01,a shopper with a long name,鮭\n",
+    "\u{feff}date,store,shopper,product\r\n",
   )
   var parser = Parser.new()
   expect parser.add_simple_block(Layout.of("date,store,shopper,product\n", menu), row.repeat(300))
