@@ -958,3 +958,40 @@ test "a repeated header whose columns have moved is a mistake" with scenarios {
     )
   })
 }
+
+test "products that a store never sold don't change its range, or its ties" with scenarios {
+  products_file = "product,width,required,memo\nnever,10,,\"not sold,\nso far\"\n"
+    + "roe,80,,\", hot\"\nidle,5,,\nsalmon,80,,\nplum,75,yes,\nkelp,75,,\n"
+  purchases = "store,shopper,product\nUeno,a,salmon\nUeno,b,roe\nKanda,c,kelp\nKanda,d,salmon\n"
+  stdout = """
+    Chain reach: 2 of 4 shoppers (50.0%)
+    Stores with a range: 2 of 2
+
+    Product  Stores  Only choice of
+    roe           1               1
+    kelp          1               1
+    plum          2               0
+
+    Store: Ueno
+    Reach: 1 of 2 shoppers (50.0%)
+    Width: 155 of 155
+    Kinds: 2
+
+    Product  Width  Buyers  Only choice of  Required
+    roe         80       1               1
+    plum        75       0               0  yes
+
+    Store: Kanda
+    Reach: 1 of 2 shoppers (50.0%)
+    Width: 150 of 240
+    Kinds: 2 of 2
+
+    Product  Width  Buyers  Only choice of  Required
+    kelp        75       1               1
+    plum        75       0               0  yes
+
+    """
+  with_chain(products_file, two_stores, purchases, () => {
+    expect run_command("{chain_command} --summary") == CommandResult { stdout }
+  })
+}
