@@ -1,6 +1,7 @@
 // Who has bought what, in which of a chain's stores.
 import ./baskets { Code, Packing }
 import ./bitmap { Builder, capacity }
+import ./candidates { Candidates }
 import ./history { Group, History }
 import ./names { Names }
 import ./shopper_page { Page }
@@ -55,28 +56,63 @@ pub fn Chain.of(take pages: List<Page>, store_count: Size, product_count: Size) 
   Chain { product_count, shoppers, by_store }
 }
 
-// Returns the history that a file of just this store's rows would give.
-pub fn Chain.history_of(self, store: Size) -> History {
-  claim result.product_count == @product_count
+// Returns the position of each listed product that the store sold.
+pub fn Chain.sold_in(self, store: Size) -> Set<Size> {
+  claim every product: Size { result.has(product) == @has_sold(store, product) }
+
+  var sold = Set<Size>()
+  for purchase in @by_store[store] {
+    if purchase.product < @product_count { sold.add(purchase.product) }
+  }
+
+  sold
+}
+
+pub spec fn Chain.has_sold(self, store: Size, product: Size) -> Bool {
+  store < @by_store.size
+    and product < @product_count
+    and any purchase in @by_store[store] { purchase.product == product }
+}
+
+// Returns the history that a file of just this store's rows would give, if just the candidates were
+// listed.
+pub fn Chain.history_of(self, store: Size, candidates: Candidates) -> History {
+  claim result.product_count == candidates.count()
 
   // It's made from that store's purchases and no others, with one basket for each shopper.
   claim store < @by_store.size and any split_by_shopper(_) returned baskets {
-    are_baskets_of(baskets, @by_store[store])
+    are_baskets_of(baskets, renumbered(@by_store[store], candidates))
       and result.groups.size == baskets.size.ceil_div(capacity)
       and every at, group in result.groups {
-        @is_group_of(group, baskets[at * capacity..min((at + 1) * capacity, baskets.size)])
+        @is_group_of(
+          group,
+          baskets[at * capacity..min((at + 1) * capacity, baskets.size)],
+          candidates.count(),
+        )
       }
   }
 
-  var purchases = copy @by_store[store]
+  var purchases = renumbered(@by_store[store], candidates)
   purchases.sort_by_int(purchase => purchase.shopper)
   baskets = split_by_shopper(purchases)
 
   groups = List.filled_by(
     baskets.size.ceil_div(capacity),
-    at => @group_of(baskets.chunk_up_to(at, capacity)),
+    at => @group_of(baskets.chunk_up_to(at, capacity), candidates.count()),
   )
-  History { product_count: @product_count, groups }
+  History { product_count: candidates.count(), groups }
+}
+
+// Returns the same purchases, with each product's number among the candidates.
+fn renumbered(purchases: [Purchase], candidates: Candidates) -> List<Purchase> {
+  claim result.size == purchases.size and every at, purchase in purchases {
+    result[at].shopper == purchase.shopper
+      and result[at].product == candidates.number_of(purchase.product)
+  }
+
+  purchases.map(purchase => {
+    Purchase { ..purchase, product: u32(candidates.number_of(purchase.product)) }
+  })
 }
 
 // Each shopper has one basket, which has all of their purchases and nobody else's.
@@ -117,16 +153,16 @@ fn split_by_shopper(purchases: [Purchase]) -> List<[Purchase]> {
   baskets
 }
 
-fn Chain.group_of(self, baskets: [[Purchase]]) -> Group {
-  claim @is_group_of(result, baskets)
+fn Chain.group_of(self, baskets: [[Purchase]], product_count: Size) -> Group {
+  claim @is_group_of(result, baskets, product_count)
 
-  var shoppers = Names.new(), buyers = Builder.new(@product_count + 1)
+  var shoppers = Names.new(), buyers = Builder.new(product_count + 1)
   for number, basket in baskets {
-    invariant @are_names_of(shoppers, baskets[..number]) and buyers.size() == @product_count + 1
+    invariant @are_names_of(shoppers, baskets[..number]) and buyers.size() == product_count + 1
 
     shoppers.push(@shoppers.keys[basket[0].shopper], @shoppers.long_names)
     for done, purchase in basket {
-      invariant every product in 0..@product_count {
+      invariant every product in 0..product_count {
         every each in 0..capacity {
           buyers.has(product, each)
             == (is_in_basket(baskets[..number], each, product)
@@ -138,12 +174,12 @@ fn Chain.group_of(self, baskets: [[Purchase]]) -> Group {
     }
   }
 
-  Group.new(shoppers, buyers.take_packed(0, @product_count))
+  Group.new(shoppers, buyers.take_packed(0, product_count))
 }
 
 // The group has each basket's shopper, who is a buyer of just what's in it.
-spec fn Chain.is_group_of(self, group: Group, baskets: [[Purchase]]) -> Bool {
-  @are_names_of(group.shoppers, baskets) and every product in 0..@product_count {
+spec fn Chain.is_group_of(self, group: Group, baskets: [[Purchase]], product_count: Size) -> Bool {
+  @are_names_of(group.shoppers, baskets) and every product in 0..product_count {
     every number in 0..capacity {
       group.buyers.has(product, number) == is_in_basket(baskets, number, product)
     }

@@ -1,5 +1,7 @@
 import random
-import ./model { Basket, Sale, buyer_names, chain_of, named_history, random_sales, shopper_names }
+import ./model {
+  Basket, Sale, buyer_names, chain_of, named_history, random_sales, shopper_names, whole_history,
+}
 import ./names { Key }
 
 fn expect_plain_history(sales: [Sale], stores: Size, products: Size) {
@@ -10,11 +12,19 @@ fn expect_plain_history(sales: [Sale], stores: Size, products: Size) {
       if sale.store == store { baskets.get_or_insert(sale.shopper, []).push(sale.product) }
     }
 
-    history = chain.history_of(store)
+    history = whole_history(chain, store)
     plain = named_history(baskets.keys(), baskets.values(), products + 1)
     expect history.product_count == products and shopper_names(history) == baskets.keys().sorted()
     for product in 0..products {
       expect buyer_names(history, product) == buyer_names(plain, product)
+    }
+
+    candidates = Candidates.of(chain.sold_in(store))
+    of_sold = chain.history_of(store, candidates)
+    expect shopper_names(of_sold) == shopper_names(history)
+    for product in 0..products {
+      number = candidates.positions.find(product)
+      expect buyer_names(plain, product) == (number.map(at => buyer_names(of_sold, at)) else [])
     }
   }
 }
@@ -29,7 +39,7 @@ test "a store's history has its own shoppers and purchases, and no other store's
 test "a store may have more shoppers than a group holds" {
   var rng = random.new(1)
   sales = random_sales(edit rng, 16_000, 1, 12_000, 2)
-  expect chain_of(sales, 1, 2).history_of(0).groups.size == 2
+  expect whole_history(chain_of(sales, 1, 2), 0).groups.size == 2
   expect_plain_history(sales, 1, 2)
 }
 

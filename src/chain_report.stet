@@ -19,8 +19,6 @@ pub fn print_chain(
   lists_shoppers: Bool,
   print: nonblocking fn([u8]),
 ) {
-  proved require every plan in plans { plan.has_products(chain.product_count) }
-
   // The numbers that get worded are the plain counts.
   claim summary called
   claim before summary(reach, shoppers, with_range, store_count) {
@@ -122,20 +120,22 @@ fn product_table(entries: [Entry]) -> Text {
 // store that the shopper uses.
 fn store_report(chain: Chain, store: Size, plans: [Plan], lists_shoppers: Bool) -> List<u8> {
   require store < plans.size
-  proved require every plan in plans { plan.has_products(chain.product_count) }
 
   // It's worded by the code that a run for one shelf uses, from this store's history and range.
   claim (print_range called) == (plans[store] is :range(_))
-  claim before print_range(history, range, lists, _, _) {
-    plans[store] == :range(range)
+  claim before print_range(history, shown, lists, _, _) {
+    plans[store] is :range(range)
+      and shown == range.chosen
       and lists == lists_shoppers
-      and identical(history, chain.history_of(store))
+      and identical(history, chain.history_of(store, range.candidates))
   }
 
   var text = List<u8>()
   match plans[store] {
-    :range(range) =>
-      print_range(chain.history_of(store), range, lists_shoppers, bytes => text.extend(bytes))
+    :range(range) => {
+      history = chain.history_of(store, range.candidates)
+      print_range(history, range.chosen, lists_shoppers, bytes => text.extend(bytes))
+    }
     :conflict(_) => text.extend("No range: the required products don't fit.\n")
   }
 

@@ -175,7 +175,7 @@ fn run_chain(options: Options, stores_path: Path) -> u8 {
   // Nothing that's ruled out is proposed for any store.
   claim before chain_report.print_chain(_, _, _, chosen, _, _) {
     every plan in chosen {
-      if plan is :range(range) { options.rules_out_none_of(range) }
+      if plan is :range(range) { options.rules_out_none_of(range.chosen) }
     }
   }
 

@@ -1,6 +1,7 @@
 // A slow and obvious model of shoppers, written from the spec, for the other tests to compare with.
 import random
 import ./bitmap { Bitmap, Builder, capacity }
+import ./candidates { Candidates }
 import ./chain { Chain, Purchase }
 import ./history { Group, History }
 import ./names { Key, LongNames, Names, long_hash, short_size }
@@ -106,6 +107,14 @@ pub fn chain_of(sales: [Sale], stores: Size, products: Size) -> Chain {
   }
 
   Chain { product_count: products, shoppers: packed(numbers.keys()), by_store }
+}
+
+// A store's history of all the chain's products, whose numbers are then their positions.
+pub fn whole_history(chain: Chain, store: Size) -> History {
+  chain.history_of(
+    store,
+    Candidates.of(Set.of(List.filled_by(chain.product_count, at => Size(at)))),
+  )
 }
 
 // A shopper is reached if, in at least one store, they bought there something in that store's

@@ -3,7 +3,7 @@ import random
 import system { FakeDisk }
 import tasks
 import ./input { Problem }
-import ./model { Basket, buyer_names, named_history, shopper_names }
+import ./model { Basket, buyer_names, named_history, shopper_names, whole_history }
 import ./shelf { Shelf }
 
 with Fs, Disk, FileInfo, FileControl = FakeDisk.new()
@@ -397,7 +397,7 @@ test "a chain's rows go to their own stores, and those of unlisted stores count 
 
   for at, store in branches {
     own = rows.filter(row => row.0 == store.name).map(row => "{row.1},\"{row.2}\"\n")
-    expect outcome_of(() => Purchases { history: bought.chain.history_of(at), unlisted: [] })
+    expect outcome_of(() => Purchases { history: whole_history(bought.chain, at), unlisted: [] })
       == outcome_of(() => Purchases {
         ..plain_parse("shopper,product\n" + own.join(""), menu),
         unlisted: [],
@@ -487,7 +487,7 @@ test "joined months are read as one file would be, or refused where a column mov
 // What a chain's reader found: each store's purchases, all the shoppers, and the warnings.
 fn chain_outcome(bought: ChainPurchases) -> (List<Outcome>, Int, List<Text>) {
   by_store = List.filled_by(branches.size, store => {
-    history = bought.chain.history_of(store)
+    history = whole_history(bought.chain, store)
     outcome_of(() => Purchases { history, unlisted: bought.unlisted.products.keys() })
   })
 
