@@ -89,10 +89,11 @@ fn ranked_entries(products: [Product], plans: [Plan], totals: Totals) -> List<En
   claim every entry in result { totals.dependents.get(entry.product) == entry.dependents }
 
   var entries = List<Entry>()
+  store_counts = count_stores(plans, products.size)
   for at, product in products {
     invariant are_entries_of(entries, products[..at], plans)
 
-    stores = plans.count(plan => plan.stocks(at))
+    stores = store_counts[at]
     if stores > 0 {
       entries.push(Entry {
         product: at,
@@ -105,6 +106,20 @@ fn ranked_entries(products: [Product], plans: [Plan], totals: Totals) -> List<En
 
   entries.sort_by_int(entry => -entry.dependents)
   entries
+}
+
+// Returns how many stores stock each product.
+fn count_stores(plans: [Plan], product_count: Size) -> List<Int> {
+  claim result.size == product_count
+  claim every product, count in result { count == stores_with(plans, product) }
+
+  var counts = List.filled(product_count, 0)
+  for plan in plans {
+    :range(range) = plan else continue
+    for member in range.members { counts[member] += 1 }
+  }
+
+  counts
 }
 
 fn product_table(entries: [Entry]) -> Text {
