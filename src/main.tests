@@ -995,3 +995,21 @@ test "products that a store never sold don't change its range, or its ties" with
     expect run_command("{chain_command} --summary") == CommandResult { stdout }
   })
 }
+
+const ditto_mark =
+  "a quoted cell of several lines begins with a line break or a comma, as after a ditto mark (\")"
+
+test "two ditto marks don't hide the rows between them" with scenarios {
+  command = "products.csv purchases.csv --width 155"
+  products_file = "product,width,required,memo\nsalmon,80,,new\nkelp,75,,\"\nplum,75,yes,\"\n"
+  with_chain(products_file, "", "shopper,product\na,salmon\nb,kelp\n", () => {
+    expect run_command(command) == refusal("products.csv: line 3: {ditto_mark}")
+
+    write_file("products.csv", three_rice_balls)
+    write_file(
+      "purchases.csv",
+      "shopper,memo,product\na,sale,kelp\nb,\"on\nsale\",kelp\nc,\",salmon\nd,\",salmon\n",
+    )
+    expect run_command(command) == refusal("purchases.csv: line 5: {ditto_mark}")
+  })
+}
