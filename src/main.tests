@@ -1013,3 +1013,47 @@ test "two ditto marks don't hide the rows between them" with scenarios {
     expect run_command(command) == refusal("purchases.csv: line 5: {ditto_mark}")
   })
 }
+
+// Runs a shelf, or a chain, in which one of the three files has been changed. Returns the result,
+// and the name that a message would give that file. The purchases may come from standard input.
+fn run_with_changed(edit rng: random.Rng, change: fn(Str) -> Text) -> (CommandResult, Text) {
+  rows = "Ueno,a,salmon\nKanda,b,kelp\nKanda,c,tea\nClosed,d,plum\n".repeat(1 + rng.below(20))
+  files: List<(Text, Text)> = [
+    ("products.csv", rice_balls),
+    ("stores.csv", two_stores),
+    ("purchases.csv", "store,shopper,product\n{rows}"),
+  ]
+  for (name, text) in files { write_file("{name}", text) }
+
+  (path, original) = files[rng.below(3)]
+  changed = change(original)
+  write_file("{path}", changed)
+  shelves = if path == "stores.csv" or rng.below(2) == 0 { "--stores stores.csv" } else { "-w 240" }
+  if path == "purchases.csv" and rng.below(2) == 0 {
+    (run_command("products.csv - {shelves}", input: changed), "standard input")
+  } else {
+    (run_command("products.csv purchases.csv {shelves}"), path)
+  }
+}
+
+test "ditto marks in any file, rows and columns are refused at the first" (seed: u64)
+    with scenarios {
+  var rng = random.new(seed), typing = random.new(~seed), first_line = 0
+  with_demo(() => {
+    (result, name) = run_with_changed(edit rng, file => {
+      var rows = file.lines().map(line => line.split(',').map(cell => "{cell}"))
+      (column, first) = (typing.below(4), typing.below(rows.size - 1))
+      for at, edit row in rows {
+        is_ditto = at == first or (at > first and typing.below(2) == 0)
+        row.insert(column, if is_ditto { "\"" } else { ["", "new", "\"a, b\""][typing.below(3)] })
+      }
+
+      first_line = first + 1
+      ending = ["\n", "\r\n"][typing.below(2)]
+      rows.map(row => row.join(",") + ending).join("")
+    })
+
+    expect result.exit_code == 2 and result.stdout == ""
+    expect result.stderr.starts_with("shelf-range: {name}: line {first_line}: ")
+  })
+}

@@ -1,0 +1,49 @@
+import random
+
+// Returns the header and the rows.
+fn read_all(text: Str) -> List<List<Text>> {
+  var rows = Rows.of(text), all: List<List<Text>> = [rows.headings]
+  while rows.next() {
+    all.push(List.filled_by(rows.headings.size, column => rows.cell(column)))
+  }
+
+  all
+}
+
+fn random_cell(edit rng: random.Rng) -> Text {
+  marks = ["a", "a", "鮭".repeat(9), " ", ",", "\"", "\n", "\r\n", "\r"]
+  List.filled_by(rng.below(4), _ => marks[rng.below(marks.size)]).join("")
+}
+
+// The rule in README.md's words.
+fn may_be_ditto(cell: Str) -> Bool {
+  cell.contains("\n") and ["\n", "\r\n", ","].any(start => cell.starts_with(start))
+}
+
+test "any cells are read as they were written, up to the first that may be a ditto mark" (
+  seed: u64,
+) {
+  var rng = random.new(seed), refused_at: Int? = none
+  var text = "\u{feff}".repeat(rng.below(2))
+  columns = 2 + rng.below(2)
+  rows = List.filled_by(1 + rng.below(6), _ => List.filled_by(columns, _ => random_cell(edit rng)))
+  for row in rows {
+    text += "\n".repeat(rng.below(5) / 4)
+    if refused_at is none and row.any(cell => may_be_ditto(cell)) {
+      refused_at = text.count("\n") + 1
+    }
+
+    cells = row.map(cell => {
+      needs_quotes = cell.find_in(ascii_set(",\"\r\n")) is not none
+      if needs_quotes or rng.below(2) == 0 { "\"{cell.replace("\"", "\"\"")}\"" } else { cell }
+    })
+
+    text += cells.join(",") + ["\n", "\r\n"][rng.below(2)]
+  }
+
+  if refused_at is some(line) {
+    expect read_all(text) fails BadInput { line: line, .. }
+  } else {
+    expect read_all(text) == rows
+  }
+}
