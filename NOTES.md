@@ -39,7 +39,8 @@ The input:
 - A header that repeats a column that's used is an error. Other columns may share a name.
 - In telling a repeated header from a purchase, a product that's ruled out is still a listed one. So is one that's named `product`, and then a header's row is a purchase of it.
 - A repeated header has to be valid CSV, like any row. So a byte-order mark followed by a quote is a mistake anywhere but at the start of the file.
-- A row may be of any length. So after a quote that opens a cell and is never closed, the file is held up to the next quote, in about three times its size, before the mistake is reported.
+- A row may be of any length. So after a ditto mark, or a quote that opens a cell and is never closed, the file is held up to the next quote, in about three times its size, before the mistake is reported.
+- A ditto mark with no quote anywhere after it is reported as a quote that isn't closed.
 - A file whose size or modification time changes while it's read is an error, even if it only grew, since its last row may be cut short. That's reported in place of any mistake in it. A file or a pipe whose writer has paused or died can't be told from a finished one, and its report is for the rows that are there.
 - Input that isn't UTF-8 is reported before any other mistake in that file's text. Otherwise the first mistake is reported, in the same words wherever in the file it is.
 - `--width` and `--kinds`, and the stores' `width` and `kinds`, go from 0 to 2^56.

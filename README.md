@@ -112,6 +112,8 @@ The files are UTF-8 CSV with a header row. Columns may be in any order, and othe
 
 Files of purchases may be joined, as by `cat`. A row is a repeated header if its product isn't listed and its cells include both `shopper` and `product`, ignoring a byte-order mark that begins an unquoted first cell. If it has every column that's used where the first header has it, it's skipped without a warning. Otherwise it's a mistake.
 
+A ditto mark (`"`) can't always be told from an opening quote, and two of them would hide the rows between. So in all three files, a quoted cell that holds a line break (LF or CR LF) is a mistake if it begins with a line break or a comma. Other cells of several lines are accepted. That's the rule's limit: if the first mark has a space or other text after it in its cell, the rows up to the next mark may still be taken for one cell, and lost without a warning. And a real cell that begins that way has to be reworded.
+
 It exits with 0 if it proposed a range for every shelf, 1 if the required products don't fit one, 2 for a mistake in an option or a file, or a file that changed while it was read, and 3 if the output couldn't be written. A pipe that's closed early, as by `head`, ends it with 141.
 
 ## How it chooses
@@ -166,10 +168,11 @@ Only tested:
 - `--without` keeps the total number of shoppers, gives the report that deleting the product's row would, and leaves the product out of the warning.
 - Every store's report is printed, under its own name, and is that of a run on its rows alone. Rows of unlisted stores count nowhere.
 - A repeated header counts nowhere, and one whose columns have moved is refused.
+- Ditto marks are refused by the rule above, in any of the files, and other cells are read as they were written.
 - The wording, the percentages, the order of the tables, the warnings and the error messages.
 - Which range is chosen, of those that no single change improves.
 - A file is refused if its size or time changes while it's read. That's tested for one shelf, and a chain's files go through the same check.
-- Without `--stores`, a file with repeated rows, or with a mistake other than an unclosed quote, is read in less memory than its size.
+- Without `--stores`, a file with repeated rows, or with a mistake other than an unclosed quote or a ditto mark, is read in less memory than its size.
 - The built program, on large input. test/large.py checks the report, and every swap, for two million purchases from a file and from a pipe. test/long_list.py checks each line of a list of over a million shoppers. test/chain.py recounts the reach of a chain of 20,000 stores, and of each store. It and test/large.py also compare a run with `--without` to one with those rows deleted.
 
 Only the search for a range is proved to end, and never to crash unless memory runs out. Elsewhere, an index or a sum that isn't proved safe is checked as the program runs, and a failed check ends it with exit code 101.

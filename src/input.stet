@@ -1,5 +1,6 @@
 // What the CSV files have in common: a header that names the columns, and errors with a line.
 import csv
+import ./damage
 
 pub type Problem =
   | not_csv(csv.ErrorKind)
@@ -12,6 +13,7 @@ pub type Problem =
   | bad_size(column: Text, cell: Text)
   | repeated_store(Text)
   | moved_column(Text)
+  | ditto_mark
 
 pub data BadInput { line: Int, problem: Problem }
 pub data NotUtf8 {}
@@ -31,12 +33,18 @@ pub fn Problem.message(self) -> Text {
       "{column} is \"{cell}\", but has to be a whole number from 0 to {Size.largest()}"
     :repeated_store(name) => "the store \"{name}\" is listed twice"
     :moved_column(name) => "the header is repeated, but \"{name}\" isn't in the same column"
+    :ditto_mark => "a quoted cell of several lines begins with a line break or a comma, as after a ditto mark (\")"
   }
 }
 
 // The rows below a header. The CSV library's own reader of headers would refuse any name that's
 // repeated, even that of a column which isn't used.
-pub type Rows { pub readonly headings: List<Text>, reader: csv.Reader, written: Lines }
+pub type Rows {
+  pub readonly headings: List<Text>,
+  reader: csv.Reader,
+  cut_by: BadInput?,  // the damage that the reader's text stops at, if any
+  written: Lines,
+}
 
 // A text from the start of one of its lines.
 type Lines { rest: [u8], line: Int = 1 }
@@ -50,14 +58,18 @@ fn Lines.skip_to(edit self, line: Int) {
 
 // Reads the header.
 pub fn Rows.of(text: Str) -> Rows {
-  var reader = csv.reader(text, ',')
-  headings: List<Text> = if read_row(edit reader) { reader.row } else { [] }
+  // Only the text before any damage is read, so that whichever mistake comes first is reported.
+  found = damage.first_in(text)
+  cut_by = found?.mistake
+  var reader = csv.reader(found?.before else text, ',')
+  headings: List<Text> = if read_row(edit reader, cut_by) { reader.row } else { [] }
   reader.max_cells = headings.size
-  Rows { headings, reader, written: Lines { rest: text } }
+  Rows { headings, reader, cut_by, written: Lines { rest: text } }
 }
 
-fn read_row(edit reader: csv.Reader) -> Bool {
+fn read_row(edit reader: csv.Reader, cut_by: BadInput?) -> Bool {
   reader.next() catch e {
+    if e.kind is :unclosed_quote and cut_by is some(mistake) { fail mistake }
     kind = if e.kind is :too_many_cells { csv.ErrorKind.wrong_cell_count } else { e.kind }
     fail BadInput { line: e.line, problem: :not_csv(kind) }
   }
@@ -65,7 +77,7 @@ fn read_row(edit reader: csv.Reader) -> Bool {
 
 // Moves on to the next row, or returns false if there's none.
 pub fn Rows.next(edit self) -> Bool {
-  if not read_row(edit @reader) { return false }
+  if not read_row(edit @reader, @cut_by) { return false }
   if @reader.row.size != @headings.size { fail @mistake(:not_csv(:wrong_cell_count)) }
   true
 }

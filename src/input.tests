@@ -42,8 +42,27 @@ test "any cells are read as they were written, up to the first that may be a dit
   }
 
   if refused_at is some(line) {
-    expect read_all(text) fails BadInput { line: line, .. }
+    expect read_all(text) fails BadInput { line: line, problem: :ditto_mark }
   } else {
     expect read_all(text) == rows
   }
+}
+
+test "a ditto mark is reported in its turn, at the line where its row begins" {
+  (rows, line, problem) = each(
+    ("\"x\ny\",\"\n1,\"\n", 2, Problem.ditto_mark),
+    ("\",1\n2,\"\n", 2, Problem.ditto_mark),     // The row is also a cell short.
+    ("1,\"\n2,\"3\"\n", 2, Problem.ditto_mark),  // The library would only object to line 3.
+    ("1,\"\n2,\"", 2, Problem.ditto_mark),
+    ("1,\"\n2,3\n", 2, Problem.not_csv(:unclosed_quote)),
+    ("1\n2,\"\n3,\"\n", 2, Problem.not_csv(:wrong_cell_count)),
+    ("1,2\n5\" roll,\"\n3,\"\n4,\"\n", 3, Problem.not_csv(:bare_quote)),
+  )
+  expect read_all("a,b\n{rows}") fails BadInput { line: line, problem: problem }
+}
+
+// The vector code takes 64 bytes at a time.
+test "a ditto mark is found at any offset" {
+  text = "a,b\n{"x".repeat(each(0..130))},\"\ny,\"\n{"z,z\n".repeat(each(0, 40))}"
+  expect read_all(text) fails BadInput { line: 2, problem: :ditto_mark }
 }

@@ -141,7 +141,7 @@ test "a file that's read in pieces gives the same result or error as a plain rea
     ])
     text += pick(edit rng, [",鮭", ",\"鮭\"", ",\"tuna, mayo\"", ",tea", ",\"t\r\nea\""])
     if rng.below(20) == 0 {
-      text += pick(edit rng, [",", "\"", "\r", "\nc", "\n,鮭", "\nc, ", "\n\"c"])
+      text += pick(edit rng, [",", "\"", "\r", "\nc", "\n,鮭", "\nc, ", "\n\"c", "\nc,\"\nd,\""])
     }
   }
 
