@@ -1057,3 +1057,12 @@ test "ditto marks in any file, rows and columns are refused at the first" (seed:
     expect result.stderr.starts_with("shelf-range: {name}: line {first_line}: ")
   })
 }
+
+const zero_byte = "the row has a zero byte, as a crash can leave in a file"
+
+test "rows that a crash zeroed are a mistake" with scenarios {
+  with_chain(three_rice_balls, "", "shopper,product\na,kelp\n{"\u{0}".repeat(18)}d,kelp\n", () => {
+    expect run_command("products.csv purchases.csv --width 155")
+      == refusal("purchases.csv: line 3: {zero_byte}")
+  })
+}
