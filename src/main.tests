@@ -1066,3 +1066,23 @@ test "rows that a crash zeroed are a mistake" with scenarios {
       == refusal("purchases.csv: line 3: {zero_byte}")
   })
 }
+
+test "a file with any stretch of it zeroed is refused at the row where that starts" (seed: u64)
+    with scenarios {
+  var rng = random.new(seed), crash = random.new(~seed), line = 0
+  with_demo(() => {
+    (result, name) = run_with_changed(edit rng, file => {
+      quoted = file.lines().map(row => "\"{row.replace(",", "\",\"")}\"\n").join("")
+      text = (if crash.below(2) == 0 { quoted } else { file }).replace(
+        "\n",
+        ["\n", "\r\n", "\n\n"][crash.below(3)],
+      )
+      start = crash.below(text.size + 1)
+      size = 1 + crash.below(if crash.below(2) == 0 { 2 } else { 99 })
+      line = text[..start].count("\n") + 1
+      "{text[..start]}{"\u{0}".repeat(size)}{text[min(start + size, text.size)..]}"
+    })
+
+    expect result == refusal("{name}: line {line}: {zero_byte}")
+  })
+}

@@ -11,6 +11,8 @@ table parse_required(word: Str) -> Bool? {
 }
 
 pub fn parse(text: Str) -> List<Product> {
+  claim if succeeds { not text.bytes.has(0) }
+
   // A range has no position twice, so this is why it has no name twice.
   claim if succeeds {
     every i in 0..result.size {

@@ -344,6 +344,19 @@ test "a mistake is reported without holding the file, whichever reader meets it"
   }
 }
 
+test "a long stretch of zero bytes is reported without holding it" {
+  start = each(
+    "",
+    "shopper,product\n",
+    "shopper,product\n\"c1",
+    "shopper,product\n" + "c1,鮭\n".repeat(10_000),
+  )
+  expect count_in_little_memory(start + "\u{0}".repeat(2 * memory_limit)) fails BadInput {
+    line: start.count("\n") + 1,
+    ..,
+  }
+}
+
 test "a whole store's purchases name the same unlisted products again and again" {
   rows = List.filled_by(500, at => "c1,unlisted product {at}\n").join("")
   expect count_in_little_memory("shopper,product\n" + rows.repeat(200)) == 1

@@ -101,6 +101,8 @@ const least_batch_rows = 256
 
 // Reads whole rows. A failure's line is counted as if they came straight after the header.
 pub fn Parser.add_block(edit self, layout: Layout, block: [u8]) {
+  claim if succeeds { not block.has(0) }
+
   if layout.stores is not none or not @add_simple_block(layout, block) {
     @add_any_block(layout, block)
   }

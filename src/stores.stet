@@ -12,6 +12,8 @@ fn size_in(rows: Rows, column: Int) -> Size {
 }
 
 pub fn parse(text: Str) -> List<Store> {
+  claim if succeeds { not text.bytes.has(0) }
+
   // So a row of purchases belongs to one store at most.
   claim if succeeds {
     every i in 0..result.size {
