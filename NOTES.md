@@ -19,6 +19,8 @@ The first six are about one shelf, so with `--stores` they hold for each store.
 10. A product that's ruled out by `--without` is in no range that's proposed, in any store.
 11. Ruling a product out never changes the total number of shoppers.
 12. A repeated header is never counted as a shopper, a purchase or a store.
+13. Listing a product that nobody bought, and that isn't required, never changes a report.
+14. A file with a zero byte never gives a range.
 
 ## Other rules that a user would notice
 The range:

@@ -98,7 +98,7 @@ Where the required products don't fit a store, its report says so, standard erro
 
 ## Input
 
-The files are UTF-8 CSV with a header row. Columns may be in any order, and others are ignored.
+The files are UTF-8 CSV with a header row. Columns may be in any order, and others are ignored. A zero byte anywhere in them, as a crash can leave, is a mistake.
 
 | Argument | Meaning |
 |-|-|

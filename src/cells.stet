@@ -22,21 +22,24 @@ pub simd fn count_line_break_bytes(bytes: [u8]) -> Int {
   count
 }
 
+inline fn is_refused(byte: u8) -> Bool { (byte == '"') | (byte == 0) }
+
 pub data Found { cells: Int, odd_bytes: Int }
 
 // Writes the offset after each comma and LF to `starts`, and may overwrite items after those.
-// Returns none if there's a quote.
+// Returns none if there's a quote or a zero byte.
 pub simd fn find_cells(window: [u8], offset: Offset, edit starts: [u32]) -> Found? {
   require window.size <= window_size, starts.size >= window_size + 8
+  claim if result is not none { not window.has(0) }
 
   simd512.enable()
 
   // Each mask stands for 64 bytes.
   mask_count = window.size / 64
-  var ends = [u64(0); window_size / 64], quotes: u64 = 0, odd_bytes = 0
+  var ends = [u64(0); window_size / 64], refused: u64 = 0, odd_bytes = 0
   for at in 0..mask_count {
     bytes = window[64 * at..64 * at + 64]
-    quotes |= masks.bitmask_x64(k => bytes[k] == '"')
+    refused |= masks.bitmask_x64(k => is_refused(bytes[k]))
     odd_bytes += masks.bitmask_x64(k => is_odd(bytes[k])).count_ones()
     ends[at] = masks.bitmask_x64(k => (bytes[k] == ',') | (bytes[k] == '\n'))
   }
@@ -58,13 +61,13 @@ pub simd fn find_cells(window: [u8], offset: Offset, edit starts: [u32]) -> Foun
   }
 
   for at in 64 * mask_count..window.size {
-    quotes |= u64(window[at] == '"')
+    refused |= u64(is_refused(window[at]))
     odd_bytes += Int(is_odd(window[at]))
     starts[cells] = offset + u32(at + 1)
     cells += Int((window[at] == ',') | (window[at] == '\n'))
   }
 
-  if quotes == 0 { Found { cells, odd_bytes } } else { none }
+  if refused == 0 { Found { cells, odd_bytes } } else { none }
 }
 
 type WindowMasks = [u64; window_size / 64]

@@ -1,4 +1,4 @@
-// Finds what's valid CSV but can hide rows, which the CSV library wouldn't object to.
+// Finds zero bytes and ditto marks. Both can hide rows, and the CSV library accepts both.
 //
 // It takes the quotes to be in pairs. Where they aren't, the library finds a mistake sooner.
 import masks
@@ -8,9 +8,17 @@ import ./input { BadInput, Problem, byte_order_mark }
 pub data Damage { before: Str, mistake: BadInput }
 
 pub fn first_in(text: Str) -> Damage? {
-  start = if text.starts_with(byte_order_mark) { byte_order_mark.size } else { 0 }
-  end = try find_ditto_end(text.bytes[start..])
-  Damage.after(text[..start + end], :ditto_mark)
+  claim if text.bytes.has(0) { result is not none }
+
+  (intact, rest) = text.cut('\0')
+  start = if intact.starts_with(byte_order_mark) { byte_order_mark.size } else { 0 }
+  if find_ditto_end(intact.bytes[start..]) is some(end) {
+    Damage.after(intact[..start + end], :ditto_mark)
+  } else if rest is not none {
+    Damage.after(intact.trim_suffix("\r"), :zero_byte)  // A CR's LF may be what was zeroed.
+  } else {
+    none
+  }
 }
 
 fn Damage.after(before: Str, take problem: Problem) -> Damage {

@@ -14,6 +14,7 @@ pub type Problem =
   | repeated_store(Text)
   | moved_column(Text)
   | ditto_mark
+  | zero_byte
 
 pub data BadInput { line: Int, problem: Problem }
 pub data NotUtf8 {}
@@ -34,6 +35,7 @@ pub fn Problem.message(self) -> Text {
     :repeated_store(name) => "the store \"{name}\" is listed twice"
     :moved_column(name) => "the header is repeated, but \"{name}\" isn't in the same column"
     :ditto_mark => "a quoted cell of several lines begins with a line break or a comma, as after a ditto mark (\")"
+    :zero_byte => "the row has a zero byte, as a crash can leave in a file"
   }
 }
 
@@ -45,6 +47,9 @@ pub type Rows {
   cut_by: BadInput?,  // the damage that the reader's text stops at, if any
   written: Lines,
 }
+
+// Reading will end in a mistake.
+pub spec fn Rows.is_damaged(self) -> Bool { @cut_by is not none }
 
 // A text from the start of one of its lines.
 type Lines { rest: [u8], line: Int = 1 }
@@ -58,6 +63,8 @@ fn Lines.skip_to(edit self, line: Int) {
 
 // Reads the header.
 pub fn Rows.of(text: Str) -> Rows {
+  claim if succeeds and text.bytes.has(0) { result.is_damaged() }
+
   // Only the text before any damage is read, so that whichever mistake comes first is reported.
   found = damage.first_in(text)
   cut_by = found?.mistake
@@ -68,15 +75,21 @@ pub fn Rows.of(text: Str) -> Rows {
 }
 
 fn read_row(edit reader: csv.Reader, cut_by: BadInput?) -> Bool {
-  reader.next() catch e {
+  has_row = reader.next() catch e {
     if e.kind is :unclosed_quote and cut_by is some(mistake) { fail mistake }
     kind = if e.kind is :too_many_cells { csv.ErrorKind.wrong_cell_count } else { e.kind }
     fail BadInput { line: e.line, problem: :not_csv(kind) }
   }
+
+  if cut_by is some(mistake) and (not has_row or reader.line >= mistake.line) { fail mistake }
+  has_row
 }
 
 // Moves on to the next row, or returns false if there's none.
 pub fn Rows.next(edit self) -> Bool {
+  claim @is_damaged() == (old self).is_damaged()
+  claim if succeeds and @is_damaged() { result }
+
   if not read_row(edit @reader, @cut_by) { return false }
   if @reader.row.size != @headings.size { fail @mistake(:not_csv(:wrong_cell_count)) }
   true

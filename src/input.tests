@@ -66,3 +66,17 @@ test "a ditto mark is found at any offset" {
   text = "a,b\n{"x".repeat(each(0..130))},\"\ny,\"\n{"z,z\n".repeat(each(0, 40))}"
   expect read_all(text) fails BadInput { line: 2, problem: :ditto_mark }
 }
+
+test "a zero byte is reported in its turn, at the line where its row begins" {
+  (rows, line, problem) = each(
+    ("1,2\n\n\u{0}", 4, Problem.zero_byte),
+    ("1,\"x\ny\u{0}\"\n", 2, Problem.zero_byte),
+    ("1,\"x\ny\"\u{0}\n", 2, Problem.zero_byte),
+    ("\"x\ny\",\u{0},3\n", 2, Problem.zero_byte),
+    ("1,2\u{0}\n3,\"\n4,\"\n", 2, Problem.zero_byte),
+    ("3,\"\n4,\"\n1,2\u{0}\n", 2, Problem.ditto_mark),
+    ("1\n\u{0}", 2, Problem.not_csv(:wrong_cell_count)),
+    ("5\" roll,1\n\u{0}", 2, Problem.not_csv(:bare_quote)),
+  )
+  expect read_all("a,b\n{rows}") fails BadInput { line: line, problem: problem }
+}

@@ -9,8 +9,8 @@ const skipped_at_once = 64 << 10
 // Takes rows up to the first that ends after `least` bytes, or else all that's left. Returns none
 // at the end of the input.
 //
-// After a stray quote, or if lines end in CR, no row may ever end. Then the last piece stops
-// somewhere after the mistake, and the rest is skipped.
+// After a stray quote, among zero bytes, or if lines end in CR, no row may ever end. Then the last
+// piece stops somewhere after the mistake, and the rest is skipped.
 pub fn take_rows(edit reader: io.Reader, least: Size) -> List<u8>? {
   require least > 0
 
@@ -38,8 +38,9 @@ pub fn take_rows(edit reader: io.Reader, least: Size) -> List<u8>? {
   }
 }
 
-// Says whether text that starts like this isn't CSV, however it goes on.
+// Says whether text that starts like this has a mistake, however it goes on.
 fn is_beyond_repair(start: Str) -> Bool {
+  if start.bytes.has(0) { return true }
   var rows = csv.reader(start.trim_suffix("\r"), ',')
   loop {
     has_row = rows.next() catch e { return e.kind is not :unclosed_quote }

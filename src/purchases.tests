@@ -26,7 +26,7 @@ fn parse(
 const menu: List<Product> = [
   Product { name: "鮭", width: 1, is_required: false },
   Product { name: "tuna, mayo", width: 1, is_required: false },
-  Product { name: "鮭\u{0}", width: 1, is_required: false },
+  Product { name: "鮭\u{1}", width: 1, is_required: false },
   Product { name: "x\ry", width: 1, is_required: false },
   Product { name: "鮭".repeat(21) + "a", width: 1, is_required: false },
   Product { name: "鮭".repeat(21) + "b", width: 1, is_required: false },
@@ -176,7 +176,7 @@ test "a file without quotes, which vector code reads, gives the plain result or 
   expect_plain_outcome(bytes, usual_block_bytes)
   for _ in 0..1 + rng.below(2) {
     at = rng.below(bytes.size)
-    damage: List<u8> = ['\n', '\r', ',', '"', ' ', 0x80, 0xff]
+    damage: List<u8> = ['\n', '\r', ',', '"', ' ', 0, 0x80, 0xff]
     match rng.below(3) {
       0 => _ = bytes.remove(at)
       1 => bytes[at] = damage[rng.below(damage.size)]
@@ -229,7 +229,18 @@ test "odd rows among simple ones give the plain result or error" {
 // The vector code takes 32 rows at a time, from windows of 4,096 bytes, and a window's last few
 // bytes one at a time.
 test "an odd row is noticed in any lane or window, and at the very end" {
-  row = each("a, ,鮭", "a,\t,鮭", "a,b, ", "a,b\n鮭,a,b,鮭", "a,\"b\",鮭", "a,b,\"鮭\"", "a,b,鮭\r")
+  row = each(
+    "a, ,鮭",
+    "a,\t,鮭",
+    "a,b, ",
+    "a,b\n鮭,a,b,鮭",
+    "a,\"b\",鮭",
+    "a,b,\"鮭\"",
+    "a,b,鮭\r",
+    "\u{0},b,鮭",
+    "a,b\u{0},鮭",
+    "a,b,鮭\u{0}",
+  )
   (before, after) = each((0, 5), (31, 40), (32, 5), (70, 5), (163, 5), (200, 0))
   simple = "day,0123456789abcdef,鮭\n"
   expect_plain_outcome(
@@ -264,6 +275,7 @@ test "a piece that's cut off after a mistake gets the plain message" (seed: u64)
   var text = pick(edit rng, ["", "shopper,product", "shopper,product\n", "shopper,product\na,鮭\n"])
   for _ in 0..rng.below(24) {
     text += pick(edit rng, ["a", "a", "鮭", "\u{feff}", ",", ",", "\"", "\n", "\r", "\r\n"])
+    if rng.below(40) == 0 { text += "\u{0}" }
   }
 
   expect_plain_outcome(text, 1)
@@ -279,8 +291,15 @@ test "each shard may have many shoppers, whose rows are in many pieces" {
 }
 
 test "the wrong encoding is reported before any other mistake" {
-  start =
-    each("shopper,product\n", "customer,product\n", "shopper,product\n,x\n", "shopper,product\n\"")
+  start: Text = each(
+    "shopper,product\n",
+    "customer,product\n",
+    "shopper,product\n,x\n",
+    "shopper,product\n\"",
+    "shopper,product\nproduct,shopper\n",
+    "shopper,product\na,\"\nb,\"\n",
+    "shopper,product\n" + "\u{0}".repeat(99),
+  )
   expect parse(
     concat([start, "a,tea\n".repeat(40), [0x8d, 0xf8]]),
     menu,
@@ -353,7 +372,7 @@ test "a long stretch of zero bytes is reported without holding it" {
   )
   expect count_in_little_memory(start + "\u{0}".repeat(2 * memory_limit)) fails BadInput {
     line: start.count("\n") + 1,
-    ..,
+    problem: :zero_byte,
   }
 }
 
