@@ -1,9 +1,15 @@
 // Chooses a range for each of a chain's stores.
+part proofs/plans
+
 import parallel
 import ./candidates { Candidates }
 import ./chain { Chain }
+import ./history { Group, History }
 import ./search
-import ./shelf { Conflict, Product, Range, Shelf, has_no_repeats, is_allowed, required_fit }
+import ./shelf {
+  Conflict, Product, Range, Shelf, has_no_repeats, is_allowed, required_fit, required_width,
+  width_of,
+}
 import ./stores { Store }
 
 // `chosen` is a range of the candidates. `members` are its members' positions in the whole list.
@@ -35,6 +41,71 @@ pub spec fn Plan.suits(self, products: [Product], shelf: Shelf) -> Bool {
   }
 }
 
+// They're the products that the store sold, and the required ones.
+spec fn are_candidates(
+  candidates: Candidates,
+  chain: Chain,
+  store: Size,
+  products: [Product],
+) -> Bool {
+  every at: Size {
+    candidates.positions.has(at)
+      == (at < products.size and (products[at].is_required or chain.has_sold(store, at)))
+  }
+}
+
+// The number of a store's shoppers who bought any of these listed products. Nobody there bought one
+// that isn't a candidate.
+spec fn reach_of(history: History, candidates: Candidates, members: [Size]) -> Int {
+  history.plain_count((group, shopper) => has_choice(group, candidates, shopper, members))
+}
+
+spec fn has_choice(group: Group, candidates: Candidates, shopper: Int, members: [Size]) -> Bool {
+  any number in 0..candidates.count() {
+    members.has(candidates.positions[number]) and group.buyers.has(number, shopper)
+  }
+}
+
+// No swap or addition of any listed product would help, whether or not it's a candidate.
+spec fn StoreRange.is_settled(self, history: History, listed: [Product]) -> Bool {
+  reach_of(history, @candidates, @members) == history.plain_reach(@chosen.members)
+    and (every slot in 0..@members.size {
+      every product: Size { @resists_swap(history, listed, slot, product) }
+    })
+    and every product: Size { @resists_addition(history, listed, product) }
+}
+
+// If it's allowed, it reaches fewer shoppers, or as many with a product that isn't narrower.
+spec fn StoreRange.resists_swap(
+  self,
+  history: History,
+  listed: [Product],
+  slot: Size,
+  product: Size,
+) -> Bool {
+  require slot < @members.size
+
+  spec swapped = @members.with_item_at(slot, product)
+  spec gain = reach_of(history, @candidates, swapped) - history.plain_reach(@chosen.members)
+  if is_allowed(listed, @chosen.shelf, swapped) {
+    gain < 0
+      or (gain == 0 and listed[product].width >= @chosen.products[@chosen.members[slot]].width)
+  } else {
+    true
+  }
+}
+
+spec fn StoreRange.resists_addition(
+  self,
+  history: History,
+  listed: [Product],
+  product: Size,
+) -> Bool {
+  spec added = @members + [product]
+  not is_allowed(listed, @chosen.shelf, added)
+    or reach_of(history, @candidates, added) <= history.plain_reach(@chosen.members)
+}
+
 // Returns a plan for each store, in order. Most stores are too small to keep several cores busy, so
 // each core takes its own.
 pub fn choose(chain: Chain, products: [Product], stores: [Store]) -> List<Plan> {
@@ -52,17 +123,34 @@ pub fn choose(chain: Chain, products: [Product], stores: [Store]) -> List<Plan> 
     }
   }
 
+  // No store pays for a product that it has no use for, and leaving those out loses nothing.
+  claim every store, plan in result {
+    if plan is :range(range) {
+      are_candidates(range.candidates, chain, store, products)
+        and range.is_settled(chain.history_of(store, range.candidates), products)
+    }
+  }
+
   required = required_positions(products)
-  parallel.filled_by(stores.size, store => {
-    // A product that the store never sold would reach nobody there.
-    candidates = Candidates.of(chain.sold_in(store).union(required))
-    plan_for(chain, store, candidates, products, stores[store].shelf)
-  })
+  parallel.filled_by(
+    stores.size,
+    store => plan_for(chain, store, products, required, stores[store].shelf),
+  )
+}
+
+spec fn are_required(positions: Set<Size>, products: [Product]) -> Bool {
+  every at: Size {
+    positions.has(at) == (at < products.size and products[at].is_required)
+  }
 }
 
 fn required_positions(products: [Product]) -> Set<Size> {
+  claim are_required(result, products)
+
   var positions = Set<Size>()
   for at, product in products {
+    invariant are_required(positions, products[..at])
+
     if product.is_required { positions.add(at) }
   }
 
@@ -72,10 +160,11 @@ fn required_positions(products: [Product]) -> Set<Size> {
 fn plan_for(
   chain: Chain,
   store: Size,
-  take candidates: Candidates,
   products: [Product],
+  required: Set<Size>,
   shelf: Shelf,
 ) -> Plan {
+  proved require products.size == chain.product_count and are_required(required, products)
   claim result.suits(products, shelf)
   claim if result is :range(range) {
     range.chosen == search.choose(
@@ -84,11 +173,23 @@ fn plan_for(
     )
   }
 
-  required = Range.of_required(candidates.among(products), shelf) catch conflict {
-    return :conflict(conflict)
+  claim if result is :range(range) {
+    are_candidates(range.candidates, chain, store, products)
+      and range.is_settled(chain.history_of(store, range.candidates), products)
   }
 
-  chosen = search.choose(chain.history_of(store, candidates), required)
+  candidates = Candidates.of(chain.sold_in(store).union(required))
+  selected = candidates.among(products)
+  prove are_candidates(candidates, chain, store, products)
+  proof same_required(candidates.positions, selected, products)
+  start = Range.of_required(selected, shelf) catch conflict { return :conflict(conflict) }
+
+  history = chain.history_of(store, candidates)
+  chosen = search.choose(history, start)
   members = chosen.members.map(number => candidates.positions[number])
-  :range(StoreRange { candidates, chosen, members })
+  proof same_rules(candidates.positions, selected, products, shelf, chosen.members, members)
+  prove is_settled_among(history, chosen)
+  range = StoreRange { candidates, chosen, members }
+  proof is_settled_for_all(history, range, products)
+  :range(range)
 }

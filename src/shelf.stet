@@ -12,11 +12,11 @@ fn Shelf.holds_kinds(self, kinds: Int) -> Bool {
 // The required products don't fit the shelf.
 pub data Conflict { required: List<Product>, shelf: Shelf }
 
-spec fn width_of(products: [Product], members: [Size]) -> Int {
+pub spec fn width_of(products: [Product], members: [Size]) -> Int {
   members.sum(member => if member < products.size { Int(products[member].width) } else { 0 })
 }
 
-spec fn required_width(products: [Product]) -> Int {
+pub spec fn required_width(products: [Product]) -> Int {
   products.sum(product => if product.is_required { Int(product.width) } else { 0 })
 }
 
