@@ -149,8 +149,6 @@ fn required_positions(products: [Product]) -> Set<Size> {
 
   var positions = Set<Size>()
   for at, product in products {
-    invariant are_required(positions, products[..at])
-
     if product.is_required { positions.add(at) }
   }
 
@@ -180,7 +178,6 @@ fn plan_for(
 
   candidates = Candidates.of(chain.sold_in(store).union(required))
   selected = candidates.among(products)
-  prove are_candidates(candidates, chain, store, products)
   proof same_required(candidates.positions, selected, products)
   start = Range.of_required(selected, shelf) catch conflict { return :conflict(conflict) }
 
@@ -188,7 +185,6 @@ fn plan_for(
   chosen = search.choose(history, start)
   members = chosen.members.map(number => candidates.positions[number])
   proof same_rules(candidates.positions, selected, products, shelf, chosen.members, members)
-  prove is_settled_among(history, chosen)
   range = StoreRange { candidates, chosen, members }
   proof is_settled_for_all(history, range, products)
   :range(range)

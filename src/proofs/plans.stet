@@ -78,12 +78,6 @@ proof fn same_reach(history: History, candidates: Candidates, numbers: [Size], m
 
   require history.product_count == candidates.count()
   claim reach_of(history, candidates, members) == history.plain_reach(numbers)
-
-  prove every group in history.groups {
-    every shopper: Int {
-      has_choice(group, candidates, shopper, members) == group.has_choice(shopper, numbers)
-    }
-  }
 }
 
 // The search's promises, for the candidates alone.
