@@ -1,7 +1,6 @@
 # Notes
 
 ## Open questions about the spec
-- What should `--without` do with a required product? Its ticket asks for the report that deleting the row gives, but that range would lack a required product, against SPEC.md and rule 3. So the run is refused as a mistake in an option: it exits with 2, names the product and prints no report. It isn't a conflict, since rule 4 keeps those for products that don't fit. To go without such a product, set its `required` to `no`. If `--without` should override `required`, rules 3, 4 and 9 have to change.
 - Should a repeated header be skipped if it has more or fewer cells than the first, with the used columns in place? It's refused at its own line, like any such row, since the rows below it would be refused anyway. That only costs a report if its month has no purchases.
 
 ## Rules that always hold
@@ -21,6 +20,7 @@ The first six are about one shelf, so with `--stores` they hold for each store.
 12. A repeated header is never counted as a shopper, a purchase or a store.
 13. Listing a product that nobody bought, and that isn't required, never changes a report.
 14. A file with a zero byte never gives a range.
+15. Ruling out a required product exits with 2, names it and prints no report.
 
 ## Other rules that a user would notice
 The range:

@@ -1086,3 +1086,10 @@ test "a file with any stretch of it zeroed is refused at the row where that star
     expect result == refusal("{name}: line {line}: {zero_byte}")
   })
 }
+
+test "ruling out a required product exits with 2, names it and prints no report" with scenarios {
+  with_chain(three_rice_balls, "", "shopper,product\na,kelp\n", () => {
+    expect run_command("products.csv purchases.csv --width 155 --without plum")
+      == refusal("--without: \"plum\" is required, so it can't be ruled out")
+  })
+}
