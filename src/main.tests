@@ -1093,3 +1093,24 @@ test "ruling out a required product exits with 2, names it and prints no report"
       == refusal("--without: \"plum\" is required, so it can't be ruled out")
   })
 }
+
+test "listing products that nobody bought changes nothing, for a shelf or a chain" (seed: u64)
+    with scenarios {
+  var rng = random.new(seed)
+  var short = "product,width,required\n", long = "product,width,required\n"
+  for at in 0..5 {
+    row = "p{at},{1 + rng.below(3)},{if rng.below(5) == 0 { "yes" } else { "" }}\n"
+    unsold = List.filled_by(rng.below(3), more => "unsold {at}.{more},{1 + rng.below(3)},\n")
+    short += row
+    long += unsold.join("") + row
+  }
+
+  stores_file = "store,width,kinds\ns0,{rng.below(8)},\ns1,{rng.below(8)},{rng.below(4)}\n"
+  shelves = if rng.below(2) == 0 { "--stores stores.csv" } else { "--width {rng.below(8)}" }
+  count = rng.below(40)
+  with_chain(short, stores_file, purchases_of(random_sales(edit rng, count, 3, 9, 5)), () => {
+    write_file("long.csv", long)
+    expect run_command("long.csv purchases.csv {shelves}")
+      == run_command("products.csv purchases.csv {shelves}")
+  })
+}
