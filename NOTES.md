@@ -2,6 +2,7 @@
 
 ## Open questions about the spec
 - Should a repeated header be skipped if it has more or fewer cells than the first, with the used columns in place? It's refused at its own line, like any such row, since the rows below it would be refused anyway. That only costs a report if its month has no purchases.
+- Should rule 13 lift the limit on stores times products, below? Products that nobody bought still count toward it, so with 20,000 stores a list of over 214,747 is refused with exit code 2. No report that's printed changes.
 
 ## Rules that always hold
 The first six are about one shelf, so with `--stores` they hold for each store.

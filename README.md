@@ -120,6 +120,8 @@ It exits with 0 if it proposed a range for every shelf, 1 if the required produc
 
 Each product has a bitmap of its buyers, kept without its empty words, and vector bit counts measure how they overlap. Starting from the required products, the search fills the shelf greedily, and then adds, swaps or drops one product at a time until no such move helps. It does that twice, filling by new shoppers and by new shoppers per width, and keeps the better range. That isn't always the best of all ranges, since changing several products at once may reach more.
 
+In a chain, each store's search looks only at the products that it sold and the required ones, since no other could be chosen there.
+
 ## Speed
 
 | Purchases | Shoppers | Products | Kinds chosen | Time on four cores with AVX-512 | Memory |
@@ -140,6 +142,8 @@ To time and check the second row, run slow/quarter.py in an empty folder, with t
 
 A chain of 20,000 stores and 300 products, with 30 million purchases from 6 million shoppers, takes about 7 s and 830 MB, from a file or a pipe. That's for shelves of about a dozen kinds. With a hundred kinds in every store it takes 25 s, and with shoppers' names of 64 bytes, 1.9 GB. A chain's purchases are all held, so its memory also grows with the rows, even repeated ones. slow/chain_quarter.sh times and checks such a run.
 
+A chain's time and memory follow what each store sold, and hardly the length of the list of products. With 30,000 listed, 20,000 stores and one purchase take 0.1 s and 60 MB. With 2,000 large shelves and 3 million purchases, a run takes 3 s and 110 MB if 300 of those products were bought, as it does if only they are listed, and 5 s and 180 MB if the purchases are spread over them all.
+
 ## What's proved and what's tested
 
 The proofs cover the middle of a run: choosing a range and counting its shoppers. They take the options, products, stores and purchases as they were read, and stop before anything is printed. So it's only tested that what was read matches the files, with each shopper once, and that what's printed matches what was worked out.
@@ -157,22 +161,25 @@ Proved of `--without`:
 
 Proved of a chain:
 - Each store's range and counts come from its own shelf and purchases alone, by the same code as for one shelf.
+- A store's range is chosen from just the products that it sold and the required ones. The swaps and additions above are still of all the listed products that aren't ruled out.
 - The chain's reach, and each product's "Stores" and "Only choice of", equal plain counts. A shopper counts once, and a purchase counts only if the store where it was made stocks the product.
 
 Partly proved, and tested as a whole:
 - The shoppers listed under a product are those who bought it and nothing else in the range. Finding them, for any range, is proved. It's only tested that each list is made for the proposed range, sorted, and printed in full under its product.
 - A chain's run exits with 1 if a store has a conflict, and with 0 if none has. Choosing that code is proved. Exiting with it is only tested, as are all the other exit codes.
+- A file with a zero byte gives no range. It's proved that the products, the stores and each block of purchases are refused if they have one. It's only tested that the purchases' header is too, that every block is read, and that a refusal ends the run and names the right line.
 - Reading the purchases loses no row and mixes up no shoppers. Some steps are proved, each by itself: dividing a file among the cores skips and repeats no line, different names are never taken for one, and storing a purchase keeps its shopper, product and store. Parsing the rows, joining those steps, and sorting a chain's purchases into stores are only tested, against a plain reader, on valid and damaged files.
 
 Only tested:
 - `--without` keeps the total number of shoppers, gives the report that deleting the product's row would, and leaves the product out of the warning.
 - Every store's report is printed, under its own name, and is that of a run on its rows alone. Rows of unlisted stores count nowhere.
+- Listing a product that nobody bought, and that isn't required, changes no report, and costs a chain almost no time or memory.
 - A repeated header counts nowhere, and one whose columns have moved is refused.
 - Ditto marks are refused by the rule above, in any of the files, and other cells are read as they were written.
 - The wording, the percentages, the order of the tables, the warnings and the error messages.
 - Which range is chosen, of those that no single change improves.
 - A file is refused if its size or time changes while it's read. That's tested for one shelf, and a chain's files go through the same check.
 - Without `--stores`, a file with repeated rows, or with a mistake other than an unclosed quote or a ditto mark, is read in less memory than its size.
-- The built program, on large input. test/large.py checks the report, and every swap, for two million purchases from a file and from a pipe. test/long_list.py checks each line of a list of over a million shoppers. test/chain.py recounts the reach of a chain of 20,000 stores, and of each store. It and test/large.py also compare a run with `--without` to one with those rows deleted.
+- The built program, on large input. test/large.py checks the report, and every swap, for two million purchases from a file and from a pipe. test/long_list.py checks each line of a list of over a million shoppers. test/chain.py recounts the reach of a chain of 20,000 stores, and of each store. It and test/large.py also compare a run with `--without` to one with those rows deleted. test/many_products.py compares a chain's report and time for 300 listed products and for 30,000.
 
 Only the search for a range is proved to end, and never to crash unless memory runs out. Elsewhere, an index or a sum that isn't proved safe is checked as the program runs, and a failed check ends it with exit code 101.
