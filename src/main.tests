@@ -4,15 +4,11 @@ import sim
 import system { FakeDisk }
 import tasks
 import server/scenarios { CommandResult, run_command, start_command, write_file }
-import ./model { Sale, random_sales }
-
-const demo_products: [u8] = embed "../demo/products.csv"
-const demo_purchases: [u8] = embed "../demo/purchases.csv"
-
-fn with_demo(scene: fn()) {
-  files = [("products.csv", demo_products), ("purchases.csv", demo_purchases)]
-  scenarios.run(main, autostart: false, files: files, scene)
+import ./command/setup {
+  Files, chain_command, demo, demo_products, demo_purchases, refusal, rice_balls, two_stores,
+  with_files,
 }
+import ./model { Sale, random_sales }
 
 const demo_summary = """
   Reach: 10 of 12 shoppers (83.3%)
@@ -46,7 +42,7 @@ const demo_lists = """
   """
 
 test "the demo, from a file and from standard input" with scenarios {
-  with_demo(() => {
+  with_files(demo, () => {
     expect run_command("products.csv purchases.csv --width 240 --kinds 12")
       == CommandResult { stdout: demo_summary + demo_lists }
     expect run_command("products.csv - -w 240 -k 12 --summary", input: demo_purchases)
@@ -55,7 +51,7 @@ test "the demo, from a file and from standard input" with scenarios {
 }
 
 test "a conflict exits with 1 and proposes nothing" with scenarios {
-  with_demo(() => {
+  with_files(demo, () => {
     stderr = """
       shelf-range: the required products don't fit the shelf
       They need a width of 75, and it has 74.
@@ -67,7 +63,7 @@ test "a conflict exits with 1 and proposes nothing" with scenarios {
 }
 
 test "a conflict is reported before the purchases are read" with scenarios {
-  with_demo(() => {
+  with_files(demo, () => {
     result = run_command("products.csv missing.csv -w 240 -k 0")
     expect result.exit_code == 1 and result.stdout == ""
     expect result.stderr.contains("They number 1, and the limit on kinds is 0.")
@@ -77,19 +73,19 @@ test "a conflict is reported before the purchases are read" with scenarios {
 test "the order and the repeats of the purchases don't change the report" (seed: u64)
     with scenarios {
   var rng = random.new(seed)
-  lines = demo_purchases.utf8_lossy().lines().map(line => "{line}\n")
+  lines = demo_purchases.lines().map(line => "{line}\n")
   var rows = lines[1..] + lines[1..].filter(_ => rng.below(3) == 0)
   rng.shuffle(edit rows)
-  with_demo(() => {
+  with_files(demo, () => {
     expect run_command("products.csv - -w 240 -k 12", input: lines[0] + rows.join(""))
       == CommandResult { stdout: demo_summary + demo_lists }
   })
 }
 
 // Adds a few columns, anywhere, to a file that has no quotes.
-fn with_other_columns(file: [u8], edit rng: random.Rng) -> Text {
+fn with_other_columns(file: Str, edit rng: random.Rng) -> Text {
   headings = ["", "id", "note", "Product"]
-  var rows = file.utf8_lossy().lines().map(line => line.split(',').map(cell => "{cell}"))
+  var rows = file.lines().map(line => line.split(',').map(cell => "{cell}"))
   for _ in 0..rng.below(5) {
     (column, heading) = (rng.below(rows[0].size + 1), headings[rng.below(headings.size)])
     for at, edit row in rows {
@@ -102,17 +98,16 @@ fn with_other_columns(file: [u8], edit rng: random.Rng) -> Text {
 
 test "other columns don't change the report, whatever they're called" (seed: u64) with scenarios {
   var rng = random.new(seed)
-  products_file = with_other_columns(demo_products, edit rng)
-  purchases_file = with_other_columns(demo_purchases, edit rng)
-  with_demo(() => {
-    write_file("products.csv", products_file)
-    expect run_command("products.csv - -w 240 -k 12", input: purchases_file)
+  products = with_other_columns(demo_products, edit rng)
+  purchases = with_other_columns(demo_purchases, edit rng)
+  with_files(Files { products }, () => {
+    expect run_command("products.csv - -w 240 -k 12", input: purchases)
       == CommandResult { stdout: demo_summary + demo_lists }
   })
 }
 
 test "unlisted products get a warning, and their buyers count as shoppers" with scenarios {
-  with_demo(() => {
+  with_files(demo, () => {
     result = run_command("products.csv - -w 75", input: "shopper,product\na,plum\nb,Plum\nb,tea\n")
     expect result.exit_code == 0 and result.stdout.starts_with("Reach: 1 of 2 shoppers (50.0%)\n")
     expect result.stderr
@@ -122,12 +117,8 @@ test "unlisted products get a warning, and their buyers count as shoppers" with 
   })
 }
 
-fn refusal(message: Str) -> CommandResult {
-  CommandResult { exit_code: 2, stderr: "shelf-range: {message}\n" }
-}
-
 test "bad input exits with 2, and says where" with scenarios {
-  with_demo(() => {
+  with_files(demo, () => {
     write_file("bad.csv", "product,width,required\na,1,\na,2,\n")
     expect run_command("bad.csv purchases.csv -w 1")
       == refusal("bad.csv: line 3: the product \"a\" is listed twice")
@@ -144,7 +135,7 @@ test "bad input exits with 2, and says where" with scenarios {
 }
 
 test "each mistake in the products is put in words" with scenarios {
-  with_demo(() => {
+  with_files(demo, () => {
     mistakes: List<(Text, Text)> = [
       ("product,width\n", "line 1: the header has no column named \"required\""),
       (
@@ -191,7 +182,7 @@ test "damaged input doesn't crash or hang the readers" (position: u16, new_byte:
 }
 
 test "a reader that goes away ends the tool with 141" with scenarios {
-  with_demo(() => {
+  with_files(demo, () => {
     process = start_command("products.csv purchases.csv -w 240")
     process.close_output()
     expect process.wait_for_exit(1m) == 141
@@ -200,9 +191,8 @@ test "a reader that goes away ends the tool with 141" with scenarios {
 
 test "purchases that are exported again during a run aren't mixed with the old ones"
     with scenarios {
-  with_demo(() => {
-    export = "shopper,product\n" + "old,plum\n".repeat(1000)
-    write_file("purchases.csv", export)
+  export = "shopper,product\n" + "old,plum\n".repeat(1000)
+  with_files(Files { products: demo_products, purchases: export }, () => {
     (result, _) = sim.pause_at_file_operation(
       each(1..=20),
       1m,
@@ -233,7 +223,7 @@ test "whenever a file is rewritten, the result is for one version, or the run is
   (before, after) =
     (version(path, "old", note_bytes), version(path, "new", note_bytes + each(0, 9, -9)))
   command = "products.csv purchases.csv -w 75"
-  with_demo(() => {
+  with_files(demo, () => {
     write_file(path, after)
     of_after = run_command(command)
     write_file(path, before)
@@ -251,18 +241,6 @@ test "whenever a file is rewritten, the result is for one version, or the run is
 
     expect [of_before, of_after, refusal("{path}: it has changed since it was read")].has(result)
   })
-}
-
-const rice_balls = "product,width,required\nsalmon,80,\ntuna,80,\nplum,75,yes\nkelp,75,\n"
-const chain_command = "products.csv purchases.csv --stores stores.csv"
-
-fn with_chain(products_file: Str, stores_file: Str, purchases_file: Str, scene: fn()) {
-  files = [
-    ("products.csv", products_file.bytes),
-    ("stores.csv", stores_file.bytes),
-    ("purchases.csv", purchases_file.bytes),
-  ]
-  scenarios.run(main, autostart: false, files: files, scene)
 }
 
 test "a chain's report is followed by each store's" with scenarios {
@@ -331,7 +309,8 @@ test "a chain's report is followed by each store's" with scenarios {
       c9
 
     """
-  with_chain(rice_balls, "store,width,kinds\nUeno,240,\nKanda,240,2\n", purchases, () => {
+  stores = "store,width,kinds\nUeno,240,\nKanda,240,2\n"
+  with_files(Files { products: rice_balls, purchases, stores }, () => {
     expect run_command("products.csv purchases.csv --stores stores.csv") == CommandResult { stdout }
   })
 }
@@ -384,15 +363,12 @@ test "a shopper who uses several stores counts once, and --summary leaves out th
     salmon      80       2               2
 
     """
-  with_chain(
-    "product,width,required\nkelp,75,\nsalmon,80,\n",
-    "kinds,store,width,region\n1,North,100,x\n1,South,100,x\n,East,80,y\n",
-    purchases,
-    () => {
-      expect run_command("products.csv purchases.csv --stores stores.csv --summary")
-        == CommandResult { stdout }
-    },
-  )
+  products = "product,width,required\nkelp,75,\nsalmon,80,\n"
+  stores = "kinds,store,width,region\n1,North,100,x\n1,South,100,x\n,East,80,y\n"
+  with_files(Files { products, purchases, stores }, () => {
+    expect run_command("products.csv purchases.csv --stores stores.csv --summary")
+      == CommandResult { stdout }
+  })
 }
 
 test "a store's conflict exits with 1, and the other stores still get their ranges" with scenarios {
@@ -445,15 +421,11 @@ test "a store's conflict exits with 1, and the other stores still get their rang
       plum (width 75)
 
     """
-  with_chain(
-    rice_balls,
-    "store,width,kinds\nKiosk,70,\nUeno,160,12\nCart,500,0\n",
-    purchases,
-    () => {
-      expect run_command("products.csv purchases.csv --stores stores.csv")
-        == CommandResult { exit_code: 1, stdout, stderr }
-    },
-  )
+  stores = "store,width,kinds\nKiosk,70,\nUeno,160,12\nCart,500,0\n"
+  with_files(Files { products: rice_balls, purchases, stores }, () => {
+    expect run_command("products.csv purchases.csv --stores stores.csv")
+      == CommandResult { exit_code: 1, stdout, stderr }
+  })
 }
 
 test "an unlisted store counts nowhere, and a store with no rows still gets a report"
@@ -498,7 +470,8 @@ test "an unlisted store counts nowhere, and a store with no rows still gets a re
     shelf-range: warning: "gone" was bought, but isn't a listed product and can't be chosen
 
     """
-  with_chain(rice_balls, "store,width,kinds\n新宿,160,\nNew,240,3\n", "", () => {
+  stores = "store,width,kinds\n新宿,160,\nNew,240,3\n"
+  with_files(Files { products: rice_balls, stores }, () => {
     expect run_command("products.csv - --stores stores.csv --summary", input: purchases)
       == CommandResult { stdout, stderr }
   })
@@ -520,55 +493,45 @@ test "if nothing is stocked, the chain has no table" with scenarios {
     Kinds: 0
 
     """
-  with_chain(
-    "product,width,required\nsalmon,80,\n",
-    "store,width,kinds\nUeno,79,\n",
-    purchases,
-    () => {
-      expect run_command("products.csv purchases.csv --stores stores.csv")
-        == CommandResult { stdout }
-    },
-  )
+  products = "product,width,required\nsalmon,80,\n"
+  stores = "store,width,kinds\nUeno,79,\n"
+  with_files(Files { products, purchases, stores }, () => {
+    expect run_command("products.csv purchases.csv --stores stores.csv") == CommandResult { stdout }
+  })
 }
 
 test "a mistake in a chain's files exits with 2, and outranks a conflict" with scenarios {
-  with_chain(
-    rice_balls,
-    "store,width,kinds\nKiosk,70,\nUeno,240,\n",
-    "store,shopper,product\nUeno,c1,salmon\n,c2,kelp\n",
-    () => {
-      expect run_command(chain_command) == refusal("purchases.csv: line 3: the store is blank")
+  purchases = "store,shopper,product\nUeno,c1,salmon\n,c2,kelp\n"
+  stores = "store,width,kinds\nKiosk,70,\nUeno,240,\n"
+  with_files(Files { products: rice_balls, purchases, stores }, () => {
+    expect run_command(chain_command) == refusal("purchases.csv: line 3: the store is blank")
 
-      write_file("purchases.csv", "store,shopper,product\nUeno,c1,salmon\n")
-      write_file("stores.csv", "store,width,kinds\nUeno,240,\nKanda,160,2\nUeno,200,3\n")
-      expect run_command(chain_command)
-        == refusal("stores.csv: line 4: the store \"Ueno\" is listed twice")
-      write_file("stores.csv", "store,width,kinds\nKiosk,70,\nUeno,240,-1\n")
-      expect run_command(chain_command) == refusal(
-        "stores.csv: line 3: kinds is \"-1\", but has to be a whole number from 0 to 72057594037927936"
-      )
-      write_file("stores.csv", concat(["store,width\n", [0x8d, 0xf8]]))
-      expect run_command(chain_command) == refusal("stores.csv: it isn't UTF-8 text")
-      expect run_command("products.csv purchases.csv --stores x")
-        == refusal("x: no such file or folder")
-    },
-  )
+    write_file("purchases.csv", "store,shopper,product\nUeno,c1,salmon\n")
+    write_file("stores.csv", "store,width,kinds\nUeno,240,\nKanda,160,2\nUeno,200,3\n")
+    expect run_command(chain_command)
+      == refusal("stores.csv: line 4: the store \"Ueno\" is listed twice")
+    write_file("stores.csv", "store,width,kinds\nKiosk,70,\nUeno,240,-1\n")
+    expect run_command(chain_command) == refusal(
+      "stores.csv: line 3: kinds is \"-1\", but has to be a whole number from 0 to 72057594037927936"
+    )
+    write_file("stores.csv", concat(["store,width\n", [0x8d, 0xf8]]))
+    expect run_command(chain_command) == refusal("stores.csv: it isn't UTF-8 text")
+    expect run_command("products.csv purchases.csv --stores x")
+      == refusal("x: no such file or folder")
+  })
 }
 
 test "the shelves come from either --stores or the other options" with scenarios {
-  with_chain(
-    rice_balls,
-    "store,width,kinds\nUeno,240,\n",
-    "store,shopper,product\nUeno,c1,salmon\n",
-    () => {
-      expect run_command("{chain_command} --kinds 12")
-        == refusal("--kinds can't be given with --stores (see --help)")
-      expect run_command("{chain_command} --width 240")
-        == refusal("--width can't be given with --stores (see --help)")
-      expect run_command("products.csv purchases.csv --kinds 12")
-        == refusal("--width is needed, or else --stores (see --help)")
-    },
-  )
+  purchases = "store,shopper,product\nUeno,c1,salmon\n"
+  stores = "store,width,kinds\nUeno,240,\n"
+  with_files(Files { products: rice_balls, purchases, stores }, () => {
+    expect run_command("{chain_command} --kinds 12")
+      == refusal("--kinds can't be given with --stores (see --help)")
+    expect run_command("{chain_command} --width 240")
+      == refusal("--width can't be given with --stores (see --help)")
+    expect run_command("products.csv purchases.csv --kinds 12")
+      == refusal("--width is needed, or else --stores (see --help)")
+  })
 }
 
 fn purchases_of(sales: [Sale]) -> Text {
@@ -578,18 +541,19 @@ fn purchases_of(sales: [Sale]) -> Text {
 
 test "each store's report is that of a run on its rows alone" (seed: u64) with scenarios {
   var rng = random.new(seed)
-  products_file = "product,width,required\n"
+  products = "product,width,required\n"
     + List
       .filled_by(4, at => "p{at},{1 + rng.below(3)},{if rng.below(4) == 0 { "yes" } else { "" }}\n")
       .join("")
   shelves =
     List.filled_by(3, _ => (rng.below(8), if rng.below(2) == 0 { "" } else { "{rng.below(4)}" }))
-  stores_file = "store,width,kinds\n"
+  stores = "store,width,kinds\n"
     + List.filled_by(3, at => "s{at},{shelves[at].0},{shelves[at].1}\n").join("")
   count = rng.below(40)
   sales = random_sales(edit rng, count, 4, 9, 4)  // The last store and product aren't listed.
 
-  with_chain(products_file, stores_file, purchases_of(sales), () => {
+  purchases = purchases_of(sales)
+  with_files(Files { products, purchases, stores }, () => {
     chain = run_command(chain_command)
     var reports = "", conflicts = 0
     for store, (width, kinds) in shelves {
@@ -612,25 +576,24 @@ test "each store's report is that of a run on its rows alone" (seed: u64) with s
 
 test "each warning comes once, and that of products is only for the listed stores" with scenarios {
   rows = "X,a,coffee\nKiosk,a,tea\nY,b,plum\nUeno,b,tea\nX,c,plum\nUeno,b,milk\nZ,c,plum\n"
-  with_chain(
-    rice_balls,
-    "store,width,kinds\nKiosk,75,\nUeno,75,\n",
-    "store,shopper,product\n{rows}",
-    () => {
-      result = run_command(chain_command)
-      expect result.exit_code == 0
-        and result.stdout.starts_with("Chain reach: 0 of 2 shoppers (0.0%)\n")
-      expect result.stderr == """
-        shelf-range: warning: "X" isn't a listed store, so its purchases aren't counted (and 2 more like it)
-        shelf-range: warning: "tea" was bought, but isn't a listed product and can't be chosen (and 1 more like it)
+  purchases = "store,shopper,product\n{rows}"
+  stores = "store,width,kinds\nKiosk,75,\nUeno,75,\n"
+  with_files(Files { products: rice_balls, purchases, stores }, () => {
+    result = run_command(chain_command)
+    expect result.exit_code == 0
+      and result.stdout.starts_with("Chain reach: 0 of 2 shoppers (0.0%)\n")
+    expect result.stderr == """
+      shelf-range: warning: "X" isn't a listed store, so its purchases aren't counted (and 2 more like it)
+      shelf-range: warning: "tea" was bought, but isn't a listed product and can't be chosen (and 1 more like it)
 
-        """
-    },
-  )
+      """
+  })
 }
 
 test "a chain may have no stores" with scenarios {
-  with_chain(rice_balls, "store,width,kinds\n", "store,shopper,product\nUeno,a,plum\n", () => {
+  purchases = "store,shopper,product\nUeno,a,plum\n"
+  stores = "store,width,kinds\n"
+  with_files(Files { products: rice_balls, purchases, stores }, () => {
     result = run_command(chain_command)
     expect result.exit_code == 0
       and result.stdout == "Chain reach: 0 of 0 shoppers\nStores with a range: 0 of 0\n"
@@ -638,19 +601,14 @@ test "a chain may have no stores" with scenarios {
 }
 
 test "a store's name can't forge a line or drive the terminal" with scenarios {
-  with_chain(
-    rice_balls,
-    "store,width,kinds\n\"a\n\u{1b}[1m\",0,\n",
-    "store,shopper,product\n",
-    () => {
-      result = run_command(chain_command)
-      expect result.stdout.contains("\nStore: a\u{fffd}\u{fffd}[1m\n")
-      expect result.stderr.starts_with("shelf-range: store \"a\u{fffd}\u{fffd}[1m\": the required")
-    },
-  )
+  purchases = "store,shopper,product\n"
+  stores = "store,width,kinds\n\"a\n\u{1b}[1m\",0,\n"
+  with_files(Files { products: rice_balls, purchases, stores }, () => {
+    result = run_command(chain_command)
+    expect result.stdout.contains("\nStore: a\u{fffd}\u{fffd}[1m\n")
+    expect result.stderr.starts_with("shelf-range: store \"a\u{fffd}\u{fffd}[1m\": the required")
+  })
 }
-
-const five_rice_balls = "{rice_balls}roe,80,\n"
 
 const nine_shoppers = """
   shopper,product
@@ -668,11 +626,6 @@ const nine_shoppers = """
   c9,salmon
 
   """
-
-fn with_nine_shoppers(scene: fn()) {
-  files = [("products.csv", five_rice_balls.bytes), ("purchases.csv", nine_shoppers.bytes)]
-  scenarios.run(main, autostart: false, files: files, scene)
-}
 
 test "a ruled-out product's buyers still count as shoppers, and it gets no warning" with scenarios {
   stdout = """
@@ -698,7 +651,7 @@ test "a ruled-out product's buyers still count as shoppers, and it gets no warni
       c7
 
     """
-  with_nine_shoppers(() => {
+  with_files(Files { products: rice_balls, purchases: nine_shoppers }, () => {
     expect run_command("products.csv purchases.csv --width 240 --without salmon")
       == CommandResult { stdout }
   })
@@ -716,7 +669,7 @@ test "several products may be ruled out, and one may be named twice" with scenar
     roe         80       1               1
 
     """
-  with_nine_shoppers(() => {
+  with_files(Files { products: rice_balls, purchases: nine_shoppers }, () => {
     expect run_command(
       "products.csv purchases.csv --without kelp --width 240 --without salmon --without kelp --summary"
     ) == CommandResult { stdout }
@@ -734,16 +687,16 @@ test "ruling out a product that wouldn't be chosen leaves the range as it was" w
     plum        75       1               1  yes
 
     """
-  with_nine_shoppers(() => {
+  with_files(Files { products: rice_balls, purchases: nine_shoppers }, () => {
     expect run_command("products.csv purchases.csv --width 160 --kinds 2 --without roe --summary")
       == CommandResult { stdout }
   })
 }
 
 test "every product may be ruled out" with scenarios {
-  with_nine_shoppers(() => {
-    write_file("products.csv", "product,width,required\nsalmon,80,\ntuna,80,no\n")
-    write_file("purchases.csv", "shopper,product\na,salmon\nb,tuna\nb,salmon\n")
+  products = "product,width,required\nsalmon,80,\ntuna,80,no\n"
+  purchases = "shopper,product\na,salmon\nb,tuna\nb,salmon\n"
+  with_files(Files { products, purchases }, () => {
     expect run_command("products.csv purchases.csv --width 200 --without salmon --without tuna")
       == CommandResult { stdout: "Reach: 0 of 2 shoppers (0.0%)\nWidth: 0 of 200\nKinds: 0\n" }
   })
@@ -776,8 +729,8 @@ test "a comma is part of a ruled-out name, and the warning is only of the unlist
     """
   stderr =
     "shelf-range: warning: \"wasabi\" was bought, but isn't a listed product and can't be chosen\n"
-  with_nine_shoppers(() => {
-    write_file("products.csv", "product,width,required\n\"tuna, mayo\",80,\ntuna,80,\nmayo,80,\n")
+  products = "product,width,required\n\"tuna, mayo\",80,\ntuna,80,\nmayo,80,\n"
+  with_files(Files { products }, () => {
     expect run_command("products.csv - --width 80 --without 'tuna, mayo'", input: purchases)
       == CommandResult { stdout, stderr }
   })
@@ -831,7 +784,8 @@ test "a product is ruled out in every store" with scenarios {
     plum        75       1               1  yes
 
     """
-  with_chain(five_rice_balls, "store,width,kinds\nUeno,240,\nKanda,160,2\n", purchases, () => {
+  stores = "store,width,kinds\nUeno,240,\nKanda,160,2\n"
+  with_files(Files { products: rice_balls, purchases, stores }, () => {
     expect run_command("{chain_command} --without salmon --summary") == CommandResult { stdout }
   })
 }
@@ -839,8 +793,8 @@ test "a product is ruled out in every store" with scenarios {
 test "a name that's unlisted or required is refused, even where there's a conflict" with scenarios {
   shelves = each("--width 240", "--width 74", "--stores stores.csv")
   command = "products.csv purchases.csv {shelves} --without kelp"
-  with_nine_shoppers(() => {
-    write_file("stores.csv", "store,width,kinds\nUeno,240,\nKiosk,70,\n")
+  stores = "store,width,kinds\nUeno,240,\nKiosk,70,\n"
+  with_files(Files { products: rice_balls, purchases: nine_shoppers, stores }, () => {
     expect run_command("{command} --without Salmon")
       == refusal("--without: \"Salmon\" isn't a listed product")
     expect run_command("{command} --without plum --without 'e\u{1b}l' --without cod")
@@ -851,9 +805,8 @@ test "a name that's unlisted or required is refused, even where there's a confli
 }
 
 test "a ruled-out product's row is still checked" with scenarios {
-  with_nine_shoppers(() => {
-    command = "products.csv purchases.csv --width 240 --without tuna"
-    write_file("purchases.csv", "shopper,product\na,salmon\n")
+  command = "products.csv purchases.csv --width 240 --without tuna"
+  with_files(Files { purchases: "shopper,product\na,salmon\n" }, () => {
     write_file("products.csv", "product,width,required\nsalmon,80,\ntuna,wide,\n")
     expect run_command(command) == refusal(
       "products.csv: line 3: the width \"wide\" isn't a whole number from 1 to 9223372036854775807"
@@ -866,8 +819,8 @@ test "a ruled-out product's row is still checked" with scenarios {
 
 test "a ruled-out name is taken whole, whatever it looks like" with scenarios {
   name = each("-x", "--summary", " 鮭 ", "a=b")
-  with_nine_shoppers(() => {
-    write_file("products.csv", "product,width,required\n{name},1,\n")
+  products = "product,width,required\n{name},1,\n"
+  with_files(Files { products }, () => {
     expect run_command(
       "products.csv - -w 1 --without '{name}'",
       input: "shopper,product\na,{name}\n",
@@ -896,12 +849,13 @@ test "ruling products out is like deleting their rows, and keeps every shopper" 
 
   rng.shuffle(edit ruled_out)
   for at in ruled_out { options += " --without p{at}".repeat(1 + rng.below(2)) }
-  stores_file = "store,width,kinds\ns0,{rng.below(8)},\ns1,{rng.below(8)},{rng.below(4)}\n"
+  stores = "store,width,kinds\ns0,{rng.below(8)},\ns1,{rng.below(8)},{rng.below(4)}\n"
   shelves = if rng.below(2) == 0 { "--stores stores.csv" } else { "--width {rng.below(8)}" }
   count = rng.below(40)
   sales = random_sales(edit rng, count, 3, 9, 5)  // The last store and product aren't listed.
 
-  with_chain(all_rows, stores_file, purchases_of(sales), () => {
+  purchases = purchases_of(sales)
+  with_files(Files { products: all_rows, purchases, stores }, () => {
     write_file("others.csv", other_rows)
     result = run_command("products.csv purchases.csv {shelves}{options}")
     deleted = run_command("others.csv purchases.csv {shelves}")
@@ -912,9 +866,6 @@ test "ruling products out is like deleting their rows, and keeps every shopper" 
     expect shopper_totals(result.stdout) == shopper_totals(usual.stdout)
   })
 }
-
-const three_rice_balls = "product,width,required\nsalmon,80,\nplum,75,yes\nkelp,75,\n"
-const two_stores = "store,width,kinds\nUeno,155,\nKanda,240,2\n"
 
 test "a repeated header is skipped, but a listed product's row is a purchase" with scenarios {
   purchases = "\u{feff}shopper,product,date\r\na,kelp,1\r\n"
@@ -936,14 +887,14 @@ test "a repeated header is skipped, but a listed product's row is a purchase" wi
     Without plum, nobody would lose their only choice.
 
     """
-  with_chain(three_rice_balls, "", "", () => {
+  with_files(Files { products: rice_balls }, () => {
     expect run_command("products.csv - --width 155", input: purchases) == CommandResult { stdout }
   })
 }
 
 test "a repeated header whose columns have moved is a mistake" with scenarios {
   months = "shopper,product\na,kelp\nproduct,shopper\nsalmon,b\nsalmon,c\nsalmon,d\n"
-  with_chain(three_rice_balls, two_stores, months, () => {
+  with_files(Files { products: rice_balls, purchases: months, stores: two_stores }, () => {
     expect run_command("products.csv purchases.csv --width 155") == refusal(
       "purchases.csv: line 3: the header is repeated, but \"shopper\" isn't in the same column"
     )
@@ -960,7 +911,7 @@ test "a repeated header whose columns have moved is a mistake" with scenarios {
 }
 
 test "products that a store never sold don't change its range, or its ties" with scenarios {
-  products_file = "product,width,required,memo\nnever,10,,\"not sold,\nso far\"\n"
+  products = "product,width,required,memo\nnever,10,,\"not sold,\nso far\"\n"
     + "roe,80,,\", hot\"\nidle,5,,\nsalmon,80,,\nplum,75,yes,\nkelp,75,,\n"
   purchases = "store,shopper,product\nUeno,a,salmon\nUeno,b,roe\nKanda,c,kelp\nKanda,d,salmon\n"
   stdout = """
@@ -991,7 +942,7 @@ test "products that a store never sold don't change its range, or its ties" with
     plum        75       0               0  yes
 
     """
-  with_chain(products_file, two_stores, purchases, () => {
+  with_files(Files { products, purchases, stores: two_stores }, () => {
     expect run_command("{chain_command} --summary") == CommandResult { stdout }
   })
 }
@@ -1001,11 +952,12 @@ const ditto_mark =
 
 test "two ditto marks don't hide the rows between them" with scenarios {
   command = "products.csv purchases.csv --width 155"
-  products_file = "product,width,required,memo\nsalmon,80,,new\nkelp,75,,\"\nplum,75,yes,\"\n"
-  with_chain(products_file, "", "shopper,product\na,salmon\nb,kelp\n", () => {
+  products = "product,width,required,memo\nsalmon,80,,new\nkelp,75,,\"\nplum,75,yes,\"\n"
+  purchases = "shopper,product\na,salmon\nb,kelp\n"
+  with_files(Files { products, purchases }, () => {
     expect run_command(command) == refusal("products.csv: line 3: {ditto_mark}")
 
-    write_file("products.csv", three_rice_balls)
+    write_file("products.csv", rice_balls)
     write_file(
       "purchases.csv",
       "shopper,memo,product\na,sale,kelp\nb,\"on\nsale\",kelp\nc,\",salmon\nd,\",salmon\n",
@@ -1039,7 +991,7 @@ fn run_with_changed(edit rng: random.Rng, change: fn(Str) -> Text) -> (CommandRe
 test "ditto marks in any file, rows and columns are refused at the first" (seed: u64)
     with scenarios {
   var rng = random.new(seed), typing = random.new(~seed), first_line = 0
-  with_demo(() => {
+  with_files(Files {}, () => {
     (result, name) = run_with_changed(edit rng, file => {
       var rows = file.lines().map(line => line.split(',').map(cell => "{cell}"))
       (column, first) = (typing.below(4), typing.below(rows.size - 1))
@@ -1061,7 +1013,8 @@ test "ditto marks in any file, rows and columns are refused at the first" (seed:
 const zero_byte = "the row has a zero byte, as a crash can leave in a file"
 
 test "rows that a crash zeroed are a mistake" with scenarios {
-  with_chain(three_rice_balls, "", "shopper,product\na,kelp\n{"\u{0}".repeat(18)}d,kelp\n", () => {
+  purchases = "shopper,product\na,kelp\n{"\u{0}".repeat(18)}d,kelp\n"
+  with_files(Files { products: rice_balls, purchases }, () => {
     expect run_command("products.csv purchases.csv --width 155")
       == refusal("purchases.csv: line 3: {zero_byte}")
   })
@@ -1070,7 +1023,7 @@ test "rows that a crash zeroed are a mistake" with scenarios {
 test "a file with any stretch of it zeroed is refused at the row where that starts" (seed: u64)
     with scenarios {
   var rng = random.new(seed), crash = random.new(~seed), line = 0
-  with_demo(() => {
+  with_files(Files {}, () => {
     (result, name) = run_with_changed(edit rng, file => {
       quoted = file.lines().map(row => "\"{row.replace(",", "\",\"")}\"\n").join("")
       text = (if crash.below(2) == 0 { quoted } else { file }).replace(
@@ -1088,7 +1041,8 @@ test "a file with any stretch of it zeroed is refused at the row where that star
 }
 
 test "ruling out a required product exits with 2, names it and prints no report" with scenarios {
-  with_chain(three_rice_balls, "", "shopper,product\na,kelp\n", () => {
+  purchases = "shopper,product\na,kelp\n"
+  with_files(Files { products: rice_balls, purchases }, () => {
     expect run_command("products.csv purchases.csv --width 155 --without plum")
       == refusal("--without: \"plum\" is required, so it can't be ruled out")
   })
@@ -1105,10 +1059,11 @@ test "listing products that nobody bought changes nothing, for a shelf or a chai
     long += unsold.join("") + row
   }
 
-  stores_file = "store,width,kinds\ns0,{rng.below(8)},\ns1,{rng.below(8)},{rng.below(4)}\n"
+  stores = "store,width,kinds\ns0,{rng.below(8)},\ns1,{rng.below(8)},{rng.below(4)}\n"
   shelves = if rng.below(2) == 0 { "--stores stores.csv" } else { "--width {rng.below(8)}" }
   count = rng.below(40)
-  with_chain(short, stores_file, purchases_of(random_sales(edit rng, count, 3, 9, 5)), () => {
+  purchases = purchases_of(random_sales(edit rng, count, 3, 9, 5))
+  with_files(Files { products: short, purchases, stores }, () => {
     write_file("long.csv", long)
     expect run_command("long.csv purchases.csv {shelves}")
       == run_command("products.csv purchases.csv {shelves}")
