@@ -1,6 +1,6 @@
 import random
 import tasks
-import ./model { Sale, chain_of, random_sales }
+import ./model { Sale, chain_of, random_products, random_sales }
 import ./shelf { Shelf }
 
 // Chooses the ranges and words the report, in no more than 16 MB.
@@ -26,10 +26,8 @@ test "many stores and a long list of products take little memory for one purchas
 // A store's bitmaps for 20,000 products wouldn't fit in the memory that's allowed.
 test "products that nobody bought change no report, and no store pays for them" (seed: u64) {
   var rng = random.new(seed)
-  products = List.filled_by(rng.below(9), at => {
-    Product { name: "p{at}", width: 1 + rng.below(3), is_required: rng.below(6) == 0 }
-  })
-
+  product_count = rng.below(9)
+  products = random_products(edit rng, product_count, required_one_in: 6)
   stores = List.filled_by(1 + rng.below(4), at => {
     max_kinds: Size? = if rng.below(2) == 0 { rng.below(5) } else { none }
     Store { name: "s{at}", shelf: Shelf { width: rng.below(10), max_kinds } }

@@ -5,10 +5,10 @@ import system { FakeDisk }
 import tasks
 import server/scenarios { CommandResult, run_command, start_command, write_file }
 import ./command/setup {
-  Files, chain_command, demo, demo_products, demo_purchases, refusal, rice_balls, two_stores,
-  with_files,
+  Files, chain_command, demo, demo_products, demo_purchases, products_file, purchases_file,
+  random_run, refusal, rice_balls, two_stores, with_files,
 }
-import ./model { Sale, random_sales }
+import ./model { random_products, random_sales }
 
 const demo_summary = """
   Reach: 10 of 12 shoppers (83.3%)
@@ -534,17 +534,9 @@ test "the shelves come from either --stores or the other options" with scenarios
   })
 }
 
-fn purchases_of(sales: [Sale]) -> Text {
-  "store,shopper,product\n"
-    + sales.map(sale => "s{sale.store},{sale.shopper},p{sale.product}\n").join("")
-}
-
 test "each store's report is that of a run on its rows alone" (seed: u64) with scenarios {
   var rng = random.new(seed)
-  products = "product,width,required\n"
-    + List
-      .filled_by(4, at => "p{at},{1 + rng.below(3)},{if rng.below(4) == 0 { "yes" } else { "" }}\n")
-      .join("")
+  products = products_file(random_products(edit rng, 4, required_one_in: 4))
   shelves =
     List.filled_by(3, _ => (rng.below(8), if rng.below(2) == 0 { "" } else { "{rng.below(4)}" }))
   stores = "store,width,kinds\n"
@@ -552,13 +544,13 @@ test "each store's report is that of a run on its rows alone" (seed: u64) with s
   count = rng.below(40)
   sales = random_sales(edit rng, count, 4, 9, 4)  // The last store and product aren't listed.
 
-  purchases = purchases_of(sales)
+  purchases = purchases_file(sales)
   with_files(Files { products, purchases, stores }, () => {
     chain = run_command(chain_command)
     var reports = "", conflicts = 0
     for store, (width, kinds) in shelves {
       limit = if kinds == "" { "" } else { " -k {kinds}" }
-      own = purchases_of(sales.filter(sale => sale.store == store))
+      own = purchases_file(sales.filter(sale => sale.store == store))
       alone = run_command("products.csv - -w {width}{limit}", input: own)
       reports += "\nStore: s{store}\n{alone.stdout}"
       if alone.exit_code == 1 {
@@ -838,31 +830,20 @@ fn shopper_totals(report: Str) -> List<Text> {
 test "ruling products out is like deleting their rows, and keeps every shopper" (seed: u64)
     with scenarios {
   var rng = random.new(seed)
-  var all_rows = "product,width,required\n", other_rows = "product,width,required\n", options = ""
-  var ruled_out = List<Size>()
-  for at in 0..5 {
-    is_required = rng.below(5) == 0
-    row = "p{at},{1 + rng.below(3)},{if is_required { "yes" } else { "" }}\n"
-    all_rows += row
-    if is_required or rng.below(2) == 0 { other_rows += row } else { ruled_out.push(at) }
-  }
-
+  listed = random_products(edit rng, 5, required_one_in: 5)
+  var ruled_out = listed.filter(product => not product.is_required and rng.below(2) == 0)
   rng.shuffle(edit ruled_out)
-  for at in ruled_out { options += " --without p{at}".repeat(1 + rng.below(2)) }
-  stores = "store,width,kinds\ns0,{rng.below(8)},\ns1,{rng.below(8)},{rng.below(4)}\n"
-  shelves = if rng.below(2) == 0 { "--stores stores.csv" } else { "--width {rng.below(8)}" }
-  count = rng.below(40)
-  sales = random_sales(edit rng, count, 3, 9, 5)  // The last store and product aren't listed.
+  options = ruled_out.map(product => " --without {product.name}".repeat(1 + rng.below(2))).join("")
+  (files, shelves) = random_run(edit rng, listed)
 
-  purchases = purchases_of(sales)
-  with_files(Files { products: all_rows, purchases, stores }, () => {
-    write_file("others.csv", other_rows)
+  with_files(files, () => {
+    write_file("others.csv", products_file(listed.filter(product => not ruled_out.has(product))))
     result = run_command("products.csv purchases.csv {shelves}{options}")
     deleted = run_command("others.csv purchases.csv {shelves}")
     usual = run_command("products.csv purchases.csv {shelves}")
 
     expect result == CommandResult { ..deleted, stderr: usual.stderr }
-    expect ruled_out.all(at => not result.stdout.contains("p{at}"))
+    expect ruled_out.all(product => not result.stdout.contains(product.name))
     expect shopper_totals(result.stdout) == shopper_totals(usual.stdout)
   })
 }
@@ -1051,21 +1032,19 @@ test "ruling out a required product exits with 2, names it and prints no report"
 test "listing products that nobody bought changes nothing, for a shelf or a chain" (seed: u64)
     with scenarios {
   var rng = random.new(seed)
-  var short = "product,width,required\n", long = "product,width,required\n"
-  for at in 0..5 {
-    row = "p{at},{1 + rng.below(3)},{if rng.below(5) == 0 { "yes" } else { "" }}\n"
-    unsold = List.filled_by(rng.below(3), more => "unsold {at}.{more},{1 + rng.below(3)},\n")
-    short += row
-    long += unsold.join("") + row
-  }
+  listed = random_products(edit rng, 5, required_one_in: 5)
+  longer = listed.flat_map(product => {
+    unsold = List.filled_by(rng.below(3), at => {
+      Product { name: "unsold {product.name}.{at}", width: 1 + rng.below(3), is_required: false }
+    })
 
-  stores = "store,width,kinds\ns0,{rng.below(8)},\ns1,{rng.below(8)},{rng.below(4)}\n"
-  shelves = if rng.below(2) == 0 { "--stores stores.csv" } else { "--width {rng.below(8)}" }
-  count = rng.below(40)
-  purchases = purchases_of(random_sales(edit rng, count, 3, 9, 5))
-  with_files(Files { products: short, purchases, stores }, () => {
-    write_file("long.csv", long)
-    expect run_command("long.csv purchases.csv {shelves}")
+    unsold + [product]
+  })
+
+  (files, shelves) = random_run(edit rng, listed)
+  with_files(files, () => {
+    write_file("longer.csv", products_file(longer))
+    expect run_command("longer.csv purchases.csv {shelves}")
       == run_command("products.csv purchases.csv {shelves}")
   })
 }

@@ -1,10 +1,12 @@
 // A slow and obvious model of shoppers, written from the spec, for the other tests to compare with.
+// The random inputs that they share are drawn here too.
 import random
 import ./bitmap { Bitmap, Builder, capacity }
 import ./candidates { Candidates }
 import ./chain { Chain, Purchase }
 import ./history { Group, History }
 import ./names { Key, LongNames, Names, long_hash, short_size }
+import ./shelf { Product }
 
 // The products that one shopper has bought, with repeats.
 pub type Basket = List<Size>
@@ -24,6 +26,20 @@ pub fn plain_losers(baskets: [Basket], members: [Size], removed: Size) -> List<S
   }
 
   losers
+}
+
+// They're named p0, p1 and so on. About one in `required_one_in` is required.
+pub fn random_products(
+  edit rng: random.Rng,
+  count: Size,
+  required_one_in: Size,
+  widest: Size = 3,
+) -> List<Product> {
+  List.filled_by(count, at => Product {
+    name: "p{at}",
+    width: 1 + rng.below(widest),
+    is_required: rng.below(required_one_in) == 0,
+  })
 }
 
 // Each shopper makes one to four purchases.

@@ -1,5 +1,5 @@
 import random
-import ./model { Basket, history_of, plain_reach, random_baskets }
+import ./model { Basket, history_of, plain_reach, random_baskets, random_products }
 import ./shelf { Conflict, Shelf }
 
 // Returns the members, in ascending order, of the range chosen when no product is required.
@@ -64,10 +64,8 @@ fn fits(products: [Product], shelf: Shelf, members: [Size]) -> Bool {
 
 test "the range is allowed and no single change reaches more, or there's a conflict" (seed: u64) {
   var rng = random.new(seed)
-  products = List.filled_by(1 + rng.below(12), _ => {
-    Product { name: "", width: 1 + rng.below(6), is_required: rng.below(8) == 0 }
-  })
-
+  product_count = 1 + rng.below(12)
+  products = random_products(edit rng, product_count, required_one_in: 8, widest: 6)
   shelf = Shelf {
     width: rng.below(25),
     max_kinds: if rng.below(2) == 0 { rng.below(7) } else { none },
@@ -121,9 +119,11 @@ test "counting only the rivals fills the shelf as counting them all does" (
   ranking: Ranking,
 ) {
   var rng = random.new(seed)
-  products = List.filled_by(1 + rng.below(12), at => {
-    Product { name: "", width: 1 + rng.below(3), is_required: at == 3 }
-  })
+  product_count = 1 + rng.below(12)
+
+  // Only the fourth is required, so that it always fits.
+  products = random_products(edit rng, product_count, required_one_in: 1)
+    .map(product => Product { ..product, is_required: product.name == "p3" })
 
   shoppers = rng.below(30)
   baskets = random_baskets(edit rng, shoppers, products.size)

@@ -1,5 +1,5 @@
 import random
-import ./model { Sale, chain_of, plain_chain_reach, random_sales }
+import ./model { Sale, chain_of, plain_chain_reach, random_products, random_sales }
 import ./shelf { Product, Shelf }
 import ./stores { Store }
 
@@ -23,10 +23,8 @@ test "nobody is reached through a purchase in one store and a range in another" 
 
 test "the chain's numbers are plain counts of different shoppers" (seed: u64) {
   var rng = random.new(seed)
-  products = List.filled_by(rng.below(6), at => {
-    Product { name: "{at}", width: 1 + rng.below(3), is_required: rng.below(6) == 0 }
-  })
-
+  product_count = rng.below(6)
+  products = random_products(edit rng, product_count, required_one_in: 6)
   stores = List.filled_by(1 + rng.below(4), _ => store_of(rng.below(7)))
   count = rng.below(50)
   sales = random_sales(edit rng, count, stores.size, 12, products.size)
