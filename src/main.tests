@@ -1,7 +1,7 @@
 // The command's main job: a range for one shelf. Its other rules have a file each in command/.
 import random
 import server/scenarios { CommandResult, run_command, start_command }
-import ./command/setup { Files, demo, demo_products, demo_purchases, with_files }
+import ./command/setup { Files, demo, demo_products, demo_purchases, rice_balls, with_files }
 
 const demo_summary = """
   Reach: 10 of 12 shoppers (83.3%)
@@ -43,6 +43,71 @@ test "the demo, from a file and from standard input" with scenarios {
   })
 }
 
+test "the best seller is left out if two others reach more between them" with scenarios {
+  products = "product,width,required\ntuna,80,\nsalmon,80,\nkelp,80,\n"
+  purchases = "shopper,product\na,tuna\nb,tuna\nc,tuna\nd,tuna\n"
+    + "a,salmon\nb,salmon\ne,salmon\nc,kelp\nd,kelp\nf,kelp\n"
+  stdout = """
+    Reach: 6 of 6 shoppers (100.0%)
+    Width: 160 of 240
+    Kinds: 2 of 2
+
+    Product  Width  Buyers  Only choice of  Required
+    salmon      80       3               3
+    kelp        80       3               3
+
+    """
+  with_files(Files { products, purchases }, () => {
+    expect run_command("products.csv purchases.csv --width 240 --kinds 2 --summary")
+      == CommandResult { stdout }
+  })
+}
+
+test "one shelf takes every store's rows, and lists its shoppers in byte order" with scenarios {
+  products = "product,width,required\nsalmon, 80 ,No\nkelp,75,\nplum,75, YES \n"
+  purchases = "store,shopper,product\n,c9,salmon\n,c9,kelp\n"
+    + "Ueno,c10,salmon\nKanda,c10,kelp\nUeno,C9,kelp\nUeno,C9,salmon\n"
+  stdout = """
+    Reach: 3 of 3 shoppers (100.0%)
+    Width: 150 of 155
+    Kinds: 2
+
+    Product  Width  Buyers  Only choice of  Required
+    kelp        75       3               3
+    plum        75       0               0  yes
+
+    Without kelp, 3 shoppers would lose their only choice:
+      C9
+      c10
+      c9
+
+    Without plum, nobody would lose their only choice.
+
+    """
+  with_files(Files { products, purchases }, () => {
+    expect run_command("products.csv purchases.csv -w 155") == CommandResult { stdout }
+  })
+}
+
+test "a shopper's name can't forge a line" with scenarios {
+  stdout = """
+    Reach: 1 of 1 shoppers (100.0%)
+    Width: 75 of 75
+    Kinds: 1
+
+    Product  Width  Buyers  Only choice of  Required
+    plum        75       1               1  yes
+
+    Without plum, 1 shopper would lose their only choice:
+      a\u{fffd}b
+
+    """
+  with_files(Files { products: rice_balls }, () => {
+    expect run_command("products.csv - --width 75", input: "shopper,product\n\"a\nb\",plum\n")
+      == CommandResult { stdout }
+  })
+}
+
 test "a conflict exits with 1 and proposes nothing" with scenarios {
   with_files(demo, () => {
     stderr = """
@@ -60,6 +125,21 @@ test "a conflict is reported before the purchases are read" with scenarios {
     result = run_command("products.csv missing.csv -w 240 -k 0")
     expect result.exit_code == 1 and result.stdout == ""
     expect result.stderr.contains("They number 1, and the limit on kinds is 0.")
+  })
+}
+
+test "required products that fit one at a time, but not together, are a conflict" with scenarios {
+  products = "product,width,required\nsalmon,80,yes\nplum,75,yes\nkelp,75,\n"
+  stderr = """
+    shelf-range: the required products don't fit the shelf
+    They need a width of 155, and it has 154.
+      salmon (width 80)
+      plum (width 75)
+
+    """
+  with_files(Files { products }, () => {
+    expect run_command("products.csv missing.csv --width 154")
+      == CommandResult { exit_code: 1, stderr }
   })
 }
 

@@ -72,7 +72,7 @@ test "a chain's report is followed by each store's" with scenarios {
     """
   stores = "store,width,kinds\nUeno,240,\nKanda,240,2\n"
   with_files(Files { products: rice_balls, purchases, stores }, () => {
-    expect run_command("products.csv purchases.csv --stores stores.csv") == CommandResult { stdout }
+    expect run_command(chain_command) == CommandResult { stdout }
   })
 }
 
@@ -127,8 +127,7 @@ test "a shopper who uses several stores counts once, and --summary leaves out th
   products = "product,width,required\nkelp,75,\nsalmon,80,\n"
   stores = "kinds,store,width,region\n1,North,100,x\n1,South,100,x\n,East,80,y\n"
   with_files(Files { products, purchases, stores }, () => {
-    expect run_command("products.csv purchases.csv --stores stores.csv --summary")
-      == CommandResult { stdout }
+    expect run_command("{chain_command} --summary") == CommandResult { stdout }
   })
 }
 
@@ -183,7 +182,7 @@ test "if nothing is stocked, the chain has no table" with scenarios {
   products = "product,width,required\nsalmon,80,\n"
   stores = "store,width,kinds\nUeno,79,\n"
   with_files(Files { products, purchases, stores }, () => {
-    expect run_command("products.csv purchases.csv --stores stores.csv") == CommandResult { stdout }
+    expect run_command(chain_command) == CommandResult { stdout }
   })
 }
 
@@ -239,8 +238,7 @@ test "a store's conflict exits with 1, and the other stores still get their rang
     """
   stores = "store,width,kinds\nKiosk,70,\nUeno,160,12\nCart,500,0\n"
   with_files(Files { products: rice_balls, purchases, stores }, () => {
-    expect run_command("products.csv purchases.csv --stores stores.csv")
-      == CommandResult { exit_code: 1, stdout, stderr }
+    expect run_command(chain_command) == CommandResult { exit_code: 1, stdout, stderr }
   })
 }
 
@@ -316,6 +314,8 @@ test "a chain may have no stores" with scenarios {
     result = run_command(chain_command)
     expect result.exit_code == 0
       and result.stdout == "Chain reach: 0 of 0 shoppers\nStores with a range: 0 of 0\n"
+    expect result.stderr
+      == "shelf-range: warning: \"Ueno\" isn't a listed store, so its purchases aren't counted\n"
   })
 }
 

@@ -6,7 +6,9 @@ import server/scenarios { CommandResult, run_command, write_file }
 import ../products
 import ../purchases
 import ../source
-import ./setup { Files, demo_products, demo_purchases, refusal, rice_balls, two_stores, with_files }
+import ./setup {
+  Files, chain_command, demo_products, demo_purchases, refusal, rice_balls, two_stores, with_files,
+}
 
 // Runs a shelf, or a chain, in which one of the three files has been changed. Returns the result,
 // and the name that a message would give that file. The purchases may come from standard input.
@@ -78,6 +80,14 @@ test "rows that a crash zeroed are a mistake" with scenarios {
   with_files(Files { products: rice_balls, purchases }, () => {
     expect run_command("products.csv purchases.csv --width 155")
       == refusal("purchases.csv: line 3: {zero_byte}")
+  })
+}
+
+test "a zero byte in a column that isn't used is refused at its row's first line" with scenarios {
+  purchases = "store,shopper,product\nUeno,a,kelp\n"
+  stores = "store,width,kinds,memo\nUeno,155,,\nKanda,240,2,\"new\nshelf\u{0}\"\n"
+  with_files(Files { products: rice_balls, purchases, stores }, () => {
+    expect run_command(chain_command) == refusal("stores.csv: line 3: {zero_byte}")
   })
 }
 
