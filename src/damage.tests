@@ -1,13 +1,14 @@
 import random
+import ./model { pick }
 
 // A wrong yes would only cost time, so no other test would notice it.
 test "the vector code finds just the cells that it says, wherever they are" (seed: u64) {
   var rng = random.new(seed), text = "x".repeat(rng.below(64)), expected = false
   marks = ["a", "b".repeat(rng.below(150)), ",", "\"", "\n", "\r"]
   for _ in 0..rng.below(5) {
-    cell = List.filled_by(rng.below(5), _ => marks[rng.below(marks.size)]).join("")
+    cell = List.filled_by(rng.below(5), _ => pick(edit rng, marks)).join("")
     if cell.has('\n') and cell[0] is ',' | '\n' | '\r' { expected = true }
-    text += "{[",", "\n"][rng.below(2)]}\"{cell.replace("\"", "\"\"")}\""
+    text += "{pick(edit rng, [",", "\n"])}\"{cell.replace("\"", "\"\"")}\""
   }
 
   expect may_have_ditto(text) == expected

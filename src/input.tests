@@ -1,4 +1,5 @@
 import random
+import ./model { pick }
 
 // Returns the header and the rows.
 fn read_all(text: Str) -> List<List<Text>> {
@@ -12,7 +13,7 @@ fn read_all(text: Str) -> List<List<Text>> {
 
 fn random_cell(edit rng: random.Rng) -> Text {
   marks = ["a", "a", "鮭".repeat(9), " ", ",", "\"", "\n", "\r\n", "\r"]
-  List.filled_by(rng.below(4), _ => marks[rng.below(marks.size)]).join("")
+  List.filled_by(rng.below(4), _ => pick(edit rng, marks)).join("")
 }
 
 // The rule in README.md's words.
@@ -38,7 +39,7 @@ test "any cells are read as they were written, up to the first that may be a dit
       if needs_quotes or rng.below(2) == 0 { "\"{cell.replace("\"", "\"\"")}\"" } else { cell }
     })
 
-    text += cells.join(",") + ["\n", "\r\n"][rng.below(2)]
+    text += cells.join(",") + pick(edit rng, ["\n", "\r\n"])
   }
 
   if refused_at is some(line) {

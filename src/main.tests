@@ -1,6 +1,7 @@
 // The command's main job: a range for one shelf. Its other rules have a file each in command/.
 import random
 import server/scenarios { CommandResult, run_command, start_command }
+import ./model { pick }
 import ./command/setup { Files, demo, demo_products, demo_purchases, rice_balls, with_files }
 
 const demo_summary = """
@@ -160,7 +161,7 @@ fn with_other_columns(file: Str, edit rng: random.Rng) -> Text {
   headings = ["", "id", "note", "Product"]
   var rows = file.lines().map(line => line.split(',').map(cell => "{cell}"))
   for _ in 0..rng.below(5) {
-    (column, heading) = (rng.below(rows[0].size + 1), headings[rng.below(headings.size)])
+    (column, heading) = (rng.below(rows[0].size + 1), pick(edit rng, headings))
     for at, edit row in rows {
       row.insert(column, if at == 0 { heading } else { "plum" })
     }

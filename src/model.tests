@@ -28,6 +28,8 @@ pub fn plain_losers(baskets: [Basket], members: [Size], removed: Size) -> List<S
   losers
 }
 
+pub fn pick<T: Copy>(edit rng: random.Rng, choices: [T]) -> T { choices[rng.below(choices.size)] }
+
 // They're named p0, p1 and so on. About one in `required_one_in` is required.
 pub fn random_products(
   edit rng: random.Rng,

@@ -1,6 +1,7 @@
 import csv
 import random
 import system { FakeDisk }
+import ./model { pick }
 
 with Fs, Disk, FileInfo, FileControl = FakeDisk.new()
 
@@ -31,8 +32,8 @@ test "however a file of short rows is damaged, only an unclosed quote makes a lo
 ) {
   var rng = random.new(seed)
   marks = ["a", "鮭", ",", "\"", "\n", "\r"]
-  start = List.filled_by(rng.below(12), _ => marks[rng.below(marks.size)]).join("")
-  row = ["c1,鮭", "\"c1\",\"鮭\""][rng.below(2)] + ["\n", "\r\n", "\r"][rng.below(3)]
+  start = List.filled_by(rng.below(12), _ => pick(edit rng, marks)).join("")
+  row = pick(edit rng, ["c1,鮭", "\"c1\",\"鮭\""]) + pick(edit rng, ["\n", "\r\n", "\r"])
   for piece in pieces_of(start + row.repeat(200), 1 + rng.below(40)) {
     if piece.size > 400 {
       expect csv.rows(piece.utf8_lossy(), ',') fails csv.ParseError { kind: :unclosed_quote, .. }

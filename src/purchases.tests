@@ -3,7 +3,7 @@ import random
 import system { FakeDisk }
 import tasks
 import ./input { Problem }
-import ./model { Basket, buyer_names, named_history, shopper_names, whole_history }
+import ./model { Basket, buyer_names, named_history, pick, shopper_names, whole_history }
 import ./shelf { Shelf }
 
 with Fs, Disk, FileInfo, FileControl = FakeDisk.new()
@@ -21,6 +21,11 @@ fn parse(
   ) catch io.Error(e) {
     panic("{e}")
   }
+}
+
+// Returns the usual size, or a small one that cuts a short file into many blocks.
+fn any_block_size(edit rng: random.Rng, largest_small: Size = 200) -> Size {
+  if rng.below(2) == 0 { usual_block_bytes } else { 1 + rng.below(largest_small) }
 }
 
 const menu: List<Product> = [
@@ -78,7 +83,9 @@ test "mistakes are reported with their lines" {
   }
 }
 
-// The first version of `parse`, which reads a row at a time into one table.
+// A slow model of `parse`, which reads a row at a time into one table. It knows nothing of repeated
+// headers, and takes one for a purchase, so it's only given files that have none. It shares `Rows`
+// with the code that it checks, so the rules for damage have their own tests.
 fn plain_parse(bytes: [u8], products: [Product]) -> Purchases {
   text = bytes.utf8() else fail NotUtf8 {}
   var rows = input.Rows.of(text)
@@ -122,8 +129,6 @@ fn expect_plain_outcome(text: [u8], block_bytes: Size) {
   expect outcome_of(() => parse(text, menu, block_bytes))
     == outcome_of(() => plain_parse(text, menu))
 }
-
-fn pick(edit rng: random.Rng, choices: [Str]) -> Text { choices[rng.below(choices.size)] }
 
 test "a file that's read in pieces gives the same result or error as a plain read" (seed: u64) {
   var rng = random.new(seed)
@@ -179,20 +184,17 @@ test "a file without quotes, which vector code reads, gives the plain result or 
     damage: List<u8> = ['\n', '\r', ',', '"', ' ', 0, 0x80, 0xff]
     match rng.below(3) {
       0 => _ = bytes.remove(at)
-      1 => bytes[at] = damage[rng.below(damage.size)]
-      else => bytes.insert(at, damage[rng.below(damage.size)])
+      1 => bytes[at] = pick(edit rng, damage)
+      else => bytes.insert(at, pick(edit rng, damage))
     }
   }
 
-  expect_plain_outcome(
-    bytes,
-    if rng.below(2) == 0 { usual_block_bytes } else { 1 + rng.below(200) },
-  )
+  expect_plain_outcome(bytes, any_block_size(edit rng))
 }
 
 test "what's ruled out is read as if it were unlisted, but isn't named with those" (seed: u64) {
   var rng = random.new(seed)
-  ruled_out = List.filled_by(rng.below(6), _ => menu[rng.below(menu.size)].name)
+  ruled_out = List.filled_by(rng.below(6), _ => pick(edit rng, menu).name)
   others = menu.filter(product => not ruled_out.has(product.name))
   var text = "shopper,product\n"
   for _ in 0..rng.below(80) {
@@ -200,7 +202,7 @@ test "what's ruled out is read as if it were unlisted, but isn't named with thos
   }
 
   text += pick(edit rng, ["", "", "a,\"tuna, mayo\"\n", "a,x\ry\n", " ,鮭\n"])
-  block_bytes = if rng.below(2) == 0 { usual_block_bytes } else { 1 + rng.below(200) }
+  block_bytes = any_block_size(edit rng)
   expect outcome_of(() => parse(text, others, block_bytes, ruled_out)) == outcome_of(() => {
     plain = plain_parse(text, others)
     Purchases { ..plain, unlisted: plain.unlisted.filter(name => not ruled_out.has(name)) }
@@ -272,7 +274,8 @@ test "a row with two mistakes gets the plain message, however far into the file"
 
 test "a piece that's cut off after a mistake gets the plain message" (seed: u64) {
   var rng = random.new(seed)
-  var text = pick(edit rng, ["", "shopper,product", "shopper,product\n", "shopper,product\na,鮭\n"])
+  var text: Text =
+    pick(edit rng, ["", "shopper,product", "shopper,product\n", "shopper,product\na,鮭\n"])
   for _ in 0..rng.below(24) {
     text += pick(edit rng, ["a", "a", "鮭", "\u{feff}", ",", ",", "\"", "\n", "\r", "\r\n"])
     if rng.below(40) == 0 { text += "\u{0}" }
@@ -414,12 +417,12 @@ test "a chain's rows go to their own stores, and those of unlisted stores count 
   for _ in 0..rng.below(if rng.below(4) == 0 { 150 } else { 12 }) {
     store = pick(edit rng, ["新宿", "新宿", "Ueno, east", "K", "k", "x\ny"])
     shopper = pick(edit rng, ["", "a".repeat(16)]) + "{rng.below(4)}"
-    product = if rng.below(4) == 0 { "tea {rng.below(9)}" } else { menu[rng.below(menu.size)].name }
+    product = if rng.below(4) == 0 { "tea {rng.below(9)}" } else { pick(edit rng, menu).name }
     rows.push((store, shopper, product))
     text += "{shopper},\"{store}\",\"{product}\"\n"
   }
 
-  bought = parse_chain(text, if rng.below(2) == 0 { usual_block_bytes } else { 1 + rng.below(99) })
+  bought = parse_chain(text, any_block_size(edit rng, largest_small: 99))
   listed = rows.filter(row => branches.any(store => store.name == row.0))
   others = rows.filter(row => not listed.has(row))
   expect bought.unlisted.stores.keys() == Set.of(others.map(row => row.0)).keys()
@@ -499,10 +502,6 @@ fn random_months(edit rng: random.Rng, used: [Str]) -> Months {
   }
 
   months
-}
-
-fn any_block_size(edit rng: random.Rng) -> Size {
-  if rng.below(2) == 0 { usual_block_bytes } else { 1 + rng.below(200) }
 }
 
 test "joined months are read as one file would be, or refused where a column moves" (seed: u64) {

@@ -1,5 +1,5 @@
 import random
-import ./model { named_history }
+import ./model { named_history, pick }
 
 // The first version of a list, which sorts the names as text.
 fn plain_lines(texts: [Text]) -> List<u8> {
@@ -33,7 +33,7 @@ test "names that are alike, odd or long are listed as a plain sort lists them" (
   var rng = random.new(seed), texts = Set<Text>()
   chosen = stems.filter(_ => rng.below(3) == 0) + ["z"]
   for _ in 0..rng.below(150) {
-    texts.add("{chosen[rng.below(chosen.size)]}{rng.below(400)}{"\u{0}".repeat(rng.below(9) / 8)}")
+    texts.add("{pick(edit rng, chosen)}{rng.below(400)}{"\u{0}".repeat(rng.below(9) / 8)}")
   }
 
   expect_plain_lines(texts.keys(), 1 + rng.below(200))

@@ -3,6 +3,7 @@ import random
 import system { FakeDisk }
 import tasks
 import server/scenarios { CommandResult, run_command, write_file }
+import ../model { pick }
 import ../products
 import ../purchases
 import ../source
@@ -21,7 +22,7 @@ fn run_with_changed(edit rng: random.Rng, change: fn(Str) -> Text) -> (CommandRe
   ]
   for (name, text) in files { write_file("{name}", text) }
 
-  (path, original) = files[rng.below(3)]
+  (path, original) = pick(edit rng, files)
   changed = change(original)
   write_file("{path}", changed)
   shelves = if path == "stores.csv" or rng.below(2) == 0 { "--stores stores.csv" } else { "-w 240" }
@@ -60,11 +61,11 @@ test "ditto marks in any file, rows and columns are refused at the first" (seed:
       (column, first) = (typing.below(4), typing.below(rows.size - 1))
       for at, edit row in rows {
         is_ditto = at == first or (at > first and typing.below(2) == 0)
-        row.insert(column, if is_ditto { "\"" } else { ["", "new", "\"a, b\""][typing.below(3)] })
+        row.insert(column, if is_ditto { "\"" } else { pick(edit typing, ["", "new", "\"a, b\""]) })
       }
 
       first_line = first + 1
-      ending = ["\n", "\r\n"][typing.below(2)]
+      ending = pick(edit typing, ["\n", "\r\n"])
       rows.map(row => row.join(",") + ending).join("")
     })
 
@@ -97,10 +98,9 @@ test "a file with any stretch of it zeroed is refused at the row where that star
   with_files(Files {}, () => {
     (result, name) = run_with_changed(edit rng, file => {
       quoted = file.lines().map(row => "\"{row.replace(",", "\",\"")}\"\n").join("")
-      text = (if crash.below(2) == 0 { quoted } else { file }).replace(
-        "\n",
-        ["\n", "\r\n", "\n\n"][crash.below(3)],
-      )
+      text = (if crash.below(2) == 0 { quoted } else { file }).replace("\n", pick(edit crash, [
+        "\n", "\r\n", "\n\n",
+      ]))
       start = crash.below(text.size + 1)
       size = 1 + crash.below(if crash.below(2) == 0 { 2 } else { 99 })
       line = text[..start].count("\n") + 1
