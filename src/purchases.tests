@@ -38,51 +38,6 @@ const menu: List<Product> = [
   Product { name: "鮭".repeat(21) + "bc", width: 1, is_required: false },
 ]
 
-test "a shopper counts once, however often and however quoted" {
-  text = "\u{feff}day,product,shopper\r\n1,鮭,a\r\n1,\"tuna, mayo\",b\r\n\r\n2,鮭,\"a\"\r\n2,鮭,A"
-  history = parse(text, menu).history
-  expect shopper_names(history) == ["A", "a", "b"]
-  expect buyer_names(history, 0) == ["A", "a"] and buyer_names(history, 1) == ["b"]
-}
-
-test "someone who buys only unlisted products is still a shopper" {
-  purchases = parse("shopper,product\na,tea\nb,鮭\nb,coffee\nc,tea\n", menu)
-  expect purchases.unlisted == ["tea", "coffee"]
-  expect purchases.history.shopper_count() == 3 and buyer_names(purchases.history, 0) == ["b"]
-}
-
-test "columns that are ignored may have the same name, as after a join" {
-  history = parse("id,shopper,id,product\n1,a,7,鮭\n", menu).history
-  expect buyer_names(history, 0) == ["a"]
-}
-
-test "mistakes are reported with their lines" {
-  expect parse("customer,product\n", menu) fails BadInput {
-    line: 1,
-    problem: :missing_column("shopper"),
-  }
-
-  expect parse("shopper,product,shopper\n", menu) fails BadInput {
-    line: 1,
-    problem: :repeated_column("shopper"),
-  }
-
-  expect parse("shopper,product\na,鮭\n,鮭\n", menu) fails BadInput {
-    line: 3,
-    problem: :blank_cell("shopper"),
-  }
-
-  expect parse("shopper,product\na,\n", menu) fails BadInput {
-    line: 2,
-    problem: :blank_cell("product"),
-  }
-
-  expect parse("shopper,product\na,tuna, mayo\n", menu) fails BadInput {
-    line: 2,
-    problem: :not_csv(:wrong_cell_count),
-  }
-}
-
 // A slow model of `parse`, which reads a row at a time into one table. It knows nothing of repeated
 // headers, and takes one for a purchase, so it's only given files that have none. It shares `Rows`
 // with the code that it checks, so the rules for damage have their own tests.
@@ -130,6 +85,115 @@ fn expect_plain_outcome(text: [u8], block_bytes: Size) {
     == outcome_of(() => plain_parse(text, menu))
 }
 
+// What a row means.
+
+test "a shopper counts once, however often and however quoted" {
+  text = "\u{feff}day,product,shopper\r\n1,鮭,a\r\n1,\"tuna, mayo\",b\r\n\r\n2,鮭,\"a\"\r\n2,鮭,A"
+  history = parse(text, menu).history
+  expect shopper_names(history) == ["A", "a", "b"]
+  expect buyer_names(history, 0) == ["A", "a"] and buyer_names(history, 1) == ["b"]
+}
+
+test "someone who buys only unlisted products is still a shopper" {
+  purchases = parse("shopper,product\na,tea\nb,鮭\nb,coffee\nc,tea\n", menu)
+  expect purchases.unlisted == ["tea", "coffee"]
+  expect purchases.history.shopper_count() == 3 and buyer_names(purchases.history, 0) == ["b"]
+}
+
+test "what's ruled out is read as if it were unlisted, but isn't named with those" (seed: u64) {
+  var rng = random.new(seed)
+  ruled_out = List.filled_by(rng.below(6), _ => pick(edit rng, menu).name)
+  others = menu.filter(product => not ruled_out.has(product.name))
+  var text = "shopper,product\n"
+  for _ in 0..rng.below(80) {
+    text += "{any_cell(edit rng, "shopper")},{any_cell(edit rng, "product")}\n"
+  }
+
+  text += pick(edit rng, ["", "", "a,\"tuna, mayo\"\n", "a,x\ry\n", " ,鮭\n"])
+  block_bytes = any_block_size(edit rng)
+  expect outcome_of(() => parse(text, others, block_bytes, ruled_out)) == outcome_of(() => {
+    plain = plain_parse(text, others)
+    Purchases { ..plain, unlisted: plain.unlisted.filter(name => not ruled_out.has(name)) }
+  })
+}
+
+test "columns that are ignored may have the same name, as after a join" {
+  history = parse("id,shopper,id,product\n1,a,7,鮭\n", menu).history
+  expect buyer_names(history, 0) == ["a"]
+}
+
+test "without a list of stores, the store column is ignored" {
+  expect_plain_outcome(
+    "store,shopper,product,store\n" + ",a,鮭,\nK,b,鮭,x\n".repeat(9),
+    usual_block_bytes,
+  )
+}
+
+// Mistakes.
+
+test "mistakes are reported with their lines" {
+  expect parse("customer,product\n", menu) fails BadInput {
+    line: 1,
+    problem: :missing_column("shopper"),
+  }
+
+  expect parse("shopper,product,shopper\n", menu) fails BadInput {
+    line: 1,
+    problem: :repeated_column("shopper"),
+  }
+
+  expect parse("shopper,product\na,鮭\n,鮭\n", menu) fails BadInput {
+    line: 3,
+    problem: :blank_cell("shopper"),
+  }
+
+  expect parse("shopper,product\na,\n", menu) fails BadInput {
+    line: 2,
+    problem: :blank_cell("product"),
+  }
+
+  expect parse("shopper,product\na,tuna, mayo\n", menu) fails BadInput {
+    line: 2,
+    problem: :not_csv(:wrong_cell_count),
+  }
+}
+
+test "a row with two mistakes gets the plain message, however far into the file" {
+  text = "shopper,product\n" + "a,tea\n".repeat(each(0, 100)) + "a,tea,\"x\n"
+  expect_plain_outcome(text, each(1, usual_block_bytes))
+}
+
+test "a piece that's cut off after a mistake gets the plain message" (seed: u64) {
+  var rng = random.new(seed)
+  var text: Text =
+    pick(edit rng, ["", "shopper,product", "shopper,product\n", "shopper,product\na,鮭\n"])
+  for _ in 0..rng.below(24) {
+    text += pick(edit rng, ["a", "a", "鮭", "\u{feff}", ",", ",", "\"", "\n", "\r", "\r\n"])
+    if rng.below(40) == 0 { text += "\u{0}" }
+  }
+
+  expect_plain_outcome(text, 1)
+}
+
+test "the wrong encoding is reported before any other mistake" {
+  start: Text = each(
+    "shopper,product\n",
+    "customer,product\n",
+    "shopper,product\n,x\n",
+    "shopper,product\n\"",
+    "shopper,product\nproduct,shopper\n",
+    "shopper,product\na,\"\nb,\"\n",
+    "shopper,product\n" + "\u{0}".repeat(99),
+  )
+  expect parse(
+    concat([start, "a,tea\n".repeat(40), [0x8d, 0xf8]]),
+    menu,
+    each(1, 4096),
+  ) fails NotUtf8 {}
+}
+
+// Reading in pieces and in spans.
+
 test "a file that's read in pieces gives the same result or error as a plain read" (seed: u64) {
   var rng = random.new(seed)
   var text = pick(edit rng, ["", "\u{feff}", "\n\n\n", "\u{feff}\r\n\n"]) + "shopper,product"
@@ -154,6 +218,45 @@ test "a file that's read in pieces gives the same result or error as a plain rea
   expect_plain_outcome(text, 1 + rng.below(40))
   expect_plain_outcome(text, 1)
 }
+
+test "each shard may have many shoppers, whose rows are in many pieces" {
+  var text = "shopper,product\n"
+  for row in 0..3000 {
+    text += "s{row % 1100},{if row % 7 == 0 { "鮭" } else { "tea" }}\n"
+  }
+
+  expect_plain_outcome(text, each(64, 4096))
+}
+
+test "a file with no line break in a cell is read by spans, without starting again" {
+  text = "shopper,product\n" + "a,鮭\r\n\n\"b\",\"tuna, mayo\"\n".repeat(20) + "c,鮭"
+  Fs.files["purchases.csv"] = text.bytes
+  layout = Layout.of("shopper,product\n", menu)
+  rows = Span { start: 15, end: text.size }
+  (table, _) = read_by_spans(
+    io.open("purchases.csv"),
+    rows,
+    layout,
+    Table.new(menu.size, 0),
+    each(1..6),
+  ) else panic("it gave up")
+  expect shopper_names(table.into_history()) == ["a", "b", "c"]
+}
+
+test "a file that gets shorter while it's read is refused" {
+  Fs.files["purchases.csv"] = "shopper,product\na,鮭\n".bytes
+  layout = Layout.of("shopper,product\n", menu)
+  rows = Span { start: 15, end: 99 }
+  expect read_by_spans(
+    io.open("purchases.csv"),
+    rows,
+    layout,
+    Table.new(menu.size, 0),
+    1,
+  ) fails io.Error { reason: :busy, .. }
+}
+
+// The vector reader.
 
 fn any_cell(edit rng: random.Rng, column: Str) -> Text {
   match column {
@@ -190,23 +293,6 @@ test "a file without quotes, which vector code reads, gives the plain result or 
   }
 
   expect_plain_outcome(bytes, any_block_size(edit rng))
-}
-
-test "what's ruled out is read as if it were unlisted, but isn't named with those" (seed: u64) {
-  var rng = random.new(seed)
-  ruled_out = List.filled_by(rng.below(6), _ => pick(edit rng, menu).name)
-  others = menu.filter(product => not ruled_out.has(product.name))
-  var text = "shopper,product\n"
-  for _ in 0..rng.below(80) {
-    text += "{any_cell(edit rng, "shopper")},{any_cell(edit rng, "product")}\n"
-  }
-
-  text += pick(edit rng, ["", "", "a,\"tuna, mayo\"\n", "a,x\ry\n", " ,鮭\n"])
-  block_bytes = any_block_size(edit rng)
-  expect outcome_of(() => parse(text, others, block_bytes, ruled_out)) == outcome_of(() => {
-    plain = plain_parse(text, others)
-    Purchases { ..plain, unlisted: plain.unlisted.filter(name => not ruled_out.has(name)) }
-  })
 }
 
 test "odd rows among simple ones give the plain result or error" {
@@ -267,76 +353,7 @@ test "a row may have more cells than a window has bytes" {
   )
 }
 
-test "a row with two mistakes gets the plain message, however far into the file" {
-  text = "shopper,product\n" + "a,tea\n".repeat(each(0, 100)) + "a,tea,\"x\n"
-  expect_plain_outcome(text, each(1, usual_block_bytes))
-}
-
-test "a piece that's cut off after a mistake gets the plain message" (seed: u64) {
-  var rng = random.new(seed)
-  var text: Text =
-    pick(edit rng, ["", "shopper,product", "shopper,product\n", "shopper,product\na,鮭\n"])
-  for _ in 0..rng.below(24) {
-    text += pick(edit rng, ["a", "a", "鮭", "\u{feff}", ",", ",", "\"", "\n", "\r", "\r\n"])
-    if rng.below(40) == 0 { text += "\u{0}" }
-  }
-
-  expect_plain_outcome(text, 1)
-}
-
-test "each shard may have many shoppers, whose rows are in many pieces" {
-  var text = "shopper,product\n"
-  for row in 0..3000 {
-    text += "s{row % 1100},{if row % 7 == 0 { "鮭" } else { "tea" }}\n"
-  }
-
-  expect_plain_outcome(text, each(64, 4096))
-}
-
-test "the wrong encoding is reported before any other mistake" {
-  start: Text = each(
-    "shopper,product\n",
-    "customer,product\n",
-    "shopper,product\n,x\n",
-    "shopper,product\n\"",
-    "shopper,product\nproduct,shopper\n",
-    "shopper,product\na,\"\nb,\"\n",
-    "shopper,product\n" + "\u{0}".repeat(99),
-  )
-  expect parse(
-    concat([start, "a,tea\n".repeat(40), [0x8d, 0xf8]]),
-    menu,
-    each(1, 4096),
-  ) fails NotUtf8 {}
-}
-
-test "a file with no line break in a cell is read by spans, without starting again" {
-  text = "shopper,product\n" + "a,鮭\r\n\n\"b\",\"tuna, mayo\"\n".repeat(20) + "c,鮭"
-  Fs.files["purchases.csv"] = text.bytes
-  layout = Layout.of("shopper,product\n", menu)
-  rows = Span { start: 15, end: text.size }
-  (table, _) = read_by_spans(
-    io.open("purchases.csv"),
-    rows,
-    layout,
-    Table.new(menu.size, 0),
-    each(1..6),
-  ) else panic("it gave up")
-  expect shopper_names(table.into_history()) == ["a", "b", "c"]
-}
-
-test "a file that gets shorter while it's read is refused" {
-  Fs.files["purchases.csv"] = "shopper,product\na,鮭\n".bytes
-  layout = Layout.of("shopper,product\n", menu)
-  rows = Span { start: 15, end: 99 }
-  expect read_by_spans(
-    io.open("purchases.csv"),
-    rows,
-    layout,
-    Table.new(menu.size, 0),
-    1,
-  ) fails io.Error { reason: :busy, .. }
-}
+// Memory.
 
 const memory_limit = 1 << 20
 
@@ -391,6 +408,8 @@ test "repeating the same rows takes no more memory, whatever is in them" {
   text = "shopper,product\n" + rows.repeat((2 * memory_limit).ceil_div(rows.size))
   expect count_in_little_memory(text) == 500
 }
+
+// A chain.
 
 const branches: List<Store> = [
   Store { name: "新宿", shelf: Shelf { width: 1 } },
@@ -461,12 +480,7 @@ test "a chain's mistakes are reported with their lines, even in an unlisted stor
   expect parse_chain(text, each(1, usual_block_bytes)) fails BadInput { line: 52, problem: problem }
 }
 
-test "without a list of stores, the store column is ignored" {
-  expect_plain_outcome(
-    "store,shopper,product,store\n" + ",a,鮭,\nK,b,鮭,x\n".repeat(9),
-    usual_block_bytes,
-  )
-}
+// Repeated headers.
 
 fn lines_in(text: Str) -> Int { text.count("\n") }
 
