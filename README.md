@@ -180,6 +180,6 @@ Only tested:
 - Which range is chosen, of those that no single change improves.
 - A file is refused if its size or time changes while it's read. That's tested for one shelf, and a chain's files go through the same check.
 - Without `--stores`, a file with repeated rows, or with a mistake other than an unclosed quote or a ditto mark, is read in less memory than its size.
-- The built program, on large input. test/large.py checks the report, and every swap, for two million purchases from a file and from a pipe. test/long_list.py checks each line of a list of over a million shoppers. test/chain.py recounts the reach of a chain of 20,000 stores, and of each store. It and test/large.py also compare a run with `--without` to one with those rows deleted. test/many_products.py compares a chain's report and time for 300 listed products and for 30,000.
+- The built program, on large input. test/large.py checks the report, and every swap, for two million purchases from a file and from a pipe. test/many_shoppers.py checks each line of a list of over a million shoppers. test/chain.py recounts the reach of a chain of 20,000 stores, and of each store. It and test/large.py also compare a run with `--without` to one with those rows deleted. test/many_products.py compares a chain's report and time for 300 listed products and for 30,000.
 
 Only the search for a range is proved to end, and never to crash unless memory runs out. Elsewhere, an index or a sum that isn't proved safe is checked as the program runs, and a failed check ends it with exit code 101.

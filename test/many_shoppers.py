@@ -1,5 +1,5 @@
 #!/usr/bin/env python3
-"""Runs $PROGRAM on lists long enough for the most sections and stretches, and checks every line."""
+"""Runs $PROGRAM on enough shoppers for the most sections and stretches, and checks every line."""
 import os
 import random
 import subprocess
