@@ -32,10 +32,11 @@ pub spec fn Packing.holds(self, basket: u64, code: Int) -> Bool {
   basket != 0 and (basket & ((1 << @bits) - 1) == code or @holds(basket >> @bits, code))
 }
 
-pub fn Packing.of(product_count: Size) -> Packing {
-  claim every code in 1..=product_count + 1 { result.is_code(code) }
+// `code_count` leaves out the code that unlisted products share, which comes after the others.
+pub fn Packing.of(code_count: Size) -> Packing {
+  claim every code in 1..=code_count + 1 { result.is_code(code) }
 
-  bits = (product_count + 1).bit_width()
+  bits = (code_count + 1).bit_width()
   var ones: u64 = 0
   for field in 0..64 / bits { ones |= u64(1) << (field * bits) }
   Packing { bits, ones, highs: ones << (bits - 1), full_from: u64(1) << ((64 / bits - 1) * bits) }

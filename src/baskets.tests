@@ -1,10 +1,6 @@
-test "a basket has just the codes that were put in it" (
-  product_count: u16,
-  first: u16,
-  second: u16,
-) {
-  packing = Packing.of(product_count)
-  (a, b) = (1 + u32(first) % (1 + u32(product_count)), 1 + u32(second) % (1 + u32(product_count)))
+test "a basket has just the codes that were put in it" (code_count: u16, first: u16, second: u16) {
+  packing = Packing.of(code_count)
+  (a, b) = (1 + u32(first) % (1 + u32(code_count)), 1 + u32(second) % (1 + u32(code_count)))
   expect packing.has(a, b) == (a == b) and packing.has((u64(a) << packing.bits) | b, a)
 }
 

@@ -153,16 +153,16 @@ fn split_by_shopper(purchases: [Purchase]) -> List<[Purchase]> {
   baskets
 }
 
-fn Chain.group_of(self, baskets: [[Purchase]], product_count: Size) -> Group {
-  claim @is_group_of(result, baskets, product_count)
+fn Chain.group_of(self, baskets: [[Purchase]], candidate_count: Size) -> Group {
+  claim @is_group_of(result, baskets, candidate_count)
 
-  var shoppers = Names.new(), buyers = Builder.new(product_count + 1)
+  var shoppers = Names.new(), buyers = Builder.new(candidate_count + 1)
   for number, basket in baskets {
-    invariant @are_names_of(shoppers, baskets[..number]) and buyers.size() == product_count + 1
+    invariant @are_names_of(shoppers, baskets[..number]) and buyers.size() == candidate_count + 1
 
     shoppers.push(@shoppers.keys[basket[0].shopper], @shoppers.long_names)
     for done, purchase in basket {
-      invariant every product in 0..product_count {
+      invariant every product in 0..candidate_count {
         every each in 0..capacity {
           buyers.has(product, each)
             == (is_in_basket(baskets[..number], each, product)
@@ -174,12 +174,17 @@ fn Chain.group_of(self, baskets: [[Purchase]], product_count: Size) -> Group {
     }
   }
 
-  Group.new(shoppers, buyers.take_packed(0, product_count))
+  Group.new(shoppers, buyers.take_packed(0, candidate_count))
 }
 
 // The group has each basket's shopper, who is a buyer of just what's in it.
-spec fn Chain.is_group_of(self, group: Group, baskets: [[Purchase]], product_count: Size) -> Bool {
-  @are_names_of(group.shoppers, baskets) and every product in 0..product_count {
+spec fn Chain.is_group_of(
+  self,
+  group: Group,
+  baskets: [[Purchase]],
+  candidate_count: Size,
+) -> Bool {
+  @are_names_of(group.shoppers, baskets) and every product in 0..candidate_count {
     every number in 0..capacity {
       group.buyers.has(product, number) == is_in_basket(baskets, number, product)
     }

@@ -68,7 +68,7 @@ fn fill_table(
   block_bytes: Size,
 ) -> (Table, Unlisted) {
   require block_bytes > 0
-  claim if succeeds and stores is none { result.0.product_count == products.size }
+  claim if succeeds and stores is none { result.0.code_count == products.size }
 
   var reader = source.reader()
   header = pieces.take_header(edit reader).into_text() else fail NotUtf8 {}
@@ -120,7 +120,7 @@ fn read_by_spans(
   take table: Table,
   block_bytes: Size,
 ) -> (Table, Unlisted)? {
-  claim if succeeds and result is some(filled) { filled.0.product_count == table.product_count }
+  claim if succeeds and result is some(filled) { filled.0.code_count == table.code_count }
 
   span_bytes = blocks_per_span * block_bytes
   parts = rows.split(span_bytes)

@@ -177,10 +177,10 @@ spec fn Shard.has(self, name: [u8], code: Code) -> Bool {
   has_purchase(@pages, @packing, name, code)
 }
 
-fn Shard.new(product_count: Size, room: Size) -> Shard {
+fn Shard.new(code_count: Size, room: Size) -> Shard {
   claim result.is_valid() and result.pages.is_empty()
 
-  Shard { packing: Packing.of(product_count), index: Index.new(room) }
+  Shard { packing: Packing.of(code_count), index: Index.new(room) }
 }
 
 fn Shard.add(edit self, batch: Batch, edit scratch: Guesses) {
@@ -565,15 +565,16 @@ pub fn Batches.flush(edit self, least_rows: Size = 1) {
   }
 }
 
-pub type Table { pub readonly product_count: Size, pub shards: List<LockedShard> }
+// `code_count` is the number of products for one shelf, and far more for a chain.
+pub type Table { pub readonly code_count: Size, pub shards: List<LockedShard> }
 
 // The table starts with room for `expected` shoppers, and grows if there are more.
-pub fn Table.new(product_count: Size, expected: Size) -> Table {
+pub fn Table.new(code_count: Size, expected: Size) -> Table {
   shards = List.filled_by(shard_count, _ => LockedShard {
-    shard: Shard.new(product_count, expected / shard_count),
+    shard: Shard.new(code_count, expected / shard_count),
   })
 
-  Table { product_count, shards }
+  Table { code_count, shards }
 }
 
 // Each shopper is in one of the pages.
@@ -583,8 +584,9 @@ pub fn Table.into_pages(take self) -> List<Page> {
   pages
 }
 
+// This is for one shelf, where each product has one code.
 pub fn Table.into_history(take self) -> History {
-  product_count = @product_count
+  product_count = @code_count
   var pages = @into_pages()
   bounds = List.filled_by(
     pages.size.ceil_div(pages_per_part) + 1,
