@@ -28,15 +28,15 @@ pub fn Candidates.number_of(self, position: Size) -> Size {
   if @positions.get(number) == position { number } else { @count() }
 }
 
-// `products` are the candidates, in order.
-pub spec fn Candidates.are(self, products: [Product], listed: [Product]) -> Bool {
-  products.size == @count() and every number, position in @positions {
-    position < listed.size and products[number] == listed[position]
+// `selected` are the candidates, in order.
+pub spec fn Candidates.are(self, selected: [Product], products: [Product]) -> Bool {
+  selected.size == @count() and every number, position in @positions {
+    position < products.size and selected[number] == products[position]
   }
 }
 
-pub fn Candidates.among(self, listed: [Product]) -> List<Product> {
-  claim @are(result, listed)
+pub fn Candidates.among(self, products: [Product]) -> List<Product> {
+  claim @are(result, products)
 
-  @positions.map(position => listed[position])
+  @positions.map(position => products[position])
 }

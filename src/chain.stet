@@ -79,14 +79,14 @@ pub spec fn Chain.has_sold(self, store: Size, product: Size) -> Bool {
 pub fn Chain.history_of(self, store: Size, candidates: Candidates) -> History {
   claim result.product_count == candidates.count()
 
-  // It's made from that store's purchases and no others, with one basket for each shopper.
-  claim store < @by_store.size and any split_by_shopper(_) returned baskets {
-    are_baskets_of(baskets, renumbered(@by_store[store], candidates))
-      and result.groups.size == baskets.size.ceil_div(capacity)
+  // It's made from that store's purchases and no others, with one share of them for each shopper.
+  claim store < @by_store.size and any split_by_shopper(_) returned shares {
+    are_shares_of(shares, renumbered(@by_store[store], candidates))
+      and result.groups.size == shares.size.ceil_div(capacity)
       and every at, group in result.groups {
         @is_group_of(
           group,
-          baskets[at * capacity..min((at + 1) * capacity, baskets.size)],
+          shares[at * capacity..min((at + 1) * capacity, shares.size)],
           candidates.count(),
         )
       }
@@ -94,11 +94,11 @@ pub fn Chain.history_of(self, store: Size, candidates: Candidates) -> History {
 
   var purchases = renumbered(@by_store[store], candidates)
   purchases.sort_by_int(purchase => purchase.shopper)
-  baskets = split_by_shopper(purchases)
+  shares = split_by_shopper(purchases)
 
   groups = List.filled_by(
-    baskets.size.ceil_div(capacity),
-    at => @group_of(baskets.chunk_up_to(at, capacity), candidates.count()),
+    shares.size.ceil_div(capacity),
+    at => @group_of(shares.chunk_up_to(at, capacity), candidates.count()),
   )
   History { product_count: candidates.count(), groups }
 }
@@ -115,18 +115,18 @@ fn renumbered(purchases: [Purchase], candidates: Candidates) -> List<Purchase> {
   })
 }
 
-// Each shopper has one basket, which has all of their purchases and nobody else's.
-spec fn are_baskets_of(baskets: [[Purchase]], purchases: [Purchase]) -> Bool {
-  (every basket in baskets {
-    basket.size > 0 and every purchase in basket {
-      purchase.shopper == basket[0].shopper and purchases.has(purchase)
+// A share is all of one shopper's purchases and nobody else's. Each shopper has one.
+spec fn are_shares_of(shares: [[Purchase]], purchases: [Purchase]) -> Bool {
+  (every share in shares {
+    share.size > 0 and every purchase in share {
+      purchase.shopper == share[0].shopper and purchases.has(purchase)
     }
   })
-    and (every j in 0..baskets.size {
-      every i in 0..j { baskets[i][0].shopper < baskets[j][0].shopper }
+    and (every j in 0..shares.size {
+      every i in 0..j { shares[i][0].shopper < shares[j][0].shopper }
     })
     and every purchase in purchases {
-      any basket in baskets { basket.has(purchase) }
+      any share in shares { share.has(purchase) }
     }
 }
 
@@ -135,38 +135,38 @@ fn split_by_shopper(purchases: [Purchase]) -> List<[Purchase]> {
     every i in 0..j { purchases[i].shopper <= purchases[j].shopper }
   }
 
-  claim are_baskets_of(result, purchases)
+  claim are_shares_of(result, purchases)
 
-  var baskets = List<[Purchase]>(), start = 0
+  var shares = List<[Purchase]>(), start = 0
   while start < purchases.size {
     // What's before `start` is done, and the order means that none of its shoppers comes again.
-    invariant 0 <= start <= purchases.size and are_baskets_of(baskets, purchases[..start])
+    invariant 0 <= start <= purchases.size and are_shares_of(shares, purchases[..start])
     invariant start == purchases.size
-      or every basket in baskets { basket[0].shopper < purchases[start].shopper }
+      or every share in shares { share[0].shopper < purchases[start].shopper }
 
     var end = start + 1
     while end < purchases.size and purchases[end].shopper == purchases[start].shopper { end += 1 }
-    baskets.push(purchases[start..end])
+    shares.push(purchases[start..end])
     start = end
   }
 
-  baskets
+  shares
 }
 
-fn Chain.group_of(self, baskets: [[Purchase]], candidate_count: Size) -> Group {
-  claim @is_group_of(result, baskets, candidate_count)
+fn Chain.group_of(self, shares: [[Purchase]], candidate_count: Size) -> Group {
+  claim @is_group_of(result, shares, candidate_count)
 
   var shoppers = Names.new(), buyers = Builder.new(candidate_count + 1)
-  for number, basket in baskets {
-    invariant @are_names_of(shoppers, baskets[..number]) and buyers.size() == candidate_count + 1
+  for number, share in shares {
+    invariant @are_names_of(shoppers, shares[..number]) and buyers.size() == candidate_count + 1
 
-    shoppers.push(@shoppers.keys[basket[0].shopper], @shoppers.long_names)
-    for done, purchase in basket {
+    shoppers.push(@shoppers.keys[share[0].shopper], @shoppers.long_names)
+    for done, purchase in share {
       invariant every product in 0..candidate_count {
         every each in 0..capacity {
           buyers.has(product, each)
-            == (is_in_basket(baskets[..number], each, product)
-              or (each == number and any seen in basket[..done] { seen.product == product }))
+            == (is_in_share(shares[..number], each, product)
+              or (each == number and any seen in share[..done] { seen.product == product }))
         }
       }
 
@@ -177,31 +177,26 @@ fn Chain.group_of(self, baskets: [[Purchase]], candidate_count: Size) -> Group {
   Group.new(shoppers, buyers.take_packed(0, candidate_count))
 }
 
-// The group has each basket's shopper, who is a buyer of just what's in it.
-spec fn Chain.is_group_of(
-  self,
-  group: Group,
-  baskets: [[Purchase]],
-  candidate_count: Size,
-) -> Bool {
-  @are_names_of(group.shoppers, baskets) and every product in 0..candidate_count {
+// The group has each share's shopper, who is a buyer of just what's in it.
+spec fn Chain.is_group_of(self, group: Group, shares: [[Purchase]], candidate_count: Size) -> Bool {
+  @are_names_of(group.shoppers, shares) and every product in 0..candidate_count {
     every number in 0..capacity {
-      group.buyers.has(product, number) == is_in_basket(baskets, number, product)
+      group.buyers.has(product, number) == is_in_share(shares, number, product)
     }
   }
 }
 
-spec fn is_in_basket(baskets: [[Purchase]], number: Int, product: Int) -> Bool {
-  0 <= number < baskets.size and any purchase in baskets[number] { purchase.product == product }
+spec fn is_in_share(shares: [[Purchase]], number: Int, product: Int) -> Bool {
+  0 <= number < shares.size and any purchase in shares[number] { purchase.product == product }
 }
 
-spec fn Chain.are_names_of(self, names: Names, baskets: [[Purchase]]) -> Bool {
-  names.keys.size == baskets.size
+spec fn Chain.are_names_of(self, names: Names, shares: [[Purchase]]) -> Bool {
+  names.keys.size == shares.size
     and if @shoppers.are_known() {
-      names.are_known() and every number, basket in baskets {
-        basket.size > 0
-          and basket[0].shopper < @shoppers.keys.size
-          and names.name(number) == @shoppers.name(basket[0].shopper)
+      names.are_known() and every number, share in shares {
+        share.size > 0
+          and share[0].shopper < @shoppers.keys.size
+          and names.name(number) == @shoppers.name(share[0].shopper)
       }
     } else {
       true

@@ -66,7 +66,7 @@ fn summary(reach: Int, shoppers: Int, with_range: Int, stores: Int) -> Text {
 type Entry { product: Size, name: Text, stores: Int, dependents: Int }
 
 spec fn stores_with(plans: [Plan], product: Size) -> Int {
-  plans.count(plan => plan is :range(range) and range.members.has(product))
+  plans.count(plan => plan is :range(range) and range.stocked.has(product))
 }
 
 spec fn Entry.is_of(self, products: [Product], plans: [Plan]) -> Bool {
@@ -116,7 +116,7 @@ fn count_stores(plans: [Plan], product_count: Size) -> List<Int> {
   var counts = List.filled(product_count, 0)
   for plan in plans {
     :range(range) = plan else continue
-    for member in range.members { counts[member] += 1 }
+    for product in range.stocked { counts[product] += 1 }
   }
 
   counts

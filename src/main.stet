@@ -47,12 +47,12 @@ spec fn Options.rules_out(self, product: Product) -> Bool {
   any name in @without { name.text() == product.name }
 }
 
-// `catalog` is the listed products that aren't ruled out, in order. It has all the required ones,
+// `available` is the listed products that aren't ruled out, in order. It has all the required ones,
 // and every name that was given is a listed one.
-spec fn Options.leaves(self, listed: [Product], catalog: [Product]) -> Bool {
-  catalog == listed.filter(product => not @rules_out(product))
+spec fn Options.leaves(self, listed: [Product], available: [Product]) -> Bool {
+  available == listed.filter(product => not @rules_out(product))
     and (every product in listed {
-      if product.is_required { catalog.has(product) }
+      if product.is_required { available.has(product) }
     })
     and every name in @without {
       any product in listed { product.name == name.text() }
@@ -114,8 +114,8 @@ fn run_shelf(options: Options) {
     options.width == range.shelf.width
       and options.kinds == range.shelf.max_kinds
       and any products.parse(_) returned listed { options.leaves(listed, range.products) }
-      and any purchases.load(_, listed, _, _) returned bought {
-        listed == range.products and identical(history, bought.history)
+      and any purchases.load(_, for_products, _, _) returned bought {
+        for_products == range.products and identical(history, bought.history)
       }
       and any search.choose(searched, _) returned chosen {
         identical(searched, history) and chosen == range
@@ -131,22 +131,22 @@ fn run_shelf(options: Options) {
 
   // A conflict is reported exactly when the required products don't fit.
   claim (fails Failure.conflict(_)) == (Range.of_required failed _)
-  claim before Range.of_required(catalog, shelf) {
+  claim before Range.of_required(available, shelf) {
     options.width == shelf.width
       and options.kinds == shelf.max_kinds
-      and any products.parse(_) returned listed { options.leaves(listed, catalog) }
+      and any products.parse(_) returned listed { options.leaves(listed, available) }
   }
 
   ruled_out = options.ruled_out()
-  catalog = rule_out(load_products(options.products.path()), ruled_out)
-  required = Range.of_required(catalog, Shelf {
+  available = rule_out(load_products(options.products.path()), ruled_out)
+  required = Range.of_required(available, Shelf {
     width: options.width else panic("without --stores, there's a --width"),
     max_kinds: options.kinds,
   }) catch conflict {
     fail Failure.conflict(report.describe_conflict(conflict))
   }
 
-  bought = load(options.purchases.path(), file => purchases.load(file, catalog, ruled_out))
+  bought = load(options.purchases.path(), file => purchases.load(file, available, ruled_out))
   warn_of_unlisted(bought.unlisted, unlisted_product)
 
   range = search.choose(bought.history, required)
@@ -158,67 +158,69 @@ fn run_shelf(options: Options) {
 // Returns the exit code.
 fn run_chain(options: Options, stores_path: Path) -> u8 {
   // The plans that are printed are those chosen for the files that were given.
-  claim before chain_report.print_chain(shown, catalog, listed, chosen, _, _) {
-    (any load_products(_) returned parsed { options.leaves(parsed, catalog) })
-      and (any stores.parse(_) returned parsed { parsed == listed })
+  claim before chain_report.print_chain(shown, available, listed_stores, store_plans, _, _) {
+    (any load_products(_) returned parsed { options.leaves(parsed, available) })
+      and (any stores.parse(_) returned parsed { parsed == listed_stores })
       and (any purchases.load_chain(_, for_products, _, for_stores, _) returned bought {
-        for_products == catalog and for_stores == listed and identical(bought.chain, shown)
+        for_products == available and for_stores == listed_stores and identical(bought.chain, shown)
       })
       and any plans.choose(searched, for_products, for_stores) returned planned {
         identical(searched, shown)
-          and for_products == catalog
-          and for_stores == listed
-          and planned == chosen
+          and for_products == available
+          and for_stores == listed_stores
+          and planned == store_plans
       }
   }
 
   // Nothing that's ruled out is proposed for any store.
-  claim before chain_report.print_chain(_, _, _, chosen, _, _) {
-    every plan in chosen {
+  claim before chain_report.print_chain(_, _, _, store_plans, _, _) {
+    every plan in store_plans {
       if plan is :range(range) { options.rules_out_none_of(range.chosen) }
     }
   }
 
   // Whatever the conflicts, there's a report, and 0 means that there were none.
   claim if succeeds {
-    any chain_report.print_chain(_, catalog, listed, _, _, _) returned _ {
-      result == if listed.all(store => required_fit(catalog, store.shelf)) { 0 } else { 1 }
+    any chain_report.print_chain(_, available, listed_stores, _, _, _) returned _ {
+      result == if listed_stores.all(store => required_fit(available, store.shelf)) { 0 } else { 1 }
     }
   }
 
   ruled_out = options.ruled_out()
-  catalog = rule_out(load_products(options.products.path()), ruled_out)
-  listed = load(stores_path, file => stores.parse(read_text(file)))
-  if not chain.has_codes_for(listed.size, catalog.size) {
+  available = rule_out(load_products(options.products.path()), ruled_out)
+  listed_stores = load(stores_path, file => stores.parse(read_text(file)))
+  if not chain.has_codes_for(listed_stores.size, available.size) {
     fail Failure.bad_input(
-      "{stores_path}: {listed.size} stores of {catalog.size} products are too many for one run"
+      "{stores_path}: {listed_stores.size} stores of {available.size} products are too many for one run"
     )
   }
 
-  bought =
-    load(options.purchases.path(), file => purchases.load_chain(file, catalog, ruled_out, listed))
+  bought = load(
+    options.purchases.path(),
+    file => purchases.load_chain(file, available, ruled_out, listed_stores),
+  )
   warn_of_unlisted(bought.unlisted.stores.keys(), unlisted_store)
   warn_of_unlisted(bought.unlisted.products.keys(), unlisted_product)
 
-  chosen = plans.choose(bought.chain, catalog, listed)
-  for at, plan in chosen {
+  store_plans = plans.choose(bought.chain, available, listed_stores)
+  for at, plan in store_plans {
     :conflict(conflict) = plan else continue
-    name = replace_control_chars(listed[at].name)
+    name = replace_control_chars(listed_stores[at].name)
     io.print_error("{program}: store \"{name}\": {report.describe_conflict(conflict)}")
   }
 
   with_output(() => {
     chain_report.print_chain(
       bought.chain,
-      catalog,
-      listed,
-      chosen,
+      available,
+      listed_stores,
+      store_plans,
       not options.summary,
       bytes => Stdout.write(bytes),
     )
   })
 
-  if chosen.all(Plan.has_range) { 0 } else { 1 }
+  if store_plans.all(Plan.has_range) { 0 } else { 1 }
 }
 
 // Returns the exit code.

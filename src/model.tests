@@ -8,7 +8,8 @@ import ./history { Group, History }
 import ./names { Key, LongNames, Names, long_hash, short_size }
 import ./shelf { Product }
 
-// The products that one shopper has bought, with repeats.
+// The products that one shopper has bought, with repeats. It's the plain form of the word that
+// baskets.stet packs them into.
 pub type Basket = List<Size>
 
 pub fn plain_reach(baskets: [Basket], members: [Size]) -> Int {

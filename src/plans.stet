@@ -12,22 +12,23 @@ import ./shelf {
 }
 import ./stores { Store }
 
-// `chosen` is a range of the candidates. `members` are its members' positions in the whole list.
+// `chosen` is a range of the candidates, so its members are their numbers. `stocked` has the same
+// products in the same order, by their positions in the chain's list.
 pub type StoreRange {
   pub readonly candidates: Candidates,
   pub readonly chosen: Range,
-  pub readonly members: List<Size>,
+  pub readonly stocked: List<Size>,
 }
   claim @chosen.products.size == @candidates.count()
-  claim @members.size == @chosen.members.size and has_no_repeats(@members)
-  claim every slot, member in @members { member == @candidates.positions[@chosen.members[slot]] }
+  claim @stocked.size == @chosen.members.size and has_no_repeats(@stocked)
+  claim every slot, product in @stocked { product == @candidates.positions[@chosen.members[slot]] }
 
 pub type Plan = range(StoreRange) | conflict(Conflict)
 
 pub fn Plan.has_range(self) -> Bool { self is :range(_) }
 
 pub fn Plan.stocks(self, product: Size) -> Bool {
-  self is :range(range) and range.members.has(product)
+  self is :range(range) and range.stocked.has(product)
 }
 
 // It's a range that keeps this shelf's rules, unless there can't be one.
@@ -36,7 +37,7 @@ pub spec fn Plan.suits(self, products: [Product], shelf: Shelf) -> Bool {
     :range(range) => required_fit(products, shelf)
       and range.candidates.are(range.chosen.products, products)
       and range.chosen.shelf == shelf
-      and is_allowed(products, shelf, range.members)
+      and is_allowed(products, shelf, range.stocked)
     :conflict(conflict) => not required_fit(products, shelf) and conflict.shelf == shelf
   }
 }
@@ -56,40 +57,40 @@ spec fn are_candidates(
 
 // The number of a store's shoppers who bought any of these listed products. Nobody there bought one
 // that isn't a candidate.
-spec fn reach_of(history: History, candidates: Candidates, members: [Size]) -> Int {
-  history.plain_count((group, shopper) => has_choice(group, candidates, shopper, members))
+spec fn reach_of(history: History, candidates: Candidates, stocked: [Size]) -> Int {
+  history.plain_count((group, shopper) => has_choice(group, candidates, shopper, stocked))
 }
 
-spec fn has_choice(group: Group, candidates: Candidates, shopper: Int, members: [Size]) -> Bool {
+spec fn has_choice(group: Group, candidates: Candidates, shopper: Int, stocked: [Size]) -> Bool {
   any number in 0..candidates.count() {
-    members.has(candidates.positions[number]) and group.buyers.has(number, shopper)
+    stocked.has(candidates.positions[number]) and group.buyers.has(number, shopper)
   }
 }
 
 // No swap or addition of any listed product would help, whether or not it's a candidate.
-spec fn StoreRange.is_settled(self, history: History, listed: [Product]) -> Bool {
-  reach_of(history, @candidates, @members) == history.plain_reach(@chosen.members)
-    and (every slot in 0..@members.size {
-      every product: Size { @resists_swap(history, listed, slot, product) }
+spec fn StoreRange.is_settled(self, history: History, products: [Product]) -> Bool {
+  reach_of(history, @candidates, @stocked) == history.plain_reach(@chosen.members)
+    and (every slot in 0..@stocked.size {
+      every product: Size { @resists_swap(history, products, slot, product) }
     })
-    and every product: Size { @resists_addition(history, listed, product) }
+    and every product: Size { @resists_addition(history, products, product) }
 }
 
 // If it's allowed, it reaches fewer shoppers, or as many with a product that isn't narrower.
 spec fn StoreRange.resists_swap(
   self,
   history: History,
-  listed: [Product],
+  products: [Product],
   slot: Size,
   product: Size,
 ) -> Bool {
-  require slot < @members.size
+  require slot < @stocked.size
 
-  spec swapped = @members.with_item_at(slot, product)
+  spec swapped = @stocked.with_item_at(slot, product)
   spec gain = reach_of(history, @candidates, swapped) - history.plain_reach(@chosen.members)
-  if is_allowed(listed, @chosen.shelf, swapped) {
+  if is_allowed(products, @chosen.shelf, swapped) {
     gain < 0
-      or (gain == 0 and listed[product].width >= @chosen.products[@chosen.members[slot]].width)
+      or (gain == 0 and products[product].width >= @chosen.products[@chosen.members[slot]].width)
   } else {
     true
   }
@@ -98,11 +99,11 @@ spec fn StoreRange.resists_swap(
 spec fn StoreRange.resists_addition(
   self,
   history: History,
-  listed: [Product],
+  products: [Product],
   product: Size,
 ) -> Bool {
-  spec added = @members + [product]
-  not is_allowed(listed, @chosen.shelf, added)
+  spec added = @stocked + [product]
+  not is_allowed(products, @chosen.shelf, added)
     or reach_of(history, @candidates, added) <= history.plain_reach(@chosen.members)
 }
 
@@ -183,9 +184,9 @@ fn plan_for(
 
   history = chain.history_of(store, candidates)
   chosen = search.choose(history, start)
-  members = chosen.members.map(number => candidates.positions[number])
-  proof same_rules(candidates.positions, selected, products, shelf, chosen.members, members)
-  range = StoreRange { candidates, chosen, members }
+  stocked = chosen.members.map(number => candidates.positions[number])
+  proof same_rules(candidates.positions, selected, products, shelf, chosen.members, stocked)
+  range = StoreRange { candidates, chosen, stocked }
   proof is_settled_for_all(history, range, products)
   :range(range)
 }

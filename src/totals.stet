@@ -11,7 +11,7 @@ pub data Totals { reach: Int, dependents: List<Int> }
 spec fn is_choice(chain: Chain, plans: [Plan], shopper: Int, product: u32) -> Bool {
   any store in 0..min(plans.size, chain.by_store.size) {
     plans[store] is :range(range)
-      and range.members.has(product)
+      and range.stocked.has(product)
       and has_bought(chain.by_store[store], shopper, product)
   }
 }

@@ -31,7 +31,7 @@ test "the chain's numbers are plain counts of different shoppers" (seed: u64) {
 
   chain = chain_of(sales, stores.size, products.size)
   chosen = plans.choose(chain, products, stores)
-  ranges = chosen.map(plan => if plan is :range(range) { copy range.members } else { List<Size>() })
+  ranges = chosen.map(plan => if plan is :range(range) { copy range.stocked } else { List<Size>() })
   reach = plain_chain_reach(sales, ranges)
   dependents = List.filled_by(products.size, removed => {
     reach

@@ -122,8 +122,8 @@ test "damaged input doesn't crash or hang the readers" (position: u16, new_byte:
     with Fs, Disk, FileInfo, FileControl = FakeDisk.new() {
   Fs.files["purchases.csv"] = damaged(demo_purchases, position, new_byte).bytes
   _ = tasks.isolated(limits: tasks.Limits { cpu: :total(1s), memory: 1 << 28 }, () => {
-    catalog = products.parse(damaged(demo_products, position, new_byte)) catch _ { [] }
-    _ = source.read_unchanged("purchases.csv", file => purchases.load(file, catalog, [])) catch _ {
+    listed = products.parse(damaged(demo_products, position, new_byte)) catch _ { [] }
+    _ = source.read_unchanged("purchases.csv", file => purchases.load(file, listed, [])) catch _ {
       return 0
     }
 

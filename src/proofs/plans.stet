@@ -1,58 +1,58 @@
 // Why a range that's chosen among the candidates keeps its promises for the whole list.
 part of plans
 
-// `selected` is some of the listed products, in order, and has all the required ones.
-spec fn is_selection(positions: [Size], selected: [Product], listed: [Product]) -> Bool {
+// `selected` is some of the products, in order, and has all the required ones.
+spec fn is_selection(positions: [Size], selected: [Product], products: [Product]) -> Bool {
   selected.size == positions.size
     and (every j in 0..positions.size {
       every i in 0..j { positions[i] < positions[j] }
     })
     and (every number, position in positions {
-      position < listed.size and selected[number] == listed[position]
+      position < products.size and selected[number] == products[position]
     })
-    and every at, product in listed {
+    and every at, product in products {
       if product.is_required { positions.has(at) }
     }
 }
 
-proof fn same_required(positions: [Size], selected: [Product], listed: [Product]) {
-  require is_selection(positions, selected, listed)
-  claim required_width(selected) == required_width(listed)
+proof fn same_required(positions: [Size], selected: [Product], products: [Product]) {
+  require is_selection(positions, selected, products)
+  claim required_width(selected) == required_width(products)
   claim selected.count(product => product.is_required)
-    == listed.count(product => product.is_required)
-  decreases listed.size
+    == products.count(product => product.is_required)
+  decreases products.size
 
-  if listed.size > 0 {
-    kept = if positions.last() == listed.size - 1 { positions.size - 1 } else { positions.size }
-    same_required(positions[..kept], selected[..kept], listed[..listed.size - 1])
+  if products.size > 0 {
+    kept = if positions.last() == products.size - 1 { positions.size - 1 } else { positions.size }
+    same_required(positions[..kept], selected[..kept], products[..products.size - 1])
   }
 }
 
 // The two lists have the same products, by their numbers and by their positions.
-spec fn are_same(positions: [Size], numbers: [Size], members: [Size]) -> Bool {
-  numbers.size == members.size and every slot in 0..numbers.size {
-    numbers[slot] < positions.size and members[slot] == positions[numbers[slot]]
+spec fn are_same(positions: [Size], numbers: [Size], stocked: [Size]) -> Bool {
+  numbers.size == stocked.size and every slot in 0..numbers.size {
+    numbers[slot] < positions.size and stocked[slot] == positions[numbers[slot]]
   }
 }
 
 proof fn same_width(
   positions: [Size],
   selected: [Product],
-  listed: [Product],
+  products: [Product],
   numbers: [Size],
-  members: [Size],
+  stocked: [Size],
 ) {
-  require is_selection(positions, selected, listed), are_same(positions, numbers, members)
-  claim width_of(selected, numbers) == width_of(listed, members)
+  require is_selection(positions, selected, products), are_same(positions, numbers, stocked)
+  claim width_of(selected, numbers) == width_of(products, stocked)
   decreases numbers.size
 
   if numbers.size > 0 {
     same_width(
       positions,
       selected,
-      listed,
+      products,
       numbers[..numbers.size - 1],
-      members[..members.size - 1],
+      stocked[..stocked.size - 1],
     )
   }
 }
@@ -60,24 +60,24 @@ proof fn same_width(
 proof fn same_rules(
   positions: [Size],
   selected: [Product],
-  listed: [Product],
+  products: [Product],
   shelf: Shelf,
   numbers: [Size],
-  members: [Size],
+  stocked: [Size],
 ) {
-  require is_selection(positions, selected, listed), are_same(positions, numbers, members)
-  claim is_allowed(selected, shelf, numbers) == is_allowed(listed, shelf, members)
+  require is_selection(positions, selected, products), are_same(positions, numbers, stocked)
+  claim is_allowed(selected, shelf, numbers) == is_allowed(products, shelf, stocked)
 
-  same_width(positions, selected, listed, numbers, members)
+  same_width(positions, selected, products, numbers, stocked)
 }
 
-proof fn same_reach(history: History, candidates: Candidates, numbers: [Size], members: [Size]) {
+proof fn same_reach(history: History, candidates: Candidates, numbers: [Size], stocked: [Size]) {
   require every number in 0..candidates.count() {
-    numbers.has(number) == members.has(candidates.positions[number])
+    numbers.has(number) == stocked.has(candidates.positions[number])
   }
 
   require history.product_count == candidates.count()
-  claim reach_of(history, candidates, members) == history.plain_reach(numbers)
+  claim reach_of(history, candidates, stocked) == history.plain_reach(numbers)
 }
 
 // The search's promises, for the candidates alone.
@@ -102,9 +102,9 @@ spec fn is_settled_among(history: History, range: Range) -> Bool {
     }
 }
 
-spec fn StoreRange.is_from(self, history: History, listed: [Product]) -> Bool {
+spec fn StoreRange.is_from(self, history: History, products: [Product]) -> Bool {
   history.product_count == @candidates.count()
-    and is_selection(@candidates.positions, @chosen.products, listed)
+    and is_selection(@candidates.positions, @chosen.products, products)
     and is_settled_among(history, @chosen)
 }
 
@@ -112,38 +112,43 @@ spec fn StoreRange.is_from(self, history: History, listed: [Product]) -> Bool {
 proof fn no_swap_helps(
   history: History,
   range: StoreRange,
-  listed: [Product],
+  products: [Product],
   slot: Size,
   product: Size,
 ) {
-  require range.is_from(history, listed), slot < range.members.size
-  claim range.resists_swap(history, listed, slot, product)
+  require range.is_from(history, products), slot < range.stocked.size
+  claim range.resists_swap(history, products, slot, product)
 
   spec (candidates, chosen) = (range.candidates, range.chosen)
-  spec swapped = range.members.with_item_at(slot, product)
-  if is_allowed(listed, chosen.shelf, swapped) {
+  spec swapped = range.stocked.with_item_at(slot, product)
+  if is_allowed(products, chosen.shelf, swapped) {
     if candidates.positions.find(product) is some(number) {
       spec numbers = chosen.members.with_item_at(slot, number)
-      same_rules(candidates.positions, chosen.products, listed, chosen.shelf, numbers, swapped)
+      same_rules(candidates.positions, chosen.products, products, chosen.shelf, numbers, swapped)
       same_reach(history, candidates, numbers, swapped)
     } else {
-      prove not listed[range.members[slot]].is_required
+      prove not products[range.stocked[slot]].is_required
       same_reach(history, candidates, chosen.members.without(slot), swapped)
     }
   }
 }
 
-proof fn no_addition_helps(history: History, range: StoreRange, listed: [Product], product: Size) {
-  require range.is_from(history, listed)
-  claim range.resists_addition(history, listed, product)
+proof fn no_addition_helps(
+  history: History,
+  range: StoreRange,
+  products: [Product],
+  product: Size,
+) {
+  require range.is_from(history, products)
+  claim range.resists_addition(history, products, product)
 
   spec (candidates, chosen) = (range.candidates, range.chosen)
-  spec added = range.members + [product]
+  spec added = range.stocked + [product]
   if candidates.positions.find(product) is some(number) {
     same_rules(
       candidates.positions,
       chosen.products,
-      listed,
+      products,
       chosen.shelf,
       chosen.members + [number],
       added,
@@ -154,18 +159,18 @@ proof fn no_addition_helps(history: History, range: StoreRange, listed: [Product
   }
 }
 
-proof fn is_settled_for_all(history: History, range: StoreRange, listed: [Product]) {
-  require range.is_from(history, listed)
-  claim range.is_settled(history, listed)
+proof fn is_settled_for_all(history: History, range: StoreRange, products: [Product]) {
+  require range.is_from(history, products)
+  claim range.is_settled(history, products)
 
-  same_reach(history, range.candidates, range.chosen.members, range.members)
-  prove every slot in 0..range.members.size {
-    every product: Size { range.resists_swap(history, listed, slot, product) }
+  same_reach(history, range.candidates, range.chosen.members, range.stocked)
+  prove every slot in 0..range.stocked.size {
+    every product: Size { range.resists_swap(history, products, slot, product) }
   } by {
-    no_swap_helps(history, range, listed, slot, product)
+    no_swap_helps(history, range, products, slot, product)
   }
 
-  prove every product: Size { range.resists_addition(history, listed, product) } by {
-    no_addition_helps(history, range, listed, product)
+  prove every product: Size { range.resists_addition(history, products, product) } by {
+    no_addition_helps(history, range, products, product)
   }
 }
