@@ -8,13 +8,15 @@ import io
 import ./chain { Chain }
 import ./history { History }
 import ./input { BadInput, NotUtf8 }
+import ./layout { Layout }
+import ./parser { Parser }
 import ./pieces
-import ./rows { Layout, Parser, Unlisted }
 import ./shelf { Product }
 import ./shoppers { Shards, Table }
 import ./source { Source }
 import ./spans { Blocks, Span }
 import ./stores { Store }
+import ./unlisted { Unlisted }
 
 // `unlisted` names what was bought but is neither among the products nor ruled out, in order of
 // first appearance.

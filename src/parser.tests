@@ -1,3 +1,5 @@
+import ./shelf { Product }
+
 const menu: List<Product> = [Product { name: "鮭", width: 1, is_required: false }]
 
 // The other tests would still pass if the vector code always gave up.

@@ -1,0 +1,31 @@
+// Reads any block, a row at a time, with the CSV library. Only this reader reports a mistake.
+part of parser
+
+fn Parser.add_any_block(edit self, layout: Layout, block: [u8]) {
+  with_header = layout.header + (block.utf8() else fail NotUtf8 {})
+  var rows = input.Rows.of(with_header)
+  while rows.next() {
+    mark_size = if rows.starts_with_mark() { byte_order_mark.size } else { 0 }
+    kind = kind_of_row(layout, rows.cell(layout.product_column), column => {
+      rows.cell(column).bytes[if column == 0 { mark_size } else { 0 }..]
+    })
+
+    match kind {
+      :purchase => {}
+      :same_header => continue
+      :moved_header(column) => fail rows.mistake(:moved_column(column))
+    }
+
+    shopper = rows.name_in(layout.shopper_column)
+    product = rows.name_in(layout.product_column)
+    if layout.stores is some(stores) {
+      store = @unlisted.position_of(stores, rows.name_in(stores.column)) else continue
+      @batches.add(
+        shopper,
+        code_in_store(store, @unlisted.code_of(layout.catalog, product), stores.product_count),
+      )
+    } else {
+      @batches.add(shopper, @unlisted.code_of(layout.catalog, product))
+    }
+  }
+}
