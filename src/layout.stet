@@ -1,6 +1,6 @@
 // What the header of the purchases, and the other files, say about every row.
 import ./catalog { Catalog }
-import ./input
+import ./rows { Rows }
 import ./shelf { Product }
 import ./stores { Store }
 
@@ -21,7 +21,7 @@ pub fn Layout.of(
   ruled_out: [Text] = [],
   stores: [Store]? = none,
 ) -> Layout {
-  reader = input.Rows.of(header)
+  reader = Rows.of(header)
   Layout {
     header,
     column_count: reader.headings.size,
@@ -36,7 +36,7 @@ pub fn Layout.of(
   }
 }
 
-fn StoreColumn.of(reader: input.Rows, stores: [Store], product_count: Size) -> StoreColumn {
+fn StoreColumn.of(reader: Rows, stores: [Store], product_count: Size) -> StoreColumn {
   var positions = Map<Text, Size>()
   for at, store in stores { positions[store.name] = at }
   StoreColumn { column: reader.find_column("store"), positions, product_count }

@@ -18,6 +18,7 @@ import ./input { BadInput, NotUtf8, byte_order_mark }
 import ./layout { Layout }
 import ./names { Key, short_size }
 import ./repeated_header { RowKind, kind_of_row }
+import ./rows { Rows }
 import ./shoppers { Batches }
 import ./unlisted { Unlisted }
 

@@ -1,5 +1,5 @@
 // Reads the file of products, which has the columns product, width and required.
-import ./input { BadInput }
+import ./rows { Rows }
 import ./shelf { Product, Width }
 
 fn parse_width(cell: Str) -> Width? { Width.of(try cell.trim().to_int()) }
@@ -20,7 +20,7 @@ pub fn parse(text: Str) -> List<Product> {
     }
   }
 
-  var rows = input.Rows.of(text)
+  var rows = Rows.of(text)
   name_column = rows.find_column("product")
   width_column = rows.find_column("width")
 

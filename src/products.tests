@@ -1,3 +1,5 @@
+import ./input { BadInput }
+
 const header = "product,width,required\n"
 
 test "columns are found by name, in a file as a spreadsheet saves it" {

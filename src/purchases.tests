@@ -4,6 +4,7 @@ import system { FakeDisk }
 import tasks
 import ./input { Problem }
 import ./model { Basket, buyer_names, named_history, pick, shopper_names, whole_history }
+import ./rows { Rows }
 import ./shelf { Shelf }
 
 with Fs, Disk, FileInfo, FileControl = FakeDisk.new()
@@ -43,7 +44,7 @@ const menu: List<Product> = [
 // with the code that it checks, so the rules for damage have their own tests.
 fn plain_parse(bytes: [u8], products: [Product]) -> Purchases {
   text = bytes.utf8() else fail NotUtf8 {}
-  var rows = input.Rows.of(text)
+  var rows = Rows.of(text)
   shopper_column = rows.find_column("shopper")
   product_column = rows.find_column("product")
 

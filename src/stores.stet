@@ -1,5 +1,5 @@
 // Reads the file of stores, which has the columns store, width and kinds.
-import ./input { Rows }
+import ./rows { Rows }
 import ./shelf { Shelf }
 
 pub data Store { name: Text, shelf: Shelf }

@@ -3,7 +3,7 @@ part of parser
 
 fn Parser.add_any_block(edit self, layout: Layout, block: [u8]) {
   with_header = layout.header + (block.utf8() else fail NotUtf8 {})
-  var rows = input.Rows.of(with_header)
+  var rows = Rows.of(with_header)
   while rows.next() {
     mark_size = if rows.starts_with_mark() { byte_order_mark.size } else { 0 }
     kind = kind_of_row(layout, rows.cell(layout.product_column), column => {
