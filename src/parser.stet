@@ -14,10 +14,10 @@ import ./cells {
   cells_in, count_line_break_bytes, find_cells, have_endings, longest_block, starts_in, window_size,
 }
 import ./chain { code_in_store }
-import ./input { BadInput, NotUtf8, byte_order_mark }
+import ./input { BadInput, NotUtf8 }
 import ./layout { Layout }
 import ./names { Key, short_size }
-import ./repeated_header { RowKind, kind_of_row }
+import ./repeated_header { RowKind, kind_of_row, lines_with_quoted_mark }
 import ./rows { Rows }
 import ./shoppers { Batches }
 import ./unlisted { Unlisted }

@@ -573,6 +573,20 @@ test "a row that's only like a header is a purchase" {
   expect parse(text, menu, each(1, usual_block_bytes)).history.shopper_count() == 2
 }
 
+test "a byte-order mark in quotes makes just its own row a purchase" {
+  ending = each("\n", "\r\n")
+  lines = [
+    each("shopper,product", "\u{feff}\"shopper\",product"),
+    "\"x\n\"\"\u{feff}y\",鮭",
+    "",
+    "\u{feff}shopper,product",
+    "\"\u{feff}shopper\",product",
+    "\u{feff}shopper,product",
+  ]
+  history = parse(lines.join(ending), menu, each(1, usual_block_bytes)).history
+  expect shopper_names(history) == ["x\n\"\u{feff}y", "\u{feff}shopper"]
+}
+
 test "a product that's ruled out is still listed, so its row isn't a header" {
   bought = parse(among_purchases("shopper,tea,product"), menu, each(1, usual_block_bytes), ["tea"])
   expect bought.history.shopper_count() == 2 and bought.unlisted.is_empty()

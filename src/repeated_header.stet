@@ -1,11 +1,27 @@
-// Where files were joined, each one's header is a row. The rows after it can only be read if it has
-// every column that's used where the first header has it.
+// Tells a repeated header from a purchase, for both readers.
+//
+// Where files were joined, each one's header is a row, and may have that file's byte-order mark
+// before it. The rows after it can only be read if it has every column that's used where the first
+// header has it.
+import ./input { byte_order_mark }
 import ./layout { Layout }
 
 pub type RowKind = purchase | same_header | moved_header(column: Text)
 
-// `heading` returns the row's cell in a column, without any byte-order mark that's before the row.
-pub inline fn kind_of_row(layout: Layout, product: [u8], heading: fn(Size) -> [u8]) -> RowKind {
+// `cell` returns the row's cell in a column. `is_mark_quoted` is asked only if the first one begins
+// with a byte-order mark: inside quotes, that's part of the cell and not the start of a file.
+pub inline fn kind_of_row(
+  layout: Layout,
+  cell: fn(Size) -> [u8],
+  is_mark_quoted: fn() -> Bool,
+) -> RowKind {
+  has_mark = cell(0).starts_with(byte_order_mark) and not is_mark_quoted()
+  kind_by_headings(layout, cell(layout.product_column), column => {
+    cell(column)[if column == 0 and has_mark { byte_order_mark.size } else { 0 }..]
+  })
+}
+
+inline fn kind_by_headings(layout: Layout, product: [u8], heading: fn(Size) -> [u8]) -> RowKind {
   var has_shopper = false, has_product = false
   for column in 0..layout.column_count {
     cell = heading(column)
@@ -25,3 +41,17 @@ pub inline fn kind_of_row(layout: Layout, product: [u8], heading: fn(Size) -> [u
     :same_header
   }
 }
+
+// Returns the number of each line that begins with a quote and then a byte-order mark. The CSV
+// library drops a cell's quotes, so only the text can show that.
+pub fn lines_with_quoted_mark(text: Str) -> Set<Int> {
+  var lines = Set<Int>()
+  if not text.contains(quoted_mark) { return lines }
+  for at, line in text.lines() {
+    if line.starts_with(quoted_mark) { lines.add(at + 1) }
+  }
+
+  lines
+}
+
+const quoted_mark = "\"{byte_order_mark}"

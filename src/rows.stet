@@ -1,7 +1,7 @@
 // Reads any of the CSV files a row at a time, under a header that names the columns.
 import csv
 import ./damage
-import ./input { BadInput, Problem, byte_order_mark }
+import ./input { BadInput, Problem }
 
 // The rows below a header. The CSV library's own reader of headers would refuse any name that's
 // repeated, even that of a column which isn't used.
@@ -9,21 +9,10 @@ pub type Rows {
   pub readonly headings: List<Text>,
   reader: csv.Reader,
   cut_by: BadInput?,  // the damage that the reader's text stops at, if any
-  written: Lines,
 }
 
 // Reading will end in a mistake.
 pub spec fn Rows.is_damaged(self) -> Bool { @cut_by is not none }
-
-// A text from the start of one of its lines.
-type Lines { rest: [u8], line: Int = 1 }
-
-fn Lines.skip_to(edit self, line: Int) {
-  while @line < line {
-    @rest = @rest.cut('\n').1 else panic("a row starts on that line")
-    @line += 1
-  }
-}
 
 // Reads the header.
 pub fn Rows.of(text: Str) -> Rows {
@@ -35,7 +24,7 @@ pub fn Rows.of(text: Str) -> Rows {
   var reader = csv.reader(found?.before else text, ',')
   headings: List<Text> = if read_row(edit reader, cut_by) { reader.row } else { [] }
   reader.max_cells = headings.size
-  Rows { headings, reader, cut_by, written: Lines { rest: text } }
+  Rows { headings, reader, cut_by }
 }
 
 fn read_row(edit reader: csv.Reader, cut_by: BadInput?) -> Bool {
@@ -59,10 +48,11 @@ pub fn Rows.next(edit self) -> Bool {
   true
 }
 
-// Returns the failure for a problem in the current row, or at first in the header.
-pub fn Rows.mistake(self, take problem: Problem) -> BadInput {
-  BadInput { line: @reader.line, problem }
-}
+// Returns the line where the current row begins. At first, that's the header.
+pub fn Rows.line(self) -> Int { @reader.line }
+
+// Returns the failure for a problem in the current row.
+pub fn Rows.mistake(self, take problem: Problem) -> BadInput { BadInput { line: @line(), problem } }
 
 pub fn Rows.find_column(self, name: Str) -> Int {
   if @headings.count(heading => heading == name) > 1 { fail @mistake(:repeated_column(name)) }
@@ -70,13 +60,6 @@ pub fn Rows.find_column(self, name: Str) -> Int {
 }
 
 pub fn Rows.cell(self, column: Int) -> Str { @reader.row[column] }
-
-// Says whether the current row has a byte-order mark before it, and not just inside its quotes.
-pub fn Rows.starts_with_mark(edit self) -> Bool {
-  if not @cell(0).starts_with(byte_order_mark) { return false }
-  @written.skip_to(@reader.line)
-  @written.rest.starts_with(byte_order_mark)
-}
 
 // Returns a cell of the current row that names a shopper, a product or a store.
 pub fn Rows.name_in(self, column: Int) -> Str {

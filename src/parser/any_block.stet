@@ -4,12 +4,9 @@ part of parser
 fn Parser.add_any_block(edit self, layout: Layout, block: [u8]) {
   with_header = layout.header + (block.utf8() else fail NotUtf8 {})
   var rows = Rows.of(with_header)
+  quoted_marks = lines_with_quoted_mark(with_header)
   while rows.next() {
-    mark_size = if rows.starts_with_mark() { byte_order_mark.size } else { 0 }
-    kind = kind_of_row(layout, rows.cell(layout.product_column), column => {
-      rows.cell(column).bytes[if column == 0 { mark_size } else { 0 }..]
-    })
-
+    kind = kind_of_row(layout, column => rows.cell(column), () => quoted_marks.has(rows.line()))
     match kind {
       :purchase => {}
       :same_header => continue

@@ -110,7 +110,7 @@ simd fn Parser.add_rows(
       if codes[k] == 0 {
         odd_bytes += product.count(is_odd)
         row_starts = starts[(first_row + k) * layout.column_count..]
-        match kind_of_simple_row(layout, block, row_starts, product, ending_size) {
+        match kind_of_simple_row(layout, block, row_starts, ending_size) {
           :purchase => {}
           :same_header => continue
           :moved_header(_) => return none
@@ -125,18 +125,11 @@ simd fn Parser.add_rows(
 }
 
 // `starts` begins with those of the row's cells, and then that of the next row.
-fn kind_of_simple_row(
-  layout: Layout,
-  block: [u8],
-  starts: [u32],
-  product: [u8],
-  ending_size: u32,
-) -> RowKind {
-  kind_of_row(layout, product, column => {
+fn kind_of_simple_row(layout: Layout, block: [u8], starts: [u32], ending_size: u32) -> RowKind {
+  kind_of_row(layout, column => {
     separator_size = if column + 1 == layout.column_count { ending_size } else { 1 }
-    cell = block[starts[column]..starts[column + 1] - separator_size]
-    if column == 0 { cell.strip_prefix(byte_order_mark) else cell } else { cell }
-  })
+    block[starts[column]..starts[column + 1] - separator_size]
+  }, is_mark_quoted: () => false)
 }
 
 // Returns false if the row is wrong. `known_code` is 0 if the product hasn't been found yet.
