@@ -8,8 +8,7 @@ part parser/any_block, parser/simple_block
 import masks
 import cpu/simd
 import cpu/simd512
-import ./baskets { Code }
-import ./catalog { Catalog, is_odd, lanes, longest_name }
+import ./catalog { Lanes, is_odd, lanes, longest_name }
 import ./cells {
   cells_in, count_line_break_bytes, find_cells, have_endings, longest_block, starts_in, window_size,
 }
@@ -17,7 +16,7 @@ import ./chain { code_in_store }
 import ./input { BadInput, NotUtf8 }
 import ./layout { Layout }
 import ./names { Key, short_size }
-import ./repeated_header { RowKind, kind_of_row, lines_with_quoted_mark }
+import ./repeated_header { kind_of_row, lines_with_quoted_mark }
 import ./rows { Rows }
 import ./shoppers { Batches }
 import ./unlisted { Unlisted }
