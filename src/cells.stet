@@ -22,7 +22,8 @@ pub simd fn count_line_break_bytes(bytes: [u8]) -> Int {
   count
 }
 
-inline fn is_refused(byte: u8) -> Bool { (byte == '"') | (byte == 0) }
+// The library's reader has to deal with quotes, and report a zero byte. See damage.stet.
+inline fn needs_library(byte: u8) -> Bool { (byte == '"') | (byte == 0) }
 
 pub data Found { cells: Int, odd_bytes: Int }
 
@@ -36,10 +37,10 @@ pub simd fn find_cells(window: [u8], offset: Offset, edit starts: [u32]) -> Foun
 
   // Each mask stands for 64 bytes.
   mask_count = window.size / 64
-  var ends = [u64(0); window_size / 64], refused: u64 = 0, odd_bytes = 0
+  var ends = [u64(0); window_size / 64], for_library: u64 = 0, odd_bytes = 0
   for at in 0..mask_count {
     bytes = window[64 * at..64 * at + 64]
-    refused |= masks.bitmask_x64(k => is_refused(bytes[k]))
+    for_library |= masks.bitmask_x64(k => needs_library(bytes[k]))
     odd_bytes += masks.bitmask_x64(k => is_odd(bytes[k])).count_ones()
     ends[at] = masks.bitmask_x64(k => (bytes[k] == ',') | (bytes[k] == '\n'))
   }
@@ -61,13 +62,13 @@ pub simd fn find_cells(window: [u8], offset: Offset, edit starts: [u32]) -> Foun
   }
 
   for at in 64 * mask_count..window.size {
-    refused |= u64(is_refused(window[at]))
+    for_library |= u64(needs_library(window[at]))
     odd_bytes += Int(is_odd(window[at]))
     starts[cells] = offset + u32(at + 1)
     cells += Int((window[at] == ',') | (window[at] == '\n'))
   }
 
-  if refused == 0 { Found { cells, odd_bytes } } else { none }
+  if for_library == 0 { Found { cells, odd_bytes } } else { none }
 }
 
 type WindowMasks = [u64; window_size / 64]

@@ -38,7 +38,8 @@ pub fn take_rows(edit reader: io.Reader, least: Size) -> List<u8>? {
   }
 }
 
-// Says whether text that starts like this has a mistake, however it goes on.
+// Says whether text that starts like this has a mistake, however it goes on. It reports nothing:
+// the piece keeps the mistake, and whoever reads its rows finds it. See damage.stet.
 fn is_beyond_repair(start: Str) -> Bool {
   if start.bytes.has(0) { return true }
   var rows = csv.reader(start.trim_suffix("\r"), ',')

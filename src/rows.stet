@@ -1,6 +1,10 @@
 // Reads any of the CSV files a row at a time, under a header that names the columns.
+//
+// The CSV library doesn't notice damage, so it's only given the text before the first. Any mistake
+// that it finds there comes sooner, and is reported instead. Reading on would let it blame a later
+// row for the quotes that a ditto mark has put out of step.
 import csv
-import ./damage
+import ./damage { first_in }
 import ./input { BadInput, Problem }
 
 // The rows below a header. The CSV library's own reader of headers would refuse any name that's
@@ -8,34 +12,46 @@ import ./input { BadInput, Problem }
 pub type Rows {
   pub readonly headings: List<Text>,
   reader: csv.Reader,
-  cut_by: BadInput?,  // the damage that the reader's text stops at, if any
+  damage: BadInput?,  // what to report where the reader's text stops, if that isn't the end
 }
 
 // Reading will end in a mistake.
-pub spec fn Rows.is_damaged(self) -> Bool { @cut_by is not none }
+pub spec fn Rows.is_damaged(self) -> Bool { @damage is not none }
 
 // Reads the header.
 pub fn Rows.of(text: Str) -> Rows {
   claim if succeeds and text.bytes.has(0) { result.is_damaged() }
 
-  // Only the text before any damage is read, so that whichever mistake comes first is reported.
-  found = damage.first_in(text)
-  cut_by = found?.mistake
+  found = first_in(text)
+  damage = found?.mistake
   var reader = csv.reader(found?.before else text, ',')
-  headings: List<Text> = if read_row(edit reader, cut_by) { reader.row } else { [] }
+  headings: List<Text> = if read_row(edit reader, damage) { reader.row } else { [] }
   reader.max_cells = headings.size
-  Rows { headings, reader, cut_by }
+  Rows { headings, reader, damage }
 }
 
-fn read_row(edit reader: csv.Reader, cut_by: BadInput?) -> Bool {
+// Returns false at the end of a text that has no damage. A text that has some stops there, and the
+// library takes that for the end of the file, in one of three ways. Each is reported as the damage.
+fn read_row(edit reader: csv.Reader, damage: BadInput?) -> Bool {
   has_row = reader.next() catch e {
-    if e.kind is :unclosed_quote and cut_by is some(mistake) { fail mistake }
-    kind = if e.kind is :too_many_cells { csv.ErrorKind.wrong_cell_count } else { e.kind }
-    fail BadInput { line: e.line, problem: :not_csv(kind) }
+    // It stops inside quotes, so they seem never to be closed.
+    if e.kind is :unclosed_quote and damage is some(mistake) { fail mistake }
+    fail not_csv(e)
   }
 
-  if cut_by is some(mistake) and (not has_row or reader.line >= mistake.line) { fail mistake }
-  has_row
+  mistake = damage else return has_row
+
+  // It stops between rows, so there seem to be no more.
+  if not has_row { fail mistake }
+
+  // It stops elsewhere in a row, so the start of that row seems to be all of it.
+  if reader.line >= mistake.line { fail mistake }
+  true
+}
+
+fn not_csv(error: csv.ParseError) -> BadInput {
+  kind = if error.kind is :too_many_cells { csv.ErrorKind.wrong_cell_count } else { error.kind }
+  BadInput { line: error.line, problem: :not_csv(kind) }
 }
 
 // Moves on to the next row, or returns false if there's none.
@@ -43,7 +59,7 @@ pub fn Rows.next(edit self) -> Bool {
   claim @is_damaged() == (old self).is_damaged()
   claim if succeeds and @is_damaged() { result }
 
-  if not read_row(edit @reader, @cut_by) { return false }
+  if not read_row(edit @reader, @damage) { return false }
   if @reader.row.size != @headings.size { fail @mistake(:not_csv(:wrong_cell_count)) }
   true
 }

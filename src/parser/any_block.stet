@@ -2,6 +2,8 @@
 part of parser
 
 fn Parser.add_any_block(edit self, layout: Layout, block: [u8]) {
+  claim if succeeds { not block.has(0) }
+
   with_header = layout.header + (block.utf8() else fail NotUtf8 {})
   var rows = Rows.of(with_header)
   quoted_marks = lines_with_quoted_mark(with_header)

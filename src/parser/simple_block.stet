@@ -3,6 +3,8 @@ part of parser
 
 // Returns false if it gave up. Then either the rows that it added are right, or the block is wrong.
 fn Parser.add_simple_block(edit self, layout: Layout, block: [u8]) -> Bool {
+  claim if result { not block.has(0) }
+
   if block.last() != '\n' or not (longest_name <= block.size <= longest_block) { return false }
   ending_size = if block.ends_with("\r\n") { 2 } else { 1 }
   columns = layout.column_count
