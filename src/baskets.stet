@@ -2,10 +2,7 @@
 part proofs/baskets
 
 import ./bitmap { Builder, Member, capacity }
-
-// A product's position, plus one so that it's never 0. All products that are unlisted or ruled out
-// share the code after the last of the others.
-pub type Code = u32
+import ./codes { Code }
 
 type Bits = Int where 1 <= it <= 32
 

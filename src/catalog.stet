@@ -1,6 +1,6 @@
 // Finds products' codes by their names, for a vector of purchases at a time.
 import cpu/simd
-import ./baskets { Code }
+import ./codes { Code }
 import ./names { byte_mask, mix }
 import ./shelf { Product }
 

@@ -1,7 +1,8 @@
 // Who has bought what, in which of a chain's stores.
-import ./baskets { Code, Packing }
+import ./baskets { Packing }
 import ./bitmap { Builder, capacity }
 import ./candidates { Candidates }
+import ./codes { chain_code_count, store_and_product }
 import ./history { Group, History }
 import ./names { Names }
 import ./shopper_page { Page }
@@ -13,36 +14,9 @@ pub data Purchase { shopper: u32, product: u32 }
 // A shopper is in `shoppers` once, however many stores they use. A store may have a purchase twice.
 pub data Chain { product_count: Size, shoppers: Names, by_store: List<List<Purchase>> }
 
-// One table of shoppers serves the whole chain, so that nobody is in it twice. To that table, the
-// same product in two stores is two products. This is how many it then has, counting the unlisted
-// ones as one in each store.
-pub fn code_count(store_count: Size, product_count: Size) -> Size {
-  store_count * (product_count + 1)
-}
-
-// A code has 32 bits, and the table keeps one spare. That allows 20,000 stores of 200,000 products.
-pub fn has_codes_for(store_count: Size, product_count: Size) -> Bool {
-  i128(store_count) * (product_count + 1) < u32.max_value()
-}
-
-// Returns the table's code for a product in a store.
-pub fn code_in_store(store: Size, product_code: Code, product_count: Size) -> Code {
-  // No other store or product has it.
-  claim if 1 <= product_code <= product_count + 1 {
-    store_and_product(result, product_count) == (store, product_code - 1)
-  }
-
-  u32(store * (product_count + 1) + product_code)
-}
-
-// Returns the positions of the store and the product that a code stands for.
-fn store_and_product(code: Code, product_count: Size) -> (Int, Int) {
-  ((Int(code) - 1) / (product_count + 1), (Int(code) - 1) % (product_count + 1))
-}
-
 // Frees each page once it's used, so that the two aren't both in memory.
 pub fn Chain.of(take pages: List<Page>, store_count: Size, product_count: Size) -> Chain {
-  packing = Packing.of(code_count(store_count, product_count))
+  packing = Packing.of(chain_code_count(store_count, product_count))
   var shoppers = Names.new(), by_store = List.filled(store_count, List<Purchase>())
   for page in take pages {
     first = shoppers.keys.size

@@ -1,4 +1,5 @@
 import random
+import ./codes { code_in_store, has_codes_for }
 import ./model {
   Basket, Sale, buyer_names, chain_of, named_history, random_sales, shopper_names, whole_history,
 }
@@ -47,7 +48,7 @@ test "the largest codes come back from a page as their store and product" {
   (stores, products) = each((20_000, 300), (2, (1 << 31) - 2))
   expect has_codes_for(stores, products) and not has_codes_for(65_537, 65_534)
 
-  packing = Packing.of(code_count(stores, products))
+  packing = Packing.of(chain_code_count(stores, products))
   var page = Page.new(is_first: true)
   page.add_shopper(packing, Key.of_short("a"), none, code_in_store(0, 1, products))
   for product in products - 2..=products {

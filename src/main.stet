@@ -3,8 +3,8 @@ import cli
 import cores
 import io
 import printf { replace_control_chars }
-import ./chain
 import ./chain_report
+import ./codes
 import ./input { BadInput, NotUtf8 }
 import ./plans { Plan }
 import ./products
@@ -189,7 +189,7 @@ fn run_chain(options: Options, stores_path: Path) -> u8 {
   ruled_out = options.ruled_out()
   available = rule_out(load_products(options.products.path()), ruled_out)
   listed_stores = load(stores_path, file => stores.parse(read_text(file)))
-  if not chain.has_codes_for(listed_stores.size, available.size) {
+  if not codes.has_codes_for(listed_stores.size, available.size) {
     fail Failure.bad_input(
       "{stores_path}: {listed_stores.size} stores of {available.size} products are too many for one run"
     )

@@ -12,7 +12,7 @@ import ./catalog { Lanes, is_odd, lanes, longest_name }
 import ./cells {
   cells_in, count_line_break_bytes, find_cells, have_endings, longest_block, starts_in, window_size,
 }
-import ./chain { code_in_store }
+import ./codes { code_in_store }
 import ./input { BadInput, NotUtf8 }
 import ./layout { Layout }
 import ./names { Key, short_size }

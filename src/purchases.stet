@@ -6,6 +6,7 @@
 import cores
 import io
 import ./chain { Chain }
+import ./codes { chain_code_count }
 import ./history { History }
 import ./input { BadInput, NotUtf8 }
 import ./layout { Layout }
@@ -80,7 +81,7 @@ fn fill_table(
   }
 
   code_count = if stores is some(listed) {
-    chain.code_count(listed.size, products.size)
+    chain_code_count(listed.size, products.size)
   } else {
     products.size
   }

@@ -1,7 +1,8 @@
 // The shoppers who will make up one group, with what each has bought. The table of shoppers grows a
 // page at a time, so it takes little more memory than it needs, and nothing is ever moved.
-import ./baskets { Code, Packing }
+import ./baskets { Packing }
 import ./bitmap { Builder, Member, capacity }
+import ./codes { Code }
 import ./history { Group }
 import ./names { Key, LongNames, Names, same_key_same_name }
 

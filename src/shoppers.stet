@@ -8,8 +8,9 @@ part proofs/shoppers
 import masks
 import parallel
 import cpu/simd512
-import ./baskets { Code, Packing }
+import ./baskets { Packing }
 import ./bitmap { capacity }
+import ./codes { Code }
 import ./history { Group, History }
 import ./names { Key, LongNames, is_packable, is_short, long_hash, same_name_same_hash, short_size }
 import ./shopper_page { Page, given_name, gives_name, take_groups }

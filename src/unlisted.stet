@@ -1,6 +1,6 @@
 // The names that purchases have but the other files don't list, which are kept for the warnings.
-import ./baskets { Code }
 import ./catalog { Catalog }
+import ./codes { Code }
 import ./layout { StoreColumn }
 
 // Each is in order of first appearance.
