@@ -6,6 +6,7 @@ import ./chain { Chain }
 import ./plans { Plan }
 import ./report { describe_reach, print_range }
 import ./shelf { Product }
+import ./store_history { history_in }
 import ./stores { Store }
 import ./totals { Totals, plain_dependents, plain_reach }
 
@@ -142,13 +143,13 @@ fn store_report(chain: Chain, store: Size, plans: [Plan], lists_shoppers: Bool) 
     plans[store] is :range(range)
       and shown == range.chosen
       and lists == lists_shoppers
-      and identical(history, chain.history_of(store, range.candidates))
+      and identical(history, history_in(chain, store, range.candidates))
   }
 
   var text = List<u8>()
   match plans[store] {
     :range(range) => {
-      history = chain.history_of(store, range.candidates)
+      history = history_in(chain, store, range.candidates)
       print_range(history, range.chosen, lists_shoppers, bytes => text.extend(bytes))
     }
     :conflict(_) => text.extend("No range: the required products don't fit.\n")

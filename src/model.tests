@@ -7,6 +7,7 @@ import ./chain { Chain, Purchase }
 import ./history { Group, History }
 import ./names { Key, LongNames, Names, long_hash, short_size }
 import ./shelf { Product }
+import ./store_history { history_in }
 
 // The products that one shopper has bought, with repeats. It's the plain form of the word that
 // baskets.stet packs them into.
@@ -130,7 +131,8 @@ pub fn chain_of(sales: [Sale], stores: Size, products: Size) -> Chain {
 
 // A store's history of all the chain's products, whose numbers are then their positions.
 pub fn whole_history(chain: Chain, store: Size) -> History {
-  chain.history_of(
+  history_in(
+    chain,
     store,
     Candidates.of(Set.of(List.filled_by(chain.product_count, at => Size(at)))),
   )

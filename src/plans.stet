@@ -10,6 +10,7 @@ import ./shelf {
   Conflict, Product, Range, Shelf, has_no_repeats, is_allowed, required_fit, required_width,
   width_of,
 }
+import ./store_history { history_in }
 import ./stores { Store }
 
 // `chosen` is a range of the candidates, so its members are their numbers. `stocked` has the same
@@ -118,7 +119,7 @@ pub fn choose(chain: Chain, products: [Product], stores: [Store]) -> List<Plan> 
   claim every store, plan in result {
     if plan is :range(range) {
       range.chosen == search.choose(
-        chain.history_of(store, range.candidates),
+        history_in(chain, store, range.candidates),
         Range.of_required(range.chosen.products, stores[store].shelf),
       )
     }
@@ -128,7 +129,7 @@ pub fn choose(chain: Chain, products: [Product], stores: [Store]) -> List<Plan> 
   claim every store, plan in result {
     if plan is :range(range) {
       are_candidates(range.candidates, chain, store, products)
-        and range.is_settled(chain.history_of(store, range.candidates), products)
+        and range.is_settled(history_in(chain, store, range.candidates), products)
     }
   }
 
@@ -167,14 +168,14 @@ fn plan_for(
   claim result.suits(products, shelf)
   claim if result is :range(range) {
     range.chosen == search.choose(
-      chain.history_of(store, range.candidates),
+      history_in(chain, store, range.candidates),
       Range.of_required(range.chosen.products, shelf),
     )
   }
 
   claim if result is :range(range) {
     are_candidates(range.candidates, chain, store, products)
-      and range.is_settled(chain.history_of(store, range.candidates), products)
+      and range.is_settled(history_in(chain, store, range.candidates), products)
   }
 
   candidates = Candidates.of(chain.sold_in(store).union(required))
@@ -182,7 +183,7 @@ fn plan_for(
   proof same_required(candidates.positions, selected, products)
   start = Range.of_required(selected, shelf) catch conflict { return :conflict(conflict) }
 
-  history = chain.history_of(store, candidates)
+  history = history_in(chain, store, candidates)
   chosen = search.choose(history, start)
   stocked = chosen.members.map(number => candidates.positions[number])
   proof same_rules(candidates.positions, selected, products, shelf, chosen.members, stocked)
