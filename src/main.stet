@@ -80,13 +80,10 @@ fn load<T: Owned>(path: Path?, reader: fn(Source) -> T fails io.Error | NotUtf8 
 
 fn read_text(file: Source) -> Text { file.reader().read_all().into_text() else fail NotUtf8 {} }
 
-fn load_products(path: Path) -> List<Product> {
-  load(path, file => products.parse(read_text(file)))
-}
-
 // Returns the products that a range may be chosen from.
-fn rule_out(listed: [Product], names: [Text]) -> List<Product> {
-  products.without(listed, names) catch refusal {
+fn load_available(options: Options) -> List<Product> {
+  listed = load(options.products.path(), file => products.parse(read_text(file)))
+  products.without(listed, options.ruled_out()) catch refusal {
     fail Failure.bad_input("--without: {refusal.message()}")
   }
 }
@@ -108,14 +105,16 @@ inline fn with_output(print: fn()) {
   }
 }
 
-fn run_shelf(options: Options) {
+fn run_shelf(options: Options, available: [Product]) {
+  proved require every product in available { not options.rules_out(product) }
+
   // The range that's printed is the search's, for the shelf and the files that were given.
   claim before report.print_range(history, range, _, _, _) {
     options.width == range.shelf.width
       and options.kinds == range.shelf.max_kinds
-      and any products.parse(_) returned listed { options.leaves(listed, range.products) }
+      and range.products == available
       and any purchases.load(_, for_products, _, _) returned bought {
-        for_products == range.products and identical(history, bought.history)
+        for_products == available and identical(history, bought.history)
       }
       and any search.choose(searched, _) returned chosen {
         identical(searched, history) and chosen == range
@@ -131,14 +130,10 @@ fn run_shelf(options: Options) {
 
   // A conflict is reported exactly when the required products don't fit.
   claim (fails Failure.conflict(_)) == (Range.of_required failed _)
-  claim before Range.of_required(available, shelf) {
-    options.width == shelf.width
-      and options.kinds == shelf.max_kinds
-      and any products.parse(_) returned listed { options.leaves(listed, available) }
+  claim before Range.of_required(for_products, shelf) {
+    options.width == shelf.width and options.kinds == shelf.max_kinds and for_products == available
   }
 
-  ruled_out = options.ruled_out()
-  available = rule_out(load_products(options.products.path()), ruled_out)
   required = Range.of_required(available, Shelf {
     width: options.width else panic("without --stores, there's a --width"),
     max_kinds: options.kinds,
@@ -146,6 +141,7 @@ fn run_shelf(options: Options) {
     fail Failure.conflict(report.describe_conflict(conflict))
   }
 
+  ruled_out = options.ruled_out()
   bought = load(options.purchases.path(), file => purchases.load(file, available, ruled_out))
   warn_of_unlisted(bought.unlisted, unlisted_product)
 
@@ -156,10 +152,12 @@ fn run_shelf(options: Options) {
 }
 
 // Returns the exit code.
-fn run_chain(options: Options, stores_path: Path) -> u8 {
+fn run_chain(options: Options, available: [Product], stores_path: Path) -> u8 {
+  proved require every product in available { not options.rules_out(product) }
+
   // The plans that are printed are those chosen for the files that were given.
-  claim before chain_report.print_chain(shown, available, listed_stores, store_plans, _, _) {
-    (any load_products(_) returned parsed { options.leaves(parsed, available) })
+  claim before chain_report.print_chain(shown, shown_products, listed_stores, store_plans, _, _) {
+    shown_products == available
       and (any stores.parse(_) returned parsed { parsed == listed_stores })
       and (any purchases.load_chain(_, for_products, _, for_stores, _) returned bought {
         for_products == available and for_stores == listed_stores and identical(bought.chain, shown)
@@ -181,13 +179,11 @@ fn run_chain(options: Options, stores_path: Path) -> u8 {
 
   // Whatever the conflicts, there's a report, and 0 means that there were none.
   claim if succeeds {
-    any chain_report.print_chain(_, available, listed_stores, _, _, _) returned _ {
+    any chain_report.print_chain(_, _, listed_stores, _, _, _) returned _ {
       result == if listed_stores.all(store => required_fit(available, store.shelf)) { 0 } else { 1 }
     }
   }
 
-  ruled_out = options.ruled_out()
-  available = rule_out(load_products(options.products.path()), ruled_out)
   listed_stores = load(stores_path, file => stores.parse(read_text(file)))
   if not codes.has_codes_for(listed_stores.size, available.size) {
     fail Failure.bad_input(
@@ -195,6 +191,7 @@ fn run_chain(options: Options, stores_path: Path) -> u8 {
     )
   }
 
+  ruled_out = options.ruled_out()
   bought = load(
     options.purchases.path(),
     file => purchases.load_chain(file, available, ruled_out, listed_stores),
@@ -225,8 +222,18 @@ fn run_chain(options: Options, stores_path: Path) -> u8 {
 
 // Returns the exit code.
 fn run(options: Options) -> u8 {
-  if options.stores is some(file) { return run_chain(options, file.path()) }
-  run_shelf(options)
+  // Either kind of run chooses from the listed products that aren't ruled out.
+  claim before run_shelf(given, available) {
+    given == options and any products.parse(_) returned listed { options.leaves(listed, available) }
+  }
+
+  claim before run_chain(given, available, _) {
+    given == options and any products.parse(_) returned listed { options.leaves(listed, available) }
+  }
+
+  available = load_available(options)
+  if options.stores is some(file) { return run_chain(options, available, file.path()) }
+  run_shelf(options, available)
   0
 }
 

@@ -32,6 +32,76 @@ pub fn Plan.stocks(self, product: Size) -> Bool {
   self is :range(range) and range.stocked.has(product)
 }
 
+// Returns a plan for each store, in order. Most stores are too small to keep several cores busy, so
+// each core takes its own.
+pub fn choose(chain: Chain, products: [Product], stores: [Store]) -> List<Plan> {
+  proved require products.size == chain.product_count
+  claim result.size == stores.size
+  claim every store, plan in result { plan.is_for(chain, store, products, stores[store].shelf) }
+
+  required = required_positions(products)
+  parallel.filled_by(
+    stores.size,
+    store => plan_for(chain, store, products, required, stores[store].shelf),
+  )
+}
+
+fn plan_for(
+  chain: Chain,
+  store: Size,
+  products: [Product],
+  required: Set<Size>,
+  shelf: Shelf,
+) -> Plan {
+  proved require products.size == chain.product_count and are_required(required, products)
+  claim result.is_for(chain, store, products, shelf)
+
+  candidates = Candidates.of(chain.sold_in(store).union(required))
+  selected = candidates.among(products)
+  proof same_required(candidates.positions, selected, products)
+  start = Range.of_required(selected, shelf) catch conflict { return :conflict(conflict) }
+
+  history = history_in(chain, store, candidates)
+  chosen = search.choose(history, start)
+  stocked = chosen.members.map(number => candidates.positions[number])
+  proof same_rules(candidates.positions, selected, products, shelf, chosen.members, stocked)
+  range = StoreRange { candidates, chosen, stocked }
+  proof is_settled_for_all(history, range, products)
+  :range(range)
+}
+
+fn required_positions(products: [Product]) -> Set<Size> {
+  claim are_required(result, products)
+
+  var positions = Set<Size>()
+  for at, product in products {
+    if product.is_required { positions.add(at) }
+  }
+
+  positions
+}
+
+// The rest says what a plan promises.
+
+pub spec fn Plan.is_for(
+  self,
+  chain: Chain,
+  store: Size,
+  products: [Product],
+  shelf: Shelf,
+) -> Bool {
+  :range(range) = self else return @suits(products, shelf)
+  history = history_in(chain, store, range.candidates)
+  start = Range.of_required(range.chosen.products, shelf) catch _ { return false }
+
+  // The range is the one that the search gives for that store's history and shelf alone. No store
+  // pays for a product that it has no use for, and leaving those out loses nothing.
+  @suits(products, shelf)
+    and range.chosen == search.choose(history, start)
+    and are_candidates(range.candidates, chain, store, products)
+    and range.is_settled(history, products)
+}
+
 // It's a range that keeps this shelf's rules, unless there can't be one.
 pub spec fn Plan.suits(self, products: [Product], shelf: Shelf) -> Bool {
   match self {
@@ -40,6 +110,12 @@ pub spec fn Plan.suits(self, products: [Product], shelf: Shelf) -> Bool {
       and range.chosen.shelf == shelf
       and is_allowed(products, shelf, range.stocked)
     :conflict(conflict) => not required_fit(products, shelf) and conflict.shelf == shelf
+  }
+}
+
+spec fn are_required(positions: Set<Size>, products: [Product]) -> Bool {
+  every at: Size {
+    positions.has(at) == (at < products.size and products[at].is_required)
   }
 }
 
@@ -106,88 +182,4 @@ spec fn StoreRange.resists_addition(
   spec added = @stocked + [product]
   not is_allowed(products, @chosen.shelf, added)
     or reach_of(history, @candidates, added) <= history.plain_reach(@chosen.members)
-}
-
-// Returns a plan for each store, in order. Most stores are too small to keep several cores busy, so
-// each core takes its own.
-pub fn choose(chain: Chain, products: [Product], stores: [Store]) -> List<Plan> {
-  proved require products.size == chain.product_count
-  claim result.size == stores.size
-  claim every store, plan in result { plan.suits(products, stores[store].shelf) }
-
-  // Each range is the one that the search gives for that store's history and shelf alone.
-  claim every store, plan in result {
-    if plan is :range(range) {
-      range.chosen == search.choose(
-        history_in(chain, store, range.candidates),
-        Range.of_required(range.chosen.products, stores[store].shelf),
-      )
-    }
-  }
-
-  // No store pays for a product that it has no use for, and leaving those out loses nothing.
-  claim every store, plan in result {
-    if plan is :range(range) {
-      are_candidates(range.candidates, chain, store, products)
-        and range.is_settled(history_in(chain, store, range.candidates), products)
-    }
-  }
-
-  required = required_positions(products)
-  parallel.filled_by(
-    stores.size,
-    store => plan_for(chain, store, products, required, stores[store].shelf),
-  )
-}
-
-spec fn are_required(positions: Set<Size>, products: [Product]) -> Bool {
-  every at: Size {
-    positions.has(at) == (at < products.size and products[at].is_required)
-  }
-}
-
-fn required_positions(products: [Product]) -> Set<Size> {
-  claim are_required(result, products)
-
-  var positions = Set<Size>()
-  for at, product in products {
-    if product.is_required { positions.add(at) }
-  }
-
-  positions
-}
-
-fn plan_for(
-  chain: Chain,
-  store: Size,
-  products: [Product],
-  required: Set<Size>,
-  shelf: Shelf,
-) -> Plan {
-  proved require products.size == chain.product_count and are_required(required, products)
-  claim result.suits(products, shelf)
-  claim if result is :range(range) {
-    range.chosen == search.choose(
-      history_in(chain, store, range.candidates),
-      Range.of_required(range.chosen.products, shelf),
-    )
-  }
-
-  claim if result is :range(range) {
-    are_candidates(range.candidates, chain, store, products)
-      and range.is_settled(history_in(chain, store, range.candidates), products)
-  }
-
-  candidates = Candidates.of(chain.sold_in(store).union(required))
-  selected = candidates.among(products)
-  proof same_required(candidates.positions, selected, products)
-  start = Range.of_required(selected, shelf) catch conflict { return :conflict(conflict) }
-
-  history = history_in(chain, store, candidates)
-  chosen = search.choose(history, start)
-  stocked = chosen.members.map(number => candidates.positions[number])
-  proof same_rules(candidates.positions, selected, products, shelf, chosen.members, stocked)
-  range = StoreRange { candidates, chosen, stocked }
-  proof is_settled_for_all(history, range, products)
-  :range(range)
 }
