@@ -16,7 +16,7 @@ import ./codes { code_in_store }
 import ./input { BadInput, NotUtf8 }
 import ./layout { Layout }
 import ./names { Key, short_size }
-import ./repeated_header { kind_of_row, lines_with_quoted_mark }
+import ./repeated_header { QuotedMarks, kind_of_row }
 import ./rows { Rows }
 import ./shoppers { Batches }
 import ./unlisted { Unlisted }

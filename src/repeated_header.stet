@@ -42,9 +42,18 @@ inline fn kind_by_headings(layout: Layout, product: [u8], heading: fn(Size) -> [
   }
 }
 
-// Returns the number of each line that begins with a quote and then a byte-order mark. The CSV
-// library drops a cell's quotes, so only the text can show that.
-pub fn lines_with_quoted_mark(text: Str) -> Set<Int> {
+const quoted_mark = "\"{byte_order_mark}"
+
+// The lines of a text that begin with a quote and then a byte-order mark. The CSV library drops a
+// cell's quotes, so only the text can show that. Few texts have a mark, so it's searched on demand.
+pub data QuotedMarks { text: Str, lines: Set<Int>? = none }
+
+pub fn QuotedMarks.is_on(edit self, line: Int) -> Bool {
+  if @lines is none { @lines = lines_with_quoted_mark(@text) }
+  @lines is some(lines) and lines.has(line)
+}
+
+fn lines_with_quoted_mark(text: Str) -> Set<Int> {
   var lines = Set<Int>()
   if not text.contains(quoted_mark) { return lines }
   for at, line in text.lines() {
@@ -53,5 +62,3 @@ pub fn lines_with_quoted_mark(text: Str) -> Set<Int> {
 
   lines
 }
-
-const quoted_mark = "\"{byte_order_mark}"

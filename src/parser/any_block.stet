@@ -5,10 +5,9 @@ fn Parser.add_any_block(edit self, layout: Layout, block: [u8]) {
   claim if succeeds { not block.has(0) }
 
   with_header = layout.header + (block.utf8() else fail NotUtf8 {})
-  var rows = Rows.of(with_header)
-  quoted_marks = lines_with_quoted_mark(with_header)
+  var rows = Rows.of(with_header), quoted_marks = QuotedMarks { text: with_header }
   while rows.next() {
-    kind = kind_of_row(layout, column => rows.cell(column), () => quoted_marks.has(rows.line()))
+    kind = kind_of_row(layout, column => rows.cell(column), () => quoted_marks.is_on(rows.line()))
     match kind {
       :purchase => {}
       :same_header => continue
