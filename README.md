@@ -1,8 +1,10 @@
 # Shelf Range Chooser
 
-Picks products for a small shelf, so that many different shoppers find something they buy. It prints the range, and the shoppers who would lose their only choice if each product were removed.
+A convenience store has room for only a dozen kinds of rice ball, and the best sellers often share their buyers. This command reads who bought what, and picks a range of products that fits the shelf, so that many different shoppers still find something they buy. The number who do is the range's *reach*.
 
 ## Try it
+
+Build the program, and run it on the demo's products and purchases, for a shelf that's 240 wide and takes at most 12 kinds.
 
     stet build -o tmp/shelf-range
     tmp/shelf-range demo/products.csv demo/purchases.csv --width 240 --kinds 12
@@ -33,34 +35,48 @@ Without plum, 1 shopper would lose their only choice:
   c07
 ```
 
-Tuna mayo has the most buyers, but is left out, because all but one of them also buy salmon or kelp.
+Tuna mayo has the most buyers, but is left out, because all but one of them also buy salmon or kelp. Add `--summary` to leave out the lists of shoppers.
+
+Your own files have to be UTF-8 CSV with a header row. Their columns may be in any order, and others are ignored.
+- The products have the columns `product`, `width` and `required`. A width is a whole number, in the same unit as the shelf's. `required` is `yes`, `no` or empty.
+- The purchases have the columns `shopper` and `product`. To read them from standard input, give `-` in place of the file.
+
+## What's proved and what's tested
+
+The proofs cover choosing a range and counting its shoppers. They start from the options and files as they were read, and stop before anything is printed.
+
+These things are proved, for one shelf and for each store of a chain:
+- The range fits the shelf's width and its limit on kinds, has every required product, and has no product twice. There's a conflict in its place exactly when the required products alone don't fit.
+- No single swap or addition that keeps those rules would reach more shoppers, and no swap for a narrower product would reach as many. Dropping any product that isn't required would reach fewer.
+- The reach, and each product's "Buyers" and "Only choice of", equal plain counts that go through the shoppers one by one. So do a chain's own numbers.
+- The range is chosen from all the listed products that aren't ruled out, and from no others. Ruling products out is refused exactly when one of them is required or isn't listed.
+- A store's range and counts come from its own shelf and purchases alone.
+
+These things are only tested:
+- What's read matches the files, with each shopper once and each purchase in its own store. Some steps of that are proved, but not the whole, which is compared with a plain reader on valid and damaged files.
+- Mistakes, ditto marks, repeated headers and files that change are handled as described below. It's proved that a zero byte is refused in the products, the stores and each block of purchases, but only tested that this covers the whole file and ends the run.
+- What's printed matches what was worked out, and has the right words, order, warnings and exit code. Finding the shoppers who depend on a product is proved, but sorting and printing them are only tested.
+- Ruling a product out gives the report that deleting its row would. Listing an optional product that nobody bought changes no report.
+- Of the ranges that no single change improves, the expected one is chosen.
+- Millions of purchases get the right report, and one shelf's purchases are read without holding the whole file.
+
+Only the search is proved to end, and never to crash unless memory runs out. Elsewhere, an index or a sum that isn't proved safe is checked as the program runs.
 
 ## Ruling a product out
 
-When a supplier can't deliver a product, `--without` chooses the range from the others.
+When a supplier can't deliver a product, `--without` chooses the range from the others. Give it once for each product, with the exact name of a listed one that isn't required.
 
-    tmp/shelf-range demo/products.csv demo/purchases.csv --width 240 --without salmon --summary
+    tmp/shelf-range demo/products.csv demo/purchases.csv --width 240 --without salmon
 
-```text
-Reach: 9 of 12 shoppers (75.0%)
-Width: 225 of 240
-Kinds: 3
-
-Product        Width  Buyers  Only choice of  Required
-tuna mayo         80       6               6
-plum              75       2               2  yes
-red bean rice     70       1               1
-```
-
-The report is the one that deleting the product's row would give, so its buyers still count as shoppers. But the product is still a listed one: its row is checked for mistakes, and the warning about unlisted products leaves it out.
-
-The name has to be exactly one in the products file, and can't be that of a required product. Otherwise the run exits with 2 and prints no report. To go without a required product, first set its `required` to `no`.
+The product's buyers still count as shoppers. Its row is still checked for mistakes, and its purchases get no warning.
 
 ## A chain of stores
 
-With `--stores`, one run chooses a range for every store, from that store's own purchases and shelf.
+In place of `--width` and `--kinds`, `--stores` names a file with the columns `store`, `width` and `kinds`, where an empty `kinds` means no limit. The purchases then need a `store` column too.
 
     tmp/shelf-range demo/products.csv demo/chain.csv --stores demo/stores.csv --summary
+
+The output begins with the chain's own numbers, and then has a report like the one above for each store.
 
 ```text
 Chain reach: 5 of 6 shoppers (83.3%)
@@ -71,115 +87,50 @@ tuna mayo       1               1
 salmon          1               1
 plum            2               1
 kelp            1               1
-
-Store: Ueno
-Reach: 4 of 4 shoppers (100.0%)
-Width: 230 of 240
-Kinds: 3
-
-Product  Width  Buyers  Only choice of  Required
-salmon      80       2               2
-plum        75       1               1  yes
-kelp        75       1               1
-
-Store: Kanda
-Reach: 3 of 4 shoppers (75.0%)
-Width: 155 of 160
-Kinds: 2 of 2
-
-Product    Width  Buyers  Only choice of  Required
-tuna mayo     80       2               2
-plum          75       1               1  yes
 ```
 
-The chain's numbers count each shopper once, however many stores they use. A shopper is reached if, in at least one store, they bought there something in that store's range. So c06, who bought salmon in Kanda, isn't reached by Ueno's. "Only choice of" counts those who would no longer be reached if every store removed the product.
+Here a shopper counts once, and is reached if some store's range has a product that they bought in that store. "Only choice of" counts those who would be lost if every store removed the product. If the required products don't fit a store, its report says so, standard error says why, and the other stores still get their ranges.
 
-Where the required products don't fit a store, its report says so, standard error says why, and the other stores still get their ranges.
+## Fine points
 
-## Input
+| Exit code | Meaning |
+|-:|-|
+| 0 | Every shelf has a range. |
+| 1 | The required products don't fit a shelf. |
+| 2 | An option or a file has a mistake, or a file changed while it was read. |
+| 3 | The output couldn't be written. |
+| 101 | One of the program's own checks failed. |
+| 141 | The output's pipe was closed early, as by `head`. |
 
-The files are UTF-8 CSV with a header row. Columns may be in any order, and others are ignored. A zero byte anywhere in them, as a crash can leave, is a mistake.
+**Files of purchases may be joined,** as by `cat`. A row is a repeated header if its product isn't listed and its cells include both `shopper` and `product`, ignoring a byte-order mark that begins an unquoted first cell. It's skipped if the columns that are used haven't moved, and is a mistake if they have.
 
-| Argument | Meaning |
-|-|-|
-| `PRODUCTS` | The columns `product`, `width` and `required`. A width is a whole number in any unit, such as millimeters. `required` is `yes`, `no` or empty. |
-| `PURCHASES` | The columns `shopper` and `product`, with a row for each purchase, and `store` as well with `--stores`. `-` reads standard input. |
-| `-w`, `--width N` | The shelf's width, in the same unit. |
-| `-k`, `--kinds N` | The most kinds of product to stock. Without it, only the width limits the range. |
-| `--stores FILE` | In place of `--width` and `--kinds`, a file with the columns `store`, `width` and `kinds`. An empty `kinds` means no limit. |
-| `--without PRODUCT` | Rules a product out for this run, in every store. Give it once for each product, since a comma is part of the name. |
-| `-s`, `--summary` | Leaves out the lists of shoppers. |
+**Damage that could hide rows is refused.** A zero byte, as a crash can leave, is a mistake in any file. So is a quoted cell of several lines that begins with a line break or a comma, since two ditto marks (`"`) look like that. A real cell that begins that way has to be reworded.
 
-Files of purchases may be joined, as by `cat`. A row is a repeated header if its product isn't listed and its cells include both `shopper` and `product`, ignoring a byte-order mark that begins an unquoted first cell. If it has every column that's used where the first header has it, it's skipped without a warning. Otherwise it's a mistake.
+**The search** fills the shelf greedily, and then adds, swaps or drops one product at a time until no such move helps. It does that twice, filling by new shoppers and by new shoppers per width, and keeps the better range.
 
-A ditto mark (`"`) can't always be told from an opening quote, and two of them would hide the rows between. So in all three files, a quoted cell that holds a line break (LF or CR LF) is a mistake if it begins with a line break or a comma. Other cells of several lines are accepted. That's the rule's limit: if the first mark has a space or other text after it in its cell, the rows up to the next mark may still be taken for one cell, and lost without a warning. And a real cell that begins that way has to be reworded.
+### Limits
 
-It exits with 0 if it proposed a range for every shelf, 1 if the required products don't fit one, 2 for a mistake in an option or a file, or a file that changed while it was read, and 3 if the output couldn't be written. A pipe that's closed early, as by `head`, ends it with 141.
+- The range isn't always the best possible. Where widths differ widely, it can be far off: one has reached 54 shoppers where 100 was possible.
+- A file that's cut within its last cell may be read as whole, so a product can lose its `yes`. Nor can a file or a pipe whose writer has paused or died be told from a finished one.
+- A change to a file during a run is missed if it keeps the file's size and time.
+- A misspelled store loses its rows with only a warning, and a shopper who's spelled in several ways counts several times.
+- A ditto mark with a space or other text after it in its cell may still hide the rows up to the next mark, without a warning.
+- A second `--stores` replaces the first.
+- A full-width space beside a number, or in `required`, is refused.
+- An unclosed quote or a ditto mark can take about three times the file's size in memory before it's reported.
 
-## How it chooses
+### Speed
 
-Each product has a bitmap of its buyers, kept without its empty words, and vector bit counts measure how they overlap. Starting from the required products, the search fills the shelf greedily, and then adds, swaps or drops one product at a time until no such move helps. It does that twice, filling by new shoppers and by new shoppers per width, and keeps the better range. That isn't always the best of all ranges, since changing several products at once may reach more.
+These times are for four cores with AVX-512, a list of 300 products, shelves of about a dozen kinds, and a file that's in the system's cache.
 
-In a chain, each store's search looks only at the products that it sold and the required ones, since no other could be chosen there.
+| Run | Purchases | Shoppers | Time | Memory |
+|-|-:|-:|-:|-:|
+| One shelf | 10 million | 2 million | 0.2 s | 80 MB |
+| One shelf | 30 million | 6 million | 0.6 s | 210 MB |
+| 20,000 stores | 30 million | 6 million | 7 s | 830 MB |
 
-## Speed
+One shelf takes two to three times as long for a pipe, for cells in quotes, or for shoppers' names of over 16 bytes. A shelf may be of any size, but choosing a thousand kinds can take minutes. One shelf's memory mostly follows the number of shoppers. A chain's also grows with its rows, but products that a store never sold cost it almost nothing.
 
-| Purchases | Shoppers | Products | Kinds chosen | Time on four cores with AVX-512 | Memory |
-|-:|-:|-:|-:|-:|-:|
-| 10 million | 2 million | 300 | 12 | 0.2 s | 80 MB |
-| 30 million | 6 million | 300 | 9 | 0.6 s | 210 MB |
-| 50 million | 10 million | 300 | 12 | 0.9 s | 340 MB |
-| 5 million | 1 million | 2,000 | 210 | 0.3 s | 70 MB |
-| 5 million | 1 million | 2,000 | 2,000 | 3.5 s | 150 MB |
+## Working on it
 
-These are for a file that's in the system's cache, with the lists of shoppers printed. A run takes about 1.3 times as long without AVX-512, and two to three times as long for a pipe, for cells in quotes, or for shoppers' names of over 16 bytes. `--without` adds no time to speak of, even for the best sellers.
-
-In the last row every product fits, so nothing is swapped. Swaps are slow on so large a shelf: it depends on the purchases, but choosing 1,000 of 2,000 products has taken 50 s, and 1,450 of them 75 s.
-
-The purchases are read a block at a time, so memory mostly follows the number of shoppers. Shoppers who each buy many different products add about 3 bytes a purchase.
-
-To time and check the second row, run slow/quarter.py in an empty folder, with the built program's path in `PROGRAM`. It takes a few minutes, and writes 1.8 GB.
-
-A chain of 20,000 stores and 300 products, with 30 million purchases from 6 million shoppers, takes about 7 s and 830 MB, from a file or a pipe. That's for shelves of about a dozen kinds. With a hundred kinds in every store it takes 25 s, and with shoppers' names of 64 bytes, 1.9 GB. A chain's purchases are all held, so its memory also grows with the rows, even repeated ones. slow/chain_quarter.sh times and checks such a run.
-
-A chain's time and memory follow what each store sold, and hardly the length of the list of products. With 30,000 listed, 20,000 stores and one purchase take 0.1 s and 60 MB. With 2,000 large shelves and 3 million purchases, a run takes 3 s and 110 MB if 300 of those products were bought, as it does if only they are listed, and 5 s and 180 MB if the purchases are spread over them all.
-
-## What's proved and what's tested
-
-The proofs cover the middle of a run: choosing a range and counting its shoppers. They take the options, products, stores and purchases as they were read, and stop before anything is printed. So it's only tested that what was read matches the files, with each shopper once, and that what's printed matches what was worked out.
-
-Proved of every range, for one shelf or for any store:
-- It fits the shelf's width and its limit on kinds, has every required product, and has no product twice.
-- There's a conflict in place of a range exactly when the required products alone don't fit.
-- No single swap or addition that keeps those rules would reach more shoppers, and no swap for a narrower product would reach as many. Dropping any product that isn't required would reach fewer.
-- The reach, and each product's "Buyers" and "Only choice of", equal plain counts that go through the shoppers one by one. That covers the vector code. The reach is never more than the number of shoppers.
-
-Proved of `--without`:
-- No range, for one shelf or for any store, has a product that's ruled out.
-- The range is chosen from all the other listed products, and the swaps and additions above are of those.
-- There's a range only if every name is a listed product that isn't required, and no such name is refused.
-
-Proved of a chain:
-- Each store's range and counts come from its own shelf and purchases alone, by the same code as for one shelf.
-- A store's range is chosen from just the products that it sold and the required ones. The swaps and additions above are still of all the listed products that aren't ruled out.
-- The chain's reach, and each product's "Stores" and "Only choice of", equal plain counts. A shopper counts once, and a purchase counts only if the store where it was made stocks the product.
-
-Partly proved, and tested as a whole:
-- The shoppers listed under a product are those who bought it and nothing else in the range. Finding them, for any range, is proved. It's only tested that each list is made for the proposed range, sorted, and printed in full under its product.
-- A chain's run exits with 1 if a store has a conflict, and with 0 if none has. Choosing that code is proved. Exiting with it is only tested, as are all the other exit codes.
-- A file with a zero byte gives no range. It's proved that the products, the stores and each block of purchases are refused if they have one. It's only tested that the purchases' header is too, that every block is read, and that a refusal ends the run and names the right line.
-- Reading the purchases loses no row and mixes up no shoppers. Some steps are proved, each by itself: dividing a file among the cores skips and repeats no line, different names are never taken for one, and storing a purchase keeps its shopper, product and store. Parsing the rows, joining those steps, and sorting a chain's purchases into stores are only tested, against a plain reader, on valid and damaged files.
-
-Only tested:
-- `--without` keeps the total number of shoppers, gives the report that deleting the product's row would, and leaves the product out of the warning.
-- Every store's report is printed, under its own name, and is that of a run on its rows alone. Rows of unlisted stores count nowhere.
-- Listing a product that nobody bought, and that isn't required, changes no report, and costs a chain almost no time or memory.
-- A repeated header counts nowhere, and one whose columns have moved is refused.
-- Ditto marks are refused by the rule above, in any of the files, and other cells are read as they were written.
-- The wording, the percentages, the order of the tables, the warnings and the error messages.
-- Which range is chosen, of those that no single change improves.
-- A file is refused if its size or time changes while it's read. That's tested for one shelf, and a chain's files go through the same check.
-- Without `--stores`, a file with repeated rows, or with a mistake other than an unclosed quote or a ditto mark, is read in less memory than its size.
-- The built program, on large input. test/large.py checks the report, and every swap, for two million purchases from a file and from a pipe. test/many_shoppers.py checks each line of a list of over a million shoppers. test/chain.py recounts the reach of a chain of 20,000 stores, and of each store. It and test/large.py also compare a run with `--without` to one with those rows deleted. test/many_products.py compares a chain's report and time for 300 listed products and for 30,000.
-
-Only the search for a range is proved to end, and never to crash unless memory runs out. Elsewhere, an index or a sum that isn't proved safe is checked as the program runs, and a failed check ends it with exit code 101.
+[SPEC.md](SPEC.md) is the brief, [NOTES.md](NOTES.md) has the other rules, and [AGENTS.md](AGENTS.md) says where things are in the code. To check a change, run `stet prove --thorough` and then `stet test --thorough --scripts`.
