@@ -17,7 +17,7 @@ A shelf is the one that `--width` describes, or that of any store in a chain.
 The range:
 - A product takes one facing.
 - A permitted swap exchanges one product of the range that isn't required for one outside it that isn't ruled out, such that the range still fits.
-- A range that no single change improves is good enough, though it may be far from the best.
+- A range that no single change improves is good enough.
 - A product that isn't required is stocked only if it's someone's only choice, so room may be left over.
 - Of two products that reach as many, the narrower is preferred if a swap can bring it in. At each step of the search, other ties go to the one that's earlier in the file. If both ways of filling the shelf end with the same reach and width, the one that goes by shoppers is kept.
 
